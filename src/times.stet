@@ -1,0 +1,73 @@
+// Times, as whole seconds since 1970 began. Days run from midnight to midnight in UTC.
+import time
+
+pub const hour = 3600
+pub const day = 24 * hour
+pub const week = 7 * day
+
+// RFC 3339 covers the years 0 to 9999.
+pub const earliest = -62_167_219_200
+pub const latest = 253_402_300_799
+
+pub type Time = Int where earliest <= it <= latest
+
+// The seconds from one sample to the next.
+pub type Step = Int where 1 <= it <= latest - earliest
+
+// How a file spells its times: as 2026-03-01T09:30:00Z, or as 1772357400.
+pub type Style = calendar | unix
+
+// The times from `from` up to, but not including, `to`.
+pub data Window { from: Time = earliest, to: Int = latest + 1 }
+
+pub fn Window.has(self, moment: Time) -> Bool { @from <= moment < @to }
+
+pub fn day_of(moment: Int) -> Int { moment.floor_div(day) }
+
+pub fn style_of(text: [u8]) -> Style {
+  if text.to_int() is none { :calendar } else { :unix }
+}
+
+// Reads Unix seconds, an RFC 3339 timestamp, or a date with an optional time of day in UTC. Returns
+// none for anything else, including a time that's between two seconds.
+pub fn parse(text: [u8]) -> Time? {
+  if text.to_int() is some(seconds) { return Time.of(seconds) }
+  moment = try (time.parse(text) else parse_without_zone(text))
+  if moment.micros() % 1_000_000 != 0 { return none }
+  Time.of(moment.seconds())
+}
+
+fn parse_without_zone(text: [u8]) -> Moment? {
+  date = try time.Date.parse(text.first_items(10))
+  if text.size == 10 { return date.start_of_day() }
+  if text.get(10) is not some('T' | ' ') { return none }
+  date.at(try time.TimeOfDay.parse(text[11..]))
+}
+
+// Writes times, and remembers the latest date, which a whole day's rows share.
+pub type Writer { style: Style, day_number: Int? = none, date: Text = "" }
+
+pub fn Writer.new(style: Style) -> Writer { Writer { style } }
+
+pub fn Writer.write(edit self, edit output: List<u8>, moment: Time) {
+  if @style is :unix { return output.extend_number(moment, 10) }
+  if @day_number != day_of(moment) {
+    @day_number = day_of(moment)
+    @date = "{time.date(Moment.from_seconds(moment))}"
+  }
+
+  second = moment.floor_mod(day)
+  [h1, h2] = two_digits(second / hour)
+  [m1, m2] = two_digits(second / 60 % 60)
+  [s1, s2] = two_digits(second % 60)
+  output.extend(@date)
+  output.extend(['T', h1, h2, ':', m1, m2, ':', s1, s2, 'Z'])
+}
+
+fn two_digits(n: Int) -> [u8; 2] { ['0' + u8(n / 10), '0' + u8(n % 10)] }
+
+pub fn text(moment: Time, style: Style = :calendar) -> Text {
+  var output = List<u8>(), writer = Writer(style)
+  writer.write(edit output, moment)
+  output.into_text_lossy()
+}
