@@ -1,0 +1,110 @@
+// How wide a series' jitter is. That depends on the level, since busy hours jitter more than quiet
+// ones, and it can also change over the months.
+import ./baselines
+import ./curves { Curve, Point }
+import ./stats
+import ./times { Step }
+
+// `by_level` gives a standard deviation for each expected value, and `by_time` the share by which
+// each moment is louder than that.
+pub data Spread { by_level: Curve = Curve {}, by_time: Curve = Curve {} }
+
+// No period is taken to be quieter than this share of the usual.
+const min_loudness = 0.125
+
+// Returns the jitter's standard deviation at each moment.
+pub fn Spread.at(self, moments: [Int], expected: [F64]) -> List<F64> {
+  var spreads = @by_level.heights(copy expected)
+  for i, extra in @by_time.heights(moments.map(moment => F64(moment))) {
+    spreads[i] *= max(1.0 + extra, min_loudness)
+  }
+
+  spreads
+}
+
+// Samples, as what was expected and how far off that was.
+pub data Residuals { moments: List<Int>, expected: List<F64>, misses: List<F64> }
+
+// `has_incidents` says that some samples may be wild, and mustn't count.
+pub fn fit(residuals: Residuals, step: Step, has_incidents: Bool) -> Spread {
+  if residuals.misses.is_empty() { return Spread {} }
+  by_level = fit_by_level(residuals, has_incidents)
+  Spread { by_level, by_time: fit_by_time(residuals, by_level, step) }
+}
+
+// The samples are put in bands by their expected values, with an edge at each of these quantiles.
+const band_edges = [0.01, 0.05, 0.15, 0.3, 0.5, 0.7, 0.85, 0.95, 0.99]
+const min_band_size = 48
+
+type Band { level_sum: F64 = 0.0, misses: List<F64> = [] }
+
+fn fit_by_level(residuals: Residuals, has_incidents: Bool) -> Curve {
+  edges = stats.quantiles(residuals.expected, band_edges)
+  var bands = List.filled(edges.size + 1, Band {})
+  for i, level in residuals.expected {
+    edit band = bands[edges.count(edge => edge < level)]
+    band.level_sum += level
+    band.misses.push(residuals.misses[i])
+  }
+
+  bands = with_small_ones_merged(bands)
+  levels = bands.map(band => band.level_sum / F64(band.misses.size))
+  largest = levels.map(level => level.abs()).max() else 0.0
+  x_exponent = curves.exponent_for(max(max(stats.range(levels) / 512.0, largest / 1e15), 1e-6))
+  var points = List<Point>()
+  for i, band in bands {
+    spread = if has_incidents {
+      usual_size(band.misses)
+    } else {
+      stats.root_mean_square(band.misses)
+    }
+
+    x = curves.coordinate(levels[i], x_exponent)
+    points.push(Point { x, y: spread, error: max(spread / 16.0, 0.01) })
+  }
+
+  points.dedup_by(point => point.x)
+  Curve { ..curves.rounded(points), x_exponent }
+}
+
+fn with_small_ones_merged(take bands: List<Band>) -> List<Band> {
+  var merged = List<Band>()
+  for band in take bands {
+    if edit merged.last() is some(last)
+        and min(last.misses.size, band.misses.size) < min_band_size {
+      last.level_sum += band.level_sum
+      last.misses.extend(band.misses)
+    } else {
+      merged.push(band)
+    }
+  }
+
+  merged
+}
+
+// Returns the root mean square of a typical stretch, which an incident elsewhere doesn't change.
+fn usual_size(misses: [F64]) -> F64 {
+  stats.median(
+    misses.chunks((misses.size / 16).clamp(1, 32)).map(part => stats.root_mean_square(part))
+  )
+}
+
+// Loudness is a running median of quarter days, so a change has to last for a day and a half.
+const loudness_period = 6 * times.hour
+const loudness_reach = 6
+
+fn fit_by_time(residuals: Residuals, by_level: Curve, step: Step) -> Curve {
+  var moments = List<Int>(), squares = List<F64>()
+  for i, spread in by_level.heights(copy residuals.expected) {
+    if spread == 0.0 { continue }
+    moments.push(residuals.moments[i])
+    squares.push((residuals.misses[i] / spread).powi(2))
+  }
+
+  if moments.is_empty() { return Curve {} }
+  periods = baselines.averages(moments, squares, step, max(loudness_period, 24 * step))
+  usual = stats.median(periods.values)
+  if periods.values.size < 4 * loudness_reach or usual == 0.0 { return Curve {} }
+  extras = periods.values.map(square => (square / usual).sqrt() - 1.0)
+  baselines.slow_curve(periods.moments, extras, loudness_reach)
+}
