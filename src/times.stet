@@ -11,6 +11,9 @@ pub const latest = 253_402_300_799
 
 pub type Time = Int where earliest <= it <= latest
 
+// A day, counted from the first of 1970.
+pub type DayNumber = Int where earliest / day <= it <= latest / day
+
 // The seconds from one sample to the next.
 pub type Step = Int where 1 <= it <= latest - earliest
 
@@ -22,7 +25,7 @@ pub data Window { from: Time = earliest, to: Int = latest + 1 }
 
 pub fn Window.has(self, moment: Time) -> Bool { @from <= moment < @to }
 
-pub fn day_of(moment: Int) -> Int { moment.floor_div(day) }
+pub fn day_of(moment: Time) -> DayNumber { moment.floor_div(day) }
 
 pub fn style_of(text: [u8]) -> Style {
   if text.to_int() is none { :calendar } else { :unix }
