@@ -25,6 +25,19 @@ pub fn Spread.at(self, moments: [Int], expected: [F64]) -> List<F64> {
 // Samples, as what was expected and how far off that was.
 pub data Residuals { moments: List<Int>, expected: List<F64>, misses: List<F64> }
 
+pub fn Residuals.keep_where(edit self, is_kept: fn(Int) -> Bool) {
+  var size = 0
+  for i in 0..@misses.size {
+    if not is_kept(i) { continue }
+    (@moments[size], @expected[size], @misses[size]) = (@moments[i], @expected[i], @misses[i])
+    size += 1
+  }
+
+  @moments.truncate(size)
+  @expected.truncate(size)
+  @misses.truncate(size)
+}
+
 // `has_incidents` says that some samples may be wild, and mustn't count.
 pub fn fit(residuals: Residuals, step: Step, has_incidents: Bool) -> Spread {
   if residuals.misses.is_empty() { return Spread {} }

@@ -23,7 +23,15 @@ pub type Style = calendar | unix
 // The times from `from` up to, but not including, `to`.
 pub data Window { from: Time = earliest, to: Int = latest + 1 }
 
-pub fn Window.has(self, moment: Time) -> Bool { @from <= moment < @to }
+pub fn Window.of_day(number: DayNumber) -> Window {
+  Window { from: number * day, to: (number + 1) * day }
+}
+
+// Returns the start and end of the part of `moments`, which are in order, that's in the window.
+pub fn Window.span_in(self, moments: [Time]) -> (Int, Int) {
+  start = moments.partition_point(moment => moment < @from)
+  (start, start + moments[start..].partition_point(moment => moment < @to))
+}
 
 pub fn day_of(moment: Time) -> DayNumber { moment.floor_div(day) }
 

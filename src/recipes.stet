@@ -1,0 +1,113 @@
+// A recipe, and how samples are regenerated from it.
+//
+// A day is always regenerated whole, from nothing but its own record and the series' curves, and a
+// window is then cut from its days. That's why overlapping requests agree, and why none of them
+// needs the earlier history.
+import splitmix
+import ./baselines { Baseline }
+import ./days { Day, Layout }
+import ./noise { Noise }
+import ./numbers { Places, Value }
+import ./spreads { Spread }
+import ./times { Time, Window }
+import ./totals
+
+pub data Recipe { time_column: Text, time_style: times.Style, series: List<Series> }
+
+// `days` has the days with any samples, in order.
+pub data Series {
+  name: Text,
+  places: Places,
+  layout: Layout,
+  baseline: Baseline,
+  spread: Spread,
+  noise: Noise,
+  days: List<Day>,
+}
+
+pub data Samples {
+  moments: List<Time> = [],
+  values: List<Value> = [],
+  is_incident: List<Bool> = [],
+}
+
+// Returns the days that the window touches.
+pub fn Series.days_in(self, window: Window) -> [Day] {
+  later = @days[@days.partition_point(day => (day.number + 1) * times.day <= window.from)..]
+  later[..later.partition_point(day => day.number * times.day < window.to)]
+}
+
+pub fn Series.restore(self, window: Window) -> Samples {
+  var samples = Samples {}
+  for day in @days_in(window) {
+    whole = @restore_day(day)
+    (start, end) = window.span_in(whole.moments)
+    samples.moments.extend(whole.moments[start..end])
+    samples.values.extend(whole.values[start..end])
+    samples.is_incident.extend(whole.is_incident[start..end])
+  }
+
+  samples
+}
+
+fn Series.restore_day(self, day: Day) -> Samples {
+  (moments, is_incident) = day.samples(@layout.grid)
+  var ordinary_moments = List<Int>()
+  for i, moment in moments {
+    if not is_incident[i] { ordinary_moments.push(moment) }
+  }
+
+  luck = u32.wrap(splitmix.mix(u64.wrap(day.number) ^ (u64(@noise.seed) << 32)))
+  values = day_values(@layout, day, is_incident, @imitate(ordinary_moments), luck)
+  Samples { moments, values, is_incident }
+}
+
+// Returns the baseline plus noise at each of a day's moments.
+fn Series.imitate(self, moments: [Int]) -> List<F64> {
+  first = moments.first() else return []
+  grid = @layout.grid
+  first_slot = grid.slot(first)
+  jitter = @noise.generate(first_slot, grid.slot(moments[moments.size - 1]) - first_slot + 1)
+  var values = @baseline.at(moments), slot = 0
+  for i, spread in @spread.at(moments, values) {
+    if grid.moment(first_slot + slot) != moments[i] { slot = grid.slot(moments[i]) - first_slot }
+    values[i] += spread * jitter[slot]
+    slot += 1
+  }
+
+  values
+}
+
+// Turns an imitation of a day's ordinary samples into the day's values. Whatever the imitation is,
+// they keep the recipe's promises.
+fn day_values(
+  layout: Layout,
+  day: Day,
+  is_incident: [Bool],
+  imitation: [F64],
+  luck: u32,
+) -> List<Value> {
+  usual = layout.usual
+  var ordinary =
+    imitation.map(value => value.round_half_even().to_int_clamped(usual.low, usual.high))
+  if layout.kind is :count {
+    totals.settle(edit ordinary, usual.low, usual.high, day.total - day.incidents.sum(), luck)
+  }
+
+  woven(is_incident, day.incidents, ordinary)
+}
+
+// Takes the next of `incidents` for each true, and the next of `ordinary` for each false.
+fn woven(is_incident: [Bool], incidents: [Value], ordinary: [Int]) -> List<Value> {
+  var values = List<Value>(), incident_count = 0
+  for i, flag in is_incident {
+    if flag {
+      values.push(incidents[incident_count])
+      incident_count += 1
+    } else {
+      values.push(ordinary[i - incident_count])
+    }
+  }
+
+  values
+}
