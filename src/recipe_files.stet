@@ -1,0 +1,303 @@
+// The format of a recipe file:
+//
+//   4 bytes   "DMRC"
+//   1 byte    the version, 1
+//   the body  the numbers that `write_recipe` lists, in the bit code of codes.stet
+//   4 bytes   the CRC-32 of all that's before it, lowest byte first
+//
+// The version covers how samples are regenerated too, since a recipe has to keep giving the same
+// charts.
+import crc
+import ./baselines { Baseline }
+import ./codes { Field, Malformed, Reader, Writer }
+import ./curves { Coordinate, Curve, Exponent, Knot }
+import ./days { Content, Day, Grid, Halvings, Layout, Stretch }
+import ./noise { Layer, Noise }
+import ./numbers { Places, Value }
+import ./recipes { Recipe, Series }
+import ./rounding { Range, Tolerance }
+import ./spreads { Spread }
+import ./times { DayNumber, Step }
+import ./totals
+
+const magic = "DMRC"
+const version: u8 = 1
+
+pub table Problem | message: Str {
+  not_a_recipe    | "this isn't a recipe"
+  other_version   | "this recipe is in another version of the format"
+  damaged         | "this recipe is damaged"
+}
+
+pub fn encode(recipe: Recipe) -> List<u8> {
+  var writer = Writer(concat([magic, [version]]))
+  write_recipe(edit writer, recipe)
+  var bytes = writer.finish()
+  bytes.put_le32(crc.crc32(0, bytes))
+  bytes
+}
+
+pub fn decode(bytes: [u8]) -> Recipe fails Problem {
+  if not bytes.starts_with(magic) { fail :not_a_recipe }
+  end = bytes.size - 4
+  if end <= magic.size or bytes.le32(end) != crc.crc32(0, bytes[..end]) { fail :damaged }
+  if bytes[magic.size] != version { fail :other_version }
+  var reader = Reader(bytes[magic.size + 1..end])
+  read_recipe(edit reader) catch _ { fail :damaged }
+}
+
+fn write_recipe(edit writer: Writer, recipe: Recipe) {
+  writer.text(recipe.time_column)
+  writer.flag(recipe.time_style is :unix)
+  writer.lone(recipe.series.size)
+  for series in recipe.series { write_series(edit writer, series) }
+}
+
+fn read_recipe(edit reader: Reader) -> Recipe {
+  time_column = reader.text()
+  time_style: times.Style = if reader.flag() { :unix } else { :calendar }
+  series = List.filled_by(reader.item_count(), _ => read_series(edit reader))
+  reader.finish()
+  Recipe { time_column, time_style, series }
+}
+
+fn write_series(edit writer: Writer, series: Series) {
+  writer.text(series.name)
+  writer.lone(series.places)
+  write_layout(edit writer, series.layout)
+  writer.flag(series.baseline.is_proportional)
+  write_curve(edit writer, series.baseline.trend)
+  write_curve(edit writer, series.baseline.daily)
+  write_curve(edit writer, series.baseline.weekly)
+  write_curve(edit writer, series.spread.by_level)
+  write_curve(edit writer, series.spread.by_time)
+  write_noise(edit writer, series.noise)
+  writer.lone(series.days.size)
+  var history = History {}
+  for day in series.days { history.write_day(edit writer, series.layout, day) }
+}
+
+fn read_series(edit reader: Reader) -> Series {
+  name = reader.text()
+  places = Places.of(reader.lone()) else fail Malformed {}
+  layout = read_layout(edit reader)
+  is_proportional = reader.flag()
+  trend = read_curve(edit reader)
+  daily = read_curve(edit reader)
+  weekly = read_curve(edit reader)
+  by_level = read_curve(edit reader)
+  by_time = read_curve(edit reader)
+  jitter = read_noise(edit reader, layout.grid.step)
+  var history = History {}
+  Series {
+    name,
+    places,
+    layout,
+    baseline: Baseline { is_proportional, trend, daily, weekly },
+    spread: Spread { by_level, by_time },
+    noise: jitter,
+    days: List.filled_by(reader.item_count(), _ => history.read_day(edit reader, layout)),
+  }
+}
+
+fn write_layout(edit writer: Writer, layout: Layout) {
+  writer.flag(layout.kind is :count)
+  writer.lone(layout.grid.step)
+  writer.lone(layout.grid.phase)
+  writer.lone(layout.error)
+  var ends = Field()
+  for range in [layout.range, layout.usual] {
+    writer.signed(edit ends, range.low)
+    writer.signed(edit ends, range.high)
+  }
+}
+
+fn read_layout(edit reader: Reader) -> Layout {
+  kind: days.Kind = if reader.flag() { :count } else { :gauge }
+  step = Step.of(reader.lone()) else fail Malformed {}
+  phase = reader.lone()
+  error = Tolerance.of(reader.lone()) else fail Malformed {}
+  var ends = Field()
+  range = read_range(edit reader, edit ends)
+  usual = read_range(edit reader, edit ends)
+  if phase < 0 or phase >= step { fail Malformed {} }
+  if usual.low < range.low or usual.high > range.high { fail Malformed {} }
+  if kind is :count and (range.low < 0 or range.high > totals.max_count) { fail Malformed {} }
+  Layout { kind, grid: Grid { step, phase }, error, range, usual }
+}
+
+fn read_range(edit reader: Reader, edit ends: Field) -> Range {
+  low = Value.of(reader.signed(edit ends)) else fail Malformed {}
+  high = Value.of(reader.signed(edit ends)) else fail Malformed {}
+  if low > high { fail Malformed {} }
+  Range { low, high }
+}
+
+// After the first knot, each is written as its move from the last. The moves along x are counted in
+// their greatest common divisor.
+fn write_curve(edit writer: Writer, curve: Curve) {
+  writer.lone(curve.knots.size)
+  first = curve.knots.first() else return
+  var pitch = 0
+  for knot in curve.knots { pitch = pitch.gcd(knot.x - first.x) }
+  for number in [curve.x_exponent, curve.y_exponent, first.x, first.y, pitch] {
+    writer.lone(number)
+  }
+
+  var runs = Field(), rises = Field()
+  for i in 1..curve.knots.size {
+    writer.unsigned(edit runs, u64((curve.knots[i].x - curve.knots[i - 1].x) / pitch - 1))
+    writer.signed(edit rises, curve.knots[i].y - curve.knots[i - 1].y)
+  }
+}
+
+fn read_curve(edit reader: Reader) -> Curve {
+  count = reader.item_count()
+  if count == 0 { return Curve {} }
+  x_exponent = Exponent.of(reader.lone()) else fail Malformed {}
+  y_exponent = Exponent.of(reader.lone()) else fail Malformed {}
+  var x = Coordinate.of(reader.lone()) else fail Malformed {}
+  var y = Coordinate.of(reader.lone()) else fail Malformed {}
+  pitch = Size.of(reader.lone()) else fail Malformed {}
+  if count > 1 and pitch == 0 { fail Malformed {} }
+  var knots: List<Knot> = [Knot { x, y }], runs = Field(), rises = Field()
+  for _ in 1..count {
+    x = Coordinate.of(x + (i128(reader.unsigned(edit runs)) + 1) * pitch) else fail Malformed {}
+    y = Coordinate.of(y + i128(reader.signed(edit rises))) else fail Malformed {}
+    knots.push(Knot { x, y })
+  }
+
+  Curve { x_exponent, y_exponent, knots }
+}
+
+fn write_noise(edit writer: Writer, jitter: Noise) {
+  writer.fixed(jitter.seed, 32)
+  writer.fixed(jitter.fresh, 8)
+  writer.lone(jitter.layers.size)
+  for layer in jitter.layers {
+    writer.lone(layer.width)
+    writer.fixed(layer.strength, 8)
+  }
+
+  var rises = Field(), previous = 0
+  for entry in jitter.shape {
+    writer.signed(edit rises, entry - previous)
+    previous = entry
+  }
+}
+
+fn read_noise(edit reader: Reader, step: Step) -> Noise {
+  seed = u32.wrap(reader.fixed(32))
+  fresh = u8.wrap(reader.fixed(8))
+  layers = List.filled_by(reader.item_count(), _ => {
+    width = noise.Width.of(reader.lone()) else fail Malformed {}
+    if width * step > noise.longest_memory { fail Malformed {} }
+    Layer { width, strength: u8.wrap(reader.fixed(8)) }
+  })
+
+  if layers.size > noise.max_layers { fail Malformed {} }
+  var shape = [i32(0); noise.shape_size], rises = Field(), previous = i32(0)
+  for edit entry in shape {
+    entry = i32.of(i128(reader.signed(edit rises)) + previous) else fail Malformed {}
+    previous = entry
+  }
+
+  Noise { seed, fresh, layers, shape }
+}
+
+// What the earlier days of a series have taught the code. A day's number, its total and each sample
+// of an incident are written as their change from the one before.
+type History {
+  number: Int = times.earliest / times.day - 1,
+  total: Int = 0,
+  mark: Int = 0,
+  stretch_sizes: Field = Field(),
+  total_changes: Field = Field(),
+  first_marks: Field = Field(),
+  later_marks: Field = Field(),
+}
+
+// These numbers are nearly always 0, which then takes one bit.
+fn write_rare(edit writer: Writer, number: Int) {
+  var field = Field()
+  writer.unsigned(edit field, u64(number))
+}
+
+fn read_rare(edit reader: Reader) -> Size {
+  var field = Field()
+  Size.of(reader.unsigned(edit field)) else fail Malformed {}
+}
+
+fn History.write_day(edit self, edit writer: Writer, layout: Layout, day: Day) {
+  write_rare(edit writer, day.number - @number - 1)
+  @number = day.number
+
+  // The last stretch has the rest of the day, so it needs no size.
+  for i, stretch in day.stretches {
+    write_rare(edit writer, Int(stretch.content))
+    is_last = i == day.stretches.size - 1
+    writer.flag(is_last)
+    if not is_last { writer.unsigned(edit @stretch_sizes, u64(stretch.size - 1)) }
+  }
+
+  if not day.incidents.is_empty() { write_rare(edit writer, day.halvings) }
+  ruler = layout.ruler(day.halvings)
+  var written = 0
+  for stretch in day.stretches {
+    if stretch.content is not :incident { continue }
+    for i, value in day.incidents[written..written + stretch.size] {
+      edit field = if i == 0 { @first_marks } else { @later_marks }
+      writer.signed(edit field, ruler.nearest_mark(value) - @mark)
+      @mark = ruler.nearest_mark(value)
+    }
+
+    written += stretch.size
+  }
+
+  if layout.kind is :count {
+    writer.signed(edit @total_changes, day.total - @total)
+    @total = day.total
+  }
+}
+
+fn History.read_day(edit self, edit reader: Reader, layout: Layout) -> Day {
+  number = DayNumber.of(i128(@number) + 1 + read_rare(edit reader)) else fail Malformed {}
+  @number = number
+  var day = Day { number, stretches: @read_stretches(edit reader, layout.grid.slot_count(number)) }
+
+  if day.stretches.any(stretch => stretch.content is :incident) {
+    day.halvings = Halvings.of(read_rare(edit reader)) else fail Malformed {}
+  }
+
+  ruler = layout.ruler(day.halvings)
+  for stretch in day.stretches {
+    if stretch.content is not :incident { continue }
+    for i in 0..stretch.size {
+      edit field = if i == 0 { @first_marks } else { @later_marks }
+      change = reader.signed(edit field)
+      @mark = @mark.checked_add(change) else fail Malformed {}
+      day.incidents.push(ruler.value_at(@mark))
+    }
+  }
+
+  if layout.kind is :count {
+    @total = @total.checked_add(reader.signed(edit @total_changes)) else fail Malformed {}
+    day.total = @total
+    if not day.can_reach_total(layout.usual) { fail Malformed {} }
+  }
+
+  day
+}
+
+fn History.read_stretches(edit self, edit reader: Reader, slot_count: Int) -> List<Stretch> {
+  var stretches = List<Stretch>(), left = slot_count
+  loop {
+    content = Content.all.get(read_rare(edit reader)) else fail Malformed {}
+    is_last = reader.flag()
+    size = if is_last { i128(left) } else { i128(reader.unsigned(edit @stretch_sizes)) + 1 }
+    if size < 1 or size > left { fail Malformed {} }
+    stretches.push(Stretch { content, size: Int(size) })
+    left -= Int(size)
+    if is_last { return stretches }
+  }
+}

@@ -1,0 +1,62 @@
+import ./examples { Pace, Piece }
+import ./packing
+import ./times { Window }
+
+fn recipe_of(take series: List<Series>) -> Recipe {
+  Recipe { time_column: "t", time_style: :unix, series }
+}
+
+fn traffic_file() -> List<u8> {
+  encode(recipe_of([packing.pack(examples.traffic(), :count, 5, 1)]))
+}
+
+fn with_new_checksum(bytes: [u8]) -> List<u8> {
+  var sealed = copy bytes[..bytes.size - 4]
+  sealed.put_le32(crc.crc32(0, sealed))
+  sealed
+}
+
+test "any recipe reads back the same" (
+  pieces: List<Piece>,
+  pace: Pace,
+  start: i32,
+  kind: days.Kind,
+  error: Tolerance,
+) {
+  series = examples.made_of(pieces, pace, start, kind is :count)
+  recipe = recipe_of([packing.pack(series, kind, error, 1), packing.pack(series, :gauge, 0, 2)])
+  expect decode(encode(recipe)) == recipe
+}
+
+test "every flipped bit and every cut is noticed" {
+  bytes = traffic_file()
+  for at in magic.size..bytes.size {
+    expect decode(bytes[..at]) fails :damaged
+    for bit in 0..8 {
+      var flipped = copy bytes
+      flipped[at] ^= u8(1) << bit
+      expect decode(flipped) fails :damaged
+    }
+  }
+}
+
+test "other files and other versions" {
+  expect decode(each("", "time,requests\n")) fails :not_a_recipe
+  var bytes = traffic_file()
+  bytes[magic.size] = 2
+  expect decode(with_new_checksum(bytes)) fails :other_version
+}
+
+test "a forged recipe is refused, or else keeps to its own range and totals" {
+  bytes = traffic_file()
+  for bit in 8 * (magic.size + 1)..8 * (bytes.size - 4) {
+    var forged = copy bytes
+    forged[bit / 8] ^= u8(1) << (bit % 8)
+    recipe = decode(with_new_checksum(forged)) catch _ { continue }
+    for series in recipe.series {
+      values = series.restore(Window {}).values
+      expect values.all(value => series.layout.range.has(value))
+      if series.layout.kind is :count { expect values.sum() == series.days.sum(day => day.total) }
+    }
+  }
+}
