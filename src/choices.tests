@@ -1,0 +1,43 @@
+fn column(take values: List<Value>, places: numbers.Places = 0) -> metrics.Series {
+  metrics.Series { name: "a=b", places, moments: List.filled_by(values.size, i => i), values }
+}
+
+fn with_errors(errors: [Str]) -> Choices {
+  var choices = Choices {}
+  for error in errors { expect choices.add_error(error) }
+  choices
+}
+
+test "only nonnegative whole numbers are counts, and only if the user doesn't object" {
+  expect Choices {}.kind_of(column([0, 7])) == :count
+  expect Choices {}.kind_of(column([0, -7])) == :gauge
+  expect Choices {}.kind_of(column([0, 75], places: 1)) == :gauge
+  expect Choices { gauges: ["a=b"] }.kind_of(column([0, totals.max_count + 1])) == :gauge
+  expect Choices {}.kind_of(column([0, totals.max_count + 1])) fails Invalid { .. }
+}
+
+test "an error is rounded down to the series' last place" {
+  series = column([10_000, -30_000], places: 2)
+  expect Choices {}.tolerance_of(series) == 200
+  expect with_errors(["2.5%"]).tolerance_of(series) == 500
+  expect with_errors(["0.259"]).tolerance_of(series) == 25
+  expect with_errors(["a=b=0", "7"]).tolerance_of(series) == 0
+  expect with_errors([each("1e17", "9e17%")]).tolerance_of(series) == numbers.max_value
+}
+
+test "digits that were cut count against the error" {
+  series = metrics.Series { ..column([5], places: 2), is_cut: true }
+  expect with_errors(["0.1"]).tolerance_of(series) == 9
+  expect with_errors(["0"]).tolerance_of(series) fails Invalid { .. }
+}
+
+test "errors that make no sense" {
+  var choices = Choices {}
+  expect not choices.add_error(each("", "-1", "%", "5%%", "x=", "much"))
+}
+
+test "a misspelled name isn't ignored" {
+  original = Metrics { time_column: "t", time_style: :unix, series: [column([1])] }
+  choices = each(Choices { gauges: ["b"] }, with_errors(["b=1"]))
+  expect choices.pack(original) fails Invalid { message: "there's no series called b" }
+}
