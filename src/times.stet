@@ -27,6 +27,10 @@ pub fn Window.of_day(number: DayNumber) -> Window {
   Window { from: number * day, to: (number + 1) * day }
 }
 
+pub fn Window.within(self, other: Window) -> Window {
+  Window { from: max(@from, other.from), to: min(@to, other.to) }
+}
+
 // Returns the start and end of the part of `moments`, which are in order, that's in the window.
 pub fn Window.span_in(self, moments: [Time]) -> (Int, Int) {
   start = moments.partition_point(moment => moment < @from)

@@ -1,0 +1,61 @@
+// Writes regenerated samples as CSV, in the shape that they were read in.
+import csv
+import parallel
+import ./numbers
+import ./recipes { Recipe }
+import ./times { DayNumber, Time, Window }
+
+// This many days are regenerated side by side, and written before the next are begun.
+const days_at_once = 16
+
+// Passes the CSV to `add` in pieces. A moment gets a row if any series has a sample then.
+pub fn write_samples<E>(recipe: Recipe, window: Window, add: fn([u8]) fails E) {
+  add(csv_row([recipe.time_column] + recipe.series.map(series => series.name)))
+  var day_numbers: List<DayNumber> =
+    recipe.series.flat_map(series => series.days_in(window).map(day => day.number))
+  day_numbers.sort()
+  day_numbers.dedup()
+  for batch in day_numbers.chunks(days_at_once) {
+    for rows in parallel.map(
+      batch,
+      number => rows_in(recipe, window.within(Window.of_day(number))),
+    ) {
+      add(rows)
+    }
+  }
+}
+
+fn csv_row(cells: [Text]) -> Text {
+  var writer = csv.Writer.for_programs(',', line_ending: :lf)
+  writer.write_row(cells)
+  writer.take_text()
+}
+
+fn rows_in(recipe: Recipe, window: Window) -> List<u8> {
+  columns = recipe.series.map(series => series.restore(window))
+  var output = List<u8>(), clock = times.Writer(recipe.time_style)
+  var positions = List.filled(columns.size, 0)
+  while next_moment(columns, positions) is some(moment) {
+    clock.write(edit output, moment)
+    for i, column in columns {
+      output.push(',')
+      if column.moments.get(positions[i]) == moment {
+        numbers.write(edit output, column.values[positions[i]], recipe.series[i].places)
+        positions[i] += 1
+      }
+    }
+
+    output.push('\n')
+  }
+
+  output
+}
+
+fn next_moment(columns: [recipes.Samples], positions: [Int]) -> Time? {
+  var earliest = Int.max_value()
+  for i, column in columns {
+    if column.moments.get(positions[i]) is some(moment) { earliest = min(earliest, moment) }
+  }
+
+  Time.of(earliest)
+}
