@@ -3,6 +3,7 @@ import cli
 import io
 import system
 import ./choices { Choices }
+import ./comparisons { Report }
 import ./exports
 import ./metrics { Invalid, Metrics }
 import ./recipe_files
@@ -11,8 +12,10 @@ import ./times { Time, Window }
 
 // Replaces months of metrics with a few kilobytes, and regenerates believable charts from them.
 type Command =
-  | pack(metrics: cli.FileOrDash, Pack)   // turn a CSV of metrics into a recipe
-  | restore(recipe: cli.File, Selection)  // print regenerated metrics as CSV
+  | pack(metrics: cli.FileOrDash, Pack)            // turn a CSV of metrics into a recipe
+  | restore(recipe: cli.File, Selection, Restore)  // print regenerated metrics as CSV
+  // print original and restored statistics
+  | compare(recipe: cli.File, metrics: cli.FileOrDash, Selection)
 
 data Pack {
   out: cli.File,       // where to save the recipe
@@ -27,7 +30,12 @@ data Selection {
   series: List<Text>,  // only this series
 }
 
+data Restore {
+  compare: cli.FileOrDash?,  // also compare with the original, on standard error
+}
+
 Command is cli.Cli
+Restore is cli.Cli { compare as "--compare METRICS" }
 
 Pack is cli.Cli {
   out as "-o --out RECIPE", errors as "--error AMOUNT", gauges as "--gauge NAME"
@@ -37,10 +45,13 @@ Selection is cli.Cli {
   from as "--from TIME", to as "--to TIME", series as "--series NAME"
 }
 
+data BrokenPromise {}
+
 fn main() -> u8 {
   command = cli.read<Command>("recipe") catch e { return cli.report(e) }
   run(command) catch e {
     return match e {
+      BrokenPromise(_) => io.report(1, "recipe: the incidents or totals don't match these metrics")
       Invalid(invalid) => io.report(2, "recipe: {system.unquoted_line(invalid.message)}")
       io.Error(failure) => io.report(3, "recipe: {failure}")
     }
@@ -52,11 +63,28 @@ fn main() -> u8 {
 fn run(command: Command) {
   match command {
     :pack(input, options) => pack(input.path(), options)
-    :restore(file, selection) => {
-      (recipe, window) = select(file, selection)
-      io.with_stdout(add => exports.write_samples(recipe, window, add))
-    }
+    :restore(file, selection, options) => restore(file, selection, options)
+    :compare(file, original, selection) => compare(file, original.path(), selection)
   }
+}
+
+fn restore(file: cli.File, selection: Selection, options: Restore) {
+  (recipe, window) = select(file, selection)
+  report = options.compare.map(
+    original => comparisons.report(read_metrics(original.path()), recipe, window)
+  )
+  io.with_stdout(add => exports.write_samples(recipe, window, add))
+  if report is some(found) {
+    io.print_error(found.text.trim_end())
+    if not found.keeps_promises { fail BrokenPromise {} }
+  }
+}
+
+fn compare(file: cli.File, original: Path?, selection: Selection) {
+  (recipe, window) = select(file, selection)
+  report = comparisons.report(read_metrics(original), recipe, window)
+  io.write_stdout(report.text)
+  if not report.keeps_promises { fail BrokenPromise {} }
 }
 
 fn pack(input: Path?, options: Pack) {

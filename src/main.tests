@@ -46,6 +46,28 @@ test "a window includes its start but not its end, and invents nothing" with sce
   })
 }
 
+test "a comparison, alone or along with the samples" with scenarios {
+  with_tool(() => {
+    alone = run_command("compare r in.csv --series load --from 2026-03-02")
+    expect alone.exit_code == 0 and alone.stdout.starts_with("load (gauge, 2 samples)\n")
+    along = run_command("restore r --series load --from 2026-03-02 --compare in.csv")
+    expect along.stderr == alone.stdout and along.stdout.lines().size == 3
+  })
+}
+
+test "a comparison with other metrics doesn't pass" with scenarios {
+  with_tool(() => {
+    changed = run_command(
+      each("compare r -", "restore r --compare -"),
+      input: steady.replace("Z,1,\n", "Z,2,\n"),
+    )
+    expect changed.exit_code == 1
+    expect (changed.stdout + changed.stderr).contains("daily totals: 1 of 2 exact")
+    expect run_command("compare r other.csv")
+      == refusal(2, "the metrics have no series called up, or not")
+  })
+}
+
 test "each refusal" with scenarios {
   with_tool(() => {
     expect run_command("pack in.csv -o in.csv")

@@ -14,6 +14,14 @@ pub fn deviation(xs: [F64]) -> F64 {
   (math.sum_of(xs, x => (x - center) * (x - center)) / F64(xs.size)).sqrt()
 }
 
+// Returns none if the items don't vary, or there are none.
+pub fn correlation_with_next(xs: [F64]) -> F64? {
+  if xs.is_empty() or range(xs) == 0.0 { return none }
+  center = mean(xs)
+  products = math.sum_of_pairs(xs[1..], xs[..xs.size - 1], (x, y) => (x - center) * (y - center))
+  products / math.sum_of(xs, x => (x - center) * (x - center))
+}
+
 pub fn range(xs: [F64]) -> F64 {
   var low = xs[0], high = xs[0]
   for x in xs { (low, high) = (min(low, x), max(high, x)) }

@@ -31,6 +31,10 @@ pub fn Window.within(self, other: Window) -> Window {
   Window { from: max(@from, other.from), to: min(@to, other.to) }
 }
 
+pub fn Window.whole_days(self) -> Window {
+  Window { from: @from.round_down(day), to: @to.round_up(day) }
+}
+
 // Returns the start and end of the part of `moments`, which are in order, that's in the window.
 pub fn Window.span_in(self, moments: [Time]) -> (Int, Int) {
   start = moments.partition_point(moment => moment < @from)
