@@ -10,7 +10,7 @@ import ./stats
 import ./times { Time, Window }
 
 // A check of the whole days that a window touches. Only a count's days have totals.
-pub data Audit {
+data Audit {
   incident_samples: Size = 0,
   worst_error: Int = 0,
   totals: Size = 0,
@@ -35,12 +35,12 @@ data Comparison { sample_count: Size, figures: (Figures, Figures)?, audit: Audit
 
 pub data Report { text: Text, keeps_promises: Bool }
 
-pub fn Audit.passes(self, series: recipes.Series) -> Bool {
+fn Audit.passes(self, series: recipes.Series) -> Bool {
   @worst_error <= series.layout.error and @wrong_totals == 0
 }
 
 // Fails if the original's samples in those days aren't at the same moments as the recipe's.
-pub fn audit(original: metrics.Series, series: recipes.Series, window: Window) -> Audit {
+fn audit(original: metrics.Series, series: recipes.Series, window: Window) -> Audit {
   mismatch = Invalid { message: "the recipe's {series.name} wasn't made from these metrics" }
   if original.places != series.places { fail mismatch }
   var found = Audit {}, (start, end) = window.whole_days().span_in(original.moments)
@@ -63,6 +63,16 @@ pub fn audit(original: metrics.Series, series: recipes.Series, window: Window) -
 
   if start != end { fail mismatch }
   found
+}
+
+// Audits every day of a recipe that was just made from `original`.
+pub fn passes_audit(original: Metrics, recipe: Recipe) -> Bool {
+  passes = parallel.filled_by(original.series.size, i => {
+    found = audit(original.series[i], recipe.series[i], Window {}) catch _ { return false }
+    found.passes(recipe.series[i])
+  })
+
+  passes.all(has_passed => has_passed)
 }
 
 pub fn report(original: Metrics, recipe: Recipe, window: Window) -> Report {

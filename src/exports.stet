@@ -25,7 +25,7 @@ pub fn write_samples<E>(recipe: Recipe, window: Window, add: fn([u8]) fails E) {
   }
 }
 
-fn csv_row(cells: [Text]) -> Text {
+pub fn csv_row(cells: [Text]) -> Text {
   var writer = csv.Writer.for_programs(',', line_ending: :lf)
   writer.write_row(cells)
   writer.take_text()

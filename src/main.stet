@@ -8,6 +8,7 @@ import ./exports
 import ./metrics { Invalid, Metrics }
 import ./recipe_files
 import ./recipes { Recipe }
+import ./summaries
 import ./times { Time, Window }
 
 // Replaces months of metrics with a few kilobytes, and regenerates believable charts from them.
@@ -16,6 +17,7 @@ type Command =
   | restore(recipe: cli.File, Selection, Restore)  // print regenerated metrics as CSV
   // print original and restored statistics
   | compare(recipe: cli.File, metrics: cli.FileOrDash, Selection)
+  | incidents(recipe: cli.File, Selection)  // list the incidents as CSV
 
 data Pack {
   out: cli.File,       // where to save the recipe
@@ -65,6 +67,10 @@ fn run(command: Command) {
     :pack(input, options) => pack(input.path(), options)
     :restore(file, selection, options) => restore(file, selection, options)
     :compare(file, original, selection) => compare(file, original.path(), selection)
+    :incidents(file, selection) => {
+      (recipe, window) = select(file, selection)
+      io.write_stdout(summaries.incident_list(recipe, window))
+    }
   }
 }
 
@@ -101,8 +107,14 @@ fn pack(input: Path?, options: Pack) {
     fail Invalid { message: "the recipe would overwrite the metrics" }
   }
 
-  bytes = recipe_files.encode(chosen.pack(read_metrics(input)))
+  original = read_metrics(input)
+  bytes = recipe_files.encode(chosen.pack(original))
+
+  // The user may well delete the original, so the very bytes that are saved are tried first.
+  recipe = recipe_files.decode(bytes) catch _ { panic("a new recipe can't be read") }
+  if not comparisons.passes_audit(original, recipe) { panic("a new recipe breaks its promises") }
   io.save_or_print(options.out.path(), add => add(bytes))
+  io.print_error("{summaries.overview(recipe)}{bytes.size.with_commas()} bytes")
 }
 
 fn read_metrics(input: Path?) -> Metrics {

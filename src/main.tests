@@ -68,6 +68,16 @@ test "a comparison with other metrics doesn't pass" with scenarios {
   })
 }
 
+test "pack says what it found, and the incidents can be listed" with scenarios {
+  rows = List.filled_by(500, i => "{60 * i},{Int(i != 200)}\n")
+  with_tool(() => {
+    packed = run_command("pack - -o up", input: "t,up\n" + rows.join(""))
+    expect packed.stderr.lines()[1].words().list() == ["up", "count", "500", "1", "0"]
+    expect run_command("incidents up").stdout
+      == "series,first,last,samples,min,max\nup,12000,12000,1,0,0\n"
+  })
+}
+
 test "each refusal" with scenarios {
   with_tool(() => {
     expect run_command("pack in.csv -o in.csv")
