@@ -6,6 +6,7 @@
 // correlation falls in a straight line to 0 at its width, so a mix of layers can follow any
 // correlation that falls ever more slowly. The sums are integers, so they're the same wherever a
 // run starts.
+import math
 import splitmix
 import ./stats
 import ./times { Step }
@@ -82,8 +83,9 @@ fn Noise.shaped(self, normal: F64) -> F64 {
   (low + (high - low) * (position - F64(entry))) * shape_unit
 }
 
-// Fits noise to values whose standard deviation is near 1. The moments may have gaps.
-pub fn fit(moments: [Int], values: [F64], step: Step, seed: u32) -> Noise {
+// Fits noise to values whose standard deviation is near 1. The moments may have gaps. Where the
+// persistence varies, the values with the most weight decide it.
+pub fn fit(moments: [Int], values: [F64], weights: [F64], step: Step, seed: u32) -> Noise {
   var noise = Noise { seed, fresh: 255, layers: [], shape: [0; shape_size] }
   if values.is_empty() { return noise }
   fractions = List.filled_by(shape_size, entry => {
@@ -94,10 +96,15 @@ pub fn fit(moments: [Int], values: [F64], step: Step, seed: u32) -> Noise {
     noise.shape[entry] = i32((quantile / shape_unit).round().to_int() else panic("it's finite"))
   }
 
-  variance = stats.deviation(values).powi(2)
+  mean = math.dot(values, weights) / math.sum(weights)
+  variance = math.sum_of_pairs(
+    values,
+    weights,
+    (value, weight) => weight * (value - mean) * (value - mean),
+  ) / math.sum(weights)
   if variance == 0.0 { return noise }
   lags = lags_up_to(min(longest_memory / step, values.size / 8))
-  var forgotten = lags.map(lag => forgotten_after(moments, values, lag * step, variance))
+  var forgotten = lags.map(lag => forgotten_after(moments, values, weights, lag * step, variance))
   forgotten[lags.size - 1] = 1.0
   noise.follow(lags, forgotten)
   noise
@@ -116,17 +123,23 @@ fn lags_up_to(longest: Int) -> List<Width> {
 }
 
 // Returns 1 minus the correlation of the values that are `delay` seconds apart, and at most 1.
-fn forgotten_after(moments: [Int], values: [F64], delay: Int, variance: F64) -> F64 {
-  var squares = 0.0, pairs = 0, earlier = 0
+fn forgotten_after(
+  moments: [Int],
+  values: [F64],
+  weights: [F64],
+  delay: Int,
+  variance: F64,
+) -> F64 {
+  var squares = 0.0, total_weight = 0.0, earlier = 0
   for i, moment in moments {
     while moments[earlier] < moment - delay { earlier += 1 }
     if moments[earlier] == moment - delay {
-      squares += (values[i] - values[earlier]) * (values[i] - values[earlier])
-      pairs += 1
+      squares += weights[i] * (values[i] - values[earlier]) * (values[i] - values[earlier])
+      total_weight += weights[i]
     }
   }
 
-  if pairs == 0 { 1.0 } else { min(squares / F64(pairs) / (2.0 * variance), 1.0) }
+  if total_weight == 0.0 { 1.0 } else { min(squares / total_weight / (2.0 * variance), 1.0) }
 }
 
 // Chooses the layers that forget that much after each lag. Each layer forgets at a steady rate

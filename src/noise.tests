@@ -12,7 +12,8 @@ fn textbook_noise(memory: F64) -> List<F64> {
 }
 
 fn imitation_of(values: [F64]) -> List<F64> {
-  fit(List.filled_by(values.size, i => 60 * i), values, 60, 1).generate(-500, values.size)
+  fit(List.filled_by(values.size, i => 60 * i), values, List.filled(values.size, 1.0), 60, 1)
+    .generate(-500, values.size)
 }
 
 fn correlation(values: [F64], lag: Size) -> F64 {
@@ -46,8 +47,15 @@ test "a slow drift under fresh noise is kept" {
   expect correlation(imitation_of(original), 20).is_near(correlation(original, 20), 0.06)
 }
 
+test "the values with the most weight decide the persistence" {
+  values = textbook_noise(0.0) + textbook_noise(0.9)
+  weights = List.filled_by(values.size, i => if i < sample_count { 1.0 } else { 100.0 })
+  noise = fit(List.filled_by(values.size, i => 60 * i), values, weights, 60, 1)
+  expect correlation(noise.generate(0, sample_count), 1).is_near(0.9, 0.03)
+}
+
 test "another seed gives other noise" {
-  noise = fit([0, 1, 2, 3], [-1.0, 1.0, 0.5, -0.5], 1, 1)
+  noise = fit([0, 1, 2, 3], [-1.0, 1.0, 0.5, -0.5], List.filled(4, 1.0), 1, 1)
   expect noise.generate(0, 10) != Noise { ..noise, seed: 2 }.generate(0, 10)
 }
 

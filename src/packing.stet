@@ -66,20 +66,24 @@ fn empty(name: Str) -> recipes.Series {
     },
     baseline: baselines.Baseline { is_proportional: false },
     spread: Spread {},
-    noise: noise.fit([], [], times.day, 0),
+    noise: noise.fit([], [], [], times.day, 0),
     days: [],
   }
 }
 
 fn fit_noise(take residuals: Residuals, spread: Spread, step: Step, seed: u32) -> Noise {
-  if residuals.misses.is_empty() { return noise.fit([], [], step, seed) }
+  if residuals.misses.is_empty() { return noise.fit([], [], [], step, seed) }
   deviations = spread.at(residuals.moments, residuals.expected)
   for i, deviation in deviations { residuals.misses[i] /= deviation }
 
   // Where there's next to no jitter, what's left is the baseline's error, and nothing to imitate.
   least = stats.root_mean_square(deviations) / 10.0
   residuals.keep_where(i => deviations[i] > least)
-  noise.fit(residuals.moments, residuals.misses, step, seed)
+
+  // Wide jitter is what shows on a chart, so its persistence is the one to match.
+  weights =
+    deviations.filter_map(deviation => if deviation > least { deviation * deviation } else { none })
+  noise.fit(residuals.moments, residuals.misses, weights, step, seed)
 }
 
 fn usual_range(values: [Value], is_incident: [Bool]) -> Range? {
