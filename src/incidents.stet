@@ -20,11 +20,14 @@ const max_lull = 3
 
 // Returns whether each sample is part of an incident. There has to be at least one sample.
 pub fn find(residuals: Residuals, step: Step) -> List<Bool> {
-  // The baseline is itself only so accurate, and a miss of under a last digit means nothing.
-  least_spread = max(0.002 * stats.range(residuals.expected), 0.15)
   spread = spreads.fit(residuals, step, has_incidents: true)
-  var scores = List<F64>(), lively = List<F64>()
   deviations = spread.at(residuals.moments, residuals.expected)
+
+  // A miss means nothing if it's within the baseline's own accuracy, well under a last digit, or
+  // small beside the jitter at other hours.
+  least_spread =
+    max(max(0.002 * stats.range(residuals.expected), 0.15), 0.4 * stats.mean(deviations))
+  var scores = List<F64>(), lively = List<F64>()
   for i, deviation in deviations {
     scores.push(residuals.misses[i] / max(deviation, least_spread))
     if deviation > least_spread { lively.push(scores[i]) }

@@ -49,3 +49,15 @@ test "rare events that happen all the time aren't" {
   expect found_in(List.filled_by(sample_count, _ => if rng.chance(0.02) { 0.98 } else { -0.02 }))
     == []
 }
+
+test "a flutter in a usually still hour isn't, if other hours jitter more" {
+  moments = List.filled_by(sample_count, i => 60 * i)
+  expected = moments.map(moment => if moment % times.day < 8 * times.hour { 100.0 } else { 60.0 })
+  var misses = jitter(0.0)
+  for i, level in expected {
+    if level == 100.0 { misses[i] = 0.0 }
+  }
+
+  misses[200] = -8.0
+  expect not find(Residuals { moments, expected, misses }, 60).has(true)
+}
