@@ -83,6 +83,16 @@ fn Noise.shaped(self, normal: F64) -> F64 {
   (low + (high - low) * (position - F64(entry))) * shape_unit
 }
 
+// Returns the same noise, with that share of its width.
+pub fn Noise.narrowed(self, share: F64) -> Noise {
+  var narrow = copy self
+  for edit entry in narrow.shape {
+    entry = i32((F64(entry) * share).round().to_int() else panic("it's finite"))
+  }
+
+  narrow
+}
+
 // Fits noise to values whose standard deviation is near 1. The moments may have gaps. Where the
 // persistence varies, the values with the most weight decide it.
 pub fn fit(moments: [Int], values: [F64], weights: [F64], step: Step, seed: u32) -> Noise {

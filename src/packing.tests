@@ -1,3 +1,5 @@
+import math { tau }
+import random
 import ./examples { Pace, Piece }
 import ./times { Time }
 
@@ -74,4 +76,30 @@ test "any window is that part of the whole" (
     expect part.moments == inside.map(i => whole.moments[i])
     expect part.values == inside.map(i => whole.values[i])
   }
+}
+
+// Returns a week of counts by the minute, and what its recipe makes of them.
+fn counts_and_imitation(count: fn(Int) -> Int) -> (List<Value>, List<Value>) {
+  moments: List<Time> = List.filled_by(7 * 1440, i => 60 * i)
+  original = metrics.Series { name: "x", moments, values: moments.map(moment => count(moment)) }
+  (original.values, pack(original, :count, 0, 1).restore(Window {}).values)
+}
+
+fn wave(moment: Int) -> F64 { (tau * F64(moment) / F64(times.day)).sin() }
+
+test "small counts jitter as widely as they did" {
+  var rng = random.new(1)
+  (original, restored) = counts_and_imitation(
+    moment => List.filled_by(10, _ => Int(rng.chance(0.05 + 0.04 * wave(moment)))).sum()
+  )
+  wanted = stats.deviation(original.map(value => F64(value)))
+  expect stats.deviation(restored.map(value => F64(value))).is_near(wanted, 0.04 * wanted)
+}
+
+test "a count that seldom changes doesn't flicker" {
+  (original, restored) = counts_and_imitation(moment => {
+    (6.0 + 2.5 * wave(moment) + 0.15 * wave(moment * 3 / 7)).to_int_clamped()
+  })
+
+  expect restored.chunks_by(value => value).size <= 3 * original.chunks_by(value => value).size
 }

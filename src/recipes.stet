@@ -3,12 +3,15 @@
 // A day is always regenerated whole, from nothing but its own record and the series' curves, and a
 // window is then cut from its days. That's why overlapping requests agree, and why none of them
 // needs the earlier history.
+import math
 import splitmix
 import ./baselines { Baseline }
 import ./days { Day, Layout }
 import ./noise { Noise }
 import ./numbers { Places, Value }
+import ./rounding { Range }
 import ./spreads { Spread }
+import ./stats
 import ./times { Time, Window }
 import ./totals
 
@@ -58,24 +61,52 @@ fn Series.restore_day(self, day: Day) -> Samples {
   }
 
   luck = u32.wrap(splitmix.mix(u64.wrap(day.number) ^ (u64(@noise.seed) << 32)))
-  values = day_values(@layout, day, is_incident, @imitate(ordinary_moments), luck)
+  values = day_values(@layout, day, is_incident, @imitate(day, ordinary_moments), luck)
   Samples { moments, values, is_incident }
 }
 
-// Returns the baseline plus noise at each of a day's moments.
-fn Series.imitate(self, moments: [Int]) -> List<F64> {
+// Returns the baseline plus noise at each of a day's ordinary moments.
+fn Series.imitate(self, day: Day, moments: [Int]) -> List<F64> {
   first = moments.first() else return []
   grid = @layout.grid
   first_slot = grid.slot(first)
   jitter = @noise.generate(first_slot, grid.slot(moments[moments.size - 1]) - first_slot + 1)
   var values = @baseline.at(moments), slot = 0
-  for i, spread in @spread.at(moments, values) {
+  spreads = @spread.at(moments, values)
+  for i, spread in spreads {
     if grid.moment(first_slot + slot) != moments[i] { slot = grid.slot(moments[i]) - first_slot }
     values[i] += spread * jitter[slot]
     slot += 1
   }
 
+  if @layout.kind is :count and is_coarse(spreads) {
+    lean_toward(edit values, spreads, @layout.usual, F64(day.total - day.incidents.sum()))
+  }
+
   values
+}
+
+// Whether the jitter is so narrow that rounding to the last digit changes how it looks.
+pub fn is_coarse(spreads: [F64]) -> Bool { stats.mean(spreads) < 2.0 }
+
+// Shifts the values by up to four spreads, so that once rounded they add up to about `total`.
+// Settling alone would scatter single units over the day, which in a count of 3 or 4 looks like
+// flicker. This moves the values that were nearly rounded the other way.
+fn lean_toward(edit values: [F64], spreads: [F64], usual: Range, total: F64) {
+  (low, high) = (F64(usual.low), F64(usual.high))
+  var shift = 0.0, stride = 2.0
+  for _ in 0..10 {
+    sum = math.sum_of_pairs(
+      values,
+      spreads,
+      (value, spread) => (value + shift * spread).round_half_even().clamp(low, high),
+    )
+    if sum == total { break }
+    shift += if sum < total { stride } else { -stride }
+    stride /= 2.0
+  }
+
+  for i, spread in spreads { values[i] += shift * spread }
 }
 
 // Turns an imitation of a day's ordinary samples into the day's values. Whatever the imitation is,
