@@ -1,16 +1,19 @@
 // A baseline is what a series would do without jitter or incidents: a slow trend, a daily rhythm,
-// and what each day of the week adds to that.
+// what each day of the week adds to that, and how strongly each particular day followed them.
 import ./curves { Curve, Point }
 import ./stats
 import ./times { Step, Time, day, hour, week }
 
 // A proportional baseline's rhythms are fractions of the trend, so they grow with it, as traffic's
-// do. Otherwise they're amounts. The curves' x is in seconds: of Unix time, the day and the week.
+// do. Otherwise they're amounts. `swing` is the share by which the rhythms rise further than usual
+// above the day's low point, as in -0.5 on a holiday. Each curve's x is in seconds: of the day or
+// the week for a rhythm, and otherwise of Unix time.
 pub data Baseline {
   is_proportional: Bool,
   trend: Curve = Curve {},
   daily: Curve = Curve {},
   weekly: Curve = Curve {},
+  swing: Curve = Curve {},
 }
 
 // Returns the expected value at each moment.
@@ -28,13 +31,25 @@ fn Baseline.trend_at(self, moments: [Int]) -> List<F64> {
   @trend.heights(moments.map(moment => F64(moment)))
 }
 
-fn Baseline.rhythm_at(self, moments: [Int]) -> List<F64> {
-  var rhythm = @daily.heights(moments.map(moment => F64(moment.floor_mod(day))))
-  for i, extra in @weekly.heights(moments.map(moment => F64(moment.floor_mod(week)))) {
-    rhythm[i] += extra
-  }
+fn Baseline.swing_at(self, moments: [Int]) -> List<F64> {
+  @swing.heights(moments.map(moment => F64(moment)))
+}
 
+fn Baseline.rhythm_at(self, moments: [Int]) -> List<F64> {
+  var rhythm = @usual_rhythm_at(moments)
+  (_, trough) = @daily.lowest() else return rhythm
+  for i, swing in @swing_at(moments) { rhythm[i] += swing * (rhythm[i] - trough) }
   rhythm
+}
+
+fn Baseline.usual_rhythm_at(self, moments: [Int]) -> List<F64> {
+  var rhythm = repeated(@daily, day, moments)
+  for i, extra in repeated(@weekly, week, moments) { rhythm[i] += extra }
+  rhythm
+}
+
+inline fn repeated(curve: Curve, period: Step, moments: [Int]) -> List<F64> {
+  curve.heights(moments.map(moment => F64(moment.floor_mod(period))))
 }
 
 // With fewer repeats than this, a rhythm couldn't be told from an incident.
@@ -47,6 +62,9 @@ const invisible_amount = 0.02
 // A trend is a running median of hours, 12 either way. So a change that lasts for more than half a
 // day is trend, even a sudden one, and a shorter one is left over to be an incident.
 const trend_reach = 12
+
+// A day that swings further than this is an incident.
+const max_swing = 3.0
 
 // Samples, or their averages over periods of `width` seconds.
 pub data Signal { moments: List<Int>, values: List<F64>, width: Step }
@@ -82,33 +100,33 @@ fn misfit(baseline: Baseline, samples: Signal) -> F64 {
 // which the daily rhythm cancels out.
 fn fit_rhythms(samples: Signal, has_weeks: Bool, is_proportional: Bool) -> Baseline {
   days = samples.averaged(day)
-  trend = slow_curve(days.moments, days.values, if has_weeks { 3 } else { 1 })
+  trend = slow_curve(days.moments, days.values, 3)
   var baseline = Baseline { is_proportional, trend }
-  for _ in 0..3 {
-    baseline.daily = Curve {}
-    baseline.daily = curves.fit(baseline.folded(samples, samples.width, day))
+  for _ in 0..4 {
+    baseline.daily = curves.fit(baseline.folded(samples, baseline.daily, samples.width, day))
     if has_weeks {
-      baseline.weekly = Curve {}
-      baseline.weekly = curves.fit(without_usual_day(baseline.folded(samples, hour / 2, week)))
+      baseline.weekly =
+        curves.fit(without_usual_day(baseline.folded(samples, baseline.weekly, hour / 2, week)))
     }
 
+    baseline.swing = baseline.refitted_swing(samples)
     baseline.trend = baseline.refitted_trend(samples)
   }
 
   baseline
 }
 
-// Returns what the baseline usually leaves unexplained at each phase of the period.
-fn Baseline.folded(self, samples: Signal, width: Step, period: Step) -> List<Point> {
-  trend = @trend_at(samples.moments)
+// Returns what `part`, which is one of the rhythms, should be at each phase of its period.
+fn Baseline.folded(self, samples: Signal, part: Curve, width: Step, period: Step) -> List<Point> {
+  (trend, swing) = (@trend_at(samples.moments), @swing_at(samples.moments))
+  so_far = repeated(part, period, samples.moments)
   usual_gain = stats.mean(trend.map(level => @gain(level)))
   var moments = List<Int>(), leftovers = List<F64>()
   for i, rhythm in @rhythm_at(samples.moments) {
-    // While a service is all but idle, its values say nothing about proportions.
     gain = @gain(trend[i])
-    if gain <= max(usual_gain / 20.0, invisible_amount / 100.0) { continue }
+    if is_idle(gain, usual_gain) or swing[i] < -0.75 { continue }
     moments.push(samples.moments[i])
-    leftovers.push((samples.values[i] - trend[i]) / gain - rhythm)
+    leftovers.push(so_far[i] + ((samples.values[i] - trend[i]) / gain - rhythm) / (1.0 + swing[i]))
   }
 
   if moments.is_empty() { return [] }
@@ -140,6 +158,11 @@ fn Baseline.folded(self, samples: Signal, width: Step, period: Step) -> List<Poi
   points
 }
 
+// While a service is all but idle, its values say nothing about proportions.
+fn is_idle(gain: F64, usual_gain: F64) -> Bool {
+  gain <= max(usual_gain / 20.0, invisible_amount / 100.0)
+}
+
 // Averages the repeats, leaving out the wild ones. A median would be 0 for any count that's
 // usually 0, so a difference of a few in the last `digit` is never wild.
 fn consensus(x: Int, repeats: [F64], digit: F64) -> Point {
@@ -157,6 +180,64 @@ fn without_usual_day(points: [Point]) -> List<Point> {
     if same_time.size < min_repeats { return point }
     Point { ..point, y: point.y - stats.median(same_time.map(other => other.y)) }
   })
+}
+
+// An hour's height above the day's low point: what the rhythms usually give, and what it had extra.
+data Rise { moment: Int, usual: F64, extra: F64 }
+
+// Here a day runs from one low point to the next, where a change of swing doesn't show.
+fn Baseline.refitted_swing(self, samples: Signal) -> Curve {
+  (trough_time, trough) = @daily.lowest() else return Curve {}
+  day_start = trough_time.to_int_clamped().round_down(hour)
+  hours = samples.averaged(hour)
+  rhythms = averages(samples.moments, @usual_rhythm_at(samples.moments), samples.width, hour).values
+  trend = @trend_at(hours.moments)
+  usual_gain = stats.mean(trend.map(level => @gain(level)))
+  var rises = List<Rise>()
+  for i, moment in hours.moments {
+    gain = @gain(trend[i])
+    if is_idle(gain, usual_gain) { continue }
+    extra = (hours.values[i] - trend[i]) / gain - rhythms[i]
+    rises.push(Rise { moment, usual: rhythms[i] - trough, extra })
+  }
+
+  var points = List<Point>()
+  for one_day in rises.chunks_by(rise => (rise.moment - day_start).floor_div(day)) {
+    (swing, error) = swing_of(one_day) else continue
+    start = day_start + (one_day[0].moment - day_start).round_down(day)
+    for x in [start + 2 * hour, start + 22 * hour] { points.push(Point { x, y: swing, error }) }
+  }
+
+  if points.is_empty() { return Curve {} }
+  for i, error in stats.running_medians(points.map(point => point.error), 14) {
+    points[i].error = max(error, invisible_share)
+  }
+
+  curves.fit(points)
+}
+
+// Returns the slope of the extra against the usual, and its standard error. It's the median slope
+// between a busy hour and a quiet one, which an incident of a few hours doesn't move.
+fn swing_of(rises: [Rise]) -> (F64, F64)? {
+  heights = rises.map(rise => rise.usual)
+  height = stats.range(heights)
+  if rises.size < 12 or height < invisible_share { return none }
+  var slopes = List<F64>()
+  for busy in rises {
+    for quiet in rises {
+      if busy.usual - quiet.usual > height / 4.0 {
+        slopes.push((busy.extra - quiet.extra) / (busy.usual - quiet.usual))
+      }
+    }
+  }
+
+  slope = stats.median(slopes)
+  misses = rises.map(rise => rise.extra - slope * rise.usual)
+  middle = stats.median(misses)
+  scatter = stats.deviations_per_median * stats.median(misses.map(miss => (miss - middle).abs()))
+
+  // Neighboring hours share some of their jitter, so only about half of them count.
+  (slope.clamp(-1.0, max_swing), scatter / (stats.deviation(heights) * F64(rises.size / 2).sqrt()))
 }
 
 fn Baseline.refitted_trend(self, samples: Signal) -> Curve {

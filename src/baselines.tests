@@ -49,6 +49,14 @@ test "a nightly job is rhythm, and a lasting drop is trend" {
   expect around[0].is_near(1000.0, 15.0) and around[1].is_near(600.0, 15.0)
 }
 
+test "a holiday's low peak is followed, though it never repeats" {
+  (_, error) = fitted(10, moment => {
+    500.0 + (if moment / day == 6 { 100.0 } else { 400.0 }) * (1.0 - wave(moment + 6 * hour))
+  })
+
+  expect error < 8.0
+}
+
 test "in a history too short for a rhythm, the trend follows the day" {
   (baseline, error) = fitted(2, moment => 500.0 + 100.0 * wave(moment))
   expect baseline.daily == Curve {} and error < 10.0

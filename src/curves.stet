@@ -32,6 +32,12 @@ pub fn Curve.heights(self, take xs: List<F64>) -> List<F64> {
   xs
 }
 
+// Returns the x and y of the lowest knot, or none if there are no knots.
+pub fn Curve.lowest(self) -> (F64, F64)? {
+  knot = try @knots.min_by(each => each.y)
+  (F64(knot.x).ldexp(@x_exponent), F64(knot.y).ldexp(@y_exponent))
+}
+
 // The piece of a curve between two knots, which passes through x and y.
 type Line { from: F64 = 0.0, to: F64 = 0.0, x: F64 = 0.0, y: F64 = 0.0, slope: F64 = 0.0 }
 

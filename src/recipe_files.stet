@@ -69,6 +69,7 @@ fn write_series(edit writer: Writer, series: Series) {
   write_curve(edit writer, series.baseline.trend)
   write_curve(edit writer, series.baseline.daily)
   write_curve(edit writer, series.baseline.weekly)
+  write_curve(edit writer, series.baseline.swing)
   write_curve(edit writer, series.spread.by_level)
   write_curve(edit writer, series.spread.by_time)
   write_noise(edit writer, series.noise)
@@ -85,6 +86,7 @@ fn read_series(edit reader: Reader) -> Series {
   trend = read_curve(edit reader)
   daily = read_curve(edit reader)
   weekly = read_curve(edit reader)
+  swing = read_curve(edit reader)
   by_level = read_curve(edit reader)
   by_time = read_curve(edit reader)
   jitter = read_noise(edit reader, layout.grid.step)
@@ -93,7 +95,7 @@ fn read_series(edit reader: Reader) -> Series {
     name,
     places,
     layout,
-    baseline: Baseline { is_proportional, trend, daily, weekly },
+    baseline: Baseline { is_proportional, trend, daily, weekly, swing },
     spread: Spread { by_level, by_time },
     noise: jitter,
     days: List.filled_by(reader.item_count(), _ => history.read_day(edit reader, layout)),
