@@ -213,7 +213,7 @@ type History {
   number: Int = times.earliest / times.day - 1,
   total: Int = 0,
   mark: Int = 0,
-  stretch_sizes: Field = Field(),
+  stretch_sizes: [Field; 3] = [Field(); 3],  // One for each kind of content.
   total_changes: Field = Field(),
   first_marks: Field = Field(),
   later_marks: Field = Field(),
@@ -239,7 +239,9 @@ fn History.write_day(edit self, edit writer: Writer, layout: Layout, day: Day) {
     write_rare(edit writer, Int(stretch.content))
     is_last = i == day.stretches.size - 1
     writer.flag(is_last)
-    if not is_last { writer.unsigned(edit @stretch_sizes, u64(stretch.size - 1)) }
+    if not is_last {
+      writer.unsigned(edit @stretch_sizes[Int(stretch.content)], u64(stretch.size - 1))
+    }
   }
 
   if not day.incidents.is_empty() { write_rare(edit writer, day.halvings) }
@@ -296,7 +298,12 @@ fn History.read_stretches(edit self, edit reader: Reader, slot_count: Int) -> Li
   loop {
     content = Content.all.get(read_rare(edit reader)) else fail Malformed {}
     is_last = reader.flag()
-    size = if is_last { i128(left) } else { i128(reader.unsigned(edit @stretch_sizes)) + 1 }
+    size = if is_last {
+      i128(left)
+    } else {
+      i128(reader.unsigned(edit @stretch_sizes[Int(content)])) + 1
+    }
+
     if size < 1 or size > left { fail Malformed {} }
     stretches.push(Stretch { content, size: Int(size) })
     left -= Int(size)
