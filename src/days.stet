@@ -81,15 +81,25 @@ pub fn record(layout: Layout, moments: [Time], values: [Value], is_incident: [Bo
     total,
   }
 
-  // What rounding adds to a count's incidents has to come off its ordinary samples. If they have no
-  // room for that, or it would show, the rounding gets finer. At worst it ends up exact.
+  day.round_incidents(layout, exact)
+  day
+}
+
+// What rounding adds to a count's incidents has to come off its ordinary samples. If they have no
+// room for that, or it would show, the rounding gets finer. At worst it ends up exact.
+fn Day.round_incidents(edit self, layout: Layout, exact: [Value]) {
+  claim @incidents.size == exact.size
+  claim every i, value in exact { (@incidents[i] - value).abs() <= layout.error }
+  claim every value in @incidents { layout.range.low <= value <= layout.range.high }
+  claim @total == old @total
+
   loop {
-    ruler = layout.ruler(day.halvings)
-    day.incidents = exact.map(value => ruler.round(value))
-    if layout.kind is :gauge { return day }
-    drift = (day.incidents.sum() - exact.sum()).abs()
-    if day.can_reach_total(layout.usual) and drift <= (total - exact.sum()) / 32 { return day }
-    day.halvings += 1
+    ruler = layout.ruler(@halvings)
+    @incidents = exact.map(value => ruler.round(value))
+    if layout.kind is :gauge { return }
+    drift = (@incidents.sum() - exact.sum()).abs()
+    if @can_reach_total(layout.usual) and drift <= (@total - exact.sum()) / 32 { return }
+    @halvings += 1
   }
 }
 

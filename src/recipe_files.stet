@@ -38,6 +38,8 @@ pub fn encode(recipe: Recipe) -> List<u8> {
 }
 
 pub fn decode(bytes: [u8]) -> Recipe fails Problem {
+  claim never panics
+
   if not bytes.starts_with(magic) { fail :not_a_recipe }
   end = bytes.size - 4
   if end <= magic.size or bytes.le32(end) != crc.crc32(0, bytes[..end]) { fail :damaged }

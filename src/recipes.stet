@@ -118,6 +118,22 @@ fn day_values(
   imitation: [F64],
   luck: u32,
 ) -> List<Value> {
+  require is_incident.count(flag => flag) == day.incidents.size
+  require is_incident.size == day.incidents.size + imitation.size
+  claim result.size == is_incident.size
+  claim if layout.kind is :count { result.sum() == day.total }
+  claim if layout.kind is :count and day.incidents.all(value => value >= 0) {
+    every value in result { value >= 0 }
+  }
+
+  claim every i, flag in is_incident {
+    if flag {
+      result[i] == day.incidents[is_incident[..i].count(earlier => earlier)]
+    } else {
+      layout.usual.low <= result[i] <= layout.usual.high
+    }
+  }
+
   usual = layout.usual
   var ordinary =
     imitation.map(value => value.round_half_even().to_int_clamped(usual.low, usual.high))
@@ -130,8 +146,24 @@ fn day_values(
 
 // Takes the next of `incidents` for each true, and the next of `ordinary` for each false.
 fn woven(is_incident: [Bool], incidents: [Value], ordinary: [Int]) -> List<Value> {
+  require is_incident.count(flag => flag) == incidents.size
+  require is_incident.size == incidents.size + ordinary.size
+  claim result.size == is_incident.size
+  claim result.sum() == incidents.sum() + ordinary.sum()
+  claim every i, flag in is_incident {
+    if flag {
+      result[i] == incidents[is_incident[..i].count(earlier => earlier)]
+    } else {
+      ordinary.has(result[i])
+    }
+  }
+
   var values = List<Value>(), incident_count = 0
   for i, flag in is_incident {
+    invariant values.size == i and incident_count == is_incident[..i].count(earlier => earlier)
+    invariant values.sum()
+      == incidents[..incident_count].sum() + ordinary[..i - incident_count].sum()
+
     if flag {
       values.push(incidents[incident_count])
       incident_count += 1
