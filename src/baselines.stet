@@ -67,7 +67,7 @@ const trend_reach = 12
 const max_swing = 3.0
 
 // Samples, or their averages over periods of `width` seconds.
-pub data Signal { moments: List<Int>, values: List<F64>, width: Step }
+pub data Signal { moments: List<Int>, values: List<F64>, width: Size }
 
 // Fits a baseline to at least one sample. It uses medians, so incidents hardly affect it.
 pub fn fit(moments: [Time], values: [F64], step: Step) -> Baseline {

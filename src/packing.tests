@@ -103,3 +103,9 @@ test "a count that seldom changes doesn't flicker" {
 
   expect restored.chunks_by(value => value).size <= 3 * original.chunks_by(value => value).size
 }
+
+test "the first and last moments that there are, and the largest values" {
+  moments: List<Time> = [times.earliest, times.latest]
+  original = metrics.Series { name: "x", moments, values: [-numbers.max_value, numbers.max_value] }
+  expect pack(original, :gauge, 0, 1).restore(Window {}).moments == moments
+}

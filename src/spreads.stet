@@ -76,6 +76,8 @@ fn fit_by_level(residuals: Residuals, has_incidents: Bool) -> Curve {
     points.push(Point { x, y: spread, error: max(spread / 16.0, 0.01) })
   }
 
+  // Rounding errors can swap or merge the levels of bands that are all but equal.
+  points.sort_by(point => point.x)
   points.dedup_by(point => point.x)
   Curve { ..curves.rounded(points), x_exponent }
 }

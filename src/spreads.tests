@@ -28,3 +28,10 @@ test "no jitter, no spread" {
   spread = fit(residuals_with((_, _) => 0.0), step, has_incidents: each(false, true))
   expect spread.at([0], [500.0]) == [0.0]
 }
+
+test "levels that differ only in a float's last bits still give knots in order" {
+  var residuals = residuals_with((_, _) => 1.0), rng = random.new(each(0..20))
+  for edit level in residuals.expected { level = 99_999_999_999_999.0 + rng.float() / 10.0 }
+  xs = fit(residuals, step, has_incidents: false).by_level.knots.map(knot => knot.x)
+  expect xs.is_sorted()
+}
