@@ -111,8 +111,10 @@ fn mark_beyond(
     while to < scores.size and not is_incident[to] and sign * scores[to] > fringe { to += 1 }
     is_incident[from..to].fill(true)
 
-    // Otherwise one tall spike would lift every longer average that holds it.
-    for edit score in scores[from..to] { score = score.clamp(-threshold, threshold) }
+    // Longer averages mustn't find this again, as they would blur its edges. But a short part may
+    // be the peak of something longer, so it still counts for a little.
+    limit = if to - from < 4 * width { threshold } else { 0.0 }
+    for edit score in scores[from..to] { score = score.clamp(-limit, limit) }
   }
 }
 

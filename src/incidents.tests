@@ -38,6 +38,12 @@ test "a mild shift is found if it lasts" {
   expect found.count(i => 3000 <= i < 3200) >= 195 and found.all(i => 2980 <= i < 3220)
 }
 
+test "a long outage keeps its sharp edges" {
+  var misses = jitter(0.0).map(miss => miss.clamp(-15.0, 15.0))
+  misses[3000..3600].fill(-500.0)
+  expect found_in(misses) == List.filled_by(600, i => 3000 + i)
+}
+
 test "in a flat series, any change is an incident" {
   var misses = List.filled(sample_count, 0.0)
   (misses[10], misses[13]) = (-1.0, -1.0)
