@@ -1,4 +1,5 @@
 import ./examples { Pace, Piece }
+import ./exports
 import ./packing
 import ./times { Window }
 
@@ -59,4 +60,17 @@ test "a forged recipe is refused, or else keeps to its own range and totals" {
       if series.layout.kind is :count { expect values.sum() == series.days.sum(day => day.total) }
     }
   }
+}
+
+// Four weeks of three of the demo's series, by the hour.
+const saved_earlier: [u8] = embed "../test/version1.recipe"
+
+// If this fails, recipes that users have would give other charts, so the version has to change.
+test "a recipe from version 1 still gives the same samples" {
+  var checksum = u32(0)
+  exports.write_samples(decode(saved_earlier), Window {}, piece => {
+    checksum = crc.crc32(checksum, piece)
+  })
+
+  expect checksum == 0x4f95455d
 }
