@@ -16,3 +16,23 @@
 5. I get a value for just the moments that had one, and never one outside the original's range.
 6. The charts look like mine: the same rhythms and trend, and jitter as wide and as persistent.
 7. A damaged recipe is refused, and never turned into wrong charts.
+
+## Other rules
+- An incident is a sample, or an average over up to four hours, that's at least five standard
+  deviations from the trend and rhythms, and twice as far as a typical stretch of the series gets.
+- A change that lasts for more than half a day is trend. The hour around a sudden one is often
+  listed as an incident, which keeps its edge sharp.
+- A daily rhythm needs three days' worth of samples, and a weekly one three weeks'. With less than
+  three days, the trend follows the series closely, and only brief incidents are identified.
+- A cycle that doesn't divide a day or a week, such as a job every 7 minutes, isn't kept as a rhythm.
+- A count can be up to 10^14, and a larger one is refused unless it's named as a gauge. A gauge
+  keeps 18 digits, counted from the first of its largest sample, and at most 18 places. Any that are
+  cut count against the error.
+- A series is written with as many places as its most precise sample needed. `5.0` is a whole number.
+- Times are written in Unix seconds if the first row's was, and otherwise as RFC 3339 in UTC.
+- Rows are refused if their times don't rise, or aren't all a multiple of the shortest interval
+  apart. A quoted cell can't hold a line break.
+- A row in which none of the selected series has a sample isn't written.
+- A comparison checks incidents and totals over the whole days that its window touches.
+- The same metrics, options and seed give the same recipe, and a recipe always gives the same
+  samples. A change to how they're regenerated needs a new version of the format.
