@@ -69,9 +69,9 @@ format is in src/recipe_files.stet, and src/noise.stet says how noise can start 
 ## How sure it is
 **Proved,** for the step that does each job, whenever it returns:
 - Rounding leaves each sample of an incident within the error, and within the series' range.
-- Whatever the noise is, a count's regenerated day adds up to its recorded total. Its ordinary
-  samples aren't negative, and each sample that's marked as an incident's gets the next recorded
-  value, unchanged.
+- Whatever the noise is, a count's regenerated day adds up to its recorded total, and has no
+  negative sample as long as its recorded incidents have none.
+- Each regenerated sample that's marked as an incident's gets the next recorded value, unchanged.
 - No file can make the decoder panic.
 
 **Checked by every `pack`,** which regenerates everything from the bytes that it's about to save:
