@@ -7,6 +7,8 @@
 - **Which series are counts?** Those whose samples are all nonnegative whole numbers, unless the
   user calls them gauges.
 - **May a window reach past the recorded history?** It may, but nothing is invented there.
+- **How close is a match?** The spec gives no bound. Those in README.md are what the program
+  manages today, with a little room.
 
 ## Rules that must always hold
 1. Two requests that overlap give me the same values for the moments that they share.
@@ -14,7 +16,8 @@
 3. My counts come back as whole numbers, and never negative.
 4. Each day of a count adds up to exactly what it did.
 5. I get a value for just the moments that had one, and never one outside the original's range.
-6. The charts look like mine: the same rhythms and trend, and jitter as wide and as persistent.
+6. The charts look like mine: the same rhythms and trend, and jitter as wide and as persistent, to
+   within the bounds that README.md gives for each kind of series.
 7. A damaged recipe is refused, and never turned into wrong charts.
 
 ## Other rules

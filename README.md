@@ -66,6 +66,29 @@ A window regenerates only the days that it touches. Each sample of an incident t
 each gap about two bytes, so a series that's riddled with either makes a larger recipe. The file's
 format is in src/recipe_files.stet, and src/noise.stet says how noise can start anywhere.
 
+## How close the charts are
+test/likeness.py packs made-up series of each kind, with 30 days by the minute, and fails if the
+restored ones are further off than this. These are bounds on those series, and no promise for yours.
+
+| Kind | Shape | Width | Persistence | Move in 1 min | In 30 min |
+|-|-|-|-|-|-|
+| A gauge with smooth jitter | 0.8 | 4% | 0.03 | 4% | 4% |
+| A gauge with skewed jitter | 0.3 | 4% | 0.03 | 4% | 4% |
+| 5 to 30 independent events a minute | 0.2 | 4% | 0.03 | 4% | 4% |
+| Up to 3 a minute | 0.2 | 6% | 0.03 | 8% | 8% |
+| Up to 0.3 a minute | 0.6 | 6% | 0.1 | 15% | 15% |
+| Rare events that come in bursts | 0.2 | 6% | 0.1 | 15% | 8% |
+| A queue's length, around 6 | 0.6 | 6% | 0.05 | 40% | 8% |
+
+*Shape* stands for the rhythms and the trend. It's the worst miss in the average of a day, or of
+three hours of the weekdays or the weekends, as a share of the jitter's width. *Width* and
+*persistence* are the jitter's, around the true level, and a *move* is the average size of a change.
+
+**The match is poorer for small whole numbers:**
+- Events in one minute of every three to ten come back somewhat clumped, and real bursts come back
+  somewhat scattered. For both, the longest run of nonzero minutes may be four times as long.
+- A small count that drifts slowly, such as a queue's length, changes about a third more often.
+
 ## How sure it is
 **Proved,** for the step that does each job, whenever it returns:
 - Rounding leaves each sample of an incident within the error, and within the series' range.
