@@ -77,6 +77,7 @@ restored ones are further off than this. These are bounds on those series, and n
 | 5 to 30 independent events a minute | 0.2 | 4% | 0.03 | 4% | 4% |
 | Up to 3 a minute | 0.2 | 6% | 0.03 | 8% | 8% |
 | Up to 0.3 a minute | 0.6 | 6% | 0.1 | 15% | 15% |
+| Up to 0.06 a minute | 0.25 | 6% | 0.04 | 8% | 8% |
 | Rare events that come in bursts | 0.2 | 6% | 0.1 | 15% | 8% |
 | A queue's length, around 6 | 0.6 | 6% | 0.05 | 40% | 8% |
 
@@ -86,7 +87,8 @@ three hours of the weekdays or the weekends, as a share of the jitter's width. *
 
 **The match is poorer for small whole numbers:**
 - Events in one minute of every three to ten come back somewhat clumped, and real bursts come back
-  somewhat scattered. For both, the longest run of nonzero minutes may be four times as long.
+  somewhat scattered. For both, the longest run of nonzero minutes may be four times as long. For rarer,
+  independent events it may be twice as long.
 - A small count that drifts slowly, such as a queue's length, changes about a third more often.
 
 ## How sure it is

@@ -83,14 +83,14 @@ fn Noise.shaped(self, normal: F64) -> F64 {
   (low + (high - low) * (position - F64(entry))) * shape_unit
 }
 
-// Returns the same noise, with that share of its width.
-pub fn Noise.narrowed(self, share: F64) -> Noise {
-  var narrow = copy self
-  for edit entry in narrow.shape {
-    entry = i32((F64(entry) * share).round().to_int() else panic("it's finite"))
+// Returns the same noise, with its width multiplied by `factor`.
+pub fn Noise.scaled(self, factor: F64) -> Noise {
+  var noise = copy self
+  for edit entry in noise.shape {
+    entry = i32((F64(entry) * factor).round().to_int() else panic("it's finite"))
   }
 
-  narrow
+  noise
 }
 
 // Fits noise to values whose standard deviation is near 1. The moments may have gaps. Where the

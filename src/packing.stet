@@ -11,6 +11,7 @@ import ./rounding { Range, Tolerance }
 import ./spreads { Residuals, Spread }
 import ./stats
 import ./times { Step, Window }
+import ./tuning
 
 // A count's samples have to be `totals.Count`s.
 pub fn pack(series: metrics.Series, kind: Kind, error: Tolerance, seed: u32) -> recipes.Series {
@@ -41,7 +42,7 @@ pub fn pack(series: metrics.Series, kind: Kind, error: Tolerance, seed: u32) -> 
   }
 
   recorded = record_days(layout, series, is_incident)
-  recipe = recipes.Series {
+  var recipe = recipes.Series {
     name: series.name,
     places: series.places,
     layout,
@@ -51,51 +52,9 @@ pub fn pack(series: metrics.Series, kind: Kind, error: Tolerance, seed: u32) -> 
     days: recorded,
   }
 
-  if recipes.is_coarse(spread.at(moments, expected)) { tuned(recipe, series) } else { recipe }
+  if recipes.is_coarse(spread.at(moments, expected)) { tuning.tune(edit recipe, series) }
+  recipe
 }
-
-// Tuning tries about this many samples, in days that are spread over the history.
-const trial_size = 20_000
-
-// Rounding adds jitter of its own to small whole numbers, by an amount that no simple formula
-// gives. So this narrows the noise for as long as that brings the regenerated days nearer to the
-// real ones.
-fn tuned(take recipe: recipes.Series, original: metrics.Series) -> recipes.Series {
-  stride = original.values.size.ceil_div(trial_size)
-  windows = recipe.days.chunks(stride).map(group => Window.of_day(group[group.size / 2].number))
-  full = copy recipe.noise
-  var best = copy full, least_mismatch = mismatch(recipe, original, windows)
-  for share in [0.95, 0.9, 0.8, 0.7, 0.6, 0.45, 0.3, 0.15, 0.0] {
-    recipe.noise = full.narrowed(share)
-    found = mismatch(recipe, original, windows)
-    if found >= least_mismatch { break }
-    (best, least_mismatch) = (recipe.noise, found)
-  }
-
-  recipes.Series { ..recipe, noise: best }
-}
-
-// Scores how far the regenerated samples are from the real ones in their squared distance from the
-// baseline, and in their squared moves from each to the next. It's 0 for a match.
-fn mismatch(recipe: recipes.Series, original: metrics.Series, windows: [Window]) -> F64 {
-  var distances = [0.0, 0.0], moves = [0.0, 0.0]
-  for window in windows {
-    restored = recipe.restore(window)
-    expected = recipe.baseline.at(restored.moments)
-    (start, end) = window.span_in(original.moments)
-    for side, values in [original.values[start..end], restored.values[..]] {
-      for i in 1..values.size {
-        if restored.is_incident[i - 1] or restored.is_incident[i] { continue }
-        distances[side] += (F64(values[i]) - expected[i]).powi(2)
-        moves[side] += F64(values[i] - values[i - 1]).powi(2)
-      }
-    }
-  }
-
-  log_ratio(distances).abs() + log_ratio(moves).abs()
-}
-
-fn log_ratio(sums: [F64; 2]) -> F64 { ((sums[0] + 1.0) / (sums[1] + 1.0)).ln() }
 
 fn empty(name: Str) -> recipes.Series {
   range = Range { low: 0, high: 0 }

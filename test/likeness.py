@@ -68,6 +68,10 @@ def sparse_count(rng):
     return independent_events(rng, 0, 0.3)
 
 
+def rare_events(rng):
+    return independent_events(rng, 0, 0.06)
+
+
 def bursts(rng):
     rates = [0.1 * math.exp(1.5 * z - 1.125) for z in wander(rng, 0.95)]
     return [0.1] * len(rates), [events(rng, rate) for rate in rates]
@@ -93,6 +97,7 @@ BOUNDS = {
     skewed_gauge: bounds(0.3, within(4), 0.03, within(4), within(4)),
     busy_count: bounds(0.2, within(4), 0.03, within(4), within(4)),
     small_count: bounds(0.2, within(6), 0.03, within(8), within(8)),
+    rare_events: bounds(0.25, within(6), 0.04, within(8), within(8), run=(0, 2)),
     sparse_count: bounds(0.6, within(6), 0.1, within(15), within(15), run=(0, 4)),
     bursts: bounds(0.2, within(6), 0.1, within(15), within(8), run=(0, 4)),
     queue_length: bounds(0.6, within(6), 0.05, within(40), within(8)),
