@@ -80,6 +80,9 @@ restored ones are further off than this. These are bounds on those series, and n
 | Up to 0.06 a minute | 0.25 | 6% | 0.04 | 8% | 8% |
 | Rare events that come in bursts | 0.2 | 6% | 0.1 | 15% | 8% |
 | A queue's length, around 6 | 0.6 | 6% | 0.05 | 40% | 8% |
+| 2 to 12 replicas, set each 15 min by a steady load | 1 | 20% | 0.05 | 60% | 8% |
+| The same, by a restless load | 1 | 25% | 0.05 | 60% | 50% |
+| On or off, for about 20 min at a time | 1 | 6% | 0.05 | 40% | 50% |
 
 *Shape* stands for the rhythms and the trend. It's the worst miss in the average of a day, or of
 three hours of the weekdays or the weekends, as a share of the jitter's width. *Width* and
@@ -90,6 +93,9 @@ three hours of the weekdays or the weekends, as a share of the jitter's width. *
   somewhat scattered. For both, the longest run of nonzero minutes may be four times as long. For rarer,
   independent events it may be twice as long.
 - A small count that drifts slowly, such as a queue's length, changes about a third more often.
+- A count that holds still between changes, such as replicas or an on/off state, doesn't keep its
+  schedule. It changes at any minute, in flurries with longer rests between, and up to 60% more
+  often in all.
 
 ## How sure it is
 **Proved,** for the step that does each job, whenever it returns:

@@ -93,6 +93,23 @@ pub fn Noise.scaled(self, factor: F64) -> Noise {
   noise
 }
 
+// Returns noise that's as wide, but whose quick parts have only that share of their strength. The
+// rest goes to a layer of `width` slots, which takes the place of the widest.
+pub fn Noise.slowed(self, share: F64, width: Width) -> Noise {
+  var noise = Noise { ..self, fresh: strength_of(F64(@fresh) * share) }
+  _ = noise.layers.pop()
+  for edit layer in noise.layers { layer.strength = strength_of(F64(layer.strength) * share) }
+  lost = F64(@squared_strength() - noise.squared_strength())
+  noise.layers.push(Layer { width, strength: strength_of(lost.sqrt()) })
+  noise
+}
+
+fn Noise.squared_strength(self) -> Int {
+  Int(@fresh).pow(2) + @layers.sum(layer => Int(layer.strength).pow(2))
+}
+
+fn strength_of(amount: F64) -> u8 { u8(amount.round().to_int_clamped(0, 255)) }
+
 // Fits noise to values whose standard deviation is near 1. The moments may have gaps. Where the
 // persistence varies, the values with the most weight decide it.
 pub fn fit(moments: [Int], values: [F64], weights: [F64], step: Step, seed: u32) -> Noise {
@@ -169,8 +186,7 @@ fn Noise.follow(edit self, lags: [Width], forgotten: [F64]) {
 
   rates.push(0.0)
   for k, width in lags {
-    strength =
-      u8((255.0 * (F64(width) * (rates[k] - rates[k + 1])).sqrt()).round().to_int_clamped(0, 255))
+    strength = strength_of(255.0 * (F64(width) * (rates[k] - rates[k + 1])).sqrt())
     if k == 0 { @fresh = strength } else if strength > 0 { @layers.push(Layer { width, strength }) }
   }
 }

@@ -54,6 +54,15 @@ test "the values with the most weight decide the persistence" {
   expect correlation(noise.generate(0, sample_count), 1).is_near(0.9, 0.03)
 }
 
+test "slowed noise is as wide, and more persistent" {
+  values = textbook_noise(each(0.0, 0.9))
+  noise =
+    fit(List.filled_by(values.size, i => 60 * i), values, List.filled(values.size, 1.0), 60, 1)
+  slow = noise.slowed(0.1, 100).generate(0, 10 * sample_count)
+  expect stats.deviation(slow).is_near(stats.deviation(values), 0.06)
+  expect correlation(slow, 1).is_near(0.985, 0.01)
+}
+
 test "another seed gives other noise" {
   noise = fit([0, 1, 2, 3], [-1.0, 1.0, 0.5, -0.5], List.filled(4, 1.0), 1, 1)
   expect noise.generate(0, 10) != Noise { ..noise, seed: 2 }.generate(0, 10)

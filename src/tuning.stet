@@ -2,28 +2,43 @@
 // gives. So their noise is tuned by trial, on days that are regenerated and set beside the real
 // ones.
 import ./metrics
+import ./noise { Noise }
 import ./recipes
-import ./times { Window }
+import ./times { Step, Window }
 
 // A trial has about this many samples, in days that are spread over the history.
 const trial_size = 20_000
 
 // The mismatch is too uneven to stop at the first of these that doesn't help.
 const widths = [0.95, 0.9, 0.8, 0.7, 0.6, 0.45, 0.3, 0.15, 0.0]
+const paces = [0.7, 0.45, 0.25, 0.1]
 
 pub fn tune(edit recipe: recipes.Series, original: metrics.Series) {
   if has_rare_events(recipe, original) { limit_leaning(edit recipe) }
   stride = original.values.size.ceil_div(trial_size)
   windows = recipe.days.chunks(stride).map(group => Window.of_day(group[group.size / 2].number))
-  full = copy recipe.noise
-  var best = copy full, least_mismatch = mismatch(recipe, original, windows)
-  for share in widths {
-    recipe.noise = full.scaled(share)
+  var least = mismatch(recipe, original, windows), best = copy recipe.noise
+  for candidate in candidates(recipe.noise, recipe.layout.grid.step, least.is_flickering()) {
+    recipe.noise = candidate
     found = mismatch(recipe, original, windows)
-    if found < least_mismatch { (best, least_mismatch) = (recipe.noise, found) }
+    if found.size() < least.size() { (best, least) = (recipe.noise, found) }
   }
 
   recipe.noise = best
+}
+
+// A count that holds still between changes, such as a number of replicas, flickers whenever the
+// noise keeps it near a half. Slower noise crosses that point less often.
+fn candidates(fitted: Noise, step: Step, is_flickering: Bool) -> List<Noise> {
+  var found = widths.map(share => fitted.scaled(share))
+  if is_flickering and step <= noise.longest_memory / 2 {
+    for pace in paces {
+      slow = fitted.slowed(pace, noise.longest_memory / step)
+      found.append([slow] + widths.map(share => slow.scaled(share)))
+    }
+  }
+
+  found
 }
 
 // Noise whose fresh part is this strong has four fifths of its variance in it.
@@ -44,9 +59,17 @@ fn limit_leaning(edit recipe: recipes.Series) {
   recipe.noise = recipe.noise.scaled(4.0)
 }
 
-// Scores how far the regenerated samples are from the real ones in their squared distance from the
-// baseline, and in their squared moves from each to the next. It's 0 for a match.
-fn mismatch(recipe: recipes.Series, original: metrics.Series, windows: [Window]) -> F64 {
+// How many times larger the regenerated samples' squared distances from the baseline are than the
+// real ones', and their squared moves from each to the next.
+data Mismatch { distances: F64, moves: F64 }
+
+// It's 0 for a match.
+fn Mismatch.size(self) -> F64 { @distances.ln().abs() + @moves.ln().abs() }
+
+// Slowing the noise shrinks its moves over an hour too, so it's only worth it for a clear miss.
+fn Mismatch.is_flickering(self) -> Bool { @moves > 1.75 }
+
+fn mismatch(recipe: recipes.Series, original: metrics.Series, windows: [Window]) -> Mismatch {
   var distances = [0.0, 0.0], moves = [0.0, 0.0]
   for window in windows {
     restored = recipe.restore(window)
@@ -61,7 +84,7 @@ fn mismatch(recipe: recipes.Series, original: metrics.Series, windows: [Window])
     }
   }
 
-  log_ratio(distances).abs() + log_ratio(moves).abs()
+  Mismatch { distances: ratio(distances), moves: ratio(moves) }
 }
 
-fn log_ratio(sums: [F64; 2]) -> F64 { ((sums[0] + 1.0) / (sums[1] + 1.0)).ln() }
+fn ratio(sums: [F64; 2]) -> F64 { (sums[1] + 1.0) / (sums[0] + 1.0) }

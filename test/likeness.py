@@ -82,6 +82,25 @@ def queue_length(rng):
     return levels, [max(round(level + 1.5 * z), 0) for level, z in zip(levels, wander(rng, 0.95))]
 
 
+def replicas(rng, width, memory):
+    """A count from 2 to 12 that follows the load, and can change only each quarter of an hour."""
+    levels = [2 + 10 * load(minute) for minute in MINUTES]
+    wanted = [min(max(round(level + width * z), 2), 12) for level, z in zip(levels, wander(rng, memory))]
+    return levels, [wanted[minute - minute % 15] for minute in MINUTES]
+
+
+def steady_replicas(rng):
+    return replicas(rng, 0.15, 0)
+
+
+def restless_replicas(rng):
+    return replicas(rng, 0.8, 0.97)
+
+
+def on_or_off(rng):
+    return [0.5] * len(MINUTES), [int(z > 0) for z in wander(rng, 0.99)]
+
+
 def bounds(shape, width, persistence, move, slow_move, **others):
     """Returns the lowest and highest that each of the `measures` may be."""
     persistence = (-persistence, persistence)
@@ -101,6 +120,9 @@ BOUNDS = {
     sparse_count: bounds(0.6, within(6), 0.1, within(15), within(15), run=(0, 4)),
     bursts: bounds(0.2, within(6), 0.1, within(15), within(8), run=(0, 4)),
     queue_length: bounds(0.6, within(6), 0.05, within(40), within(8)),
+    steady_replicas: bounds(1, within(20), 0.05, within(60), within(8)),
+    restless_replicas: bounds(1, within(25), 0.05, within(60), within(50)),
+    on_or_off: bounds(1, within(6), 0.05, within(40), within(50)),
 }
 
 
