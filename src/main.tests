@@ -1,7 +1,9 @@
 // These tests run the real main on a simulated machine.
+import random
 import server/scenarios {
   CommandResult, check_all_or_nothing, check_concurrent, read_file, run_command,
 }
+import ./examples { Pace }
 
 // The series are too short to have any jitter, and have different steps.
 const steady = """
@@ -43,6 +45,83 @@ test "a window includes its start but not its end, and invents nothing" with sce
     expect run_command("restore r --series load --from 2026-03-02 --to 2026-03-02T00:02").stdout
       == "when,load\n2026-03-02T00:00:00Z,0.25\n"
     expect run_command("restore r --series load --from 2027-01-01").stdout == "when,load\n"
+  })
+}
+
+type Column = hits | load | slow
+
+// A window's edge is at a row or at the midnight before it, or a second to either side.
+data Edge { row: u16, is_midnight: Bool, offset: Int where -1 <= it <= 1 }
+
+data Request { from: Edge?, to: Edge?, series: List<Column> }
+
+const row_count = 450
+
+fn time_of(row: Int, pace: Pace) -> Int { (row - 100) * pace.step }
+
+fn Edge.time(self, pace: Pace) -> Int {
+  moment = time_of(Int(@row) * 37 % row_count, pace)
+  (if @is_midnight { moment.round_down(times.day) } else { moment }) + @offset
+}
+
+// Returns rows in which each series has its own jitter, places and gaps, and one its own step.
+fn patchy_rows(seed: u32, pace: Pace) -> List<List<Text>> {
+  var rng = random.new(seed), is_up = [true, false, true]
+  List.filled_by(row_count, row => {
+    for edit each in is_up {
+      if rng.chance(0.04) { each = not each }
+    }
+
+    [
+      "{time_of(row, pace)}",
+      if is_up[0] { "{500 + rng.below(100)}" } else { "" },
+      if is_up[1] { "-{rng.below(10)}.{rng.below(9) + 1}" } else { "" },
+      if is_up[2] and row % 3 == 1 { "20.{rng.below(900) + 100}" } else { "" },
+    ]
+  })
+}
+
+// Returns the CSV of those columns, with the rows in which any of them has a sample.
+fn csv_of(rows: [List<Text>], columns: [Column]) -> Text {
+  var text = "t,{columns.map(column => column.name).join(",")}\n"
+  for row in rows {
+    cells: List<Text> = columns.map(column => row[1 + Int(column)])
+    if cells.any(cell => cell != "") { text.add("{row[0]},{cells.join(",")}\n") }
+  }
+
+  text
+}
+
+fn rows_of(csv: Str) -> List<List<Text>> {
+  csv.lines()[1..].map(line => line.split(',').map(cell => "{cell}"))
+}
+
+// Keeps a row's time, and only says of each other cell whether it's filled.
+fn outline(row: [Text]) -> (Text, List<Bool>) { (row[0], row[1..].map(cell => cell != "")) }
+
+test "any request prints that part of the whole, which has the original's gaps" (
+  seed: u32,
+  pace: Pace,
+  requests: List<Request>,
+) with scenarios {
+  original = patchy_rows(seed, pace)
+  input = "t,hits,load,slow\n" + original.map(row => row.join(",") + "\n").join("")
+  scenarios.run(main, autostart: false, () => {
+    expect run_command("pack - -o r", input).exit_code == 0
+    whole = rows_of(run_command("restore r").stdout)
+    expect whole.map(row => outline(row))
+      == rows_of(csv_of(original, Column.all)).map(row => outline(row))
+
+    for request in requests.first_items(6) {
+      from = request.from.map(edge => edge.time(pace)) else times.earliest
+      to = request.to.map(edge => edge.time(pace)) else times.latest
+      (first, end) = (min(from, to), max(from, to))
+      options = request.series.map(column => "--series {column.name}").join(" ")
+      inside = whole.filter(row => row[0].to_int() is some(moment) and first <= moment < end)
+      expect run_command("restore r --from={first} --to={end} {options}") == CommandResult {
+        stdout: csv_of(inside, if request.series.is_empty() { Column.all } else { request.series }),
+      }
+    }
   })
 }
 
