@@ -157,6 +157,12 @@ test "pack says what it found, and the incidents can be listed" with scenarios {
   })
 }
 
+test "a sample that's too small to hold doesn't use up the error" with scenarios {
+  with_tool(() => {
+    expect run_command("pack - -o r --error 0.01", input: "t,x\n0,0.5\n60,1e-30\n").exit_code == 0
+  })
+}
+
 test "each refusal" with scenarios {
   with_tool(() => {
     expect run_command("pack in.csv -o in.csv")

@@ -53,7 +53,8 @@ fn normalized(digits: Value, scale: Int, is_cut: Bool) -> Number? {
     places += 1
   }
 
-  while places > max_places or (places > 0 and value % 10 == 0) {
+  // A number that was cut keeps its last zeros, or it would seem to have lost a larger digit.
+  while places > max_places or (places > 0 and value % 10 == 0 and not has_lost_digits) {
     if value % 10 != 0 { has_lost_digits = true }
     value /= 10
     places -= 1

@@ -11,7 +11,9 @@ test "numbers get as few places as they need" {
 test "a fraction that's too long is cut, and says so" {
   expect parse("1.2345678901234567891")
     == Number { value: 123456789012345678, places: 17, is_cut: true }
-  expect parse("1e-30") == Number { value: 0, places: 0, is_cut: true }
+  expect parse("1e-30") == Number { value: 0, places: 18, is_cut: true }
+  expect parse("1.0000000000000000001")
+    == Number { value: 100000000000000000, places: 17, is_cut: true }
   expect parse("1.000000000000000000000000") == Number { value: 1, places: 0 }
 }
 
