@@ -1,5 +1,6 @@
 // Reads and writes decimal numbers without going through floats, so that totals and errors are
 // exact.
+part proofs/numbers
 
 pub const max_value = 999_999_999_999_999_999
 pub const max_places = 18
@@ -13,14 +14,82 @@ pub data Number { value: Value, places: Places, is_cut: Bool = false }
 
 const powers_of_ten: List<Int> = List.filled_by(max_places + 1, n => Int(10).pow(n))
 
+// A number with no limit on its size or places: `digits` divided by ten to the power of `scale`.
+pub spec data Unrounded { digits: Int, scale: Int }
+
+// The number as a count of that decimal place, cut toward zero.
+pub spec fn Unrounded.in_places(self, places: Int) -> Int {
+  @digits * pow10(places - @scale) / pow10(@scale - places)
+}
+
+pub spec fn Unrounded.needs_more_than(self, places: Int) -> Bool {
+  @digits % pow10(@scale - places) != 0
+}
+
+pub spec fn Number.stands_for(self, exact: Unrounded) -> Bool {
+  @value == exact.in_places(@places) and @is_cut == exact.needs_more_than(@places)
+}
+
+// Whether there's no room for another place.
+pub spec fn is_full(value: Int, places: Int) -> Bool {
+  places == max_places or value.abs() > max_value / 10
+}
+
+// Whether it's that number, with no digit cut that there was room for.
+pub spec fn Number.is_read_from(self, exact: Unrounded) -> Bool {
+  @stands_for(exact) and (not @is_cut or is_full(@value, @places))
+}
+
+pub spec fn Number.unrounded(self) -> Unrounded { Unrounded { digits: @value, scale: @places } }
+
+spec fn digits_in(text: [u8]) -> [u8] { text.filter(byte => '0' <= byte <= '9') }
+
+spec fn exponent_start(text: [u8]) -> Int {
+  text.find_where(byte => byte is 'e' | 'E') else text.size
+}
+
+// What a number's text means.
+pub spec fn spelled_by(text: [u8]) -> Unrounded {
+  end = exponent_start(text)
+  size = value_of_digits(digits_in(text[..end]), 10)
+  decimals = if text[..end].find('.') is some(point) { end - point - 1 } else { 0 }
+  exponent = if end < text.size { parsed_int(text[end + 1..]) else 0 } else { 0 }
+  Unrounded { digits: if text.first() == '-' { -size } else { size }, scale: decimals - exponent }
+}
+
 // Reads a number such as 12, -0.50 or 1.5e-3, with as few places as it needs. Returns none for
 // anything else, and for a number with more than 18 digits before its point.
 pub fn parse(text: [u8]) -> Number? {
+  claim if result is some(number) { number.is_read_from(spelled_by(text)) }
+
   var digits: Value = 0, scale = 0, has_digit = false, has_point = false, is_cut = false
   var at = if text.first() is some('-' | '+') { 1 } else { 0 }
+  spec var read = 0
+  spec var decimals = 0
+  spec var dropped = 0
+  spec var exponent = 0
   while at < text.size {
+    invariant 0 <= at <= text.size and exponent == 0
+    invariant every byte in text[..at] { byte != 'e' and byte != 'E' }
+    invariant read == value_of_digits(digits_in(text[..at]), 10)
+    invariant if has_point {
+      0 <= decimals < at
+        and text[at - decimals - 1] == '.'
+        and not text[..at - decimals - 1].has('.')
+    } else {
+      decimals == 0 and not text[..at].has('.')
+    }
+
+    invariant dropped >= 0 and scale == decimals - dropped and digits >= 0
+    invariant dropped == 0 or digits > max_value / 10
+    invariant digits * pow10(dropped) <= read < (digits + 1) * pow10(dropped)
+    invariant is_cut == (read != digits * pow10(dropped))
+
     byte = text[at]
     if byte.is_digit() {
+      spec read = read * 10 + (byte - '0')
+      spec decimals += Int(has_point)
+      spec dropped += Int(digits > max_value / 10)
       has_digit = true
       if digits <= max_value / 10 {
         digits = digits * 10 + Int(byte - '0')
@@ -33,6 +102,7 @@ pub fn parse(text: [u8]) -> Number? {
       has_point = true
     } else if byte is 'e' | 'E' {
       scale -= try i16.of(try text[at + 1..].to_int())
+      spec exponent = decimals - dropped - scale
       break
     } else {
       return none
@@ -42,19 +112,54 @@ pub fn parse(text: [u8]) -> Number? {
   }
 
   if not has_digit { return none }
+  spec exact = spelled_by(text)
+  prove exponent_start(text) == at
+  prove exact.scale == scale + dropped
+  prove exact.digits == if text[0] == '-' { -read } else { read }
+  proof leading_digits(exact, digits, dropped)
   normalized(if text[0] == '-' { -digits } else { digits }, scale, is_cut)
 }
 
 // Returns `digits` divided by ten to the power of `scale`.
 fn normalized(digits: Value, scale: Int, is_cut: Bool) -> Number? {
+  proved require not is_cut or digits.abs() > max_value / 10
+  claim if result is some(number) { not number.is_cut or is_full(number.value, number.places) }
+  claim every exact: Unrounded {
+    if digits == exact.in_places(scale) and is_cut == exact.needs_more_than(scale) {
+      if result is some(number) { number.stands_for(exact) }
+    }
+  }
+
   var value = digits, places = scale, has_lost_digits = is_cut
   while places < 0 {
+    invariant not is_cut or value.abs() > max_value / 10
+    invariant every exact: Unrounded {
+      if digits == exact.in_places(scale) and is_cut == exact.needs_more_than(scale) {
+        value == exact.in_places(places) and has_lost_digits == exact.needs_more_than(places)
+      }
+    }
+
+    prove every exact: Unrounded { drops_a_digit(exact, places + 1) } by {
+      one_place_less(exact, places + 1)
+    }
+
     value = try Value.of(i128(value) * 10)
     places += 1
   }
 
   // A number that was cut keeps its last zeros, or it would seem to have lost a larger digit.
   while places > max_places or (places > 0 and value % 10 == 0 and not has_lost_digits) {
+    invariant not has_lost_digits or places >= max_places or value.abs() > max_value / 10
+    invariant every exact: Unrounded {
+      if digits == exact.in_places(scale) and is_cut == exact.needs_more_than(scale) {
+        value == exact.in_places(places) and has_lost_digits == exact.needs_more_than(places)
+      }
+    }
+
+    prove every exact: Unrounded { drops_a_digit(exact, places) } by {
+      one_place_less(exact, places)
+    }
+
     if value % 10 != 0 { has_lost_digits = true }
     value /= 10
     places -= 1
@@ -65,6 +170,25 @@ fn normalized(digits: Value, scale: Int, is_cut: Bool) -> Number? {
 
 // Returns the number with that many places, cut toward zero, or none if it would be too long.
 pub fn Number.with_places(self, places: Places) -> Number? {
+  claim (result is none) == (@value.abs() * pow10(places - @places) > max_value)
+  claim if result is some(number) {
+    number.places == places and number.value == @unrounded().in_places(places)
+  }
+
+  // Cutting a number again is the same as cutting it just once.
+  claim every exact: Unrounded {
+    if @is_read_from(exact) and result is some(number) { number.stands_for(exact) }
+  }
+
+  prove every exact: Unrounded {
+    if @stands_for(exact) and (places <= @places or not @is_cut) {
+      exact.in_places(places) == @unrounded().in_places(places)
+        and exact.needs_more_than(places) == (@is_cut or @unrounded().needs_more_than(places))
+    }
+  } by {
+    by_way_of(exact, @places, places)
+  }
+
   if places >= @places {
     value = try Value.of(i128(@value) * powers_of_ten[places - @places])
     return Number { value, places, is_cut: @is_cut }
