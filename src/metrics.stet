@@ -1,6 +1,6 @@
 // Reads a CSV of metrics: a header, and then rows of a time and a sample for each series.
 import csv
-import ./numbers { Number, Places, Value }
+import ./numbers { Number, Places, Unrounded, Value }
 import ./times { Step, Time }
 
 // The samples of one column, in order of time. Empty cells are left out. `is_cut` means that some
@@ -28,19 +28,53 @@ pub fn Series.step(self) -> Step {
   if step == 0 { times.day } else { step }
 }
 
+// Whether the sample at that position is the number, or else says that it's been cut from it.
+pub spec fn Series.holds(self, at: Int, exact: Unrounded) -> Bool {
+  @values.get(at) is some(value)
+    and value == exact.in_places(@places)
+    and (@is_cut or not exact.needs_more_than(@places))
+}
+
+// Digits are only cut once a series has no room for them, so it never gains places after that.
+spec fn Series.cuts_only_when_full(self, largest: Int) -> Bool {
+  largest >= 0 and (not @is_cut or numbers.is_full(largest, @places))
+}
+
+// Whether it still holds every number that it held before, at the same moment.
+spec fn Series.keeps_all_of(self, before: Series) -> Bool {
+  before.moments.is_prefix_of(@moments) and every at in 0..before.values.size {
+    every exact: Unrounded {
+      if before.holds(at, exact) { @holds(at, exact) }
+    }
+  }
+}
+
 // All of a series' values have the same places: the most that any needs, as far as they fit.
 fn Series.add(edit self, moment: Time, number: Number, edit largest: Value) {
+  proved require @cuts_only_when_full(largest)
+  proved require not number.is_cut or numbers.is_full(number.value, number.places)
+  claim @cuts_only_when_full(largest)
+  claim @moments == old @moments + [moment] and @values.size == old @values.size + 1
+  claim @keeps_all_of(old self)
+  claim every exact: Unrounded {
+    if number.is_read_from(exact) { @holds(old @values.size, exact) }
+  }
+
   var places = max(@places, number.places)
   if places != @places or number.places != @places {
     so_far = Number { value: largest, places: @places }
-    while number.with_places(places) is none or so_far.with_places(places) is none { places -= 1 }
-    if places != @places {
-      largest = @convert(so_far, places)
-      for i in 0..@values.size {
-        @values[i] = @convert(Number { value: @values[i], places: @places }, places)
-      }
+    while number.with_places(places) is none or so_far.with_places(places) is none {
+      invariant places == max(@places, number.places)
+        or number.value.abs() * pow10(places + 1 - number.places) > numbers.max_value
+        or largest * pow10(places + 1 - @places) > numbers.max_value
 
-      @places = places
+      places -= 1
+    }
+
+    if places != @places {
+      prove places < @places or not @is_cut
+      @change_places(places)
+      largest = @convert(so_far, places)
     }
   }
 
@@ -50,7 +84,53 @@ fn Series.add(edit self, moment: Time, number: Number, edit largest: Value) {
   @values.push(value)
 }
 
+fn Series.change_places(edit self, places: Places) {
+  proved require places < @places or not @is_cut
+  claim @places == places and @moments == old @moments and @values.size == old @values.size
+  claim (@is_cut or not old @is_cut) and (places < old @places or not @is_cut)
+  claim @keeps_all_of(old self)
+
+  for i in 0..@values.size {
+    invariant @values.size == old @values.size
+      and @places == old @places
+      and @moments == old @moments
+    invariant (@is_cut or not old @is_cut) and (places < @places or not @is_cut)
+    invariant every at in i..@values.size { @values[at] == (old @values)[at] }
+    invariant every at in 0..i {
+      every exact: Unrounded {
+        if (old self).holds(at, exact) {
+          @values[at] == exact.in_places(places) and (@is_cut or not exact.needs_more_than(places))
+        }
+      }
+    }
+
+    number = Number { value: @values[i], places: @places }
+    prove every exact: Unrounded {
+      if (old self).holds(i, exact) {
+        exact.in_places(places) == number.unrounded().in_places(places)
+          and exact.needs_more_than(places)
+            == (exact.needs_more_than(@places) or number.unrounded().needs_more_than(places))
+      }
+    } by {
+      numbers.by_way_of(exact, @places, places)
+    }
+
+    @values[i] = @convert(number, places)
+  }
+
+  @places = places
+}
+
 fn Series.convert(edit self, number: Number, places: Places) -> Value {
+  claim result == number.unrounded().in_places(places)
+  claim @is_cut == (old @is_cut or number.is_cut or number.unrounded().needs_more_than(places))
+  claim @values == old @values and @moments == old @moments and @places == old @places
+  claim every exact: Unrounded {
+    if number.is_read_from(exact) {
+      result == exact.in_places(places) and (@is_cut or not exact.needs_more_than(places))
+    }
+  }
+
   converted = number.with_places(places) else panic("the places were chosen to fit")
   if converted.is_cut { @is_cut = true }
   converted.value
@@ -65,6 +145,9 @@ pub type Reader {
   series: List<Series> = [],
   largest: List<Value> = [],  // The largest magnitude in each series.
 }
+  claim @largest.size == @series.size
+  claim every i, column in @series { column.cuts_only_when_full(@largest[i]) }
+  claim every column in @series { column.values.size == column.moments.size }
 
 pub fn Reader.new() -> Reader { Reader {} }
 
@@ -108,17 +191,29 @@ fn Reader.add_header(edit self, line: [u8]) {
 }
 
 fn Reader.add_cell(edit self, edit cell_count: Int, cell: [u8]) {
+  // A cell that isn't blank becomes its column's next sample, at its row's time, and spoils no
+  // other.
+  claim @series.size == old @series.size
+  claim every i, before in old @series { @series[i].keeps_all_of(before) }
+  claim if succeeds and old cell_count > 0 and not is_blank(cell) {
+    @series.get(old cell_count - 1) is some(column)
+      and column.holds(column.values.size - 1, numbers.spelled_by(cell))
+      and column.moments == (old @series)[old cell_count - 1].moments + @moments.last_items(1)
+  }
+
   column = cell_count - 1
   cell_count += 1
   if column < 0 { return @add_time(cell) }
   if column >= @series.size { fail @invalid("there are more cells than in the header") }
-  if cell.is_empty() or cell.equals_no_case_ascii("nan") { return }
+  if is_blank(cell) { return }
   number = numbers.parse(cell) else fail @invalid(
     "{@series[column].name} isn't a number with at most 18 digits before its point"
   )
 
   @series[column].add(@moments[@moments.size - 1], number, edit @largest[column])
 }
+
+fn is_blank(cell: [u8]) -> Bool { cell.is_empty() or cell.equals_no_case_ascii("nan") }
 
 fn Reader.add_time(edit self, cell: [u8]) {
   moment = times.parse(cell) else fail @invalid(

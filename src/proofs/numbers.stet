@@ -33,7 +33,7 @@ proof fn leading_digits(exact: Unrounded, digits: Int, dropped: Int) {
     == (exact.digits.abs() != digits * pow10(dropped))
 }
 
-proof fn by_way_of(exact: Unrounded, first: Int, then: Int) {
+pub proof fn by_way_of(exact: Unrounded, first: Int, then: Int) {
   require then <= first or not exact.needs_more_than(first)
   decreases (first - then).abs()
 
