@@ -2,14 +2,26 @@
 import parallel
 import ./days { Kind }
 import ./metrics { Invalid, Metrics }
-import ./numbers { Number, Value }
+import ./numbers { Number, Unrounded, Value }
 import ./packing
 import ./recipes { Recipe }
 import ./rounding { Tolerance }
 import ./totals
 
 // An amount in the series' own unit, or a percentage of the average size of its samples.
-pub data Allowance { amount: Number, is_percent: Bool }
+pub data Allowance { amount: Number, is_percent: Bool } where amount.value >= 0
+
+// Whether that many of the series' last place are no more than the allowance. The division that
+// this takes is multiplied out, so nothing is rounded.
+pub spec fn Allowance.covers(self, last_places: Int, series: metrics.Series) -> Bool {
+  miss = last_places * pow10(@amount.places)
+  if @is_percent {
+    miss * 100 * max(series.values.size, 1)
+      <= @amount.value * series.values.sum(value => value.abs())
+  } else {
+    miss <= @amount.value * pow10(series.places)
+  }
+}
 
 const default_allowance = Allowance { amount: Number { value: 1, places: 0 }, is_percent: true }
 
@@ -45,7 +57,17 @@ pub fn Choices.pack(self, original: Metrics) -> Recipe {
   Recipe { time_column: original.time_column, time_style: original.time_style, series }
 }
 
+pub spec fn Choices.is_count(self, series: metrics.Series) -> Bool {
+  not @gauges.has(series.name)
+    and series.places == 0
+    and not series.is_cut
+    and every value in series.values { value >= 0 }
+}
+
 fn Choices.kind_of(self, series: metrics.Series) -> Kind {
+  claim if succeeds { (result is :count) == @is_count(series) }
+  claim fails == (@is_count(series) and any value in series.values { value > totals.max_count })
+
   is_whole = series.places == 0 and not series.is_cut
   if @gauges.has(series.name) or not is_whole or series.values.any(value => value < 0) {
     return :gauge
@@ -60,16 +82,22 @@ fn Choices.kind_of(self, series: metrics.Series) -> Kind {
   :count
 }
 
+pub spec fn Choices.allowance_for(self, name: Text) -> Allowance {
+  if @errors_by_name.has(name) { @errors_by_name[name] } else { @error }
+}
+
 fn Choices.tolerance_of(self, series: metrics.Series) -> Tolerance {
-  allowance = @errors_by_name.get(series.name) else @error
-  wanted = if allowance.is_percent {
-    percent_of_average(allowance.amount, series.values)
-  } else {
-    allowance.amount.with_places(series.places)?.value
+  // It's the most that the user's choice allows, once a last place is set aside for any cut digits.
+  spec chosen = @allowance_for(series.name)
+  spec cut = Int(series.is_cut)
+  claim fails == not chosen.covers(cut, series)
+  claim if succeeds { chosen.covers(result + cut, series) }
+  claim if succeeds and result + cut < numbers.max_value {
+    not chosen.covers(result + cut + 1, series)
   }
 
-  // An allowance that's too large to hold is met by any smaller one.
-  tolerance = wanted else numbers.max_value
+  allowance = @errors_by_name.get(series.name) else @error
+  tolerance = allowance.in_last_places(series)
 
   // Digits that were cut as the series was read have used up to one last place already.
   Tolerance.of(tolerance - Int(series.is_cut)) else fail Invalid {
@@ -77,10 +105,64 @@ fn Choices.tolerance_of(self, series: metrics.Series) -> Tolerance {
   }
 }
 
+fn Allowance.in_last_places(self, series: metrics.Series) -> Tolerance {
+  claim @covers(result, series)
+  claim result == numbers.max_value or not @covers(result + 1, series)
+
+  wanted = if @is_percent {
+    percent_of_average(@amount, series.values)
+  } else {
+    @amount.with_places(series.places)?.value
+  }
+
+  prove @amount.unrounded().in_places(series.places)
+      == @amount.value * pow10(series.places) / pow10(@amount.places) by {
+    numbers.as_fraction(@amount.unrounded(), series.places)
+  }
+
+  // An allowance that's too large to hold is met by any smaller one.
+  wanted else numbers.max_value
+}
+
 // Rounds down, and returns none if the answer is too large to be a value.
 fn percent_of_average(percent: Number, values: [Value]) -> Value? {
+  require percent.value >= 0
+  spec top = percent.value * values.sum(value => value.abs())
+  spec bottom = pow10(percent.places) * 100 * max(values.size, 1)
+  claim if result is some(whole) {
+    whole >= 0 and whole * bottom <= top < (whole + 1) * bottom
+  } else {
+    numbers.max_value * bottom <= top
+  }
+
+  prove every n in 0..=numbers.max_places { Int(10).power(n) == pow10(n) }
   if values.is_empty() { return 0 }
   sum = values.sum(value => i128(value.abs()))
   divisor = i128(values.size) * 100 * Int(10).pow(percent.places)
-  Value.of(try sum.mul_div(percent.value, divisor, :down))
+  prove sum >= 0 and sum * percent.value == top and divisor == bottom
+  share = try sum.mul_div(percent.value, divisor, :down)
+  prove share * bottom <= top
+  prove if share > numbers.max_value { numbers.max_value * bottom <= share * bottom }
+  Value.of(share)
+}
+
+// A sample that's restored within the tolerance is within the chosen amount of what the file said,
+// even if digits were cut from that.
+pub proof fn cut_digits_count(
+  choices: Choices,
+  series: metrics.Series,
+  at: Int,
+  exact: Unrounded,
+  restored: Int,
+) {
+  require series.holds(at, exact)
+
+  // This is the distance between the two, in places that are fine enough for both.
+  spec unit = pow10(exact.scale - series.places)
+  spec miss = (restored * unit - exact.digits * pow10(series.places - exact.scale)).abs()
+  claim if choices.tolerance_of(series) returns tolerance {
+    if (restored - series.values[at]).abs() <= tolerance {
+      miss <= (tolerance + Int(series.is_cut)) * unit
+    }
+  }
 }

@@ -51,3 +51,15 @@ pub proof fn by_way_of(exact: Unrounded, first: Int, then: Int) {
     one_place_less(cut, then)
   }
 }
+
+pub proof fn as_fraction(exact: Unrounded, places: Int) {
+  require exact.digits >= 0, exact.scale >= 0, places >= 0
+  claim exact.in_places(places) == exact.digits * pow10(places) / pow10(exact.scale)
+
+  if places >= exact.scale {
+    pow10_of_sum(places - exact.scale, exact.scale)
+  } else {
+    pow10_of_sum(exact.scale - places, places)
+    divided_twice(exact.digits * pow10(places), pow10(places), pow10(exact.scale - places))
+  }
+}
