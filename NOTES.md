@@ -7,6 +7,8 @@
 - **Which series are counts?** Those whose samples are all nonnegative whole numbers, unless the
   user calls them gauges.
 - **May a window reach past the recorded history?** It may, but nothing is invented there.
+- **What's the range of samples that are too long to keep?** Its ends are cut toward zero like any
+  sample, so a restored value can be outside the file's own range by less than one last place.
 - **How close is a match?** The spec gives no bound. Those in README.md are what the program
   manages today, with a little room.
 
