@@ -1,4 +1,6 @@
 // What a recipe keeps of one day of one series: where it had samples, its incidents, and its total.
+part proofs/days
+
 import ./numbers { Value }
 import ./rounding { Range, Ruler, Tolerance }
 import ./times { Step, Time }
@@ -41,6 +43,52 @@ pub fn Layout.ruler(self, halvings: Halvings) -> Ruler {
   Ruler { error: @error >> halvings, range: @range }
 }
 
+// The moments of the samples in those stretches, if they begin at that slot.
+spec fn moments_in(stretches: [Stretch], grid: Grid, first_slot: Int) -> [Int] {
+  last = stretches.last() else return []
+  earlier = stretches[..stretches.size - 1]
+  start = first_slot + slots_in(earlier)
+  slots = range_list(start, if last.content is :missing { start } else { start + last.size })
+  moments_in(earlier, grid, first_slot) + slots.map(slot => slot * grid.step + grid.phase)
+}
+
+// Whether each of those samples is an incident's.
+spec fn flags_in(stretches: [Stretch]) -> [Bool] {
+  last = stretches.last() else return []
+  slots = range_list(0, if last.content is :missing { 0 } else { last.size })
+  flags_in(stretches[..stretches.size - 1]) + slots.map(_ => last.content is :incident)
+}
+
+pub spec fn slots_in(stretches: [Stretch]) -> Int { stretches.sum(stretch => stretch.size) }
+
+pub spec fn Day.moments(self, grid: Grid) -> [Int] {
+  moments_in(@stretches, grid, grid.first_slot(@number))
+}
+
+pub spec fn Day.flags(self) -> [Bool] { flags_in(@stretches) }
+
+// The recorded value of the sample at that position, if it's an incident's.
+pub spec fn Day.incident_at(self, at: Int) -> Value? {
+  if @flags().get(at) == true { @incidents.get(@flags()[..at].count(flag => flag)) } else { none }
+}
+
+// What regenerating a day relies on.
+pub spec fn Day.is_sound(self, layout: Layout) -> Bool {
+  slots_in(@stretches) == layout.grid.slot_count(@number)
+    and every value in @incidents { layout.range.low <= value <= layout.range.high }
+}
+
+// Whether it has the moments of those samples, each incident within the error, and a count's total.
+pub spec fn Day.keeps(self, layout: Layout, moments: [Time], values: [Value]) -> Bool {
+  @moments(layout.grid) == moments
+    and (layout.kind is :gauge or @total == values.sum())
+    and every i, value in values {
+      if @flags().get(i) == true {
+        @incident_at(i) is some(kept) and (kept - value).abs() <= layout.error
+      }
+    }
+}
+
 pub fn Day.size_of(self, content: Content) -> Int {
   @stretches.sum(stretch => if stretch.content == content { stretch.size } else { 0 })
 }
@@ -53,8 +101,14 @@ pub fn Day.can_reach_total(self, usual: Range) -> Bool {
 
 // Returns the moments of the samples, and whether each is an incident's.
 pub fn Day.samples(self, grid: Grid) -> (List<Time>, List<Bool>) {
+  claim result.0 == @moments(grid) and result.1 == @flags()
+
   var moments = List<Time>(), is_incident = List<Bool>(), slot = grid.first_slot(@number)
-  for stretch in @stretches {
+  for done, stretch in @stretches {
+    invariant slot == grid.first_slot(@number) + slots_in(@stretches[..done])
+    invariant moments == moments_in(@stretches[..done], grid, grid.first_slot(@number))
+    invariant is_incident == flags_in(@stretches[..done])
+
     if stretch.content is not :missing {
       for i in 0..stretch.size { moments.push(grid.moment(slot + i)) }
       is_incident.grow_by(stretch.size, stretch.content is :incident)
@@ -68,9 +122,18 @@ pub fn Day.samples(self, grid: Grid) -> (List<Time>, List<Bool>) {
 
 // Records one day's samples, of which there is at least one.
 pub fn record(layout: Layout, moments: [Time], values: [Value], is_incident: [Bool]) -> Day {
+  require values.size == moments.size, is_incident.size == moments.size
+  claim result.is_sound(layout) and result.keeps(layout, moments, values)
+  claim result.flags() == is_incident and times.is_on_day(moments[0], result.number)
+
   number = times.day_of(moments[0])
   var exact = List<Value>()
   for i, value in values {
+    invariant exact.size == is_incident[..i].count(flag => flag)
+    invariant every k in 0..i {
+      if is_incident[k] { exact.get(is_incident[..k].count(flag => flag)) == values[k] }
+    }
+
     if is_incident[i] { exact.push(value) }
   }
 
@@ -91,7 +154,7 @@ fn Day.round_incidents(edit self, layout: Layout, exact: [Value]) {
   claim @incidents.size == exact.size
   claim every i, value in exact { (@incidents[i] - value).abs() <= layout.error }
   claim every value in @incidents { layout.range.low <= value <= layout.range.high }
-  claim @total == old @total
+  claim @total == old @total and @number == old @number and @stretches == old @stretches
 
   loop {
     ruler = layout.ruler(@halvings)
@@ -104,9 +167,19 @@ fn Day.round_incidents(edit self, layout: Layout, exact: [Value]) {
 }
 
 fn stretches_of(grid: Grid, number: Int, moments: [Time], is_incident: [Bool]) -> List<Stretch> {
+  require is_incident.size == moments.size
+  spec first = grid.first_slot(number)
+  claim slots_in(result) == grid.slot_count(number)
+  claim moments_in(result, grid, first) == moments and flags_in(result) == is_incident
+
   var stretches = List<Stretch>(), next_slot = grid.first_slot(number)
   for i, moment in moments {
+    invariant next_slot == first + slots_in(stretches)
+    invariant moments_in(stretches, grid, first) == moments[..i]
+    invariant flags_in(stretches) == is_incident[..i]
+
     slot = if moment == grid.moment(next_slot) { next_slot } else { grid.slot(moment) }
+    if grid.moment(slot) != moment { panic("the step reaches every sample") }
     add_slots(edit stretches, :missing, slot - next_slot)
     add_slots(edit stretches, if is_incident[i] { :incident } else { :ordinary }, 1)
     next_slot = slot + 1
@@ -117,6 +190,19 @@ fn stretches_of(grid: Grid, number: Int, moments: [Time], is_incident: [Bool]) -
 }
 
 fn add_slots(edit stretches: List<Stretch>, content: Content, size: Size) {
+  spec count = if content is :missing { 0 } else { size }
+  claim slots_in(stretches) == slots_in(old stretches) + size
+  claim flags_in(stretches)
+    == flags_in(old stretches) + range_list(0, count).map(_ => content is :incident)
+  claim every grid: Grid {
+    every first: Int {
+      moments_in(stretches, grid, first)
+        == moments_in(old stretches, grid, first)
+          + range_list(first + slots_in(old stretches), first + slots_in(old stretches) + count)
+            .map(slot => slot * grid.step + grid.phase)
+    }
+  }
+
   if size == 0 { return }
   if edit stretches.last() is some(last) and last.content == content {
     last.size += size

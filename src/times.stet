@@ -23,6 +23,18 @@ pub type Style = calendar | unix
 // The times from `from` up to, but not including, `to`.
 pub data Window { from: Time = earliest, to: Int = latest + 1 }
 
+pub spec fn Window.has(self, moment: Int) -> Bool { @from <= moment < @to }
+
+pub spec fn is_on_day(moment: Int, number: Int) -> Bool {
+  number * day <= moment < (number + 1) * day
+}
+
+pub spec fn is_rising(moments: [Int]) -> Bool {
+  every j in 0..moments.size {
+    every i in 0..j { moments[i] < moments[j] }
+  }
+}
+
 pub fn Window.of_day(number: DayNumber) -> Window {
   Window { from: number * day, to: (number + 1) * day }
 }
