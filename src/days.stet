@@ -39,6 +39,10 @@ pub data Day {
 // What a series' days have in common. `range` holds every sample, and `usual` every ordinary one.
 pub data Layout { kind: Kind, grid: Grid, error: Tolerance, range: Range, usual: Range }
 
+pub spec fn Layout.is_sound(self) -> Bool {
+  @range.low <= @usual.low and @usual.high <= @range.high and (@kind is :gauge or @range.low >= 0)
+}
+
 pub fn Layout.ruler(self, halvings: Halvings) -> Ruler {
   Ruler { error: @error >> halvings, range: @range }
 }

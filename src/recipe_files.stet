@@ -39,6 +39,14 @@ pub fn encode(recipe: Recipe) -> List<u8> {
 
 pub fn decode(bytes: [u8]) -> Recipe fails Problem {
   claim never panics
+  claim if succeeds {
+    every series in result.series { series.is_sound() }
+  }
+
+  // Only a file whose checksum covers all the rest of it is read.
+  claim if succeeds {
+    bytes.size >= 4 and bytes.le32(bytes.size - 4) == crc.crc32(0, bytes[..bytes.size - 4])
+  }
 
   if not bytes.starts_with(magic) { fail :not_a_recipe }
   end = bytes.size - 4
@@ -56,6 +64,10 @@ fn write_recipe(edit writer: Writer, recipe: Recipe) {
 }
 
 fn read_recipe(edit reader: Reader) -> Recipe {
+  claim if succeeds {
+    every series in result.series { series.is_sound() }
+  }
+
   time_column = reader.text()
   time_style: times.Style = if reader.flag() { :unix } else { :calendar }
   series = List.filled_by(reader.item_count(), _ => read_series(edit reader))
@@ -81,6 +93,8 @@ fn write_series(edit writer: Writer, series: Series) {
 }
 
 fn read_series(edit reader: Reader) -> Series {
+  claim if succeeds { result.is_sound() }
+
   name = reader.text()
   places = Places.of(reader.lone()) else fail Malformed {}
   layout = read_layout(edit reader)
@@ -92,7 +106,6 @@ fn read_series(edit reader: Reader) -> Series {
   by_level = read_curve(edit reader)
   by_time = read_curve(edit reader)
   jitter = read_noise(edit reader, layout.grid.step)
-  var history = History {}
   Series {
     name,
     places,
@@ -100,8 +113,22 @@ fn read_series(edit reader: Reader) -> Series {
     baseline: Baseline { is_proportional, trend, daily, weekly, swing },
     spread: Spread { by_level, by_time },
     noise: jitter,
-    days: List.filled_by(reader.item_count(), _ => history.read_day(edit reader, layout)),
+    days: read_days(edit reader, layout),
   }
+}
+
+fn read_days(edit reader: Reader, layout: Layout) -> List<Day> {
+  claim if succeeds { recipes.are_sound(result, layout) }
+
+  var recorded = List<Day>(), history = History {}
+  for _ in 0..reader.item_count() {
+    invariant recipes.are_sound(recorded, layout)
+    invariant every day in recorded { day.number <= history.number }
+
+    recorded.push(history.read_day(edit reader, layout))
+  }
+
+  recorded
 }
 
 fn write_layout(edit writer: Writer, layout: Layout) {
@@ -117,6 +144,8 @@ fn write_layout(edit writer: Writer, layout: Layout) {
 }
 
 fn read_layout(edit reader: Reader) -> Layout {
+  claim if succeeds { result.is_sound() }
+
   kind: days.Kind = if reader.flag() { :count } else { :gauge }
   step = Step.of(reader.lone()) else fail Malformed {}
   phase = reader.lone()
@@ -267,6 +296,10 @@ fn History.write_day(edit self, edit writer: Writer, layout: Layout, day: Day) {
 }
 
 fn History.read_day(edit self, edit reader: Reader, layout: Layout) -> Day {
+  claim if succeeds {
+    result.is_sound(layout) and old @number < result.number and result.number == @number
+  }
+
   number = DayNumber.of(i128(@number) + 1 + read_rare(edit reader)) else fail Malformed {}
   @number = number
   var day = Day { number, stretches: @read_stretches(edit reader, layout.grid.slot_count(number)) }
@@ -296,8 +329,13 @@ fn History.read_day(edit self, edit reader: Reader, layout: Layout) -> Day {
 }
 
 fn History.read_stretches(edit self, edit reader: Reader, slot_count: Int) -> List<Stretch> {
+  claim if succeeds { days.slots_in(result) == slot_count }
+  claim @number == old @number
+
   var stretches = List<Stretch>(), left = slot_count
   loop {
+    invariant days.slots_in(stretches) + left == slot_count
+
     content = Content.all.get(read_rare(edit reader)) else fail Malformed {}
     is_last = reader.flag()
     size = if is_last {

@@ -17,7 +17,7 @@ import ./totals
 
 pub data Recipe { time_column: Text, time_style: times.Style, series: List<Series> }
 
-// `days` has the days with any samples, in order.
+// `days` has the days with any samples.
 pub data Series {
   name: Text,
   places: Places,
@@ -26,6 +26,15 @@ pub data Series {
   spread: Spread,
   noise: Noise,
   days: List<Day>,
+}
+
+// What regenerating relies on. Both packing and decoding are proved to give it.
+pub spec fn Series.is_sound(self) -> Bool { @layout.is_sound() and are_sound(@days, @layout) }
+
+pub spec fn are_sound(recorded: [Day], layout: Layout) -> Bool {
+  every j, day in recorded {
+    day.is_sound(layout) and every i in 0..j { recorded[i].number < day.number }
+  }
 }
 
 pub data Samples {
