@@ -49,6 +49,8 @@ pub fn Layout.ruler(self, halvings: Halvings) -> Ruler {
 
 // The moments of the samples in those stretches, if they begin at that slot.
 spec fn moments_in(stretches: [Stretch], grid: Grid, first_slot: Int) -> [Int] {
+  claim result.size == flags_in(stretches).size
+
   last = stretches.last() else return []
   earlier = stretches[..stretches.size - 1]
   start = first_slot + slots_in(earlier)
@@ -105,7 +107,7 @@ pub fn Day.can_reach_total(self, usual: Range) -> Bool {
 
 // Returns the moments of the samples, and whether each is an incident's.
 pub fn Day.samples(self, grid: Grid) -> (List<Time>, List<Bool>) {
-  claim result.0 == @moments(grid) and result.1 == @flags()
+  claim result.0 == @moments(grid) and result.1 == @flags() and result.0.size == result.1.size
 
   var moments = List<Time>(), is_incident = List<Bool>(), slot = grid.first_slot(@number)
   for done, stretch in @stretches {

@@ -28,7 +28,7 @@ pub data Series {
   days: List<Day>,
 }
 
-// What regenerating relies on. Both packing and decoding are proved to give it.
+// What regenerating relies on.
 pub spec fn Series.is_sound(self) -> Bool { @layout.is_sound() and are_sound(@days, @layout) }
 
 pub spec fn are_sound(recorded: [Day], layout: Layout) -> Bool {
@@ -43,15 +43,62 @@ pub data Samples {
   is_incident: List<Bool> = [],
 }
 
+// Whether there's a value and a flag for each moment, and the moments rise.
+pub spec fn Samples.is_in_order(self) -> Bool {
+  @values.size == @moments.size and @is_incident.size == @moments.size and times.is_rising(@moments)
+}
+
+// The value at that moment, and whether it's an incident's.
+pub spec fn Samples.at(self, moment: Int) -> (Value, Bool)? {
+  position = try @moments.find_where(each => each == moment)
+  (try @values.get(position), try @is_incident.get(position))
+}
+
 // Returns the days that the window touches.
 pub fn Series.days_in(self, window: Window) -> [Day] {
+  claim if @is_sound() {
+    every day in result { @days.has(day) and window.touches(day.number) }
+  }
+
+  claim if @is_sound() {
+    every day in @days {
+      if window.touches(day.number) { result.has(day) }
+    }
+  }
+
+  claim if @is_sound() { are_sound(result, @layout) }
+
   later = @days[@days.partition_point(day => (day.number + 1) * times.day <= window.from)..]
   later[..later.partition_point(day => day.number * times.day < window.to)]
 }
 
+// Whether the samples are just the window's part of those days, each regenerated whole.
+spec fn Series.gives(self, samples: Samples, window: Window, recorded: [Day]) -> Bool {
+  samples.is_in_order()
+    and every moment in samples.moments {
+      window.has(moment) and any day in recorded { times.is_on_day(moment, day.number) }
+    }
+    and every day in recorded {
+      if window.touches(day.number) {
+        @restore_day(day) returns _ and samples.has_part_of(@restore_day(day), window, day.number)
+      }
+    }
+}
+
+spec fn Samples.has_part_of(self, whole: Samples, window: Window, number: Int) -> Bool {
+  (not window.is_day(number) or self == whole) and every moment: Time {
+    if window.has(moment) and times.is_on_day(moment, number) { @at(moment) == whole.at(moment) }
+  }
+}
+
 pub fn Series.restore(self, window: Window) -> Samples {
+  claim if @is_sound() { @gives(result, window, @days) }
+
   var samples = Samples {}
-  for day in @days_in(window) {
+  touched = @days_in(window)
+  for done, day in touched {
+    invariant if @is_sound() { @gives(samples, window, touched[..done]) }
+
     whole = @restore_day(day)
     (start, end) = window.span_in(whole.moments)
     samples.moments.extend(whole.moments[start..end])
@@ -63,6 +110,27 @@ pub fn Series.restore(self, window: Window) -> Samples {
 }
 
 fn Series.restore_day(self, day: Day) -> Samples {
+  claim result.moments == day.moments(@layout.grid) and result.is_incident == day.flags()
+  claim if @layout.kind is :count { result.values.sum() == day.total }
+  claim every i, flag in result.is_incident {
+    if flag { day.incident_at(i) == result.values.get(i) }
+  }
+
+  claim if day.is_sound(@layout) {
+    result.is_in_order() and every moment in result.moments { times.is_on_day(moment, day.number) }
+  }
+
+  claim if day.is_sound(@layout) and @layout.is_sound() {
+    every value in result.values { @layout.range.low <= value <= @layout.range.high }
+  }
+
+  prove if day.is_sound(@layout) {
+    times.is_rising(day.moments(@layout.grid))
+      and every moment in day.moments(@layout.grid) { times.is_on_day(moment, day.number) }
+  } by {
+    days.stays_in_its_day(day, @layout)
+  }
+
   (moments, is_incident) = day.samples(@layout.grid)
   var ordinary_moments = List<Int>()
   for i, moment in moments {

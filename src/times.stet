@@ -25,6 +25,14 @@ pub data Window { from: Time = earliest, to: Int = latest + 1 }
 
 pub spec fn Window.has(self, moment: Int) -> Bool { @from <= moment < @to }
 
+pub spec fn Window.touches(self, number: Int) -> Bool {
+  @from < (number + 1) * day and number * day < @to
+}
+
+pub spec fn Window.is_day(self, number: Int) -> Bool {
+  @from == number * day and @to == (number + 1) * day
+}
+
 pub spec fn is_on_day(moment: Int, number: Int) -> Bool {
   number * day <= moment < (number + 1) * day
 }
@@ -49,6 +57,11 @@ pub fn Window.whole_days(self) -> Window {
 
 // Returns the start and end of the part of `moments`, which are in order, that's in the window.
 pub fn Window.span_in(self, moments: [Time]) -> (Int, Int) {
+  claim 0 <= result.0 <= result.1 <= moments.size
+  claim if is_rising(moments) {
+    every i, moment in moments { @has(moment) == (result.0 <= i < result.1) }
+  }
+
   start = moments.partition_point(moment => moment < @from)
   (start, start + moments[start..].partition_point(moment => moment < @to))
 }
