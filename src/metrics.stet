@@ -17,6 +17,11 @@ pub data Metrics { time_column: Text, time_style: times.Style, series: List<Seri
 
 pub data Invalid { message: Text }
 
+// The position of the first sample that's on that day or later.
+pub spec fn Series.start_of_day(self, number: Int) -> Int {
+  @moments.count(moment => moment < number * times.day)
+}
+
 // Returns the longest step that reaches every sample. A column needn't fill every row.
 pub fn Series.step(self) -> Step {
   var step = 0

@@ -13,8 +13,36 @@ import ./stats
 import ./times { Step, Window }
 import ./tuning
 
+// Whether the recipe has each of the original's days and no other, and the ends of its range.
+pub spec fn is_made_from(recipe: recipes.Series, original: metrics.Series) -> Bool {
+  original.values.size == original.moments.size
+    and times.is_rising(original.moments)
+    and every day in recipe.days { is_record_of(day, recipe.layout, original) }
+    and every moment in original.moments {
+      any day in recipe.days { times.is_on_day(moment, day.number) }
+    }
+    and (original.values.is_empty()
+      or (original.values.has(recipe.layout.range.low)
+        and original.values.has(recipe.layout.range.high)))
+}
+
+pub spec fn is_record_of(day: Day, layout: Layout, original: metrics.Series) -> Bool {
+  (start, end) = (original.start_of_day(day.number), original.start_of_day(day.number + 1))
+  start < end <= original.values.size
+    and day.keeps(layout, original.moments[start..end], original.values[start..end])
+}
+
 // A count's samples have to be `totals.Count`s.
 pub fn pack(series: metrics.Series, kind: Kind, error: Tolerance, seed: u32) -> recipes.Series {
+  require series.values.size == series.moments.size
+  require every i in 1..series.moments.size { series.moments[i - 1] < series.moments[i] }
+  claim is_made_from(result, series) and result.name == series.name
+  claim if kind is :gauge or series.values.all(value => value >= 0) { result.is_sound() }
+  claim if not series.values.is_empty() {
+    result.layout.kind == kind and result.layout.error == error and result.places == series.places
+  }
+
+  prove times.is_rising(series.moments)
   if series.values.is_empty() { return empty(series.name) }
   step = series.step()
   values = series.values.map(value => F64(value))
@@ -91,6 +119,8 @@ fn fit_noise(take residuals: Residuals, spread: Spread, step: Step, seed: u32) -
 }
 
 fn usual_range(values: [Value], is_incident: [Bool]) -> Range? {
+  claim if result is some(usual) { values.has(usual.low) and values.has(usual.high) }
+
   var ordinary = List<Value>()
   for i, value in values {
     if not is_incident[i] { ordinary.push(value) }
@@ -100,9 +130,42 @@ fn usual_range(values: [Value], is_incident: [Bool]) -> Range? {
 }
 
 fn record_days(layout: Layout, series: metrics.Series, is_incident: [Bool]) -> List<Day> {
+  proved require times.is_rising(series.moments) and series.values.size == series.moments.size
+  claim recipes.are_sound(result, layout)
+  claim every day in result { is_record_of(day, layout, series) }
+  claim every moment in series.moments {
+    any day in result { times.is_on_day(moment, day.number) }
+  }
+
+  // No incident is dropped or moved.
+  claim every day in result {
+    day.flags() == is_incident[series.start_of_day(day.number)..series.start_of_day(day.number + 1)]
+  }
+
   var recorded = List<Day>(), start = 0
   while start < series.moments.size {
-    (_, end) = Window.of_day(times.day_of(series.moments[start])).span_in(series.moments)
+    invariant 0 <= start <= series.moments.size and start <= is_incident.size
+    invariant recipes.are_sound(recorded, layout)
+    invariant every day in recorded {
+      is_record_of(day, layout, series)
+        and series.start_of_day(day.number + 1) <= start
+        and day.flags()
+          == is_incident[series.start_of_day(day.number)..series.start_of_day(day.number + 1)]
+    }
+
+    invariant every moment in series.moments[..start] {
+      any day in recorded { times.is_on_day(moment, day.number) }
+    }
+
+    invariant every day in recorded {
+      every moment in series.moments[start..] { moment >= (day.number + 1) * times.day }
+    }
+
+    number = times.day_of(series.moments[start])
+    (_, end) = Window.of_day(number).span_in(series.moments)
+    proof times.count_below(series.moments, number * times.day)
+    proof times.count_below(series.moments, (number + 1) * times.day)
+    prove start == series.start_of_day(number) and end == series.start_of_day(number + 1)
     recorded.push(
       days.record(
         layout,

@@ -1,7 +1,9 @@
 // The rules in NOTES.md, as proofs about what `restore` returns. Nothing here runs, and nothing is
 // said of a call that panics. `decode` only gives sound series.
+import ./metrics
+import ./packing
 import ./recipes { Series }
-import ./times { Time, Window }
+import ./times { DayNumber, Time, Window }
 
 // Rule 1. Two windows agree on each moment that they share: on whether it has a sample, on its
 // value, and on whether it's an incident's.
@@ -30,5 +32,86 @@ pub proof fn counts_are_never_negative(series: Series, window: Window) {
   require series.is_sound(), series.layout.kind is :count
   claim if series.restore(window) returns restored {
     every value in restored.values { value >= 0 }
+  }
+}
+
+// Rule 2. An incident's sample comes back at its own time, within the series' error.
+pub proof fn incidents_stay_within_the_error(
+  series: Series,
+  original: metrics.Series,
+  window: Window,
+) {
+  require series.is_sound(), packing.is_made_from(series, original)
+  claim if series.restore(window) returns restored {
+    every i, moment in original.moments {
+      if restored.at(moment) is some((value, true)) {
+        (value - original.values[i]).abs() <= series.layout.error
+      }
+    }
+  }
+}
+
+// The total of the first `count` samples, as far as they're on that day.
+spec fn total_on(original: metrics.Series, number: Int, count: Int) -> Int {
+  range_list(0, count).sum(i => {
+    is_on_day = original.moments.get(i) is some(moment) and moment.floor_div(86_400) == number
+    if is_on_day { Int(original.values.get(i) else 0) } else { 0 }
+  })
+}
+
+// Rule 4. A count's day adds up to what the original's did.
+pub proof fn daily_totals_are_exact(series: Series, original: metrics.Series, number: DayNumber) {
+  require series.is_sound(), packing.is_made_from(series, original), series.layout.kind is :count
+
+  spec window = Window { from: number * 86_400, to: (number + 1) * 86_400 }
+  claim if series.restore(window) returns restored {
+    restored.values.sum() == total_on(original, number, original.values.size)
+  }
+
+  spec start = original.start_of_day(number)
+  spec end = original.start_of_day(number + 1)
+  times.count_below(original.moments, number * times.day)
+  times.count_below(original.moments, (number + 1) * times.day)
+  prove start <= end
+  prove every count in 0..original.values.size + 1 {
+    total_on(original, number, count) == original.values[min(start, count)..min(end, count)].sum()
+  }
+
+  if series.days.first_where(day => day.number == number) is some(day) {
+    prove day.total == original.values[start..end].sum()
+  } else {
+    prove start == end by {
+      if start < end { prove times.is_on_day(original.moments[start], number) }
+    }
+
+    prove if series.restore(window) returns restored { restored.moments.size == 0 }
+  }
+}
+
+// Rule 5. Just the window's moments that had a sample get one, and it's in the original's range.
+pub proof fn nothing_is_invented_or_lost(series: Series, original: metrics.Series, window: Window) {
+  require series.is_sound(), packing.is_made_from(series, original)
+  claim if series.restore(window) returns restored {
+    every moment: Time {
+      restored.moments.has(moment) == (window.has(moment) and original.moments.has(moment))
+    }
+  }
+
+  claim if series.restore(window) returns restored {
+    every value in restored.values {
+      original.values.any(low => low <= value) and original.values.any(high => high >= value)
+    }
+  }
+
+  prove every i, moment in original.moments {
+    any day in series.days {
+      times.is_on_day(moment, day.number) and day.moments(series.layout.grid).has(moment)
+    }
+  } by {
+    if series.days.first_where(day => times.is_on_day(moment, day.number)) is some(day) {
+      times.count_below(original.moments, day.number * times.day)
+      times.count_below(original.moments, (day.number + 1) * times.day)
+      prove day.moments(series.layout.grid)[i - original.start_of_day(day.number)] == moment
+    }
   }
 }

@@ -12,6 +12,7 @@ pub fn Range.has(self, value: Int) -> Bool { @low <= value <= @high }
 pub fn range_of(values: [Value]) -> Range {
   require not values.is_empty()
   claim every value in values { result.low <= value <= result.high }
+  claim values.has(result.low) and values.has(result.high)
 
   var low = values[0], high = values[0]
   for value in values { (low, high) = (min(low, value), max(high, value)) }

@@ -43,6 +43,14 @@ pub spec fn is_rising(moments: [Int]) -> Bool {
   }
 }
 
+// The moments that are before a limit come first.
+pub proof fn count_below(moments: [Int], limit: Int) {
+  require is_rising(moments)
+  claim every i, moment in moments {
+    (moment < limit) == (i < moments.count(each => each < limit))
+  }
+}
+
 pub fn Window.of_day(number: DayNumber) -> Window {
   Window { from: number * day, to: (number + 1) * day }
 }

@@ -14,6 +14,8 @@ const widths = [0.95, 0.9, 0.8, 0.7, 0.6, 0.45, 0.3, 0.15, 0.0]
 const paces = [0.7, 0.45, 0.25, 0.1]
 
 pub fn tune(edit recipe: recipes.Series, original: metrics.Series) {
+  claim recipe == recipes.Series { ..old recipe, spread: recipe.spread, noise: recipe.noise }
+
   if has_rare_events(recipe, original) { limit_leaning(edit recipe) }
   stride = original.values.size.ceil_div(trial_size)
   windows = recipe.days.chunks(stride).map(group => Window.of_day(group[group.size / 2].number))
