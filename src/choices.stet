@@ -43,18 +43,37 @@ pub fn Choices.add_error(edit self, choice: Str) -> Bool {
   true
 }
 
+// Whether the recipe is that series', with the kind that was chosen and no more than the error.
+spec fn Choices.are_met_by(self, recipe: recipes.Series, series: metrics.Series) -> Bool {
+  recipe.name == series.name
+    and recipe.is_sound()
+    and packing.is_made_from(recipe, series)
+    and (series.values.is_empty()
+      or (recipe.places == series.places
+        and (recipe.layout.kind is :count) == @is_count(series)
+        and @allowance_for(series.name).covers(recipe.layout.error + Int(series.is_cut), series)))
+}
+
 pub fn Choices.pack(self, original: Metrics) -> Recipe {
+  claim if succeeds {
+    result.series.size == original.series.size
+      and every i, series in original.series { @are_met_by(result.series[i], series) }
+  }
+
   for name in @gauges + @errors_by_name.keys() {
     if not original.series.any(series => series.name == name) {
       fail Invalid { message: "there's no series called {name}" }
     }
   }
 
-  series = parallel.map(
-    original.series,
-    each => packing.pack(each, @kind_of(each), @tolerance_of(each), @seed),
-  )
+  series = parallel.map(original.series, each => @recipe_for(each))
   Recipe { time_column: original.time_column, time_style: original.time_style, series }
+}
+
+fn Choices.recipe_for(self, series: metrics.Series) -> recipes.Series {
+  claim if succeeds { @are_met_by(result, series) }
+
+  packing.pack(series, @kind_of(series), @tolerance_of(series), @seed)
 }
 
 pub spec fn Choices.is_count(self, series: metrics.Series) -> Bool {

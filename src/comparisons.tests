@@ -37,3 +37,32 @@ test "an audit notices a changed incident, total or moment" {
   longer.values.push(1)
   expect audit(longer, series, Window {}) fails Invalid { .. }
 }
+
+test "metrics with other moments or places aren't the recipe's" {
+  original = examples.traffic()
+  series = packing.pack(original, :count, 5, 1)
+  var other = copy original
+  match each(0..3) {
+    0 => other.moments[400] += 1
+    1 => other.places = 1
+    else => {
+      other.moments.remove(400)
+      other.values.remove(400)
+    }
+  }
+
+  expect audit(other, series, Window {}) fails Invalid { .. }
+  expect audit(other, series, Window.of_day(2)) fails Invalid { .. }
+}
+
+test "a new recipe fails its audit if any one series does" {
+  original = examples.traffic()
+  series = packing.pack(original, :count, 5, 1)
+  recipe = Recipe { time_column: "t", time_style: :unix, series: [series, series] }
+  var source = Metrics { time_column: "t", time_style: :unix, series: [original, original] }
+  expect passes_audit(source, recipe)
+
+  edit changed = source.series[each(0, 1)]
+  if each(false, true) { changed.values[0] += 1 } else { changed.moments[0] += 1 }
+  expect not passes_audit(source, recipe)
+}

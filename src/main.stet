@@ -49,6 +49,17 @@ Selection is cli.Cli {
 
 data BrokenPromise {}
 
+// A file is only written if it decodes to what was packed, so all that's proved of that holds of
+// it.
+claim before save(_, bytes) {
+  last Choices.pack returned packed
+    and last recipe_files.decode(decoded) returned recipe
+    and decoded == bytes
+    and recipe == packed
+}
+
+claim never uses files except [files.read, save]
+
 fn main() -> u8 {
   command = cli.read<Command>("recipe") catch e { return cli.report(e) }
   run(command) catch e {
@@ -108,14 +119,18 @@ fn pack(input: Path?, options: Pack) {
   }
 
   original = read_metrics(input)
-  bytes = recipe_files.encode(chosen.pack(original))
+  packed = chosen.pack(original)
+  bytes = recipe_files.encode(packed)
 
   // The user may well delete the original, so the very bytes that are saved are tried first.
   recipe = recipe_files.decode(bytes) catch _ { panic("a new recipe can't be read") }
+  if recipe != packed { panic("a new recipe doesn't read back the same") }
   if not comparisons.passes_audit(original, recipe) { panic("a new recipe breaks its promises") }
-  io.save_or_print(options.out.path(), add => add(bytes))
+  save(options.out.path(), bytes)
   io.print_error("{summaries.overview(recipe)}{bytes.size.with_commas()} bytes")
 }
+
+fn save(path: Path, bytes: [u8]) { io.save_or_print(path, add => add(bytes)) }
 
 fn read_metrics(input: Path?) -> Metrics {
   var reader = metrics.Reader()
