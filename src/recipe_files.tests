@@ -65,12 +65,18 @@ test "a forged recipe is refused, or else keeps to its own range and totals" {
 // Four weeks of three of the demo's series, by the hour.
 const saved_earlier: [u8] = embed "../test/version1.recipe"
 
+// Two weeks around the start of 1970, of small counts and of a gauge whose jitter dies down.
+const small_counts: [u8] = embed "../test/small_counts.recipe"
+
+fn checksum_of_samples(file: [u8]) -> u32 {
+  var checksum = u32(0)
+  exports.write_samples(decode(file), Window {}, piece => { checksum = crc.crc32(checksum, piece) })
+
+  checksum
+}
+
 // If this fails, recipes that users have would give other charts, so the version has to change.
 test "a recipe from version 1 still gives the same samples" {
-  var checksum = u32(0)
-  exports.write_samples(decode(saved_earlier), Window {}, piece => {
-    checksum = crc.crc32(checksum, piece)
-  })
-
-  expect checksum == 0x4f95455d
+  expect checksum_of_samples(saved_earlier) == 0x4f95455d
+  expect checksum_of_samples(small_counts) == 0xfaa5fa77
 }
