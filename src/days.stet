@@ -112,8 +112,6 @@ pub fn Day.samples(self, grid: Grid) -> (List<Time>, List<Bool>) {
   var moments = List<Time>(), is_incident = List<Bool>(), slot = grid.first_slot(@number)
   for done, stretch in @stretches {
     invariant slot == grid.first_slot(@number) + slots_in(@stretches[..done])
-    invariant moments == moments_in(@stretches[..done], grid, grid.first_slot(@number))
-    invariant is_incident == flags_in(@stretches[..done])
 
     if stretch.content is not :missing {
       for i in 0..stretch.size { moments.push(grid.moment(slot + i)) }

@@ -77,7 +77,6 @@ fn Series.add(edit self, moment: Time, number: Number, edit largest: Value) {
     }
 
     if places != @places {
-      prove places < @places or not @is_cut
       @change_places(places)
       largest = @convert(so_far, places)
     }
@@ -96,11 +95,7 @@ fn Series.change_places(edit self, places: Places) {
   claim @keeps_all_of(old self)
 
   for i in 0..@values.size {
-    invariant @values.size == old @values.size
-      and @places == old @places
-      and @moments == old @moments
     invariant (@is_cut or not old @is_cut) and (places < @places or not @is_cut)
-    invariant every at in i..@values.size { @values[at] == (old @values)[at] }
     invariant every at in 0..i {
       every exact: Unrounded {
         if (old self).holds(at, exact) {

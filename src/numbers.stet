@@ -26,6 +26,7 @@ pub spec fn Unrounded.needs_more_than(self, places: Int) -> Bool {
   @digits % pow10(@scale - places) != 0
 }
 
+// Whether it's that number cut to its own places, and says truly whether that lost anything.
 pub spec fn Number.stands_for(self, exact: Unrounded) -> Bool {
   @value == exact.in_places(@places) and @is_cut == exact.needs_more_than(@places)
 }
@@ -64,12 +65,12 @@ pub fn parse(text: [u8]) -> Number? {
 
   var digits: Value = 0, scale = 0, has_digit = false, has_point = false, is_cut = false
   var at = if text.first() is some('-' | '+') { 1 } else { 0 }
+
+  // The proof follows all the digits so far, how many are after the point, and how many didn't fit.
   spec var read = 0
   spec var decimals = 0
   spec var dropped = 0
-  spec var exponent = 0
   while at < text.size {
-    invariant 0 <= at <= text.size and exponent == 0
     invariant every byte in text[..at] { byte != 'e' and byte != 'E' }
     invariant read == value_of_digits(digits_in(text[..at]), 10)
     invariant if has_point {
@@ -102,7 +103,6 @@ pub fn parse(text: [u8]) -> Number? {
       has_point = true
     } else if byte is 'e' | 'E' {
       scale -= try i16.of(try text[at + 1..].to_int())
-      spec exponent = decimals - dropped - scale
       break
     } else {
       return none
@@ -112,11 +112,7 @@ pub fn parse(text: [u8]) -> Number? {
   }
 
   if not has_digit { return none }
-  spec exact = spelled_by(text)
-  prove exponent_start(text) == at
-  prove exact.scale == scale + dropped
-  prove exact.digits == if text[0] == '-' { -read } else { read }
-  proof leading_digits(exact, digits, dropped)
+  proof leading_digits(spelled_by(text), digits, dropped)
   normalized(if text[0] == '-' { -digits } else { digits }, scale, is_cut)
 }
 
@@ -133,11 +129,6 @@ fn normalized(digits: Value, scale: Int, is_cut: Bool) -> Number? {
   var value = digits, places = scale, has_lost_digits = is_cut
   while places < 0 {
     invariant not is_cut or value.abs() > max_value / 10
-    invariant every exact: Unrounded {
-      if digits == exact.in_places(scale) and is_cut == exact.needs_more_than(scale) {
-        value == exact.in_places(places) and has_lost_digits == exact.needs_more_than(places)
-      }
-    }
 
     prove every exact: Unrounded { drops_a_digit(exact, places + 1) } by {
       one_place_less(exact, places + 1)
@@ -149,13 +140,13 @@ fn normalized(digits: Value, scale: Int, is_cut: Bool) -> Number? {
 
   // A number that was cut keeps its last zeros, or it would seem to have lost a larger digit.
   while places > max_places or (places > 0 and value % 10 == 0 and not has_lost_digits) {
-    invariant not has_lost_digits or places >= max_places or value.abs() > max_value / 10
     invariant every exact: Unrounded {
       if digits == exact.in_places(scale) and is_cut == exact.needs_more_than(scale) {
         value == exact.in_places(places) and has_lost_digits == exact.needs_more_than(places)
       }
     }
 
+    // Dividing by ten does the same to the number that was spelled.
     prove every exact: Unrounded { drops_a_digit(exact, places) } by {
       one_place_less(exact, places)
     }

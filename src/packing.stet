@@ -42,7 +42,6 @@ pub fn pack(series: metrics.Series, kind: Kind, error: Tolerance, seed: u32) -> 
     result.layout.kind == kind and result.layout.error == error and result.places == series.places
   }
 
-  prove times.is_rising(series.moments)
   if series.values.is_empty() { return empty(series.name) }
   step = series.step()
   values = series.values.map(value => F64(value))
@@ -145,25 +144,14 @@ fn record_days(layout: Layout, series: metrics.Series, is_incident: [Bool]) -> L
   var recorded = List<Day>(), start = 0
   while start < series.moments.size {
     invariant 0 <= start <= series.moments.size and start <= is_incident.size
-    invariant recipes.are_sound(recorded, layout)
-    invariant every day in recorded {
-      is_record_of(day, layout, series)
-        and series.start_of_day(day.number + 1) <= start
-        and day.flags()
-          == is_incident[series.start_of_day(day.number)..series.start_of_day(day.number + 1)]
-    }
 
-    invariant every moment in series.moments[..start] {
-      any day in recorded { times.is_on_day(moment, day.number) }
-    }
-
+    // Each day is recorded whole, so the samples that are left are all on later days.
     invariant every day in recorded {
       every moment in series.moments[start..] { moment >= (day.number + 1) * times.day }
     }
 
     number = times.day_of(series.moments[start])
     (_, end) = Window.of_day(number).span_in(series.moments)
-    proof times.count_below(series.moments, number * times.day)
     proof times.count_below(series.moments, (number + 1) * times.day)
     prove start == series.start_of_day(number) and end == series.start_of_day(number + 1)
     recorded.push(

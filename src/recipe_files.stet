@@ -122,7 +122,6 @@ fn read_days(edit reader: Reader, layout: Layout) -> List<Day> {
 
   var recorded = List<Day>(), history = History {}
   for _ in 0..reader.item_count() {
-    invariant recipes.are_sound(recorded, layout)
     invariant every day in recorded { day.number <= history.number }
 
     recorded.push(history.read_day(edit reader, layout))

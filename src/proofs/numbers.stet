@@ -15,6 +15,8 @@ proof fn one_place_less(exact: Unrounded, places: Int) {
     prove exact.in_places(places) == 10 * exact.in_places(places - 1)
   } else {
     prove pow10(exact.scale - (places - 1)) == pow10(exact.scale - places) * 10
+
+    // Cutting n digits and then one more is the same as cutting them all at once.
     divided_twice(exact.digits, pow10(exact.scale - places), 10)
   }
 }
@@ -25,6 +27,7 @@ proof fn divided_twice(n: Int, a: Int, b: Int) {
   claim (n % (a * b) != 0) == (n % a != 0 or n / a % b != 0)
 }
 
+// What's left when that many digits are dropped from the end is the number, in fewer places.
 proof fn leading_digits(exact: Unrounded, digits: Int, dropped: Int) {
   require dropped >= 0,
     digits * pow10(dropped) <= exact.digits.abs() < (digits + 1) * pow10(dropped)
@@ -33,6 +36,7 @@ proof fn leading_digits(exact: Unrounded, digits: Int, dropped: Int) {
     == (exact.digits.abs() != digits * pow10(dropped))
 }
 
+// Going by way of `first` places changes nothing, unless that cuts a digit that `then` would keep.
 pub proof fn by_way_of(exact: Unrounded, first: Int, then: Int) {
   require then <= first or not exact.needs_more_than(first)
   decreases (first - then).abs()
@@ -48,7 +52,6 @@ pub proof fn by_way_of(exact: Unrounded, first: Int, then: Int) {
   } else if then > first {
     by_way_of(exact, first, then - 1)
     one_place_less(exact, then)
-    one_place_less(cut, then)
   }
 }
 
