@@ -180,6 +180,15 @@ pub fn Number.with_places(self, places: Places) -> Number? {
     by_way_of(exact, @places, places)
   }
 
+  // Stating this makes the proof much quicker.
+  prove every n in 0..=max_places { powers_of_ten[n] == pow10(n) }
+  prove @unrounded().in_places(places)
+    == if places >= @places {
+      @value * pow10(places - @places)
+    } else {
+      @value / pow10(@places - places)
+    }
+
   if places >= @places {
     value = try Value.of(i128(@value) * powers_of_ten[places - @places])
     return Number { value, places, is_cut: @is_cut }

@@ -57,6 +57,8 @@ fn has_rare_events(recipe: recipes.Series, original: metrics.Series) -> Bool {
 // are nearly rounded the other way, so that can lift every sample of the busiest hour to 1. A
 // quarter of the spread, with four times the noise, is the same jitter but leans less far.
 fn limit_leaning(edit recipe: recipes.Series) {
+  // A curve with no knots is saved without its exponents.
+  if recipe.spread.by_level.knots.is_empty() { return }
   recipe.spread.by_level.y_exponent -= 2
   recipe.noise = recipe.noise.scaled(4.0)
 }
