@@ -15,7 +15,7 @@ Build it with `stet release -o out/recipe`, and put out/ on your PATH.
     latency_ms   gauge  129,600          4    0.5
     cpu_percent  gauge  129,600          8    0.3
     memory_mb    gauge  129,600          9   11.1
-    2,631 bytes
+    2,640 bytes
 
     $ recipe incidents demo.recipe --series latency_ms --to 2026-02-01
     series,first,last,samples,min,max
@@ -67,8 +67,8 @@ each gap about two bytes, so a series that's riddled with either makes a larger 
 format is in src/recipe_files.stet, and src/noise.stet says how noise can start anywhere.
 
 ## How close the charts are
-test/likeness.py packs made-up series of each kind, with 30 days by the minute, and fails if the
-restored ones are further off than this. These are bounds on those series, and no promise for yours.
+test/likeness.py packs eight made-up histories of each kind, with 30 days by the minute, and fails if
+one comes back further off than this. These are bounds on those series, and no promise for yours.
 
 | Kind | Shape | Width | Persistence | Move in 1 min | In 30 min |
 |-|-|-|-|-|-|
@@ -89,27 +89,47 @@ three hours of the weekdays or the weekends, as a share of the jitter's width. *
 *persistence* are the jitter's, around the true level, and a *move* is the average size of a change.
 
 **The match is poorer for small whole numbers:**
-- Events in one minute of every three to ten come back somewhat clumped, and real bursts come back
-  somewhat scattered. For both, the longest run of nonzero minutes may be four times as long. For rarer,
-  independent events it may be twice as long.
-- A small count that drifts slowly, such as a queue's length, changes about a third more often.
+- Independent events at up to 0.3 a minute come back somewhat clumped, and real bursts come back
+  less persistent. For both, the longest run of nonzero minutes may be four times as long. At up to
+  0.06 a minute, it may be twice as long.
+- A small count that drifts slowly, such as a queue's length, moves about a third more each minute.
 - A count that holds still between changes, such as replicas or an on/off state, doesn't keep its
   schedule. It changes at any minute, in flurries with longer rests between, and up to 60% more
   often in all.
 
 ## How sure it is
-**Proved,** for the step that does each job, whenever it returns:
-- Rounding leaves each sample of an incident within the error, and within the series' range.
-- Whatever the noise is, a count's regenerated day adds up to its recorded total, and has no
-  negative sample as long as its recorded incidents have none.
-- Each regenerated sample that's marked as an incident's gets the next recorded value, unchanged.
-- No file can make the decoder panic.
+The proofs are about the steps between the CSV's cells and the regenerated samples, whenever those
+steps return. That they don't crash, or refuse a good file, is only tested, except where it says so.
 
-**Checked by every `pack`,** which regenerates everything from the bytes that it's about to save:
-the samples are at the original moments, the incidents are within the error, and each day's total is
-the original's.
+**Proved of any recipe that's accepted,** in src/promises.stet and src/recipe_files.stet:
+- Two windows of a series agree on each moment that they share, and neither has a moment twice, out
+  of order or from outside it.
+- A count is never negative.
+- Its checksum matches the rest of the file. And no file can make the decoder panic.
 
-**Only tested:** that overlapping windows agree, that a recipe reads back as it was written and
-damage is noticed, which samples are incidents, how closely the charts and statistics match, the
-reading of options, and the reading and writing of CSV. The charts were only tried on made-up
-metrics.
+**Proved of the recipe that `pack` makes,** against the samples that it read:
+- A window has just the moments that had a sample, and no value outside the samples' range.
+- Each sample that's marked as an incident's comes back at its own time, within the series' error.
+- Each UTC day of a count adds up to what it did.
+- A series is a count just when its samples are nonnegative whole numbers and it isn't named as a
+  gauge.
+
+**Proved of the numbers that go in,** in src/numbers.stet, src/metrics.stet and src/choices.stet:
+- A cell that's accepted becomes the number that it spells. If digits don't fit, it's cut toward
+  zero by less than one last place, and the series is marked as cut. Later cells keep that true.
+- A series' error, with one last place added if it was cut, is never more than the amount or the
+  percentage that was chosen. The percentage is of the samples as they were kept.
+
+**Checked by every `pack`,** which is proved to save nothing that hasn't passed: the bytes decode to
+exactly the recipe that it made, and regenerating that gives the original's moments, incidents and
+totals. It also checks that the times rise and lie on the series' step, which the proofs rely on.
+
+**Only tested:**
+- Splitting the CSV into cells, reading times, and reading options, including which series an
+  `--error` is for. test/exact.py checks the results against the file's own text.
+- Picking the `--series`, and merging and printing the rows. Drawn requests, on series with
+  different gaps, are compared with the whole output.
+- Which samples are incidents, the list of them, and the comparison's statistics.
+- How closely the charts match, and only on made-up metrics.
+- That the checksum notices damage, which is tried for each flipped bit and each cut of one file.
+- That saved recipes keep giving the same samples. Two of them are pinned in test/.

@@ -49,13 +49,13 @@ Selection is cli.Cli {
 
 data BrokenPromise {}
 
-// A file is only written if it decodes to what was packed, so all that's proved of that holds of
-// it.
+// A file is only written if it decodes to the recipe that was packed, and that passes its audit.
 claim before save(_, bytes) {
   last Choices.pack returned packed
     and last recipe_files.decode(decoded) returned recipe
     and decoded == bytes
     and recipe == packed
+    and last comparisons.passes_audit returned true
 }
 
 claim never uses files except [files.read, save]
