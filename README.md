@@ -67,8 +67,8 @@ each gap about two bytes, so a series that's riddled with either makes a larger 
 format is in src/recipe_files.stet, and src/noise.stet says how noise can start anywhere.
 
 ## How close the charts are
-test/likeness.py packs eight made-up histories of each kind, with 30 days by the minute, and fails if
-one comes back further off than this. These are bounds on those series, and no promise for yours.
+test/likeness.py packs eight made-up histories of each kind, with 30 days by the minute, and fails
+if one comes back further off than this. The bounds are on those series, and may not fit yours.
 
 | Kind | Shape | Width | Persistence | Move in 1 min | In 30 min |
 |-|-|-|-|-|-|
@@ -111,8 +111,8 @@ steps return. That they don't crash, or refuse a good file, is only tested, exce
 - A window has just the moments that had a sample, and no value outside the samples' range.
 - Each sample that's marked as an incident's comes back at its own time, within the series' error.
 - Each UTC day of a count adds up to what it did.
-- A series is a count just when its samples are nonnegative whole numbers and it isn't named as a
-  gauge.
+- A series with any samples is a count just when they're nonnegative whole numbers and it isn't
+  named as a gauge.
 
 **Proved of the numbers that go in,** in src/numbers.stet, src/metrics.stet and src/choices.stet:
 - A cell that's accepted becomes the number that it spells. If digits don't fit, it's cut toward

@@ -61,6 +61,12 @@ fn Series.add(edit self, moment: Time, number: Number, edit largest: Value) {
   claim @cuts_only_when_full(largest)
   claim @moments == old @moments + [moment] and @values.size == old @values.size + 1
   claim @keeps_all_of(old self)
+
+  // Whole numbers stay whole and uncut, which is how a count is known.
+  claim if old @places == 0 and not old @is_cut and number.places == 0 and not number.is_cut {
+    @places == 0 and not @is_cut
+  }
+
   claim every exact: Unrounded {
     if number.is_read_from(exact) { @holds(old @values.size, exact) }
   }

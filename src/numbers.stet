@@ -41,6 +41,8 @@ pub spec fn Number.is_read_from(self, exact: Unrounded) -> Bool {
   @stands_for(exact) and (not @is_cut or is_full(@value, @places))
 }
 
+spec fn Number.has_no_spare_place(self) -> Bool { @is_cut or @places == 0 or @value % 10 != 0 }
+
 pub spec fn Number.unrounded(self) -> Unrounded { Unrounded { digits: @value, scale: @places } }
 
 spec fn digits_in(text: [u8]) -> [u8] { text.filter(byte => '0' <= byte <= '9') }
@@ -62,6 +64,7 @@ pub spec fn spelled_by(text: [u8]) -> Unrounded {
 // anything else, and for a number with more than 18 digits before its point.
 pub fn parse(text: [u8]) -> Number? {
   claim if result is some(number) { number.is_read_from(spelled_by(text)) }
+  claim if result is some(number) { number.has_no_spare_place() }
 
   var digits: Value = 0, scale = 0, has_digit = false, has_point = false, is_cut = false
   var at = if text.first() is some('-' | '+') { 1 } else { 0 }
@@ -120,6 +123,7 @@ pub fn parse(text: [u8]) -> Number? {
 fn normalized(digits: Value, scale: Int, is_cut: Bool) -> Number? {
   proved require not is_cut or digits.abs() > max_value / 10
   claim if result is some(number) { not number.is_cut or is_full(number.value, number.places) }
+  claim if result is some(number) { number.has_no_spare_place() }
   claim every exact: Unrounded {
     if digits == exact.in_places(scale) and is_cut == exact.needs_more_than(scale) {
       if result is some(number) { number.stands_for(exact) }
