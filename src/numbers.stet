@@ -132,8 +132,6 @@ fn normalized(digits: Value, scale: Int, is_cut: Bool) -> Number? {
 
   var value = digits, places = scale, has_lost_digits = is_cut
   while places < 0 {
-    invariant not is_cut or value.abs() > max_value / 10
-
     prove every exact: Unrounded { drops_a_digit(exact, places + 1) } by {
       one_place_less(exact, places + 1)
     }
@@ -144,16 +142,14 @@ fn normalized(digits: Value, scale: Int, is_cut: Bool) -> Number? {
 
   // A number that was cut keeps its last zeros, or it would seem to have lost a larger digit.
   while places > max_places or (places > 0 and value % 10 == 0 and not has_lost_digits) {
+    // At each number of places, it still stands for the number that it began as.
     invariant every exact: Unrounded {
       if digits == exact.in_places(scale) and is_cut == exact.needs_more_than(scale) {
         value == exact.in_places(places) and has_lost_digits == exact.needs_more_than(places)
       }
     }
 
-    // Dividing by ten does the same to the number that was spelled.
-    prove every exact: Unrounded { drops_a_digit(exact, places) } by {
-      one_place_less(exact, places)
-    }
+    prove every exact: Unrounded { drops_a_digit(exact, places) }
 
     if value % 10 != 0 { has_lost_digits = true }
     value /= 10

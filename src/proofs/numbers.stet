@@ -10,12 +10,7 @@ spec fn drops_a_digit(exact: Unrounded, places: Int) -> Bool {
 proof fn one_place_less(exact: Unrounded, places: Int) {
   claim drops_a_digit(exact, places)
 
-  if places > exact.scale {
-    prove pow10(places - exact.scale) == 10 * pow10(places - 1 - exact.scale)
-    prove exact.in_places(places) == 10 * exact.in_places(places - 1)
-  } else {
-    prove pow10(exact.scale - (places - 1)) == pow10(exact.scale - places) * 10
-
+  if places <= exact.scale {
     // Cutting n digits and then one more is the same as cutting them all at once.
     divided_twice(exact.digits, pow10(exact.scale - places), 10)
   }
