@@ -1,16 +1,7 @@
 # Notes
 
 ## Open questions about the spec
-- **Where do the original statistics come from?** A few kilobytes can't hold them for every
-  possible window, so a comparison reads the original CSV. Regenerating needs only the recipe.
-- **Whose day is it?** A day runs from midnight to midnight in UTC.
-- **Which series are counts?** Those whose samples are all nonnegative whole numbers, unless the
-  user calls them gauges.
-- **May a window reach past the recorded history?** It may, but nothing is invented there.
-- **What's the range of samples that are too long to keep?** Its ends are cut toward zero like any
-  sample, so a restored value can be outside the file's own range by less than one last place.
-- **How close is a match?** The spec gives no bound. Those in README.md are what the program
-  manages today, with a little room.
+There are none.
 
 ## Rules that must always hold
 1. Two requests that overlap give me the same values for the moments that they share.
@@ -23,6 +14,15 @@
 7. A damaged recipe is refused, and never turned into wrong charts.
 
 ## Other rules
+- A day runs from midnight to midnight in UTC.
+- A series is a count if its samples are all nonnegative whole numbers, unless the user calls it a
+  gauge.
+- A comparison reads the original CSV, since a few kilobytes can't hold the statistics of every
+  window. Regenerating needs only the recipe.
+- A window may reach past the recorded history, but nothing is invented there.
+- The range of samples that are too long to keep has its ends cut toward zero like any sample, so a
+  restored value can be outside the file's own range by less than one last place.
+- A match is close enough if it's within the bounds in README.md.
 - An incident is a sample, or an average over up to four hours, that's at least five standard
   deviations from the trend and rhythms, and twice as far as a typical stretch of the series gets.
 - A change that lasts for more than half a day is trend. The hour around a sudden one is often
