@@ -1,0 +1,95 @@
+// Counts that are 0 in most samples, as they come back from a saved recipe.
+import ./metrics
+import ./packing
+import ./recipe_files
+import ./recipes { Recipe }
+import ./rounding { Tolerance }
+import ./times { Window, day, hour }
+
+const monday = 1_767_571_200  // 2026-01-05
+
+// Returns a sample for every five minutes, with an event in each of those samples.
+fn by_five_minutes(name: Str, day_count: Size, events: [Int]) -> metrics.Series {
+  var series = metrics.Series {
+    name,
+    moments: List.filled_by(288 * day_count, i => monday + 300 * i),
+    values: List.filled(288 * day_count, 0),
+  }
+
+  for i in events { series.values[i] += 1 }
+  series
+}
+
+fn signups() -> metrics.Series { by_five_minutes("signups", 14, signup_samples) }
+
+fn orders() -> metrics.Series { by_five_minutes("orders", 30, order_samples) }
+
+fn imitation_of(original: metrics.Series, seed: u32, error: Tolerance = 0) -> metrics.Series {
+  series = packing.pack(original, :count, error, seed)
+  file = recipe_files.encode(Recipe { time_column: "t", time_style: :unix, series: [series] })
+  metrics.Series {
+    ..original,
+    values: recipe_files.decode(file).series[0].restore(Window {}).values,
+  }
+}
+
+// Counts the events in the `length` seconds from that time of day, on all days.
+fn events_in(series: metrics.Series, start: Int, length: Int) -> Int {
+  var events = 0
+  for i, moment in series.moments {
+    if (moment - start).floor_mod(day) < length { events += series.values[i] }
+  }
+
+  events
+}
+
+test "signups keep to office hours" {
+  restored = imitation_of(signups(), each(0, 7))
+  expect restored.values.sum() == 312
+  expect events_in(restored, 19 * hour, 14 * hour) == 0
+  expect events_in(restored, 10 * hour, 8 * hour) >= 312 * 85 / 100 + 1
+}
+
+test "orders keep their busy hours" {
+  expect events_in(orders(), 10 * hour, 8 * hour) == 134
+  restored = imitation_of(orders(), each(0, 7))
+  expect (events_in(restored, 10 * hour, 8 * hour) - 134).abs() <= 205 * 15 / 100
+}
+
+const signup_samples: List<Int> = [
+  121, 123, 123, 123, 131, 131, 137, 150, 157, 158, 161, 162, 164, 164, 167, 202, 207, 214, 408,
+  409, 410, 419, 423, 431, 439, 440, 443, 454, 463, 465, 471, 475, 476, 486, 494, 495, 503, 701,
+  706, 709, 722, 722, 723, 724, 726, 736, 738, 738, 739, 756, 756, 764, 768, 771, 780, 782, 784,
+  990, 994, 998, 1002, 1005, 1010, 1012, 1022, 1025, 1026, 1035, 1035, 1041, 1045, 1048, 1050, 1051,
+  1054, 1056, 1069, 1074, 1284, 1287, 1293, 1296, 1300, 1303, 1311, 1321, 1332, 1334, 1339, 1341,
+  1341, 1342, 1342, 1349, 1357, 1362, 1367, 1564, 1568, 1570, 1573, 1582, 1596, 1597, 1598, 1601,
+  1603, 1606, 1606, 1607, 1614, 1621, 1638, 1641, 1645, 1645, 1648, 1655, 1655, 1851, 1856, 1858,
+  1863, 1864, 1864, 1867, 1870, 1885, 1888, 1890, 1892, 1893, 1901, 1903, 1903, 1915, 1916, 1920,
+  1921, 1921, 1940, 1940, 1942, 1943, 2137, 2142, 2151, 2155, 2155, 2157, 2168, 2168, 2172, 2180,
+  2184, 2195, 2203, 2206, 2211, 2212, 2212, 2212, 2216, 2217, 2219, 2221, 2223, 2229, 2431, 2439,
+  2440, 2443, 2452, 2454, 2456, 2462, 2472, 2474, 2477, 2477, 2486, 2499, 2504, 2505, 2511, 2511,
+  2513, 2712, 2721, 2723, 2726, 2727, 2730, 2732, 2734, 2741, 2743, 2758, 2765, 2770, 2770, 2771,
+  2773, 2785, 2788, 2794, 2798, 2802, 2804, 2805, 2806, 3001, 3004, 3005, 3011, 3013, 3016, 3024,
+  3026, 3027, 3028, 3034, 3037, 3041, 3042, 3044, 3048, 3049, 3052, 3072, 3080, 3084, 3095, 3095,
+  3290, 3290, 3291, 3295, 3298, 3301, 3301, 3306, 3308, 3313, 3315, 3320, 3323, 3324, 3325, 3327,
+  3329, 3329, 3330, 3334, 3335, 3336, 3337, 3339, 3341, 3343, 3344, 3347, 3357, 3364, 3365, 3365,
+  3369, 3376, 3578, 3580, 3610, 3612, 3612, 3613, 3614, 3615, 3615, 3616, 3621, 3622, 3626, 3647,
+  3647, 3648, 3659, 3661, 3669, 3670, 3875, 3878, 3878, 3880, 3882, 3890, 3896, 3904, 3907, 3908,
+  3911, 3920, 3920, 3921, 3929, 3931, 3936, 3940, 3941, 3943, 3943, 3950, 3951, 3952,
+]
+
+const order_samples: List<Int> = [
+  15, 32, 142, 154, 155, 181, 196, 254, 280, 434, 440, 444, 486, 494, 494, 500, 736, 741, 752, 781,
+  984, 995, 1000, 1027, 1061, 1131, 1242, 1251, 1313, 1317, 1329, 1359, 1493, 1565, 1575, 1614,
+  1690, 1810, 1859, 1887, 1938, 1951, 1993, 2151, 2158, 2165, 2173, 2188, 2189, 2209, 2211, 2230,
+  2356, 2414, 2461, 2584, 2637, 2661, 2693, 2696, 2748, 2770, 2776, 2791, 2806, 2971, 3009, 3024,
+  3069, 3070, 3077, 3091, 3198, 3282, 3319, 3324, 3351, 3374, 3374, 3417, 3479, 3526, 3628, 3650,
+  3675, 3749, 4016, 4033, 4059, 4174, 4193, 4223, 4229, 4240, 4247, 4289, 4349, 4385, 4390, 4449,
+  4458, 4509, 4511, 4534, 4535, 4671, 4677, 4702, 4753, 4766, 4768, 4796, 4802, 4839, 4849, 4902,
+  4954, 5029, 5065, 5080, 5215, 5266, 5318, 5347, 5347, 5348, 5352, 5382, 5384, 5389, 5395, 5398,
+  5420, 5588, 5622, 5626, 5685, 5776, 5794, 5898, 5923, 5923, 5946, 5969, 5980, 5994, 6087, 6143,
+  6171, 6181, 6214, 6215, 6251, 6287, 6343, 6424, 6431, 6436, 6447, 6455, 6468, 6477, 6529, 6529,
+  6530, 6632, 6702, 6780, 6801, 6836, 6889, 7050, 7061, 7085, 7120, 7245, 7283, 7305, 7324, 7351,
+  7369, 7409, 7612, 7657, 7670, 7730, 7790, 7828, 7944, 7948, 7972, 8022, 8100, 8225, 8231, 8249,
+  8260, 8277, 8305, 8375, 8476, 8481, 8533, 8538, 8561,
+]
