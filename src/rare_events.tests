@@ -1,4 +1,5 @@
 // Counts that are 0 in most samples, as they come back from a saved recipe.
+import random
 import ./metrics
 import ./packing
 import ./recipe_files
@@ -54,6 +55,87 @@ test "orders keep their busy hours" {
   expect events_in(orders(), 10 * hour, 8 * hour) == 134
   restored = imitation_of(orders(), each(0, 7))
   expect (events_in(restored, 10 * hour, 8 * hour) - 134).abs() <= 205 * 15 / 100
+}
+
+type Weekend = same | closed | evenings
+type Percent = Int where 1 <= it <= 20
+
+// How a made-up count's rate varies. It's busy for some hours each day, and has a share of that
+// rate in the others.
+data Habit {
+  step: Int where 60 <= it <= hour,
+  day_count: Int where 14 <= it <= 30,
+  start: Int where 0 <= it < day,
+  opens: Int where 0 <= it < day,
+  busy_hours: Int where 1 <= it <= 24,
+  idle_percent: Percent?,
+  weekend: Weekend,
+  is_growing: Bool,
+  events: Int where 200 <= it <= 4000,
+  has_gaps: Bool,
+  has_spike: Bool,
+  luck: u32,
+}
+
+fn Habit.rate_at(self, moment: Int) -> F64 {
+  weekend: Weekend = if (moment - monday) / day % 7 >= 5 { @weekend } else { :same }
+  opens = @opens + if weekend is :evenings { 6 * hour } else { 0 }
+  is_busy = weekend is not :closed and (moment - opens).floor_mod(day) < @busy_hours * hour
+  growth = if @is_growing { 1.0 + F64(moment - monday) / F64(times.week) } else { 1.0 }
+  growth * F64(if is_busy { 100 } else { @idle_percent else 0 })
+}
+
+// Returns independent events, or none if they aren't 0 in most samples.
+fn Habit.series(self) -> metrics.Series? {
+  var rng = random.new(@luck), series = metrics.Series { name: "x" }, is_up = true
+  for moment in monday + @start..monday + @start + @day_count * day by @step {
+    if @has_gaps and rng.below(if is_up { day } else { 2 * hour }) < @step { is_up = not is_up }
+    if is_up { series.moments.push(moment) }
+  }
+
+  rates = series.moments.map(moment => @rate_at(moment))
+  series.values = List.filled(rates.size, 0)
+  var events = 0
+  while events < @events {
+    at = rng.below(rates.size)
+    if rng.float() * 600.0 < rates[at] {
+      series.values[at] += 1
+      events += 1
+    }
+  }
+
+  if @has_spike { series.values[rng.below(rates.size)] += 40 }
+  if 2 * series.values.count(value => value == 0) > rates.size { series } else { none }
+}
+
+// Counts the events in each minute of the day.
+fn by_minute(series: metrics.Series) -> List<Int> {
+  var events = List.filled(1440, 0)
+  for i, moment in series.moments { events[moment % day / 60] += series.values[i] }
+  events
+}
+
+fn expect_same_hours(original: metrics.Series, restored: metrics.Series) {
+  (before, after) = (by_minute(original), by_minute(restored))
+  allowed = before.sum() * 15 / 100
+
+  // The busiest eight hours may be taken as one stretch, or one by one.
+  (before_twice, after_twice) = (before + before, after + after)
+  start =
+    List.filled_by(1440, i => i).max_by(i => before_twice[i..i + 480].sum()) else panic("1440")
+  expect (after_twice[start..start + 480].sum() - before_twice[start..start + 480].sum()).abs()
+    <= allowed
+  busiest = List.filled_by(24, i => 60 * i).sorted_by(i => -before[i..i + 60].sum())
+  expect busiest[..8].sum(i => after[i..i + 60].sum() - before[i..i + 60].sum()).abs() <= allowed
+
+  for i in 0..1440 {
+    if before_twice[i..i + 360].sum() == 0 { expect after_twice[i + 60..i + 300].sum() == 0 }
+  }
+}
+
+test "any independent events keep their hours" (habit: Habit, seed: u32, error: u8) {
+  original = habit.series() else return
+  expect_same_hours(original, imitation_of(original, seed, error))
 }
 
 const signup_samples: List<Int> = [
