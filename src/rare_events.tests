@@ -5,6 +5,7 @@ import ./packing
 import ./recipe_files
 import ./recipes { Recipe }
 import ./rounding { Tolerance }
+import ./stats
 import ./times { Window, day, hour }
 
 const monday = 1_767_571_200  // 2026-01-05
@@ -55,6 +56,19 @@ test "orders keep their busy hours" {
   expect events_in(orders(), 10 * hour, 8 * hour) == 134
   restored = imitation_of(orders(), each(0, 7))
   expect (events_in(restored, 10 * hour, 8 * hour) - 134).abs() <= 205 * 15 / 100
+}
+
+// Averages 2|a - b| / (a + b) over each wait between nonzero samples, and the next one.
+fn unevenness(series: metrics.Series) -> F64 {
+  hits = List.filled_by(series.values.size, i => i).filter(i => series.values[i] != 0)
+  waits = List.filled_by(hits.size - 1, k => series.moments[hits[k + 1]] - series.moments[hits[k]])
+  pairs = List.filled_by(waits.size - 1, k => (F64(waits[k]), F64(waits[k + 1])))
+  stats.mean(pairs.map(((a, b)) => 2.0 * (a - b).abs() / (a + b)))
+}
+
+test "orders don't tick like a clock" {
+  expect unevenness(orders()).is_near(1.02, 0.005)
+  expect unevenness(imitation_of(orders(), each(0, 7))).is_near(1.02, 0.25)
 }
 
 type Weekend = same | closed | evenings
