@@ -147,9 +147,15 @@ fn expect_same_hours(original: metrics.Series, restored: metrics.Series) {
   }
 }
 
-test "any independent events keep their hours" (habit: Habit, seed: u32, error: u8) {
+test "any independent events keep their hours and their unevenness" (
+  habit: Habit,
+  seed: u32,
+  error: u8,
+) {
   original = habit.series() else return
-  expect_same_hours(original, imitation_of(original, seed, error))
+  restored = imitation_of(original, seed, error)
+  expect unevenness(restored).is_near(unevenness(original), 0.25)
+  expect_same_hours(original, restored)
 }
 
 const signup_samples: List<Int> = [
