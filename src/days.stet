@@ -15,7 +15,9 @@ pub fn Grid.moment(self, slot: Int) -> Int { slot * @step + @phase }
 
 pub fn Grid.slot(self, moment: Int) -> Int { (moment - @phase).floor_div(@step) }
 
-pub fn Grid.first_slot(self, day: Int) -> Int { (day * times.day - @phase).ceil_div(@step) }
+fn Grid.slot_from(self, moment: Int) -> Int { (moment - @phase).ceil_div(@step) }
+
+pub fn Grid.first_slot(self, day: Int) -> Int { @slot_from(day * times.day) }
 
 pub fn Grid.slot_count(self, day: Int) -> Int { @first_slot(day + 1) - @first_slot(day) }
 
@@ -37,10 +39,21 @@ pub data Day {
 }
 
 // What a series' days have in common. `range` holds every sample, and `usual` every ordinary one.
-pub data Layout { kind: Kind, grid: Grid, error: Tolerance, range: Range, usual: Range }
+// In an hour of the day that `is_quiet`, every ordinary sample is 0.
+pub data Layout {
+  kind: Kind,
+  grid: Grid,
+  error: Tolerance,
+  range: Range,
+  usual: Range,
+  is_quiet: [Bool; 24] = [false; 24],
+}
 
 pub spec fn Layout.is_sound(self) -> Bool {
-  @range.low <= @usual.low and @usual.high <= @range.high and (@kind is :gauge or @range.low >= 0)
+  @range.low <= @usual.low
+    and @usual.high <= @range.high
+    and (@kind is :gauge or @range.low >= 0)
+    and (not @is_quiet.has(true) or (@kind is :count and @range.low == 0))
 }
 
 pub fn Layout.ruler(self, halvings: Halvings) -> Ruler {
@@ -99,9 +112,31 @@ pub fn Day.size_of(self, content: Content) -> Int {
   @stretches.sum(stretch => if stretch.content == content { stretch.size } else { 0 })
 }
 
-// Whether a count's ordinary samples can make up what its incidents leave of the total.
-pub fn Day.can_reach_total(self, usual: Range) -> Bool {
-  size = i128(@size_of(:ordinary))
+// Counts the ordinary samples in that hour of the day.
+fn Day.ordinary_in(self, hour: times.Hour, grid: Grid) -> i128 {
+  start = @number * times.day + hour * times.hour
+  (from, to) = (grid.slot_from(start), grid.slot_from(start + times.hour))
+  var size = i128(0), slot = i128(grid.first_slot(@number))
+  for stretch in @stretches {
+    if stretch.content is :ordinary {
+      size += max(min(slot + stretch.size, to) - max(slot, from), 0)
+    }
+
+    slot += stretch.size
+  }
+
+  size
+}
+
+// Whether a count's ordinary samples can make up what its incidents leave of the total, outside
+// its quiet hours.
+pub fn Day.can_reach_total(self, layout: Layout) -> Bool {
+  var size = i128(@size_of(:ordinary))
+  for hour, is_quiet in layout.is_quiet {
+    if is_quiet { size -= @ordinary_in(hour, layout.grid) }
+  }
+
+  usual = layout.usual
   size * usual.low <= i128(@total) - @incidents.sum(value => i128(value)) <= size * usual.high
 }
 
@@ -165,7 +200,7 @@ fn Day.round_incidents(edit self, layout: Layout, exact: [Value]) {
     @incidents = exact.map(value => ruler.round(value))
     if layout.kind is :gauge { return }
     drift = (@incidents.sum() - exact.sum()).abs()
-    if @can_reach_total(layout.usual) and drift <= (@total - exact.sum()) / 32 { return }
+    if @can_reach_total(layout) and drift <= (@total - exact.sum()) / 32 { return }
     @halvings += 1
   }
 }

@@ -34,3 +34,18 @@ test "and more finely if they can't" {
   expect kept.incidents.sum() == 130 and kept.halvings > 0
   expect recorded(:count, [50, 7], [true, true], Range { low: 0, high: 9 }).incidents.sum() == 57
 }
+
+test "a quiet hour has no room for what rounding takes off an incident" {
+  var layout = Layout {
+    kind: :count,
+    grid,
+    error: 1,
+    range: Range { low: 0, high: 1000 },
+    usual: Range { low: 0, high: 100 },
+  }
+
+  moments: List<Time> = [hour, 5 * hour, 9 * hour]
+  expect record(layout, moments, [0, 100, 901], [false, false, true]).incidents == [900]
+  layout.is_quiet[1] = true
+  expect record(layout, moments, [0, 100, 901], [false, false, true]).incidents == [901]
+}

@@ -66,6 +66,7 @@ pub fn pack(series: metrics.Series, kind: Kind, error: Tolerance, seed: u32) -> 
     error,
     range,
     usual: usual_range(series.values, is_incident) else range,
+    is_quiet: if is_rare(series, kind) { quiet_hours(series, is_incident) } else { [false; 24] },
   }
 
   recorded = record_days(layout, series, is_incident)
@@ -126,6 +127,21 @@ fn usual_range(values: [Value], is_incident: [Bool]) -> Range? {
   }
 
   if ordinary.is_empty() { none } else { rounding.range_of(ordinary) }
+}
+
+// Whether it's a count that's 0 in most samples.
+fn is_rare(series: metrics.Series, kind: Kind) -> Bool {
+  kind is :count and 2 * series.values.count(value => value == 0) > series.values.size
+}
+
+// Returns whether each hour of the day never had an event, outside incidents.
+fn quiet_hours(series: metrics.Series, is_incident: [Bool]) -> [Bool; 24] {
+  var is_quiet = [true; 24]
+  for i, value in series.values {
+    if value != 0 and not is_incident[i] { is_quiet[times.hour_of(series.moments[i])] = false }
+  }
+
+  is_quiet
 }
 
 fn record_days(layout: Layout, series: metrics.Series, is_incident: [Bool]) -> List<Day> {

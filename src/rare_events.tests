@@ -71,6 +71,18 @@ test "orders don't tick like a clock" {
   expect unevenness(imitation_of(orders(), each(0, 7))).is_near(1.02, 0.25)
 }
 
+test "bursts stay out of the hours that never had one" {
+  var rng = random.new(3), events = List<Int>()
+  for start in 0..14 * 288 by 6 {
+    if 120 <= start % 288 < 216 and rng.chance(0.15) {
+      events.append(List.filled_by(12, _ => start + rng.below(6)))
+    }
+  }
+
+  restored = imitation_of(by_five_minutes("errors", 14, events), each(0, 7))
+  expect events_in(restored, 10 * hour, 8 * hour) == events.size
+}
+
 type Weekend = same | closed | evenings
 type Percent = Int where 1 <= it <= 20
 

@@ -1,12 +1,12 @@
 // The format of a recipe file:
 //
 //   4 bytes   "DMRC"
-//   1 byte    the version, 1
+//   1 byte    the version, 2
 //   the body  the numbers that `write_recipe` lists, in the bit code of codes.stet
 //   4 bytes   the CRC-32 of all that's before it, lowest byte first
 //
 // The version covers how samples are regenerated too, since a recipe has to keep giving the same
-// charts.
+// charts. Version 1 is still read. It's the same, except that it has no quiet hours.
 import crc
 import ./baselines { Baseline }
 import ./codes { Field, Malformed, Reader, Writer }
@@ -21,7 +21,7 @@ import ./times { DayNumber, Step }
 import ./totals
 
 const magic = "DMRC"
-const version: u8 = 1
+const version: u8 = 2
 
 pub table Problem | message: Str {
   not_a_recipe    | "this isn't a recipe"
@@ -51,9 +51,10 @@ pub fn decode(bytes: [u8]) -> Recipe fails Problem {
   if not bytes.starts_with(magic) { fail :not_a_recipe }
   end = bytes.size - 4
   if end <= magic.size or bytes.le32(end) != crc.crc32(0, bytes[..end]) { fail :damaged }
-  if bytes[magic.size] != version { fail :other_version }
+  saved_version = bytes[magic.size]
+  if saved_version < 1 or saved_version > version { fail :other_version }
   var reader = Reader(bytes[magic.size + 1..end])
-  read_recipe(edit reader) catch _ { fail :damaged }
+  read_recipe(edit reader, saved_version) catch _ { fail :damaged }
 }
 
 fn write_recipe(edit writer: Writer, recipe: Recipe) {
@@ -63,14 +64,14 @@ fn write_recipe(edit writer: Writer, recipe: Recipe) {
   for series in recipe.series { write_series(edit writer, series) }
 }
 
-fn read_recipe(edit reader: Reader) -> Recipe {
+fn read_recipe(edit reader: Reader, saved_version: u8) -> Recipe {
   claim if succeeds {
     every series in result.series { series.is_sound() }
   }
 
   time_column = reader.text()
   time_style: times.Style = if reader.flag() { :unix } else { :calendar }
-  series = List.filled_by(reader.item_count(), _ => read_series(edit reader))
+  series = List.filled_by(reader.item_count(), _ => read_series(edit reader, saved_version))
   reader.finish()
   Recipe { time_column, time_style, series }
 }
@@ -92,12 +93,12 @@ fn write_series(edit writer: Writer, series: Series) {
   for day in series.days { history.write_day(edit writer, series.layout, day) }
 }
 
-fn read_series(edit reader: Reader) -> Series {
+fn read_series(edit reader: Reader, saved_version: u8) -> Series {
   claim if succeeds { result.is_sound() }
 
   name = reader.text()
   places = Places.of(reader.lone()) else fail Malformed {}
-  layout = read_layout(edit reader)
+  layout = read_layout(edit reader, saved_version)
   is_proportional = reader.flag()
   trend = read_curve(edit reader)
   daily = read_curve(edit reader)
@@ -140,9 +141,14 @@ fn write_layout(edit writer: Writer, layout: Layout) {
     writer.signed(edit ends, range.low)
     writer.signed(edit ends, range.high)
   }
+
+  writer.flag(layout.is_quiet.has(true))
+  if layout.is_quiet.has(true) {
+    for is_quiet in layout.is_quiet { writer.flag(is_quiet) }
+  }
 }
 
-fn read_layout(edit reader: Reader) -> Layout {
+fn read_layout(edit reader: Reader, saved_version: u8) -> Layout {
   claim if succeeds { result.is_sound() }
 
   kind: days.Kind = if reader.flag() { :count } else { :gauge }
@@ -155,7 +161,13 @@ fn read_layout(edit reader: Reader) -> Layout {
   if phase < 0 or phase >= step { fail Malformed {} }
   if usual.low < range.low or usual.high > range.high { fail Malformed {} }
   if kind is :count and (range.low < 0 or range.high > totals.max_count) { fail Malformed {} }
-  Layout { kind, grid: Grid { step, phase }, error, range, usual }
+  var is_quiet = [false; 24]
+  if saved_version >= 2 and reader.flag() {
+    if kind is :gauge or range.low != 0 { fail Malformed {} }
+    for edit flag in is_quiet { flag = reader.flag() }
+  }
+
+  Layout { kind, grid: Grid { step, phase }, error, range, usual, is_quiet }
 }
 
 fn read_range(edit reader: Reader, edit ends: Field) -> Range {
@@ -321,7 +333,7 @@ fn History.read_day(edit self, edit reader: Reader, layout: Layout) -> Day {
   if layout.kind is :count {
     @total = @total.checked_add(reader.signed(edit @total_changes)) else fail Malformed {}
     day.total = @total
-    if not day.can_reach_total(layout.usual) { fail Malformed {} }
+    if not day.can_reach_total(layout) { fail Malformed {} }
   }
 
   day

@@ -137,13 +137,32 @@ fn Series.restore_day(self, day: Day) -> Samples {
     if not is_incident[i] { ordinary_moments.push(moment) }
   }
 
-  luck = u32.wrap(splitmix.mix(u64.wrap(day.number) ^ (u64(@noise.seed) << 32)))
-  values = day_values(@layout, day, is_incident, @imitate(day, ordinary_moments), luck)
+  values = woven(is_incident, day.incidents, @ordinary_values(day, ordinary_moments))
   Samples { moments, values, is_incident }
 }
 
-// Returns the baseline plus noise at each of a day's ordinary moments.
-fn Series.imitate(self, day: Day, moments: [Int]) -> List<F64> {
+// Returns a value for each of a day's ordinary moments.
+fn Series.ordinary_values(self, day: Day, moments: [Int]) -> List<Int> {
+  claim result.size == moments.size
+  claim if @layout.kind is :count { result.sum() == day.total - day.incidents.sum() }
+  claim if @layout.is_sound() {
+    every value in result { @layout.range.low <= value <= @layout.range.high }
+  }
+
+  total = if @layout.kind is :count { day.total - day.incidents.sum() } else { 0 }
+  luck = u32.wrap(splitmix.mix(u64.wrap(day.number) ^ (u64(@noise.seed) << 32)))
+  if not @layout.is_quiet.has(true) {
+    return settled(@layout, @imitate(moments, total), total, luck)
+  }
+
+  is_quiet = moments.map(moment => @layout.is_quiet[times.hour_of(moment)])
+  lively = moments.filter(moment => not @layout.is_quiet[times.hour_of(moment)])
+  zeros: List<Value> = List.filled(moments.size - lively.size, 0)
+  woven(is_quiet, zeros, settled(@layout, @imitate(lively, total), total, luck))
+}
+
+// Returns the baseline plus noise at some of a day's moments. `total` is what a count has in them.
+fn Series.imitate(self, moments: [Int], total: Int) -> List<F64> {
   first = moments.first() else return []
   grid = @layout.grid
   first_slot = grid.slot(first)
@@ -157,7 +176,7 @@ fn Series.imitate(self, day: Day, moments: [Int]) -> List<F64> {
   }
 
   if @layout.kind is :count and is_coarse(spreads) {
-    lean_toward(edit values, spreads, @layout.usual, F64(day.total - day.incidents.sum()))
+    lean_toward(edit values, spreads, @layout.usual, F64(total))
   }
 
   values
@@ -186,66 +205,46 @@ fn lean_toward(edit values: [F64], spreads: [F64], usual: Range, total: F64) {
   for i, spread in spreads { values[i] += shift * spread }
 }
 
-// Turns an imitation of a day's ordinary samples into the day's values. Whatever the imitation is,
-// they keep the recipe's promises.
-fn day_values(
-  layout: Layout,
-  day: Day,
-  is_incident: [Bool],
-  imitation: [F64],
-  luck: u32,
-) -> List<Value> {
-  require is_incident.count(flag => flag) == day.incidents.size
-  require is_incident.size == day.incidents.size + imitation.size
-  claim result.size == is_incident.size
-  claim if layout.kind is :count { result.sum() == day.total }
-  claim if layout.kind is :count and day.incidents.all(value => value >= 0) {
-    every value in result { value >= 0 }
-  }
-
-  claim every i, flag in is_incident {
-    if flag {
-      result[i] == day.incidents[is_incident[..i].count(earlier => earlier)]
-    } else {
-      layout.usual.low <= result[i] <= layout.usual.high
-    }
-  }
+// Turns an imitation of samples into values. Whatever the imitation is, they keep the recipe's
+// promises.
+fn settled(layout: Layout, imitation: [F64], total: Int, luck: u32) -> List<Int> {
+  claim result.size == imitation.size
+  claim if layout.kind is :count { result.sum() == total }
+  claim every value in result { layout.usual.low <= value <= layout.usual.high }
 
   usual = layout.usual
-  var ordinary =
-    imitation.map(value => value.round_half_even().to_int_clamped(usual.low, usual.high))
+  var values = imitation.map(value => value.round_half_even().to_int_clamped(usual.low, usual.high))
   if layout.kind is :count {
-    totals.settle(edit ordinary, usual.low, usual.high, day.total - day.incidents.sum(), luck)
+    totals.settle(edit values, usual.low, usual.high, total, luck)
   }
 
-  woven(is_incident, day.incidents, ordinary)
+  values
 }
 
-// Takes the next of `incidents` for each true, and the next of `ordinary` for each false.
-fn woven(is_incident: [Bool], incidents: [Value], ordinary: [Int]) -> List<Value> {
-  require is_incident.count(flag => flag) == incidents.size
-  require is_incident.size == incidents.size + ordinary.size
-  claim result.size == is_incident.size
-  claim result.sum() == incidents.sum() + ordinary.sum()
-  claim every i, flag in is_incident {
+// Takes the next of `fixed` for each true, and the next of `others` for each false.
+fn woven(is_fixed: [Bool], fixed: [Value], others: [Int]) -> List<Value> {
+  require is_fixed.count(flag => flag) == fixed.size
+  require is_fixed.size == fixed.size + others.size
+  claim result.size == is_fixed.size
+  claim result.sum() == fixed.sum() + others.sum()
+  claim every i, flag in is_fixed {
     if flag {
-      result[i] == incidents[is_incident[..i].count(earlier => earlier)]
+      result[i] == fixed[is_fixed[..i].count(earlier => earlier)]
     } else {
-      ordinary.has(result[i])
+      others.has(result[i])
     }
   }
 
-  var values = List<Value>(), incident_count = 0
-  for i, flag in is_incident {
-    invariant values.size == i and incident_count == is_incident[..i].count(earlier => earlier)
-    invariant values.sum()
-      == incidents[..incident_count].sum() + ordinary[..i - incident_count].sum()
+  var values = List<Value>(), fixed_count = 0
+  for i, flag in is_fixed {
+    invariant values.size == i and fixed_count == is_fixed[..i].count(earlier => earlier)
+    invariant values.sum() == fixed[..fixed_count].sum() + others[..i - fixed_count].sum()
 
     if flag {
-      values.push(incidents[incident_count])
-      incident_count += 1
+      values.push(fixed[fixed_count])
+      fixed_count += 1
     } else {
-      values.push(ordinary[i - incident_count])
+      values.push(others[i - fixed_count])
     }
   }
 

@@ -14,6 +14,9 @@ pub type Time = Int where earliest <= it <= latest
 // A day, counted from the first of 1970.
 pub type DayNumber = Int where earliest / day <= it <= latest / day
 
+// An hour of the day.
+pub type Hour = Int where 0 <= it < 24
+
 // The seconds from one sample to the next.
 pub type Step = Int where 1 <= it <= latest - earliest
 
@@ -75,6 +78,8 @@ pub fn Window.span_in(self, moments: [Time]) -> (Int, Int) {
 }
 
 pub fn day_of(moment: Time) -> DayNumber { moment.floor_div(day) }
+
+pub fn hour_of(moment: Int) -> Hour { moment.floor_mod(day) / hour }
 
 pub fn style_of(text: [u8]) -> Style {
   if text.to_int() is none { :calendar } else { :unix }
