@@ -11,6 +11,7 @@ import ./rounding { Range, Tolerance }
 import ./spreads { Residuals, Spread }
 import ./stats
 import ./times { Step, Window }
+import ./trials { Trial }
 import ./tuning
 
 // Whether the recipe has each of the original's days and no other, and the ends of its range.
@@ -53,10 +54,6 @@ pub fn pack(series: metrics.Series, kind: Kind, error: Tolerance, seed: u32) -> 
   is_incident = incidents.find(residuals, step)
 
   residuals.keep_where(i => not is_incident[i])
-  spread = spreads.fit(residuals, step, has_incidents: false)
-
-  // Each series has its own seed, or they would all jitter in step.
-  jitter = fit_noise(residuals, spread, step, crc.crc32(seed, series.name))
 
   range = rounding.range_of(series.values)
   grid = Grid { step, phase: series.moments[0].floor_mod(step) }
@@ -75,13 +72,44 @@ pub fn pack(series: metrics.Series, kind: Kind, error: Tolerance, seed: u32) -> 
     places: series.places,
     layout,
     baseline,
-    spread,
-    noise: jitter,
+    texture: no_texture(),
     days: recorded,
   }
 
-  if recipes.is_coarse(spread.at(moments, expected)) { tuning.tune(edit recipe, series) }
-  recipe
+  // Each series has its own seed, or they would all jitter in step.
+  own_seed = crc.crc32(seed, series.name)
+  if not is_rare(series, kind) or not layout.is_quiet.has(false) {
+    add_jitter(edit recipe, series, expected, residuals, own_seed)
+    return recipe
+  }
+
+  // If the events aren't independent, noise may come closer.
+  trial = Trial(series, is_incident, own_seed)
+  miss = trial.scatter(edit recipe)
+  if miss <= 1.0 { return recipe }
+  var noisy = copy recipe
+  add_jitter(edit noisy, series, expected, residuals, own_seed)
+  if trial.miss(noisy) < miss { noisy } else { recipe }
+}
+
+fn no_texture() -> recipes.Texture { :jitter(Spread {}, noise.fit([], [], [], times.day, 0)) }
+
+fn add_jitter(
+  edit recipe: recipes.Series,
+  original: metrics.Series,
+  expected: [F64],
+  take residuals: Residuals,
+  seed: u32,
+) {
+  claim recipe == recipes.Series { ..old recipe, texture: recipe.texture }
+
+  step = recipe.layout.grid.step
+  spread = spreads.fit(residuals, step, has_incidents: false)
+  jitter = fit_noise(residuals, spread, step, seed)
+  recipe.texture = :jitter(spread, jitter)
+  if recipes.is_coarse(spread.at(original.moments, expected)) {
+    tuning.tune(edit recipe, original, spread, jitter)
+  }
 }
 
 fn empty(name: Str) -> recipes.Series {
@@ -97,8 +125,7 @@ fn empty(name: Str) -> recipes.Series {
       usual: range,
     },
     baseline: baselines.Baseline { is_proportional: false },
-    spread: Spread {},
-    noise: noise.fit([], [], [], times.day, 0),
+    texture: no_texture(),
     days: [],
   }
 }

@@ -6,15 +6,18 @@
 //   4 bytes   the CRC-32 of all that's before it, lowest byte first
 //
 // The version covers how samples are regenerated too, since a recipe has to keep giving the same
-// charts. Version 1 is still read. It's the same, except that it has no quiet hours.
+// charts. Version 1 is still read. It's the same, except that it has no quiet hours, and every
+// texture is jitter.
 import crc
+import ./arrivals { Arrivals }
 import ./baselines { Baseline }
 import ./codes { Field, Malformed, Reader, Writer }
 import ./curves { Coordinate, Curve, Exponent, Knot }
 import ./days { Content, Day, Grid, Halvings, Layout, Stretch }
 import ./noise { Layer, Noise }
 import ./numbers { Places, Value }
-import ./recipes { Recipe, Series }
+import ./recipes { Recipe, Series, Texture }
+import ./rhythms { Minute, Rhythm }
 import ./rounding { Range, Tolerance }
 import ./spreads { Spread }
 import ./times { DayNumber, Step }
@@ -85,9 +88,7 @@ fn write_series(edit writer: Writer, series: Series) {
   write_curve(edit writer, series.baseline.daily)
   write_curve(edit writer, series.baseline.weekly)
   write_curve(edit writer, series.baseline.swing)
-  write_curve(edit writer, series.spread.by_level)
-  write_curve(edit writer, series.spread.by_time)
-  write_noise(edit writer, series.noise)
+  write_texture(edit writer, series.texture)
   writer.lone(series.days.size)
   var history = History {}
   for day in series.days { history.write_day(edit writer, series.layout, day) }
@@ -104,16 +105,13 @@ fn read_series(edit reader: Reader, saved_version: u8) -> Series {
   daily = read_curve(edit reader)
   weekly = read_curve(edit reader)
   swing = read_curve(edit reader)
-  by_level = read_curve(edit reader)
-  by_time = read_curve(edit reader)
-  jitter = read_noise(edit reader, layout.grid.step)
+  texture = read_texture(edit reader, layout, saved_version)
   Series {
     name,
     places,
     layout,
     baseline: Baseline { is_proportional, trend, daily, weekly, swing },
-    spread: Spread { by_level, by_time },
-    noise: jitter,
+    texture,
     days: read_days(edit reader, layout),
   }
 }
@@ -212,6 +210,62 @@ fn read_curve(edit reader: Reader) -> Curve {
   }
 
   Curve { x_exponent, y_exponent, knots }
+}
+
+fn write_texture(edit writer: Writer, texture: Texture) {
+  writer.flag(texture is :events(_))
+  match texture {
+    :jitter(spread, jitter) => {
+      write_curve(edit writer, spread.by_level)
+      write_curve(edit writer, spread.by_time)
+      write_noise(edit writer, jitter)
+    }
+    :events(events) => write_arrivals(edit writer, events)
+  }
+}
+
+fn read_texture(edit reader: Reader, layout: Layout, saved_version: u8) -> Texture {
+  if saved_version >= 2 and reader.flag() {
+    if layout.kind is :gauge { fail Malformed {} }
+    return :events(read_arrivals(edit reader))
+  }
+
+  by_level = read_curve(edit reader)
+  by_time = read_curve(edit reader)
+  :jitter(Spread { by_level, by_time }, read_noise(edit reader, layout.grid.step))
+}
+
+fn write_arrivals(edit writer: Writer, events: Arrivals) {
+  writer.fixed(events.seed, 32)
+  write_rhythm(edit writer, events.rhythm)
+}
+
+fn read_arrivals(edit reader: Reader) -> Arrivals {
+  seed = u32.wrap(reader.fixed(32))
+  Arrivals { seed, rhythm: read_rhythm(edit reader) }
+}
+
+// A piece's start is written as the minutes that it skips after the last one's.
+fn write_rhythm(edit writer: Writer, rhythm: Rhythm) {
+  writer.lone(rhythm.pieces.size)
+  var skips = Field(), weights = Field(), earliest = 0
+  for piece in rhythm.pieces {
+    writer.unsigned(edit skips, u64(piece.start - earliest))
+    writer.unsigned(edit weights, piece.weight)
+    earliest = piece.start + 1
+  }
+}
+
+fn read_rhythm(edit reader: Reader) -> Rhythm {
+  var rhythm = Rhythm {}, skips = Field(), weights = Field(), earliest = 0
+  for _ in 0..reader.item_count() {
+    start = Minute.of(i128(reader.unsigned(edit skips)) + earliest) else fail Malformed {}
+    weight = u32.of(reader.unsigned(edit weights)) else fail Malformed {}
+    rhythm.pieces.push(rhythms.Piece { start, weight })
+    earliest = start + 1
+  }
+
+  rhythm
 }
 
 fn write_noise(edit writer: Writer, jitter: Noise) {

@@ -5,6 +5,7 @@
 // needs the earlier history.
 import math
 import splitmix
+import ./arrivals { Arrivals, Span }
 import ./baselines { Baseline }
 import ./days { Day, Layout }
 import ./noise { Noise }
@@ -23,9 +24,18 @@ pub data Series {
   places: Places,
   layout: Layout,
   baseline: Baseline,
-  spread: Spread,
-  noise: Noise,
+  texture: Texture,
   days: List<Day>,
+}
+
+// How ordinary samples stray from the baseline. Only a count has events.
+pub type Texture = jitter(Spread, Noise) | events(Arrivals)
+
+fn Texture.seed(self) -> u32 {
+  match self {
+    :jitter(_, noise) => noise.seed
+    :events(arrivals) => arrivals.seed
+  }
 }
 
 // What regenerating relies on.
@@ -150,7 +160,7 @@ fn Series.ordinary_values(self, day: Day, moments: [Int]) -> List<Int> {
   }
 
   total = if @layout.kind is :count { day.total - day.incidents.sum() } else { 0 }
-  luck = u32.wrap(splitmix.mix(u64.wrap(day.number) ^ (u64(@noise.seed) << 32)))
+  luck = u32.wrap(splitmix.mix(u64.wrap(day.number) ^ (u64(@texture.seed()) << 32)))
   if not @layout.is_quiet.has(true) {
     return settled(@layout, @imitate(moments, total), total, luck)
   }
@@ -161,17 +171,25 @@ fn Series.ordinary_values(self, day: Day, moments: [Int]) -> List<Int> {
   woven(is_quiet, zeros, settled(@layout, @imitate(lively, total), total, luck))
 }
 
-// Returns the baseline plus noise at some of a day's moments. `total` is what a count has in them.
+// Imitates the samples at some of a day's moments. `total` is what a count has in them.
 fn Series.imitate(self, moments: [Int], total: Int) -> List<F64> {
-  first = moments.first() else return []
+  if moments.is_empty() { return [] }
+  match @texture {
+    :jitter(spread, noise) => @jittered(spread, noise, moments, total)
+    :events(arrivals) => arrivals.scatter(Span { moments, total }, @layout.usual.high)
+  }
+}
+
+// Returns the baseline plus noise.
+fn Series.jittered(self, spread: Spread, noise: Noise, moments: [Int], total: Int) -> List<F64> {
   grid = @layout.grid
-  first_slot = grid.slot(first)
-  jitter = @noise.generate(first_slot, grid.slot(moments[moments.size - 1]) - first_slot + 1)
+  first_slot = grid.slot(moments[0])
+  jitter = noise.generate(first_slot, grid.slot(moments[moments.size - 1]) - first_slot + 1)
   var values = @baseline.at(moments), slot = 0
-  spreads = @spread.at(moments, values)
-  for i, spread in spreads {
+  spreads = spread.at(moments, values)
+  for i, deviation in spreads {
     if grid.moment(first_slot + slot) != moments[i] { slot = grid.slot(moments[i]) - first_slot }
-    values[i] += spread * jitter[slot]
+    values[i] += deviation * jitter[slot]
     slot += 1
   }
 

@@ -1,9 +1,11 @@
 // Rounding adds jitter of its own to small whole numbers, by an amount that no simple formula
 // gives. So their noise is tuned by trial, on days that are regenerated and set beside the real
 // ones.
+import ./days { Layout }
 import ./metrics
 import ./noise { Noise }
 import ./recipes
+import ./spreads { Spread }
 import ./times { Step, Window }
 
 // A trial has about this many samples, in days that are spread over the history.
@@ -13,20 +15,26 @@ const trial_size = 20_000
 const widths = [0.95, 0.9, 0.8, 0.7, 0.6, 0.45, 0.3, 0.15, 0.0]
 const paces = [0.7, 0.45, 0.25, 0.1]
 
-pub fn tune(edit recipe: recipes.Series, original: metrics.Series) {
-  claim recipe == recipes.Series { ..old recipe, spread: recipe.spread, noise: recipe.noise }
+pub fn tune(
+  edit recipe: recipes.Series,
+  original: metrics.Series,
+  take spread: Spread,
+  take fitted: Noise,
+) {
+  claim recipe == recipes.Series { ..old recipe, texture: recipe.texture }
 
-  if has_rare_events(recipe, original) { limit_leaning(edit recipe) }
+  if has_rare_events(recipe.layout, fitted, original) { limit_leaning(edit spread, edit fitted) }
+  recipe.texture = :jitter(spread, fitted)
   stride = original.values.size.ceil_div(trial_size)
   windows = recipe.days.chunks(stride).map(group => Window.of_day(group[group.size / 2].number))
-  var least = mismatch(recipe, original, windows), best = copy recipe.noise
-  for candidate in candidates(recipe.noise, recipe.layout.grid.step, least.is_flickering()) {
-    recipe.noise = candidate
+  var least = mismatch(recipe, original, windows), best = copy recipe.texture
+  for candidate in candidates(fitted, recipe.layout.grid.step, least.is_flickering()) {
+    recipe.texture = :jitter(spread, candidate)
     found = mismatch(recipe, original, windows)
-    if found.size() < least.size() { (best, least) = (recipe.noise, found) }
+    if found.size() < least.size() { (best, least) = (recipe.texture, found) }
   }
 
-  recipe.noise = best
+  recipe.texture = best
 }
 
 // A count that holds still between changes, such as a number of replicas, flickers whenever the
@@ -47,20 +55,20 @@ fn candidates(fitted: Noise, step: Step, is_flickering: Bool) -> List<Noise> {
 const independent_strength = 228
 
 // Whether a count is usually at its lowest, and leaves that for single moments.
-fn has_rare_events(recipe: recipes.Series, original: metrics.Series) -> Bool {
-  recipe.layout.kind is :count
-    and recipe.noise.fresh >= independent_strength
-    and original.values.count(value => value == recipe.layout.usual.low) > original.values.size / 2
+fn has_rare_events(layout: Layout, fitted: Noise, original: metrics.Series) -> Bool {
+  layout.kind is :count
+    and fitted.fresh >= independent_strength
+    and original.values.count(value => value == layout.usual.low) > original.values.size / 2
 }
 
 // A day's counts lean toward their total by up to four spreads. Rare events have few values that
 // are nearly rounded the other way, so that can lift every sample of the busiest hour to 1. A
 // quarter of the spread, with four times the noise, is the same jitter but leans less far.
-fn limit_leaning(edit recipe: recipes.Series) {
+fn limit_leaning(edit spread: Spread, edit fitted: Noise) {
   // A curve with no knots is saved without its exponents.
-  if recipe.spread.by_level.knots.is_empty() { return }
-  recipe.spread.by_level.y_exponent -= 2
-  recipe.noise = recipe.noise.scaled(4.0)
+  if spread.by_level.knots.is_empty() { return }
+  spread.by_level.y_exponent -= 2
+  fitted = fitted.scaled(4.0)
 }
 
 // How many times larger the regenerated samples' squared distances from the baseline are than the

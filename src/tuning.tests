@@ -2,7 +2,6 @@ import random
 import ./packing
 import ./recipe_files
 import ./recipes { Recipe }
-import ./spreads { Spread }
 
 fn reads_back(series: recipes.Series) -> Bool {
   recipe = Recipe { time_column: "t", time_style: :unix, series: [series] }
@@ -29,7 +28,7 @@ test "tuned noise can be saved, at any step and in a history of any length" {
 
 test "a spread that has no knots is left alone" {
   original = switch(100, 60, 0.0, 1, 1)
-  var series = recipes.Series { ..packing.pack(original, :count, 0, 1), spread: Spread {} }
-  tune(edit series, original)
+  var series = packing.pack(original, :count, 0, 1)
+  tune(edit series, original, Spread {}, noise.fit([], [], [], 60, 1))
   expect reads_back(series)
 }

@@ -1,0 +1,92 @@
+// Independent events, such as signups, in a count that's 0 in most samples.
+//
+// Noise can't imitate those, since it nearly all rounds to 0. So a day's events are dropped into
+// its samples one at a time, each at random, at the rates that the hours of the day really had.
+import math
+import random
+import ./rhythms { Rhythm, Tally }
+import ./times
+import ./totals { Count }
+
+pub data Arrivals { seed: u32, rhythm: Rhythm }
+
+// Some samples of one day, of which there is at least one, and how many events they share.
+pub data Span { moments: [Int], total: Int }
+
+fn Span.day(self) -> Int { @moments[0].floor_div(times.day) }
+
+// Returns each sample's weight, and how many events to expect in it for each unit of that.
+fn Arrivals.factors(self, span: Span) -> (List<F64>, List<F64>) {
+  weights = @rhythm.at(span.moments)
+  sum = math.sum(weights)
+  (weights, List.filled(span.moments.size, if sum > 0.0 { F64(span.total) / sum } else { 0.0 }))
+}
+
+// Returns how many events to expect in each sample.
+pub fn Arrivals.rates(self, span: Span) -> List<F64> {
+  (weights, exposures) = @factors(span)
+  List.filled_by(weights.size, i => weights[i] * exposures[i])
+}
+
+// At this rate, a sample's count is near enough to normal to be drawn all at once.
+const busy_rate = 10.0
+
+// A full sample turns an event away. After this many tries for each, the rest are left to settling.
+const tries_per_event = 16
+
+// Returns a count for each sample, which is at most `high` unless it's busy. They add up to the
+// total, or nearly.
+pub fn Arrivals.scatter(self, span: Span, high: Count) -> List<F64> {
+  var rng = random.stream(@seed, span.day())
+  var counts = List.filled(span.moments.size, 0.0)
+  var ends = List<F64>(), end = 0.0, wanted = 0.0
+  for i, rate in @rates(span) {
+    if rate >= busy_rate {
+      counts[i] = rate + rate.sqrt() * rng.normal()
+    } else {
+      wanted += rate
+      end += if high == 1 { pull_of(rate) } else { rate }
+    }
+
+    ends.push(end)
+  }
+
+  var left = wanted.round().to_int() else panic("each rate is small")
+  for _ in 0..tries_per_event * left {
+    if left == 0 { break }
+    point = rng.float() * end
+    edit count = counts[ends.partition_point(each => each <= point)]
+    if count < F64(high) {
+      count += 1.0
+      left -= 1
+    }
+  }
+
+  counts
+}
+
+// If a sample holds just one event, it takes about this many to fill it by that chance.
+fn pull_of(chance: F64) -> F64 { chance / max(1.0 - chance, 0.01).sqrt() }
+
+// `counts` has the events in each sample of the spans. A day that lacks its busy hours would pass
+// for a slow one, so there's a second round, which knows the rhythm.
+pub fn fit(spans: [Span], counts: [Int], seed: u32) -> Arrivals {
+  var fitted = Arrivals { seed, rhythm: Rhythm { pieces: [rhythms.Piece { start: 0, weight: 1 }] } }
+  for _ in 0..2 {
+    var minutes = List.filled(rhythms.minutes_per_day, Tally {}), done = 0
+    for span in spans {
+      for i, exposure in fitted.factors(span).1 {
+        minutes[rhythms.minute_of(span.moments[i])].add(Tally {
+          events: F64(counts[done + i]),
+          exposure,
+        })
+      }
+
+      done += span.moments.size
+    }
+
+    fitted.rhythm = rhythms.fit(minutes)
+  }
+
+  fitted
+}

@@ -1,0 +1,111 @@
+// Decides whether a count that's 0 in most samples is made of independent events, by scattering
+// them and setting the result beside the original. Bursts, schedules and states don't come out
+// alike.
+import math
+import ./arrivals { Arrivals, Span }
+import ./metrics
+import ./numbers { Value }
+import ./recipes
+import ./rhythms { minutes_per_day }
+import ./times { Window }
+
+// `rates` has how many events `arrivals` expects in each ordinary sample.
+pub type Trial { arrivals: Arrivals, rates: List<F64>, original: Portrait }
+
+// At least one of the original's events has to be outside its incidents.
+pub fn Trial.new(original: metrics.Series, is_incident: [Bool], seed: u32) -> Trial {
+  var moments = List<Int>(), counts = List<Int>()
+  for i, value in original.values {
+    if is_incident[i] { continue }
+    moments.push(original.moments[i])
+    counts.push(value)
+  }
+
+  var spans = List<Span>(), start = 0
+  for one_day in moments.chunks_by(moment => moment.floor_div(times.day)) {
+    spans.push(Span { moments: one_day, total: counts[start..start + one_day.size].sum() })
+    start += one_day.size
+  }
+
+  fitted = arrivals.fit(spans, counts, seed)
+  rates = spans.flat_map(span => fitted.rates(span))
+  portrait = Portrait(original.moments, original.values, is_incident, rates)
+  Trial { arrivals: fitted, rates, original: portrait }
+}
+
+// Gives the recipe its arrivals, and returns how far off they are.
+pub fn Trial.scatter(self, edit recipe: recipes.Series) -> F64 {
+  claim recipe == recipes.Series { ..old recipe, texture: recipe.texture }
+
+  recipe.texture = :events(@arrivals)
+  @miss(recipe)
+}
+
+// Returns how far the recipe is from the original, where up to 1 is close enough.
+pub fn Trial.miss(self, recipe: recipes.Series) -> F64 {
+  restored = recipe.restore(Window {})
+  (before, after) =
+    (@original, Portrait(restored.moments, restored.values, restored.is_incident, @rates))
+
+  // Each sum may be off by a share of the variance, and by two of its own standard deviations.
+  squares_luck = 2.0 * (2.0 * math.dot(@rates, @rates)).sqrt()
+  products_luck = 2.0 * math.dot(@rates[1..], @rates[..@rates.size - 1]).sqrt()
+  misses = [
+    before.busy_share_miss(after) / 0.1,
+    (after.unevenness - before.unevenness).abs() / 0.15,
+    (after.squares - before.squares).abs() / (0.08 * before.squares + squares_luck + 1.0),
+    (after.products - before.products).abs() / (0.03 * before.squares + products_luck + 1.0),
+  ]
+
+  misses.max() else panic("there are four")
+}
+
+// What a chart of events looks like. `by_minute` has the events in each minute of the day.
+// `squares` and `products` add up each ordinary sample's distance from its rate, times itself and
+// times the last.
+type Portrait { by_minute: List<F64>, unevenness: F64, squares: F64, products: F64 }
+
+fn Portrait.new(moments: [Int], values: [Value], is_incident: [Bool], rates: [F64]) -> Portrait {
+  var by_minute = List.filled(minutes_per_day, 0.0), hits = List<Int>(), distances = List<F64>()
+  for i, value in values {
+    if not is_incident[i] { distances.push(F64(value) - rates[distances.size]) }
+    if value == 0 { continue }
+    by_minute[rhythms.minute_of(moments[i])] += F64(value)
+    hits.push(moments[i])
+  }
+
+  Portrait {
+    by_minute,
+    unevenness: unevenness(hits),
+    squares: math.dot(distances, distances),
+    products: math.dot(distances[1..], distances[..distances.size - 1]),
+  }
+}
+
+// Averages how much each wait differs from the next. It's 0 for a clock, and about 1 for chance.
+fn unevenness(moments: [Int]) -> F64 {
+  var sum = 0.0
+  for i in 2..moments.size {
+    (wait, next) = (moments[i - 1] - moments[i - 2], moments[i] - moments[i - 1])
+    sum += 2.0 * F64((wait - next).abs()) / F64(wait + next)
+  }
+
+  sum / F64(max(moments.size - 2, 1))
+}
+
+// Returns the share of the events that's gained or lost by the busiest eight hours, or by any eight
+// in a row if that's more.
+fn Portrait.busy_share_miss(self, other: Portrait) -> F64 {
+  gains = List.filled_by(minutes_per_day, minute => other.by_minute[minute] - @by_minute[minute])
+  busiest = List
+    .filled_by(24, hour => 60 * hour)
+    .sorted_by(start => -math.sum(@by_minute[start..start + 60]))
+  var worst = math.sum(busiest[..8].flat_map(start => copy gains[start..start + 60])).abs()
+  var gain = math.sum(gains[..480])
+  for start in 0..minutes_per_day {
+    worst = max(worst, gain.abs())
+    gain += gains[(start + 480) % minutes_per_day] - gains[start]
+  }
+
+  worst / math.sum(@by_minute)
+}
