@@ -8,7 +8,8 @@ import ./rhythms { Rhythm, Tally }
 import ./times
 import ./totals { Count }
 
-pub data Arrivals { seed: u32, rhythm: Rhythm }
+// `week` has a rhythm for each day, from Monday.
+pub data Arrivals { seed: u32, week: List<Rhythm> } where week.size == 7
 
 // Some samples of one day, of which there is at least one, and how many events they share.
 pub data Span { moments: [Int], total: Int }
@@ -17,7 +18,7 @@ fn Span.day(self) -> Int { @moments[0].floor_div(times.day) }
 
 // Returns each sample's weight, and how many events to expect in it for each unit of that.
 fn Arrivals.factors(self, span: Span) -> (List<F64>, List<F64>) {
-  weights = @rhythm.at(span.moments)
+  weights = @week[times.weekday_of(span.day())].at(span.moments)
   sum = math.sum(weights)
   (weights, List.filled(span.moments.size, if sum > 0.0 { F64(span.total) / sum } else { 0.0 }))
 }
@@ -68,25 +69,29 @@ pub fn Arrivals.scatter(self, span: Span, high: Count) -> List<F64> {
 // If a sample holds just one event, it takes about this many to fill it by that chance.
 fn pull_of(chance: F64) -> F64 { chance / max(1.0 - chance, 0.01).sqrt() }
 
-// `counts` has the events in each sample of the spans. A day that lacks its busy hours would pass
-// for a slow one, so there's a second round, which knows the rhythm.
+// `counts` has the events in each sample of the spans.
 pub fn fit(spans: [Span], counts: [Int], seed: u32) -> Arrivals {
-  var fitted = Arrivals { seed, rhythm: Rhythm { pieces: [rhythms.Piece { start: 0, weight: 1 }] } }
-  for _ in 0..2 {
-    var minutes = List.filled(rhythms.minutes_per_day, Tally {}), done = 0
-    for span in spans {
-      for i, exposure in fitted.factors(span).1 {
-        minutes[rhythms.minute_of(span.moments[i])].add(Tally {
-          events: F64(counts[done + i]),
-          exposure,
-        })
-      }
+  flat = Rhythm { pieces: [rhythms.Piece { start: 0, weight: 1 }] }
+  var fitted = Arrivals { seed, week: List.filled(7, flat) }
 
-      done += span.moments.size
+  // A day that lacks its busy hours would pass for a slow one, so the usual rhythm is found first.
+  fitted.week = List.filled(7, rhythms.fit(fitted.tallies(spans, counts, 1)[0]))
+  fitted.week = rhythms.fit_week(fitted.tallies(spans, counts, 7))
+  fitted
+}
+
+// Returns a tally for each minute of each day in a period, which is one day or a week.
+fn Arrivals.tallies(self, spans: [Span], counts: [Int], period: Size) -> List<List<Tally>> {
+  var days = List.filled(period, List.filled(rhythms.minutes_per_day, Tally {})), done = 0
+  for span in spans {
+    edit minutes = days[times.weekday_of(span.day()) % period]
+    for i, exposure in @factors(span).1 {
+      tally = Tally { events: F64(counts[done + i]), exposure }
+      minutes[rhythms.minute_of(span.moments[i])].add(tally)
     }
 
-    fitted.rhythm = rhythms.fit(minutes)
+    done += span.moments.size
   }
 
-  fitted
+  days
 }

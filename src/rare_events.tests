@@ -71,6 +71,19 @@ test "orders don't tick like a clock" {
   expect unevenness(imitation_of(orders(), each(0, 7))).is_near(1.02, 0.25)
 }
 
+test "weekends keep their own hours" {
+  var rng = random.new(2), events = List<Int>()
+  for number in 0..14 {
+    opens = if number % 7 < 5 { 9 * 12 } else { 17 * 12 }
+    events.append(List.filled_by(16, _ => 288 * number + opens + rng.below(6 * 12)))
+  }
+
+  restored = imitation_of(by_five_minutes("visits", 14, events), each(0, 7))
+  for i, value in restored.values {
+    if value > 0 { expect (i % 288 >= 17 * 12) == (i / 288 % 7 >= 5) }
+  }
+}
+
 test "bursts stay out of the hours that never had one" {
   var rng = random.new(3), events = List<Int>()
   for start in 0..14 * 288 by 6 {

@@ -235,14 +235,27 @@ fn read_texture(edit reader: Reader, layout: Layout, saved_version: u8) -> Textu
   :jitter(Spread { by_level, by_time }, read_noise(edit reader, layout.grid.step))
 }
 
+// A day that has an earlier day's rhythm is written as how many days back that is, and otherwise as
+// 0 and its own.
 fn write_arrivals(edit writer: Writer, events: Arrivals) {
   writer.fixed(events.seed, 32)
-  write_rhythm(edit writer, events.rhythm)
+  for weekday, rhythm in events.week {
+    same = events.week[..weekday].find_last_where(earlier => earlier == rhythm)
+    write_rare(edit writer, weekday - (same else weekday))
+    if same is none { write_rhythm(edit writer, rhythm) }
+  }
 }
 
 fn read_arrivals(edit reader: Reader) -> Arrivals {
   seed = u32.wrap(reader.fixed(32))
-  Arrivals { seed, rhythm: read_rhythm(edit reader) }
+  var week = List<Rhythm>()
+  for weekday in 0..7 {
+    back = read_rare(edit reader)
+    if back > weekday { fail Malformed {} }
+    week.push(if back == 0 { read_rhythm(edit reader) } else { copy week[weekday - back] })
+  }
+
+  Arrivals { seed, week }
 }
 
 // A piece's start is written as the minutes that it skips after the last one's.

@@ -54,6 +54,49 @@ fn sum_of(tallies: [Tally]) -> Tally {
   sum
 }
 
+// Some days of the week, and their tallies together.
+type Group { weekdays: List<Int>, minutes: List<Tally> }
+
+// Fits a rhythm for each day of the week, to a tally for each of its minutes. Days share one unless
+// their hours clearly differ.
+pub fn fit_week(week: [List<Tally>]) -> List<Rhythm> {
+  var groups = List<Group>()
+  for weekday, minutes in week {
+    if edit groups.min_by(group => contrast(group.minutes, minutes)) is some(nearest)
+        and contrast(nearest.minutes, minutes) < clear_contrast {
+      nearest.weekdays.push(weekday)
+      for i, tally in minutes { nearest.minutes[i].add(tally) }
+    } else {
+      groups.push(Group { weekdays: [weekday], minutes })
+    }
+  }
+
+  var fitted = List.filled(week.size, Rhythm {})
+  for group in groups {
+    rhythm = fit(group.minutes)
+    for weekday in group.weekdays { fitted[weekday] = rhythm }
+  }
+
+  fitted
+}
+
+const clear_contrast = 4.0
+
+// Returns how differently two sets of days share their events among the hours. It's Pearson's
+// chi-squared, in standard deviations above what chance gives.
+fn contrast(first: [Tally], second: [Tally]) -> F64 {
+  var excess = 0.0, hours = 0.0
+  for start in 0..minutes_per_day by 60 {
+    (a, b) = (sum_of(first[start..start + 60]), sum_of(second[start..start + 60]))
+    variance = a.exposure * b.exposure * (a.events + b.events)
+    if variance == 0.0 { continue }
+    excess += (a.events * b.exposure - b.events * a.exposure).powi(2) / variance - 1.0
+    hours += 1.0
+  }
+
+  if hours == 0.0 { 0.0 } else { excess / (2.0 * hours).sqrt() }
+}
+
 // Fits a rhythm to a tally for each minute of the day.
 pub fn fit(minutes: [Tally]) -> Rhythm {
   require minutes.size == minutes_per_day

@@ -1,3 +1,5 @@
+import random
+
 // Fits a rhythm to that many events in each minute, with the same exposure in all.
 fn fitted(events: fn(Int) -> Int) -> List<(Int, Int)> {
   minutes = List.filled_by(minutes_per_day, i => Tally { events: F64(events(i)), exposure: 1.0 })
@@ -23,4 +25,14 @@ test "a piece has the moments from its start, even before 1970" {
   midnight = each(-times.day, 0)
   expect rhythm.at([59, 60, 86_339, 86_340].map(second => midnight + second))
     == [0.0, 5.0, 5.0, 7.0]
+}
+
+test "days that differ only by chance or by their totals share a rhythm" {
+  var rng = random.new(each(0..5))
+  week = fit_week(List.filled_by(7, weekday => List.filled_by(minutes_per_day, _ => Tally {
+    events: F64(Int(rng.chance(0.01 * F64(weekday)))),
+    exposure: F64(weekday),
+  })))
+
+  expect week.all(rhythm => rhythm == week[0])
 }

@@ -79,6 +79,9 @@ pub fn Window.span_in(self, moments: [Time]) -> (Int, Int) {
 
 pub fn day_of(moment: Time) -> DayNumber { moment.floor_div(day) }
 
+// Monday is 0.
+pub fn weekday_of(day_number: Int) -> Int { (day_number + 3).floor_mod(7) }
+
 pub fn hour_of(moment: Int) -> Hour { moment.floor_mod(day) / hour }
 
 pub fn style_of(text: [u8]) -> Style {
