@@ -4,23 +4,34 @@
 // its samples one at a time, each at random, at the rates that the hours of the day really had.
 import math
 import random
+import ./curves { Curve }
 import ./rhythms { Rhythm, Tally }
 import ./times
 import ./totals { Count }
 
-// `week` has a rhythm for each day, from Monday.
-pub data Arrivals { seed: u32, week: List<Rhythm> } where week.size == 7
+// `week` has a rhythm for each day, from Monday. The days' totals already follow the trend from one
+// day to the next, so `trend` is for a change within a day, such as a launch at noon.
+pub data Arrivals { seed: u32, week: List<Rhythm>, trend: Curve = Curve {} } where week.size == 7
 
 // Some samples of one day, of which there is at least one, and how many events they share.
 pub data Span { moments: [Int], total: Int }
 
 fn Span.day(self) -> Int { @moments[0].floor_div(times.day) }
 
+// A trend is made of medians, which can be 0 or less where there were events. So this share of the
+// day's average is added to it.
+const cushion = 0.0625
+
 // Returns each sample's weight, and how many events to expect in it for each unit of that.
 fn Arrivals.factors(self, span: Span) -> (List<F64>, List<F64>) {
   weights = @week[times.weekday_of(span.day())].at(span.moments)
-  sum = math.sum(weights)
-  (weights, List.filled(span.moments.size, if sum > 0.0 { F64(span.total) / sum } else { 0.0 }))
+  least = cushion * F64(span.total) / F64(span.moments.size)
+  var levels = @trend.heights(span.moments.map(moment => F64(moment)))
+  for edit level in levels { level = max(level, 0.0) + least }
+  sum = math.dot(weights, levels)
+  scale = if sum > 0.0 { F64(span.total) / sum } else { 0.0 }
+  for edit level in levels { level *= scale }
+  (weights, levels)
 }
 
 // Returns how many events to expect in each sample.
@@ -70,9 +81,9 @@ pub fn Arrivals.scatter(self, span: Span, high: Count) -> List<F64> {
 fn pull_of(chance: F64) -> F64 { chance / max(1.0 - chance, 0.01).sqrt() }
 
 // `counts` has the events in each sample of the spans.
-pub fn fit(spans: [Span], counts: [Int], seed: u32) -> Arrivals {
+pub fn fit(spans: [Span], counts: [Int], trend: Curve, seed: u32) -> Arrivals {
   flat = Rhythm { pieces: [rhythms.Piece { start: 0, weight: 1 }] }
-  var fitted = Arrivals { seed, week: List.filled(7, flat) }
+  var fitted = Arrivals { seed, week: List.filled(7, flat), trend }
 
   // A day that lacks its busy hours would pass for a slow one, so the usual rhythm is found first.
   fitted.week = List.filled(7, rhythms.fit(fitted.tallies(spans, counts, 1)[0]))

@@ -84,7 +84,7 @@ pub fn pack(series: metrics.Series, kind: Kind, error: Tolerance, seed: u32) -> 
   }
 
   // If the events aren't independent, noise may come closer.
-  trial = Trial(series, is_incident, own_seed)
+  trial = Trial(series, is_incident, recipe.baseline.trend, own_seed)
   miss = trial.scatter(edit recipe)
   if miss <= 1.0 { return recipe }
   var noisy = copy recipe

@@ -84,6 +84,14 @@ test "weekends keep their own hours" {
   }
 }
 
+test "a launch at noon leaves that morning all but empty" {
+  var rng = random.new(4)
+  launch = 6 * 288 + 144
+  events = List.filled_by(1200, _ => rng.between(launch, 14 * 288 - 1))
+  restored = imitation_of(by_five_minutes("signups", 14, events), each(0, 7))
+  expect 8 * restored.values[..launch].sum() < restored.values[launch..7 * 288].sum()
+}
+
 test "bursts stay out of the hours that never had one" {
   var rng = random.new(3), events = List<Int>()
   for start in 0..14 * 288 by 6 {

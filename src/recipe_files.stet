@@ -239,6 +239,7 @@ fn read_texture(edit reader: Reader, layout: Layout, saved_version: u8) -> Textu
 // 0 and its own.
 fn write_arrivals(edit writer: Writer, events: Arrivals) {
   writer.fixed(events.seed, 32)
+  write_curve(edit writer, events.trend)
   for weekday, rhythm in events.week {
     same = events.week[..weekday].find_last_where(earlier => earlier == rhythm)
     write_rare(edit writer, weekday - (same else weekday))
@@ -248,6 +249,7 @@ fn write_arrivals(edit writer: Writer, events: Arrivals) {
 
 fn read_arrivals(edit reader: Reader) -> Arrivals {
   seed = u32.wrap(reader.fixed(32))
+  trend = read_curve(edit reader)
   var week = List<Rhythm>()
   for weekday in 0..7 {
     back = read_rare(edit reader)
@@ -255,7 +257,7 @@ fn read_arrivals(edit reader: Reader) -> Arrivals {
     week.push(if back == 0 { read_rhythm(edit reader) } else { copy week[weekday - back] })
   }
 
-  Arrivals { seed, week }
+  Arrivals { seed, week, trend }
 }
 
 // A piece's start is written as the minutes that it skips after the last one's.

@@ -1,8 +1,10 @@
 // Decides whether a count that's 0 in most samples is made of independent events, by scattering
 // them and setting the result beside the original. Bursts, schedules and states don't come out
 // alike.
+import arrays
 import math
 import ./arrivals { Arrivals, Span }
+import ./curves { Curve }
 import ./metrics
 import ./numbers { Value }
 import ./recipes
@@ -13,7 +15,7 @@ import ./times { Window }
 pub type Trial { arrivals: Arrivals, rates: List<F64>, original: Portrait }
 
 // At least one of the original's events has to be outside its incidents.
-pub fn Trial.new(original: metrics.Series, is_incident: [Bool], seed: u32) -> Trial {
+pub fn Trial.new(original: metrics.Series, is_incident: [Bool], trend: Curve, seed: u32) -> Trial {
   var moments = List<Int>(), counts = List<Int>()
   for i, value in original.values {
     if is_incident[i] { continue }
@@ -27,10 +29,15 @@ pub fn Trial.new(original: metrics.Series, is_incident: [Bool], seed: u32) -> Tr
     start += one_day.size
   }
 
-  fitted = arrivals.fit(spans, counts, seed)
-  rates = spans.flat_map(span => fitted.rates(span))
-  portrait = Portrait(original.moments, original.values, is_incident, rates)
-  Trial { arrivals: fitted, rates, original: portrait }
+  // Where events are few, the trend is mostly chance, and they're better off without it.
+  [flat, trending] = arrays.map([Curve {}, trend], curve => {
+    fitted = arrivals.fit(spans, counts, curve, seed)
+    rates = spans.flat_map(span => fitted.rates(span))
+    portrait = Portrait(original.moments, original.values, is_incident, rates)
+    Trial { arrivals: fitted, rates, original: portrait }
+  })
+
+  if trending.original.squares < flat.original.squares { trending } else { flat }
 }
 
 // Gives the recipe its arrivals, and returns how far off they are.
