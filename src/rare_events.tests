@@ -71,6 +71,20 @@ test "orders don't tick like a clock" {
   expect unevenness(imitation_of(orders(), each(0, 7))).is_near(1.02, 0.25)
 }
 
+test "the fewest events at the longest step meet the bounds with any seed" {
+  var rng = random.new(each(0..4))
+  moments: List<times.Time> = List.filled_by(14 * 24, i => monday + i * hour)
+  var original = metrics.Series { name: "x", moments, values: List.filled(moments.size, 0) }
+  for _ in 0..200 { original.values[rng.below(moments.size)] += 1 }
+
+  // These are tighter than the ticket's bounds, which chance alone would break too seldom to see.
+  for seed in 0..50 {
+    restored = imitation_of(original, u32(seed))
+    expect unevenness(restored).is_near(unevenness(original), 0.15)
+    expect (events_in(restored, 0, 8 * hour) - events_in(original, 0, 8 * hour)).abs() <= 20
+  }
+}
+
 test "weekends keep their own hours" {
   var rng = random.new(2), events = List<Int>()
   for number in 0..14 {

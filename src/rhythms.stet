@@ -59,9 +59,9 @@ type Group { weekdays: List<Int>, minutes: List<Tally> }
 
 // Fits a rhythm for each day of the week, to a tally for each of its minutes. Days share one unless
 // their hours clearly differ.
-pub fn fit_week(week: [List<Tally>]) -> List<Rhythm> {
+pub fn fit_week(take week: List<List<Tally>>) -> List<Rhythm> {
   var groups = List<Group>()
-  for weekday, minutes in week {
+  for weekday, minutes in take week {
     if edit groups.min_by(group => contrast(group.minutes, minutes)) is some(nearest)
         and contrast(nearest.minutes, minutes) < clear_contrast {
       nearest.weekdays.push(weekday)
@@ -71,7 +71,7 @@ pub fn fit_week(week: [List<Tally>]) -> List<Rhythm> {
     }
   }
 
-  var fitted = List.filled(week.size, Rhythm {})
+  var fitted = List.filled(7, Rhythm {})
   for group in groups {
     rhythm = fit(group.minutes)
     for weekday in group.weekdays { fitted[weekday] = rhythm }

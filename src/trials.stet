@@ -40,12 +40,26 @@ pub fn Trial.new(original: metrics.Series, is_incident: [Bool], trend: Curve, se
   if trending.original.squares < flat.original.squares { trending } else { flat }
 }
 
+// A few hundred events can fall badly by mere chance, so this many seeds are tried, unless one is
+// further off than chance would explain.
+const max_tries = 24
+const hopeless_miss = 4.0
+
 // Gives the recipe its arrivals, and returns how far off they are.
 pub fn Trial.scatter(self, edit recipe: recipes.Series) -> F64 {
   claim recipe == recipes.Series { ..old recipe, texture: recipe.texture }
 
-  recipe.texture = :events(@arrivals)
-  @miss(recipe)
+  var best = copy @arrivals, least = F64.infinity()
+  for tried in 0..max_tries {
+    candidate = Arrivals { ..@arrivals, seed: @arrivals.seed +% u32(tried) *% 0x9e37_79b9 }
+    recipe.texture = :events(candidate)
+    miss = @miss(recipe)
+    if miss < least { (best, least) = (candidate, miss) }
+    if miss <= 1.0 or least > hopeless_miss { break }
+  }
+
+  recipe.texture = :events(best)
+  least
 }
 
 // Returns how far the recipe is from the original, where up to 1 is close enough.
@@ -60,21 +74,31 @@ pub fn Trial.miss(self, recipe: recipes.Series) -> F64 {
   misses = [
     before.busy_share_miss(after) / 0.1,
     (after.unevenness - before.unevenness).abs() / 0.15,
+    F64(after.longest_run) / F64(2 * before.longest_run),
     (after.squares - before.squares).abs() / (0.08 * before.squares + squares_luck + 1.0),
     (after.products - before.products).abs() / (0.03 * before.squares + products_luck + 1.0),
   ]
 
-  misses.max() else panic("there are four")
+  misses.max() else panic("there are five")
 }
 
 // What a chart of events looks like. `by_minute` has the events in each minute of the day.
 // `squares` and `products` add up each ordinary sample's distance from its rate, times itself and
 // times the last.
-type Portrait { by_minute: List<F64>, unevenness: F64, squares: F64, products: F64 }
+type Portrait {
+  by_minute: List<F64>,
+  unevenness: F64,
+  longest_run: Size,
+  squares: F64,
+  products: F64,
+}
 
 fn Portrait.new(moments: [Int], values: [Value], is_incident: [Bool], rates: [F64]) -> Portrait {
   var by_minute = List.filled(minutes_per_day, 0.0), hits = List<Int>(), distances = List<F64>()
+  var run = 0, longest_run = 0
   for i, value in values {
+    run = if value == 0 { 0 } else { run + 1 }
+    longest_run = max(longest_run, run)
     if not is_incident[i] { distances.push(F64(value) - rates[distances.size]) }
     if value == 0 { continue }
     by_minute[rhythms.minute_of(moments[i])] += F64(value)
@@ -84,6 +108,7 @@ fn Portrait.new(moments: [Int], values: [Value], is_incident: [Bool], rates: [F6
   Portrait {
     by_minute,
     unevenness: unevenness(hits),
+    longest_run,
     squares: math.dot(distances, distances),
     products: math.dot(distances[1..], distances[..distances.size - 1]),
   }
