@@ -33,8 +33,9 @@ There are none.
 - A count that's 0 in most samples comes back as 0 in each hour of the day in which it never had an
   event outside an incident.
 - Such a count is taken for independent events if scattering them at random comes out like the
-  original, or closer to it than noise does. Each hour of the day then keeps its own rate, and a
-  day of the week gets its own rhythm if its hours clearly differ, even with less than three weeks.
+  original, or closer to it than noise does. Each hour of the day then keeps its own rate. With two
+  weeks, a day of the week gets its own rhythm if its hours clearly differ. One lasting change of
+  hours is followed too.
 - A count can be up to 10^14, and a larger one is refused unless it's named as a gauge. A gauge
   keeps 18 digits, counted from the first of its largest sample, and at most 18 places. Any that are
   cut count against the error.

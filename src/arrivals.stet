@@ -5,13 +5,17 @@
 import math
 import random
 import ./curves { Curve }
-import ./rhythms { Rhythm, Tally }
+import ./rhythms { Rhythm, Tally, minutes_per_day }
 import ./times
 import ./totals { Count }
 
-// `week` has a rhythm for each day, from Monday. The days' totals already follow the trend from one
-// day to the next, so `trend` is for a change within a day, such as a launch at noon.
-pub data Arrivals { seed: u32, week: List<Rhythm>, trend: Curve = Curve {} } where week.size == 7
+// `week` has a rhythm for each day, from Monday.
+pub data Season { first_day: times.DayNumber, week: List<Rhythm> } where week.size == 7
+
+// A new season begins when the hours change for good. The days' totals already follow the trend
+// from one day to the next, so `trend` is for a change within a day, such as a launch at noon.
+pub data Arrivals { seed: u32, seasons: List<Season>, trend: Curve = Curve {} }
+  where seasons.size > 0
 
 // Some samples of one day, of which there is at least one, and how many events they share.
 pub data Span { moments: [Int], total: Int }
@@ -24,7 +28,8 @@ const cushion = 0.0625
 
 // Returns each sample's weight, and how many events to expect in it for each unit of that.
 fn Arrivals.factors(self, span: Span) -> (List<F64>, List<F64>) {
-  weights = @week[times.weekday_of(span.day())].at(span.moments)
+  season = @seasons.last_where(each => each.first_day <= span.day()) else @seasons[0]
+  weights = season.week[times.weekday_of(span.day())].at(span.moments)
   least = cushion * F64(span.total) / F64(span.moments.size)
   var levels = @trend.heights(span.moments.map(moment => F64(moment)))
   for edit level in levels { level = max(level, 0.0) + least }
@@ -80,29 +85,89 @@ pub fn Arrivals.scatter(self, span: Span, high: Count) -> List<F64> {
 // If a sample holds just one event, it takes about this many to fill it by that chance.
 fn pull_of(chance: F64) -> F64 { chance / max(1.0 - chance, 0.01).sqrt() }
 
-// `counts` has the events in each sample of the spans.
-pub fn fit(spans: [Span], counts: [Int], trend: Curve, seed: u32) -> Arrivals {
-  flat = Rhythm { pieces: [rhythms.Piece { start: 0, weight: 1 }] }
-  var fitted = Arrivals { seed, week: List.filled(7, flat), trend }
+// A day of the original, with the events in each of its ordinary samples.
+pub data Observed { span: Span, counts: [Int] }
 
-  // A day that lacks its busy hours would pass for a slow one, so the usual rhythm is found first.
-  fitted.week = List.filled(7, rhythms.fit(fitted.tallies(spans, counts, 1)[0]))
-  fitted.week = rhythms.fit_week(fitted.tallies(spans, counts, 7))
-  fitted
+// With fewer days than these, a rhythm would only be a copy of what happened.
+const min_days = 3
+const min_days_for_weekdays = 14
+
+// Fits arrivals to at least one day. Where events are few, the trend is mostly chance, so it's only
+// followed if that helps.
+pub fn fit(days: [Observed], trend: Curve, seed: u32) -> Arrivals {
+  fits = fits_with(days, Curve {}, seed) + fits_with(days, trend, seed)
+  copy fits.min_by(each => each.misfit(days)) else panic("each gives a fit")
 }
 
-// Returns a tally for each minute of each day in a period, which is one day or a week.
-fn Arrivals.tallies(self, spans: [Span], counts: [Int], period: Size) -> List<List<Tally>> {
-  var days = List.filled(period, List.filled(rhythms.minutes_per_day, Tally {})), done = 0
-  for span in spans {
-    edit minutes = days[times.weekday_of(span.day()) % period]
-    for i, exposure in @factors(span).1 {
-      tally = Tally { events: F64(counts[done + i]), exposure }
-      minutes[rhythms.minute_of(span.moments[i])].add(tally)
-    }
-
-    done += span.moments.size
+// Returns a fit with one season, and another with two if the hours seem to have changed.
+fn fits_with(days: [Observed], trend: Curve, seed: u32) -> List<Arrivals> {
+  flat = Rhythm { pieces: [rhythms.Piece { start: 0, weight: 1 }] }
+  var usual = Arrivals {
+    seed,
+    seasons: [Season { first_day: 0, week: List.filled(7, flat) }],
+    trend,
   }
 
-  days
+  if days.size < min_days { return [usual] }
+
+  // A day that lacks its busy hours would pass for a slow one, so the usual rhythm is found first.
+  usual.seasons[0].week = List.filled(7, rhythms.fit(usual.tallies(days, minutes_per_day)))
+  whole = Arrivals { ..usual, seasons: [usual.season_of(days)] }
+  cut = usual.change_in(days) else return [whole]
+  [
+    whole,
+    Arrivals { ..usual, seasons: [usual.season_of(days[..cut]), usual.season_of(days[cut..])] },
+  ]
+}
+
+fn Arrivals.misfit(self, days: [Observed]) -> F64 {
+  var squares = 0.0
+  for day in days {
+    for i, rate in @rates(day.span) { squares += (F64(day.counts[i]) - rate).powi(2) }
+  }
+
+  squares
+}
+
+fn Arrivals.season_of(self, days: [Observed]) -> Season {
+  first_day = days[0].span.day()
+  if days[days.size - 1].span.day() - first_day + 1 < min_days_for_weekdays {
+    return Season { first_day, week: List.filled(7, rhythms.fit(@tallies(days, minutes_per_day))) }
+  }
+
+  week = List.filled_by(7, weekday => {
+    @tallies(days.filter(day => times.weekday_of(day.span.day()) == weekday), minutes_per_day)
+  })
+
+  Season { first_day, week: rhythms.fit_week(week) }
+}
+
+// Returns where the days before differ most from those after, if that's clearly more than chance.
+fn Arrivals.change_in(self, days: [Observed]) -> Int? {
+  var before = List.filled(24, Tally {}), after = @tallies(days, 24)
+  var best: Int? = none, to_beat = 1.5 * rhythms.clear_contrast
+  for cut in 1..=days.size - min_days {
+    for hour, tally in @tallies(days[cut - 1..cut], 24) {
+      before[hour].add(tally)
+      after[hour].add(Tally { events: -tally.events, exposure: -tally.exposure })
+    }
+
+    contrast = rhythms.contrast(before, after)
+    if cut >= min_days and contrast > to_beat { (best, to_beat) = (cut, contrast) }
+  }
+
+  best
+}
+
+// Returns a tally for each of that many equal parts of the day.
+fn Arrivals.tallies(self, days: [Observed], parts: Size) -> List<Tally> {
+  var tallies = List.filled(parts, Tally {})
+  for day in days {
+    for i, exposure in @factors(day.span).1 {
+      part = rhythms.minute_of(day.span.moments[i]) * parts / minutes_per_day
+      tallies[part].add(Tally { events: F64(day.counts[i]), exposure })
+    }
+  }
+
+  tallies
 }

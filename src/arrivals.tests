@@ -5,7 +5,7 @@ import ./totals
 // The afternoon is three times as busy as the morning, and nothing happens before 08:00.
 fn office(seed: u32) -> Arrivals {
   pieces: List<Piece> = [Piece { start: 480, weight: 1 }, Piece { start: 960, weight: 3 }]
-  Arrivals { seed, week: List.filled(7, Rhythm { pieces }) }
+  Arrivals { seed, seasons: [Season { first_day: 0, week: List.filled(7, Rhythm { pieces }) }] }
 }
 
 fn scattered(total: Int, high: Count, seed: u32 = 1, day: Int = 0) -> List<F64> {

@@ -85,16 +85,17 @@ test "the fewest events at the longest step meet the bounds with any seed" {
   }
 }
 
-test "weekends keep their own hours" {
+test "weekends keep their own hours, and so do the days after a change" {
+  late_days = each([5, 6, 12, 13], [10, 11, 12, 13])
   var rng = random.new(2), events = List<Int>()
   for number in 0..14 {
-    opens = if number % 7 < 5 { 9 * 12 } else { 17 * 12 }
+    opens = if late_days.has(number) { 17 * 12 } else { 9 * 12 }
     events.append(List.filled_by(16, _ => 288 * number + opens + rng.below(6 * 12)))
   }
 
   restored = imitation_of(by_five_minutes("visits", 14, events), each(0, 7))
   for i, value in restored.values {
-    if value > 0 { expect (i % 288 >= 17 * 12) == (i / 288 % 7 >= 5) }
+    if value > 0 { expect (i % 288 >= 17 * 12) == late_days.has(i / 288) }
   }
 }
 
@@ -132,6 +133,7 @@ data Habit {
   idle_percent: Percent?,
   weekend: Weekend,
   is_growing: Bool,
+  moves_hours: Bool,
   events: Int where 200 <= it <= 4000,
   has_gaps: Bool,
   has_spike: Bool,
@@ -140,7 +142,8 @@ data Habit {
 
 fn Habit.rate_at(self, moment: Int) -> F64 {
   weekend: Weekend = if (moment - monday) / day % 7 >= 5 { @weekend } else { :same }
-  opens = @opens + if weekend is :evenings { 6 * hour } else { 0 }
+  is_late = weekend is :evenings or (@moves_hours and moment > monday + 9 * day)
+  opens = @opens + if is_late { 6 * hour } else { 0 }
   is_busy = weekend is not :closed and (moment - opens).floor_mod(day) < @busy_hours * hour
   growth = if @is_growing { 1.0 + F64(moment - monday) / F64(times.week) } else { 1.0 }
   growth * F64(if is_busy { 100 } else { @idle_percent else 0 })

@@ -9,7 +9,7 @@
 // charts. Version 1 is still read. It's the same, except that it has no quiet hours, and every
 // texture is jitter.
 import crc
-import ./arrivals { Arrivals }
+import ./arrivals { Arrivals, Season }
 import ./baselines { Baseline }
 import ./codes { Field, Malformed, Reader, Writer }
 import ./curves { Coordinate, Curve, Exponent, Knot }
@@ -235,21 +235,34 @@ fn read_texture(edit reader: Reader, layout: Layout, saved_version: u8) -> Textu
   :jitter(Spread { by_level, by_time }, read_noise(edit reader, layout.grid.step))
 }
 
-// A day that has an earlier day's rhythm is written as how many days back that is, and otherwise as
-// 0 and its own.
 fn write_arrivals(edit writer: Writer, events: Arrivals) {
   writer.fixed(events.seed, 32)
   write_curve(edit writer, events.trend)
-  for weekday, rhythm in events.week {
-    same = events.week[..weekday].find_last_where(earlier => earlier == rhythm)
-    write_rare(edit writer, weekday - (same else weekday))
-    if same is none { write_rhythm(edit writer, rhythm) }
-  }
+  writer.lone(events.seasons.size)
+  for season in events.seasons { write_season(edit writer, season) }
 }
 
 fn read_arrivals(edit reader: Reader) -> Arrivals {
   seed = u32.wrap(reader.fixed(32))
   trend = read_curve(edit reader)
+  seasons = List.filled_by(reader.item_count(), _ => read_season(edit reader))
+  if seasons.is_empty() { fail Malformed {} }
+  Arrivals { seed, seasons, trend }
+}
+
+// A day that has an earlier day's rhythm is written as how many days back that is, and otherwise as
+// 0 and its own.
+fn write_season(edit writer: Writer, season: Season) {
+  writer.lone(season.first_day)
+  for weekday, rhythm in season.week {
+    same = season.week[..weekday].find_last_where(earlier => earlier == rhythm)
+    write_rare(edit writer, weekday - (same else weekday))
+    if same is none { write_rhythm(edit writer, rhythm) }
+  }
+}
+
+fn read_season(edit reader: Reader) -> Season {
+  first_day = DayNumber.of(reader.lone()) else fail Malformed {}
   var week = List<Rhythm>()
   for weekday in 0..7 {
     back = read_rare(edit reader)
@@ -257,7 +270,7 @@ fn read_arrivals(edit reader: Reader) -> Arrivals {
     week.push(if back == 0 { read_rhythm(edit reader) } else { copy week[weekday - back] })
   }
 
-  Arrivals { seed, week, trend }
+  Season { first_day, week }
 }
 
 // A piece's start is written as the minutes that it skips after the last one's.

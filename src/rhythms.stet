@@ -80,16 +80,18 @@ pub fn fit_week(take week: List<List<Tally>>) -> List<Rhythm> {
   fitted
 }
 
-const clear_contrast = 4.0
+pub const clear_contrast = 4.0
 
 // Returns how differently two sets of days share their events among the hours. It's Pearson's
-// chi-squared, in standard deviations above what chance gives.
-fn contrast(first: [Tally], second: [Tally]) -> F64 {
+// chi-squared, in standard deviations above what chance gives. The tallies are by the hour or
+// minute.
+pub fn contrast(first: [Tally], second: [Tally]) -> F64 {
+  width = first.size / 24
   var excess = 0.0, hours = 0.0
-  for start in 0..minutes_per_day by 60 {
-    (a, b) = (sum_of(first[start..start + 60]), sum_of(second[start..start + 60]))
+  for start in 0..first.size by width {
+    (a, b) = (sum_of(first[start..start + width]), sum_of(second[start..start + width]))
     variance = a.exposure * b.exposure * (a.events + b.events)
-    if variance == 0.0 { continue }
+    if variance <= 0.0 { continue }
     excess += (a.events * b.exposure - b.events * a.exposure).powi(2) / variance - 1.0
     hours += 1.0
   }

@@ -1,9 +1,8 @@
 // Decides whether a count that's 0 in most samples is made of independent events, by scattering
 // them and setting the result beside the original. Bursts, schedules and states don't come out
 // alike.
-import arrays
 import math
-import ./arrivals { Arrivals, Span }
+import ./arrivals { Arrivals, Observed, Span }
 import ./curves { Curve }
 import ./metrics
 import ./numbers { Value }
@@ -23,21 +22,17 @@ pub fn Trial.new(original: metrics.Series, is_incident: [Bool], trend: Curve, se
     counts.push(value)
   }
 
-  var spans = List<Span>(), start = 0
+  var days = List<Observed>(), start = 0
   for one_day in moments.chunks_by(moment => moment.floor_div(times.day)) {
-    spans.push(Span { moments: one_day, total: counts[start..start + one_day.size].sum() })
+    events = counts[start..start + one_day.size]
+    days.push(Observed { span: Span { moments: one_day, total: events.sum() }, counts: events })
     start += one_day.size
   }
 
-  // Where events are few, the trend is mostly chance, and they're better off without it.
-  [flat, trending] = arrays.map([Curve {}, trend], curve => {
-    fitted = arrivals.fit(spans, counts, curve, seed)
-    rates = spans.flat_map(span => fitted.rates(span))
-    portrait = Portrait(original.moments, original.values, is_incident, rates)
-    Trial { arrivals: fitted, rates, original: portrait }
-  })
-
-  if trending.original.squares < flat.original.squares { trending } else { flat }
+  fitted = arrivals.fit(days, trend, seed)
+  rates = days.flat_map(day => fitted.rates(day.span))
+  portrait = Portrait(original.moments, original.values, is_incident, rates)
+  Trial { arrivals: fitted, rates, original: portrait }
 }
 
 // A few hundred events can fall badly by mere chance, so this many seeds are tried, unless one is
