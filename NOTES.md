@@ -30,10 +30,10 @@ There are none.
 - A daily rhythm needs three days' worth of samples, and a weekly one three weeks'. With less than
   three days, the trend follows the series closely, and only brief incidents are identified.
 - A cycle that doesn't divide a day or a week, such as a job every 7 minutes, isn't kept as a rhythm.
-- A count that's 0 in most samples comes back as 0 in each hour of the day in which it never had an
-  event outside an incident.
-- Such a count is taken for independent events if scattering them at random comes out like the
-  original, or closer to it than noise does. Each hour of the day then keeps its own rate. With two
+- A count that's 0 in most samples and covers 14 days comes back as 0 in each hour of the day in
+  which it never had an event outside an incident.
+- A count that's 0 in most samples is taken for independent events if scattering them at random comes out like the
+  original, or roughly like it and closer than noise does. Each hour of the day then keeps its own rate. With two
   weeks, a day of the week gets its own rhythm if its hours clearly differ. One lasting change of
   hours is followed too.
 - A count can be up to 10^14, and a larger one is refused unless it's named as a gauge. A gauge

@@ -63,7 +63,11 @@ pub fn pack(series: metrics.Series, kind: Kind, error: Tolerance, seed: u32) -> 
     error,
     range,
     usual: usual_range(series.values, is_incident) else range,
-    is_quiet: if is_rare(series, kind) { quiet_hours(series, is_incident) } else { [false; 24] },
+    is_quiet: if has_quiet_hours(series, kind) {
+      quiet_hours(series, is_incident)
+    } else {
+      [false; 24]
+    },
   }
 
   recorded = record_days(layout, series, is_incident)
@@ -78,7 +82,7 @@ pub fn pack(series: metrics.Series, kind: Kind, error: Tolerance, seed: u32) -> 
 
   // Each series has its own seed, or they would all jitter in step.
   own_seed = crc.crc32(seed, series.name)
-  if not is_rare(series, kind) or not layout.is_quiet.has(false) {
+  if not is_rare(series, kind) or residuals.misses.is_empty() or layout.usual.high == 0 {
     add_jitter(edit recipe, series, expected, residuals, own_seed)
     return recipe
   }
@@ -89,7 +93,7 @@ pub fn pack(series: metrics.Series, kind: Kind, error: Tolerance, seed: u32) -> 
   if miss <= 1.0 { return recipe }
   var noisy = copy recipe
   add_jitter(edit noisy, series, expected, residuals, own_seed)
-  if trial.miss(noisy) < miss { noisy } else { recipe }
+  if miss > trials.hopeless_miss or trial.miss(noisy) < miss { noisy } else { recipe }
 }
 
 fn no_texture() -> recipes.Texture { :jitter(Spread {}, noise.fit([], [], [], times.day, 0)) }
@@ -159,6 +163,16 @@ fn usual_range(values: [Value], is_incident: [Bool]) -> Range? {
 // Whether it's a count that's 0 in most samples.
 fn is_rare(series: metrics.Series, kind: Kind) -> Bool {
   kind is :count and 2 * series.values.count(value => value == 0) > series.values.size
+}
+
+// In a shorter history, many an hour is empty by chance, and noise that's kept out of them all is
+// squeezed out of shape.
+const min_days_for_quiet = 14
+
+fn has_quiet_hours(series: metrics.Series, kind: Kind) -> Bool {
+  is_rare(series, kind)
+    and times.day_of(series.moments[series.moments.size - 1]) - times.day_of(series.moments[0]) + 1
+      >= min_days_for_quiet
 }
 
 // Returns whether each hour of the day never had an event, outside incidents.

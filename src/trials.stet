@@ -38,7 +38,7 @@ pub fn Trial.new(original: metrics.Series, is_incident: [Bool], trend: Curve, se
 // A few hundred events can fall badly by mere chance, so this many seeds are tried, unless one is
 // further off than chance would explain.
 const max_tries = 24
-const hopeless_miss = 4.0
+pub const hopeless_miss = 4.0
 
 // Gives the recipe its arrivals, and returns how far off they are.
 pub fn Trial.scatter(self, edit recipe: recipes.Series) -> F64 {
@@ -63,18 +63,21 @@ pub fn Trial.miss(self, recipe: recipes.Series) -> F64 {
   (before, after) =
     (@original, Portrait(restored.moments, restored.values, restored.is_incident, @rates))
 
-  // Each sum may be off by a share of the variance, and by two of its own standard deviations.
-  squares_luck = 2.0 * (2.0 * math.dot(@rates, @rates)).sqrt()
-  products_luck = 2.0 * math.dot(@rates[1..], @rates[..@rates.size - 1]).sqrt()
+  // Each sum may be off by a share of itself or the variance, and by two of its standard
+  // deviations.
+  holds_one = recipe.layout.usual.high == 1
+  variances = @rates.map(rate => if holds_one { rate * (1.0 - rate).abs() } else { rate })
+  luck = 2.0 * math.dot(variances, variances).sqrt() + 1.0
   misses = [
     before.busy_share_miss(after) / 0.1,
     (after.unevenness - before.unevenness).abs() / 0.15,
     F64(after.longest_run) / F64(2 * before.longest_run),
-    (after.squares - before.squares).abs() / (0.08 * before.squares + squares_luck + 1.0),
-    (after.products - before.products).abs() / (0.03 * before.squares + products_luck + 1.0),
+    (after.squares - before.squares).abs() / (0.08 * before.squares + 1.4 * luck),
+    (after.products - before.products).abs() / (0.03 * before.squares + luck),
+    (after.moves() - before.moves()).abs() / (0.1 * before.moves() + 3.5 * luck),
   ]
 
-  misses.max() else panic("there are five")
+  misses.max() else panic("there are six")
 }
 
 // What a chart of events looks like. `by_minute` has the events in each minute of the day.
@@ -108,6 +111,9 @@ fn Portrait.new(moments: [Int], values: [Value], is_incident: [Bool], rates: [F6
     products: math.dot(distances[1..], distances[..distances.size - 1]),
   }
 }
+
+// Adds up the squares of the changes from each of those distances to the next.
+fn Portrait.moves(self) -> F64 { 2.0 * (@squares - @products) }
 
 // Averages how much each wait differs from the next. It's 0 for a clock, and about 1 for chance.
 fn unevenness(moments: [Int]) -> F64 {

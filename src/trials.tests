@@ -1,0 +1,42 @@
+import random
+import ./days
+import ./packing
+
+// Returns a count by the minute.
+fn series_of(day_count: Size, count: fn(Int) -> Int) -> metrics.Series {
+  size = day_count * minutes_per_day
+  metrics.Series {
+    name: "x",
+    moments: List.filled_by(size, i => 60 * i),
+    values: List.filled_by(size, i => count(i)),
+  }
+}
+
+fn is_scattered(original: metrics.Series, kind: days.Kind = :count) -> Bool {
+  packing.pack(original, kind, 0, 1).texture is :events(_)
+}
+
+test "a count of independent events is scattered, however short its history, but a gauge isn't" {
+  var rng = random.new(1)
+  original = series_of(each(1, 3, 14), _ => Int(rng.chance(0.05)))
+  expect is_scattered(original) and not is_scattered(original, :gauge)
+}
+
+test "a state that's mostly off keeps its noise, and its long runs" {
+  var rng = random.new(each(0..3)), level = 0.0
+  original = series_of(each(2, 7, 14), _ => {
+    level = 0.99 * level + 0.141 * rng.normal()
+    Int(level > 0.5)
+  })
+
+  expect not is_scattered(original)
+  restored = packing.pack(original, :count, 0, 1).restore(Window {}).values
+  expect restored.chunks_by(value => value).size
+    <= 3 * original.values.chunks_by(value => value).size
+}
+
+test "events that come in batches, or on a timer, aren't scattered" {
+  var rng = random.new(2)
+  expect not is_scattered(series_of(14, _ => if rng.chance(0.1) { rng.between(1, 8) } else { 0 }))
+  expect not is_scattered(series_of(14, minute => Int(minute % 97 == 0)))
+}
