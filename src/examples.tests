@@ -18,8 +18,24 @@ pub fn traffic() -> metrics.Series {
   metrics.Series { name: "requests", moments, values }
 }
 
+// Two weeks of orders by the hour, in office hours, and at weekends in the evening.
+pub fn orders() -> metrics.Series {
+  var rng = random.new(9)
+  moments: List<Time> = List.filled_by(14 * 24, i => i * times.hour)
+  values: List<Value> = List.filled_by(14 * 24, i => {
+    opens = if times.weekday_of(i / 24) < 5 { 9 } else { 15 }
+    if opens <= i % 24 < opens + 8 {
+      List.filled_by(20, _ => Int(rng.chance(0.1))).sum()
+    } else {
+      0
+    }
+  })
+
+  metrics.Series { name: "orders", moments, values }
+}
+
 // The pieces that generated series are made of.
-pub type Piece = gap(u8) | flat(u8, u8) | noisy(u8, u8) | wild(Value)
+pub type Piece = gap(u8) | flat(u8, u8) | noisy(u8, u8) | rare(u8, u8) | wild(Value)
 
 pub table Pace | step: Step {
   second       | 1
@@ -40,6 +56,8 @@ pub fn made_of(pieces: [Piece], pace: Pace, start: i32, is_count: Bool) -> metri
       }
       :flat(size, level) => List.filled(size, Int(level))
       :noisy(size, level) => List.filled_by(size, _ => 4 * Int(level) + rng.below(Int(level) + 2))
+      :rare(size, level) =>
+        List.filled_by(4 * Int(size), _ => Int(rng.chance(0.2)) * rng.between(1, Int(level) + 1))
       :wild(value) => [if is_count { value.abs() % 100_000_000_000_001 } else { value }]
     }
 

@@ -11,6 +11,12 @@ fn traffic_file() -> List<u8> {
   encode(recipe_of([packing.pack(examples.traffic(), :count, 5, 1)]))
 }
 
+fn orders_file() -> List<u8> {
+  series = packing.pack(examples.orders(), :count, 0, 1)
+  expect series.texture is :events(_) and series.layout.is_quiet.has(true)
+  encode(recipe_of([series]))
+}
+
 fn with_new_checksum(bytes: [u8]) -> List<u8> {
   var sealed = copy bytes[..bytes.size - 4]
   sealed.put_le32(crc.crc32(0, sealed))
@@ -49,7 +55,7 @@ test "other files and other versions" {
 }
 
 test "a forged recipe is refused, or else keeps to its own range and totals" {
-  bytes = traffic_file()
+  bytes = if each(false, true) { orders_file() } else { traffic_file() }
   for bit in 8 * (magic.size + 1)..8 * (bytes.size - 4) {
     var forged = copy bytes
     forged[bit / 8] ^= u8(1) << (bit % 8)
@@ -68,6 +74,10 @@ const saved_earlier: [u8] = embed "../test/version1.recipe"
 // Two weeks around the start of 1970, of small counts and of a gauge whose jitter dies down.
 const small_counts: [u8] = embed "../test/small_counts.recipe"
 
+// Four weeks around the start of 1970, of rare events: with weekends, a change of hours, a launch,
+// busy samples, at most one in a sample, and in bursts that have quiet hours.
+const rare_events: [u8] = embed "../test/rare_events.recipe"
+
 fn checksum_of_samples(file: [u8]) -> u32 {
   var checksum = u32(0)
   exports.write_samples(decode(file), Window {}, piece => { checksum = crc.crc32(checksum, piece) })
@@ -80,3 +90,5 @@ test "a recipe from version 1 still gives the same samples" {
   expect checksum_of_samples(saved_earlier) == 0x4f95455d
   expect checksum_of_samples(small_counts) == 0xfaa5fa77
 }
+
+test "and so does one from version 2" { expect checksum_of_samples(rare_events) == 0x8019bc17 }
