@@ -116,8 +116,8 @@ BOUNDS = {
     skewed_gauge: bounds(0.3, within(4), 0.03, within(4), within(4)),
     busy_count: bounds(0.2, within(4), 0.03, within(4), within(4)),
     small_count: bounds(0.2, within(6), 0.03, within(8), within(8)),
-    rare_events: bounds(0.25, within(6), 0.04, within(8), within(8), run=(0, 2)),
-    sparse_count: bounds(0.6, within(6), 0.1, within(15), within(15), run=(0, 4)),
+    rare_events: bounds(0.08, within(6), 0.04, within(8), within(8), run=(0, 2)),
+    sparse_count: bounds(0.1, within(6), 0.04, within(8), within(8), run=(0, 2)),
     bursts: bounds(0.2, within(6), 0.1, within(15), within(8), run=(0, 4)),
     queue_length: bounds(0.6, within(6), 0.05, within(40), within(8)),
     steady_replicas: bounds(1, within(20), 0.05, within(60), within(8)),
