@@ -114,10 +114,14 @@ pub fn Day.size_of(self, content: Content) -> Int {
 
 // Counts the ordinary samples in that hour of the day.
 fn Day.ordinary_in(self, hour: times.Hour, grid: Grid) -> i128 {
+  claim 0 <= result <= times.hour
+
   start = @number * times.day + hour * times.hour
   (from, to) = (grid.slot_from(start), grid.slot_from(start + times.hour))
   var size = i128(0), slot = i128(grid.first_slot(@number))
   for stretch in @stretches {
+    invariant 0 <= size <= max(min(slot, to) - from, 0)
+
     if stretch.content is :ordinary {
       size += max(min(slot + stretch.size, to) - max(slot, from), 0)
     }
@@ -128,15 +132,29 @@ fn Day.ordinary_in(self, hour: times.Hour, grid: Grid) -> i128 {
   size
 }
 
+// Counts the ordinary samples in quiet hours.
+fn Day.quiet_size(self, layout: Layout) -> i128 {
+  claim never panics
+  claim 0 <= result <= times.day
+
+  var size = i128(0)
+  for hour, is_quiet in layout.is_quiet {
+    invariant 0 <= size <= hour * times.hour
+
+    if is_quiet { size += @ordinary_in(hour, layout.grid) }
+  }
+
+  size
+}
+
 // Whether a count's ordinary samples can make up what its incidents leave of the total, outside
 // its quiet hours.
 pub fn Day.can_reach_total(self, layout: Layout) -> Bool {
-  var size = i128(@size_of(:ordinary))
-  for hour, is_quiet in layout.is_quiet {
-    if is_quiet { size -= @ordinary_in(hour, layout.grid) }
-  }
+  claim never panics
 
-  usual = layout.usual
+  ordinary =
+    @stretches.sum(stretch => i128(if stretch.content is :ordinary { stretch.size } else { 0 }))
+  (size, usual) = (ordinary - @quiet_size(layout), layout.usual)
   size * usual.low <= i128(@total) - @incidents.sum(value => i128(value)) <= size * usual.high
 }
 

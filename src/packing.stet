@@ -25,6 +25,26 @@ pub spec fn is_made_from(recipe: recipes.Series, original: metrics.Series) -> Bo
     and (original.values.is_empty()
       or (original.values.has(recipe.layout.range.low)
         and original.values.has(recipe.layout.range.high)))
+    and knows_quiet_hours(recipe.layout, original)
+}
+
+// Whether it's a count that's 0 in most samples, covers 14 days, and never had an event in that
+// hour of the day.
+pub spec fn sleeps_in(original: metrics.Series, kind: Kind, hour: Int) -> Bool {
+  kind is :count
+    and 2 * original.values.count(value => value == 0) > original.values.size
+    and original.moments.first() is some(first)
+    and original.moments.last() is some(last)
+    and last.floor_div(86_400) - first.floor_div(86_400) >= 13
+    and every i, moment in original.moments {
+      if moment.floor_mod(86_400) / 3600 == hour { original.values.get(i) == 0 }
+    }
+}
+
+spec fn knows_quiet_hours(layout: Layout, original: metrics.Series) -> Bool {
+  every hour in 0..24 {
+    if sleeps_in(original, layout.kind, hour) { layout.is_quiet[hour] }
+  }
 }
 
 pub spec fn is_record_of(day: Day, layout: Layout, original: metrics.Series) -> Bool {
@@ -177,6 +197,12 @@ fn has_quiet_hours(series: metrics.Series, kind: Kind) -> Bool {
 
 // Returns whether each hour of the day never had an event, outside incidents.
 fn quiet_hours(series: metrics.Series, is_incident: [Bool]) -> [Bool; 24] {
+  claim every hour in 0..24 {
+    result[hour] or any i, moment in series.moments {
+      times.hour_of(moment) == hour and series.values.get(i) != 0
+    }
+  }
+
   var is_quiet = [true; 24]
   for i, value in series.values {
     if value != 0 and not is_incident[i] { is_quiet[times.hour_of(series.moments[i])] = false }

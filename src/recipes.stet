@@ -134,6 +134,12 @@ fn Series.restore_day(self, day: Day) -> Samples {
     every value in result.values { @layout.range.low <= value <= @layout.range.high }
   }
 
+  claim every i, moment in result.moments {
+    if @layout.is_quiet[times.hour_of(moment)] and result.is_incident.get(i) == false {
+      result.values.get(i) == 0
+    }
+  }
+
   prove if day.is_sound(@layout) {
     times.is_rising(day.moments(@layout.grid))
       and every moment in day.moments(@layout.grid) { times.is_on_day(moment, day.number) }
@@ -144,6 +150,13 @@ fn Series.restore_day(self, day: Day) -> Samples {
   (moments, is_incident) = day.samples(@layout.grid)
   var ordinary_moments = List<Int>()
   for i, moment in moments {
+    invariant ordinary_moments.size == i - is_incident[..i].count(flag => flag)
+    invariant every k in 0..i {
+      if not is_incident[k] {
+        ordinary_moments.get(k - is_incident[..k].count(flag => flag)) == moments[k]
+      }
+    }
+
     if not is_incident[i] { ordinary_moments.push(moment) }
   }
 
@@ -157,6 +170,10 @@ fn Series.ordinary_values(self, day: Day, moments: [Int]) -> List<Int> {
   claim if @layout.kind is :count { result.sum() == day.total - day.incidents.sum() }
   claim if @layout.is_sound() {
     every value in result { @layout.range.low <= value <= @layout.range.high }
+  }
+
+  claim every i, moment in moments {
+    if @layout.is_quiet[times.hour_of(moment)] { result[i] == 0 }
   }
 
   total = if @layout.kind is :count { day.total - day.incidents.sum() } else { 0 }
@@ -245,11 +262,12 @@ fn woven(is_fixed: [Bool], fixed: [Value], others: [Int]) -> List<Value> {
   require is_fixed.size == fixed.size + others.size
   claim result.size == is_fixed.size
   claim result.sum() == fixed.sum() + others.sum()
+  claim every value in result { fixed.has(value) or others.has(value) }
   claim every i, flag in is_fixed {
     if flag {
       result[i] == fixed[is_fixed[..i].count(earlier => earlier)]
     } else {
-      others.has(result[i])
+      result[i] == others[i - is_fixed[..i].count(earlier => earlier)]
     }
   }
 
