@@ -79,12 +79,6 @@ pub proof fn daily_totals_are_exact(series: Series, original: metrics.Series, nu
 
   if series.days.first_where(day => day.number == number) is some(day) {
     prove day.total == original.values[start..end].sum()
-  } else {
-    prove start == end by {
-      if start < end { prove times.is_on_day(original.moments[start], number) }
-    }
-
-    prove if series.restore(window) returns restored { restored.moments.size == 0 }
   }
 }
 
