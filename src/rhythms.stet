@@ -112,13 +112,20 @@ pub fn fit(minutes: [Tally]) -> Rhythm {
   used = rates.filter(rate => rate > 0.0).sorted()
   lowest = used.first() else return Rhythm {}
   unit = max(lowest / 32.0, used[used.size - 1] / 4e9)
-  var pieces = List.filled_by(starts.size, i => Piece {
-    start: starts[i],
-    weight: u32((rates[i] / unit).round().to_int() else panic("it's finite")),
-  })
+  var pieces =
+    List.filled_by(starts.size, i => Piece { start: starts[i], weight: weight_of(rates[i] / unit) })
 
   pieces.dedup_by(piece => piece.weight)
   Rhythm { pieces }
+}
+
+// Only a rate of 0 gets a weight of 0.
+fn weight_of(units: F64) -> u32 {
+  if units == 0.0 {
+    0
+  } else {
+    u32(max(units.round(), 1.0).to_int() else panic("it's finite"))
+  }
 }
 
 // A cut has to add this much to the log of the likelihood, which chance seldom does. In a busy hour

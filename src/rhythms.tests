@@ -36,3 +36,8 @@ test "days that differ only by chance or by their totals share a rhythm" {
 
   expect week.all(rhythm => rhythm == week[0])
 }
+
+test "an hour that had an event keeps a weight, however busy the others were" {
+  expect fitted(minute => if minute < 60 { 100_000_000_000_000 } else { Int(minute == 90) })
+    == [(0, 4_000_000_000), (60, 1), (120, 0)]
+}

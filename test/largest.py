@@ -16,14 +16,20 @@ def run(*arguments):
 rng = random.Random(1)
 counts = [MAX_COUNT - rng.randrange(10**9) for _ in range(DAYS * DAY)]
 counts[100_000:100_600] = [0] * 600
+
+# Events at nearly the largest rate for an hour a day, and otherwise rare.
+is_rush = [second % DAY < 3600 for second in range(DAYS * DAY)]
+events = [round(rng.gauss(0.81 * MAX_COUNT, 9e6)) if rush else int(rng.random() < 0.1) for rush in is_rush]
 with open("metrics.csv", "w") as file:
-    file.write("time,count,gauge\n")
+    file.write("time,count,gauge,events\n")
     for second, count in enumerate(counts):
-        file.write(f"{second},{count},{rng.randint(-MAX_VALUE, MAX_VALUE)}\n")
+        file.write(f"{second},{count},{rng.randint(-MAX_VALUE, MAX_VALUE)},{events[second]}\n")
 
 run("pack", "metrics.csv", "-o", "large.recipe")
-restored = [int(line.split(",")[1]) for line in run("restore", "large.recipe").splitlines()[1:]]
-for start in range(0, DAYS * DAY, DAY):
-    assert sum(restored[start : start + DAY]) == sum(counts[start : start + DAY])
+rows = [line.split(",") for line in run("restore", "large.recipe").splitlines()[1:]]
+for column, original in [(1, counts), (3, events)]:
+    restored = [int(row[column]) for row in rows]
+    for start in range(0, DAYS * DAY, DAY):
+        assert sum(restored[start : start + DAY]) == sum(original[start : start + DAY])
 assert "count,100000,100599,600,0,0" in run("incidents", "large.recipe").splitlines()
-assert "daily totals: 4 of 4 exact" in run("compare", "large.recipe", "metrics.csv")
+assert run("compare", "large.recipe", "metrics.csv").count("daily totals: 4 of 4 exact") == 2
