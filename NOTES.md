@@ -1,7 +1,9 @@
 # Notes
 
 ## Open questions about the spec
-There are none.
+- **Is a lone rare event an incident?** By the rule below it can be, where samples come by the minute
+  and events less than about once an hour. Each then comes back at its own time, for about two bytes,
+  so a year of 20 a day takes 12 KB. For now they stay incidents.
 
 ## Rules that must always hold
 1. Two requests that overlap give me the same values for the moments that they share.
@@ -12,6 +14,9 @@ There are none.
 6. The charts look like mine: the same rhythms and trend, and jitter as wide and as persistent, to
    within the bounds that README.md gives for each kind of series.
 7. A damaged recipe is refused, and never turned into wrong charts.
+8. My rare events come back in the hours when they really happen, and as unevenly spaced, to within
+   the bounds that README.md gives.
+9. A recipe that I've already saved gives the same samples as before.
 
 ## Other rules
 - A day runs from midnight to midnight in UTC.
@@ -30,12 +35,10 @@ There are none.
 - A daily rhythm needs three days' worth of samples, and a weekly one three weeks'. With less than
   three days, the trend follows the series closely, and only brief incidents are identified.
 - A cycle that doesn't divide a day or a week, such as a job every 7 minutes, isn't kept as a rhythm.
-- A count that's 0 in most samples and covers 14 days comes back as 0 in each hour of the day in
-  which it never had an event outside an incident.
-- A count that's 0 in most samples is taken for independent events if scattering them at random comes out like the
-  original, or roughly like it and closer than noise does. Each hour of the day then keeps its own rate. With two
-  weeks, a day of the week gets its own rhythm if its hours clearly differ. One lasting change of
-  hours is followed too.
+- A count that's 0 in most samples is taken for independent events if scattering them at random
+  comes out like the original, or roughly like it and closer than noise does.
+- Independent events keep a rate for each hour of the day. With two weeks, a day of the week gets
+  its own rhythm if its hours clearly differ. One lasting change of hours is followed too.
 - A count can be up to 10^14, and a larger one is refused unless it's named as a gauge. A gauge
   keeps 18 digits, counted from the first of its largest sample, and at most 18 places. Any that are
   cut count against the error.
@@ -45,5 +48,5 @@ There are none.
   apart. A quoted cell can't hold a line break.
 - A row in which none of the selected series has a sample isn't written.
 - A comparison checks incidents and totals over the whole days that its window touches.
-- The same metrics, options and seed give the same recipe, and a recipe always gives the same
-  samples. A change to how they're regenerated needs a new version of the format.
+- The same metrics, options and seed give the same recipe. A change to how samples are regenerated
+  needs a new version of the format, and the older versions are still read.

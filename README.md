@@ -2,7 +2,8 @@
 
 Replaces months of service metrics with a few kilobytes, and regenerates believable charts from
 them. A recipe keeps each series' trend, its daily and weekly rhythms and its incidents in rounded
-form. The jitter is replaced by seeded noise with the same spread, skew and persistence.
+form. The jitter is replaced by seeded noise with the same spread, skew and persistence. Rare events,
+such as signups, are scattered at random through the hours in which they happen.
 
 ## Try it
 Build it with `stet release -o out/recipe`, and put out/ on your PATH.
@@ -15,7 +16,7 @@ Build it with `stet release -o out/recipe`, and put out/ on your PATH.
     latency_ms   gauge  129,600          4    0.5
     cpu_percent  gauge  129,600          8    0.3
     memory_mb    gauge  129,600          9   11.1
-    2,640 bytes
+    2,664 bytes
 
     $ recipe incidents demo.recipe --series latency_ms --to 2026-02-01
     series,first,last,samples,min,max
@@ -23,7 +24,7 @@ Build it with `stet release -o out/recipe`, and put out/ on your PATH.
 
     $ recipe restore demo.recipe --from 2026-01-23T13:58 --to 2026-01-23T14:02
     time,requests,errors,latency_ms,cpu_percent,memory_mb
-    2026-01-23T13:58:00Z,1592,2,119.2,48.3,922.7
+    2026-01-23T13:58:00Z,1592,1,119.2,48.3,922.7
     2026-01-23T13:59:00Z,1642,0,115.3,47.6,920.0
     2026-01-23T14:00:00Z,190,89,440.0,13.3,918.8
     2026-01-23T14:01:00Z,141,76,447.7,13.3,922.1
@@ -65,6 +66,7 @@ On four cores, with the demo's five series over 90 days:
 A window regenerates only the days that it touches. Each sample of an incident takes a few bits, and
 each gap about two bytes, so a series that's riddled with either makes a larger recipe. The file's
 format is in src/recipe_files.stet, and src/noise.stet says how noise can start anywhere.
+Recipes in version 1 of the format are still read, but keep their old charts until they're repacked.
 
 ## How close the charts are
 test/likeness.py packs eight made-up histories of each kind, with 30 days by the minute, and fails
@@ -76,8 +78,8 @@ if one comes back further off than this. The bounds are on those series, and may
 | A gauge with skewed jitter | 0.3 | 4% | 0.03 | 4% | 4% |
 | 5 to 30 independent events a minute | 0.2 | 4% | 0.03 | 4% | 4% |
 | Up to 3 a minute | 0.2 | 6% | 0.03 | 8% | 8% |
-| Up to 0.3 a minute | 0.6 | 6% | 0.1 | 15% | 15% |
-| Up to 0.06 a minute | 0.25 | 6% | 0.04 | 8% | 8% |
+| Up to 0.3 a minute | 0.1 | 6% | 0.04 | 8% | 8% |
+| Up to 0.06 a minute | 0.08 | 6% | 0.04 | 8% | 8% |
 | Rare events that come in bursts | 0.2 | 6% | 0.1 | 15% | 8% |
 | A queue's length, around 6 | 0.6 | 6% | 0.05 | 40% | 8% |
 | 2 to 12 replicas, set each 15 min by a steady load | 1 | 20% | 0.05 | 60% | 8% |
@@ -88,10 +90,21 @@ if one comes back further off than this. The bounds are on those series, and may
 three hours of the weekdays or the weekends, as a share of the jitter's width. *Width* and
 *persistence* are the jitter's, around the true level, and a *move* is the average size of a change.
 
-**The match is poorer for small whole numbers:**
-- Independent events at up to 0.3 a minute come back somewhat clumped, and real bursts come back
-  less persistent. For both, the longest run of nonzero minutes may be four times as long. At up to
-  0.06 a minute, it may be twice as long.
+At up to 0.3 events a minute, the longest run of nonzero minutes is at most twice the original's.
+
+**Rare events** have three more bounds. They're for a count of independent events that's 0 in most
+samples, with at least 14 days and 200 events, at a step from a minute to an hour, with any seed.
+With fewer days or events there's no bound.
+- The original's busiest eight hours of the day keep their share of the events, to within 15
+  percentage points.
+- Where it had no event on any day for six hours or more, it comes back as 0, apart from the hour at
+  either end.
+- *Unevenness* is within 0.25 of the original's. It's the average of 2|a − b| / (a + b) over each
+  wait a between nonzero samples and the next wait b, so it's 0 for a clock and about 1 for chance.
+
+**The match is poorer for other small whole numbers:**
+- Bursts come back less persistent, and their longest run of nonzero minutes may be four times as
+  long. If they're rare, they can lose their daily rhythm, apart from the hours that never had one.
 - A small count that drifts slowly, such as a queue's length, moves about a third more each minute.
 - A count that holds still between changes, such as replicas or an on/off state, doesn't keep its
   schedule. It changes at any minute, in flurries with longer rests between, and up to 60% more
@@ -113,6 +126,8 @@ steps return. That they don't crash, or refuse a good file, is only tested, exce
 - Each UTC day of a count adds up to what it did.
 - A series with any samples is a count just when they're nonnegative whole numbers and it isn't
   named as a gauge.
+- If a count is 0 in most samples and covers 14 days, then in each hour of the UTC day that never
+  had an event, every sample that isn't an incident's comes back as 0.
 
 **Proved of the numbers that go in,** in src/numbers.stet, src/metrics.stet and src/choices.stet:
 - A cell that's accepted becomes the number that it spells. If digits don't fit, it's cut toward
@@ -130,6 +145,8 @@ totals. It also checks that the times rise and lie on the series' step, which th
 - Picking the `--series`, and merging and printing the rows. Drawn requests, on series with
   different gaps, are compared with the whole output.
 - Which samples are incidents, the list of them, and the comparison's statistics.
-- How closely the charts match, and only on made-up metrics.
+- How closely the charts match, and only on made-up metrics. That includes rare events' busy hours
+  and unevenness, on drawn series in src/rare_events.tests. `pack` measures both and tries other
+  seeds if they're off, but saves the closest that it found even if that misses a bound.
 - That the checksum notices damage, which is tried for each flipped bit and each cut of one file.
-- That saved recipes keep giving the same samples. Two of them are pinned in test/.
+- That saved recipes keep giving the same samples. Three of them are pinned in test/.

@@ -74,7 +74,6 @@ pub fn pack(series: metrics.Series, kind: Kind, error: Tolerance, seed: u32) -> 
   is_incident = incidents.find(residuals, step)
 
   residuals.keep_where(i => not is_incident[i])
-
   range = rounding.range_of(series.values)
   grid = Grid { step, phase: series.moments[0].floor_mod(step) }
   layout = Layout {
@@ -102,6 +101,8 @@ pub fn pack(series: metrics.Series, kind: Kind, error: Tolerance, seed: u32) -> 
 
   // Each series has its own seed, or they would all jitter in step.
   own_seed = crc.crc32(seed, series.name)
+
+  // Only a rare count that has events outside its incidents can have them scattered.
   if not is_rare(series, kind) or residuals.misses.is_empty() or layout.usual.high == 0 {
     add_jitter(edit recipe, series, expected, residuals, own_seed)
     return recipe
