@@ -112,11 +112,15 @@ fn fits_with(days: [Observed], trend: Curve, seed: u32) -> List<Arrivals> {
 
   // A day that lacks its busy hours would pass for a slow one, so the usual rhythm is found first.
   usual.seasons[0].week = List.filled(7, rhythms.fit(usual.tallies(days, minutes_per_day)))
-  whole = Arrivals { ..usual, seasons: [usual.season_of(days)] }
+  has_weeks = days[days.size - 1].span.day() - days[0].span.day() + 1 >= min_days_for_weekdays
+  whole = Arrivals { ..usual, seasons: [usual.season_of(days, has_weeks)] }
   cut = usual.change_in(days) else return [whole]
   [
     whole,
-    Arrivals { ..usual, seasons: [usual.season_of(days[..cut]), usual.season_of(days[cut..])] },
+    Arrivals {
+      ..usual,
+      seasons: [usual.season_of(days[..cut], has_weeks), usual.season_of(days[cut..], has_weeks)],
+    },
   ]
 }
 
@@ -129,9 +133,9 @@ fn Arrivals.misfit(self, days: [Observed]) -> F64 {
   squares
 }
 
-fn Arrivals.season_of(self, days: [Observed]) -> Season {
+fn Arrivals.season_of(self, days: [Observed], has_weeks: Bool) -> Season {
   first_day = days[0].span.day()
-  if days[days.size - 1].span.day() - first_day + 1 < min_days_for_weekdays {
+  if not has_weeks {
     return Season { first_day, week: List.filled(7, rhythms.fit(@tallies(days, minutes_per_day))) }
   }
 

@@ -197,6 +197,27 @@ fn expect_same_hours(original: metrics.Series, restored: metrics.Series) {
   }
 }
 
+test "weekends keep their own hours before a change too" {
+  habit = Habit {
+    step: 1057,
+    day_count: 19,
+    start: 0,
+    opens: 0,
+    busy_hours: 2,
+    idle_percent: 1,
+    weekend: :evenings,
+    is_growing: false,
+    moves_hours: true,
+    events: 1485,
+    has_gaps: false,
+    has_spike: true,
+    luck: 0,
+  }
+
+  original = habit.series() else panic("it's 0 in most samples")
+  expect_same_hours(original, imitation_of(original, 0))
+}
+
 test "any independent events keep their hours and their unevenness" (
   habit: Habit,
   seed: u32,
