@@ -36,7 +36,8 @@
   three days, the trend follows the series closely, and only brief incidents are identified.
 - A cycle that doesn't divide a day or a week, such as a job every 7 minutes, isn't kept as a rhythm.
 - A count that's 0 in most samples is taken for independent events if scattering them at random
-  comes out like the original, or roughly like it and closer than noise does.
+  comes out like the original, or roughly like it and closer than noise does. Bursts are scattered
+  too if noise would lose their hours or unevenness, and they move between samples as events do.
 - Independent events keep a rate for each hour of the day. With two weeks, a day of the week gets
   its own rhythm if its hours clearly differ. One lasting change of hours is followed too.
 - A count can be up to 10^14, and a larger one is refused unless it's named as a gauge. A gauge

@@ -111,10 +111,10 @@ pub fn pack(series: metrics.Series, kind: Kind, error: Tolerance, seed: u32) -> 
   // If the events aren't independent, noise may come closer.
   trial = Trial(series, is_incident, recipe.baseline.trend, own_seed)
   miss = trial.scatter(edit recipe)
-  if miss <= 1.0 { return recipe }
+  if miss.is_close() { return recipe }
   var noisy = copy recipe
   add_jitter(edit noisy, series, expected, residuals, own_seed)
-  if miss > trials.hopeless_miss or trial.miss(noisy) < miss { noisy } else { recipe }
+  if miss.beats(trial.miss(noisy)) { recipe } else { noisy }
 }
 
 fn no_texture() -> recipes.Texture { :jitter(Spread {}, noise.fit([], [], [], times.day, 0)) }

@@ -35,30 +35,50 @@ pub fn Trial.new(original: metrics.Series, is_incident: [Bool], trend: Curve, se
   Trial { arrivals: fitted, rates, original: portrait }
 }
 
-// A few hundred events can fall badly by mere chance, so this many seeds are tried, unless one is
-// further off than chance would explain.
+// How far an imitation is from the original in each respect, where up to 1 is close enough.
+// `clumps` covers the jitter's width, its persistence and the longest run.
+pub type Miss { hours: F64, unevenness: F64, moves: F64, clumps: F64 }
+
+fn Miss.size(self) -> F64 { max(max(@hours, @unevenness), max(@moves, @clumps)) }
+
+pub fn Miss.is_close(self) -> Bool { @size() <= 1.0 }
+
+// It's further off than chance would explain.
+fn Miss.is_hopeless(self) -> Bool { @size() > 4.0 }
+
+// README.md's bounds on rare events are half as much again as what's close enough.
+fn Miss.keeps_bounds(self) -> Bool { max(@hours, @unevenness) <= 1.5 }
+
+// Whether scattered events that aren't close are still better than noise. If the original moves
+// from one sample to the next as they do, it's only their rate that they don't follow, and then
+// their hours and spacing come first.
+pub fn Miss.beats(self, noise: Miss) -> Bool {
+  if @moves <= 2.0 and @keeps_bounds() and not noise.keeps_bounds() { return true }
+  not @is_hopeless() and @size() <= noise.size()
+}
+
+// A few hundred events can fall badly by mere chance, so up to this many seeds are tried.
 const max_tries = 24
-pub const hopeless_miss = 4.0
 
 // Gives the recipe its arrivals, and returns how far off they are.
-pub fn Trial.scatter(self, edit recipe: recipes.Series) -> F64 {
+pub fn Trial.scatter(self, edit recipe: recipes.Series) -> Miss {
   claim recipe == recipes.Series { ..old recipe, texture: recipe.texture }
 
-  var best = copy @arrivals, least = F64.infinity()
-  for tried in 0..max_tries {
-    candidate = Arrivals { ..@arrivals, seed: @arrivals.seed +% u32(tried) *% 0x9e37_79b9 }
-    recipe.texture = :events(candidate)
+  recipe.texture = :events(@arrivals)
+  var best = copy recipe.texture, least = @miss(recipe)
+  for tried in 1..max_tries {
+    if least.is_close() or least.is_hopeless() { break }
+    seed = @arrivals.seed +% u32(tried) *% 0x9e37_79b9
+    recipe.texture = :events(Arrivals { ..@arrivals, seed })
     miss = @miss(recipe)
-    if miss < least { (best, least) = (candidate, miss) }
-    if miss <= 1.0 or least > hopeless_miss { break }
+    if miss.size() < least.size() { (best, least) = (recipe.texture, miss) }
   }
 
-  recipe.texture = :events(best)
+  recipe.texture = best
   least
 }
 
-// Returns how far the recipe is from the original, where up to 1 is close enough.
-pub fn Trial.miss(self, recipe: recipes.Series) -> F64 {
+pub fn Trial.miss(self, recipe: recipes.Series) -> Miss {
   restored = recipe.restore(Window {})
   (before, after) =
     (@original, Portrait(restored.moments, restored.values, restored.is_incident, @rates))
@@ -68,16 +88,14 @@ pub fn Trial.miss(self, recipe: recipes.Series) -> F64 {
   holds_one = recipe.layout.usual.high == 1
   variances = @rates.map(rate => if holds_one { rate * (1.0 - rate).abs() } else { rate })
   luck = 2.0 * math.dot(variances, variances).sqrt() + 1.0
-  misses = [
-    before.busy_share_miss(after) / 0.1,
-    (after.unevenness - before.unevenness).abs() / 0.15,
-    F64(after.longest_run) / F64(2 * before.longest_run),
-    (after.squares - before.squares).abs() / (0.08 * before.squares + 1.4 * luck),
-    (after.products - before.products).abs() / (0.03 * before.squares + luck),
-    (after.moves() - before.moves()).abs() / (0.1 * before.moves() + 3.5 * luck),
-  ]
-
-  misses.max() else panic("there are six")
+  width = (after.squares - before.squares).abs() / (0.08 * before.squares + 1.4 * luck)
+  persistence = (after.products - before.products).abs() / (0.03 * before.squares + luck)
+  Miss {
+    hours: before.busy_share_miss(after) / 0.1,
+    unevenness: (after.unevenness - before.unevenness).abs() / 0.15,
+    moves: (after.moves() - before.moves()).abs() / (0.1 * before.moves() + 3.5 * luck),
+    clumps: max(max(width, persistence), F64(after.longest_run) / F64(2 * before.longest_run)),
+  }
 }
 
 // What a chart of events looks like. `by_minute` has the events in each minute of the day.

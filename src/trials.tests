@@ -40,3 +40,14 @@ test "events that come in batches, or on a timer, aren't scattered" {
   expect not is_scattered(series_of(14, _ => if rng.chance(0.1) { rng.between(1, 8) } else { 0 }))
   expect not is_scattered(series_of(14, minute => Int(minute % 97 == 0)))
 }
+
+test "events that aren't close are kept if noise is no closer, or loses their hours" {
+  far = Miss { hours: 0.5, unevenness: 0.5, moves: 1.0, clumps: 6.0 }
+  noise = Miss { hours: 1.0, unevenness: 1.0, moves: 1.0, clumps: 3.0 }
+  expect Miss { ..far, clumps: 2.0 }.beats(noise) and not far.beats(noise)
+  expect not far.beats(Miss { ..noise, clumps: 9.0 })
+  expect far.beats(Miss { ..noise, hours: 2.0 })
+
+  // A state that flickers is worse than one that's in the wrong hours.
+  expect not Miss { ..far, moves: 5.0 }.beats(Miss { ..noise, hours: 2.0 })
+}
