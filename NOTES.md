@@ -39,7 +39,7 @@
   comes out like the original, or roughly like it and closer than noise does. Bursts are scattered
   too if noise would lose their hours or unevenness, and they move between samples as events do.
 - Independent events keep a rate for each hour of the day. With two weeks, a day of the week gets
-  its own rhythm if its hours clearly differ. One lasting change of hours is followed too.
+  its own rhythm if its hours clearly differ. Up to three lasting changes of hours are followed too.
 - A count can be up to 10^14, and a larger one is refused unless it's named as a gauge. A gauge
   keeps 18 digits, counted from the first of its largest sample, and at most 18 places. Any that are
   cut count against the error.

@@ -99,7 +99,7 @@ pub fn fit(days: [Observed], trend: Curve, seed: u32) -> Arrivals {
   copy fits.min_by(each => each.misfit(days)) else panic("each gives a fit")
 }
 
-// Returns a fit with one season, and another with two if the hours seem to have changed.
+// Returns a fit with one season, and another with more if the hours seem to have changed.
 fn fits_with(days: [Observed], trend: Curve, seed: u32) -> List<Arrivals> {
   flat = Rhythm { pieces: [rhythms.Piece { start: 0, weight: 1 }] }
   var usual = Arrivals {
@@ -114,14 +114,16 @@ fn fits_with(days: [Observed], trend: Curve, seed: u32) -> List<Arrivals> {
   usual.seasons[0].week = List.filled(7, rhythms.fit(usual.tallies(days, minutes_per_day)))
   has_weeks = days[days.size - 1].span.day() - days[0].span.day() + 1 >= min_days_for_weekdays
   whole = Arrivals { ..usual, seasons: [usual.season_of(days, has_weeks)] }
-  cut = usual.change_in(days) else return [whole]
-  [
-    whole,
-    Arrivals {
-      ..usual,
-      seasons: [usual.season_of(days[..cut], has_weeks), usual.season_of(days[cut..], has_weeks)],
-    },
-  ]
+  middle = usual.change_in(days) else return [whole]
+
+  // Looking at each side once more finds a change that was later undone. With more seasons than
+  // that, bursts would be copied one by one.
+  var edges: List<Int> = [0, middle, days.size]
+  if usual.change_in(days[middle..]) is some(cut) { edges.insert(2, middle + cut) }
+  if usual.change_in(days[..middle]) is some(cut) { edges.insert(1, cut) }
+  seasons =
+    List.filled_by(edges.size - 1, i => usual.season_of(days[edges[i]..edges[i + 1]], has_weeks))
+  [whole, Arrivals { ..usual, seasons }]
 }
 
 fn Arrivals.misfit(self, days: [Observed]) -> F64 {

@@ -86,7 +86,7 @@ test "the fewest events at the longest step meet the bounds with any seed" {
 }
 
 test "weekends keep their own hours, and so do the days after a change" {
-  late_days = each([5, 6, 12, 13], [10, 11, 12, 13])
+  late_days = each([5, 6, 12, 13], [10, 11, 12, 13], [3, 4, 5, 6])
   var rng = random.new(2), events = List<Int>()
   for number in 0..14 {
     opens = if late_days.has(number) { 17 * 12 } else { 9 * 12 }
