@@ -8,3 +8,10 @@ printf 'time,up\n0,1\n60,1\n' > in.csv
 "$PROGRAM" pack in.csv -o again.recipe
 cmp demo.recipe again.recipe
 "$PROGRAM" --help | grep -q usage
+
+# The metrics aren't overwritten when they come from standard input either.
+cp in.csv only.csv
+status=0
+"$PROGRAM" pack - -o only.csv < only.csv || status=$?
+cmp in.csv only.csv
+test "$status" = 2
