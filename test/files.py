@@ -1,0 +1,31 @@
+#!/usr/bin/env python3
+"""Checks through a shell that the built program, $PROGRAM, never loses what the user has, however
+the files are named."""
+import itertools
+import os
+import pathlib
+import subprocess
+
+METRICS = "time,up\n0,1\n60,1\n"
+ORIGINAL = pathlib.Path("m.csv")
+
+
+def shell(arguments):
+    return subprocess.run(f'"$PROGRAM" {arguments}', shell=True, capture_output=True, text=True)
+
+
+ORIGINAL.write_text(METRICS)
+os.symlink("m.csv", "soft.csv")
+os.link("m.csv", "hard.csv")
+NAMES = ["m.csv", "./m.csv", os.path.abspath("m.csv"), "soft.csv", "hard.csv"]
+INPUTS = [way.format(name) for way in ["{}", "- < {}", "/dev/stdin < {}"] for name in NAMES]
+
+for source, out in itertools.product(INPUTS, [*NAMES, "/dev/stdout >> m.csv"]):
+    packed = shell(f"pack {source} -o {out}")
+    assert ORIGINAL.read_text() == METRICS and packed.returncode == 2, packed
+
+# Another file may be replaced, even if it has the same contents.
+for source in INPUTS:
+    pathlib.Path("r").write_text(METRICS)
+    assert shell(f"pack {source} -o r").returncode == 0, source
+    assert shell("restore r").stdout == METRICS, source
