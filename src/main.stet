@@ -88,7 +88,11 @@ fn run(command: Command) {
 fn restore(file: cli.File, selection: Selection, options: Restore) {
   (recipe, window) = select(file, selection)
   report = options.compare.map(
-    original => comparisons.report(read_metrics(original.path()), recipe, window)
+    original => comparisons.report(
+      read_metrics(io.reader_or_stdin(original.path())),
+      recipe,
+      window,
+    )
   )
   io.with_stdout(add => exports.write_samples(recipe, window, add))
   if report is some(found) {
@@ -99,7 +103,7 @@ fn restore(file: cli.File, selection: Selection, options: Restore) {
 
 fn compare(file: cli.File, original: Path?, selection: Selection) {
   (recipe, window) = select(file, selection)
-  report = comparisons.report(read_metrics(original), recipe, window)
+  report = comparisons.report(read_metrics(io.reader_or_stdin(original)), recipe, window)
   io.write_stdout(report.text)
   if not report.keeps_promises { fail BrokenPromise {} }
 }
@@ -114,11 +118,7 @@ fn pack(input: Path?, options: Pack) {
     }
   }
 
-  if input is some(path) and io.is_same_file(path, options.out.path()) {
-    fail Invalid { message: "the recipe would overwrite the metrics" }
-  }
-
-  original = read_metrics(input)
+  original = read_metrics(open_apart_from(options.out.path(), input))
   packed = chosen.pack(original)
   bytes = recipe_files.encode(packed)
 
@@ -132,9 +132,19 @@ fn pack(input: Path?, options: Pack) {
 
 fn save(path: Path, bytes: [u8]) { io.save_or_print(path, add => add(bytes)) }
 
-fn read_metrics(input: Path?) -> Metrics {
+// Opens the metrics, unless they're the file at `out`. A pipe doesn't say where it comes from.
+fn open_apart_from(out: Path, input: Path?) -> io.Reader {
+  file = if input is some(path) { io.open(path) } else { io.open_stdin() else return io.stdin() }
+  if io.stat(out) is some(existing) and existing.is_same_file(file.stat()) {
+    fail Invalid { message: "the recipe would overwrite the metrics" }
+  }
+
+  file.into_reader()
+}
+
+fn read_metrics(take input: io.Reader) -> Metrics {
   var reader = metrics.Reader()
-  io.reader_or_stdin(input).each_line(line => reader.add_line(line))
+  input.each_line(line => reader.add_line(line))
   reader.finish()
 }
 

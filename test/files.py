@@ -22,7 +22,7 @@ INPUTS = [way.format(name) for way in ["{}", "- < {}", "/dev/stdin < {}"] for na
 
 for source, out in itertools.product(INPUTS, [*NAMES, "/dev/stdout >> m.csv"]):
     packed = shell(f"pack {source} -o {out}")
-    assert ORIGINAL.read_text() == METRICS and packed.returncode == 2, packed
+    assert packed.returncode == 2 and ORIGINAL.read_text() == METRICS, packed
 
 # Another file may be replaced, even if it has the same contents.
 for source in INPUTS:
