@@ -15,3 +15,8 @@ status=0
 "$PROGRAM" pack - -o only.csv < only.csv || status=$?
 cmp in.csv only.csv
 test "$status" = 2
+
+# A comparison that can't be written isn't a success.
+status=0
+"$PROGRAM" restore demo.recipe --compare in.csv > /dev/null 2> /dev/full || status=$?
+test "$status" = 3
