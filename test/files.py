@@ -1,6 +1,6 @@
 #!/usr/bin/env python3
-"""Checks through a shell that the built program, $PROGRAM, never loses what the user has, however
-the files are named."""
+"""Checks through a shell that the built program, $PROGRAM, never overwrites the metrics, however
+they're named, and never loses its output quietly."""
 import itertools
 import os
 import pathlib
@@ -29,3 +29,14 @@ for source in INPUTS:
     pathlib.Path("r").write_text(METRICS)
     assert shell(f"pack {source} -o r").returncode == 0, source
     assert shell("restore r").stdout == METRICS, source
+
+# Whatever a command was asked for, it fails if that can't be written.
+for arguments in [
+    "pack m.csv -o /dev/full",
+    "restore r > /dev/full",
+    "restore r --compare m.csv > /dev/full",
+    "restore r --compare m.csv 2> /dev/full",
+    "compare r m.csv > /dev/full",
+    "incidents r > /dev/full",
+]:
+    assert shell(arguments).returncode == 3, arguments
