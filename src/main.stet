@@ -48,6 +48,7 @@ Selection is cli.Cli {
 }
 
 data BrokenPromise {}
+data LostComparison {}
 
 // A file is only written if it decodes to the recipe that was packed, and that passes its audit.
 claim before save(_, bytes) {
@@ -66,6 +67,7 @@ fn main() -> u8 {
     return match e {
       BrokenPromise(_) => io.report(1, "recipe: the incidents or totals don't match these metrics")
       Invalid(invalid) => io.report(2, "recipe: {system.unquoted_line(invalid.message)}")
+      LostComparison(_) => io.report(3, "recipe: the comparison couldn't be written")
       io.Error(failure) => io.report(3, "recipe: {failure}")
     }
   }
@@ -96,7 +98,7 @@ fn restore(file: cli.File, selection: Selection, options: Restore) {
   )
   io.with_stdout(add => exports.write_samples(recipe, window, add))
   if report is some(found) {
-    io.print_error(found.text.trim_end())
+    if Stderr.write(found.text) is :failed(_) { fail LostComparison {} }
     if not found.keeps_promises { fail BrokenPromise {} }
   }
 }
