@@ -109,3 +109,11 @@ test "the first and last moments that there are, and the largest values" {
   original = metrics.Series { name: "x", moments, values: [-numbers.max_value, numbers.max_value] }
   expect pack(original, :gauge, 0, 1).restore(Window {}).moments == moments
 }
+
+test "plateaus that are many powers of ten apart" {
+  plateaus = [(250, 1), (50, 100_000_000_000_000), (250, 1), (200, 100_000_000_000), (250, 0)]
+  values: List<Value> = plateaus.flat_map(((size, level)) => List.filled(size, Value(level)))
+  moments: List<Time> = List.filled_by(values.size, i => i * times.day)
+  expect pack(metrics.Series { name: "x", moments, values }, :count, 0, 0).restore(Window {}).values
+    == values
+}
