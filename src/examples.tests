@@ -35,7 +35,15 @@ pub fn orders() -> metrics.Series {
 }
 
 // The pieces that generated series are made of.
-pub type Piece = gap(u8) | flat(u8, u8) | noisy(u8, u8) | rare(u8, u8) | wild(Value)
+pub type Piece =
+  | gap(u8)
+  | flat(u8, u8)
+  | plateau(u8, Power)
+  | noisy(u8, u8)
+  | rare(u8, u8)
+  | wild(Value)
+
+pub type Power = Int where 0 <= it <= 14
 
 pub table Pace | step: Step {
   second       | 1
@@ -55,6 +63,7 @@ pub fn made_of(pieces: [Piece], pace: Pace, start: i32, is_count: Bool) -> metri
         []
       }
       :flat(size, level) => List.filled(size, Int(level))
+      :plateau(size, power) => List.filled(size, Int(10).pow(power))
       :noisy(size, level) => List.filled_by(size, _ => 4 * Int(level) + rng.below(Int(level) + 2))
       :rare(size, level) =>
         List.filled_by(4 * Int(size), _ => Int(rng.chance(0.2)) * rng.between(1, Int(level) + 1))

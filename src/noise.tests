@@ -63,6 +63,18 @@ test "slowed noise is as wide, and more persistent" {
   expect correlation(slow, 1).is_near(0.985, 0.01)
 }
 
+test "values of any size give noise that's no larger, however it's scaled" (
+  numbers: List<Int>,
+  factor: u8,
+) {
+  values = numbers.map(number => F64(number))
+  largest = values.map(value => value.abs()).max() else 0.0
+  noise = fit(List.filled_by(values.size, i => i), values, List.filled(values.size, 1.0), 1, 1)
+  for value in noise.scaled(F64(factor)).generate(0, 20) {
+    expect value.abs() <= 1.001 * F64(factor) * largest
+  }
+}
+
 test "another seed gives other noise" {
   noise = fit([0, 1, 2, 3], [-1.0, 1.0, 0.5, -0.5], List.filled(4, 1.0), 1, 1)
   expect noise.generate(0, 10) != Noise { ..noise, seed: 2 }.generate(0, 10)
