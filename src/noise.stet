@@ -86,11 +86,14 @@ fn Noise.shaped(self, normal: F64) -> F64 {
 // Returns the same noise, with its width multiplied by `factor`.
 pub fn Noise.scaled(self, factor: F64) -> Noise {
   var noise = copy self
-  for edit entry in noise.shape {
-    entry = i32((F64(entry) * factor).round().to_int() else panic("it's finite"))
-  }
-
+  for edit entry in noise.shape { entry = entry_of(F64(entry) * factor) }
   noise
+}
+
+// An entry holds up to 16 million spreads. Only where the spread was far too narrow is a miss
+// wider, and then any noise is a poor imitation, but the recipe still keeps its promises.
+fn entry_of(units: F64) -> i32 {
+  i32(units.round().to_int_clamped(i32.min_value(), i32.max_value()))
 }
 
 // Returns noise that's as wide, but whose quick parts have only that share of their strength. The
@@ -120,7 +123,7 @@ pub fn fit(moments: [Int], values: [F64], weights: [F64], step: Step, seed: u32)
   })
 
   for entry, quantile in stats.quantiles(values, fractions) {
-    noise.shape[entry] = i32((quantile / shape_unit).round().to_int() else panic("it's finite"))
+    noise.shape[entry] = entry_of(quantile / shape_unit)
   }
 
   mean = math.dot(values, weights) / math.sum(weights)
