@@ -49,6 +49,17 @@ test "a nightly job is rhythm, and a lasting drop is trend" {
   expect around[0].is_near(1000.0, 15.0) and around[1].is_near(600.0, 15.0)
 }
 
+test "office hours stay level, though they end a sample later every other day" {
+  (baseline, _) = fitted(8, moment => {
+    closes = 17 * hour + step * (moment / day % 2)
+    if 9 * hour <= moment % day < closes { 4000.0 } else { 1000.0 }
+  })
+
+  for hours, level in baseline.at(List.filled_by(24, i => 6 * day + i * hour + hour / 2)) {
+    expect level.is_near(if 9 <= hours < 17 { 4000.0 } else { 1000.0 }, 20.0)
+  }
+}
+
 test "a holiday's low peak is followed, though it never repeats" {
   (_, error) = fitted(10, moment => {
     500.0 + (if moment / day == 6 { 100.0 } else { 400.0 }) * (1.0 - wave(moment + 6 * hour))
