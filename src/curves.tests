@@ -42,3 +42,22 @@ test "a noisy wave is followed more closely than it was measured" {
   expect curve.knots.size < 25
   expect 1000.all_below(x => heights[x].is_near(20.0 * (F64(x) / 100.0).sin(), 1.5))
 }
+
+// A level stretch of precise points, and then some vague ones on the way to the next.
+data Terrace { level: i16, size: Int where 1 <= it <= 50, vague_size: Int where 0 <= it <= 3 }
+
+test "a curve stays near its precise points, whatever vague ones lie between" (
+  terraces: List<Terrace>,
+) {
+  var points = List<Point>()
+  for terrace in terraces {
+    for i in 0..terrace.size + terrace.vague_size {
+      error = if i < terrace.size { 1.0 } else { 1e5 }
+      points.push(Point { x: points.size, y: F64(terrace.level), error })
+    }
+  }
+
+  for i, height in fit(points).heights(points.map(point => F64(point.x))) {
+    expect height.is_near(points[i].y, 16.0 * points[i].error)
+  }
+}
