@@ -61,24 +61,54 @@ const max_points_in_line = 1024
 
 // Returns the curve that best trades knots against error. The points are in order of x.
 pub fn fit(points: [Point]) -> Curve {
-  corners = best_corners(points)
+  corners = with_sharp_edges(points, best_corners(points))
+  rounded(joined(points, corners))
+}
 
-  // Each line is fitted by itself, so two may miss each other. The better supported one counts
-  // more.
+// Returns the point at each corner, moved to where its two lines meet. Each line is fitted by
+// itself, so they may miss each other. The better supported one counts more.
+fn joined(points: [Point], corners: [Int]) -> List<Point> {
   var sums = List.filled(corners.size, 0.0), weights = List.filled(corners.size, 0.0)
   for k in 1..corners.size {
-    var line = Regression { origin: points[corners[k]] }
-    for point in points[corners[k - 1]..corners[k] + 1] { line.add(point) }
+    line = line_through(points[corners[k - 1]..corners[k] + 1])
     for end in [k - 1, k] {
       sums[end] += line.weight * line.height_at(points[corners[end]].x)
       weights[end] += line.weight
     }
   }
 
-  rounded(List.filled_by(corners.size, k => {
+  List.filled_by(corners.size, k => {
     point = points[corners[k]]
     if corners.size == 1 { point } else { Point { ..point, y: sums[k] / weights[k] } }
-  }))
+  })
+}
+
+// Joining may move the end of a line by this many of its points' typical standard errors.
+const max_pull = 4.0
+
+// Two lines can share a vague point on an edge, however far apart they are, and joining them there
+// would turn both into ramps. So a line that would be pulled too far ends a point sooner.
+fn with_sharp_edges(points: [Point], corners: [Int]) -> List<Int> {
+  var sharp = copy corners
+  joints = joined(points, corners)
+  for k in 1..corners.size {
+    (first, last) = (corners[k - 1], corners[k])
+    line = line_through(points[first..last + 1])
+    allowed = max_pull * (F64(last + 1 - first) / line.weight).sqrt()
+    for (joint, inner) in [(joints[k - 1], first + 1), (joints[k], last - 1)] {
+      if (joint.y - line.height_at(joint.x)).abs() > allowed { sharp.push(inner) }
+    }
+  }
+
+  sharp.sort()
+  sharp.dedup()
+  if sharp.size == corners.size { sharp } else { with_sharp_edges(points, sharp) }
+}
+
+fn line_through(points: [Point]) -> Regression {
+  var line = Regression { origin: points[points.size - 1] }
+  for point in points { line.add(point) }
+  line
 }
 
 // Returns the curve through the points, with their heights rounded to within their errors.
