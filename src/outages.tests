@@ -1,0 +1,84 @@
+// Outages and surges that last for hours, and so may bend the baseline that they're judged against.
+import math { tau }
+import random
+import ./metrics
+import ./packing
+import ./stats
+import ./times { Window, day, hour }
+
+type Shape = flat | gentle | steep | office
+type Upset = outage | surge
+
+// A gauge with 2% of jitter, which for some hours is 0 or three times its level. If that's
+// repeated, it's eight days later.
+data Story {
+  step: times.Step,
+  day_count: Size,
+  shape: Shape,
+  peak: Int,
+  is_persistent: Bool = false,
+  upset: Upset,
+  start: Int,
+  hours: Size,
+  is_repeated: Bool = false,
+  luck: Int = 0,
+}
+
+fn Story.level_at(self, moment: Int) -> F64 {
+  load = (1.0 + (tau * F64(moment - @peak) / F64(day)).cos()) / 2.0
+  1000.0 * match @shape {
+    :flat => 1.0
+    :gentle => 1.0 + load
+    :steep => 1.0 + 4.0 * load
+    :office => if load > 0.75 { 4.0 } else { 1.0 }
+  }
+}
+
+fn Story.is_upset_at(self, moment: Int) -> Bool {
+  starts: List<Int> = if @is_repeated { [@start, @start + 8 * day] } else { [@start] }
+  starts.any(start => start <= moment < start + @hours * hour)
+}
+
+fn Story.series(self) -> metrics.Series {
+  var rng = random.new(@luck), series = metrics.Series { name: "x" }, jitter = 0.0
+  memory = if @is_persistent { 0.8 } else { 0.0 }
+  for moment in 0..@day_count * day by @step {
+    jitter = memory * jitter + (1.0 - memory * memory).sqrt() * rng.normal()
+    factor = if not @is_upset_at(moment) { 1.0 } else if @upset is :surge { 3.0 } else { 0.0 }
+    series.moments.push(moment)
+    series.values.push(
+      (factor * @level_at(moment) * (1.0 + 0.02 * jitter)).to_int_clamped(0, 99_999)
+    )
+  }
+
+  series
+}
+
+// Returns the worst miss in the average of an hour of the upset, as a share of the usual level.
+fn Story.worst_miss(self) -> F64 {
+  original = @series()
+  restored = packing.pack(original, :gauge, 5, 1).restore(Window {})
+  var misses = List<F64>()
+  for i, moment in original.moments {
+    if @is_upset_at(moment) {
+      misses.push(F64(restored.values[i] - original.values[i]) / @level_at(moment))
+    }
+  }
+
+  misses.chunks(hour / @step).map(part => stats.mean(part).abs()).max() else panic("it has an hour")
+}
+
+test "an outage or a surge through the busy hours comes back" {
+  story = Story {
+    step: 300,
+    day_count: 14,
+    shape: :steep,
+    peak: 12 * hour,
+    upset: each(Upset.all),
+    start: 3 * day + 8 * hour,
+    hours: each(6, 8, 11),
+    is_repeated: each(false, true),
+  }
+
+  expect story.worst_miss() < 0.25
+}
