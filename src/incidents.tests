@@ -44,6 +44,29 @@ test "a long outage keeps its sharp edges" {
   expect found_in(misses) == List.filled_by(600, i => 3000 + i)
 }
 
+// A shift, in a stretch where the baseline was pulled to another level.
+data Bend {
+  start: Int where 0 <= it < 9000,
+  size: Int where 10 <= it <= 900,
+  pull: i16,
+  depth: Int where 300 <= it <= 30_000,
+  is_dip: Bool,
+}
+
+test "a large shift is found, wherever it has pulled the baseline" (bend: Bend) {
+  var misses = jitter(0.0), expected = List.filled(sample_count, 500.0)
+  for i in bend.start..bend.start + bend.size {
+    expected[i] += F64(bend.pull)
+    misses[i] += F64(if bend.is_dip { -bend.depth } else { bend.depth })
+  }
+
+  // Less than a fiftieth of the chart's height doesn't show.
+  if 50 * bend.depth < Int(bend.pull).abs() { return }
+  moments = List.filled_by(sample_count, i => 60 * i)
+  is_incident = find(Residuals { moments, expected, misses }, 60)
+  expect not is_incident[bend.start..bend.start + bend.size].has(false)
+}
+
 test "in a flat series, any change is an incident" {
   var misses = List.filled(sample_count, 0.0)
   (misses[10], misses[13]) = (-1.0, -1.0)

@@ -82,3 +82,22 @@ test "an outage or a surge through the busy hours comes back" {
 
   expect story.worst_miss() < 0.25
 }
+
+// A few are still lost, so this holds them to a rate. README.md gives it.
+test "nearly all outages and surges come back, whenever they are" {
+  var rng = random.new(1)
+  stories = List.filled_by(400, luck => Story {
+    step: rng.between(60, 900),
+    day_count: rng.between(7, 20),
+    shape: Shape.all[rng.below(4)],
+    peak: rng.below(day),
+    is_persistent: rng.chance(0.5),
+    upset: Upset.all[rng.below(2)],
+    start: rng.below(6 * day),
+    hours: rng.between(1, 11),
+    is_repeated: rng.chance(0.5),
+    luck,
+  })
+
+  expect stories.count(story => story.worst_miss() > 0.5) <= 4
+}
