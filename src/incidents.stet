@@ -25,15 +25,16 @@ pub fn find(residuals: Residuals, step: Step) -> List<Bool> {
 
   // A miss means nothing if it's within the baseline's own accuracy, well under a last digit, or
   // small beside the jitter at other hours.
-  least_spread =
-    max(max(0.002 * stats.range(residuals.expected), 0.15), 0.4 * stats.mean(deviations))
+  still = max(0.15, 0.4 * stats.mean(deviations))
+  least_spread = max(0.002 * stats.range(residuals.expected), still)
   var scores = List<F64>(), lively = List<F64>()
   for i, deviation in deviations {
     scores.push(residuals.misses[i] / max(deviation, least_spread))
-    if deviation > least_spread { lively.push(scores[i]) }
+    if deviation > still { lively.push(scores[i]) }
   }
 
-  // Hours in which nothing moves would make the rest of the day look wild.
+  // Hours in which nothing moves would make the rest of the day look wild. The baseline's accuracy
+  // has no say in which those are, or a tall surge could leave only its own hours to learn from.
   if lively.size < scores.size / 20 or lively.is_empty() { lively = copy scores }
 
   digit = 1.0 / max(stats.mean(deviations), least_spread)

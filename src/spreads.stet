@@ -49,7 +49,8 @@ pub fn fit(residuals: Residuals, step: Step, has_incidents: Bool) -> Spread {
 const band_edges = [0.01, 0.05, 0.15, 0.3, 0.5, 0.7, 0.85, 0.95, 0.99]
 const min_band_size = 48
 
-type Band { level_sum: F64 = 0.0, misses: List<F64> = [] }
+// `moves` has how far each miss is from that of the sample before it.
+type Band { level_sum: F64 = 0.0, misses: List<F64> = [], moves: List<F64> = [] }
 
 fn fit_by_level(residuals: Residuals, has_incidents: Bool) -> Curve {
   edges = stats.quantiles(residuals.expected, band_edges)
@@ -58,20 +59,21 @@ fn fit_by_level(residuals: Residuals, has_incidents: Bool) -> Curve {
     edit band = bands[edges.count(edge => edge < level)]
     band.level_sum += level
     band.misses.push(residuals.misses[i])
+    band.moves.push((residuals.misses[i] - residuals.misses[max(i - 1, 0)]).abs())
   }
 
   bands = with_small_ones_merged(bands)
   levels = bands.map(band => band.level_sum / F64(band.misses.size))
   largest = levels.map(level => level.abs()).max() else 0.0
   x_exponent = curves.exponent_for(max(max(stats.range(levels) / 512.0, largest / 1e15), 1e-6))
-  var points = List<Point>()
-  for i, band in bands {
-    spread = if has_incidents {
-      usual_size(band.misses)
-    } else {
-      stats.root_mean_square(band.misses)
-    }
+  spreads = if has_incidents {
+    usual_spreads(bands)
+  } else {
+    bands.map(band => stats.root_mean_square(band.misses))
+  }
 
+  var points = List<Point>()
+  for i, spread in spreads {
     x = curves.coordinate(levels[i], x_exponent)
     points.push(Point { x, y: spread, error: max(spread / 16.0, 0.01) })
   }
@@ -89,12 +91,31 @@ fn with_small_ones_merged(take bands: List<Band>) -> List<Band> {
         and min(last.misses.size, band.misses.size) < min_band_size {
       last.level_sum += band.level_sum
       last.misses.extend(band.misses)
+      last.moves.extend(band.moves)
     } else {
       merged.push(band)
     }
   }
 
   merged
+}
+
+// A long incident can pull the baseline to a level that nothing else has, and so fill a small band.
+// But wide jitter makes wide moves too, which a shift doesn't. So a band is only taken to be much
+// wider than the large ones as far as its moves are.
+fn usual_spreads(bands: [Band]) -> List<F64> {
+  spreads = bands.map(band => usual_size(band.misses))
+  moves = bands.map(band => stats.median(band.moves))
+  average_size = bands.sum(band => band.misses.size) / bands.size
+  large = List
+    .filled_by(bands.size, i => i)
+    .filter(i => bands[i].misses.size >= average_size and moves[i] > 0.0)
+  if large.is_empty() { return spreads }
+
+  // Jitter of a last digit or two makes no move at all in most samples.
+  typical = max(stats.median(large.map(i => spreads[i])), 1.0)
+  spread_per_move = stats.median(large.map(i => spreads[i] / moves[i]))
+  List.filled_by(bands.size, i => min(spreads[i], 2.0 * max(typical, spread_per_move * moves[i])))
 }
 
 // Returns the root mean square of a typical stretch, which an incident elsewhere doesn't change.
