@@ -83,6 +83,20 @@ test "an outage or a surge through the busy hours comes back" {
   expect story.worst_miss() < 0.25
 }
 
+test "so does one in the middle of just three days" {
+  story = Story {
+    step: 60,
+    day_count: 3,
+    shape: :gentle,
+    peak: 12 * hour,
+    upset: :outage,
+    start: day + 9 * hour,
+    hours: each(5, 6, 8),
+  }
+
+  expect story.worst_miss() < 0.25
+}
+
 // A few are still lost, so this holds them to a rate. README.md gives it.
 test "nearly all outages and surges come back, whenever they are" {
   var rng = random.new(1)
