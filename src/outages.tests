@@ -100,14 +100,15 @@ test "so does one in the middle of just three days" {
 // A few are still lost, so this holds them to a rate. README.md gives it.
 test "nearly all outages and surges come back, whenever they are" {
   var rng = random.new(1)
+  (fewest_days, most_days) = each((7, 20), (3, 6))
   stories = List.filled_by(400, luck => Story {
     step: rng.between(60, 900),
-    day_count: rng.between(7, 20),
+    day_count: rng.between(fewest_days, most_days),
     shape: Shape.all[rng.below(4)],
     peak: rng.below(day),
     is_persistent: rng.chance(0.5),
     upset: Upset.all[rng.below(2)],
-    start: rng.below(6 * day),
+    start: rng.below((fewest_days - 1) * day),
     hours: rng.between(1, 11),
     is_repeated: rng.chance(0.5),
     luck,
