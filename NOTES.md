@@ -34,6 +34,8 @@
   listed as an incident, which keeps its edge sharp.
 - A daily rhythm needs three days' worth of samples, and a weekly one three weeks'. With less than
   three days, the trend follows the series closely, and only brief incidents are identified.
+- With a week's worth, each day may follow the rhythms more or less strongly, as a holiday does. With
+  less, such a day is trend or an incident.
 - A cycle that doesn't divide a day or a week, such as a job every 7 minutes, isn't kept as a rhythm.
 - A count that's 0 in most samples is taken for independent events if scattering them at random
   comes out like the original, or roughly like it and closer than noise does. Bursts are scattered

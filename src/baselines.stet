@@ -66,6 +66,9 @@ const trend_reach = 12
 // A day that swings further than this is an incident.
 const max_swing = 3.0
 
+// With fewer days, one that an outage has flattened can spoil the rhythm of them all.
+const min_days_for_swing = 7
+
 // Samples, or their averages over periods of `width` seconds.
 pub data Signal { moments: List<Int>, values: List<F64>, width: Size }
 
@@ -83,10 +86,9 @@ pub fn fit(moments: [Time], values: [F64], step: Step) -> Baseline {
     }
   }
 
-  has_weeks = covered >= min_repeats * week
-  additive = fit_rhythms(samples, has_weeks, is_proportional: false)
+  additive = fit_rhythms(samples, covered, is_proportional: false)
   if values.any(value => value < 0.0) { return additive }
-  proportional = fit_rhythms(samples, has_weeks, is_proportional: true)
+  proportional = fit_rhythms(samples, covered, is_proportional: true)
   if misfit(proportional, samples) < misfit(additive, samples) { proportional } else { additive }
 }
 
@@ -97,19 +99,19 @@ fn misfit(baseline: Baseline, samples: Signal) -> F64 {
 }
 
 // Each part is fitted in turn to what the others leave. The first trend is made of whole days, in
-// which the daily rhythm cancels out.
-fn fit_rhythms(samples: Signal, has_weeks: Bool, is_proportional: Bool) -> Baseline {
+// which the daily rhythm cancels out. The samples cover that many seconds.
+fn fit_rhythms(samples: Signal, covered: Int, is_proportional: Bool) -> Baseline {
   days = samples.averaged(day)
   trend = slow_curve(days.moments, days.values, 3)
   var baseline = Baseline { is_proportional, trend }
   for _ in 0..4 {
     baseline.daily = curves.fit(baseline.folded(samples, baseline.daily, samples.width, day))
-    if has_weeks {
+    if covered >= min_repeats * week {
       baseline.weekly =
         curves.fit(without_usual_day(baseline.folded(samples, baseline.weekly, hour / 2, week)))
     }
 
-    baseline.swing = baseline.refitted_swing(samples)
+    if covered >= min_days_for_swing * day { baseline.swing = baseline.refitted_swing(samples) }
     baseline.trend = baseline.refitted_trend(samples)
   }
 
