@@ -9,8 +9,8 @@ import ./times { Time, Window, day, hour }
 
 // A daily rhythm, with lower weekends.
 fn level_at(moment: Int) -> F64 {
-  weekend = if times.weekday_of(moment / day) >= 5 { 600.0 } else { 1000.0 }
-  weekend * (1.5 - (tau * F64(moment) / F64(day)).cos() / 2.0)
+  swing = if times.weekday_of(moment / day) >= 5 { 300.0 } else { 500.0 }
+  1000.0 + swing * (1.0 - (tau * F64(moment) / F64(day)).cos())
 }
 
 // Returns a gauge whose jitter is 20 wide, and keeps that share of itself after `interval`.
@@ -35,17 +35,54 @@ fn jitter_of(series: metrics.Series, interval: Int) -> (F64, F64) {
   (stats.root_mean_square(misses.values()), stats.root_mean_square(moves))
 }
 
-// A lost rhythm shows as jitter that's many times as wide.
+// A lost rhythm shows as jitter that's many times as wide. At a step of nearly an hour that doesn't
+// divide a day, each half hour of the week has so few repeats that it can be half as wide again.
 fn expect_alike(original: metrics.Series, interval: Int) {
   values = packing.pack(original, :gauge, 0, 1).restore(Window {}).values
   (width, move) = jitter_of(original, interval)
   (new_width, new_move) = jitter_of(metrics.Series { ..original, values }, interval)
-  expect new_width.is_near(width, 0.25 * width)
-  expect new_move.is_near(move, 0.25 * move)
+  expect 0.7 * width < new_width < 2.0 * width
+  expect 0.7 * move < new_move < 2.0 * move
 }
 
 test "one sample that's off the hour doesn't spoil the rest" {
   var moments: List<Time> = List.filled_by(60 * 24, i => i * hour)
   moments.insert(721, 720 * hour + 60)
   expect_alike(sampled_at(moments, each(0.0, 0.7), hour, 1), hour)
+}
+
+type Minutes = Int where 5 <= it <= 60
+type Extra = Int where 0 <= it < 40 * 1440
+
+// Six weeks at a coarse step, with some readings in between, and maybe the last days by the minute.
+test "any series keeps its rhythms and jitter, whatever finer samples it has too" (
+  minutes: Minutes,
+  extras: List<Extra>,
+  has_fine_days: Bool,
+  is_persistent: Bool,
+  luck: u32,
+) {
+  interval = 60 * minutes
+  var moments: List<Time> = List.filled_by(42 * day / interval, i => i * interval)
+  for minute in extras.first_items(20) { moments.push(60 * minute) }
+  if has_fine_days {
+    moments.append(List.filled_by(4 * 1440, i => 42 * day + 60 * i))
+  }
+
+  moments.sort()
+  moments.dedup()
+  expect_alike(sampled_at(moments, if is_persistent { 0.7 } else { 0.0 }, interval, luck), interval)
+}
+
+// Without its rhythms, it would be about 450 off.
+test "a series that has a sample in only a few minutes keeps its rhythms" {
+  (day_count, percent) = (each(10, 30, 60), each(2, 5))
+  var rng = random.new(1)
+  moments: List<Time> =
+    List.filled_by(day_count * 1440, i => Time(60 * i)).filter(_ => rng.below(100) < percent)
+  original = sampled_at(moments, 0.0, 60, 2)
+  values = packing.pack(original, :gauge, 0, 1).restore(Window {}).values
+  expect stats.root_mean_square(
+    List.filled_by(values.size, i => F64(values[i] - original.values[i]))
+  ) < 150.0
 }
