@@ -33,7 +33,8 @@
 - A change that lasts for more than half a day is trend. The hour around a sudden one is often
   listed as an incident, which keeps its edge sharp.
 - A daily rhythm needs three days' worth of samples, and a weekly one three weeks'. With less than
-  three days, the trend follows the series closely, and only brief incidents are identified.
+  three days, the trend follows the series closely, and only brief incidents are identified. A
+  sample is worth the time to its nearest neighbor, so gaps don't count.
 - With a week's worth, each day may follow the rhythms more or less strongly, as a holiday does. With
   less, such a day is trend or an incident.
 - A cycle that doesn't divide a day or a week, such as a job every 7 minutes, isn't kept as a rhythm.

@@ -75,7 +75,7 @@ pub data Signal { moments: List<Int>, values: List<F64>, width: Size }
 // Fits a baseline to at least one sample. It uses medians, so incidents hardly affect it.
 pub fn fit(moments: [Time], values: [F64], step: Step) -> Baseline {
   samples = averages(moments, values, step, 60)
-  covered = values.size * step
+  covered = seconds_covered(moments, step)
   if covered < min_repeats * day {
     // The trend has to follow the days' ups and downs itself, so it's given a narrower window.
     blocks = samples.averaged(covered / (64 * trend_reach))
@@ -92,6 +92,20 @@ pub fn fit(moments: [Time], values: [F64], step: Step) -> Baseline {
   if misfit(proportional, samples) < misfit(additive, samples) { proportional } else { additive }
 }
 
+// Each sample covers the time to its nearest neighbor, up to a day or a step. So a gap doesn't
+// count, but samples that are all far apart do.
+fn seconds_covered(moments: [Time], step: Step) -> Int {
+  var covered = 0
+  for i, moment in moments {
+    var nearest = max(step, day)
+    if i > 0 { nearest = min(nearest, moment - moments[i - 1]) }
+    if moments.get(i + 1) is some(next) { nearest = min(nearest, next - moment) }
+    covered += nearest
+  }
+
+  covered
+}
+
 fn misfit(baseline: Baseline, samples: Signal) -> F64 {
   var total = 0.0
   for i, expected in baseline.at(samples.moments) { total += (samples.values[i] - expected).abs() }
@@ -104,11 +118,13 @@ fn fit_rhythms(samples: Signal, covered: Int, is_proportional: Bool) -> Baseline
   days = samples.averaged(day)
   trend = slow_curve(days.moments, days.values, 3)
   var baseline = Baseline { is_proportional, trend }
+  day_width = samples.phase_width(samples.width, day, covered)
+  week_width = samples.phase_width(hour / 2, week, covered)
   for _ in 0..4 {
-    baseline.daily = curves.fit(baseline.folded(samples, baseline.daily, samples.width, day))
+    baseline.daily = curves.fit(baseline.folded(samples, baseline.daily, day_width, day))
     if covered >= min_repeats * week {
       baseline.weekly =
-        curves.fit(without_usual_day(baseline.folded(samples, baseline.weekly, hour / 2, week)))
+        curves.fit(without_usual_day(baseline.folded(samples, baseline.weekly, week_width, week)))
     }
 
     if covered >= min_days_for_swing * day { baseline.swing = baseline.refitted_swing(samples) }
@@ -116,6 +132,21 @@ fn fit_rhythms(samples: Signal, covered: Int, is_proportional: Bool) -> Baseline
   }
 
   baseline
+}
+
+// Returns how finely to divide a period. Samples that come only now and then need wider parts than
+// `finest`, or most parts would have too few repeats.
+fn Signal.phase_width(self, finest: Step, period: Step, covered: Int) -> Step {
+  wanted = (3 * covered / (4 * period)).clamp(min_repeats, 21)
+  var width = finest
+  while width < hour {
+    var repeats = List.filled(period.ceil_div(width), 0)
+    for moment in @moments { repeats[moment.floor_mod(period) / width] += 1 }
+    if 2 * repeats.filter(count => count >= wanted).sum() >= @moments.size { break }
+    width *= 2
+  }
+
+  width
 }
 
 // Returns what `part`, which is one of the rhythms, should be at each phase of its period.
@@ -139,7 +170,10 @@ fn Baseline.folded(self, samples: Signal, part: Curve, width: Step, period: Step
   }
 
   digit = 1.0 / max(usual_gain, invisible_amount)
-  offset = blocks.moments[0].floor_mod(period) % blocks.width
+
+  // Samples that are far apart needn't be in the middle of their blocks.
+  positions = moments.map(moment => F64(moment.floor_mod(period) % blocks.width))
+  offset = stats.median(positions).to_int_clamped()
   var points = List<Point>()
   for i, repeats in phases {
     if repeats.size >= min_repeats {
@@ -179,7 +213,9 @@ fn without_usual_day(points: [Point]) -> List<Point> {
   by_time_of_day = points.group_by(point => point.x % day)
   points.map(point => {
     same_time = by_time_of_day.get(point.x % day) else panic("each point is in a group")
-    if same_time.size < min_repeats { return point }
+
+    // Among fewer days than five, a weekend could pass for the usual.
+    if same_time.size < 5 { return point }
     Point { ..point, y: point.y - stats.median(same_time.map(other => other.y)) }
   })
 }

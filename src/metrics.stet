@@ -33,6 +33,14 @@ pub fn Series.step(self) -> Step {
   if step == 0 { times.day } else { step }
 }
 
+// Returns the shortest interval that's a quarter of them all, or else the step. A few samples that
+// are off the beat shorten the step, but not this.
+pub fn Series.pace(self) -> Step {
+  var counts = Map<Int, Int>()
+  for i in 1..@moments.size { counts.increment(@moments[i] - @moments[i - 1]) }
+  counts.keys().filter(interval => 4 * counts[interval] >= @moments.size - 1).min() else @step()
+}
+
 // Whether the sample at that position is the number, or else says that it's been cut from it.
 pub spec fn Series.holds(self, at: Int, exact: Unrounded) -> Bool {
   @values.get(at) is some(value)

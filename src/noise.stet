@@ -96,6 +96,11 @@ fn entry_of(units: F64) -> i32 {
   i32(units.round().to_int_clamped(i32.min_value(), i32.max_value()))
 }
 
+// Returns the same noise, for slots that are `factor` times shorter.
+pub fn Noise.stretched(self, factor: Int) -> Noise {
+  Noise { ..self, layers: @layers.map(layer => Layer { ..layer, width: layer.width * factor }) }
+}
+
 // Returns noise that's as wide, but whose quick parts have only that share of their strength. The
 // rest goes to a layer of `width` slots, which takes the place of the widest.
 pub fn Noise.slowed(self, share: F64, width: Width) -> Noise {

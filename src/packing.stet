@@ -71,7 +71,7 @@ pub fn pack(series: metrics.Series, kind: Kind, error: Tolerance, seed: u32) -> 
   expected = baseline.at(moments)
   misses = List.filled_by(values.size, i => values[i] - expected[i])
   var residuals = Residuals { moments, expected, misses }
-  is_incident = incidents.find(residuals, step)
+  is_incident = incidents.find(residuals, series.pace())
 
   residuals.keep_where(i => not is_incident[i])
   range = rounding.range_of(series.values)
@@ -128,9 +128,9 @@ fn add_jitter(
 ) {
   claim recipe == recipes.Series { ..old recipe, texture: recipe.texture }
 
-  step = recipe.layout.grid.step
-  spread = spreads.fit(residuals, step, has_incidents: false)
-  jitter = fit_noise(residuals, spread, step, seed)
+  pace = original.pace()
+  spread = spreads.fit(residuals, pace, has_incidents: false)
+  jitter = fit_noise(residuals, spread, pace, seed).stretched(pace / recipe.layout.grid.step)
   recipe.texture = :jitter(spread, jitter)
   if recipes.is_coarse(spread.at(original.moments, expected)) {
     tuning.tune(edit recipe, original, spread, jitter)
@@ -155,8 +155,8 @@ fn empty(name: Str) -> recipes.Series {
   }
 }
 
-fn fit_noise(take residuals: Residuals, spread: Spread, step: Step, seed: u32) -> Noise {
-  if residuals.misses.is_empty() { return noise.fit([], [], [], step, seed) }
+fn fit_noise(take residuals: Residuals, spread: Spread, pace: Step, seed: u32) -> Noise {
+  if residuals.misses.is_empty() { return noise.fit([], [], [], pace, seed) }
   deviations = spread.at(residuals.moments, residuals.expected)
   for i, deviation in deviations { residuals.misses[i] /= deviation }
 
@@ -167,7 +167,7 @@ fn fit_noise(take residuals: Residuals, spread: Spread, step: Step, seed: u32) -
   // Wide jitter is what shows on a chart, so its persistence is the one to match.
   weights =
     deviations.filter_map(deviation => if deviation > least { deviation * deviation } else { none })
-  noise.fit(residuals.moments, residuals.misses, weights, step, seed)
+  noise.fit(residuals.moments, residuals.misses, weights, pace, seed)
 }
 
 fn usual_range(values: [Value], is_incident: [Bool]) -> Range? {

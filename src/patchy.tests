@@ -36,7 +36,7 @@ fn jitter_of(series: metrics.Series, interval: Int) -> (F64, F64) {
 }
 
 // A lost rhythm shows as jitter that's many times as wide. At a step of nearly an hour that doesn't
-// divide a day, each half hour of the week has so few repeats that it can be half as wide again.
+// divide a day, the rhythms are coarse enough to add a third or so.
 fn expect_alike(original: metrics.Series, interval: Int) {
   values = packing.pack(original, :gauge, 0, 1).restore(Window {}).values
   (width, move) = jitter_of(original, interval)
