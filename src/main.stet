@@ -50,13 +50,16 @@ Selection is cli.Cli {
 data BrokenPromise {}
 data LostComparison {}
 
-// A file is only written if it decodes to the recipe that was packed, and that passes its audit.
+// A file is only written if it decodes to the recipe that was packed, and that passes its audit
+// against the metrics that were read.
 claim before save(_, bytes) {
-  last Choices.pack returned packed
+  last read_metrics returned original
+    and last Choices.pack(_, source) returned packed
+    and source == original
     and last recipe_files.decode(decoded) returned recipe
     and decoded == bytes
     and recipe == packed
-    and last comparisons.passes_audit returned true
+    and last comparisons.passes_audit(original, recipe) returned true
 }
 
 claim never uses files except [files.read, save]
