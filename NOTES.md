@@ -2,8 +2,16 @@
 
 ## Open questions about the spec
 - **Is a lone rare event an incident?** By the rule below it can be, where samples come by the minute
-  and events less than about once an hour. Each then comes back at its own time, for about two bytes,
-  so a year of 20 a day takes 12 KB. For now they stay incidents.
+  and most hours have no event. Each then comes back at its own time, for about two bytes. So a year
+  of 20 a day takes 12 KB if they keep to office hours, and under 1 KB if they don't. For now they
+  stay incidents.
+- **What should `pack` do when rare events miss their bounds?** It saves the closest that it found,
+  and says nothing, which breaks rule 8. A daily rush at a drifting time was 61 points off. It could
+  warn, refuse, or keep each event as an incident.
+- **Should one wild sample widen a percentage error?** It's a share of the average, so one reading of
+  4,294,967,295 in two months near 200 makes the default 1% about 2,500. A surge to 600 then comes
+  back as 0. `pack` prints the error, and `--error` can set it. A median would avoid this, but is 0
+  for rare events.
 
 ## Rules that must always hold
 1. Two requests that overlap give me the same values for the moments that they share.

@@ -16,7 +16,7 @@ Build it with `stet release -o out/recipe`, and put out/ on your PATH.
     latency_ms   gauge  129,600          4    0.5
     cpu_percent  gauge  129,600          8    0.3
     memory_mb    gauge  129,600          9   11.1
-    2,664 bytes
+    2,665 bytes
 
     $ recipe incidents demo.recipe --series latency_ms --to 2026-02-01
     series,first,last,samples,min,max
@@ -24,8 +24,8 @@ Build it with `stet release -o out/recipe`, and put out/ on your PATH.
 
     $ recipe restore demo.recipe --from 2026-01-23T13:58 --to 2026-01-23T14:02
     time,requests,errors,latency_ms,cpu_percent,memory_mb
-    2026-01-23T13:58:00Z,1592,1,119.2,48.3,922.7
-    2026-01-23T13:59:00Z,1642,0,115.3,47.6,920.0
+    2026-01-23T13:58:00Z,1592,1,119.2,48.5,922.7
+    2026-01-23T13:59:00Z,1642,0,115.3,47.7,920.0
     2026-01-23T14:00:00Z,190,89,440.0,13.3,918.8
     2026-01-23T14:01:00Z,141,76,447.7,13.3,922.1
 
@@ -53,7 +53,8 @@ missing, and cells may be empty or NaN. Give rates, not counters that only ever 
 - `--from`, `--to` and `--series` select what to restore, compare or list. `--to` is exclusive.
 
 The exit code is 1 if a comparison finds an incident or a total wrong, 2 for bad input or options,
-and 3 if a file can't be read or written.
+and 3 if a file can't be read or written. `pack` refuses to save over the metrics that it's reading,
+but it can't know which file a pipe comes from.
 
 ## Size and speed
 On four cores, with the demo's five series over 90 days:
@@ -108,7 +109,21 @@ With fewer days or events there's no bound.
 - A small count that drifts slowly, such as a queue's length, moves about a third more each minute.
 - A count that holds still between changes, such as replicas or an on/off state, doesn't keep its
   schedule. It changes at any minute, in flurries with longer rests between, and up to 60% more
-  often in all.
+  often in all. One history in 60 of the restless replicas has a shape of 1.03, just over its bound.
+
+**Other limits:**
+- A long incident can still be missed. Of 400 made-up histories with an outage or a surge of 1 to 11
+  hours, src/outages.tests allows 4 to lose it. That's likeliest at a step of many minutes, in a
+  series that jumps between levels each day.
+- Spikes that most stretches of a series have are jitter, and come back at other times. By the hour
+  that can be one a week. The same goes for a sharp daily edge whose time varies by a sample or so.
+- A daily rhythm is kept to the minute, and a weekly one to the half hour. A regular spike that's
+  shorter than a minute comes back at random times.
+- A count that comes in one short rush a day, at a time that drifts, can miss the bounds on rare
+  events by far.
+- The trend is kept to about 0.2% of its whole range. If a series grows a thousandfold, a window on
+  its early days is rough.
+- Jitter that tends to reverse at each sample comes back with no persistence, and not a negative one.
 
 ## How sure it is
 The proofs are about the steps between the CSV's cells and the regenerated samples, whenever those
@@ -144,7 +159,9 @@ totals. It also checks that the times rise and lie on the series' step, which th
   `--error` is for. test/exact.py checks the results against the file's own text.
 - Picking the `--series`, and merging and printing the rows. Drawn requests, on series with
   different gaps, are compared with the whole output.
-- Which samples are incidents, the list of them, and the comparison's statistics.
+- Which samples are incidents, the list of them, and the comparison's statistics. The proofs would
+  hold of a recipe that had no incidents at all.
+- That `pack` doesn't overwrite the metrics, and that lost output is reported, in test/files.py.
 - How closely the charts match, and only on made-up metrics. That includes rare events' busy hours
   and unevenness, on drawn series in src/rare_events.tests. `pack` measures both and tries other
   seeds if they're off, but saves the closest that it found even if that misses a bound.
