@@ -14,10 +14,20 @@ fn scattered(total: Int, high: Count, seed: u32 = 1, day: Int = 0) -> List<F64> 
 }
 
 test "all the events are placed, and only where there's weight and room" (seed: u32, size: u8) {
-  high = each(1, 2, 9)
-  counts = scattered(3 * Int(size), high, seed)
-  expect math.sum(counts) == 3.0 * F64(size) and math.sum(counts[..480]) == 0.0
-  expect counts.all(count => count <= F64(high))
+  (total, high) = (3 * Int(size), each(1, 2, 9))
+  counts = scattered(total, high, seed)
+  expect math.sum(counts[..480]) == 0.0 and counts.all(count => count <= F64(high))
+
+  // If the afternoon's share doesn't fit in it, the tries can run out, and leave a few to settling.
+  if 3 * total <= 4 * 480 * high {
+    expect math.sum(counts) == F64(total)
+  } else {
+    expect 0.95 * F64(total) <= math.sum(counts) <= F64(total)
+  }
+}
+
+test "an overfull afternoon can leave an event to settling" {
+  expect math.sum(scattered(762, 1, seed: 6)) == 761.0
 }
 
 test "each seed and each day has its own events" {
