@@ -30,6 +30,7 @@ test "any recipe reads back the same" (
   kind: days.Kind,
   error: Tolerance,
 ) {
+  set_time_limit(120s)
   series = examples.made_of(pieces, pace, start, kind is :count)
   recipe = recipe_of([packing.pack(series, kind, error, 1), packing.pack(series, :gauge, 0, 2)])
   expect decode(encode(recipe)) == recipe
