@@ -79,3 +79,64 @@ pub fn made_of(pieces: [Piece], pace: Pace, start: i32, is_count: Bool) -> metri
 
   series
 }
+
+// Two weeks of sessions by the quarter hour, with one wild reading, and a surge on the sixth day.
+pub const sessions: List<Int> = [
+  62, 58, 61, 64, 62, 65, 66, 65, 65, 69, 71, 69, 70, 75, 71, 71, 78, 70, 75, 70, 73, 78, 77, 73,
+  74, 75, 72, 76, 79, 71, 70, 74, 73, 76, 72, 71, 70, 68, 70, 66, 70, 67, 67, 64, 62, 67, 63, 63,
+  60, 64, 59, 55, 58, 56, 50, 53, 54, 53, 50, 48, 50, 46, 51, 47, 45, 45, 45, 45, 44, 45, 46, 46,
+  43, 43, 44, 45, 46, 42, 50, 45, 51, 45, 46, 48, 49, 49, 52, 48, 55, 52, 57, 54, 53, 58, 63, 59,
+  60, 60, 60, 61, 61, 62, 66, 70, 69, 69, 70, 68, 71, 70, 74, 75, 75, 74, 76, 73, 74, 74, 73, 73,
+  73, 74, 71, 79, 75, 74, 75, 73, 74, 73, 73, 67, 73, 70, 70, 69, 68, 69, 65, 66, 63, 63, 67, 65,
+  61, 61, 58, 53, 57, 55, 52, 49, 55, 53, 52, 49, 49, 51, 47, 48, 45, 47, 44, 45, 45, 47, 46, 44,
+  45, 45, 45, 43, 47, 46, 46, 51, 46, 49, 45, 52, 48, 48, 50, 50, 50, 55, 56, 55, 55, 58, 57, 58,
+  62, 59, 60, 64, 63, 63, 65, 66, 66, 69, 70, 72, 68, 71, 72, 68, 71, 74, 70, 75, 77, 72, 78, 82,
+  74, 74, 74, 69, 72, 76, 73, 75, 73, 72, 73, 69, 71, 70, 67, 65, 66, 72, 69, 67, 63, 63, 62, 63,
+  61, 55, 60, 59, 55, 54, 55, 52, 53, 52, 50, 48, 54, 47, 49, 47, 47, 43, 44, 43, 48, 44, 43, 47,
+  46, 48, 46, 45, 44, 49, 46, 45, 47, 47, 51, 54, 49, 52, 49, 51, 51, 54, 55, 56, 55, 57, 57, 60,
+  59, 61, 64, 62, 67, 60, 64, 69, 67, 66, 68, 73, 74, 69, 71, 71, 76, 73, 75, 75, 74, 74, 77, 75,
+  73, 75, 72, 75, 74, 72, 70, 78, 73, 76, 70, 72, 74, 71, 68, 64, 65, 68, 67, 66, 64, 63, 63, 61,
+  61, 60, 56, 59, 60, 60, 55, 53, 50, 53, 53, 48, 51, 48, 46, 48, 46, 45, 45, 45, 43, 50, 48, 43,
+  46, 45, 45, 49, 47, 44, 45, 43, 48, 48, 48, 48, 49, 51, 55, 52, 52, 54, 56, 58, 58, 57, 60, 58,
+  57, 60, 63, 60, 67, 65, 67, 66, 65, 68, 70, 68, 71, 69, 69, 70, 74, 71, 75, 74, 73, 75, 79, 77,
+  77, 74, 72, 77, 77, 75, 75, 75, 73, 72, 74, 72, 67, 70, 69, 65, 71, 71, 63, 66, 63, 63, 61, 61,
+  63, 60, 57, 56, 54, 55, 52, 56, 48, 52, 49, 49, 48, 47, 50, 50, 44, 44, 49, 49, 47, 41, 47, 43,
+  46, 43, 45, 44, 46, 44, 46, 44, 47, 47, 53, 50, 45, 50, 54, 51, 51, 53, 57, 57, 59, 55, 57, 57,
+  60, 62, 60, 64, 68, 63, 65, 67, 68, 65, 71, 70, 70, 71, 76, 70, 73, 73, 76, 75, 76, 75, 80, 75,
+  75, 74, 76, 74, 75, 77, 75, 73, 75, 73, 75, 72, 71, 69, 71, 70, 69, 66, 68, 64, 62, 63, 67, 59,
+  59, 58, 59, 57, 55, 55, 58, 50, 182, 184, 181, 187, 49, 51, 49, 48, 48, 47, 48, 47, 42, 44, 46,
+  47, 44, 44, 43, 46, 46, 46, 44, 48, 47, 46, 49, 50, 45, 51, 51, 50, 50, 52, 55, 53, 53, 59, 57,
+  60, 55, 62, 63, 65, 62, 63, 66, 67, 67, 66, 71, 70, 71, 68, 71, 72, 72, 71, 72, 71, 75, 78, 74,
+  81, 78, 78, 76, 75, 72, 74, 73, 74, 73, 74, 72, 67, 70, 70, 70, 67, 66, 69, 66, 69, 65, 65, 61,
+  63, 57, 58, 56, 57, 55, 54, 55, 50, 52, 54, 50, 49, 49, 47, 47, 47, 46, 45, 44, 46, 42, 46, 44,
+  48, 47, 46, 45, 45, 45, 45, 42, 47, 49, 48, 52, 50, 48, 47, 51, 51, 55, 54, 58, 55, 55, 54, 59,
+  62, 60, 62, 60, 63, 65, 67, 67, 65, 65, 69, 68, 70, 72, 70, 72, 71, 74, 72, 74, 76, 77, 74, 77,
+  76, 75, 76, 75, 75, 74, 73, 72, 72, 72, 70, 71, 75, 69, 72, 68, 67, 72, 65, 70, 63, 62, 62, 62,
+  60, 60, 60, 58, 57, 55, 54, 55, 50, 54, 51, 53, 49, 49, 50, 51, 45, 46, 49, 46, 46, 47, 46, 46,
+  47, 46, 46, 44, 42, 44, 49, 46, 48, 47, 47, 49, 48, 46, 51, 54, 53, 55, 53, 55, 56, 59, 59, 54,
+  61, 59, 61, 59, 64, 64, 64, 67, 69, 70, 71, 71, 69, 68, 72, 71, 75, 73, 75, 71, 75, 73, 74, 75,
+  76, 75, 74, 75, 73, 74, 77, 72, 71, 69, 72, 74, 73, 73, 72, 67, 71, 67, 64, 66, 69, 64, 65, 61,
+  60, 59, 58, 60, 60, 54, 55, 54, 53, 54, 53, 53, 50, 52, 50, 49, 44, 44, 45, 47, 49, 47, 42, 44,
+  47, 42, 42, 48, 48, 44, 45, 46, 47, 48, 50, 47, 47, 52, 49, 49, 55, 52, 56, 53, 52, 57, 55, 59,
+  59, 59, 56, 61, 65, 63, 62, 66, 70, 67, 70, 66, 69, 71, 72, 72, 72, 74, 74, 73, 74, 4294967295,
+  77, 71, 77, 75, 77, 74, 76, 72, 79, 74, 71, 72, 73, 69, 71, 70, 68, 73, 70, 66, 68, 67, 65, 66,
+  61, 62, 60, 58, 62, 59, 56, 60, 56, 56, 56, 52, 51, 55, 52, 47, 47, 47, 48, 46, 46, 47, 43, 50,
+  46, 46, 45, 45, 46, 45, 47, 45, 44, 46, 49, 46, 49, 50, 47, 53, 50, 49, 51, 52, 51, 54, 53, 56,
+  57, 58, 58, 59, 59, 62, 61, 63, 64, 64, 66, 73, 68, 70, 72, 68, 76, 74, 71, 72, 70, 71, 78, 76,
+  74, 75, 75, 76, 73, 77, 74, 73, 73, 74, 71, 73, 72, 72, 72, 74, 73, 71, 68, 71, 65, 66, 62, 65,
+  65, 58, 63, 61, 60, 57, 56, 58, 57, 55, 51, 53, 50, 50, 52, 53, 49, 50, 47, 41, 45, 47, 49, 47,
+  42, 45, 44, 43, 41, 43, 45, 48, 45, 44, 48, 47, 46, 51, 49, 52, 49, 49, 50, 49, 53, 54, 59, 55,
+  62, 59, 59, 57, 62, 60, 64, 65, 62, 67, 66, 72, 66, 66, 66, 71, 75, 72, 70, 73, 74, 75, 74, 75,
+  73, 75, 72, 72, 78, 77, 75, 75, 73, 73, 72, 75, 73, 71, 71, 69, 69, 70, 68, 69, 68, 70, 66, 67,
+  59, 60, 65, 63, 59, 58, 60, 54, 54, 54, 54, 53, 52, 48, 50, 49, 48, 48, 47, 44, 45, 43, 42, 44,
+  47, 47, 46, 46, 44, 45, 48, 45, 47, 53, 44, 49, 51, 48, 49, 47, 49, 54, 52, 53, 53, 53, 53, 56,
+  59, 59, 61, 59, 59, 60, 62, 65, 63, 66, 66, 66, 69, 66, 71, 65, 71, 73, 72, 73, 74, 74, 74, 75,
+  74, 74, 75, 74, 77, 78, 76, 74, 72, 74, 73, 75, 73, 75, 69, 69, 68, 70, 66, 71, 67, 66, 67, 63,
+  64, 61, 62, 58, 57, 60, 57, 52, 54, 53, 53, 56, 53, 52, 46, 49, 52, 51, 50, 45, 51, 46, 46, 48,
+  44, 45, 46, 44, 46, 44, 45, 48, 50, 45, 45, 49, 46, 50, 48, 52, 48, 52, 52, 52, 55, 54, 57, 58,
+  56, 59, 58, 60, 61, 62, 63, 61, 67, 66, 67, 69, 66, 72, 71, 73, 73, 72, 70, 73, 74, 70, 76, 74,
+  76, 76, 77, 74, 75, 72, 76, 77, 74, 72, 74, 73, 74, 71, 70, 67, 68, 73, 68, 67, 67, 64, 63, 64,
+  63, 60, 64, 61, 59, 58, 57, 56, 55, 51, 55, 49, 54, 50, 47, 50, 50, 46, 49, 49, 47, 41, 46, 44,
+  48, 45, 42, 45, 44, 46, 45, 44, 45, 45, 45, 44, 49, 48, 52, 49, 51, 50, 51, 51, 54, 57, 57, 55,
+  54, 56, 58,
+]

@@ -163,6 +163,32 @@ test "a sample that's too small to hold doesn't use up the error" with scenarios
   })
 }
 
+const monday = 1_767_571_200  // 2026-01-05
+
+// Returns the CSV of one series.
+fn column_of(name: Str, start: Int, step: Int, values: [Int]) -> Text {
+  "time,{name}\n" + List.filled_by(values.size, i => "{start + step * i},{values[i]}\n").join("")
+}
+
+test "one wild reading doesn't flatten a surge" with scenarios {
+  with_tool(() => {
+    input = column_of("sessions", monday, 900, examples.sessions)
+    expect run_command("pack - -o r {each("--gauge sessions", "")}", input).exit_code == 0
+    expect run_command("restore r --from 2026-01-10T14:00:00Z --to 2026-01-10T15:00:00Z").stdout
+      == "time,sessions\n1768053600,182\n1768054500,184\n1768055400,181\n1768056300,187\n"
+    expect run_command("restore r").stdout.contains(",4294967295\n")
+  })
+}
+
+test "a sample is wild once it's more than 100 times the median size" with scenarios {
+  (last, error) = each((-100_000, "10470"), (-100_001, "587"))
+  with_tool(() => {
+    input = column_of("balance", monday, 60, [0, -1000, 700, 3000, last])
+    packed = run_command("pack - -o r --error 50%", input)
+    expect packed.exit_code == 0 and packed.stderr.lines()[1].words().last() == error
+  })
+}
+
 test "each refusal" with scenarios {
   with_tool(() => {
     expect run_command("pack in.csv -o in.csv")
