@@ -8,16 +8,24 @@ import ./recipes { Recipe }
 import ./rounding { Tolerance }
 import ./totals
 
-// An amount in the series' own unit, or a percentage of the average size of its samples.
+// An amount in the series' own unit, or a percentage of the average size of its samples that aren't
+// wild.
 pub data Allowance { amount: Number, is_percent: Bool } where amount.value >= 0
+
+// Whether it's more than 100 times the size of at least half of the nonzero samples. That's the
+// same as 100 times their median size, which of two middle ones is the lower.
+spec fn is_wild(value: Int, values: [Value]) -> Bool {
+  dwarfed = values.count(other => other != 0 and 100 * other.abs() < value.abs())
+  value != 0 and 2 * dwarfed >= values.count(other => other != 0)
+}
 
 // Whether that many of the series' last place are no more than the allowance. The division that
 // this takes is multiplied out, so nothing is rounded.
 pub spec fn Allowance.covers(self, last_places: Int, series: metrics.Series) -> Bool {
   miss = last_places * pow10(@amount.places)
   if @is_percent {
-    miss * 100 * max(series.values.size, 1)
-      <= @amount.value * series.values.sum(value => value.abs())
+    tame = series.values.filter(value => not is_wild(value, series.values))
+    miss * 100 * max(tame.size, 1) <= @amount.value * tame.sum(value => value.abs())
   } else {
     miss <= @amount.value * pow10(series.places)
   }
