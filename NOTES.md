@@ -8,10 +8,6 @@
 - **What should `pack` do when rare events miss their bounds?** It saves the closest that it found,
   and says nothing, which breaks rule 8. A daily rush at a drifting time was 61 points off. It could
   warn, refuse, or keep each event as an incident.
-- **Should one wild sample widen a percentage error?** It's a share of the average, so one reading of
-  4,294,967,295 in two months near 200 makes the default 1% about 2,500. A surge to 600 then comes
-  back as 0. `pack` prints the error, and `--error` can set it. A median would avoid this, but is 0
-  for rare events.
 
 ## Rules that must always hold
 1. Two requests that overlap give me the same values for the moments that they share.
@@ -25,6 +21,7 @@
 8. My rare events come back in the hours when they really happen, and as unevenly spaced, to within
    the bounds that README.md gives.
 9. A recipe that I've already saved gives the same samples as before.
+10. A wild reading never widens the error that a percentage gives me: it's left out of the average.
 
 ## Other rules
 - A day runs from midnight to midnight in UTC.
@@ -54,6 +51,8 @@
 - A count can be up to 10^14, and a larger one is refused unless it's named as a gauge. A gauge
   keeps 18 digits, counted from the first of its largest sample, and at most 18 places. Any that are
   cut count against the error.
+- A wild sample counts toward the range, its day's total and the median that says what's wild. It
+  also uses up a gauge's 18 digits, and the series is refused if what's cut is more than its error.
 - A series is written with as many places as its most precise sample needed. `5.0` is a whole number.
 - Times are written in Unix seconds if the first row's was, and otherwise as RFC 3339 in UTC.
 - Rows are refused if their times don't rise, or aren't all a multiple of the shortest interval

@@ -47,7 +47,9 @@ seconds or `2026-03-01 09:30` in UTC, and rise in regular steps of a second or m
 missing, and cells may be empty or NaN. Give rates, not counters that only ever grow.
 
 - `--error` says how far off an incident's samples may be: an amount, or a percentage of the
-  average size of the series' samples. Put `NAME=` before it for one series. The default is 1%.
+  average size of the series' samples that aren't wild. Put `NAME=` before it for one series. The
+  default is 1%. A sample is *wild* if its size is more than 100 times the median size of the
+  nonzero samples, which of two middle ones is the lower. Zeros count in the average.
 - `--gauge NAME` says that a series of whole numbers isn't a count, so its totals needn't be kept.
 - `--seed N` picks other jitter.
 - `--from`, `--to` and `--series` select what to restore, compare or list. `--to` is exclusive.
@@ -148,7 +150,8 @@ steps return. That they don't crash, or refuse a good file, is only tested, exce
 - A cell that's accepted becomes the number that it spells. If digits don't fit, it's cut toward
   zero by less than one last place, and the series is marked as cut. Later cells keep that true.
 - A series' error, with one last place added if it was cut, is never more than the amount or the
-  percentage that was chosen. The percentage is of the samples as they were kept.
+  percentage that was chosen. The percentage is of the samples as they were kept, without the wild
+  ones.
 
 **Checked by every `pack`,** which is proved to save nothing that hasn't passed: the bytes decode to
 exactly the recipe that it made, and regenerating that gives the original's moments, incidents and

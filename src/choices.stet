@@ -137,7 +137,7 @@ fn Allowance.in_last_places(self, series: metrics.Series) -> Tolerance {
   claim result == numbers.max_value or not @covers(result + 1, series)
 
   wanted = if @is_percent {
-    percent_of_average(@amount, series.values)
+    percent_of_average(@amount, without_wild(series.values))
   } else {
     @amount.with_places(series.places)?.value
   }
@@ -149,6 +149,35 @@ fn Allowance.in_last_places(self, series: metrics.Series) -> Tolerance {
 
   // An allowance that's too large to hold is met by any smaller one.
   wanted else numbers.max_value
+}
+
+fn without_wild(values: [Value]) -> List<Value> {
+  claim result == values.filter(value => not is_wild(value, values))
+
+  limit = 100 * i128(median_size(values))
+  values.filter(value => value.abs() <= limit)
+}
+
+// Returns the least size that at least half of the nonzero samples are within, or 0 if there are
+// none. It's found by bisection, since sorting months of samples takes longer.
+fn median_size(values: [Value]) -> Value {
+  spec nonzero = values.count(value => value != 0)
+  claim result >= 0 and 2 * count_within(values, result) >= nonzero
+  claim result == 0 or 2 * count_within(values, result - 1) < nonzero
+
+  wanted = values.count(value => value != 0)
+  var low = 0, high = 0
+  for value in values { high = max(high, value.abs()) }
+  while low < high {
+    middle = (low + high) / 2
+    if 2 * count_within(values, middle) >= wanted { high = middle } else { low = middle + 1 }
+  }
+
+  low
+}
+
+fn count_within(values: [Value], size: Int) -> Size {
+  values.count(value => value != 0 and value.abs() <= size)
 }
 
 // Rounds down, and returns none if the answer is too large to be a value.

@@ -5,6 +5,7 @@ import collections
 import csv
 import os
 import random
+import statistics
 import subprocess
 from decimal import Decimal
 from fractions import Fraction
@@ -23,7 +24,7 @@ def spelled(rng, digits, places):
 
 
 def column(rng):
-    """Returns cells that hover around a level, with some spikes and some blanks."""
+    """Returns cells that hover around a level, with some spikes, some blanks and maybe a wild reading."""
     places = rng.choice([0, 0, 1, 3, 17, 25])
     level = rng.choice([1, 1, -1]) * rng.randrange(50, 500) * 10 ** rng.randrange(places + 9)
     cells = []
@@ -31,12 +32,16 @@ def column(rng):
         share = rng.uniform(-0.5, 8) if rng.random() < 0.02 else rng.gauss(0, 0.01)
         digits = level + int(level * share) + rng.randrange(10)
         cells.append(rng.choice(["", "NaN"]) if rng.random() < 0.05 else spelled(rng, digits, places))
+    if rng.random() < 0.3:
+        cells[rng.randrange(ROWS)] = spelled(rng, level * rng.choice([99, 101, 1000]), places)
     return cells
 
 
 def allowed_by(error, values):
     if error.endswith("%"):
-        return Fraction(error[:-1]) / 100 * sum(map(abs, values)) / len(values)
+        median = statistics.median_low(abs(value) for value in values if value)
+        sizes = [abs(value) for value in values if abs(value) <= 100 * median]
+        return Fraction(error[:-1]) / 100 * sum(sizes) / len(sizes)
     return Fraction(error)
 
 
