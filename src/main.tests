@@ -189,6 +189,62 @@ test "a sample is wild once it's more than 100 times the median size" with scena
   })
 }
 
+// The two samples of each day's rush.
+const rushes: List<(Int, Int)> = [
+  (19, 9),
+  (26, 20),
+  (15, 12),
+  (10, 15),
+  (14, 11),
+  (10, 12),
+  (18, 10),
+  (13, 15),
+  (19, 15),
+  (17, 23),
+  (19, 12),
+  (14, 20),
+  (17, 15),
+  (28, 15),
+  (11, 17),
+  (19, 8),
+  (16, 11),
+  (17, 15),
+  (17, 18),
+  (17, 13),
+  (11, 19),
+]
+
+// Three weeks by the quarter hour, with a rush that begins at 06:00, and 50 minutes later each day.
+fn drifting_orders() -> Text {
+  var values = List.filled(21 * 96, 0)
+  for number, (first, second) in rushes {
+    start = (6 * 60 + number * (1440 + 50)).ceil_div(15)
+    (values[start], values[start + 1]) = (first, second)
+  }
+
+  column_of("orders", monday, 900, values)
+}
+
+test "a daily rush at a drifting time is kept exactly, and pack says so" with scenarios {
+  with_tool(() => {
+    packed = run_command("pack - -o r --error 5", input: drifting_orders())
+    expect packed.exit_code == 0 and packed.stderr.contains("orders is kept exactly")
+    expect run_command("restore r").stdout == drifting_orders()
+  })
+}
+
+// Two weeks by the minute, of a job that runs for two minutes in every seven.
+fn jobs() -> Text {
+  column_of("jobs", 0, 60, List.filled_by(14 * 1440, minute => Int(minute % 7 < 2)))
+}
+
+test "pack says which bound a series misses, if it's too large to keep" with scenarios {
+  with_tool(() => {
+    packed = run_command("pack - -o r", input: jobs())
+    expect packed.exit_code == 0 and packed.stderr.contains("jobs misses the bound")
+  })
+}
+
 test "each refusal" with scenarios {
   with_tool(() => {
     expect run_command("pack in.csv -o in.csv")
