@@ -4,6 +4,7 @@ import server/scenarios {
   CommandResult, check_all_or_nothing, check_concurrent, read_file, run_command,
 }
 import ./examples { Pace }
+import ./rare_events { Clumps }
 
 // The series are too short to have any jitter, and have different steps.
 const steady = """
@@ -242,6 +243,24 @@ test "pack says which bound a series misses, if it's too large to keep" with sce
   with_tool(() => {
     packed = run_command("pack - -o r", input: jobs())
     expect packed.exit_code == 0 and packed.stderr.contains("jobs misses the bound")
+  })
+}
+
+test "any rare events keep their bounds, or else come back exactly and pack says so" (
+  clumps: Clumps,
+  seed: u32,
+  error: u8,
+) with scenarios {
+  original = clumps.series() else return
+  closest = rare_events.imitation_of(original, seed, error)
+  is_close = rare_events.keeps_bounds(original, closest)
+  rows = List.filled_by(original.moments.size, i => "{original.moments[i]},{original.values[i]}\n")
+  scenarios.run(main, autostart: false, () => {
+    packed = run_command("pack - -o r --seed {seed} --error {error}", "t,x\n" + rows.join(""))
+    expect packed.exit_code == 0 and not packed.stderr.contains("misses")
+    expect packed.stderr.contains("x is kept exactly") == not is_close
+    expect rows_of(run_command("restore r").stdout).map(row => row[1])
+      == (if is_close { closest } else { original }).values.map(value => "{value}")
   })
 }
 

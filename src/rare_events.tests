@@ -26,7 +26,7 @@ fn signups() -> metrics.Series { by_five_minutes("signups", 14, signup_samples) 
 
 fn orders() -> metrics.Series { by_five_minutes("orders", 30, order_samples) }
 
-fn imitation_of(original: metrics.Series, seed: u32, error: Tolerance = 0) -> metrics.Series {
+pub fn imitation_of(original: metrics.Series, seed: u32, error: Tolerance = 0) -> metrics.Series {
   series = packing.pack(original, :count, error, seed)
   file = recipe_files.encode(Recipe { time_column: "t", time_style: :unix, series: [series] })
   metrics.Series {
@@ -227,6 +227,65 @@ test "any independent events keep their hours and their unevenness" (
   restored = imitation_of(original, seed, error)
   expect unevenness(restored).is_near(unevenness(original), 0.25)
   expect_same_hours(original, restored)
+}
+
+type Pattern = rush | bursts | batches | timer | shifts
+
+// A count that's often 0, and whose events aren't independent. `size` scales how long a clump of
+// them lasts, and `drift` is how many minutes later it is each time.
+pub data Clumps {
+  pattern: Pattern,
+  step: Int where 5 * 60 <= it <= hour,
+  day_count: Int where 14 <= it <= 20,
+  size: Int where 1 <= it <= 6,
+  drift: i8,
+  has_gaps: Bool,
+  luck: u32,
+}
+
+// Returns none if the bounds don't cover it.
+pub fn Clumps.series(self) -> metrics.Series? {
+  var rng = random.new(@luck), counts = List.filled(@day_count * day / @step + 1, 0)
+  (period, length, events) = match @pattern {
+    :rush => (day + 60 * Int(@drift), 900 * @size, 40)
+    :bursts => (6 * hour, 600 * @size, 12)
+    :batches => (3 * hour, 1, 2 * @size)
+    :timer => (4 * hour + 60 * Int(@drift), 1, 4 + @size)
+    :shifts => (2 * day + 60 * Int(@drift), 2 * hour * @size, 150)
+  }
+
+  for due in rng.below(period)..@day_count * day by period {
+    start = if @pattern is :bursts | :batches { rng.below(@day_count * day) } else { due }
+    for _ in 0..events { counts[(start + rng.below(length)) / @step % counts.size] += 1 }
+  }
+
+  var series = metrics.Series { name: "x" }
+  for i, count in counts {
+    if @has_gaps and 1 < i < counts.size - 1 and rng.chance(0.05) { continue }
+    series.moments.push(monday + @step * i)
+    series.values.push(count)
+  }
+
+  is_rare = 2 * series.values.count(value => value == 0) > series.values.size
+  if is_rare and series.values.sum() >= 200 { series } else { none }
+}
+
+// A plain version of README.md's three bounds. Any of the hours that tie may be the busiest.
+pub fn keeps_bounds(original: metrics.Series, restored: metrics.Series) -> Bool {
+  (before, after) = (by_minute(original).repeat(2), by_minute(restored).repeat(2))
+  stretches = List.filled_by(1440, i => (before[i..i + 480].sum(), after[i..i + 480].sum()))
+  most = stretches.map(((was, _)) => was).max()
+  hours = List.filled_by(24, i => (before[60 * i..][..60].sum(), after[60 * i..][..60].sum()))
+  var gains = stretches.filter(((was, _)) => was == most).map(((was, now)) => now - was)
+  for order in [hours.sorted(), hours.sorted_by(((was, now)) => (was, -now))] {
+    gains.push(order[16..].sum(((was, now)) => now - was))
+  }
+
+  gains.all(gain => 100 * gain.abs() <= 15 * original.values.sum())
+    and List
+      .filled_by(1440, i => i)
+      .all(i => before[i..i + 360].sum() > 0 or after[i + 60..i + 300].sum() == 0)
+    and (unevenness(restored) - unevenness(original)).abs() <= 0.25
 }
 
 const signup_samples: List<Int> = [
