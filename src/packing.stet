@@ -190,7 +190,8 @@ fn is_rare(series: metrics.Series, kind: Kind) -> Bool {
 // squeezed out of shape.
 const min_days_for_quiet = 14
 
-fn has_quiet_hours(series: metrics.Series, kind: Kind) -> Bool {
+// Whether it's a count that's 0 in most samples, and covers 14 days.
+pub fn has_quiet_hours(series: metrics.Series, kind: Kind) -> Bool {
   is_rare(series, kind)
     and times.day_of(series.moments[series.moments.size - 1]) - times.day_of(series.moments[0]) + 1
       >= min_days_for_quiet

@@ -256,7 +256,9 @@ pub fn Clumps.series(self) -> metrics.Series? {
 
   for due in rng.below(period)..@day_count * day by period {
     start = if @pattern is :bursts | :batches { rng.below(@day_count * day) } else { due }
-    for _ in 0..events { counts[(start + rng.below(length)) / @step % counts.size] += 1 }
+    for _ in 0..events {
+      counts[(start + rng.below(length)) / @step % counts.size] += 1
+    }
   }
 
   var series = metrics.Series { name: "x" }

@@ -3,6 +3,7 @@
 // alike.
 import math
 import ./arrivals { Arrivals, Observed, Span }
+import ./bounds
 import ./curves { Curve }
 import ./metrics
 import ./numbers { Value }
@@ -110,7 +111,7 @@ type Portrait {
 }
 
 fn Portrait.new(moments: [Int], values: [Value], is_incident: [Bool], rates: [F64]) -> Portrait {
-  var by_minute = List.filled(minutes_per_day, 0.0), hits = List<Int>(), distances = List<F64>()
+  var by_minute = List.filled(minutes_per_day, 0.0), distances = List<F64>()
   var run = 0, longest_run = 0
   for i, value in values {
     run = if value == 0 { 0 } else { run + 1 }
@@ -118,12 +119,11 @@ fn Portrait.new(moments: [Int], values: [Value], is_incident: [Bool], rates: [F6
     if not is_incident[i] { distances.push(F64(value) - rates[distances.size]) }
     if value == 0 { continue }
     by_minute[rhythms.minute_of(moments[i])] += F64(value)
-    hits.push(moments[i])
   }
 
   Portrait {
     by_minute,
-    unevenness: unevenness(hits),
+    unevenness: bounds.unevenness(moments, values),
     longest_run,
     squares: math.dot(distances, distances),
     products: math.dot(distances[1..], distances[..distances.size - 1]),
@@ -132,17 +132,6 @@ fn Portrait.new(moments: [Int], values: [Value], is_incident: [Bool], rates: [F6
 
 // Adds up the squares of the changes from each of those distances to the next.
 fn Portrait.moves(self) -> F64 { 2.0 * (@squares - @products) }
-
-// Averages how much each wait differs from the next. It's 0 for a clock, and about 1 for chance.
-fn unevenness(moments: [Int]) -> F64 {
-  var sum = 0.0
-  for i in 2..moments.size {
-    (wait, next) = (moments[i - 1] - moments[i - 2], moments[i] - moments[i - 1])
-    sum += 2.0 * F64((wait - next).abs()) / F64(wait + next)
-  }
-
-  sum / F64(max(moments.size - 2, 1))
-}
 
 // Returns the share of the events that's gained or lost by the busiest eight hours, or by any eight
 // in a row if that's more.

@@ -1,0 +1,111 @@
+// Holds the recipe of a count of rare events to the three bounds that README.md gives.
+import ./days { Kind }
+import ./metrics
+import ./numbers { Value }
+import ./packing
+import ./recipes
+import ./rhythms { minutes_per_day }
+import ./times { Window }
+
+const min_events = 200
+pub const max_points = 15
+pub const max_unevenness = 0.25
+
+// A bound that's missed, and how far off it is.
+pub type Miss = busy_hours(points: F64) | empty_hours(events: i128) | unevenness(difference: F64)
+
+fn apply_to(series: metrics.Series, kind: Kind) -> Bool {
+  packing.has_quiet_hours(series, kind)
+    and series.values.sum(value => i128(value)) >= min_events
+    and 60 <= series.step() <= times.hour
+}
+
+// Returns the bounds that apply to the original, and that its recipe misses.
+pub fn missed_by(recipe: recipes.Series, original: metrics.Series) -> List<Miss> {
+  if not apply_to(original, recipe.layout.kind) { return [] }
+  compare(original.moments, original.values, recipe.restore(Window {}).values)
+}
+
+fn compare(moments: [Int], original: [Value], restored: [Value]) -> List<Miss> {
+  (before, after) = (Profile(moments, original), Profile(moments, restored))
+  var misses = List<Miss>()
+  (moved, total) = (busy_hours_change(before, after), before.events_in(0, minutes_per_day))
+  if 100 * moved > max_points * total { misses.push(:busy_hours(100.0 * F64(moved) / F64(total))) }
+
+  strays = strays_in_empty_hours(before, after)
+  if strays > 0 { misses.push(:empty_hours(strays)) }
+
+  difference = (unevenness(moments, restored) - unevenness(moments, original)).abs()
+  if difference > max_unevenness { misses.push(:unevenness(difference)) }
+  misses
+}
+
+// The events of all days, by their time of day. `earlier` has how many come before each minute, and
+// goes on through a second day, so that a stretch can cross midnight.
+type Profile { earlier: List<i128> }
+
+fn Profile.new(moments: [Int], values: [Value]) -> Profile {
+  var by_minute = List.filled(minutes_per_day, i128(0))
+  for i, value in values { by_minute[rhythms.minute_of(moments[i])] += value }
+  var earlier: List<i128> = [0]
+  for minute in 0..2 * minutes_per_day {
+    earlier.push(earlier[minute] + by_minute[minute % minutes_per_day])
+  }
+
+  Profile { earlier }
+}
+
+fn Profile.events_in(self, start: Int, minutes: Int) -> i128 {
+  @earlier[start + minutes] - @earlier[start]
+}
+
+// The events that a part of the day had, and how many more it has when it's restored.
+data Part { events: i128, gain: i128 }
+
+fn Part.new(before: Profile, after: Profile, start: Int, minutes: Int) -> Part {
+  events = before.events_in(start, minutes)
+  Part { events, gain: after.events_in(start, minutes) - events }
+}
+
+// Returns the most events that the busiest eight hours gain or lose, whether they're taken as one
+// stretch or one by one, and whichever are taken of those that tie.
+fn busy_hours_change(before: Profile, after: Profile) -> i128 {
+  stretches = List.filled_by(minutes_per_day, start => Part(before, after, start, 8 * 60))
+  worst = stretches.max_by(part => (part.events, part.gain.abs())) else panic("a day has minutes")
+  hours = List.filled_by(24, hour => Part(before, after, 60 * hour, 60))
+  gained = hours.sorted_by(part => (-part.events, -part.gain))[..8].sum(part => part.gain)
+  lost = hours.sorted_by(part => (-part.events, part.gain))[..8].sum(part => -part.gain)
+  max(worst.gain.abs(), max(gained, lost))
+}
+
+// Counts the restored events that are over an hour inside any six hours that never had one.
+fn strays_in_empty_hours(before: Profile, after: Profile) -> i128 {
+  var is_inside = List.filled(minutes_per_day, false)
+  for start in 0..minutes_per_day {
+    if before.events_in(start, 6 * 60) > 0 { continue }
+    for minute in start + 60..start + 5 * 60 { is_inside[minute % minutes_per_day] = true }
+  }
+
+  var strays = i128(0)
+  for minute, is_stray in is_inside {
+    if is_stray { strays += after.events_in(minute, 1) }
+  }
+
+  strays
+}
+
+// Averages how much each wait between nonzero samples differs from the next. It's 0 for a clock,
+// and about 1 for chance.
+pub fn unevenness(moments: [Int], values: [Value]) -> F64 {
+  var hits = List<Int>(), sum = 0.0
+  for i, value in values {
+    if value != 0 { hits.push(moments[i]) }
+  }
+
+  for i in 2..hits.size {
+    (wait, next) = (hits[i - 1] - hits[i - 2], hits[i] - hits[i - 1])
+    sum += 2.0 * F64((wait - next).abs()) / F64(wait + next)
+  }
+
+  sum / F64(max(hits.size - 2, 1))
+}
