@@ -1,13 +1,10 @@
 # Notes
 
 ## Open questions about the spec
-- **Is a lone rare event an incident?** By the rule below it can be, where samples come by the minute
-  and most hours have no event. Each then comes back at its own time, for about two bytes. So a year
-  of 20 a day takes 12 KB if they keep to office hours, and under 1 KB if they don't. For now they
-  stay incidents.
-- **What should `pack` do when rare events miss their bounds?** It saves the closest that it found,
-  and says nothing, which breaks rule 8. A daily rush at a drifting time was 61 points off. It could
-  warn, refuse, or keep each event as an incident.
+- **May a wild reading move the median that says what's wild?** It does, since that's the median of
+  all the nonzero samples. So it can tame a sample that was wild without it, which widens the error
+  despite rule 10: 100% of 1 and 1,000 is 1, but with a reading of 10^9 too it's 500. The median only
+  moves to the next sample's size, and the reading's own size never counts.
 
 ## Rules that must always hold
 1. Two requests that overlap give me the same values for the moments that they share.
@@ -19,9 +16,10 @@
    within the bounds that README.md gives for each kind of series.
 7. A damaged recipe is refused, and never turned into wrong charts.
 8. My rare events come back in the hours when they really happen, and as unevenly spaced, to within
-   the bounds that README.md gives.
+   the bounds that README.md gives, or `pack` tells me which series doesn't.
 9. A recipe that I've already saved gives the same samples as before.
 10. A wild reading never widens the error that a percentage gives me: it's left out of the average.
+11. A series that `pack` says it kept exactly comes back with every sample as it was.
 
 ## Other rules
 - A day runs from midnight to midnight in UTC.
@@ -48,6 +46,14 @@
   too if noise would lose their hours or unevenness, and they move between samples as events do.
 - Independent events keep a rate for each hour of the day. With two weeks, a day of the week gets
   its own rhythm if its hours clearly differ. Up to three lasting changes of hours are followed too.
+- A lone rare event can be an incident, where samples come by the minute and most hours have none.
+- The busiest eight hours have to keep their share both as one stretch and as eight separate hours of
+  the clock, whichever are taken of those that tie.
+- For the bounds on rare events, the days are the UTC days from a series' first sample to its last,
+  and the step is the longest that reaches all of its samples.
+- A series that's kept exactly has an error of 0, and its incidents are its runs of nonzero samples.
+- If `pack` can't write that a series is kept exactly or misses a bound, it exits with 3. The recipe
+  is saved by then.
 - A count can be up to 10^14, and a larger one is refused unless it's named as a gauge. A gauge
   keeps 18 digits, counted from the first of its largest sample, and at most 18 places. Any that are
   cut count against the error.

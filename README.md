@@ -95,7 +95,7 @@ three hours of the weekdays or the weekends, as a share of the jitter's width. *
 
 At up to 0.3 events a minute, the longest run of nonzero minutes is at most twice the original's.
 
-**Rare events** have three more bounds. They're for a count of independent events that's 0 in most
+**Rare events** have three more bounds. They're for any count that's 0 in more than half of its
 samples, with at least 14 days and 200 events, at a step from a minute to an hour, with any seed.
 With fewer days or events there's no bound.
 - The original's busiest eight hours of the day keep their share of the events, to within 15
@@ -104,6 +104,17 @@ With fewer days or events there's no bound.
   either end.
 - *Unevenness* is within 0.25 of the original's. It's the average of 2|a − b| / (a + b) over each
   wait a between nonzero samples and the next wait b, so it's 0 for a clock and about 1 for chance.
+
+`pack` measures all three. If a series would miss one, as a daily rush at a drifting time does, it
+says so on standard error, and still exits with 0:
+- With up to 5,000 nonzero samples, the series is kept exactly, whatever its error. Those samples
+  are listed as incidents, and take a few bytes each.
+- With more, the closest match is saved, and the line gives the bound and how far off it is.
+
+For example:
+
+    recipe: orders is kept exactly, since an imitation would break a bound on rare events
+    recipe: jobs misses the bound on unevenness: it's 0.63 off (0.25 allowed)
 
 **The match is poorer for other small whole numbers:**
 - Bursts come back less persistent, and their longest run of nonzero minutes may be four times as
@@ -121,8 +132,6 @@ With fewer days or events there's no bound.
   that can be one a week. The same goes for a sharp daily edge whose time varies by a sample or so.
 - A daily rhythm is kept to the minute, and a weekly one to the half hour. A regular spike that's
   shorter than a minute comes back at random times.
-- A count that comes in one short rush a day, at a time that drifts, can miss the bounds on rare
-  events by far.
 - The trend is kept to about 0.2% of its whole range. If a series grows a thousandfold, a window on
   its early days is rough.
 - Jitter that tends to reverse at each sample comes back with no persistence, and not a negative one.
@@ -166,7 +175,6 @@ totals. It also checks that the times rise and lie on the series' step, which th
   hold of a recipe that had no incidents at all.
 - That `pack` doesn't overwrite the metrics, and that lost output is reported, in test/files.py.
 - How closely the charts match, and only on made-up metrics. That includes rare events' busy hours
-  and unevenness, on drawn series in src/rare_events.tests. `pack` measures both and tries other
-  seeds if they're off, but saves the closest that it found even if that misses a bound.
+  and unevenness, on drawn series in src/rare_events.tests and src/main.tests.
 - That the checksum notices damage, which is tried for each flipped bit and each cut of one file.
 - That saved recipes keep giving the same samples. Three of them are pinned in test/.

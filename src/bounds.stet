@@ -11,8 +11,23 @@ const min_events = 200
 pub const max_points = 15
 pub const max_unevenness = 0.25
 
+// A series with more nonzero samples than this is too large to keep exactly.
+const max_exact_samples = 5000
+
 // A bound that's missed, and how far off it is.
 pub type Miss = busy_hours(points: F64) | empty_hours(events: i128) | unevenness(difference: F64)
+
+// It's fine if the bounds are kept, or don't apply.
+pub type Verdict = fine | kept_exactly | misses(List<Miss>)
+
+// Makes the recipe exact if it misses a bound, unless that would be too large.
+pub fn enforce(edit recipe: recipes.Series, original: metrics.Series) -> Verdict {
+  misses = missed_by(recipe, original)
+  if misses.is_empty() { return :fine }
+  if original.values.count(value => value != 0) > max_exact_samples { return :misses(misses) }
+  recipe = packing.made_exact(recipe, original)
+  :kept_exactly
+}
 
 fn apply_to(series: metrics.Series, kind: Kind) -> Bool {
   packing.has_quiet_hours(series, kind)
@@ -21,7 +36,7 @@ fn apply_to(series: metrics.Series, kind: Kind) -> Bool {
 }
 
 // Returns the bounds that apply to the original, and that its recipe misses.
-pub fn missed_by(recipe: recipes.Series, original: metrics.Series) -> List<Miss> {
+fn missed_by(recipe: recipes.Series, original: metrics.Series) -> List<Miss> {
   if not apply_to(original, recipe.layout.kind) { return [] }
   compare(original.moments, original.values, recipe.restore(Window {}).values)
 }

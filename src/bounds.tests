@@ -1,5 +1,6 @@
 import random
 import ./rare_events
+import ./recipe_files
 
 // Returns a count whose first samples hold one event each.
 fn series_of(step: Int, size: Size, events: Size) -> metrics.Series {
@@ -23,6 +24,24 @@ test "the bounds are for a count that's mostly 0, with 14 days and 200 events" {
 test "and for a step from a minute to an hour" {
   (step, is_covered) = each((59, false), (60, true), (3600, true), (3601, false))
   expect apply_to(series_of(step, 20 * times.day / step, 200), :count) == is_covered
+}
+
+test "up to 5,000 nonzero samples are kept exactly, in a few bytes each" {
+  (nonzero, period) = (each(5000, 5001), each(7, 97))
+  var original = series_of(60, period * 5001, 0), rng = random.new(1)
+  for i in 0..nonzero { original.values[period * i] = rng.between(1, 3) }
+  closest = packing.pack(original, :count, 5, 0)
+  var recipe = copy closest
+  verdict = enforce(edit recipe, original)
+  if nonzero > 5000 {
+    expect verdict is :misses(_) and recipe == closest
+    return
+  }
+
+  expect verdict is :kept_exactly and recipe.restore(Window {}).values == original.values
+  file =
+    recipe_files.encode(recipes.Recipe { time_column: "t", time_style: :unix, series: [recipe] })
+  expect file.size <= 3 * nonzero
 }
 
 // Compares two days, each of which is given as its events in each hour.

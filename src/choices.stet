@@ -1,5 +1,6 @@
 // Applies the user's choices to each series: whether it's a count, and how much error it may have.
 import parallel
+import ./bounds { Verdict }
 import ./days { Kind }
 import ./metrics { Invalid, Metrics }
 import ./numbers { Number, Unrounded, Value }
@@ -62,10 +63,13 @@ spec fn Choices.are_met_by(self, recipe: recipes.Series, series: metrics.Series)
         and @allowance_for(series.name).covers(recipe.layout.error + Int(series.is_cut), series)))
 }
 
-pub fn Choices.pack(self, original: Metrics) -> Recipe {
+// `verdicts` says how each series stands with the bounds on rare events.
+pub data Packed { recipe: Recipe, verdicts: List<Verdict> }
+
+pub fn Choices.pack(self, original: Metrics) -> Packed {
   claim if succeeds {
-    result.series.size == original.series.size
-      and every i, series in original.series { @are_met_by(result.series[i], series) }
+    result.recipe.series.size == original.series.size
+      and every i, series in original.series { @are_met_by(result.recipe.series[i], series) }
   }
 
   for name in @gauges + @errors_by_name.keys() {
@@ -74,14 +78,20 @@ pub fn Choices.pack(self, original: Metrics) -> Recipe {
     }
   }
 
-  series = parallel.map(original.series, each => @recipe_for(each))
-  Recipe { time_column: original.time_column, time_style: original.time_style, series }
+  made = parallel.map(original.series, each => @recipe_for(each))
+  series = made.map(each => copy each.0)
+  Packed {
+    recipe: Recipe { time_column: original.time_column, time_style: original.time_style, series },
+    verdicts: made.map(each => copy each.1),
+  }
 }
 
-fn Choices.recipe_for(self, series: metrics.Series) -> recipes.Series {
-  claim if succeeds { @are_met_by(result, series) }
+fn Choices.recipe_for(self, series: metrics.Series) -> (recipes.Series, Verdict) {
+  claim if succeeds { @are_met_by(result.0, series) }
 
-  packing.pack(series, @kind_of(series), @tolerance_of(series), @seed)
+  var recipe = packing.pack(series, @kind_of(series), @tolerance_of(series), @seed)
+  verdict = bounds.enforce(edit recipe, series)
+  (recipe, verdict)
 }
 
 pub spec fn Choices.is_count(self, series: metrics.Series) -> Bool {

@@ -49,6 +49,7 @@ Selection is cli.Cli {
 
 data BrokenPromise {}
 data LostComparison {}
+data LostNotices {}
 
 // A file is only written if it decodes to the recipe that was packed, and that passes its audit
 // against the metrics that were read.
@@ -58,7 +59,7 @@ claim before save(_, bytes) {
     and source == original
     and last recipe_files.decode(decoded) returned recipe
     and decoded == bytes
-    and recipe == packed
+    and recipe == packed.recipe
     and last comparisons.passes_audit(original, recipe) returned true
 }
 
@@ -71,6 +72,7 @@ fn main() -> u8 {
       BrokenPromise(_) => io.report(1, "recipe: the incidents or totals don't match these metrics")
       Invalid(invalid) => io.report(2, "recipe: {system.unquoted_line(invalid.message)}")
       LostComparison(_) => io.report(3, "recipe: the comparison couldn't be written")
+      LostNotices(_) => io.report(3, "recipe: the notes on rare events couldn't be written")
       io.Error(failure) => io.report(3, "recipe: {failure}")
     }
   }
@@ -125,14 +127,16 @@ fn pack(input: Path?, options: Pack) {
 
   original = read_metrics(open_apart_from(options.out.path(), input))
   packed = chosen.pack(original)
-  bytes = recipe_files.encode(packed)
+  bytes = recipe_files.encode(packed.recipe)
 
   // The user may well delete the original, so the very bytes that are saved are tried first.
   recipe = recipe_files.decode(bytes) catch _ { panic("a new recipe can't be read") }
-  if recipe != packed { panic("a new recipe doesn't read back the same") }
+  if recipe != packed.recipe { panic("a new recipe doesn't read back the same") }
   if not comparisons.passes_audit(original, recipe) { panic("a new recipe breaks its promises") }
   save(options.out.path(), bytes)
   io.print_error("{summaries.overview(recipe)}{bytes.size.with_commas()} bytes")
+  notices = summaries.notices(recipe, packed.verdicts)
+  if not notices.is_empty() and Stderr.write(notices) is :failed(_) { fail LostNotices {} }
 }
 
 fn save(path: Path, bytes: [u8]) { io.save_or_print(path, add => add(bytes)) }

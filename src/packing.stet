@@ -117,6 +117,26 @@ pub fn pack(series: metrics.Series, kind: Kind, error: Tolerance, seed: u32) -> 
   if miss.beats(trial.miss(noisy)) { recipe } else { noisy }
 }
 
+// Remakes a count's recipe so that it gives every sample as it was. Each nonzero one becomes an
+// incident with no error, which leaves every hour quiet and nothing to imitate.
+pub fn made_exact(recipe: recipes.Series, original: metrics.Series) -> recipes.Series {
+  layout = Layout {
+    ..recipe.layout,
+    error: 0,
+    usual: Range { low: 0, high: 0 },
+    is_quiet: [true; 24],
+  }
+
+  recipes.Series {
+    name: recipe.name,
+    places: recipe.places,
+    layout,
+    baseline: baselines.Baseline { is_proportional: false },
+    texture: no_texture(),
+    days: record_days(layout, original, original.values.map(value => value != 0)),
+  }
+}
+
 fn no_texture() -> recipes.Texture { :jitter(Spread {}, noise.fit([], [], [], times.day, 0)) }
 
 fn add_jitter(

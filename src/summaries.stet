@@ -1,6 +1,7 @@
 // Tells the user what's in a recipe.
 import printf
 import unicode
+import ./bounds { Miss, Verdict }
 import ./exports
 import ./numbers { Value }
 import ./recipes { Recipe, Series }
@@ -73,4 +74,29 @@ pub fn overview(recipe: Recipe) -> Text {
   }
 
   unicode.format_table(rows, [:left, :left, :right, :right, :right])
+}
+
+// Returns a line for each series that's kept exactly, or that misses a bound on rare events.
+pub fn notices(recipe: Recipe, verdicts: [Verdict]) -> Text {
+  var text = ""
+  for i, verdict in verdicts {
+    news = match verdict {
+      :fine => continue
+      :kept_exactly => "is kept exactly, since an imitation would break a bound on rare events"
+      :misses(misses) => "misses " + misses.map(miss => describe(miss)).join(", and ")
+    }
+
+    text.add("recipe: {printf.replace_control_chars(recipe.series[i].name)} {news}\n")
+  }
+
+  text
+}
+
+fn describe(miss: Miss) -> Text {
+  match miss {
+    :busy_hours(points) => "the bound on the busiest eight hours: their share is {points.to_fixed(1)} points off ({bounds.max_points} allowed)"
+    :empty_hours(events) => "the bound on hours that had no event: they get {events} (0 allowed)"
+    :unevenness(difference) =>
+      "the bound on unevenness: it's {difference.to_fixed(2)} off ({bounds.max_unevenness} allowed)"
+  }
 }

@@ -40,3 +40,9 @@ for arguments in [
     "incidents r > /dev/full",
 ]:
     assert shell(arguments).returncode == 3, arguments
+
+# So does pack, if it can't say that a series misses a bound. Its table alone may be lost.
+jobs = "".join(f"{60 * minute},{int(minute % 7 < 2)}\n" for minute in range(14 * 1440))
+pathlib.Path("jobs.csv").write_text("time,jobs\n" + jobs)
+assert shell("pack jobs.csv -o r 2> /dev/full").returncode == 3
+assert shell("pack m.csv -o r 2> /dev/full").returncode == 0
