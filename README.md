@@ -154,6 +154,9 @@ steps return. That they don't crash, or refuse a good file, is only tested, exce
   named as a gauge.
 - If a count is 0 in most samples and covers 14 days, then in each hour of the UTC day that never
   had an event, every sample that isn't an incident's comes back as 0.
+- A series that's marked as kept exactly comes back with every sample as it was, and has at most
+  5,000 nonzero ones. Any other is marked with just the bounds on rare events that its final recipe
+  is measured to miss, and it misses none unless it has more nonzero samples than that.
 
 **Proved of the numbers that go in,** in src/numbers.stet, src/metrics.stet and src/choices.stet:
 - A cell that's accepted becomes the number that it spells. If digits don't fit, it's cut toward
@@ -175,6 +178,8 @@ totals. It also checks that the times rise and lie on the series' step, which th
   hold of a recipe that had no incidents at all.
 - That `pack` doesn't overwrite the metrics, and that lost output is reported, in test/files.py.
 - How closely the charts match, and only on made-up metrics. That includes rare events' busy hours
-  and unevenness, on drawn series in src/rare_events.tests and src/main.tests.
+  and unevenness, on drawn series in src/rare_events.tests.
+- Which series the bounds on rare events cover, measuring them, and printing the lines about them.
+  Drawn rushes, bursts and timers are judged by a plain version of the bounds too.
 - That the checksum notices damage, which is tried for each flipped bit and each cut of one file.
 - That saved recipes keep giving the same samples. Three of them are pinned in test/.

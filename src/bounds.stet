@@ -20,8 +20,29 @@ pub type Miss = busy_hours(points: F64) | empty_hours(events: i128) | unevenness
 // It's fine if the bounds are kept, or don't apply.
 pub type Verdict = fine | kept_exactly | misses(List<Miss>)
 
+// Whether the verdict is true of that recipe, going by what `missed_by` measures.
+pub spec fn Verdict.is_true_of(self, recipe: recipes.Series, original: metrics.Series) -> Bool {
+  is_small = original.values.count(value => value != 0) <= 5000
+  match self {
+    :fine => missed_by(recipe, original) returns _ and missed_by(recipe, original).is_empty()
+    :kept_exactly => is_small and packing.is_exact(recipe, original)
+    :misses(misses) => not is_small
+      and not misses.is_empty()
+      and missed_by(recipe, original) returns _
+      and identical(missed_by(recipe, original), misses)
+  }
+}
+
 // Makes the recipe exact if it misses a bound, unless that would be too large.
 pub fn enforce(edit recipe: recipes.Series, original: metrics.Series) -> Verdict {
+  proved require packing.is_made_from(recipe, original) and recipe.is_sound()
+  claim packing.is_made_from(recipe, original) and recipe.is_sound()
+  claim recipe.name == old recipe.name and recipe.places == old recipe.places
+  claim recipe.layout.kind == old recipe.layout.kind
+    and recipe.layout.error <= old recipe.layout.error
+  claim result.is_true_of(recipe, original)
+  claim result is :kept_exactly or identical(recipe, old recipe)
+
   misses = missed_by(recipe, original)
   if misses.is_empty() { return :fine }
   if original.values.count(value => value != 0) > max_exact_samples { return :misses(misses) }

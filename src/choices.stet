@@ -72,6 +72,12 @@ pub fn Choices.pack(self, original: Metrics) -> Packed {
       and every i, series in original.series { @are_met_by(result.recipe.series[i], series) }
   }
 
+  claim if succeeds {
+    result.verdicts.size == original.series.size and every i, series in original.series {
+      result.verdicts[i].is_true_of(result.recipe.series[i], series)
+    }
+  }
+
   for name in @gauges + @errors_by_name.keys() {
     if not original.series.any(series => series.name == name) {
       fail Invalid { message: "there's no series called {name}" }
@@ -87,7 +93,9 @@ pub fn Choices.pack(self, original: Metrics) -> Packed {
 }
 
 fn Choices.recipe_for(self, series: metrics.Series) -> (recipes.Series, Verdict) {
-  claim if succeeds { @are_met_by(result.0, series) }
+  claim if succeeds {
+    @are_met_by(result.0, series) and result.1.is_true_of(result.0, series)
+  }
 
   var recipe = packing.pack(series, @kind_of(series), @tolerance_of(series), @seed)
   verdict = bounds.enforce(edit recipe, series)

@@ -25,6 +25,9 @@ pub spec fn is_made_from(recipe: recipes.Series, original: metrics.Series) -> Bo
     and (original.values.is_empty()
       or (original.values.has(recipe.layout.range.low)
         and original.values.has(recipe.layout.range.high)))
+    and every value in original.values {
+      recipe.layout.range.low <= value <= recipe.layout.range.high
+    }
     and knows_quiet_hours(recipe.layout, original)
 }
 
@@ -117,9 +120,27 @@ pub fn pack(series: metrics.Series, kind: Kind, error: Tolerance, seed: u32) -> 
   if miss.beats(trial.miss(noisy)) { recipe } else { noisy }
 }
 
+// Whether each nonzero sample is an incident's, with no error, and all that's ordinary is 0.
+pub spec fn is_exact(recipe: recipes.Series, original: metrics.Series) -> Bool {
+  recipe.layout.error == 0
+    and every hour in 0..24 { recipe.layout.is_quiet[hour] }
+    and every day in recipe.days {
+      day.flags()
+        == original.values.map(value => value != 0)[
+          original.start_of_day(day.number)..original.start_of_day(day.number + 1)
+        ]
+    }
+}
+
 // Remakes a count's recipe so that it gives every sample as it was. Each nonzero one becomes an
 // incident with no error, which leaves every hour quiet and nothing to imitate.
 pub fn made_exact(recipe: recipes.Series, original: metrics.Series) -> recipes.Series {
+  proved require is_made_from(recipe, original) and recipe.is_sound()
+  proved require recipe.layout.kind is :count and original.values.has(0)
+  claim is_made_from(result, original) and result.is_sound() and is_exact(result, original)
+  claim result.name == recipe.name and result.places == recipe.places
+  claim result.layout.kind is :count
+
   layout = Layout {
     ..recipe.layout,
     error: 0,

@@ -1,5 +1,6 @@
 // The rules in NOTES.md, as proofs about what `restore` returns. Nothing here runs, and nothing is
 // said of a call that panics. `decode` only gives sound series.
+import ./bounds { Verdict }
 import ./metrics
 import ./packing
 import ./recipes { Series }
@@ -121,5 +122,37 @@ pub proof fn quiet_hours_stay_quiet(
   require packing.sleeps_in(original, series.layout.kind, moment.floor_mod(86_400) / 3600)
   claim if series.restore(window) returns restored {
     if restored.at(moment) is some((value, false)) { value == 0 }
+  }
+}
+
+// Rule 11. A series that's said to be kept exactly comes back with every sample as it was.
+pub proof fn exact_series_come_back_whole(
+  series: Series,
+  original: metrics.Series,
+  verdict: Verdict,
+  window: Window,
+  at: Int,
+) {
+  require series.is_sound(), packing.is_made_from(series, original)
+  require verdict is :kept_exactly, verdict.is_true_of(series, original)
+  require 0 <= at < original.moments.size, window.has(original.moments[at])
+
+  spec moment = original.moments[at]
+  claim if series.restore(window) returns restored {
+    restored.at(moment) is some((value, _)) and value == original.values[at]
+  }
+
+  if series.days.first_where(day => times.is_on_day(moment, day.number)) is some(day) {
+    times.count_below(original.moments, day.number * times.day)
+    times.count_below(original.moments, (day.number + 1) * times.day)
+    spec start = original.start_of_day(day.number)
+    spec end = original.start_of_day(day.number + 1)
+    prove packing.is_record_of(day, series.layout, original)
+    prove start <= at < end
+    prove day.moments(series.layout.grid) == original.moments[start..end]
+    prove day.moments(series.layout.grid)[at - start] == moment
+    prove day.flags()[at - start] == (original.values[at] != 0)
+    prove if original.values[at] != 0 { day.incident_at(at - start) == original.values[at] }
+    prove series.layout.is_quiet[times.hour_of(moment)]
   }
 }
