@@ -3,8 +3,8 @@
 ## Open questions about the spec
 - **May a wild reading move the median that says what's wild?** It does, since that's the median of
   all the nonzero samples. So it can tame a sample that was wild without it, which widens the error
-  despite rule 10: 100% of 1 and 1,000 is 1, but with a reading of 10^9 too it's 500. The median only
-  moves to the next sample's size, and the reading's own size never counts.
+  despite rule 10: 100% of 1 and 1,000 is 1, but with a reading of 10^9 too it's 500. The median
+  only moves to the next sample's size, and the reading's own size never counts.
 
 ## Rules that must always hold
 1. Two requests that overlap give me the same values for the moments that they share.

@@ -119,6 +119,7 @@ For example:
 **The match is poorer for other small whole numbers:**
 - Bursts come back less persistent, and their longest run of nonzero minutes may be four times as
   long. If they're rare, they can lose their daily rhythm, apart from the hours that never had one.
+  Where that would break a bound on rare events, `pack` says so.
 - A small count that drifts slowly, such as a queue's length, moves about a third more each minute.
 - A count that holds still between changes, such as replicas or an on/off state, doesn't keep its
   schedule. It changes at any minute, in flurries with longer rests between, and up to 60% more
@@ -132,6 +133,8 @@ For example:
   that can be one a week. The same goes for a sharp daily edge whose time varies by a sample or so.
 - A daily rhythm is kept to the minute, and a weekly one to the half hour. A regular spike that's
   shorter than a minute comes back at random times.
+- The bounds on rare events don't say how many samples are nonzero. Large batches on a timer can
+  come back spread over most of the samples and still keep all three, and then `pack` says nothing.
 - The trend is kept to about 0.2% of its whole range. If a series grows a thousandfold, a window on
   its early days is rough.
 - Jitter that tends to reverse at each sample comes back with no persistence, and not a negative one.

@@ -177,7 +177,7 @@ fn without_wild(values: [Value]) -> List<Value> {
 }
 
 // Returns the least size that at least half of the nonzero samples are within, or 0 if there are
-// none. It's found by bisection, since sorting months of samples takes longer.
+// none. Bisection finds it without a sorted copy.
 fn median_size(values: [Value]) -> Value {
   spec nonzero = values.count(value => value != 0)
   claim result >= 0 and 2 * count_within(values, result) >= nonzero
