@@ -47,8 +47,8 @@
 - Independent events keep a rate for each hour of the day. With two weeks, a day of the week gets
   its own rhythm if its hours clearly differ. Up to three lasting changes of hours are followed too.
 - A lone rare event can be an incident, where samples come by the minute and most hours have none.
-- The busiest eight hours have to keep their share both as one stretch and as eight separate hours of
-  the clock, whichever are taken of those that tie.
+- The busiest eight hours have to keep their share both as one stretch and as eight separate hours
+  of the clock, whichever are taken of those that tie.
 - For the bounds on rare events, the days are the UTC days from a series' first sample to its last,
   and the step is the longest that reaches all of its samples.
 - A series that's kept exactly has an error of 0, and its incidents are its runs of nonzero samples.
