@@ -1,13 +1,11 @@
 # Notes
 
 ## Open questions about the spec
-- **May a wild reading move the median that says what's wild?** It does, since that's the median of
-  all the nonzero samples. So it can tame a sample that was wild without it, which widens the error
-  despite rule 10: 100% of 1 and 1,000 is 1, but with a reading of 10^9 too it's 500. The median
-  only moves to the next sample's size, and the reading's own size never counts.
+None.
 
 ## Rules that must always hold
-1. Two requests that overlap give me the same values for the moments that they share.
+1. With the same `--until` and `--loop`, two requests that overlap give me the same values for the
+   moments that they share, whichever series they pick and whenever I run them.
 2. Each sample of an incident comes back at its own time, within the error that I chose.
 3. My counts come back as whole numbers, and never negative.
 4. Each day of a count adds up to exactly what it did.
@@ -18,8 +16,10 @@
 8. My rare events come back in the hours when they really happen, and as unevenly spaced, to within
    the bounds that README.md gives, or `pack` tells me which series doesn't.
 9. A recipe that I've already saved gives the same samples as before.
-10. A wild reading never widens the error that a percentage gives me: it's left out of the average.
+10. A wild reading's own size never counts in the average that a percentage is of.
 11. A series that `pack` says it kept exactly comes back with every sample as it was.
+12. Every day that I'm shown is one recorded day on the same weekday, the same one for all series,
+    with the samples, incidents and total that it has unmoved. Rules 2, 4 and 5 are about that day.
 
 ## Other rules
 - A day runs from midnight to midnight in UTC.
@@ -27,7 +27,13 @@
   gauge.
 - A comparison reads the original CSV, since a few kilobytes can't hold the statistics of every
   window. Regenerating needs only the recipe.
-- A window may reach past the recorded history, but nothing is invented there.
+- A window may reach past the recorded history, but without `--loop` it's empty there.
+- `now` is the clock's time, rounded down to a second. An offset that takes it outside the years 0
+  to 9999 is refused.
+- A recipe with no samples has no end, so `--until` leaves it as it is.
+- With `--loop`, a move is only refused for the whole days' samples, in their own place. The partial
+  days aren't shown, so it doesn't matter where they would land.
+- A loop stops at the ends of the years 0 to 9999, and an incident is cut there as at a seam.
 - The range of samples that are too long to keep has its ends cut toward zero like any sample, so a
   restored value can be outside the file's own range by less than one last place.
 - A match is close enough if it's within the bounds in README.md.
@@ -57,8 +63,9 @@
 - A count can be up to 10^14, and a larger one is refused unless it's named as a gauge. A gauge
   keeps 18 digits, counted from the first of its largest sample, and at most 18 places. Any that are
   cut count against the error.
-- A wild sample counts toward the range, its day's total and the median that says what's wild. It
-  also uses up a gauge's 18 digits, and the series is refused if what's cut is more than its error.
+- A wild sample counts toward the range, its day's total and the median that says what's wild, so it
+  can tame another: 100% of 1 and 1,000 is 1, but with a reading of 10^9 too it's 500. It also uses
+  up a gauge's 18 digits, and the series is refused if what's cut is more than its error.
 - A series is written with as many places as its most precise sample needed. `5.0` is a whole number.
 - Times are written in Unix seconds if the first row's was, and otherwise as RFC 3339 in UTC.
 - Rows are refused if their times don't rise, or aren't all a multiple of the shortest interval
