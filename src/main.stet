@@ -27,7 +27,7 @@ data Pack {
 }
 
 data Selection {
-  from: Text?,         // the first moment, as in 2026-03-01 or 2026-03-01T09:30:00Z
+  from: Text?,         // the first moment, as in 2026-03-01, 2026-03-01T09:30:00Z or now-30d
   to: Text?,           // stop just before this moment
   series: List<Text>,  // only this series
 }
@@ -159,11 +159,7 @@ fn read_metrics(take input: io.Reader) -> Metrics {
 
 // Returns the recipe with just the series that were asked for, and the window.
 fn select(file: cli.File, selection: Selection) -> (Recipe, Window) {
-  var window = Window {}
-  if selection.from is some(text) { window.from = parse_time("--from", text) }
-  if selection.to is some(text) { window.to = parse_time("--to", text) }
-  if window.from > window.to { fail Invalid { message: "--from is after --to" } }
-
+  window = selection.window(Clock.now())
   var recipe = recipe_files.decode(io.read(file.path())) catch recipe_files.Problem(problem) {
     fail Invalid { message: "{file.text()}: {problem.message}" }
   }
@@ -176,6 +172,21 @@ fn select(file: cli.File, selection: Selection) -> (Recipe, Window) {
   }
 
   (recipe, window)
+}
+
+fn Selection.window(self, now: Moment) -> Window {
+  var window = Window {}
+  if @from is some(text) { window.from = parse_edge("--from", text, now) }
+  if @to is some(text) { window.to = parse_edge("--to", text, now) }
+  if window.from > window.to { fail Invalid { message: "--from is after --to" } }
+  window
+}
+
+fn parse_edge(option: Str, text: Str, now: Moment) -> Time {
+  if not text.starts_with("now") { return parse_time(option, text) }
+  times.parse_relative(text, now) else fail Invalid {
+    message: "{option} takes an offset such as now-30d, within the years 0 to 9999, not {text}",
+  }
 }
 
 fn parse_time(option: Str, text: Str) -> Time {

@@ -49,6 +49,19 @@ test "a window includes its start but not its end, and invents nothing" with sce
   })
 }
 
+test "a window can be counted from now" with scenarios {
+  with_tool(() => {
+    // The simulated clock starts just after 09:00 on 2027-03-01, which is 365 days on.
+    minutes = 364 * 1440 + 9 * 60 - 1
+    expect run_command("restore r --series load --from now-365d --to now-{minutes}m").stdout
+      == "when,load\n2026-03-01T23:58:00Z,0.25\n2026-03-02T00:00:00Z,0.25\n"
+    expect run_command("restore r --series load --from now --to now").stdout == "when,load\n"
+    expect run_command("restore r --from now+1s --to now") == refusal(2, "--from is after --to")
+    expect run_command("restore r --to now-1y")
+      == refusal(2, "--to takes an offset such as now-30d, within the years 0 to 9999, not now-1y")
+  })
+}
+
 type Column = hits | load | slow
 
 // A window's edge is at a row or at the midnight before it, or a second to either side.

@@ -104,6 +104,35 @@ fn parse_without_zone(text: [u8]) -> Moment? {
   date.at(try time.TimeOfDay.parse(text[11..]))
 }
 
+// Reads `now`, alone or with one offset, as in now-30d. Returns none for anything else, including
+// a time outside the years 0 to 9999.
+pub fn parse_relative(text: [u8], now: Moment) -> Time? {
+  offset = try text.strip_prefix("now")
+  Time.of(now.seconds() + if offset.is_empty() { 0 } else { try parse_offset(offset) })
+}
+
+// Reads a sign, a whole number and a unit, as seconds.
+fn parse_offset(text: [u8]) -> i128? {
+  if text.size < 2 { return none }
+  sign = match text[0] {
+    '+' => 1
+    '-' => -1
+    else => return none
+  }
+
+  count = try text[1..text.size - 1].parse_digits(10)
+  i128(count) * sign * try seconds_in(text[text.size - 1])
+}
+
+table seconds_in(unit: u8) -> Int? {
+  's'  => 1
+  'm'  => 60
+  'h'  => hour
+  'd'  => day
+  'w'  => week
+  else => none
+}
+
 // Writes times, and remembers the latest date, which a whole day's rows share.
 pub type Writer { style: Style, day_number: Int? = none, date: Text = "" }
 
