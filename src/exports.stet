@@ -3,14 +3,16 @@ import csv
 import parallel
 import ./numbers
 import ./recipes { Recipe }
+import ./timelines { Timeline }
 import ./times { DayNumber, Time, Window }
 
 // This many days are regenerated side by side, and written before the next are begun.
 const days_at_once = 16
 
 // Passes the CSV to `add` in pieces. A moment gets a row if any series has a sample then.
-pub fn write_samples<E>(recipe: Recipe, window: Window, add: fn([u8]) fails E) {
+pub fn write_samples<E>(recipe: Recipe, timeline: Timeline, shown: Window, add: fn([u8]) fails E) {
   add(csv_row([recipe.time_column] + recipe.series.map(series => series.name)))
+  window = timeline.unmoved(shown)
   var day_numbers: List<DayNumber> =
     recipe.series.flat_map(series => series.days_in(window).map(day => day.number))
   day_numbers.sort()
@@ -18,7 +20,7 @@ pub fn write_samples<E>(recipe: Recipe, window: Window, add: fn([u8]) fails E) {
   for batch in day_numbers.chunks(days_at_once) {
     for rows in parallel.map(
       batch,
-      number => rows_in(recipe, window.within(Window.of_day(number))),
+      number => rows_in(recipe, window.within(Window.of_day(number)), timeline.shift()),
     ) {
       add(rows)
     }
@@ -31,12 +33,13 @@ pub fn csv_row(cells: [Text]) -> Text {
   writer.take_text()
 }
 
-fn rows_in(recipe: Recipe, window: Window) -> List<u8> {
+// Returns the rows that were recorded in the window, dated `shift` seconds later.
+fn rows_in(recipe: Recipe, window: Window, shift: Int) -> List<u8> {
   columns = recipe.series.map(series => series.restore(window))
   var output = List<u8>(), clock = times.Writer(recipe.time_style)
   var positions = List.filled(columns.size, 0)
   while next_moment(columns, positions) is some(moment) {
-    clock.write(edit output, moment)
+    clock.write(edit output, moment + shift)
     for i, column in columns {
       output.push(',')
       if column.moments.get(positions[i]) == moment {

@@ -9,6 +9,7 @@ import ./metrics { Invalid, Metrics }
 import ./recipe_files
 import ./recipes { Recipe }
 import ./summaries
+import ./timelines { Timeline }
 import ./times { Time, Window }
 
 // Replaces months of metrics with a few kilobytes, and regenerates believable charts from them.
@@ -30,6 +31,7 @@ data Selection {
   from: Text?,         // the first moment, as in 2026-03-01, 2026-03-01T09:30:00Z or now-30d
   to: Text?,           // stop just before this moment
   series: List<Text>,  // only this series
+  until: Text?,        // move the history by whole weeks, so that it lasts until this moment
 }
 
 data Restore {
@@ -44,7 +46,7 @@ Pack is cli.Cli {
 }
 
 Selection is cli.Cli {
-  from as "--from TIME", to as "--to TIME", series as "--series NAME"
+  from as "--from TIME", to as "--to TIME", series as "--series NAME", until as "--until TIME"
 }
 
 data BrokenPromise {}
@@ -86,22 +88,22 @@ fn run(command: Command) {
     :restore(file, selection, options) => restore(file, selection, options)
     :compare(file, original, selection) => compare(file, original.path(), selection)
     :incidents(file, selection) => {
-      (recipe, window) = select(file, selection)
-      io.write_stdout(summaries.incident_list(recipe, window))
+      (recipe, timeline, window) = select(file, selection)
+      io.write_stdout(summaries.incident_list(recipe, timeline, window))
     }
   }
 }
 
 fn restore(file: cli.File, selection: Selection, options: Restore) {
-  (recipe, window) = select(file, selection)
+  (recipe, timeline, window) = select(file, selection)
   report = options.compare.map(
     original => comparisons.report(
       read_metrics(io.reader_or_stdin(original.path())),
       recipe,
-      window,
+      timeline.unmoved(window),
     )
   )
-  io.with_stdout(add => exports.write_samples(recipe, window, add))
+  io.with_stdout(add => exports.write_samples(recipe, timeline, window, add))
   if report is some(found) {
     if Stderr.write(found.text) is :failed(_) { fail LostComparison {} }
     if not found.keeps_promises { fail BrokenPromise {} }
@@ -109,8 +111,9 @@ fn restore(file: cli.File, selection: Selection, options: Restore) {
 }
 
 fn compare(file: cli.File, original: Path?, selection: Selection) {
-  (recipe, window) = select(file, selection)
-  report = comparisons.report(read_metrics(io.reader_or_stdin(original)), recipe, window)
+  (recipe, timeline, window) = select(file, selection)
+  report =
+    comparisons.report(read_metrics(io.reader_or_stdin(original)), recipe, timeline.unmoved(window))
   io.write_stdout(report.text)
   if not report.keeps_promises { fail BrokenPromise {} }
 }
@@ -157,13 +160,15 @@ fn read_metrics(take input: io.Reader) -> Metrics {
   reader.finish()
 }
 
-// Returns the recipe with just the series that were asked for, and the window.
-fn select(file: cli.File, selection: Selection) -> (Recipe, Window) {
+// Returns the recipe with just the series that were asked for, where it's shown, and the window.
+fn select(file: cli.File, selection: Selection) -> (Recipe, Timeline, Window) {
   window = selection.window(Clock.now())
+  until = selection.until.map(text => parse_until(text))
   var recipe = recipe_files.decode(io.read(file.path())) catch recipe_files.Problem(problem) {
     fail Invalid { message: "{file.text()}: {problem.message}" }
   }
 
+  timeline = Timeline(recipe, until)
   if not selection.series.is_empty() {
     recipe.series = selection.series.map(name => {
       copy recipe.series.first_where(series => series.name == name)
@@ -171,7 +176,7 @@ fn select(file: cli.File, selection: Selection) -> (Recipe, Window) {
     })
   }
 
-  (recipe, window)
+  (recipe, timeline, window)
 }
 
 fn Selection.window(self, now: Moment) -> Window {
@@ -187,6 +192,16 @@ fn parse_edge(option: Str, text: Str, now: Moment) -> Time {
   times.parse_relative(text, now) else fail Invalid {
     message: "{option} takes an offset such as now-30d, within the years 0 to 9999, not {text}",
   }
+}
+
+fn parse_until(text: Str) -> Time {
+  if text.starts_with("now") {
+    fail Invalid {
+      message: "--until takes a fixed time, not {text}, or the charts would jump as the clock moved on",
+    }
+  }
+
+  parse_time("--until", text)
 }
 
 fn parse_time(option: Str, text: Str) -> Time {

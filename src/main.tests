@@ -277,6 +277,98 @@ test "any rare events keep their bounds, or else come back exactly and pack says
   })
 }
 
+// From noon on Wednesday 2026-03-04 to 09:00 on the 21st, by the hour. The latency has two spikes
+// that cross midnight, and each morning's orders are 100 more than the day of the month.
+fn march() -> Text {
+  spikes =
+    Map.of_pairs([((6, 23), 700), ((7, 0), 900), ((7, 1), 800), ((20, 23), 600), ((21, 0), 650)])
+  var text = "time,latency,orders\n"
+  for hours in 4 * 24 + 12..=21 * 24 + 9 {
+    (day, hour) = (hours / 24, hours % 24)
+    latency = spikes.get((day, hour)) else 50
+    orders = if hour == 6 { "{100 + day}" } else { "" }
+    text.add("2026-03-{day.zero_pad(2)}T{hour.zero_pad(2)}:00:00Z,{latency},{orders}\n")
+  }
+
+  text
+}
+
+// Runs a test's commands on a machine that has that history in m.csv, and its recipe in r.
+fn with_march(scene: fn()) {
+  scenarios.run(main, autostart: false, files: [("m.csv", march())], () => {
+    expect run_command("pack m.csv -o r --error 0").exit_code == 0
+    scene()
+  })
+}
+
+test "--until moves the history by whole weeks, and cuts nothing off" with scenarios {
+  with_march(() => {
+    window = "--from 2027-01-07 --to 2027-01-12"
+    expect run_command("restore r --until 2027-01-09T08:00 {window} --series orders").stdout == """
+      time,orders
+      2027-01-07T06:00:00Z,119
+      2027-01-08T06:00:00Z,120
+      2027-01-09T06:00:00Z,121
+
+      """
+    expect run_command("restore r --until 2026-03-21T09:00").stdout == march()
+    expect run_command("restore r --until 2026-03-14T09:00 --to 2026-02-25T13:00").stdout
+      == "time,latency,orders\n2026-02-25T12:00:00Z,50,\n"
+  })
+}
+
+test "incidents move with their samples" with scenarios {
+  with_march(() => {
+    expect run_command("incidents r --until 2027-01-09T09:00:01Z --series latency").stdout == """
+      series,first,last,samples,min,max
+      latency,2027-01-01T23:00:00Z,2027-01-02T01:00:00Z,3,700,900
+      latency,2027-01-15T23:00:00Z,2027-01-16T00:00:00Z,2,600,650
+
+      """
+  })
+}
+
+test "a moved comparison has the figures of the same samples unmoved" with scenarios {
+  with_march(() => {
+    options = "--until 2027-01-09T09:00 --series latency --from 2026-12-25 --to 2026-12-27"
+    figures = """
+      latency (count, 48 samples)
+                 mean  std dev  min  median     99%  max  jitter  persistence
+      original  96.88   182.69   50   50.00  853.00  900    0.00            -
+      restored  96.88   182.69   50   50.00  853.00  900    0.00            -
+      incidents: 3 samples, off by at most 0 (0 allowed)
+      daily totals: 2 of 2 exact
+
+      """
+    expect run_command("compare r m.csv {options}") == CommandResult { stdout: figures }
+    expect run_command("restore r --compare m.csv {options}")
+      == CommandResult { stdout: run_command("restore r {options}").stdout, stderr: figures }
+    expect run_command("compare r m.csv --until {each("0001-01-01", "9999-01-01")}")
+      == run_command("compare r m.csv")
+    expect run_command("compare r m.csv --until 0001-01-01 --from 9999-01-01")
+      == run_command("compare r m.csv --from 9999-01-01")
+  })
+}
+
+test "each refusal of a move" with scenarios {
+  with_march(() => {
+    command = each("restore r", "incidents r", "compare r m.csv")
+    for text in ["now", "now+2h"] {
+      expect run_command("{command} --until {text} --from now-30d --to now") == refusal(
+        2,
+        "--until takes a fixed time, not {text}, or the charts would jump as the clock moved on",
+      )
+    }
+
+    expect run_command("{command} --until soon")
+      == refusal(2, "--until takes a time such as 2026-03-01T09:30:00Z, not soon")
+    for text in ["0000-01-15", "9999-12-26"] {
+      expect run_command("{command} --until {text}")
+        == refusal(2, "--until would move a sample outside the years 0 to 9999")
+    }
+  })
+}
+
 test "each refusal" with scenarios {
   with_tool(() => {
     expect run_command("pack in.csv -o in.csv")

@@ -1,6 +1,7 @@
 import ./examples { Pace, Piece }
 import ./exports
 import ./packing
+import ./timelines { Timeline }
 import ./times { Window }
 
 fn recipe_of(take series: List<Series>) -> Recipe {
@@ -81,7 +82,9 @@ const rare_events: [u8] = embed "../test/rare_events.recipe"
 
 fn checksum_of_samples(file: [u8]) -> u32 {
   var checksum = u32(0)
-  exports.write_samples(decode(file), Window {}, piece => { checksum = crc.crc32(checksum, piece) })
+  exports.write_samples(decode(file), Timeline {}, Window {}, piece => {
+    checksum = crc.crc32(checksum, piece)
+  })
 
   checksum
 }

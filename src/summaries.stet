@@ -5,6 +5,7 @@ import ./bounds { Miss, Verdict }
 import ./exports
 import ./numbers { Value }
 import ./recipes { Recipe, Series }
+import ./timelines { Timeline }
 import ./times { Time, Window }
 
 // An unbroken run of an incident's samples, with their lowest and highest restored values.
@@ -41,15 +42,16 @@ fn incidents_of(series: Series) -> List<Incident> {
 }
 
 // Returns a CSV of the incidents that have any part in the window.
-pub fn incident_list(recipe: Recipe, window: Window) -> Text {
+pub fn incident_list(recipe: Recipe, timeline: Timeline, shown: Window) -> Text {
+  window = timeline.unmoved(shown)
   var text = exports.csv_row(["series", "first", "last", "samples", "min", "max"])
   for series in recipe.series {
     for incident in incidents_of(series) {
       if max(incident.first, window.from) >= min(incident.last + 1, window.to) { continue }
       text.add(exports.csv_row([
         series.name,
-        times.text(incident.first, recipe.time_style),
-        times.text(incident.last, recipe.time_style),
+        times.text(incident.first + timeline.shift(), recipe.time_style),
+        times.text(incident.last + timeline.shift(), recipe.time_style),
         "{incident.sample_count}",
         numbers.text(incident.low, series.places),
         numbers.text(incident.high, series.places),

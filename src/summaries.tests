@@ -11,9 +11,9 @@ test "an incident that crosses midnight is listed once, in any window that it to
   }
 
   header = "series,first,last,samples,min,max\n"
-  expect incident_list(recipe, Window.of_day(each(0, 1)))
+  expect incident_list(recipe, Timeline {}, Window.of_day(each(0, 1)))
     == header + "requests,85800,86400,2,3000,4000\n"
-  expect incident_list(recipe, Window.of_day(4)) == header
+  expect incident_list(recipe, Timeline {}, Window.of_day(4)) == header
   expect overview(recipe).lines()[1].words().list() == ["requests", "count", "720", "2", "0"]
 }
 

@@ -62,6 +62,12 @@ pub fn Window.within(self, other: Window) -> Window {
   Window { from: max(@from, other.from), to: min(@to, other.to) }
 }
 
+// Returns the window that many seconds later, as far as it's then in the years 0 to 9999.
+pub fn Window.moved(self, seconds: Int) -> Window {
+  from = Time.of(max(@from + seconds, earliest)) else return Window { to: earliest }
+  Window { from, to: min(@to + seconds, latest + 1) }
+}
+
 pub fn Window.whole_days(self) -> Window {
   Window { from: @from.round_down(day), to: @to.round_up(day) }
 }
