@@ -10,9 +10,14 @@ import ./times { DayNumber, Time, Window }
 const days_at_once = 16
 
 // Passes the CSV to `add` in pieces. A moment gets a row if any series has a sample then.
-pub fn write_samples<E>(recipe: Recipe, timeline: Timeline, shown: Window, add: fn([u8]) fails E) {
+pub fn write_samples<E>(recipe: Recipe, timeline: Timeline, window: Window, add: fn([u8]) fails E) {
   add(csv_row([recipe.time_column] + recipe.series.map(series => series.name)))
-  window = timeline.unmoved(shown)
+  for pass in timeline.passes_in(window) {
+    write_rows(recipe, pass.recorded_in(window), pass.shift(), add)
+  }
+}
+
+fn write_rows<E>(recipe: Recipe, window: Window, shift: Int, add: fn([u8]) fails E) {
   var day_numbers: List<DayNumber> =
     recipe.series.flat_map(series => series.days_in(window).map(day => day.number))
   day_numbers.sort()
@@ -20,7 +25,7 @@ pub fn write_samples<E>(recipe: Recipe, timeline: Timeline, shown: Window, add: 
   for batch in day_numbers.chunks(days_at_once) {
     for rows in parallel.map(
       batch,
-      number => rows_in(recipe, window.within(Window.of_day(number)), timeline.shift()),
+      number => rows_in(recipe, window.within(Window.of_day(number)), shift),
     ) {
       add(rows)
     }

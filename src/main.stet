@@ -32,6 +32,7 @@ data Selection {
   to: Text?,           // stop just before this moment
   series: List<Text>,  // only this series
   until: Text?,        // move the history by whole weeks, so that it lasts until this moment
+  is_loop: Bool,       // repeat the history's whole days in both directions (not in a comparison)
 }
 
 data Restore {
@@ -46,7 +47,11 @@ Pack is cli.Cli {
 }
 
 Selection is cli.Cli {
-  from as "--from TIME", to as "--to TIME", series as "--series NAME", until as "--until TIME"
+  from as "--from TIME",
+  to as "--to TIME",
+  series as "--series NAME",
+  until as "--until TIME",
+  is_loop as "--loop"
 }
 
 data BrokenPromise {}
@@ -89,12 +94,13 @@ fn run(command: Command) {
     :compare(file, original, selection) => compare(file, original.path(), selection)
     :incidents(file, selection) => {
       (recipe, timeline, window) = select(file, selection)
-      io.write_stdout(summaries.incident_list(recipe, timeline, window))
+      summaries.write_incidents(recipe, timeline, window, piece => io.write_stdout(piece))
     }
   }
 }
 
 fn restore(file: cli.File, selection: Selection, options: Restore) {
+  if options.compare is not none { selection.check_comparable() }
   (recipe, timeline, window) = select(file, selection)
   report = options.compare.map(
     original => comparisons.report(
@@ -111,6 +117,7 @@ fn restore(file: cli.File, selection: Selection, options: Restore) {
 }
 
 fn compare(file: cli.File, original: Path?, selection: Selection) {
+  selection.check_comparable()
   (recipe, timeline, window) = select(file, selection)
   report =
     comparisons.report(read_metrics(io.reader_or_stdin(original)), recipe, timeline.unmoved(window))
@@ -168,7 +175,7 @@ fn select(file: cli.File, selection: Selection) -> (Recipe, Timeline, Window) {
     fail Invalid { message: "{file.text()}: {problem.message}" }
   }
 
-  timeline = Timeline(recipe, until)
+  timeline = Timeline(recipe, until, selection.is_loop)
   if not selection.series.is_empty() {
     recipe.series = selection.series.map(name => {
       copy recipe.series.first_where(series => series.name == name)
@@ -179,7 +186,17 @@ fn select(file: cli.File, selection: Selection) -> (Recipe, Timeline, Window) {
   (recipe, timeline, window)
 }
 
+fn Selection.check_comparable(self) {
+  if @is_loop {
+    fail Invalid { message: "a comparison can't take --loop, since the original doesn't repeat" }
+  }
+}
+
 fn Selection.window(self, now: Moment) -> Window {
+  if @is_loop and (@from is none or @to is none) {
+    fail Invalid { message: "--loop needs both --from and --to" }
+  }
+
   var window = Window {}
   if @from is some(text) { window.from = parse_edge("--from", text, now) }
   if @to is some(text) { window.to = parse_edge("--to", text, now) }

@@ -369,6 +369,99 @@ test "each refusal of a move" with scenarios {
   })
 }
 
+test "--loop repeats the whole days in both directions" with scenarios {
+  with_march(() => {
+    window = "--from 2026-12-28 --to 2027-01-19"
+    dates = List.filled_by(22, i => {
+      if i < 4 { "2026-12-{28 + i}" } else { "2027-01-{(i - 3).zero_pad(2)}" }
+    })
+
+    orders = [116, 117, 118] + List.filled_by(16, i => 105 + i) + [107, 108, 109]
+    expect run_command("restore r --until 2027-01-09 --loop {window} --series orders").stdout
+      == "time,orders\n" + List.filled_by(22, i => "{dates[i]}T06:00:00Z,{orders[i]}\n").join("")
+  })
+}
+
+test "a loop goes on for centuries, and nothing is smoothed at a seam" with scenarios {
+  with_march(() => {
+    window = "--from 9000-01-10T22:00 --to 9000-01-11T07:00"
+    expect run_command("restore r --loop {window}").stdout == """
+      time,latency,orders
+      9000-01-10T22:00:00Z,50,
+      9000-01-10T23:00:00Z,600,
+      9000-01-11T00:00:00Z,900,
+      9000-01-11T01:00:00Z,800,
+      9000-01-11T02:00:00Z,50,
+      9000-01-11T03:00:00Z,50,
+      9000-01-11T04:00:00Z,50,
+      9000-01-11T05:00:00Z,50,
+      9000-01-11T06:00:00Z,50,107
+
+      """
+  })
+}
+
+test "an incident is listed each time that it's shown, and stops at a seam" with scenarios {
+  with_march(() => {
+    window = "--from 2026-03-06 --to 2026-04-04"
+    expect run_command("incidents r --loop {window} --series latency").stdout == """
+      series,first,last,samples,min,max
+      latency,2026-03-06T23:00:00Z,2026-03-07T01:00:00Z,3,700,900
+      latency,2026-03-20T23:00:00Z,2026-03-20T23:00:00Z,1,600,600
+      latency,2026-03-21T00:00:00Z,2026-03-21T01:00:00Z,2,800,900
+      latency,2026-04-03T23:00:00Z,2026-04-03T23:00:00Z,1,600,600
+
+      """
+  })
+}
+
+test "an incident is cut where the years 0 to 9999 end" with scenarios {
+  with_march(() => {
+    // The first spike is from a Friday to a Saturday, and the year 0 begins on a Saturday.
+    window = "--from 0000-01-01 --to 0000-01-02"
+    expect run_command("incidents r --loop --until 2026-03-27 --series latency {window}").stdout
+        .lines()[1..]
+      == ["latency,0000-01-01T00:00:00Z,0000-01-01T01:00:00Z,2,800,900"]
+
+    // So is this one, and the year 9999 ends on a Friday.
+    rows = List.filled_by(7 * 24, i => "{i * times.hour},{if 47 <= i <= 48 { 9 } else { 1 }}\n")
+    expect run_command("pack - -o week", input: "t,x\n" + rows.join("")).exit_code == 0
+    last = times.latest + 1 - times.hour
+    expect run_command("incidents week --loop --from 9999-12-31 --to {times.latest}").stdout
+      == "series,first,last,samples,min,max\nx,{last},{last},1,9,9\n"
+  })
+}
+
+test "a looped window is the same whenever it's asked for" with scenarios {
+  with_march(() => {
+    command = "restore r --until 2027-01-09 --loop"
+    first = run_command("{command} --from now-30d --to now").stdout
+    expect first.lines().size == 1 + 30 * 24
+    scenarios.move_clock(24h * 10)
+    expect run_command("{command} --from now-40d --to now-10d").stdout == first
+  })
+}
+
+test "each refusal of a loop" with scenarios {
+  with_tool(() => {
+    window = "--from 2026-03-01 --to 2026-04-01"
+    for command in ["restore r", "incidents r"] {
+      for edge in ["", "--from 2026-03-01", "--to 2026-04-01"] {
+        expect run_command("{command} --loop {edge}")
+          == refusal(2, "--loop needs both --from and --to")
+      }
+
+      expect run_command("{command} --loop {window}")
+        == refusal(2, "--loop needs at least seven whole days of history")
+    }
+
+    for command in ["compare r in.csv", "restore r --compare in.csv"] {
+      expect run_command("{command} --loop {window}")
+        == refusal(2, "a comparison can't take --loop, since the original doesn't repeat")
+    }
+  })
+}
+
 test "each refusal" with scenarios {
   with_tool(() => {
     expect run_command("pack in.csv -o in.csv")

@@ -11,10 +11,11 @@ import ./times { Time, Window }
 // An unbroken run of an incident's samples, with their lowest and highest restored values.
 data Incident { first: Time, last: Time, sample_count: Size, low: Value, high: Value }
 
-// An incident that crosses midnight is stored in two days, and is joined again here.
-fn incidents_of(series: Series) -> List<Incident> {
+// Returns the incidents of the days that the window touches. One that crosses midnight is stored in
+// two days, and is joined again here.
+fn incidents_of(series: Series, window: Window) -> List<Incident> {
   var found = List<Incident>()
-  for day in series.days {
+  for day in series.days_in(window) {
     if day.incidents.is_empty() { continue }
     (moments, is_incident) = day.samples(series.layout.grid)
     var seen = 0
@@ -41,25 +42,40 @@ fn incidents_of(series: Series) -> List<Incident> {
   found
 }
 
-// Returns a CSV of the incidents that have any part in the window.
-pub fn incident_list(recipe: Recipe, timeline: Timeline, shown: Window) -> Text {
-  window = timeline.unmoved(shown)
-  var text = exports.csv_row(["series", "first", "last", "samples", "min", "max"])
+// Passes `add` a CSV of the incidents that have any part in the window, in pieces. Each pass has
+// its own, so an incident stops at a seam.
+pub fn write_incidents<E>(
+  recipe: Recipe,
+  timeline: Timeline,
+  window: Window,
+  add: fn([u8]) fails E,
+) {
+  add(exports.csv_row(["series", "first", "last", "samples", "min", "max"]))
+  passes = timeline.passes_in(window)
   for series in recipe.series {
-    for incident in incidents_of(series) {
-      if max(incident.first, window.from) >= min(incident.last + 1, window.to) { continue }
-      text.add(exports.csv_row([
-        series.name,
-        times.text(incident.first + timeline.shift(), recipe.time_style),
-        times.text(incident.last + timeline.shift(), recipe.time_style),
-        "{incident.sample_count}",
-        numbers.text(incident.low, series.places),
-        numbers.text(incident.high, series.places),
-      ]))
+    // A loop shows the same days many times over, and their incidents are only found once.
+    for repeats in passes.chunks_by(pass => pass.recorded_in(Window {})) {
+      incidents = incidents_of(series, repeats[0].recorded_in(Window {}))
+      for pass in repeats {
+        part = pass.recorded_in(window)
+        rows = incidents
+          .filter(incident => max(incident.first, part.from) < min(incident.last + 1, part.to))
+          .map(incident => incident.row(series, pass.shift(), recipe.time_style))
+        if not rows.is_empty() { add(rows.join("")) }
+      }
     }
   }
+}
 
-  text
+fn Incident.row(self, series: Series, shift: Int, style: times.Style) -> Text {
+  exports.csv_row([
+    series.name,
+    times.text(@first + shift, style),
+    times.text(@last + shift, style),
+    "{@sample_count}",
+    numbers.text(@low, series.places),
+    numbers.text(@high, series.places),
+  ])
 }
 
 // Returns a table with a line for each series.
@@ -70,7 +86,7 @@ pub fn overview(recipe: Recipe) -> Text {
       printf.replace_control_chars(series.name),
       series.layout.kind.name,
       series.days.sum(day => day.size_of(:ordinary) + day.size_of(:incident)).with_commas(),
-      incidents_of(series).size.with_commas(),
+      incidents_of(series, Window {}).size.with_commas(),
       numbers.text(series.layout.error, series.places),
     ])
   }

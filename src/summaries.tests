@@ -1,6 +1,12 @@
 import ./examples
 import ./packing
 
+fn incident_list(recipe: Recipe, window: Window) -> Text {
+  var output = List<u8>()
+  write_incidents(recipe, Timeline {}, window, piece => output.extend(piece))
+  output.into_text_lossy()
+}
+
 test "an incident that crosses midnight is listed once, in any window that it touches" {
   var original = examples.traffic()
   original.values[143..145].copy_from([4000, 3000])
@@ -11,9 +17,9 @@ test "an incident that crosses midnight is listed once, in any window that it to
   }
 
   header = "series,first,last,samples,min,max\n"
-  expect incident_list(recipe, Timeline {}, Window.of_day(each(0, 1)))
+  expect incident_list(recipe, Window.of_day(each(0, 1)))
     == header + "requests,85800,86400,2,3000,4000\n"
-  expect incident_list(recipe, Timeline {}, Window.of_day(4)) == header
+  expect incident_list(recipe, Window.of_day(4)) == header
   expect overview(recipe).lines()[1].words().list() == ["requests", "count", "720", "2", "0"]
 }
 

@@ -36,3 +36,38 @@ test "a sample can be moved to the first or last second of the years 0 to 9999, 
   expect Timeline(recipe_at([[last - 60], [last]]), times.latest).weeks == 1000
   expect Timeline(recipe_at([[last - 60], [last + 1]]), times.latest) fails Invalid { .. }
 }
+
+test "the first and last days are whole if any series has a sample in their outer hours" {
+  (start, first) = each((0, 0), (times.hour - 1, 0), (times.hour, 1), (-1, 0))
+  (end, last) = each((-1, 9), (-times.hour, 9), (-times.hour - 1, 8), (0, 9))
+  recipe = recipe_at([[5 * times.day, 10 * times.day + end], [start, 6 * times.day]])
+  expect Timeline(recipe, none, true) == Timeline { looped: Loop { first, last } }
+}
+
+test "a loop needs seven whole days, with or without samples" {
+  expect Timeline(recipe_at([[0, 7 * times.day - 1]]), none, true) succeeds
+  expect Timeline(recipe_at([[-1, 7 * times.day]]), times.latest, true) succeeds
+  moments = each<List<Time>>([], [0], [times.hour, 7 * times.day - 1], [0, 6 * times.day])
+  expect Timeline(recipe_at([moments]), none, true) fails Invalid { .. }
+}
+
+test "a loop ends on the last second of its last whole day" {
+  recipe = recipe_at([[0, 7 * times.day + times.hour]])
+  expect Timeline(recipe, 7 * times.day - 1, true).weeks == 0
+  expect Timeline(recipe, 7 * times.day, true).weeks == 1
+}
+
+test "a loop's move is refused for a whole day's sample, and not for a partial day's" {
+  start = times.earliest + 1000 * times.week
+  goal = times.earliest + times.week - 1
+  partial = recipe_at([[start - 1, start, start + times.week - 1]])
+  expect Timeline(partial, goal, true).weeks == -1000
+  whole = recipe_at([[start - times.day, start, start + times.week - 1]])
+  expect Timeline(whole, goal, true) fails Invalid { .. }
+}
+
+test "with 16 whole days, the day after them shows the third, and the day before the fourteenth" {
+  passes = Timeline { looped: Loop { first: 1, last: 16 } }.passes_in(Window.of_days(0, 17))
+  expect passes.map(pass => pass.recorded_in(Window.of_days(0, 17)))
+    == [Window.of_day(14), Window.of_days(1, 16), Window.of_day(3)]
+}

@@ -58,6 +58,10 @@ pub fn Window.of_day(number: DayNumber) -> Window {
   Window { from: number * day, to: (number + 1) * day }
 }
 
+pub fn Window.of_days(first: DayNumber, last: DayNumber) -> Window {
+  Window { from: first * day, to: (last + 1) * day }
+}
+
 pub fn Window.within(self, other: Window) -> Window {
   Window { from: max(@from, other.from), to: min(@to, other.to) }
 }
