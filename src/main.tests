@@ -3,6 +3,7 @@ import random
 import server/scenarios {
   CommandResult, check_all_or_nothing, check_concurrent, read_file, run_command,
 }
+import ./calendars { Beat, Unmoved }
 import ./examples { Pace }
 import ./rare_events { Clumps }
 
@@ -439,6 +440,43 @@ test "a looped window is the same whenever it's asked for" with scenarios {
     expect first.lines().size == 1 + 30 * 24
     scenarios.move_clock(24h * 10)
     expect run_command("{command} --from now-40d --to now-10d").stdout == first
+  })
+}
+
+test "any move or loop prints what a plain version does, whichever series is picked" (
+  seed: u32,
+  beat: Beat,
+) with scenarios {
+  recipe = recipe_files.encode(calendars.drawn_recipe(seed, beat))
+  scenarios.run(main, autostart: false, files: [("r", recipe)], () => {
+    unmoved = Unmoved {
+      rows: rows_of(run_command("restore r").stdout),
+      incidents: rows_of(run_command("incidents r").stdout),
+    }
+
+    var rng = random.new(seed)
+    for (is_moved, is_loop) in [(true, false), (false, true), (true, true)] {
+      // Times are often at a midnight or a second to either side, where the rules turn.
+      [goal, start, end] = List.filled_by(3, _ => {
+        (rng.below(90) - 45) * times.day + [-1, 0, 1, rng.below(times.day)][rng.below(4)]
+      }) else panic("there are three")
+
+      (from, to, name) = (min(start, end), max(start, end), ["a", "b", "c"][rng.below(3)])
+      options = "--from={from} --to={to} --series {name}"
+        + (if is_moved { " --until={goal}" } else { "" })
+        + (if is_loop { " --loop" } else { "" })
+
+      calendar = unmoved.calendar(if is_moved { goal } else { none }, is_loop) else {
+        expect run_command("restore r {options}")
+          == refusal(2, "--loop needs at least seven whole days of history")
+        continue
+      }
+
+      (samples, incidents) = calendar.lines(unmoved, name, from, to)
+      expect run_command("restore r {options}") == CommandResult { stdout: "t,{name}\n{samples}" }
+      expect run_command("incidents r {options}")
+        == CommandResult { stdout: "series,first,last,samples,min,max\n{incidents}" }
+    }
   })
 }
 
