@@ -1,11 +1,13 @@
 #!/usr/bin/env python3
 """Runs each command of the built program, $PROGRAM, on the fullest days that there can be: a sample
-in every second, with the largest counts and gauges. Then packs the largest rare events."""
+in every second, with the largest counts and gauges. Then packs the largest rare events, and loops
+the fullest week, and a small one over all of the years 0 to 9999."""
 import os
 import random
 import subprocess
 
 DAY, DAYS = 86400, 4
+EARLIEST, LATEST = -62_167_219_200, 253_402_300_799
 MAX_COUNT, MAX_VALUE = 10**14, 10**18 - 1
 
 
@@ -46,3 +48,22 @@ with open("rare.csv", "w") as file:
 said = run("pack", "rare.csv", "-o", "rare.recipe", stderr=subprocess.STDOUT)
 assert "many misses the bound" in said and "few is kept exactly" in said, said
 assert [int(line.split(",")[2]) for line in run("restore", "rare.recipe").splitlines()[1:]] == few
+
+# The fullest week, across a seam at the far end of the calendar. It begins on a Thursday.
+with open("week.csv", "w") as file:
+    file.write("time,count\n")
+    file.writelines(f"{second},{counts[second % len(counts)]}\n" for second in range(7 * DAY))
+
+run("pack", "week.csv", "-o", "week.recipe")
+recorded = [line.split(",")[1] for line in run("restore", "week.recipe").splitlines()[1:]]
+start = (LATEST + 1) - 3 * DAY
+looped = run("restore", "week.recipe", "--until=0001-01-01", "--loop", f"--from={start}", f"--to={LATEST}")
+assert looped.splitlines()[1:] == [f"{second},{recorded[second % (7 * DAY)]}" for second in range(start, LATEST)]
+
+# The most seams that there can be, with a sample and an incident between each two.
+hours = "".join(f"{3600 * hour},{9 if hour == 50 else 1},{7 if hour == 50 else ''}\n" for hour in range(7 * 24))
+run("pack", "-", "-o", "small.recipe", input="time,spiky,lone\n" + hours)
+always = ["small.recipe", "--loop", f"--from={EARLIEST}", f"--to={LATEST}"]
+moments = range(EARLIEST + (50 * 3600 - EARLIEST) % (7 * DAY), LATEST, 7 * DAY)
+assert run("restore", *always, "--series=lone").splitlines()[1:] == [f"{moment},7" for moment in moments]
+assert run("incidents", *always).splitlines()[1:] == [f"spiky,{moment},{moment},1,9,9" for moment in moments]
