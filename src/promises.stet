@@ -4,6 +4,7 @@ import ./bounds { Verdict }
 import ./metrics
 import ./packing
 import ./recipes { Series }
+import ./timelines { Pass, Timeline }
 import ./times { DayNumber, Time, Window }
 
 // Rule 1. Two windows agree on each moment that they share: on whether it has a sample, on its
@@ -18,6 +19,28 @@ pub proof fn overlapping_requests_agree(
   claim if series.restore(first) returns one {
     if series.restore(second) returns other { one.at(moment) == other.at(moment) }
   }
+}
+
+// Rule 1, for a move or a loop. Two windows take a moment that they share from the same recorded
+// moment. By `a_pass_shows_what_was_recorded`, both then have what it has unmoved.
+pub proof fn moved_requests_agree(
+  timeline: Timeline,
+  first: Window,
+  second: Window,
+  one: Pass,
+  other: Pass,
+  moment: Time,
+) {
+  require one.shown.has(moment), other.shown.has(moment)
+  claim if timeline.passes_in(first) returns ones {
+    if timeline.passes_in(second) returns others {
+      if ones.has(one) and others.has(other) { one.weeks == other.weeks }
+    }
+  }
+
+  spec number = times.day_of(moment)
+  prove one.shown.touches(number) and other.shown.touches(number)
+  timelines.shows_one_day(timeline, number, number - 7 * one.weeks, number - 7 * other.weeks)
 }
 
 // A window has no moment twice or out of order, and none from outside it.
@@ -154,5 +177,40 @@ pub proof fn exact_series_come_back_whole(
     prove day.flags()[at - start] == (original.values[at] != 0)
     prove if original.values[at] != 0 { day.incident_at(at - start) == original.values[at] }
     prove series.layout.is_quiet[times.hour_of(moment)]
+  }
+}
+
+// Rule 12. A pass that shows a moment takes its whole day from one recorded day on the same
+// weekday, which is the one that the timeline calls for. Nothing here depends on a series.
+pub proof fn a_day_is_one_recorded_day(timeline: Timeline, window: Window, moment: Time) {
+  spec number = moment.floor_div(86_400)
+  claim every pass in timeline.passes_in(window) {
+    if pass.shown.has(moment) {
+      spec recorded = (moment - pass.shift()).floor_div(86_400)
+      timeline.shows(number, recorded)
+        and (number - recorded) % 7 == 0
+        and pass.shift() == (number - recorded) * 86_400
+        and pass.shown.has(number * 86_400)
+        and pass.shown.has(number * 86_400 + 86_399)
+    }
+  }
+}
+
+// Rule 12. Each moment of a pass has what it has unmoved: its gap or value, and whether that's an
+// incident's.
+pub proof fn a_pass_shows_what_was_recorded(
+  series: Series,
+  pass: Pass,
+  window: Window,
+  recorded: Time,
+) {
+  spec moment = recorded + pass.weeks * times.week
+
+  require series.is_sound(), pass.shown.has(moment), window.has(moment)
+
+  claim if pass.recorded_in(window) returns part {
+    if series.restore(part) returns shown {
+      if series.restore(Window {}) returns unmoved { shown.at(recorded) == unmoved.at(recorded) }
+    }
   }
 }

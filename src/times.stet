@@ -68,6 +68,10 @@ pub fn Window.within(self, other: Window) -> Window {
 
 // Returns the window that many seconds later, as far as it's then in the years 0 to 9999.
 pub fn Window.moved(self, seconds: Int) -> Window {
+  claim every moment: Int {
+    result.has(moment) == (earliest <= moment <= latest and @has(moment - seconds))
+  }
+
   from = Time.of(max(@from + seconds, earliest)) else return Window { to: earliest }
   Window { from, to: min(@to + seconds, latest + 1) }
 }
