@@ -40,7 +40,6 @@ pub proof fn moved_requests_agree(
 
   spec number = times.day_of(moment)
   prove one.shown.touches(number) and other.shown.touches(number)
-  timelines.shows_one_day(timeline, number, number - 7 * one.weeks, number - 7 * other.weeks)
 }
 
 // A window has no moment twice or out of order, and none from outside it.

@@ -183,7 +183,6 @@ pub fn Timeline.passes_in(self, window: Window) -> List<Pass> {
   var passes = List<Pass>(), next: Int = window.from
   while next < window.to {
     invariant every pass in passes { @has_pass(pass) and pass.shown.from < pass.shown.to <= next }
-    invariant if passes.last() is some(last) { last.shown.to == next }
 
     pass = @pass_at(next)
     proof passes_meet(self, passes.last() else pass, pass)

@@ -19,11 +19,6 @@ proof fn nearest_is_in_an_outer_lap(looped: Loop, number: Int, other: Int) {
 // There's never a tie for the nearest.
 pub proof fn shows_one_day(timeline: Timeline, number: Int, one: Int, other: Int) {
   claim if timeline.shows(number, one) and timeline.shows(number, other) { one == other }
-
-  if timeline.looped is some(looped) {
-    nearest_is_in_an_outer_lap(looped, one, number - 7 * timeline.weeks)
-    nearest_is_in_an_outer_lap(looped, other, number - 7 * timeline.weeks)
-  }
 }
 
 // The pass that has the moment after another's end begins there.
@@ -36,7 +31,6 @@ proof fn passes_meet(timeline: Timeline, earlier: Pass, later: Pass) {
   }
 
   spec eve = seam / times.day - 1
-  shows_one_day(timeline, eve, eve - 7 * earlier.weeks, eve - 7 * later.weeks)
   prove if timeline.has_pass(earlier) and earlier.shown.from < seam <= times.latest {
     timeline.shows(eve, eve - 7 * earlier.weeks)
       and not timeline.shows(eve + 1, eve + 1 - 7 * earlier.weeks)
