@@ -41,6 +41,36 @@ Build it with `stet release -o out/recipe`, and put out/ on your PATH.
 *Jitter* is the standard deviation of ordinary samples around the trend and rhythms, and
 *persistence* is how each one's jitter correlates with the next one's.
 
+## On the demo's own dates
+A recipe only has the dates when it was recorded. This shows the last 30 days, whenever it's run,
+for a demo that closes at the end of March 2027:
+
+    $ recipe restore demo.recipe --until 2027-04-01 --loop --from now-30d --to now
+
+`restore` and `incidents` take both options, on any saved recipe. `--from`, `--to` and every printed
+time are then in moved dates.
+
+**`--until TIME` moves the history** by whole weeks, so weekdays and hours are kept. It takes the
+earliest position in which the last sample of any series is at or after TIME, and cuts nothing off.
+TIME can't be `now`, or the charts would jump as the clock moved on. A move that puts a sample
+outside the years 0 to 9999 is refused.
+
+**`--loop` repeats the history** in both directions, and needs both `--from` and `--to`.
+- It uses only whole UTC days, and needs seven. The first day is whole if any series has a sample in
+  its first hour, and the last if any has one in its last hour. For `--until`, the history then ends
+  on the last second of the last whole day.
+- Each whole day is shown in its own place. Any other day shows the nearest one that's a multiple of
+  the loop's length away, which is the most whole weeks that fit in the whole days.
+- A *seam* is a midnight where the next day shown isn't the next day recorded. Nothing is smoothed
+  there, so a trend starts over at a seam. Setting `--until` to when the demo closes keeps the next
+  seam after it. The one before is where the whole days begin, so record enough to cover the demo
+  and what its charts look back on, and a week more.
+- An incident is listed each time that it's shown. It stops at a seam, and its times, samples, min
+  and max are those of the part that's shown.
+
+`compare` and `restore --compare` take `--until`, with the original CSV as it was recorded, and give
+the figures of the same samples unmoved. They refuse `--loop`.
+
 ## Input and options
 The CSV has a header, a column of times, and a column for each series. Times are RFC 3339, Unix
 seconds or `2026-03-01 09:30` in UTC, and rise in regular steps of a second or more. Rows may be
@@ -53,6 +83,8 @@ missing, and cells may be empty or NaN. Give rates, not counters that only ever 
 - `--gauge NAME` says that a series of whole numbers isn't a count, so its totals needn't be kept.
 - `--seed N` picks other jitter.
 - `--from`, `--to` and `--series` select what to restore, compare or list. `--to` is exclusive.
+  `--from` and `--to` also take `now`, alone or with one offset, as in `now-30d` or `now+2h`. The
+  units are `s`, `m`, `h`, `d` and `w`.
 
 The exit code is 1 if a comparison finds an incident or a total wrong, 2 for bad input or options,
 and 3 if a file can't be read or written. `pack` refuses to save over the metrics that it's reading,
@@ -66,9 +98,10 @@ On four cores, with the demo's five series over 90 days:
 | minute | 5.8 MB | 2.6 KB | 0.3 s | 0.01 s |
 | second | 331 MB | 47 KB | 4 s, in 2.4 GB of memory | 0.4 s |
 
-A window regenerates only the days that it touches. Each sample of an incident takes a few bits, and
-each gap about two bytes, so a series that's riddled with either makes a larger recipe. The file's
-format is in src/recipe_files.stet, and src/noise.stet says how noise can start anywhere.
+A window regenerates only the days that it touches, even centuries away in a loop. Each sample of an
+incident takes a few bits, and each gap about two bytes, so a series that's riddled with either
+makes a larger recipe. The file's format is in src/recipe_files.stet, and src/noise.stet says how
+noise can start anywhere.
 Recipes in version 1 of the format are still read, but keep their old charts until they're repacked.
 
 ## How close the charts are
@@ -161,6 +194,13 @@ steps return. That they don't crash, or refuse a good file, is only tested, exce
   5,000 nonzero ones. Any other is marked with just the bounds on rare events that its final recipe
   is measured to miss, and it misses none unless it has more nonzero samples than that.
 
+**Proved of a move or a loop,** in src/timelines.stet and src/promises.stet:
+- Given the first and last samples, the whole days are the ones described above, and `--until` takes
+  the earliest position that reaches its time.
+- Each day of a window is taken from just one recorded day, on the same weekday: the one that those
+  rules call for, whatever the window. The window is only split at seams.
+- Each moment then has the gap or the value that it has unmoved, and is an incident's if it was.
+
 **Proved of the numbers that go in,** in src/numbers.stet, src/metrics.stet and src/choices.stet:
 - A cell that's accepted becomes the number that it spells. If digits don't fit, it's cut toward
   zero by less than one last place, and the series is marked as cut. Later cells keep that true.
@@ -177,6 +217,9 @@ totals. It also checks that the times rise and lie on the series' step, which th
   `--error` is for. test/exact.py checks the results against the file's own text.
 - Picking the `--series`, and merging and printing the rows. Drawn requests, on series with
   different gaps, are compared with the whole output.
+- For a move or a loop: finding the first and last samples among all the series, printing the moved
+  times and cutting incidents at seams. Drawn requests are compared with a plain version, in
+  src/calendars.tests. Reading `now`, refusing a move and moved comparisons have example tests.
 - Which samples are incidents, the list of them, and the comparison's statistics. The proofs would
   hold of a recipe that had no incidents at all.
 - That `pack` doesn't overwrite the metrics, and that lost output is reported, in test/files.py.
