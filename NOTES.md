@@ -1,15 +1,21 @@
 # Notes
 
 ## Open questions about the spec
-None.
+- What should `--step` do when `--from` or `--to` falls inside a step, as `now` nearly always does?
+  The ticket doesn't say. Adding up just the part that's in the window would give one row different
+  values in two requests, against rule 1. So a row always has its whole step, and the window picks
+  rows by their dates: `--step 1h --from 09:30 --to 11:30` gives 10:00 and 11:00, and the last has
+  the samples up to 12:00. Should the row for 09:00 be shown too, or the one for 11:00 held back?
 
 ## Rules that must always hold
-1. With the same `--until` and `--loop`, two requests that overlap give me the same values for the
-   moments that they share, whichever series they pick and whenever I run them.
-2. Each sample of an incident comes back at its own time, within the error that I chose.
+1. With the same `--until`, `--loop` and `--step`, two requests that overlap give me the same values
+   for the moments that they share, whichever series they pick and whenever I run them.
+2. Each sample of an incident comes back at its own time, within the error that I chose. With
+   `--step`, it's then added or averaged like any other.
 3. My counts come back as whole numbers, and never negative.
-4. Each day of a count adds up to exactly what it did.
-5. I get a value for just the moments that had one, and never one outside the original's range.
+4. Each day of a count adds up to exactly what it did, and so do its rows with `--step`.
+5. I get a value for just the moments that had one, and never one outside the original's range. With
+   `--step`, I get one for just the steps that had one, and only a count's sum may be above the range.
 6. The charts look like mine: the same rhythms and trend, and jitter as wide and as persistent, to
    within the bounds that README.md gives for each kind of series.
 7. A damaged recipe is refused, and never turned into wrong charts.
@@ -20,6 +26,7 @@ None.
 11. A series that `pack` says it kept exactly comes back with every sample as it was.
 12. Every day that I'm shown is one recorded day on the same weekday, the same one for all series,
     with the samples, incidents and total that it has unmoved. Rules 2, 4 and 5 are about that day.
+13. With `--step`, a gauge's cell is never below its step's lowest sample or above its highest.
 
 ## Other rules
 - A day runs from midnight to midnight in UTC.
@@ -30,6 +37,7 @@ None.
 - A window may reach past the recorded history, but without `--loop` it's empty there.
 - `now` is the clock's time, rounded down to a second. An offset that takes it outside the years 0
   to 9999 is refused.
+- A step's length may have leading zeros, as in `05m`, but no sign.
 - A recipe with no samples has no end, so `--until` leaves it as it is.
 - With `--loop`, a move is only refused for the whole days' samples, in their own place. The partial
   days aren't shown, so it doesn't matter where they would land.
