@@ -140,3 +140,39 @@ pub const sessions: List<Int> = [
   48, 45, 42, 45, 44, 46, 45, 44, 45, 45, 45, 44, 49, 48, 52, 49, 51, 50, 51, 51, 54, 57, 57, 55,
   54, 56, 58,
 ]
+
+// Eight days of orders by the quarter hour, without the hour from noon on the third.
+pub const quarterly_orders: List<Int> = [
+  35, 39, 26, 45, 50, 29, 25, 24, 21, 45, 55, 38, 23, 34, 53, 54, 43, 37, 31, 26, 36, 33, 21, 36,
+  37, 32, 30, 39, 38, 43, 25, 58, 41, 44, 52, 35, 31, 35, 50, 37, 25, 55, 39, 20, 38, 56, 39, 52,
+  32, 46, 47, 58, 38, 47, 48, 30, 34, 39, 36, 22, 25, 22, 49, 37, 53, 54, 50, 41, 29, 32, 24, 46,
+  32, 48, 37, 31, 42, 47, 57, 40, 55, 32, 40, 26, 23, 34, 37, 57, 59, 35, 27, 41, 31, 38, 49, 21,
+  22, 42, 25, 38, 40, 21, 40, 38, 40, 29, 46, 59, 24, 38, 59, 32, 48, 38, 28, 36, 44, 58, 30, 41,
+  56, 20, 43, 22, 49, 30, 43, 43, 38, 56, 26, 48, 33, 47, 33, 27, 23, 23, 23, 30, 58, 29, 58, 22,
+  54, 51, 57, 35, 40, 22, 27, 53, 38, 46, 32, 50, 32, 35, 48, 46, 51, 22, 34, 46, 48, 35, 47, 33,
+  51, 32, 22, 22, 36, 36, 35, 53, 33, 34, 46, 36, 29, 40, 23, 40, 56, 27, 56, 45, 22, 51, 44, 25,
+  47, 33, 56, 30, 41, 38, 50, 40, 46, 53, 33, 37, 41, 45, 51, 24, 37, 32, 22, 45, 59, 28, 37, 23,
+  30, 49, 56, 50, 45, 44, 33, 20, 33, 30, 20, 59, 36, 27, 45, 44, 34, 55, 23, 32, 30, 58, 41, 55,
+  50, 53, 48, 21, 25, 22, 58, 27, 51, 55, 36, 58, 28, 22, 43, 25, 53, 20, 39, 42, 24, 25, 54, 49,
+  44, 33, 39, 44, 34, 51, 45, 26, 24, 27, 59, 43, 52, 47, 46, 48, 24, 32, 39, 50, 47, 27, 55, 30,
+  43, 30, 31, 29, 40, 51, 41, 36, 54, 20, 30, 20, 39, 27, 54, 27, 51, 58, 50, 53, 24, 53, 35, 46,
+  38, 42, 34, 31, 20, 23, 59, 40, 54, 49, 56, 39, 52, 48, 59, 59, 48, 45, 29, 36, 58, 43, 41, 28,
+  47, 25, 58, 29, 59, 31, 38, 43, 32, 56, 42, 59, 25, 24, 45, 31, 41, 43, 40, 31, 39, 21, 58, 21,
+  53, 25, 42, 26, 30, 31, 57, 51, 56, 24, 27, 31, 50, 34, 59, 39, 45, 58, 35, 51, 34, 39, 43, 34,
+  40, 54, 53, 48, 45, 52, 45, 40, 38, 48, 46, 57, 20, 36, 31, 54, 49, 55, 59, 43, 45, 44, 59, 21,
+  29, 52, 24, 49, 42, 58, 39, 25, 36, 50, 34, 50, 58, 24, 29, 35, 24, 39, 28, 23, 30, 45, 57, 59,
+  55, 54, 36, 21, 53, 35, 30, 26, 33, 22, 40, 25, 27, 37, 23, 38, 59, 31, 29, 46, 28, 25, 55, 43,
+  20, 55, 29, 52, 46, 29, 33, 39, 50, 52, 24, 44, 30, 30, 36, 52, 45, 54, 39, 45, 41, 30, 44, 23,
+  47, 21, 37, 21, 39, 29, 25, 30, 27, 58, 20, 34, 34, 55, 20, 50, 54, 31, 48, 44, 41, 31, 53, 57,
+  32, 26, 50, 59, 42, 39, 46, 58, 22, 33, 36, 57, 57, 39, 50, 41, 25, 35, 40, 26, 22, 58, 40, 53,
+  50, 42, 25, 31, 22, 51, 53, 54, 58, 35, 22, 32, 24, 41, 58, 28, 39, 27, 52, 52, 20, 24, 34, 59,
+  37, 59, 21, 22, 20, 50, 29, 33, 43, 35, 42, 39, 44, 58, 45, 22, 31, 46, 51, 24, 52, 52, 39, 55,
+  38, 33, 47, 40, 31, 33, 21, 50, 47, 37, 41, 46, 46, 40, 59, 33, 36, 37, 52, 25, 21, 45, 36, 58,
+  38, 28, 59, 40, 25, 30, 59, 25, 33, 36, 33, 51, 27, 41, 20, 49, 56, 33, 30, 25, 35, 53, 26, 27,
+  40, 38, 56, 57, 29, 24, 31, 21, 31, 33, 36, 22, 57, 40, 41, 58, 43, 30, 30, 33, 23, 23, 30, 23,
+  36, 51, 26, 32, 28, 45, 50, 58, 54, 51, 54, 40, 43, 47, 45, 22, 22, 31, 29, 42, 34, 38, 35, 43,
+  56, 32, 59, 42, 44, 43, 54, 27, 34, 32, 42, 31, 54, 33, 21, 21, 27, 32, 38, 40, 54, 51, 22, 39,
+  45, 30, 28, 44, 59, 49, 42, 42, 20, 48, 28, 48, 21, 46, 33, 27, 41, 38, 58, 55, 23, 25, 50, 30,
+  53, 23, 31, 59, 35, 58, 41, 58, 21, 21, 44, 47, 34, 57, 28, 59, 22, 28, 31, 58, 38, 34, 47, 40,
+  54, 43, 30, 42, 54, 56, 42, 36, 58, 41, 54, 22, 54, 29, 43, 56, 32, 51, 50, 27,
+]

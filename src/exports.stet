@@ -2,34 +2,52 @@
 import csv
 import parallel
 import ./numbers
-import ./recipes { Recipe }
+import ./recipes { Recipe, Series }
+import ./steps { Column }
 import ./timelines { Timeline }
 import ./times { DayNumber, Time, Window }
 
 // This many days are regenerated side by side, and written before the next are begun.
 const days_at_once = 16
 
-// Passes the CSV to `add` in pieces. A moment gets a row if any series has a sample then.
-pub fn write_samples<E>(recipe: Recipe, timeline: Timeline, window: Window, add: fn([u8]) fails E) {
+// Passes the CSV to `add` in pieces. A moment or a step gets a row if any series has a sample then.
+pub fn write_samples<E>(
+  recipe: Recipe,
+  timeline: Timeline,
+  window: Window,
+  step: steps.Length?,
+  add: fn([u8]) fails E,
+) {
   add(csv_row([recipe.time_column] + recipe.series.map(series => series.name)))
   for pass in timeline.passes_in(window) {
-    write_rows(recipe, pass.recorded_in(window), pass.shift(), add)
+    write_rows(recipe, pass.recorded_in(window), pass.shift(), step, add)
   }
 }
 
-fn write_rows<E>(recipe: Recipe, window: Window, shift: Int, add: fn([u8]) fails E) {
+fn write_rows<E>(
+  recipe: Recipe,
+  window: Window,
+  shift: Int,
+  step: steps.Length?,
+  add: fn([u8]) fails E,
+) {
   var day_numbers: List<DayNumber> =
     recipe.series.flat_map(series => series.days_in(window).map(day => day.number))
   day_numbers.sort()
   day_numbers.dedup()
   for batch in day_numbers.chunks(days_at_once) {
-    for rows in parallel.map(
-      batch,
-      number => rows_in(recipe, window.within(Window.of_day(number)), shift),
-    ) {
-      add(rows)
-    }
+    pieces = parallel.map(batch, number => {
+      rows_of(recipe, recipe.series.map(series => column_on(series, number, window, step)), shift)
+    })
+
+    for rows in pieces { add(rows) }
   }
+}
+
+fn column_on(series: Series, number: DayNumber, window: Window, step: steps.Length?) -> Column {
+  if step is some(length) { return steps.column_on(series, number, window, length) }
+  samples = series.restore(window.within(Window.of_day(number)))
+  Column { moments: samples.moments, values: samples.values }
 }
 
 pub fn csv_row(cells: [Text]) -> Text {
@@ -38,9 +56,8 @@ pub fn csv_row(cells: [Text]) -> Text {
   writer.take_text()
 }
 
-// Returns the rows that were recorded in the window, dated `shift` seconds later.
-fn rows_in(recipe: Recipe, window: Window, shift: Int) -> List<u8> {
-  columns = recipe.series.map(series => series.restore(window))
+// Merges a column for each series into rows, dated `shift` seconds later.
+fn rows_of(recipe: Recipe, columns: [Column], shift: Int) -> List<u8> {
   var output = List<u8>(), clock = times.Writer(recipe.time_style)
   var positions = List.filled(columns.size, 0)
   while next_moment(columns, positions) is some(moment) {
@@ -59,7 +76,7 @@ fn rows_in(recipe: Recipe, window: Window, shift: Int) -> List<u8> {
   output
 }
 
-fn next_moment(columns: [recipes.Samples], positions: [Int]) -> Time? {
+fn next_moment(columns: [Column], positions: [Int]) -> Time? {
   var earliest = Int.max_value()
   for i, column in columns {
     if column.moments.get(positions[i]) is some(moment) { earliest = min(earliest, moment) }

@@ -8,6 +8,7 @@ import ./exports
 import ./metrics { Invalid, Metrics }
 import ./recipe_files
 import ./recipes { Recipe }
+import ./steps
 import ./summaries
 import ./timelines { Timeline }
 import ./times { Time, Window }
@@ -37,10 +38,11 @@ data Selection {
 
 data Restore {
   compare: cli.FileOrDash?,  // also compare with the original, on standard error
+  step: Text?,               // print one row for each step of this length, as in 5m, 1h or 1d
 }
 
 Command is cli.Cli
-Restore is cli.Cli { compare as "--compare METRICS" }
+Restore is cli.Cli { compare as "--compare METRICS", step as "--step LENGTH" }
 
 Pack is cli.Cli {
   out as "-o --out RECIPE", errors as "--error AMOUNT", gauges as "--gauge NAME"
@@ -101,6 +103,7 @@ fn run(command: Command) {
 
 fn restore(file: cli.File, selection: Selection, options: Restore) {
   if options.compare is not none { selection.check_comparable() }
+  step = options.step.map(text => parse_step(text))
   (recipe, timeline, window) = select(file, selection)
   report = options.compare.map(
     original => comparisons.report(
@@ -109,7 +112,7 @@ fn restore(file: cli.File, selection: Selection, options: Restore) {
       timeline.unmoved(window),
     )
   )
-  io.with_stdout(add => exports.write_samples(recipe, timeline, window, add))
+  io.with_stdout(add => exports.write_samples(recipe, timeline, window, step, add))
   if report is some(found) {
     if Stderr.write(found.text) is :failed(_) { fail LostComparison {} }
     if not found.keeps_promises { fail BrokenPromise {} }
@@ -219,6 +222,15 @@ fn parse_until(text: Str) -> Time {
   }
 
   parse_time("--until", text)
+}
+
+fn parse_step(text: Str) -> steps.Length {
+  seconds = times.parse_length(text) else fail Invalid {
+    message: "--step takes a whole number and s, m, h or d, as in 1h, not {text}",
+  }
+
+  steps.Length.of(seconds)
+    else fail Invalid { message: "--step has to divide a day evenly, and {text} doesn't" }
 }
 
 fn parse_time(option: Str, text: Str) -> Time {

@@ -82,7 +82,7 @@ const rare_events: [u8] = embed "../test/rare_events.recipe"
 
 fn checksum_of_samples(file: [u8]) -> u32 {
   var checksum = u32(0)
-  exports.write_samples(decode(file), Timeline {}, Window {}, piece => {
+  exports.write_samples(decode(file), Timeline {}, Window {}, none, piece => {
     checksum = crc.crc32(checksum, piece)
   })
 

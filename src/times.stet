@@ -125,17 +125,21 @@ pub fn parse_relative(text: [u8], now: Moment) -> Time? {
   Time.of(now.seconds() + if offset.is_empty() { 0 } else { try parse_offset(offset) })
 }
 
-// Reads a sign, a whole number and a unit, as seconds.
+// Reads a sign and a length, as seconds.
 fn parse_offset(text: [u8]) -> i128? {
-  if text.size < 2 { return none }
-  sign = match text[0] {
+  sign = match try text.first() {
     '+' => 1
     '-' => -1
     else => return none
   }
 
-  count = try text[1..text.size - 1].parse_digits(10)
-  i128(count) * sign * try seconds_in(text[text.size - 1])
+  sign * try parse_length(text[1..])
+}
+
+// Reads a whole number and a unit, as seconds.
+pub fn parse_length(text: [u8]) -> i128? {
+  unit = try seconds_in(try text.last())
+  i128(try text[..text.size - 1].parse_digits(10)) * unit
 }
 
 table seconds_in(unit: u8) -> Int? {
