@@ -4,6 +4,7 @@ import server/scenarios {
   CommandResult, check_all_or_nothing, check_concurrent, read_file, run_command,
 }
 import ./calendars { Beat, Unmoved }
+import ./charts
 import ./examples { Pace }
 import ./rare_events { Clumps }
 
@@ -623,6 +624,43 @@ test "a window that cuts a step doesn't change its row, or the comparison" with 
     expect run_command("restore r --step 1h --compare m.csv {options}") == CommandResult {
       stdout: "time,requests\n2026-03-04T10:00:00Z,330\n2026-03-04T11:00:00Z,40\n",
       stderr: run_command("restore r --compare m.csv {options}").stderr,
+    }
+  })
+}
+
+const step_lengths: List<Int> =
+  List.filled_by(86_400, i => i + 1).filter(length => 86_400 % length == 0)
+
+test "any step prints what a plain version does, in any window, move or loop" (
+  seed: u32,
+  pace: Pace,
+  requests: List<Request>,
+) with scenarios {
+  input = csv_of(patchy_rows(seed, pace), Column.all)
+  scenarios.run(main, autostart: false, () => {
+    expect run_command("pack - -o r", input).exit_code == 0
+    var rng = random.new(seed)
+    for request in requests.first_items(6) {
+      length = step_lengths[rng.below(step_lengths.size)]
+      move = ["", "--until=1970-01-20", "--loop", "--loop --until=1969-12-20"][rng.below(4)]
+      from = request.from.map(edge => edge.time(pace)) else time_of(-row_count, pace)
+      to = request.to.map(edge => edge.time(pace)) else time_of(2 * row_count, pace)
+      (first, end) = (min(from, to), max(from, to))
+      options = request.series.map(column => "--series {column.name}").join(" ")
+      stepped = run_command("restore r {move} --from={first} --to={end} {options} --step {length}s")
+
+      // A day more on each side has all the samples of any step that the window cuts.
+      around = run_command("restore r {move} --from={first - times.day} --to={end + times.day}")
+      if around.exit_code != 0 {
+        expect stepped == refusal(2, "--loop needs at least seven whole days of history")
+        continue
+      }
+
+      inside = charts.thinned(rows_of(around.stdout), [true, false, false], length)
+        .filter(row => row[0].to_int() is some(start) and first <= start < end)
+      expect stepped == CommandResult {
+        stdout: csv_of(inside, if request.series.is_empty() { Column.all } else { request.series }),
+      }
     }
   })
 }
