@@ -1,7 +1,7 @@
 #!/usr/bin/env python3
 """Runs each command of the built program, $PROGRAM, on the fullest days that there can be: a sample
-in every second, with the largest counts and gauges. Then packs the largest rare events, and loops
-the fullest week, and a small one over all of the years 0 to 9999."""
+in every second, with the largest counts and gauges, also by the shortest and longest steps. Then
+packs the largest rare events, and loops the fullest week, and a small one over the years 0 to 9999."""
 import os
 import random
 import subprocess
@@ -36,6 +36,15 @@ for column, original in [(1, counts), (3, events)]:
 assert "count,100000,100599,600,0,0" in run("incidents", "large.recipe").splitlines()
 assert run("compare", "large.recipe", "metrics.csv").count("daily totals: 4 of 4 exact") == 2
 
+# A day's count is nearly all that 64 bits hold, and the sum of its gauges is more.
+assert run("restore", "large.recipe", "--step=1s") == run("restore", "large.recipe")
+daily = []
+for start in range(0, DAYS * DAY, DAY):
+    count, gauge, event = (sum(int(row[i]) for row in rows[start : start + DAY]) for i in (1, 2, 3))
+    average = (2 * abs(gauge) + DAY) // (2 * DAY)
+    daily.append(f"{start},{count},{average if gauge > 0 else -average},{event}")
+assert run("restore", "large.recipe", "--step=1d").splitlines()[1:] == daily
+
 # Half a year by the minute, on a timer that no rhythm fits. One series has too many nonzero samples
 # to keep, and more events than fit in 64 bits. The other has the most that are kept exactly.
 MINUTES = range(183 * 1440)
@@ -60,10 +69,19 @@ start = (LATEST + 1) - 3 * DAY
 looped = run("restore", "week.recipe", "--until=0001-01-01", "--loop", f"--from={start}", f"--to={LATEST}")
 assert looped.splitlines()[1:] == [f"{second},{recorded[second % (7 * DAY)]}" for second in range(start, LATEST)]
 
+# The calendar's last step is whole, though no window reaches its last second, and none follows it.
+last_hour = LATEST + 1 - 3600
+total = sum(int(recorded[second % (7 * DAY)]) for second in range(last_hour, LATEST + 1))
+hourly = ["restore", "week.recipe", "--loop", "--step=1h", f"--to={LATEST}"]
+assert run(*hourly, f"--from={last_hour}").splitlines()[1:] == [f"{last_hour},{total}"]
+assert run(*hourly, f"--from={last_hour + 1}").splitlines()[1:] == []
+
 # The most seams that there can be, with a sample and an incident between each two.
 hours = "".join(f"{3600 * hour},{9 if hour == 50 else 1},{7 if hour == 50 else ''}\n" for hour in range(7 * 24))
 run("pack", "-", "-o", "small.recipe", input="time,spiky,lone\n" + hours)
 always = ["small.recipe", "--loop", f"--from={EARLIEST}", f"--to={LATEST}"]
 moments = range(EARLIEST + (50 * 3600 - EARLIEST) % (7 * DAY), LATEST, 7 * DAY)
 assert run("restore", *always, "--series=lone").splitlines()[1:] == [f"{moment},7" for moment in moments]
+by_day = run("restore", *always, "--series=lone", "--step=1d").splitlines()[1:]
+assert by_day == [f"{moment - 2 * 3600},7" for moment in moments]
 assert run("incidents", *always).splitlines()[1:] == [f"spiky,{moment},{moment},1,9,9" for moment in moments]

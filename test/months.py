@@ -7,7 +7,7 @@ import os
 import statistics
 import subprocess
 import sys
-from decimal import Decimal
+from decimal import ROUND_HALF_UP, Decimal
 
 DEMO = os.path.join(os.path.dirname(os.path.abspath(__file__)), "..", "demo", "make_metrics.py")
 ERRORS = {"requests": "10", "errors": "2", "latency_ms": "0.5", "cpu_percent": "1", "memory_mb": "5"}
@@ -70,6 +70,17 @@ assert len(found) < len(times) * len(ERRORS) / 200
 for name in COUNTS:
     assert all(row[name].isdigit() for row in restored), name
     assert daily_totals(restored, name) == daily_totals(original, name), name
+
+hourly = rows_from("restore", "demo.recipe", "--step", "1h")
+assert [row["time"] for row in hourly] == times[::60]
+for name in ERRORS:
+    if name in COUNTS:
+        assert daily_totals(hourly, name) == daily_totals(original, name), name
+        continue
+    for hour, row in enumerate(hourly):
+        samples = [Decimal(each[name]) for each in restored[60 * hour : 60 * hour + 60]]
+        assert min(samples) <= Decimal(row[name]) <= max(samples), (name, row["time"])
+        assert row[name] == str((sum(samples) / 60).quantize(samples[0], ROUND_HALF_UP)), (name, row["time"])
 
 for name in ERRORS:
     before, after = ([float(row[name]) for row in rows] for rows in (original, restored))
