@@ -4,6 +4,7 @@ import ./bounds { Verdict }
 import ./metrics
 import ./packing
 import ./recipes { Series }
+import ./steps
 import ./timelines { Pass, Timeline }
 import ./times { DayNumber, Time, Window }
 
@@ -210,6 +211,90 @@ pub proof fn a_pass_shows_what_was_recorded(
   claim if pass.recorded_in(window) returns part {
     if series.restore(part) returns shown {
       if series.restore(Window {}) returns unmoved { shown.at(recorded) == unmoved.at(recorded) }
+    }
+  }
+}
+
+// Rule 1, with --step. Two windows agree on each row that they share, wherever they cut its step.
+pub proof fn stepped_requests_agree(
+  series: Series,
+  number: DayNumber,
+  first: Window,
+  second: Window,
+  length: steps.Length,
+  moment: Time,
+) {
+  require series.is_sound(), first.has(moment), second.has(moment)
+  claim if steps.column_on(series, number, first, length) returns one {
+    if steps.column_on(series, number, second, length) returns other {
+      one.at(moment) == other.at(moment)
+    }
+  }
+
+  if steps.column_on(series, number, first, length) returns one {
+    if steps.column_on(series, number, second, length) returns other {
+      if series.restore(Window.of_day(number)) returns whole {
+        spec kind = series.layout.kind
+        steps.cell_is_settled(one, other, whole, kind, first, second, length, moment)
+        steps.cell_is_settled(other, one, whole, kind, second, first, length, moment)
+      }
+    }
+  }
+}
+
+// A day's steps are counted from its midnight, and end by the next.
+pub proof fn steps_keep_to_their_day(
+  series: Series,
+  number: DayNumber,
+  window: Window,
+  length: steps.Length,
+) {
+  require series.is_sound()
+  claim if steps.column_on(series, number, window, length) returns column {
+    every start in column.moments {
+      (start - number * 86_400) % length == 0
+        and number * 86_400 <= start
+        and start + length <= (number + 1) * 86_400
+    }
+  }
+}
+
+// Rule 4, with --step. A count's cells for a day add up to what the original's samples did.
+pub proof fn a_days_steps_add_up(
+  series: Series,
+  original: metrics.Series,
+  number: DayNumber,
+  window: Window,
+  length: steps.Length,
+) {
+  require series.is_sound(), packing.is_made_from(series, original), series.layout.kind is :count
+  require window.from <= number * 86_400, (number + 1) * 86_400 <= window.to
+  claim if steps.column_on(series, number, window, length) returns column {
+    column.values.sum() == total_on(original, number, original.values.size)
+  }
+
+  daily_totals_are_exact(series, original, number)
+  if series.restore(Window.of_day(number)) returns whole {
+    prove every moment in whole.moments { window.has(moment - moment.floor_mod(length)) } by {
+      steps.starts_on_its_day(moment, number, length)
+    }
+  }
+}
+
+// Rule 13. A gauge's cell is never below all of its step's samples, or above them all.
+pub proof fn an_average_is_among_its_samples(
+  series: Series,
+  number: DayNumber,
+  window: Window,
+  length: steps.Length,
+) {
+  require series.is_sound(), series.layout.kind is :gauge
+  claim if steps.column_on(series, number, window, length) returns column {
+    if series.restore(Window.of_day(number)) returns restored {
+      every i, start in column.moments {
+        spec values = steps.values_between(restored, start, start + length)
+        values.any(low => low <= column.values[i]) and values.any(high => high >= column.values[i])
+      }
     }
   }
 }
