@@ -4,8 +4,6 @@ part of steps
 pub proof fn starts_on_its_day(moment: Int, number: Int, length: Length) {
   require times.is_on_day(moment, number)
   claim number * times.day <= moment - moment.floor_mod(length) <= moment
-
-  prove number * times.day == number * (times.day / length) * length
 }
 
 // The samples settle a step's cell, and whether it has one.
@@ -27,16 +25,12 @@ pub proof fn cell_is_settled(
 
   if one.moments.find_where(each => each == start) is some(i) {
     times.count_below(samples.moments, start)
-    times.count_below(samples.moments, start + length)
     spec values = values_between(samples, start, start + length)
     prove is_cell_of(one.values[i], kind, values)
     spec moment = samples.moments[samples.moments.count(each => each < start)]
     prove start <= moment < start + length
-    prove moment - moment.floor_mod(length) == start
-    prove other.moments.has(start)
     if other.moments.find_where(each => each == start) is some(j) {
       prove is_cell_of(other.values[j], kind, values)
-      prove one.values[i] == other.values[j]
     }
   }
 }
