@@ -71,6 +71,26 @@ outside the years 0 to 9999 is refused.
 `compare` and `restore --compare` take `--until`, with the original CSV as it was recorded, and give
 the figures of the same samples unmoved. They refuse `--loop`.
 
+## Fewer rows for a long chart
+This shows the same last 30 days by the hour, in 720 rows and not 43,200:
+
+    $ recipe restore demo.recipe --until 2027-04-01 --loop --from now-30d --to now --step 1h
+
+**`--step LENGTH` prints one row for each step** in place of its samples. Only `restore` takes it, on
+any saved recipe, and `--compare` gives the same figures as without it. LENGTH is a whole number and
+`s`, `m`, `h` or `d`, and has to divide a day evenly, as `90m` and `1d` do.
+- Steps are counted from midnight UTC, and a row is dated at its step's start.
+- A count's cell is the sum of its samples, so it may be above the original's range. A gauge's is
+  their average, rounded to the series' places, with halves away from zero.
+- **A level in whole numbers, such as replicas, needs `--gauge` when it's packed,** or it's taken for
+  a count and added up.
+- An incident's samples count like any others, so a short spike is blunted.
+- Gaps are left out. A series with no sample in a step has an empty cell, and a row of only empty
+  cells isn't written.
+- `--from` and `--to` pick rows by their dates, and a row always has its whole step, so overlapping
+  requests still agree. By the hour, 09:30 to 11:30 gives the rows for 10:00 and 11:00, and the last
+  has the samples up to 12:00. So with `--to now`, the last row already has the rest of its step.
+
 ## Input and options
 The CSV has a header, a column of times, and a column for each series. Times are RFC 3339, Unix
 seconds or `2026-03-01 09:30` in UTC, and rise in regular steps of a second or more. Rows may be
@@ -80,7 +100,8 @@ missing, and cells may be empty or NaN. Give rates, not counters that only ever 
   average size of the series' samples that aren't wild. Put `NAME=` before it for one series. The
   default is 1%. A sample is *wild* if its size is more than 100 times the median size of the
   nonzero samples, which of two middle ones is the lower. Zeros count in the average.
-- `--gauge NAME` says that a series of whole numbers isn't a count, so its totals needn't be kept.
+- `--gauge NAME` says that a series of whole numbers isn't a count, so its totals needn't be kept,
+  and `--step` averages it.
 - `--seed N` picks other jitter.
 - `--from`, `--to` and `--series` select what to restore, compare or list. `--to` is exclusive.
   `--from` and `--to` also take `now`, alone or with one offset, as in `now-30d` or `now+2h`. The
@@ -201,6 +222,13 @@ steps return. That they don't crash, or refuse a good file, is only tested, exce
   rules call for, whatever the window. The window is only split at seams.
 - Each moment then has the gap or the value that it has unmoved, and is an incident's if it was.
 
+**Proved of a series' cells for a day with `--step`,** in src/steps.stet and src/promises.stet:
+- There's a cell for just the steps that have a sample and start in the window. They're counted from
+  the day's midnight, and end by the next.
+- Each is the sum or the rounded average of all of its step's samples, and two windows agree on it.
+- In a window that holds the whole day, a count's cells add up to what the original's samples did.
+- A gauge's cell is never below its step's lowest sample or above its highest.
+
 **Proved of the numbers that go in,** in src/numbers.stet, src/metrics.stet and src/choices.stet:
 - A cell that's accepted becomes the number that it spells. If digits don't fit, it's cut toward
   zero by less than one last place, and the series is marked as cut. Later cells keep that true.
@@ -220,6 +248,8 @@ totals. It also checks that the times rise and lie on the series' step, which th
 - For a move or a loop: finding the first and last samples among all the series, printing the moved
   times and cutting incidents at seams. Drawn requests are compared with a plain version, in
   src/calendars.tests. Reading `now`, refusing a move and moved comparisons have example tests.
+- For `--step`: picking a window's days, and moving, merging and printing the rows. Drawn requests
+  are compared with a plain version, in src/charts.tests. Reading LENGTH has example tests.
 - Which samples are incidents, the list of them, and the comparison's statistics. The proofs would
   hold of a recipe that had no incidents at all.
 - That `pack` doesn't overwrite the metrics, and that lost output is reported, in test/files.py.
