@@ -194,12 +194,13 @@ For example:
 - Jitter that tends to reverse at each sample comes back with no persistence, and not a negative one.
 
 ## How sure it is
-The proofs are about the steps between the CSV's cells and the regenerated samples, whenever those
-steps return. That they don't crash, or refuse a good file, is only tested, except where it says so.
+The proofs cover the work from a cell of the CSV to a regenerated sample, one series at a time.
+Splitting the file into cells before that, and making rows of the samples afterward, are only
+tested. The proofs don't rule out refusing a good file, or a crash anywhere but in the decoder.
 
 **Proved of any recipe that's accepted,** in src/promises.stet and src/recipe_files.stet:
-- Two windows of a series agree on each moment that they share, and neither has a moment twice, out
-  of order or from outside it.
+- Two windows agree on each moment that they share. A window's moments are in order, with none twice
+  and none from outside it.
 - A count is never negative.
 - Its checksum matches the rest of the file. And no file can make the decoder panic.
 
@@ -211,45 +212,47 @@ steps return. That they don't crash, or refuse a good file, is only tested, exce
   named as a gauge.
 - If a count is 0 in most samples and covers 14 days, then in each hour of the UTC day that never
   had an event, every sample that isn't an incident's comes back as 0.
-- A series that's marked as kept exactly comes back with every sample as it was, and has at most
-  5,000 nonzero ones. Any other is marked with just the bounds on rare events that its final recipe
-  is measured to miss, and it misses none unless it has more nonzero samples than that.
+- A series that's marked as kept exactly comes back with every sample as it was.
+- If `pack` finds that a series misses a bound on rare events, it keeps the series exactly or, with
+  more than 5,000 nonzero samples, marks it with each miss. Finding the misses is only tested.
 
 **Proved of a move or a loop,** in src/timelines.stet and src/promises.stet:
-- Given the first and last samples, the whole days are the ones described above, and `--until` takes
-  the earliest position that reaches its time.
-- Each day of a window is taken from just one recorded day, on the same weekday: the one that those
-  rules call for, whatever the window. The window is only split at seams.
-- Each moment then has the gap or the value that it has unmoved, and is an incident's if it was.
+- Given the first and last samples, the whole days and the move follow the rules given above for
+  `--loop` and `--until`.
+- Each day that's shown is the one recorded day that those rules call for, on the same weekday,
+  whatever the window.
+- That day has the same values, gaps and incident samples as when it's restored on its own date.
 
-**Proved of a series' cells for a day with `--step`,** in src/steps.stet and src/promises.stet:
-- There's a cell for just the steps that have a sample and start in the window. They're counted from
-  the day's midnight, and end by the next.
-- Each is the sum or the rounded average of all of its step's samples, and two windows agree on it.
-- In a window that holds the whole day, a count's cells add up to what the original's samples did.
-- A gauge's cell is never below its step's lowest sample or above its highest.
+**Proved of each day with `--step`,** in src/steps.stet and src/promises.stet:
+- Steps are counted from midnight, and none crosses the next midnight. A step has a cell just when
+  it has a sample and starts in the window.
+- A cell is the sum or the rounded average of all of its step's regenerated samples, and two windows
+  agree on it. So an hour's cell needn't be what the original had in that hour.
+- In a window that holds the whole day, a count's cells add up to the original day's total.
+- A gauge's cell is never below its step's lowest regenerated sample or above its highest.
 
 **Proved of the numbers that go in,** in src/numbers.stet, src/metrics.stet and src/choices.stet:
 - A cell that's accepted becomes the number that it spells. If digits don't fit, it's cut toward
   zero by less than one last place, and the series is marked as cut. Later cells keep that true.
-- A series' error, with one last place added if it was cut, is never more than the amount or the
-  percentage that was chosen. The percentage is of the samples as they were kept, without the wild
-  ones.
+- A series' error is never more than the amount or percentage that was chosen, even counting any
+  digits that were cut. A percentage is of the samples after cutting, without the wild ones.
 
 **Checked by every `pack`,** which is proved to save nothing that hasn't passed: the bytes decode to
 exactly the recipe that it made, and regenerating that gives the original's moments, incidents and
 totals. It also checks that the times rise and lie on the series' step, which the proofs rely on.
 
 **Only tested:**
-- Splitting the CSV into cells, reading times, and reading options, including which series an
-  `--error` is for. test/exact.py checks the results against the file's own text.
-- Picking the `--series`, and merging and printing the rows. Drawn requests, on series with
-  different gaps, are compared with the whole output.
+- Splitting the CSV into cells, taking empty and NaN cells as gaps, reading times, and reading
+  options, including which series an `--error` is for. test/exact.py checks the results against the
+  file's own text.
+- Picking the `--series` and a window's days, and merging and printing the rows. Drawn requests, on
+  series with different gaps, are compared with the whole output.
 - For a move or a loop: finding the first and last samples among all the series, printing the moved
   times and cutting incidents at seams. Drawn requests are compared with a plain version, in
   src/calendars.tests. Reading `now`, refusing a move and moved comparisons have example tests.
-- For `--step`: picking a window's days, and moving, merging and printing the rows. Drawn requests
-  are compared with a plain version, in src/charts.tests. Reading LENGTH has example tests.
+- For `--step`: handing each day, the window and LENGTH to the proved code, and moving its rows.
+  Drawn requests are compared with a plain version, in src/charts.tests. Reading LENGTH has example
+  tests.
 - Which samples are incidents, the list of them, and the comparison's statistics. The proofs would
   hold of a recipe that had no incidents at all.
 - That `pack` doesn't overwrite the metrics, and that lost output is reported, in test/files.py.
