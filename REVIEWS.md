@@ -83,3 +83,110 @@ These are as README.md, NOTES.md or the ticket says, but could hurt a user.
   comes back with six times its change from minute to minute.
 - **Dates such as `20260101` are taken for Unix seconds.** 90 daily counts are accepted as a few
   minutes of 1970. They're printed with the same labels, but no day's count is as it was.
+
+## 2027-01-09, of 8f5e1ed
+Three more bugs: one loses a real incident, one invents dips, and one garbles the list of incidents.
+I found no panic, nothing that took minutes, and no listed incident or daily total that was wrong.
+The code hasn't changed, so bugs 1 and 2 are still open.
+
+**Tried,** where the last review didn't look: about 60 shapes, among them two incidents of very
+different sizes, stuck and dead stretches, long gaps, a changed sampling rate, full-precision floats
+and samples by the day or week. About 30,000 drawn files of unlike stretches, at steps from a second
+to a year, of which 28,000 were accepted and had their incident lists checked against their samples.
+248 recipes packed by builds of four earlier commits, which all restore and list byte for byte as
+they did. Leap seconds, zone offsets, odd series names, and one stray sample in ten years, which was
+the slowest to pack, at 12 s.
+
+### Bug 3: one very bad day erases another incident, and puts false spikes on calm days
+A service has about 4 errors a sample. It has 60 for an hour on 11 January, and 30,000 all through
+10 February. Save this script's output as storm.csv:
+
+    import random
+    r = random.Random(1)
+    print("time,errors")
+    for i in range(60 * 288):  # 60 days at 5 minutes, from 2026-01-01
+        level = 60 if 3048 <= i < 3060 else 30000 if i // 288 == 40 else 4
+        print(f"{1767225600 + 300 * i},{max(round(r.gauss(level, level ** 0.5)), 0)}")
+
+Then run `recipe pack storm.csv -o storm.recipe`, and `restore` and `incidents` on it.
+
+| Time | Original | Restored |
+|-|-|-|
+| 2026-01-11 14:00 to 15:00, in all | 710 | 82 |
+| 2026-01-04 09:25 | 6 | 62 |
+| 2026-01-13 22:55 | 6 | 66 |
+| 2026-02-19 08:55 | 6 | 68 |
+
+**Right answer:** the hour is listed and kept, and calm days stay at about 12 or less. Each of its
+samples is 20 or more standard deviations out, and no other stretch has the like, so it's an incident
+by NOTES.md. It's kept exactly if the bad day is left out, or lasts only ten hours. README.md allows
+a rough trend, and a long incident to be missed one time in 100, but this is lost every time.
+
+**What it did:** the hour is gone from the chart and the list, even with `--error 0`. Ten false
+spikes of 33 to 68 appear on other days. There's no warning, and `compare` exits with 0. With ten of
+ten seeds for the script the hour was lost, and six had false spikes. It's also lost with a bad day
+of 20,000, but not 10,000, and with a bad spell of 14 or 72 hours. A latency that's stuck at
+4294967295 for 14 hours loses its other incident in the same way.
+
+### Bug 4: a gauge that's only active on some days comes back with dips that never happened
+This load follows a smooth curve on Mondays, with 3% of jitter, and is 0 otherwise. Save this
+script's output as mondays.csv:
+
+    import math, random
+    r = random.Random(1)
+    print("time,load")
+    for i in range(60 * 288):  # 60 days at 5 minutes, from 2026-01-01
+        level = 200 + 120 * math.sin((i - 96) / 288 * 2 * math.pi) if i // 288 % 7 == 4 else 0
+        print(f"{1767225600 + 300 * i},{r.gauss(level, level * 0.03):.1f}")
+
+Then run `recipe pack mondays.csv -o mondays.recipe` and `recipe restore mondays.recipe`.
+
+| Time | Original | Restored |
+|-|-|-|
+| 2026-01-05 07:25 | 182.1 | 56.9 |
+| 2026-01-26 17:50 | 272.4 | 127.3 |
+| 2026-02-02 18:00 | 254.6 | 122.2 |
+
+**Right answer:** the same curve, with jitter as wide (SPEC.md, and rule 6). No original sample is
+more than 12% below it, and the pattern is a plain weekly rhythm whose edges never move.
+
+**What it did:** 20 samples between 01:00 and 23:00, on seven of the eight Mondays, drop to under
+half of the original, and look like brief outages. `pack` gives no warning, though `compare` shows a
+jitter of 7.6 for 3.6. It happened with eight of ten seeds, and when the load runs on three separate
+days a week, or every tenth day. It didn't with weekdays only, or weekends only.
+
+### Bug 5: one stray sample splits an incident into a row for each of its samples
+This is a month by the minute, with one slow spell of two hours on 11 January. There's one extra
+sample, at 00:00:30 on 26 January. Save this script's output as stray.csv:
+
+    import random
+    r = random.Random(1)
+    print("time,latency_ms")
+    for t in sorted([*range(1767225600, 1769817600, 60), 1769385630]):  # 30 days from 2026-01-01
+        print(f"{t},{r.gauss(400 if 1768140000 <= t < 1768147200 else 40, 2):.1f}")
+
+Then run `recipe pack stray.csv -o stray.recipe` and `recipe incidents stray.recipe`.
+
+**Right answer:** one incident of 120 samples, as it is without the extra sample. Not a minute of it
+is missing, and a sample that's two weeks later has nothing to do with it.
+
+**What it did:** `pack` reports 120 incidents, and `incidents` lists 120 rows of one sample each. The
+recipe is also 48,853 bytes, where about 240 do without that sample, so it's no longer "a few
+kilobytes" (SPEC.md). A history that goes from 5 minutes to 1 minute has its earlier incidents split
+too. The restored samples are right.
+
+### Another case like bug 2
+A nightly job that starts exactly halfway through 60 days, at 5 minutes, adds 60 to a gauge with a
+daily cycle. It comes back as spikes on 11 nights before it existed, and 87 of its 360 samples lose
+most of their height. Starting it two days earlier or later is fine.
+
+### For the owner to decide
+These follow from README.md or NOTES.md, or aren't ruled out by them, but could hurt a user.
+- **A monthly spike in daily samples moves.** A gauge of 100 that's 600 on the first of each month,
+  over two years, has no incident. Its 24 spikes come back as 32, of which one is on a first.
+- **A still stretch gains jitter.** A gauge that's exactly 50 for 40 days, and then jitters by 8 for
+  20, comes back jittering by 1.1 and then by 5.4.
+- **Daily rows in local time are refused** once the clocks change, since one day has 23 hours. So
+  are monthly rows. Both get a clear message.
+- **An option's date without dashes is taken for Unix seconds,** as in the CSV. `--until 20270401`
+  moves the history to 1970, and `--from 20260110` prints all of it, both without a warning.
