@@ -173,6 +173,60 @@ test "pack says what it found, and the incidents can be listed" with scenarios {
   })
 }
 
+// Three weeks by the quarter hour, with one stray sample. Three of its spells have a gap inside: of
+// one sample, of 24 hours, and of a quarter of an hour more.
+fn gappy_latency() -> Text {
+  spells: List<(Text, List<Int>)> = [
+    ("2026-01-06T14:00", [400, 420, 410, 430]),
+    ("2026-01-08T09:00", [500, 510, 0, 520, 530]),
+    ("2026-01-11T12:00", [600, 610] + List.filled(95, 0) + [620, 630]),
+    ("2026-01-17T12:00", [700, 710] + List.filled(96, 0) + [720, 730]),
+  ]
+
+  var values = List.filled(21 * 96, 50), text = "time,latency\n"
+  for (start, spell) in spells {
+    first = ((times.parse(start) else panic("it's a time")) - monday) / 900
+    values[first..first + spell.size].copy_from(spell)
+  }
+
+  for i, value in values {
+    if value != 0 {
+      text.add("{times.text(monday + 900 * i, :calendar)},{value}\n")
+    }
+
+    if i == 19 * 96 { text.add("2026-01-24T00:07:30Z,50\n") }
+  }
+
+  text
+}
+
+// Those samples, as version 2 of the format saved them.
+const stray_sample: [u8] = embed "../test/stray_sample.recipe"
+
+test "neither a stray sample nor a gap of up to 24 hours splits an incident" with scenarios {
+  scenarios.run(main, autostart: false, files: [("saved", stray_sample)], () => {
+    packed = run_command("pack - -o new --error 0 --gauge latency", input: gappy_latency())
+    expect packed.stderr.lines()[1].words().list() == ["latency", "gauge", "1,825", "5", "0"]
+    recipe = each("new", "saved")
+    expect run_command("incidents {recipe}").stdout == """
+      series,first,last,samples,min,max
+      latency,2026-01-06T14:00:00Z,2026-01-06T14:45:00Z,4,400,430
+      latency,2026-01-08T09:00:00Z,2026-01-08T10:00:00Z,4,500,530
+      latency,2026-01-11T12:00:00Z,2026-01-12T12:30:00Z,4,600,630
+      latency,2026-01-17T12:00:00Z,2026-01-17T12:15:00Z,2,700,710
+      latency,2026-01-18T12:30:00Z,2026-01-18T12:45:00Z,2,720,730
+
+      """
+    expect run_command("incidents {recipe} --from 2026-01-12T12:30 --to 2026-01-18T00:00").stdout
+      == """
+        series,first,last,samples,min,max
+        latency,2026-01-11T12:00:00Z,2026-01-12T12:30:00Z,4,600,630
+        latency,2026-01-17T12:00:00Z,2026-01-17T12:15:00Z,2,700,710
+
+        """
+  })
+}
+
 test "a sample that's too small to hold doesn't use up the error" with scenarios {
   with_tool(() => {
     expect run_command("pack - -o r --error 0.01", input: "t,x\n0,0.5\n60,1e-30\n").exit_code == 0
