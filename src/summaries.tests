@@ -1,3 +1,5 @@
+import random
+import ./calendars { Beat }
 import ./examples
 import ./packing
 
@@ -21,6 +23,48 @@ test "an incident that crosses midnight is listed once, in any window that it to
     == header + "requests,85800,86400,2,3000,4000\n"
   expect incident_list(recipe, Window.of_day(4)) == header
   expect overview(recipe).lines()[1].words().list() == ["requests", "count", "720", "2", "0"]
+}
+
+// A plain version of the list, which goes through the restored samples. It returns the positions of
+// each incident's.
+fn grouped(samples: recipes.Samples, step: Int) -> List<List<Int>> {
+  var groups = List<List<Int>>()
+  for i, moment in samples.moments {
+    if not samples.is_incident[i] { continue }
+    is_joined = i > 0
+      and samples.is_incident[i - 1]
+      and (moment - samples.moments[i - 1] <= 86_400 or moment - samples.moments[i - 1] <= step)
+    if not is_joined { groups.push([]) }
+    groups[groups.size - 1].push(i)
+  }
+
+  groups
+}
+
+test "each incident sample is in just one incident, which any window that overlaps it lists whole" (
+  seed: u32,
+  beat: Beat,
+) {
+  var recipe = calendars.drawn_recipe(seed, beat), rng = random.new(seed)
+  recipe.series.truncate(1)
+  samples = recipe.series[0].restore(Window {})
+  rows = grouped(samples, recipe.series[0].layout.grid.step).map(group => {
+    (first, last) = (samples.moments[group[0]], samples.moments[group[group.size - 1]])
+    values = group.map(i => samples.values[i]).sorted()
+    (first, last, "a,{first},{last},{group.size},{values[0]},{values[values.size - 1]}\n")
+  })
+
+  header = "series,first,last,samples,min,max\n"
+  expect incident_list(recipe, Window {}) == header + rows.map(row => copy row.2).join("")
+  expect overview(recipe).lines()[1].words().list()[3] == "{rows.size}"
+
+  // Many of these windows are inside a gap, or end next to a sample.
+  for moment in samples.moments.first_items(200) {
+    from = moment + [-1, 0, 1, rng.below(times.day)][rng.below(4)]
+    to = from + [1, beat.step - 1, beat.step, 1 + rng.below(times.day)][rng.below(4)]
+    listed = rows.filter(((first, last, _)) => first < to and from <= last).map(row => copy row.2)
+    expect incident_list(recipe, Window { from, to }) == header + listed.join("")
+  }
 }
 
 test "a series gets one line, with each bound that it misses" {
