@@ -1,11 +1,7 @@
 # Notes
 
 ## Open questions about the spec
-- What should `--step` do when `--from` or `--to` falls inside a step, as `now` nearly always does?
-  The ticket doesn't say. Adding up just the part that's in the window would give one row different
-  values in two requests, against rule 1. So a row always has its whole step, and the window picks
-  rows by their dates: `--step 1h --from 09:30 --to 11:30` gives 10:00 and 11:00, and the last has
-  the samples up to 12:00. Should the row for 09:00 be shown too, or the one for 11:00 held back?
+None.
 
 ## Rules that must always hold
 1. With the same `--until`, `--loop` and `--step`, two requests that overlap give me the same values
@@ -27,6 +23,8 @@
 12. Every day that I'm shown is one recorded day on the same weekday, the same one for all series,
     with the samples, incidents and total that it has unmoved. Rules 2, 4 and 5 are about that day.
 13. With `--step`, a gauge's cell is never below its step's lowest sample or above its highest.
+14. Each incident sample belongs to exactly one listed incident, which is the same in every window
+    that lists it.
 
 ## Other rules
 - A day runs from midnight to midnight in UTC.
@@ -37,6 +35,7 @@
 - A window may reach past the recorded history, but without `--loop` it's empty there.
 - `now` is the clock's time, rounded down to a second. An offset that takes it outside the years 0
   to 9999 is refused.
+- With `--step`, a row always has its whole step, and a window picks rows by their dates.
 - A step's length may have leading zeros, as in `05m`, but no sign.
 - A recipe with no samples has no end, so `--until` leaves it as it is.
 - With `--loop`, a move is only refused for the whole days' samples, in their own place. The partial
@@ -63,8 +62,9 @@
 - A lone rare event can be an incident, where samples come by the minute and most hours have none.
 - The busiest eight hours have to keep their share both as one stretch and as eight separate hours
   of the clock, whichever are taken of those that tie.
-- For the bounds on rare events, the days are the UTC days from a series' first sample to its last,
-  and the step is the longest that reaches all of its samples.
+- For the bounds on rare events, the days are the UTC days from a series' first sample to its last.
+- For those bounds and for joining an incident's samples, a series' step is the longest that reaches
+  all of its samples.
 - A series that's kept exactly has an error of 0, and its incidents are its runs of nonzero samples.
 - If `pack` can't write that a series is kept exactly or misses a bound, it exits with 3. The recipe
   is saved by then.

@@ -41,6 +41,11 @@ Build it with `stet release -o out/recipe`, and put out/ on your PATH.
 *Jitter* is the standard deviation of ordinary samples around the trend and rhythms, and
 *persistence* is how each one's jitter correlates with the next one's.
 
+Two incident samples with no other sample of their series between them are one incident, if they're
+at most 24 hours apart, or one of the series' steps if that's longer. `samples` counts only those
+that exist. A window that overlaps any of the time from an incident's first sample to its last lists
+it whole.
+
 ## On the demo's own dates
 A recipe only has the dates when it was recorded. This shows the last 30 days, whenever it's run,
 for a demo that closes at the end of March 2027:

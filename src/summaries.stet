@@ -8,22 +8,29 @@ import ./recipes { Recipe, Series }
 import ./timelines { Timeline }
 import ./times { Time, Window }
 
-// An unbroken run of an incident's samples, with their lowest and highest restored values.
+// A run of incident samples with no ordinary one among them, and their lowest and highest restored
+// values.
 data Incident { first: Time, last: Time, sample_count: Size, low: Value, high: Value }
 
 // Returns the incidents of the days that the window touches. One that crosses midnight is stored in
 // two days, and is joined again here.
 fn incidents_of(series: Series, window: Window) -> List<Incident> {
-  var found = List<Incident>()
+  longest_gap = max(times.day, series.layout.grid.step)
+  var found = List<Incident>(), is_open = false
   for day in series.days_in(window) {
-    if day.incidents.is_empty() { continue }
+    if day.incidents.is_empty() {
+      if day.size_of(:ordinary) > 0 { is_open = false }
+      continue
+    }
+
     (moments, is_incident) = day.samples(series.layout.grid)
     var seen = 0
     for i, moment in moments {
+      follows_one = replace(edit is_open, is_incident[i])
       if not is_incident[i] { continue }
       value = day.incidents[seen]
       seen += 1
-      if edit found.last() is some(open) and moment - open.last == series.layout.grid.step {
+      if follows_one and edit found.last() is some(open) and moment - open.last <= longest_gap {
         open.last = moment
         open.sample_count += 1
         (open.low, open.high) = (min(open.low, value), max(open.high, value))
