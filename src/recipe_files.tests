@@ -80,6 +80,12 @@ const small_counts: [u8] = embed "../test/small_counts.recipe"
 // busy samples, at most one in a sample, and in bursts that have quiet hours.
 const rare_events: [u8] = embed "../test/rare_events.recipe"
 
+// Six weeks of a count with a very bad day, a change of hours, and two gauges that are mostly 0.
+const mixed: [u8] = embed "../test/version2.recipe"
+
+// Three weeks of a gauge with gaps, and a sample that's off the beat.
+const stray_sample: [u8] = embed "../test/stray_sample.recipe"
+
 fn checksum_of_samples(file: [u8]) -> u32 {
   var checksum = u32(0)
   exports.write_samples(decode(file), Timeline {}, Window {}, none, piece => {
@@ -95,4 +101,8 @@ test "a recipe from version 1 still gives the same samples" {
   expect checksum_of_samples(small_counts) == 0xfaa5fa77
 }
 
-test "and so does one from version 2" { expect checksum_of_samples(rare_events) == 0x8019bc17 }
+test "and so does one from version 2" {
+  expect checksum_of_samples(rare_events) == 0x8019bc17
+  expect checksum_of_samples(mixed) == 0x9aeede75
+  expect checksum_of_samples(stray_sample) == 0x56250315
+}
