@@ -4,6 +4,8 @@ import random
 import ./metrics
 import ./numbers
 import ./packing
+import ./recipe_files
+import ./recipes { Recipe }
 import ./stats
 import ./times { Time, Window, day, hour }
 
@@ -85,4 +87,32 @@ test "a series that has a sample in only a few minutes keeps its rhythms" {
   expect stats.root_mean_square(
     List.filled_by(values.size, i => F64(values[i] - original.values[i]))
   ) < 150.0
+}
+
+fn file_of(series: metrics.Series) -> List<u8> {
+  packed = packing.pack(series, :gauge, 4, 1)
+  recipe_files.encode(Recipe { time_column: "t", time_style: :unix, series: [packed] })
+}
+
+// A latency of 40.0, which is ten times that for two hours on the eleventh day.
+fn latency_at(moments: [Time]) -> metrics.Series {
+  var rng = random.new(1)
+  values: List<numbers.Value> = moments.map(moment => {
+    is_slow = 254 * hour <= moment < 256 * hour
+    ((if is_slow { 4000.0 } else { 400.0 }) + 20.0 * rng.normal()).to_int_clamped(0, 9999)
+  })
+
+  metrics.Series { name: "latency_ms", places: 1, moments, values }
+}
+
+test "one stray sample doesn't swell a recipe" {
+  var moments: List<Time> = List.filled_by(30 * 1440, i => 60 * i)
+  moments.insert(25 * 1440 + 1, 25 * day + each(30, 1))
+  expect file_of(latency_at(moments)).size < 2000
+}
+
+test "nor does a change from five minutes to one" {
+  coarse: List<Time> = List.filled_by(60 * 288, i => 300 * i)
+  fine: List<Time> = List.filled_by(30 * 1440, i => 60 * day + 60 * i)
+  expect file_of(latency_at(coarse + fine)).size < 2000
 }
