@@ -116,3 +116,28 @@ test "nor does a change from five minutes to one" {
   fine: List<Time> = List.filled_by(30 * 1440, i => 60 * day + 60 * i)
   expect file_of(latency_at(coarse + fine)).size < 2000
 }
+
+// A time in which samples come at one interval. The last is followed by a pause.
+data Leg {
+  interval: Int where 60 <= it <= hour,
+  hours: Int where 1 <= it <= 72,
+  pause: Int where 0 <= it < day,
+}
+
+test "a recipe grows with its days and its changes of beat, and not with its samples" (
+  legs: List<Leg>,
+  strays: List<u32>,
+) {
+  var moments = List<Time>(), start = 0
+  for leg in legs.first_items(6) {
+    for moment in start..start + leg.hours * hour by leg.interval { moments.push(moment) }
+    start += leg.hours * hour + leg.pause
+  }
+
+  for stray in strays.first_items(10) { moments.push(stray % (start + 1)) }
+  moments.sort()
+  moments.dedup()
+  changes = min(legs.size, 6) + min(strays.size, 10)
+  series = metrics.Series { name: "x", moments, values: List.filled(moments.size, 7) }
+  expect file_of(series).size <= 100 + 4 * start / day + 30 * changes
+}
