@@ -23,7 +23,16 @@ pub fn Grid.slot_count(self, day: Int) -> Int { @first_slot(day + 1) - @first_sl
 
 pub type Content = ordinary | incident | missing
 
-pub data Stretch { content: Content, size: Int where 1 <= it <= times.day }
+// A number of slots, all on one day.
+pub type Slots = Int where 1 <= it <= times.day
+
+// Unless they're missing, the first of a stretch's slots has a sample, and so does each that's
+// `stride` after one. So samples cost no more where they're further apart than the series' step.
+pub data Stretch { content: Content, size: Slots, stride: Slots = 1 }
+
+pub fn Stretch.sample_count(self) -> Size {
+  if @content is :missing { 0 } else { @size.ceil_div(@stride) }
+}
 
 pub type Halvings = Int where 0 <= it <= 60
 
@@ -66,16 +75,21 @@ spec fn moments_in(stretches: [Stretch], grid: Grid, first_slot: Int) -> [Int] {
 
   last = stretches.last() else return []
   earlier = stretches[..stretches.size - 1]
-  start = first_slot + slots_in(earlier)
-  slots = range_list(start, if last.content is :missing { start } else { start + last.size })
-  moments_in(earlier, grid, first_slot) + slots.map(slot => slot * grid.step + grid.phase)
+  moments_in(earlier, grid, first_slot) + last.moments(grid, first_slot + slots_in(earlier))
+}
+
+spec fn Stretch.moments(self, grid: Grid, start: Int) -> [Int] {
+  range_list(0, @sample_count()).map(k => (start + k * @stride) * grid.step + grid.phase)
 }
 
 // Whether each of those samples is an incident's.
 spec fn flags_in(stretches: [Stretch]) -> [Bool] {
   last = stretches.last() else return []
-  slots = range_list(0, if last.content is :missing { 0 } else { last.size })
-  flags_in(stretches[..stretches.size - 1]) + slots.map(_ => last.content is :incident)
+  flags_in(stretches[..stretches.size - 1]) + last.flags()
+}
+
+spec fn Stretch.flags(self) -> [Bool] {
+  range_list(0, @sample_count()).map(_ => @content is :incident)
 }
 
 pub spec fn slots_in(stretches: [Stretch]) -> Int { stretches.sum(stretch => stretch.size) }
@@ -109,7 +123,16 @@ pub spec fn Day.keeps(self, layout: Layout, moments: [Time], values: [Value]) ->
 }
 
 pub fn Day.size_of(self, content: Content) -> Int {
-  @stretches.sum(stretch => if stretch.content == content { stretch.size } else { 0 })
+  @stretches.sum(stretch => if stretch.content == content { stretch.sample_count() } else { 0 })
+}
+
+// Counts the samples from one of the stretch's slots up to another. They're numbered from 0, and
+// needn't be in it.
+fn Stretch.samples_between(self, from: i128, to: i128) -> Int {
+  claim 0 <= result <= max(min(to, @size) - max(from, 0), 0)
+
+  (first, end) = (Int(from.clamp(0, @size)), Int(to.clamp(0, @size)))
+  if first >= end { 0 } else { end.ceil_div(@stride) - first.ceil_div(@stride) }
 }
 
 // Counts the ordinary samples in that hour of the day.
@@ -122,9 +145,7 @@ fn Day.ordinary_in(self, hour: times.Hour, grid: Grid) -> i128 {
   for stretch in @stretches {
     invariant 0 <= size <= max(min(slot, to) - from, 0)
 
-    if stretch.content is :ordinary {
-      size += max(min(slot + stretch.size, to) - max(slot, from), 0)
-    }
+    if stretch.content is :ordinary { size += stretch.samples_between(from - slot, to - slot) }
 
     slot += stretch.size
   }
@@ -152,8 +173,9 @@ fn Day.quiet_size(self, layout: Layout) -> i128 {
 pub fn Day.can_reach_total(self, layout: Layout) -> Bool {
   claim never panics
 
-  ordinary =
-    @stretches.sum(stretch => i128(if stretch.content is :ordinary { stretch.size } else { 0 }))
+  ordinary = @stretches.sum(
+    stretch => i128(if stretch.content is :ordinary { stretch.sample_count() } else { 0 })
+  )
   (size, usual) = (ordinary - @quiet_size(layout), layout.usual)
   size * usual.low <= i128(@total) - @incidents.sum(value => i128(value)) <= size * usual.high
 }
@@ -166,11 +188,8 @@ pub fn Day.samples(self, grid: Grid) -> (List<Time>, List<Bool>) {
   for done, stretch in @stretches {
     invariant slot == grid.first_slot(@number) + slots_in(@stretches[..done])
 
-    if stretch.content is not :missing {
-      for i in 0..stretch.size { moments.push(grid.moment(slot + i)) }
-      is_incident.grow_by(stretch.size, stretch.content is :incident)
-    }
-
+    for k in 0..stretch.sample_count() { moments.push(grid.moment(slot + k * stretch.stride)) }
+    is_incident.grow_by(stretch.sample_count(), stretch.content is :incident)
     slot += stretch.size
   }
 
@@ -229,41 +248,75 @@ fn stretches_of(grid: Grid, number: Int, moments: [Time], is_incident: [Bool]) -
   claim slots_in(result) == grid.slot_count(number)
   claim moments_in(result, grid, first) == moments and flags_in(result) == is_incident
 
+  slots = moments.map(moment => grid.slot(moment))
+  end = grid.first_slot(number + 1)
   var stretches = List<Stretch>(), next_slot = grid.first_slot(number)
-  for i, moment in moments {
+  for i, stride in strides_of(slots, grid.slot_count(number)) {
     invariant next_slot == first + slots_in(stretches)
     invariant moments_in(stretches, grid, first) == moments[..i]
     invariant flags_in(stretches) == is_incident[..i]
 
-    slot = if moment == grid.moment(next_slot) { next_slot } else { grid.slot(moment) }
-    if grid.moment(slot) != moment { panic("the step reaches every sample") }
-    add_slots(edit stretches, :missing, slot - next_slot)
-    add_slots(edit stretches, if is_incident[i] { :incident } else { :ordinary }, 1)
-    next_slot = slot + 1
+    slot = slots[i]
+    if grid.moment(slot) != moments[i] { panic("the step reaches every sample") }
+    if slot != next_slot {
+      add(edit stretches, Stretch { content: :missing, size: slot - next_slot })
+    }
+
+    size = min(stride, (slots.get(i + 1) else end) - slot)
+    add(edit stretches, Stretch {
+      content: if is_incident[i] { :incident } else { :ordinary },
+      size,
+      stride,
+    })
+
+    next_slot = slot + size
   }
 
-  add_slots(edit stretches, :missing, grid.first_slot(number + 1) - next_slot)
+  if end != next_slot {
+    add(edit stretches, Stretch { content: :missing, size: end - next_slot })
+  }
+
   stretches
 }
 
-fn add_slots(edit stretches: List<Stretch>, content: Content, size: Size) {
-  spec count = if content is :missing { 0 } else { size }
-  claim slots_in(stretches) == slots_in(old stretches) + size
-  claim flags_in(stretches)
-    == flags_in(old stretches) + range_list(0, count).map(_ => content is :incident)
+// A longer wait is taken for a gap, unless it comes this many times in a row.
+const min_beats = 4
+
+// Returns how many slots apart the samples are, around each of those in a day.
+fn strides_of(slots: [Int], slot_count: Slots) -> List<Slots> {
+  claim result.size == slots.size
+
+  var stride = slot_count
+  List.filled_by(slots.size, i => {
+    wait = (slots.get(i + 1) else return stride) - slots[i]
+    if wait < stride
+        or (wait > stride
+          and min_beats.all_below(k => slots.get(i + k + 1) == slots[i] + (k + 1) * wait)) {
+      stride = wait
+    }
+
+    stride
+  })
+}
+
+// Adds a stretch, or lengthens the last if it carries on from that.
+fn add(edit stretches: List<Stretch>, next: Stretch) {
+  claim slots_in(stretches) == slots_in(old stretches) + next.size
+  claim flags_in(stretches) == flags_in(old stretches) + next.flags()
   claim every grid: Grid {
     every first: Int {
       moments_in(stretches, grid, first)
         == moments_in(old stretches, grid, first)
-          + range_list(first + slots_in(old stretches), first + slots_in(old stretches) + count)
-            .map(slot => slot * grid.step + grid.phase)
+          + next.moments(grid, first + slots_in(old stretches))
     }
   }
 
-  if size == 0 { return }
-  if edit stretches.last() is some(last) and last.content == content {
-    last.size += size
+  if edit stretches.last() is some(last)
+      and last.content == next.content
+      and last.stride == next.stride
+      and (last.stride == 1 or last.size % last.stride == 0) {
+    last.size += next.size
   } else {
-    stretches.push(Stretch { content, size })
+    stretches.push(next)
   }
 }

@@ -19,6 +19,30 @@ test "a day keeps where its samples were, even before 1970" {
   expect kept.samples(grid) == (moments, [false, true, false])
 }
 
+test "any samples on the grid come back at their moments, and are counted in their hours" (
+  legs: List<(u8, u8, Bool)>,
+) {
+  seconds = Grid { step: 1, phase: 0 }
+  var moments: List<Time> = [3000], is_incident: List<Bool> = [false]
+  for (wait, count, flag) in legs {
+    for _ in 0..count % 8 {
+      moments.push(moments[moments.size - 1] + Int(wait) % 50 + 1)
+      is_incident.push(flag)
+    }
+  }
+
+  range = Range { low: 0, high: 0 }
+  layout = Layout { kind: :gauge, grid: seconds, error: 0, range, usual: range }
+  kept = record(layout, moments, List.filled(moments.size, 0), is_incident)
+  expect kept.samples(seconds) == (moments, is_incident)
+  for hours in 0..24 {
+    expect kept.ordinary_in(hours, seconds)
+      == List
+        .filled_by(moments.size, i => Int(not is_incident[i] and moments[i] / hour == hours))
+        .sum()
+  }
+}
+
 test "a step that doesn't divide a day gives days of different sizes" {
   uneven = Grid { step: 7 * hour, phase: 0 }
   expect List.filled_by(4, number => uneven.slot_count(number)) == [4, 3, 4, 3]

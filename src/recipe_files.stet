@@ -1,19 +1,19 @@
 // The format of a recipe file:
 //
 //   4 bytes   "DMRC"
-//   1 byte    the version, 2
+//   1 byte    the version, 3
 //   the body  the numbers that `write_recipe` lists, in the bit code of codes.stet
 //   4 bytes   the CRC-32 of all that's before it, lowest byte first
 //
 // The version covers how samples are regenerated too, since a recipe has to keep giving the same
-// charts. Version 1 is still read. It's the same, except that it has no quiet hours, and every
-// texture is jitter.
+// charts. The earlier versions are still read. Version 2 is the same, except that every stride is
+// 1. Version 1 also has no quiet hours, and every texture is jitter.
 import crc
 import ./arrivals { Arrivals, Season }
 import ./baselines { Baseline }
 import ./codes { Field, Malformed, Reader, Writer }
 import ./curves { Coordinate, Curve, Exponent, Knot }
-import ./days { Content, Day, Grid, Halvings, Layout, Stretch }
+import ./days { Content, Day, Grid, Halvings, Layout, Slots, Stretch }
 import ./noise { Layer, Noise }
 import ./numbers { Places, Value }
 import ./recipes { Recipe, Series, Texture }
@@ -24,7 +24,7 @@ import ./times { DayNumber, Step }
 import ./totals
 
 const magic = "DMRC"
-const version: u8 = 2
+const version: u8 = 3
 
 pub table Problem | message: Str {
   not_a_recipe    | "this isn't a recipe"
@@ -332,11 +332,12 @@ fn read_noise(edit reader: Reader, step: Step) -> Noise {
 }
 
 // What the earlier days of a series have taught the code. A day's number, its total and each sample
-// of an incident are written as their change from the one before.
+// of an incident are written as their change from the one before, and a stride only if it changes.
 type History {
   number: Int = times.earliest / times.day - 1,
   total: Int = 0,
   mark: Int = 0,
+  stride: Slots = 1,
   stretch_sizes: [Field; 3] = [Field(); 3],  // One for each kind of content.
   total_changes: Field = Field(),
   first_marks: Field = Field(),
@@ -354,12 +355,21 @@ fn read_rare(edit reader: Reader) -> Size {
   Size.of(reader.unsigned(edit field)) else fail Malformed {}
 }
 
+// This comes before a stretch's content, and is followed by the stride from there on.
+const new_stride = 3
+
 fn History.write_day(edit self, edit writer: Writer, layout: Layout, day: Day) {
   write_rare(edit writer, day.number - @number - 1)
   @number = day.number
 
   // The last stretch has the rest of the day, so it needs no size.
   for i, stretch in day.stretches {
+    if stretch.content is not :missing and stretch.stride != @stride {
+      write_rare(edit writer, new_stride)
+      writer.lone(stretch.stride)
+      @stride = stretch.stride
+    }
+
     write_rare(edit writer, Int(stretch.content))
     is_last = i == day.stretches.size - 1
     writer.flag(is_last)
@@ -373,13 +383,13 @@ fn History.write_day(edit self, edit writer: Writer, layout: Layout, day: Day) {
   var written = 0
   for stretch in day.stretches {
     if stretch.content is not :incident { continue }
-    for i, value in day.incidents[written..written + stretch.size] {
+    for i, value in day.incidents[written..written + stretch.sample_count()] {
       edit field = if i == 0 { @first_marks } else { @later_marks }
       writer.signed(edit field, ruler.nearest_mark(value) - @mark)
       @mark = ruler.nearest_mark(value)
     }
 
-    written += stretch.size
+    written += stretch.sample_count()
   }
 
   if layout.kind is :count {
@@ -404,7 +414,7 @@ fn History.read_day(edit self, edit reader: Reader, layout: Layout) -> Day {
   ruler = layout.ruler(day.halvings)
   for stretch in day.stretches {
     if stretch.content is not :incident { continue }
-    for i in 0..stretch.size {
+    for i in 0..stretch.sample_count() {
       edit field = if i == 0 { @first_marks } else { @later_marks }
       change = reader.signed(edit field)
       @mark = @mark.checked_add(change) else fail Malformed {}
@@ -429,7 +439,13 @@ fn History.read_stretches(edit self, edit reader: Reader, slot_count: Int) -> Li
   loop {
     invariant days.slots_in(stretches) + left == slot_count
 
-    content = Content.all.get(read_rare(edit reader)) else fail Malformed {}
+    code = read_rare(edit reader)
+    if code == new_stride {
+      @stride = Slots.of(reader.lone()) else fail Malformed {}
+      continue
+    }
+
+    content = Content.all.get(code) else fail Malformed {}
     is_last = reader.flag()
     size = if is_last {
       i128(left)
@@ -438,7 +454,12 @@ fn History.read_stretches(edit self, edit reader: Reader, slot_count: Int) -> Li
     }
 
     if size < 1 or size > left { fail Malformed {} }
-    stretches.push(Stretch { content, size: Int(size) })
+    stretches.push(Stretch {
+      content,
+      size: Int(size),
+      stride: if content is :missing { 1 } else { @stride },
+    })
+
     left -= Int(size)
     if is_last { return stretches }
   }

@@ -52,7 +52,7 @@ test "every flipped bit and every cut is noticed" {
 test "other files and other versions" {
   expect decode(each("", "time,requests\n")) fails :not_a_recipe
   var bytes = traffic_file()
-  bytes[magic.size] = each(0, 3)
+  bytes[magic.size] = each(0, 4)
   expect decode(with_new_checksum(bytes)) fails :other_version
 }
 
