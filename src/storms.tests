@@ -1,0 +1,82 @@
+// Bad spells that last long enough to be trend, and that dwarf the rest of a series.
+import random
+import ./days { Kind }
+import ./metrics
+import ./packing
+import ./times { Window, day, hour }
+
+// Its jitter is that of independent events, or a twentieth of its level, or there's none.
+type Manner = steady | restless | stuck
+
+data Storm { start: Int, length: Int, level: F64, manner: Manner = :steady }
+
+fn Storm.has(self, moment: Int) -> Bool { @start <= moment < @start + @length }
+
+fn Storm.width(self) -> F64 {
+  match @manner {
+    :steady => @level.sqrt()
+    :restless => @level / 20.0
+    :stuck => 0.0
+  }
+}
+
+// Errors run at 4 a sample, apart from the storms and one hour at 60.
+data Story { step: times.Step, day_count: Size, bad_hour: Int, storms: List<Storm>, luck: u32 }
+
+fn Story.is_bad_hour(self, moment: Int) -> Bool { @bad_hour <= moment < @bad_hour + hour }
+
+fn Story.series(self) -> metrics.Series {
+  var rng = random.new(@luck), series = metrics.Series { name: "errors" }
+  for moment in 0..@day_count * day by @step {
+    usual = if @is_bad_hour(moment) { 60.0 } else { 4.0 }
+    (level, width) = @storms
+        .first_where(storm => storm.has(moment))
+        .map(storm => (storm.level, storm.width()))
+      else (usual, usual.sqrt())
+    series.moments.push(moment)
+    series.values.push(
+      (level + width * rng.normal()).round().to_int_clamped(0, 100_000_000_000_000)
+    )
+  }
+
+  series
+}
+
+fn Story.expect_nothing_lost(self, kind: Kind, seed: u32) {
+  original = @series()
+  restored = packing.pack(original, kind, 0, seed).restore(Window {})
+  for i, moment in original.moments {
+    value = restored.values[i]
+    if @storms.first_where(storm => storm.has(moment)) is some(storm) {
+      expect F64(value).is_near(storm.level, 6.0 * storm.width() + storm.level / 50.0)
+    } else if @is_bad_hour(moment) {
+      expect restored.is_incident[i] and value == original.values[i]
+    } else {
+      expect value <= 20
+    }
+  }
+}
+
+test "one very bad day doesn't erase an incident, or put spikes on calm days" {
+  story = Story {
+    step: each(300, 900),
+    day_count: 60,
+    bad_hour: 254 * hour,
+    storms: [Storm { start: 40 * day, length: day, level: 30_000.0 }],
+    luck: 1,
+  }
+
+  story.expect_nothing_lost(:count, 0)
+}
+
+test "nor does a gauge that's stuck at its largest reading for 14 hours" {
+  stuck = Storm {
+    start: 20 * day + 17 * hour,
+    length: 14 * hour,
+    level: 4294967295.0,
+    manner: :stuck,
+  }
+
+  story = Story { step: 300, day_count: 30, bad_hour: 254 * hour, storms: [stuck], luck: 1 }
+  story.expect_nothing_lost(:gauge, 0)
+}
