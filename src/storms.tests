@@ -80,3 +80,41 @@ test "nor does a gauge that's stuck at its largest reading for 14 hours" {
   story = Story { step: 300, day_count: 30, bad_hour: 254 * hour, storms: [stuck], luck: 1 }
   story.expect_nothing_lost(:gauge, 0)
 }
+
+// A storm of `tenths` tenths of a power of ten, which begins in its own part of a history.
+data Drawn {
+  start: Int where 0 <= it < 4 * day,
+  length: Int where hour <= it <= 6 * day,
+  tenths: Int where 20 <= it < 140,
+  manner: Manner,
+}
+
+type Minutes = Int where 5 <= it <= 15
+
+test "any storms come back, and so does an incident elsewhere, and calm times stay calm" (
+  drawn: List<Drawn>,
+  minutes: Minutes,
+  bad_hour: u16,
+  kind: Kind,
+  luck: u32,
+) {
+  storms = List.filled_by(min(drawn.size, 3), i => Storm {
+    start: i * 14 * day + drawn[i].start,
+    length: drawn[i].length,
+    level: F64(10).pow(F64(drawn[i].tenths) / 10.0),
+    manner: drawn[i].manner,
+  })
+
+  calm_hours = List
+    .filled_by(36 * 24, i => i * hour)
+    .filter(start => not storms.any(storm => storm.has(start) or storm.has(start + hour)))
+  story = Story {
+    step: 60 * minutes,
+    day_count: 36,
+    bad_hour: calm_hours[bad_hour % calm_hours.size],
+    storms,
+    luck,
+  }
+
+  story.expect_nothing_lost(kind, luck)
+}
