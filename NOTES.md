@@ -48,6 +48,9 @@ None.
   deviations from the trend and rhythms, and twice as far as a typical stretch of the series gets.
 - A change that lasts for more than half a day is trend. The hour around a sudden one is often
   listed as an incident, which keeps its edge sharp.
+- A spell of three hours or more *towers* if it gets to eight times a usual day's busiest hour, in
+  the quietest week nearby. If it lasts for more than half a day it's trend, and is fitted apart from
+  the rest. If not it's an incident, unless it's a weekly rhythm.
 - A daily rhythm needs three days' worth of samples, and a weekly one three weeks'. With less than
   three days, the trend follows the series closely, and only brief incidents are identified. A
   sample is worth the time to its nearest neighbor, so gaps don't count.

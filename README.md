@@ -194,8 +194,10 @@ For example:
   shorter than a minute comes back at random times.
 - The bounds on rare events don't say how many samples are nonzero. Large batches on a timer can
   come back spread over most of the samples and still keep all three, and then `pack` says nothing.
-- The trend is kept to about 0.2% of its whole range. If a series grows a thousandfold, a window on
-  its early days is rough.
+- The trend is kept to about 0.2% of its whole range. If a series slowly grows a thousandfold, a
+  window on its early days is rough. But a sudden spell of over eight times the usual peak is fitted
+  by itself, so however large it is, it doesn't spoil the other days or hide their incidents. That
+  takes about four calm days in a row, before it or after.
 - Jitter that tends to reverse at each sample comes back with no persistence, and not a negative one.
 
 ## How sure it is

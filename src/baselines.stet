@@ -53,7 +53,7 @@ inline fn repeated(curve: Curve, period: Step, moments: [Int]) -> List<F64> {
 }
 
 // With fewer repeats than this, a rhythm couldn't be told from an incident.
-const min_repeats = 3
+pub const min_repeats = 3
 
 // Nobody would see an error of this much of a chart's height, or of a value's last digit.
 const invisible_share = 0.002
@@ -61,7 +61,7 @@ const invisible_amount = 0.02
 
 // A trend is a running median of hours, 12 either way. So a change that lasts for more than half a
 // day is trend, even a sudden one, and a shorter one is left over to be an incident.
-const trend_reach = 12
+pub const trend_reach = 12
 
 // A day that swings further than this is an incident.
 const max_swing = 3.0
@@ -71,6 +71,9 @@ const min_days_for_swing = 7
 
 // Samples, or their averages over periods of `width` seconds.
 pub data Signal { moments: List<Int>, values: List<F64>, width: Size }
+
+// Returns when the period of that average begins.
+pub fn Signal.start_of(self, position: Int) -> Int { @moments[position].round_down(@width) }
 
 // Fits a baseline to at least one sample. It uses medians, so incidents hardly affect it.
 pub fn fit(moments: [Time], values: [F64], step: Step) -> Baseline {

@@ -98,7 +98,7 @@ fn compare(original: metrics.Series, series: recipes.Series, window: Window) -> 
   }
 
   restored = series.restore(window)
-  expected = series.baseline.at(restored.moments)
+  expected = series.expected_at(restored.moments)
   before = figures_of(original.values[start..end], expected, restored.is_incident)
   after = figures_of(restored.values, expected, restored.is_incident)
   Comparison { sample_count: end - start, figures: (before, after), audit: found }

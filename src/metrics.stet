@@ -1,7 +1,7 @@
 // Reads a CSV of metrics: a header, and then rows of a time and a sample for each series.
 import csv
 import ./numbers { Number, Places, Unrounded, Value }
-import ./times { Step, Time }
+import ./times { Step, Time, Window }
 
 // The samples of one column, in order of time. Empty cells are left out. `is_cut` means that some
 // samples had more digits than fit, and lost less than one of the last place that was kept.
@@ -39,6 +39,30 @@ pub fn Series.pace(self) -> Step {
   var counts = Map<Int, Int>()
   for i in 1..@moments.size { counts.increment(@moments[i] - @moments[i - 1]) }
   counts.keys().filter(interval => 4 * counts[interval] >= @moments.size - 1).min() else @step()
+}
+
+// Returns the samples that are in the windows, which are in order and don't overlap.
+pub fn Series.inside(self, windows: [Window]) -> Series {
+  var part = Series { name: @name, places: @places, is_cut: @is_cut }
+  for window in windows {
+    (start, end) = window.span_in(@moments)
+    part.moments.extend(@moments[start..end])
+    part.values.extend(@values[start..end])
+  }
+
+  part
+}
+
+// Returns the others.
+pub fn Series.outside(self, windows: [Window]) -> Series {
+  var between = List<Window>(), next: Int = times.earliest
+  for window in windows {
+    between.push(Window { from: next, to: window.from })
+    next = window.to
+  }
+
+  if Time.of(next) is some(from) { between.push(Window { from }) }
+  @inside(between)
 }
 
 // Whether the sample at that position is the number, or else says that it's been cut from it.

@@ -5,8 +5,8 @@ import ./days { Day, Grid, Kind, Layout }
 import ./metrics
 import ./noise { Noise }
 import ./numbers { Value }
-import ./incidents
-import ./recipes
+import ./parts { Part }
+import ./recipes { Model }
 import ./rounding { Range, Tolerance }
 import ./spreads { Residuals, Spread }
 import ./stats
@@ -68,15 +68,9 @@ pub fn pack(series: metrics.Series, kind: Kind, error: Tolerance, seed: u32) -> 
 
   if series.values.is_empty() { return empty(series.name) }
   step = series.step()
-  values = series.values.map(value => F64(value))
-  baseline = baselines.fit(series.moments, values, step)
-  moments: List<Int> = series.moments.map(moment => Int(moment))
-  expected = baseline.at(moments)
-  misses = List.filled_by(values.size, i => values[i] - expected[i])
-  var residuals = Residuals { moments, expected, misses }
-  is_incident = incidents.find(residuals, series.pace())
-
-  residuals.keep_where(i => not is_incident[i])
+  divided = parts.divide(series)
+  owners = parts.owners(series, divided)
+  is_incident = owners.map(owner => owner is none)
   range = rounding.range_of(series.values)
   grid = Grid { step, phase: series.moments[0].floor_mod(step) }
   layout = Layout {
@@ -92,32 +86,50 @@ pub fn pack(series: metrics.Series, kind: Kind, error: Tolerance, seed: u32) -> 
     },
   }
 
-  recorded = record_days(layout, series, is_incident)
-  var recipe = recipes.Series {
+  // Each series has its own seed, or they would all jitter in step.
+  own_seed = crc.crc32(seed, series.name)
+  var models = List<Model>()
+  for part in take divided { models.push(model_of(part, layout, own_seed)) }
+  recipes.Series {
     name: series.name,
     places: series.places,
     layout,
-    baseline,
-    texture: no_texture(),
-    days: recorded,
+    models,
+    turns: parts.turns(series, owners, kind),
+    days: record_days(layout, series, is_incident),
+  }
+}
+
+// Textures are tried out on a recipe of the part alone.
+fn model_of(take part: Part, layout: Layout, seed: u32) -> Model {
+  require part.samples.values.size == part.samples.moments.size
+  require every i in 1..part.samples.moments.size {
+    part.samples.moments[i - 1] < part.samples.moments[i]
   }
 
-  // Each series has its own seed, or they would all jitter in step.
-  own_seed = crc.crc32(seed, series.name)
+  Part { samples, baseline, expected, is_incident, residuals } = take part
+  var recipe = recipes.Series {
+    name: samples.name,
+    places: samples.places,
+    layout,
+    models: [Model { baseline, texture: no_texture() }],
+    days: record_days(layout, samples, is_incident),
+  }
 
   // Only a rare count that has events outside its incidents can have them scattered.
-  if not is_rare(series, kind) or residuals.misses.is_empty() or layout.usual.high == 0 {
-    add_jitter(edit recipe, series, expected, residuals, own_seed)
-    return recipe
+  if not is_rare(samples, layout.kind)
+      or (usual_range(samples.values, is_incident)?.high else 0) == 0 {
+    add_jitter(edit recipe, samples, expected, residuals, seed)
+    return recipe.models[0]
   }
 
   // If the events aren't independent, noise may come closer.
-  trial = Trial(series, is_incident, recipe.baseline.trend, own_seed)
+  trial = Trial(samples, is_incident, baseline.trend, seed)
   miss = trial.scatter(edit recipe)
-  if miss.is_close() { return recipe }
+  if miss.is_close() { return recipe.models[0] }
   var noisy = copy recipe
-  add_jitter(edit noisy, series, expected, residuals, own_seed)
-  if miss.beats(trial.miss(noisy)) { recipe } else { noisy }
+  add_jitter(edit noisy, samples, expected, residuals, seed)
+  if miss.beats(trial.miss(noisy)) { recipe.models[0] } else { noisy.models[0] }
 }
 
 // Whether each nonzero sample is an incident's, with no error, and all that's ordinary is 0.
@@ -152,10 +164,13 @@ pub fn made_exact(recipe: recipes.Series, original: metrics.Series) -> recipes.S
     name: recipe.name,
     places: recipe.places,
     layout,
-    baseline: baselines.Baseline { is_proportional: false },
-    texture: no_texture(),
+    models: [no_model()],
     days: record_days(layout, original, original.values.map(value => value != 0)),
   }
+}
+
+fn no_model() -> Model {
+  Model { baseline: baselines.Baseline { is_proportional: false }, texture: no_texture() }
 }
 
 fn no_texture() -> recipes.Texture { :jitter(Spread {}, noise.fit([], [], [], times.day, 0)) }
@@ -167,12 +182,12 @@ fn add_jitter(
   take residuals: Residuals,
   seed: u32,
 ) {
-  claim recipe == recipes.Series { ..old recipe, texture: recipe.texture }
+  claim recipe == recipes.Series { ..old recipe, models: recipe.models }
 
   pace = original.pace()
   spread = spreads.fit(residuals, pace, has_incidents: false)
   jitter = fit_noise(residuals, spread, pace, seed).stretched(pace / recipe.layout.grid.step)
-  recipe.texture = :jitter(spread, jitter)
+  recipe.models[0].texture = :jitter(spread, jitter)
   if recipes.is_coarse(spread.at(original.moments, expected)) {
     tuning.tune(edit recipe, original, spread, jitter)
   }
@@ -190,8 +205,7 @@ fn empty(name: Str) -> recipes.Series {
       range,
       usual: range,
     },
-    baseline: baselines.Baseline { is_proportional: false },
-    texture: no_texture(),
+    models: [no_model()],
     days: [],
   }
 }

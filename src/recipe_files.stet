@@ -7,7 +7,7 @@
 //
 // The version covers how samples are regenerated too, since a recipe has to keep giving the same
 // charts. The earlier versions are still read. Version 2 is the same, except that every stride is
-// 1. Version 1 also has no quiet hours, and every texture is jitter.
+// 1, and a series has one model. Version 1 also has no quiet hours, and every texture is jitter.
 import crc
 import ./arrivals { Arrivals, Season }
 import ./baselines { Baseline }
@@ -16,11 +16,11 @@ import ./curves { Coordinate, Curve, Exponent, Knot }
 import ./days { Content, Day, Grid, Halvings, Layout, Slots, Stretch }
 import ./noise { Layer, Noise }
 import ./numbers { Places, Value }
-import ./recipes { Recipe, Series, Texture }
+import ./recipes { Model, Recipe, Series, Texture, Turn }
 import ./rhythms { Minute, Rhythm }
 import ./rounding { Range, Tolerance }
 import ./spreads { Spread }
-import ./times { DayNumber, Step }
+import ./times { DayNumber, Step, Time }
 import ./totals
 
 const magic = "DMRC"
@@ -83,12 +83,9 @@ fn write_series(edit writer: Writer, series: Series) {
   writer.text(series.name)
   writer.lone(series.places)
   write_layout(edit writer, series.layout)
-  writer.flag(series.baseline.is_proportional)
-  write_curve(edit writer, series.baseline.trend)
-  write_curve(edit writer, series.baseline.daily)
-  write_curve(edit writer, series.baseline.weekly)
-  write_curve(edit writer, series.baseline.swing)
-  write_texture(edit writer, series.texture)
+  write_rare(edit writer, series.models.size - 1)
+  for model in series.models { write_model(edit writer, model) }
+  if series.models.size > 1 { write_turns(edit writer, series.turns) }
   writer.lone(series.days.size)
   var history = History {}
   for day in series.days { history.write_day(edit writer, series.layout, day) }
@@ -100,20 +97,59 @@ fn read_series(edit reader: Reader, saved_version: u8) -> Series {
   name = reader.text()
   places = Places.of(reader.lone()) else fail Malformed {}
   layout = read_layout(edit reader, saved_version)
+  var models = List<Model>()
+  for _ in 0..=if saved_version >= 3 { read_rare(edit reader) } else { 0 } {
+    models.push(read_model(edit reader, layout, saved_version))
+  }
+
+  turns = if models.size > 1 { read_turns(edit reader, models.size) } else { [] }
+  Series { name, places, layout, models, turns, days: read_days(edit reader, layout) }
+}
+
+fn write_model(edit writer: Writer, model: Model) {
+  writer.flag(model.baseline.is_proportional)
+  write_curve(edit writer, model.baseline.trend)
+  write_curve(edit writer, model.baseline.daily)
+  write_curve(edit writer, model.baseline.weekly)
+  write_curve(edit writer, model.baseline.swing)
+  write_texture(edit writer, model.texture)
+}
+
+fn read_model(edit reader: Reader, layout: Layout, saved_version: u8) -> Model {
   is_proportional = reader.flag()
   trend = read_curve(edit reader)
   daily = read_curve(edit reader)
   weekly = read_curve(edit reader)
   swing = read_curve(edit reader)
   texture = read_texture(edit reader, layout, saved_version)
-  Series {
-    name,
-    places,
-    layout,
-    baseline: Baseline { is_proportional, trend, daily, weekly, swing },
-    texture,
-    days: read_days(edit reader, layout),
+  Model { baseline: Baseline { is_proportional, trend, daily, weekly, swing }, texture }
+}
+
+// A turn's moment is written as the seconds that it skips after the last one's.
+fn write_turns(edit writer: Writer, turns: [Turn]) {
+  writer.lone(turns.size)
+  var skips = Field(), earliest = times.earliest
+  for turn in turns {
+    writer.unsigned(edit skips, u64(turn.at - earliest))
+    write_rare(edit writer, turn.model)
+    writer.lone(turn.before)
+    writer.lone(turn.after)
+    earliest = turn.at + 1
   }
+}
+
+fn read_turns(edit reader: Reader, model_count: Size) -> List<Turn> {
+  var turns = List<Turn>(), skips = Field(), earliest = times.earliest
+  for _ in 0..reader.item_count() {
+    at = Time.of(i128(reader.unsigned(edit skips)) + earliest) else fail Malformed {}
+    model = read_rare(edit reader)
+    if model >= model_count { fail Malformed {} }
+    before = reader.lone()
+    turns.push(Turn { at, model, before, after: reader.lone() })
+    earliest = at + 1
+  }
+
+  turns
 }
 
 fn read_days(edit reader: Reader, layout: Layout) -> List<Day> {

@@ -14,7 +14,7 @@ fn traffic_file() -> List<u8> {
 
 fn orders_file() -> List<u8> {
   series = packing.pack(examples.orders(), :count, 0, 1)
-  expect series.texture is :events(_) and series.layout.is_quiet.has(true)
+  expect series.models[0].texture is :events(_) and series.layout.is_quiet.has(true)
   encode(recipe_of([series]))
 }
 

@@ -18,15 +18,22 @@ import ./totals
 
 pub data Recipe { time_column: Text, time_style: times.Style, series: List<Series> }
 
-// `days` has the days with any samples.
+// The first model is followed until the first turn. `days` has the days with any samples.
 pub data Series {
   name: Text,
   places: Places,
   layout: Layout,
-  baseline: Baseline,
-  texture: Texture,
+  models: List<Model>,
+  turns: List<Turn> = [],
   days: List<Day>,
 }
+
+// What some of a series' ordinary samples are like.
+pub data Model { baseline: Baseline, texture: Texture }
+
+// From that moment on, the series follows the model at that position. `before` and `after` are a
+// count's ordinary totals on each side of it, as far as midnight or the nearest other turn.
+pub data Turn { at: Time, model: Size, before: Int = 0, after: Int = 0 }
 
 // How ordinary samples stray from the baseline. Only a count has events.
 pub type Texture = jitter(Spread, Noise) | events(Arrivals)
@@ -177,7 +184,7 @@ fn Series.ordinary_values(self, day: Day, moments: [Int]) -> List<Int> {
   }
 
   total = if @layout.kind is :count { day.total - day.incidents.sum() } else { 0 }
-  luck = u32.wrap(splitmix.mix(u64.wrap(day.number) ^ (u64(@texture.seed()) << 32)))
+  luck = u32.wrap(splitmix.mix(u64.wrap(day.number) ^ (u64(@models[0].texture.seed()) << 32)))
   if not @layout.is_quiet.has(true) {
     return settled(@layout, @imitate(moments, total), total, luck)
   }
@@ -188,18 +195,58 @@ fn Series.ordinary_values(self, day: Day, moments: [Int]) -> List<Int> {
   woven(is_quiet, zeros, settled(@layout, @imitate(lively, total), total, luck))
 }
 
+// Calls `visit` with each run of the moments that has no turn in it, and how many turns are before.
+fn Series.each_run(self, moments: [Int], visit: fn([Int], Size)) {
+  var rest = moments
+  while rest.first() is some(first) {
+    passed = @turns.partition_point(turn => turn.at <= first)
+    end = @turns.get(passed)?.at else Int.max_value()
+    size = rest.partition_point(moment => moment < end)
+    visit(rest[..size], passed)
+    rest = rest[size..]
+  }
+}
+
+fn Series.model_after(self, passed: Size) -> read Model {
+  @models[@turns.get(passed - 1)?.model else 0]
+}
+
+// Returns the baseline at each moment. They're in order.
+pub fn Series.expected_at(self, moments: [Int]) -> List<F64> {
+  var values = List<F64>()
+  @each_run(moments, (run, passed) => values.append(@model_after(passed).baseline.at(run)))
+  values
+}
+
 // Imitates the samples at some of a day's moments. `total` is what a count has in them.
 fn Series.imitate(self, moments: [Int], total: Int) -> List<F64> {
-  if moments.is_empty() { return [] }
+  var values = List<F64>()
+  @each_run(moments, (run, passed) => {
+    share = if run.size == moments.size {
+      total
+    } else if values.is_empty() {
+      @turns[passed].before
+    } else {
+      @turns[passed - 1].after
+    }
+
+    values.append(@model_after(passed).imitate(@layout, Span { moments: run, total: share }))
+  })
+
+  if values.size != moments.size { panic("each moment is in one run") }
+  values
+}
+
+fn Model.imitate(self, layout: Layout, span: Span) -> List<F64> {
   match @texture {
-    :jitter(spread, noise) => @jittered(spread, noise, moments, total)
-    :events(arrivals) => arrivals.scatter(Span { moments, total }, @layout.usual.high)
+    :jitter(spread, noise) => @jittered(layout, spread, noise, span)
+    :events(arrivals) => arrivals.scatter(span, layout.usual.high)
   }
 }
 
 // Returns the baseline plus noise.
-fn Series.jittered(self, spread: Spread, noise: Noise, moments: [Int], total: Int) -> List<F64> {
-  grid = @layout.grid
+fn Model.jittered(self, layout: Layout, spread: Spread, noise: Noise, span: Span) -> List<F64> {
+  (grid, moments) = (layout.grid, span.moments)
   first_slot = grid.slot(moments[0])
   jitter = noise.generate(first_slot, grid.slot(moments[moments.size - 1]) - first_slot + 1)
   var values = @baseline.at(moments), slot = 0
@@ -210,8 +257,8 @@ fn Series.jittered(self, spread: Spread, noise: Noise, moments: [Int], total: In
     slot += 1
   }
 
-  if @layout.kind is :count and is_coarse(spreads) {
-    lean_toward(edit values, spreads, @layout.usual, F64(total))
+  if layout.kind is :count and is_coarse(spreads) {
+    lean_toward(edit values, spreads, layout.usual, F64(span.total))
   }
 
   values

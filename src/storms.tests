@@ -105,9 +105,12 @@ test "any storms come back, and so does an incident elsewhere, and calm times st
     manner: drawn[i].manner,
   })
 
+  // An hour that's next to a storm is just a part of it.
   calm_hours = List
     .filled_by(36 * 24, i => i * hour)
-    .filter(start => not storms.any(storm => storm.has(start) or storm.has(start + hour)))
+    .filter(
+      start => storms.all(storm => not (-3 * hour < start - storm.start < storm.length + 2 * hour))
+    )
   story = Story {
     step: 60 * minutes,
     day_count: 36,

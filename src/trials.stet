@@ -61,21 +61,21 @@ pub fn Miss.beats(self, noise: Miss) -> Bool {
 // A few hundred events can fall badly by mere chance, so up to this many seeds are tried.
 const max_tries = 24
 
-// Gives the recipe its arrivals, and returns how far off they are.
+// Gives the recipe's one model its arrivals, and returns how far off they are.
 pub fn Trial.scatter(self, edit recipe: recipes.Series) -> Miss {
-  claim recipe == recipes.Series { ..old recipe, texture: recipe.texture }
+  claim recipe == recipes.Series { ..old recipe, models: recipe.models }
 
-  recipe.texture = :events(@arrivals)
-  var best = copy recipe.texture, least = @miss(recipe)
+  recipe.models[0].texture = :events(@arrivals)
+  var best = copy recipe.models[0].texture, least = @miss(recipe)
   for tried in 1..max_tries {
     if least.is_close() or least.is_hopeless() { break }
     seed = @arrivals.seed +% u32(tried) *% 0x9e37_79b9
-    recipe.texture = :events(Arrivals { ..@arrivals, seed })
+    recipe.models[0].texture = :events(Arrivals { ..@arrivals, seed })
     miss = @miss(recipe)
-    if miss.size() < least.size() { (best, least) = (recipe.texture, miss) }
+    if miss.size() < least.size() { (best, least) = (copy recipe.models[0].texture, miss) }
   }
 
-  recipe.texture = best
+  recipe.models[0].texture = best
   least
 }
 

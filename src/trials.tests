@@ -13,7 +13,7 @@ fn series_of(day_count: Size, count: fn(Int) -> Int) -> metrics.Series {
 }
 
 fn is_scattered(original: metrics.Series, kind: days.Kind = :count) -> Bool {
-  packing.pack(original, kind, 0, 1).texture is :events(_)
+  packing.pack(original, kind, 0, 1).models[0].texture is :events(_)
 }
 
 test "a count of independent events is scattered, however short its history, but a gauge isn't" {

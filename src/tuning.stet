@@ -15,26 +15,27 @@ const trial_size = 20_000
 const widths = [0.95, 0.9, 0.8, 0.7, 0.6, 0.45, 0.3, 0.15, 0.0]
 const paces = [0.7, 0.45, 0.25, 0.1]
 
+// The recipe has one model.
 pub fn tune(
   edit recipe: recipes.Series,
   original: metrics.Series,
   take spread: Spread,
   take fitted: Noise,
 ) {
-  claim recipe == recipes.Series { ..old recipe, texture: recipe.texture }
+  claim recipe == recipes.Series { ..old recipe, models: recipe.models }
 
   if has_rare_events(recipe.layout, fitted, original) { limit_leaning(edit spread, edit fitted) }
-  recipe.texture = :jitter(spread, fitted)
+  recipe.models[0].texture = :jitter(spread, fitted)
   stride = original.values.size.ceil_div(trial_size)
   windows = recipe.days.chunks(stride).map(group => Window.of_day(group[group.size / 2].number))
-  var least = mismatch(recipe, original, windows), best = copy recipe.texture
+  var least = mismatch(recipe, original, windows), best = copy recipe.models[0].texture
   for candidate in candidates(fitted, recipe.layout.grid.step, least.is_flickering()) {
-    recipe.texture = :jitter(spread, candidate)
+    recipe.models[0].texture = :jitter(spread, candidate)
     found = mismatch(recipe, original, windows)
-    if found.size() < least.size() { (best, least) = (recipe.texture, found) }
+    if found.size() < least.size() { (best, least) = (copy recipe.models[0].texture, found) }
   }
 
-  recipe.texture = best
+  recipe.models[0].texture = best
 }
 
 // A count that holds still between changes, such as a number of replicas, flickers whenever the
@@ -85,7 +86,7 @@ fn mismatch(recipe: recipes.Series, original: metrics.Series, windows: [Window])
   var distances = [0.0, 0.0], moves = [0.0, 0.0]
   for window in windows {
     restored = recipe.restore(window)
-    expected = recipe.baseline.at(restored.moments)
+    expected = recipe.expected_at(restored.moments)
     (start, end) = window.span_in(original.moments)
     for side, values in [original.values[start..end], restored.values[..]] {
       for i in 1..values.size {

@@ -1,0 +1,84 @@
+// Divides a series into the parts that each need a model of their own.
+import ./baselines { Baseline }
+import ./days { Kind }
+import ./incidents
+import ./metrics
+import ./recipes { Turn }
+import ./spells
+import ./spreads { Residuals }
+import ./times { Window }
+
+// Some of a series' samples. `expected` and `is_incident` have an item for each, and `residuals`
+// for each that's ordinary.
+pub data Part {
+  samples: metrics.Series,
+  baseline: Baseline,
+  expected: List<F64>,
+  is_incident: List<Bool>,
+  residuals: Residuals,
+}
+
+// Returns at least one part, of a series that has samples. No sample is in two.
+pub fn divide(series: metrics.Series) -> List<Part> {
+  var parts = List<Part>()
+  for samples in take spells.split(series) { parts.push(Part(samples)) }
+  parts
+}
+
+fn Part.new(take samples: metrics.Series) -> Part {
+  values = samples.values.map(value => F64(value))
+  baseline = baselines.fit(samples.moments, values, samples.step())
+  moments: List<Int> = samples.moments.map(moment => Int(moment))
+  expected = baseline.at(moments)
+  misses = List.filled_by(values.size, i => values[i] - expected[i])
+  var residuals = Residuals { moments, expected, misses }
+  is_incident = incidents.find(residuals, samples.pace())
+  residuals.keep_where(i => not is_incident[i])
+  Part { samples, baseline, expected, is_incident, residuals }
+}
+
+// Returns which part each of the series' samples is an ordinary one of, or none for an incident's.
+// A sample that's in no part is an incident's too.
+pub fn owners(series: metrics.Series, parts: [Part]) -> List<u16?> {
+  var found: List<u16?> = List.filled(series.moments.size, none)
+  for number, part in parts {
+    var at = 0
+    for i, moment in part.samples.moments {
+      while series.moments[at] < moment { at += 1 }
+      if not part.is_incident[i] { found[at] = u16(number) }
+    }
+  }
+
+  found
+}
+
+// Returns a turn at each ordinary sample that isn't in the same part as the last.
+pub fn turns(series: metrics.Series, owners: [u16?], kind: Kind) -> List<Turn> {
+  var found = List<Turn>(), model = 0
+  for i, owner in owners {
+    if owner is some(number) and number != model {
+      model = number
+      found.push(Turn { at: series.moments[i], model })
+    }
+  }
+
+  for i in 0..found.size {
+    (at, whole) = (found[i].at, Window.of_day(times.day_of(found[i].at)))
+    (from, to) = (found.get(i - 1)?.at else times.earliest, found.get(i + 1)?.at else whole.to)
+    found[i].before = total_in(series, owners, whole.within(Window { from, to: at }), kind)
+    found[i].after = total_in(series, owners, whole.within(Window { from: at, to }), kind)
+  }
+
+  found
+}
+
+fn total_in(series: metrics.Series, owners: [u16?], window: Window, kind: Kind) -> Int {
+  if kind is :gauge { return 0 }
+  (start, end) = window.span_in(series.moments)
+  var total = 0
+  for i in start..end {
+    if owners[i] is not none { total += series.values[i] }
+  }
+
+  total
+}

@@ -1,0 +1,104 @@
+// Finds the spells that dwarf the rest of a series.
+//
+// A baseline and its jitter are only fitted to within a share of the chart's height. Beside a day
+// that's a thousand times the usual, everything else would be too small to matter. So such spells
+// are set apart, and fitted by themselves.
+import ./baselines { Signal, min_repeats, trend_reach }
+import ./metrics
+import ./stats
+import ./times { Window, day, hour, week }
+
+// A spell gets to this many times a usual day's peak, and lasts while it's over the lower number.
+const towering = 8.0
+const raised = 3.0
+
+// It towers in most of five hours. Anything shorter doesn't bend a baseline.
+const towering_reach = 2
+
+// `size` is that of its typical hour.
+data Spell { window: Window, size: F64 }
+
+fn Spell.length(self) -> Int { @window.to - @window.from }
+
+fn Spell.is_lasting(self) -> Bool { @length() > trend_reach * hour }
+
+// Whether enough of the spells are at its time of the week to make a rhythm.
+fn Spell.is_weekly(self, spells: [Spell]) -> Bool {
+  middle = @window.from + @length() / 2
+  spells.count(
+    other => not other.is_lasting()
+      and (middle - other.window.from).floor_mod(week) < other.length()
+  ) >= min_repeats
+}
+
+// Splits a series that has samples into groups of a like size. It leaves out the spells that are
+// neither trend nor rhythm, and so are incidents.
+pub fn split(series: metrics.Series) -> List<metrics.Series> {
+  found = towering_spells(series)
+  spells = found.filter(spell => spell.is_lasting() or not spell.is_weekly(found))
+  calm = series.outside(spells.map(spell => spell.window))
+  if spells.is_empty() or calm.moments.is_empty() { return [series] }
+  lasting = spells.filter(spell => spell.is_lasting())
+  split(calm) + by_size(lasting).flat_map(windows => split(series.inside(windows)))
+}
+
+// Returns the windows of each group of spells that are about as large, in order of time.
+fn by_size(spells: [Spell]) -> List<List<Window>> {
+  var groups = List<List<Window>>(), limit = 0.0
+  for spell in spells.sorted_by(each => each.size) {
+    if groups.is_empty() or spell.size > limit {
+      groups.push([])
+      limit = raised * spell.size
+    }
+
+    groups[groups.size - 1].push(spell.window)
+  }
+
+  groups.map(windows => windows.sorted_by(window => window.from))
+}
+
+// Returns them in order of time. A spell goes on through a lull that the trend wouldn't follow.
+fn towering_spells(series: metrics.Series) -> List<Spell> {
+  sizes = series.values.map(value => F64(value.abs()))
+  hours = baselines.averages(series.moments, sizes, series.step(), hour)
+  levels = stats.running_medians(hours.values, towering_reach)
+  trend = stats.running_medians(hours.values, trend_reach)
+  tops = List.filled_by(trend.size, i => max(max(trend[i], levels[i]), hours.values[i]))
+  var spells = List<Spell>(), done = 0
+  for i, peak in usual_peaks(hours) {
+    if i < done or levels[i] <= towering * peak { continue }
+    var first = i
+    while first > done and tops[first - 1] > raised * peak { first -= 1 }
+    done = i + (tops[i..].find_where(top => top <= raised * peak) else (tops.size - i))
+
+    // Its edges are at its first and last raised samples.
+    start = series.moments.partition_point(moment => moment < hours.start_of(first))
+    end = series.moments.partition_point(moment => moment < hours.start_of(done - 1) + hours.width)
+    opens = sizes[start..end].find_where(size => size > raised * peak) else continue
+    closes = sizes[start..end].find_last_where(size => size > raised * peak) else continue
+    window = Window { from: series.moments[start + opens], to: series.moments[start + closes] + 1 }
+    spells.push(Spell { window, size: stats.median(hours.values[first..done]) })
+  }
+
+  spells
+}
+
+// Returns for each hour how high a typical day gets in the quietest week nearby, and at least a
+// last digit. A series that only grows never towers over that.
+fn usual_peaks(hours: Signal) -> List<F64> {
+  days = hours.moments.chunks_by(moment => moment.floor_div(max(day, 24 * hours.width)))
+  var peaks = List<F64>(), start = 0
+  for one_day in days {
+    peaks.push(hours.values[start..start + one_day.size].max() else panic("a day has hours"))
+    start += one_day.size
+  }
+
+  weeks = stats.running_medians(peaks, 3)
+  var usual = List<F64>()
+  for i, one_day in days {
+    quietest = weeks[max(i - 4, 0)..min(i + 5, weeks.size)].min() else panic("it has its own")
+    usual.grow_by(one_day.size, max(quietest, 1.0))
+  }
+
+  usual
+}
