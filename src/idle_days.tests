@@ -46,3 +46,16 @@ test "one idle day in a gauge that jitters around 0 comes back as 0" {
   restored = packing.pack(metrics.Series { name: "x", moments, values }, :gauge, 2, 1)
   expect restored.restore(Window.of_day(7)).values == [0, 0, 0, 0]
 }
+
+type Minutes = Int where 5 <= it <= 15
+type Lead = Int where 0 <= it < 24
+
+test "any load keeps its curve, whichever days it runs on and wherever they begin" (
+  runs: List<Bool>,
+  minutes: Minutes,
+  lead: Lead,
+  luck: u32,
+) {
+  if runs.is_empty() { return }
+  Load { step: 60 * minutes, day_count: 30, runs, lead, luck }.expect_its_curve()
+}

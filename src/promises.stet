@@ -148,6 +148,25 @@ pub proof fn quiet_hours_stay_quiet(
   }
 }
 
+// Rule 15. A UTC day on which a gauge was always 0 comes back as 0.
+pub proof fn idle_days_stay_at_zero(
+  series: Series,
+  original: metrics.Series,
+  window: Window,
+  moment: Time,
+) {
+  spec number = moment.floor_div(86_400)
+
+  require series.is_sound(), packing.is_made_from(series, original), series.layout.kind is :gauge
+  require every i, other in original.moments {
+    if other.floor_div(86_400) == number { original.values.get(i) == 0 }
+  }
+
+  claim if series.restore(window) returns restored {
+    if restored.at(moment) is some((value, _)) { value == 0 }
+  }
+}
+
 // Rule 11. A series that's said to be kept exactly comes back with every sample as it was.
 pub proof fn exact_series_come_back_whole(
   series: Series,
