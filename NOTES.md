@@ -25,6 +25,7 @@ None.
 13. With `--step`, a gauge's cell is never below its step's lowest sample or above its highest.
 14. Each incident sample belongs to exactly one listed incident, which is the same in every window
     that lists it.
+15. A UTC day on which a gauge was always 0 comes back as 0.
 
 ## Other rules
 - A day runs from midnight to midnight in UTC.
@@ -51,6 +52,8 @@ None.
 - A spell of three hours or more *towers* if it gets to eight times a usual day's busiest hour, in
   the quietest week nearby. If it lasts for more than half a day it's trend, and is fitted apart from
   the rest. If not it's an incident, unless it's a weekly rhythm.
+- If a series is 0 for 24 hours on end, the times when it's at work are fitted apart too. That takes
+  a nonzero stretch of over half a day, or one of over two hours that comes in three different weeks.
 - A daily rhythm needs three days' worth of samples, and a weekly one three weeks'. With less than
   three days, the trend follows the series closely, and only brief incidents are identified. A
   sample is worth the time to its nearest neighbor, so gaps don't count.

@@ -38,13 +38,14 @@ pub type Halvings = Int where 0 <= it <= 60
 
 // The stretches cover the day's slots. `incidents` has the rounded value of each sample in them
 // that's an incident's, and `halvings` says how much finer than required that rounding was. A
-// gauge's total is 0.
+// gauge's total is 0, and `zeros` is how many of its ordinary samples were. A count's `zeros` is 0.
 pub data Day {
   number: times.DayNumber,
   stretches: List<Stretch>,
   incidents: List<Value> = [],
   halvings: Halvings = 0,
   total: Int = 0,
+  zeros: Size = 0,
 }
 
 // What a series' days have in common. `range` holds every sample, and `usual` every ordinary one.
@@ -109,12 +110,20 @@ pub spec fn Day.incident_at(self, at: Int) -> Value? {
 pub spec fn Day.is_sound(self, layout: Layout) -> Bool {
   slots_in(@stretches) == layout.grid.slot_count(@number)
     and every value in @incidents { layout.range.low <= value <= layout.range.high }
+    and (@zeros == 0 or layout.range.low <= 0 <= layout.range.high)
 }
 
-// Whether it has the moments of those samples, each incident within the error, and a count's total.
+// Whether it says that each of its samples is 0.
+pub spec fn Day.is_idle(self) -> Bool {
+  @zeros == @flags().count(flag => not flag) and every value in @incidents { value == 0 }
+}
+
+// Whether it has the moments of those samples, each incident within the error, a count's total,
+// and that a gauge was always 0.
 pub spec fn Day.keeps(self, layout: Layout, moments: [Time], values: [Value]) -> Bool {
   @moments(layout.grid) == moments
     and (layout.kind is :gauge or @total == values.sum())
+    and (layout.kind is :count or values.any(value => value != 0) or @is_idle())
     and every i, value in values {
       if @flags().get(i) == true {
         @incident_at(i) is some(kept) and (kept - value).abs() <= layout.error
@@ -203,14 +212,14 @@ pub fn record(layout: Layout, moments: [Time], values: [Value], is_incident: [Bo
   claim result.flags() == is_incident and times.is_on_day(moments[0], result.number)
 
   number = times.day_of(moments[0])
-  var exact = List<Value>()
+  var exact = List<Value>(), zeros = 0
   for i, value in values {
     invariant exact.size == is_incident[..i].count(flag => flag)
     invariant every k in 0..i {
       if is_incident[k] { exact.get(is_incident[..k].count(flag => flag)) == values[k] }
     }
 
-    if is_incident[i] { exact.push(value) }
+    if is_incident[i] { exact.push(value) } else if value == 0 { zeros += 1 }
   }
 
   total = if layout.kind is :count { values.sum() } else { 0 }
@@ -218,6 +227,7 @@ pub fn record(layout: Layout, moments: [Time], values: [Value], is_incident: [Bo
     number,
     stretches: stretches_of(layout.grid, number, moments, is_incident),
     total,
+    zeros: if layout.kind is :gauge { zeros } else { 0 },
   }
 
   day.round_incidents(layout, exact)
@@ -229,7 +239,9 @@ pub fn record(layout: Layout, moments: [Time], values: [Value], is_incident: [Bo
 fn Day.round_incidents(edit self, layout: Layout, exact: [Value]) {
   claim @incidents.size == exact.size
   claim every i, value in exact { (@incidents[i] - value).abs() <= layout.error }
+  claim every i, value in exact { value != 0 or @incidents[i] == 0 }
   claim every value in @incidents { layout.range.low <= value <= layout.range.high }
+  claim @zeros == old @zeros
   claim @total == old @total and @number == old @number and @stretches == old @stretches
 
   loop {

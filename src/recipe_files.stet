@@ -7,7 +7,8 @@
 //
 // The version covers how samples are regenerated too, since a recipe has to keep giving the same
 // charts. The earlier versions are still read. Version 2 is the same, except that every stride is
-// 1, and a series has one model. Version 1 also has no quiet hours, and every texture is jitter.
+// 1, a series has one model, and a gauge's days don't count their zeros. Version 1 also has no
+// quiet hours, and every texture is jitter.
 import crc
 import ./arrivals { Arrivals, Season }
 import ./baselines { Baseline }
@@ -103,7 +104,14 @@ fn read_series(edit reader: Reader, saved_version: u8) -> Series {
   }
 
   turns = if models.size > 1 { read_turns(edit reader, models.size) } else { [] }
-  Series { name, places, layout, models, turns, days: read_days(edit reader, layout) }
+  Series {
+    name,
+    places,
+    layout,
+    models,
+    turns,
+    days: read_days(edit reader, layout, saved_version),
+  }
 }
 
 fn write_model(edit writer: Writer, model: Model) {
@@ -152,10 +160,10 @@ fn read_turns(edit reader: Reader, model_count: Size) -> List<Turn> {
   turns
 }
 
-fn read_days(edit reader: Reader, layout: Layout) -> List<Day> {
+fn read_days(edit reader: Reader, layout: Layout, saved_version: u8) -> List<Day> {
   claim if succeeds { recipes.are_sound(result, layout) }
 
-  var recorded = List<Day>(), history = History {}
+  var recorded = List<Day>(), history = History { version: saved_version }
   for _ in 0..reader.item_count() {
     invariant every day in recorded { day.number <= history.number }
 
@@ -367,11 +375,14 @@ fn read_noise(edit reader: Reader, step: Step) -> Noise {
   Noise { seed, fresh, layers, shape }
 }
 
-// What the earlier days of a series have taught the code. A day's number, its total and each sample
-// of an incident are written as their change from the one before, and a stride only if it changes.
+// What the earlier days of a series have taught the code. A day's number, its total or zeros and
+// each sample of an incident are written as their change from the one before, and a stride only if
+// it changes.
 type History {
+  version: u8 = version,
   number: Int = times.earliest / times.day - 1,
   total: Int = 0,
+  zeros: Size = 0,
   mark: Int = 0,
   stride: Slots = 1,
   stretch_sizes: [Field; 3] = [Field(); 3],  // One for each kind of content.
@@ -431,6 +442,9 @@ fn History.write_day(edit self, edit writer: Writer, layout: Layout, day: Day) {
   if layout.kind is :count {
     writer.signed(edit @total_changes, day.total - @total)
     @total = day.total
+  } else {
+    writer.signed(edit @total_changes, day.zeros - @zeros)
+    @zeros = day.zeros
   }
 }
 
@@ -462,6 +476,11 @@ fn History.read_day(edit self, edit reader: Reader, layout: Layout) -> Day {
     @total = @total.checked_add(reader.signed(edit @total_changes)) else fail Malformed {}
     day.total = @total
     if not day.can_reach_total(layout) { fail Malformed {} }
+  } else if @version >= 3 {
+    change = reader.signed(edit @total_changes)
+    @zeros = Size.of(i128(change) + @zeros) else fail Malformed {}
+    day.zeros = @zeros
+    if day.zeros > 0 and not layout.range.has(0) { fail Malformed {} }
   }
 
   day
@@ -476,7 +495,7 @@ fn History.read_stretches(edit self, edit reader: Reader, slot_count: Int) -> Li
     invariant days.slots_in(stretches) + left == slot_count
 
     code = read_rare(edit reader)
-    if code == new_stride {
+    if code == new_stride and @version >= 3 {
       @stride = Slots.of(reader.lone()) else fail Malformed {}
       continue
     }

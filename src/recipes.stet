@@ -147,6 +147,10 @@ fn Series.restore_day(self, day: Day) -> Samples {
     }
   }
 
+  claim if @layout.kind is :gauge and day.is_idle() {
+    every value in result.values { value == 0 }
+  }
+
   prove if day.is_sound(@layout) {
     times.is_rising(day.moments(@layout.grid))
       and every moment in day.moments(@layout.grid) { times.is_on_day(moment, day.number) }
@@ -175,7 +179,7 @@ fn Series.restore_day(self, day: Day) -> Samples {
 fn Series.ordinary_values(self, day: Day, moments: [Int]) -> List<Int> {
   claim result.size == moments.size
   claim if @layout.kind is :count { result.sum() == day.total - day.incidents.sum() }
-  claim if @layout.is_sound() {
+  claim if day.is_sound(@layout) and @layout.is_sound() {
     every value in result { @layout.range.low <= value <= @layout.range.high }
   }
 
@@ -183,6 +187,11 @@ fn Series.ordinary_values(self, day: Day, moments: [Int]) -> List<Int> {
     if @layout.is_quiet[times.hour_of(moment)] { result[i] == 0 }
   }
 
+  claim if @layout.kind is :gauge and day.zeros == moments.size {
+    every value in result { value == 0 }
+  }
+
+  if @layout.kind is :gauge and day.zeros == moments.size { return List.filled(moments.size, 0) }
   total = if @layout.kind is :count { day.total - day.incidents.sum() } else { 0 }
   luck = u32.wrap(splitmix.mix(u64.wrap(day.number) ^ (u64(@models[0].texture.seed()) << 32)))
   if not @layout.is_quiet.has(true) {

@@ -34,6 +34,7 @@ pub fn Ruler.round(self, value: Value) -> Value {
   require @range.has(value)
   claim value - @error <= result <= value + @error
   claim @range.low <= result <= @range.high
+  claim value != 0 or result == 0
 
   // Saving a rounded value as its mark loses nothing more.
   claim @value_at(@nearest_mark(result)) == result

@@ -1,8 +1,9 @@
-// Finds the spells that dwarf the rest of a series.
+// Finds the spells that dwarf the rest of a series, and the days on which it's idle.
 //
 // A baseline and its jitter are only fitted to within a share of the chart's height. Beside a day
 // that's a thousand times the usual, everything else would be too small to matter. So such spells
-// are set apart, and fitted by themselves.
+// are set apart, and fitted by themselves. So are the times between idle days, whose sudden edges
+// would otherwise be taken for jitter.
 import ./baselines { Signal, min_repeats, trend_reach }
 import ./metrics
 import ./stats
@@ -15,14 +16,24 @@ const raised = 3.0
 // It towers in most of five hours. Anything shorter doesn't bend a baseline.
 const towering_reach = 2
 
-// `size` is that of its typical hour.
-data Spell { window: Window, size: F64 }
+// Some samples in a row. `hours` is how many of the clock's have any, and `size` is their average.
+data Spell { window: Window, hours: Size, size: F64 }
+
+fn Spell.new(series: metrics.Series, start: Int, end: Int) -> Spell {
+  moments = series.moments[start..end]
+  Spell {
+    window: Window { from: moments[0], to: moments[moments.size - 1] + 1 },
+    hours: moments.chunks_by(moment => moment.floor_div(hour)).size,
+    size: stats.mean(series.values[start..end].map(value => F64(value.abs()))),
+  }
+}
 
 fn Spell.length(self) -> Int { @window.to - @window.from }
 
-fn Spell.is_lasting(self) -> Bool { @length() > trend_reach * hour }
+// Whether the trend would follow it.
+fn Spell.is_lasting(self) -> Bool { @hours > trend_reach and @length() > trend_reach * hour }
 
-// Whether enough of the spells are at its time of the week to make a rhythm.
+// Whether enough brief spells are at its time of the week to make a rhythm.
 fn Spell.is_weekly(self, spells: [Spell]) -> Bool {
   middle = @window.from + @length() / 2
   spells.count(
@@ -31,15 +42,54 @@ fn Spell.is_weekly(self, spells: [Spell]) -> Bool {
   ) >= min_repeats
 }
 
-// Splits a series that has samples into groups of a like size. It leaves out the spells that are
-// neither trend nor rhythm, and so are incidents.
+// Splits a series that has samples into groups of a like size. It leaves out the towering spells
+// that are neither trend nor rhythm, and so are incidents.
 pub fn split(series: metrics.Series) -> List<metrics.Series> {
+  working = working_times(series)
+  if working.is_empty() { return split_by_size(series) }
+  split_by_size(series.outside(working)) + split_by_size(series.inside(working))
+}
+
+fn split_by_size(take series: metrics.Series) -> List<metrics.Series> {
   found = towering_spells(series)
   spells = found.filter(spell => spell.is_lasting() or not spell.is_weekly(found))
+  if spells.is_empty() { return [series] }
   calm = series.outside(spells.map(spell => spell.window))
-  if spells.is_empty() or calm.moments.is_empty() { return [series] }
+  if calm.moments.is_empty() { return [series] }
   lasting = spells.filter(spell => spell.is_lasting())
-  split(calm) + by_size(lasting).flat_map(windows => split(series.inside(windows)))
+  split_by_size(calm) + by_size(lasting).flat_map(windows => split_by_size(series.inside(windows)))
+}
+
+// If a series is ever 0 for 24 hours on end, returns the times between in which it's at work. Those
+// have a spell above or below 0 that's trend or rhythm. Whatever else it does there is an incident.
+fn working_times(series: metrics.Series) -> List<Window> {
+  moments = series.moments
+  var awake = List<(Int, Int)>()
+  var is_awake = false
+  var has_idled = false
+  var long_runs = List<Spell>()
+  var start = 0
+  for run in series.values.chunks_by(value => value == 0) {
+    end = start + run.size
+    if run[0] != 0 {
+      if not replace(edit is_awake, true) { awake.push((start, end)) }
+      awake[awake.size - 1].1 = end
+      if moments[end - 1] - moments[start] >= towering_reach * hour {
+        long_runs.push(Spell(series, start, end))
+      }
+    } else if moments[min(end, moments.size - 1)] - moments[max(start - 1, 0)] >= day
+        and Spell(series, start, end).is_lasting() {
+      (is_awake, has_idled) = (false, true)
+    }
+
+    start = end
+  }
+
+  if not has_idled { return [] }
+  regular = long_runs.filter(run => run.is_lasting() or run.is_weekly(long_runs))
+  awake
+    .map(((first, end)) => Spell(series, first, end).window)
+    .filter(window => regular.any(run => window.from <= run.window.from < window.to))
 }
 
 // Returns the windows of each group of spells that are about as large, in order of time.
@@ -76,8 +126,7 @@ fn towering_spells(series: metrics.Series) -> List<Spell> {
     end = series.moments.partition_point(moment => moment < hours.start_of(done - 1) + hours.width)
     opens = sizes[start..end].find_where(size => size > raised * peak) else continue
     closes = sizes[start..end].find_last_where(size => size > raised * peak) else continue
-    window = Window { from: series.moments[start + opens], to: series.moments[start + closes] + 1 }
-    spells.push(Spell { window, size: stats.median(hours.values[first..done]) })
+    spells.push(Spell(series, start + opens, start + closes + 1))
   }
 
   spells
