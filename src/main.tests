@@ -7,6 +7,7 @@ import ./calendars { Beat, Unmoved }
 import ./charts
 import ./examples { Pace }
 import ./rare_events { Clumps }
+import ./stats
 
 // The series are too short to have any jitter, and have different steps.
 const steady = """
@@ -330,6 +331,25 @@ test "any rare events keep their bounds, or else come back exactly and pack says
     expect packed.stderr.contains("x is kept exactly") == not is_close
     expect rows_of(run_command("restore r").stdout).map(row => row[1])
       == (if is_close { closest } else { original }).values.map(value => "{value}")
+  })
+}
+
+test "a gauge that's mostly 0 keeps its hours and its sizes, without being kept exactly"
+    with scenarios {
+  var rng = random.new(1)
+  (step, day_count) = each((300, 90), (900, 42))
+  rows = List.filled_by(day_count * times.day / step, i => {
+    fails_now = 9 <= times.hour_of(i * step) < 17 and rng.chance(0.25)
+    "{monday + i * step},{if fails_now { "0.{rng.between(20, 60)}" } else { "0" }}\n"
+  })
+
+  with_tool(() => {
+    packed = run_command("pack - -o r", input: "time,failure_pct\n" + rows.join(""))
+    expect packed.exit_code == 0 and not packed.stderr.contains("recipe:")
+    failures = rows_of(run_command("restore r").stdout).filter(row => row[1] != "0.00")
+    expect failures.all(row => 9 <= times.hour_of(row[0].to_int() else 0) < 17)
+    expect failures.size == rows.count(row => row.contains("."))
+    expect stats.mean(failures.map(row => row[1].to_float() else 0.0)).is_near(0.4, 0.03)
   })
 }
 
