@@ -334,6 +334,27 @@ test "any rare events keep their bounds, or else come back exactly and pack says
   })
 }
 
+test "so does any gauge that's mostly 0, where it has 200 nonzero samples" (
+  clumps: Clumps,
+  sign: rare_events.Sign,
+  seed: u32,
+  error: u8,
+) with scenarios {
+  original = rare_events.as_gauge(clumps.series() else return, sign, clumps.luck)
+  closest = rare_events.imitation_of(original, seed, error, :gauge)
+  is_close = original.values.count(value => value != 0) < 200
+    or rare_events.keeps_hours(rare_events.hits_of(original), rare_events.hits_of(closest))
+  rows = List.filled_by(original.moments.size, i => "{original.moments[i]},{original.values[i]}\n")
+  scenarios.run(main, autostart: false, () => {
+    options = "--gauge x --seed {seed} --error {error}"
+    packed = run_command("pack - -o r {options}", "t,x\n" + rows.join(""))
+    expect packed.exit_code == 0 and not packed.stderr.contains("misses")
+    expect packed.stderr.contains("x is kept exactly") == not is_close
+    expect rows_of(run_command("restore r").stdout).map(row => row[1])
+      == (if is_close { closest } else { original }).values.map(value => "{value}")
+  })
+}
+
 test "a gauge that's mostly 0 keeps its hours and its sizes, without being kept exactly"
     with scenarios {
   var rng = random.new(1)

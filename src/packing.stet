@@ -31,11 +31,9 @@ pub spec fn is_made_from(recipe: recipes.Series, original: metrics.Series) -> Bo
     and knows_quiet_hours(recipe.layout, original)
 }
 
-// Whether it's a count that's 0 in most samples, covers 14 days, and never had an event in that
-// hour of the day.
-pub spec fn sleeps_in(original: metrics.Series, kind: Kind, hour: Int) -> Bool {
-  kind is :count
-    and 2 * original.values.count(value => value == 0) > original.values.size
+// Whether it's 0 in most samples, covers 14 days, and never had an event in that hour of the day.
+pub spec fn sleeps_in(original: metrics.Series, hour: Int) -> Bool {
+  2 * original.values.count(value => value == 0) > original.values.size
     and original.moments.first() is some(first)
     and original.moments.last() is some(last)
     and last.floor_div(86_400) - first.floor_div(86_400) >= 13
@@ -46,7 +44,7 @@ pub spec fn sleeps_in(original: metrics.Series, kind: Kind, hour: Int) -> Bool {
 
 spec fn knows_quiet_hours(layout: Layout, original: metrics.Series) -> Bool {
   every hour in 0..24 {
-    if sleeps_in(original, layout.kind, hour) { layout.is_quiet[hour] }
+    if sleeps_in(original, hour) { layout.is_quiet[hour] }
   }
 }
 

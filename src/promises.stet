@@ -134,7 +134,8 @@ pub proof fn nothing_is_invented_or_lost(series: Series, original: metrics.Serie
   }
 }
 
-// Rule 8. Outside incidents, a rare count is 0 in an hour of the day that never had an event.
+// Rule 8. Outside incidents, a count or a gauge that's mostly 0 is 0 in an hour of the day that
+// never had an event.
 pub proof fn quiet_hours_stay_quiet(
   series: Series,
   original: metrics.Series,
@@ -142,7 +143,7 @@ pub proof fn quiet_hours_stay_quiet(
   moment: Time,
 ) {
   require series.is_sound(), packing.is_made_from(series, original)
-  require packing.sleeps_in(original, series.layout.kind, moment.floor_mod(86_400) / 3600)
+  require packing.sleeps_in(original, moment.floor_mod(86_400) / 3600)
   claim if series.restore(window) returns restored {
     if restored.at(moment) is some((value, false)) { value == 0 }
   }

@@ -1,5 +1,6 @@
-// Counts that are 0 in most samples, as they come back from a saved recipe.
+// Series that are 0 in most samples, as they come back from a saved recipe.
 import random
+import ./days { Kind }
 import ./metrics
 import ./packing
 import ./recipe_files
@@ -26,8 +27,13 @@ fn signups() -> metrics.Series { by_five_minutes("signups", 14, signup_samples) 
 
 fn orders() -> metrics.Series { by_five_minutes("orders", 30, order_samples) }
 
-pub fn imitation_of(original: metrics.Series, seed: u32, error: Tolerance = 0) -> metrics.Series {
-  series = packing.pack(original, :count, error, seed)
+pub fn imitation_of(
+  original: metrics.Series,
+  seed: u32,
+  error: Tolerance = 0,
+  kind: Kind = :count,
+) -> metrics.Series {
+  series = packing.pack(original, kind, error, seed)
   file = recipe_files.encode(Recipe { time_column: "t", time_style: :unix, series: [series] })
   metrics.Series {
     ..original,
@@ -229,6 +235,32 @@ test "any independent events keep their hours and their unevenness" (
   expect_same_hours(original, restored)
 }
 
+// Returns a gauge that's nonzero in the same samples, with any sign or just the one given.
+pub fn as_gauge(series: metrics.Series, sign: Sign, luck: u32) -> metrics.Series {
+  var rng = random.new(luck), gauge = copy series
+  for edit value in gauge.values {
+    if value == 0 { continue }
+    value = rng.between(1, 900) * if sign != 0 { sign } else if rng.chance(0.5) { 1 } else { -1 }
+  }
+
+  gauge
+}
+
+pub type Sign = Int where -1 <= it <= 1
+
+// Returns a count with an event for each of a gauge's nonzero samples.
+pub fn hits_of(gauge: metrics.Series) -> metrics.Series {
+  metrics.Series { ..gauge, values: gauge.values.map(value => Int(value != 0)) }
+}
+
+test "so does a gauge that's nonzero at independent times" (habit: Habit, sign: Sign, seed: u32) {
+  original = as_gauge(habit.series() else return, sign, habit.luck)
+  (before, after) = (hits_of(original), hits_of(imitation_of(original, seed, 0, :gauge)))
+  if before.values.sum() < 200 { return }
+  expect_same_hours(before, after)
+  expect F64(after.values.sum()).is_near(F64(before.values.sum()), F64(before.values.sum()) / 10.0)
+}
+
 type Pattern = rush | bursts | batches | timer | shifts
 
 // A count that's often 0, and whose events aren't independent. `size` scales how long a clump of
@@ -272,8 +304,13 @@ pub fn Clumps.series(self) -> metrics.Series? {
   if is_rare and series.values.sum() >= 200 { series } else { none }
 }
 
-// A plain version of README.md's three bounds. Any of the hours that tie may be the busiest.
+// A plain version of README.md's three bounds.
 pub fn keeps_bounds(original: metrics.Series, restored: metrics.Series) -> Bool {
+  keeps_hours(original, restored) and (unevenness(restored) - unevenness(original)).abs() <= 0.25
+}
+
+// The two of them that are for gauges too. Any of the hours that tie may be the busiest.
+pub fn keeps_hours(original: metrics.Series, restored: metrics.Series) -> Bool {
   (before, after) = (by_minute(original).repeat(2), by_minute(restored).repeat(2))
   stretches = List.filled_by(1440, i => (before[i..i + 480].sum(), after[i..i + 480].sum()))
   most = stretches.map(((was, _)) => was).max()
@@ -287,7 +324,6 @@ pub fn keeps_bounds(original: metrics.Series, restored: metrics.Series) -> Bool 
     and List
       .filled_by(1440, i => i)
       .all(i => before[i..i + 360].sum() > 0 or after[i + 60..i + 300].sum() == 0)
-    and (unevenness(restored) - unevenness(original)).abs() <= 0.25
 }
 
 const signup_samples: List<Int> = [
