@@ -16,7 +16,8 @@ None.
    within the bounds that README.md gives for each kind of series.
 7. A damaged recipe is refused, and never turned into wrong charts.
 8. My rare events come back in the hours when they really happen, and as unevenly spaced, to within
-   the bounds that README.md gives, or `pack` tells me which series doesn't.
+   the bounds that README.md gives, or `pack` tells me which series doesn't. A gauge that's mostly 0
+   keeps its busy and quiet hours on the same terms, though not its spacing.
 9. A recipe that I've already saved gives the same samples as before.
 10. A wild reading's own size never counts in the average that a percentage is of.
 11. A series that `pack` says it kept exactly comes back with every sample as it was.
@@ -63,6 +64,9 @@ None.
 - A count that's 0 in most samples is taken for independent events if scattering them at random
   comes out like the original, or roughly like it and closer than noise does. Bursts are scattered
   too if noise would lose their hours or unevenness, and they move between samples as events do.
+- So are the nonzero samples of a gauge that's 0 in most. Their sizes have their own trend, rhythms
+  and jitter. Such a gauge's incidents are where it's nonzero too often or too seldom, or is too
+  large or small beside its other nonzero samples.
 - Independent events keep a rate for each hour of the day. With two weeks, a day of the week gets
   its own rhythm if its hours clearly differ. Up to three lasting changes of hours are followed too.
 - A lone rare event can be an incident, where samples come by the minute and most hours have none.

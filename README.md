@@ -3,7 +3,8 @@
 Replaces months of service metrics with a few kilobytes, and regenerates believable charts from
 them. A recipe keeps each series' trend, its daily and weekly rhythms and its incidents in rounded
 form. The jitter is replaced by seeded noise with the same spread, skew and persistence. Rare events,
-such as signups, are scattered at random through the hours in which they happen.
+such as signups, are scattered at random through the hours in which they happen, and so are the
+nonzero samples of a gauge that's mostly 0.
 
 ## Try it
 Build it with `stet release -o out/recipe`, and put out/ on your PATH.
@@ -156,7 +157,8 @@ At up to 0.3 events a minute, the longest run of nonzero minutes is at most twic
 
 **Rare events** have three more bounds. They're for any count that's 0 in more than half of its
 samples, with at least 14 days and 200 events, at a step from a minute to an hour, with any seed.
-With fewer days or events there's no bound.
+With fewer days or events there's no bound. The first two are for a gauge too, on the same terms,
+with each nonzero sample as one event.
 - The original's busiest eight hours of the day keep their share of the events, to within 15
   percentage points.
 - Where it had no event on any day for six hours or more, it comes back as 0, apart from the hour at
@@ -164,7 +166,7 @@ With fewer days or events there's no bound.
 - *Unevenness* is within 0.25 of the original's. It's the average of 2|a − b| / (a + b) over each
   wait a between nonzero samples and the next wait b, so it's 0 for a clock and about 1 for chance.
 
-`pack` measures all three. If a series would miss one, as a daily rush at a drifting time does, it
+`pack` measures each one. If a series would miss one, as a daily rush at a drifting time does, it
 says so on standard error, and still exits with 0:
 - With up to 5,000 nonzero samples, the series is kept exactly, whatever its error. Those samples
   are listed as incidents, and take a few bytes each.

@@ -1,4 +1,4 @@
-// Independent events, such as signups, in a count that's 0 in most samples.
+// Independent events, such as signups, in a series that's 0 in most samples.
 //
 // Noise can't imitate those, since it nearly all rounds to 0. So a day's events are dropped into
 // its samples one at a time, each at random, at the rates that the hours of the day really had.

@@ -1,4 +1,5 @@
-// Holds the recipe of a count of rare events to the three bounds that README.md gives.
+// Holds the recipe of a series of rare events to the bounds that README.md gives. A gauge has none
+// on unevenness.
 import ./days { Kind }
 import ./metrics
 import ./numbers { Value }
@@ -51,15 +52,18 @@ pub fn enforce(edit recipe: recipes.Series, original: metrics.Series) -> Verdict
 }
 
 fn apply_to(series: metrics.Series, kind: Kind) -> Bool {
-  packing.has_quiet_hours(series, kind)
-    and series.values.sum(value => i128(value)) >= min_events
+  packing.has_quiet_hours(series)
+    and series.values.sum(value => i128(kind.events_in(value))) >= min_events
     and 60 <= series.step() <= times.hour
 }
 
 // Returns the bounds that apply to the original, and that its recipe misses.
 fn missed_by(recipe: recipes.Series, original: metrics.Series) -> List<Miss> {
-  if not apply_to(original, recipe.layout.kind) { return [] }
-  compare(original.moments, original.values, recipe.restore(Window {}).values)
+  kind = recipe.layout.kind
+  if not apply_to(original, kind) { return [] }
+  restored = recipe.restore(Window {}).values
+  compare(original.moments, kind.events_of(original.values), kind.events_of(restored))
+    .filter(miss => kind is :count or miss is not :unevenness(_))
 }
 
 fn compare(moments: [Int], original: [Value], restored: [Value]) -> List<Miss> {

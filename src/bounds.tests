@@ -11,9 +11,9 @@ fn series_of(step: Int, size: Size, events: Size) -> metrics.Series {
   }
 }
 
-test "the bounds are for a count that's mostly 0, with 14 days and 200 events" {
+test "the bounds are for a series that's mostly 0, with 14 days and 200 events" {
   expect apply_to(series_of(1800, 14 * 48, 200), :count)
-  expect not apply_to(series_of(1800, 14 * 48, 200), :gauge)
+  expect apply_to(series_of(1800, 14 * 48, 200), :gauge)
   expect not apply_to(series_of(1800, 14 * 48, 199), :count)
   expect not apply_to(series_of(1800, 13 * 48, 200), :count)
   expect apply_to(series_of(1800, 14 * 48, 7 * 48 - 1), :count)
@@ -24,6 +24,20 @@ test "the bounds are for a count that's mostly 0, with 14 days and 200 events" {
 test "and for a step from a minute to an hour" {
   (step, is_covered) = each((59, false), (60, true), (3600, true), (3601, false))
   expect apply_to(series_of(step, 20 * times.day / step, 200), :count) == is_covered
+}
+
+test "each of a gauge's nonzero samples is one event, whatever its size" {
+  (nonzero, size) = (each(199, 200), each(-7, 7))
+  var series = series_of(1800, 14 * 48, nonzero)
+  for edit value in series.values { value *= size }
+  expect apply_to(series, :gauge) == (nonzero == 200)
+}
+
+test "a gauge has no bound on unevenness" {
+  var original = series_of(300, 14 * 288, 0)
+  for i in 0..original.values.size by 7 { original.values[i..i + 2].fill(1) }
+  expect missed_by(packing.pack(original, :count, 0, 0), original) is [:unevenness(_)]
+  expect missed_by(packing.pack(original, :gauge, 0, 0), original) == []
 }
 
 test "up to 5,000 nonzero samples are kept exactly, in a few bytes each" {

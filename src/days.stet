@@ -8,6 +8,15 @@ import ./times { Step, Time }
 // A count is a whole number of events, whose daily total matters. A gauge is any other measurement.
 pub type Kind = count | gauge
 
+// Returns how many events a sample stands for. Each of a gauge's that isn't 0 is one.
+pub fn Kind.events_in(self, value: Value) -> Value {
+  if self is :count { value } else { Int(value != 0) }
+}
+
+pub fn Kind.events_of(self, values: [Value]) -> List<Value> {
+  values.map(value => @events_in(value))
+}
+
 // The moments at which a series may have a sample. They're called slots, and numbered from 1970.
 pub data Grid { step: Step, phase: Int } where 0 <= phase < step
 
@@ -63,7 +72,7 @@ pub spec fn Layout.is_sound(self) -> Bool {
   @range.low <= @usual.low
     and @usual.high <= @range.high
     and (@kind is :gauge or @range.low >= 0)
-    and (not @is_quiet.has(true) or (@kind is :count and @range.low == 0))
+    and (not @is_quiet.has(true) or @range.low <= 0 <= @range.high)
 }
 
 pub fn Layout.ruler(self, halvings: Halvings) -> Ruler {
@@ -177,15 +186,22 @@ fn Day.quiet_size(self, layout: Layout) -> i128 {
   size
 }
 
+fn Day.ordinary_size(self) -> i128 {
+  @stretches.sum(
+    stretch => i128(if stretch.content is :ordinary { stretch.sample_count() } else { 0 })
+  )
+}
+
+pub fn Day.can_have_zeros(self, layout: Layout) -> Bool {
+  @zeros == 0 or (@zeros <= @ordinary_size() and layout.range.has(0))
+}
+
 // Whether a count's ordinary samples can make up what its incidents leave of the total, outside
 // its quiet hours.
 pub fn Day.can_reach_total(self, layout: Layout) -> Bool {
   claim never panics
 
-  ordinary = @stretches.sum(
-    stretch => i128(if stretch.content is :ordinary { stretch.sample_count() } else { 0 })
-  )
-  (size, usual) = (ordinary - @quiet_size(layout), layout.usual)
+  (size, usual) = (@ordinary_size() - @quiet_size(layout), layout.usual)
   size * usual.low <= i128(@total) - @incidents.sum(value => i128(value)) <= size * usual.high
 }
 

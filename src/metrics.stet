@@ -41,6 +41,20 @@ pub fn Series.pace(self) -> Step {
   counts.keys().filter(interval => 4 * counts[interval] >= @moments.size - 1).min() else @step()
 }
 
+pub fn Series.is_mostly_zero(self) -> Bool { 2 * @values.count(value => value == 0) > @values.size }
+
+// Returns the samples whose positions pass the test.
+pub fn Series.only(self, is_kept: fn(Int) -> Bool) -> Series {
+  var part = Series { name: @name, places: @places, is_cut: @is_cut }
+  for i, value in @values {
+    if not is_kept(i) { continue }
+    part.moments.push(@moments[i])
+    part.values.push(value)
+  }
+
+  part
+}
+
 // Returns the samples that are in the windows, which are in order and don't overlap.
 pub fn Series.inside(self, windows: [Window]) -> Series {
   var part = Series { name: @name, places: @places, is_cut: @is_cut }

@@ -1,6 +1,7 @@
 // Works out the recipe for a series.
 import crc
 import ./baselines
+import ./curves { Curve }
 import ./days { Day, Grid, Kind, Layout }
 import ./metrics
 import ./noise { Noise }
@@ -11,7 +12,7 @@ import ./rounding { Range, Tolerance }
 import ./spreads { Residuals, Spread }
 import ./stats
 import ./times { Step, Window }
-import ./trials { Trial }
+import ./trials { Miss, Trial }
 import ./tuning
 
 // Whether the recipe has each of the original's days and no other, and the ends of its range.
@@ -66,7 +67,7 @@ pub fn pack(series: metrics.Series, kind: Kind, error: Tolerance, seed: u32) -> 
 
   if series.values.is_empty() { return empty(series.name) }
   step = series.step()
-  divided = parts.divide(series)
+  divided = parts.divide(series, kind)
   owners = parts.owners(series, divided)
   is_incident = owners.map(owner => owner is none)
   range = rounding.range_of(series.values)
@@ -77,11 +78,7 @@ pub fn pack(series: metrics.Series, kind: Kind, error: Tolerance, seed: u32) -> 
     error,
     range,
     usual: usual_range(series.values, is_incident) else range,
-    is_quiet: if has_quiet_hours(series, kind) {
-      quiet_hours(series, is_incident)
-    } else {
-      [false; 24]
-    },
+    is_quiet: if has_quiet_hours(series) { quiet_hours(series, is_incident) } else { [false; 24] },
   }
 
   // Each series has its own seed, or they would all jitter in step.
@@ -114,20 +111,42 @@ fn model_of(take part: Part, layout: Layout, seed: u32) -> Model {
     days: record_days(layout, samples, is_incident),
   }
 
-  // Only a rare count that has events outside its incidents can have them scattered.
-  if not is_rare(samples, layout.kind)
-      or (usual_range(samples.values, is_incident)?.high else 0) == 0 {
+  // Only a rare series that has events outside its incidents can have them scattered.
+  is_hit = List.filled_by(is_incident.size, i => samples.values[i] != 0 and not is_incident[i])
+  if not samples.is_mostly_zero() or not is_hit.has(true) {
     add_jitter(edit recipe, samples, expected, residuals, seed)
     return recipe.models[0]
   }
 
-  // If the events aren't independent, noise may come closer.
-  trial = Trial(samples, is_incident, baseline.trend, seed)
-  miss = trial.scatter(edit recipe)
-  if miss.is_close() { return recipe.models[0] }
+  // A gauge's trend is in its own unit, and not in events.
+  trend = if layout.kind is :count { baseline.trend } else { Curve {} }
+  trial = Trial(samples, layout.kind, is_incident, trend, seed)
   var noisy = copy recipe
+  miss = match layout.kind {
+    :count => trial.scatter(edit recipe, arrivals => :events(arrivals))
+    :gauge => scatter_blips(edit recipe, trial, samples.only(i => is_hit[i]), samples.pace(), seed)
+  }
+
+  // If the events aren't independent, noise may come closer.
+  if miss.is_close() { return recipe.models[0] }
   add_jitter(edit noisy, samples, expected, residuals, seed)
   if miss.beats(trial.miss(noisy)) { recipe.models[0] } else { noisy.models[0] }
+}
+
+// The blips' baseline and jitter are fitted to them alone, as if the zeros were gaps.
+fn scatter_blips(
+  edit recipe: recipes.Series,
+  trial: Trial,
+  hits: metrics.Series,
+  pace: Step,
+  seed: u32,
+) -> Miss {
+  baseline = parts.baseline_of(hits)
+  residuals = Residuals.around(baseline, hits)
+  spread = spreads.fit(residuals, pace, has_incidents: false)
+  jitter = fit_noise(residuals, spread, pace, seed).stretched(pace / recipe.layout.grid.step)
+  recipe.models[0].baseline = baseline
+  trial.scatter(edit recipe, arrivals => :blips(arrivals, spread, jitter))
 }
 
 // Whether each nonzero sample is an incident's, with no error, and all that's ordinary is 0.
@@ -142,14 +161,14 @@ pub spec fn is_exact(recipe: recipes.Series, original: metrics.Series) -> Bool {
     }
 }
 
-// Remakes a count's recipe so that it gives every sample as it was. Each nonzero one becomes an
+// Remakes a recipe so that it gives every sample as it was. Each nonzero one becomes an
 // incident with no error, which leaves every hour quiet and nothing to imitate.
 pub fn made_exact(recipe: recipes.Series, original: metrics.Series) -> recipes.Series {
   proved require is_made_from(recipe, original) and recipe.is_sound()
-  proved require recipe.layout.kind is :count and original.values.has(0)
+  proved require original.values.has(0)
   claim is_made_from(result, original) and result.is_sound() and is_exact(result, original)
   claim result.name == recipe.name and result.places == recipe.places
-  claim result.layout.kind is :count
+  claim result.layout.kind == recipe.layout.kind
 
   layout = Layout {
     ..recipe.layout,
@@ -234,18 +253,13 @@ fn usual_range(values: [Value], is_incident: [Bool]) -> Range? {
   if ordinary.is_empty() { none } else { rounding.range_of(ordinary) }
 }
 
-// Whether it's a count that's 0 in most samples.
-fn is_rare(series: metrics.Series, kind: Kind) -> Bool {
-  kind is :count and 2 * series.values.count(value => value == 0) > series.values.size
-}
-
 // In a shorter history, many an hour is empty by chance, and noise that's kept out of them all is
 // squeezed out of shape.
 const min_days_for_quiet = 14
 
-// Whether it's a count that's 0 in most samples, and covers 14 days.
-pub fn has_quiet_hours(series: metrics.Series, kind: Kind) -> Bool {
-  is_rare(series, kind)
+// Whether it's 0 in most samples, and covers 14 days.
+pub fn has_quiet_hours(series: metrics.Series) -> Bool {
+  series.is_mostly_zero()
     and times.day_of(series.moments[series.moments.size - 1]) - times.day_of(series.moments[0]) + 1
       >= min_days_for_quiet
 }

@@ -19,22 +19,53 @@ pub data Part {
 }
 
 // Returns at least one part, of a series that has samples. No sample is in two.
-pub fn divide(series: metrics.Series) -> List<Part> {
+pub fn divide(series: metrics.Series, kind: Kind) -> List<Part> {
   var parts = List<Part>()
-  for samples in take spells.split(series) { parts.push(Part(samples)) }
+  for samples in take spells.split(series) { parts.push(Part(samples, kind)) }
   parts
 }
 
-fn Part.new(take samples: metrics.Series) -> Part {
-  values = samples.values.map(value => F64(value))
-  baseline = baselines.fit(samples.moments, values, samples.step())
-  moments: List<Int> = samples.moments.map(moment => Int(moment))
-  expected = baseline.at(moments)
-  misses = List.filled_by(values.size, i => values[i] - expected[i])
-  var residuals = Residuals { moments, expected, misses }
-  is_incident = incidents.find(residuals, samples.pace())
+fn Part.new(take samples: metrics.Series, kind: Kind) -> Part {
+  baseline = baseline_of(samples)
+  var residuals = Residuals.around(baseline, samples)
+  expected = copy residuals.expected
+  is_incident = if kind is :gauge and samples.is_mostly_zero() {
+    incidents_among_blips(samples)
+  } else {
+    incidents.find(residuals, samples.pace())
+  }
+
   residuals.keep_where(i => not is_incident[i])
   Part { samples, baseline, expected, is_incident, residuals }
+}
+
+// There has to be a sample.
+pub fn baseline_of(samples: metrics.Series, may_be_proportional: Bool = true) -> Baseline {
+  baselines.fit(
+    samples.moments,
+    samples.values.map(value => F64(value)),
+    samples.step(),
+    may_be_proportional,
+  )
+}
+
+// Beside the zeros, each blip of a gauge would look wild. So it's judged twice: by when it's
+// nonzero, as a count of events is, and by how large it is then.
+fn incidents_among_blips(samples: metrics.Series) -> List<Bool> {
+  // A proportional baseline can't rise above a trend of 0, and would miss each day's busy hours.
+  hits = metrics.Series { ..samples, values: Kind.gauge.events_of(samples.values) }
+  rates = baseline_of(hits, may_be_proportional: false)
+  var is_incident = incidents.find(Residuals.around(rates, hits), hits.pace())
+
+  blips = samples.only(i => samples.values[i] != 0)
+  if blips.values.is_empty() { return is_incident }
+  var at = 0
+  for i, is_odd in incidents.find(Residuals.around(baseline_of(blips), blips), blips.pace()) {
+    while samples.moments[at] < blips.moments[i] { at += 1 }
+    if is_odd { is_incident[at] = true }
+  }
+
+  is_incident
 }
 
 // Returns which part each of the series' samples is an ordinary one of, or none for an incident's.
@@ -65,19 +96,18 @@ pub fn turns(series: metrics.Series, owners: [u16?], kind: Kind) -> List<Turn> {
   for i in 0..found.size {
     (at, whole) = (found[i].at, Window.of_day(times.day_of(found[i].at)))
     (from, to) = (found.get(i - 1)?.at else times.earliest, found.get(i + 1)?.at else whole.to)
-    found[i].before = total_in(series, owners, whole.within(Window { from, to: at }), kind)
-    found[i].after = total_in(series, owners, whole.within(Window { from: at, to }), kind)
+    found[i].before = events_in(series, owners, whole.within(Window { from, to: at }), kind)
+    found[i].after = events_in(series, owners, whole.within(Window { from: at, to }), kind)
   }
 
   found
 }
 
-fn total_in(series: metrics.Series, owners: [u16?], window: Window, kind: Kind) -> Int {
-  if kind is :gauge { return 0 }
+fn events_in(series: metrics.Series, owners: [u16?], window: Window, kind: Kind) -> Int {
   (start, end) = window.span_in(series.moments)
   var total = 0
   for i in start..end {
-    if owners[i] is not none { total += series.values[i] }
+    if owners[i] is not none { total += kind.events_in(series.values[i]) }
   }
 
   total

@@ -7,8 +7,8 @@
 //
 // The version covers how samples are regenerated too, since a recipe has to keep giving the same
 // charts. The earlier versions are still read. Version 2 is the same, except that every stride is
-// 1, a series has one model, and a gauge's days don't count their zeros. Version 1 also has no
-// quiet hours, and every texture is jitter.
+// 1, a series has one model, and a gauge has no quiet hours, blips or count of zeros. Version 1
+// has no quiet hours at all, and every texture is jitter.
 import crc
 import ./arrivals { Arrivals, Season }
 import ./baselines { Baseline }
@@ -205,7 +205,7 @@ fn read_layout(edit reader: Reader, saved_version: u8) -> Layout {
   if kind is :count and (range.low < 0 or range.high > totals.max_count) { fail Malformed {} }
   var is_quiet = [false; 24]
   if saved_version >= 2 and reader.flag() {
-    if kind is :gauge or range.low != 0 { fail Malformed {} }
+    if not range.has(0) { fail Malformed {} }
     for edit flag in is_quiet { flag = reader.flag() }
   }
 
@@ -256,27 +256,39 @@ fn read_curve(edit reader: Reader) -> Curve {
   Curve { x_exponent, y_exponent, knots }
 }
 
+// A count's arrivals are events, and a gauge's are blips.
 fn write_texture(edit writer: Writer, texture: Texture) {
-  writer.flag(texture is :events(_))
+  writer.flag(texture is not :jitter(_, _))
   match texture {
-    :jitter(spread, jitter) => {
-      write_curve(edit writer, spread.by_level)
-      write_curve(edit writer, spread.by_time)
-      write_noise(edit writer, jitter)
-    }
+    :jitter(spread, jitter) => write_jitter(edit writer, spread, jitter)
     :events(events) => write_arrivals(edit writer, events)
+    :blips(events, spread, jitter) => {
+      write_arrivals(edit writer, events)
+      write_jitter(edit writer, spread, jitter)
+    }
   }
 }
 
 fn read_texture(edit reader: Reader, layout: Layout, saved_version: u8) -> Texture {
-  if saved_version >= 2 and reader.flag() {
-    if layout.kind is :gauge { fail Malformed {} }
-    return :events(read_arrivals(edit reader))
+  if saved_version < 2 or not reader.flag() {
+    return :jitter(read_spread(edit reader), read_noise(edit reader, layout.grid.step))
   }
 
+  events = read_arrivals(edit reader)
+  if layout.kind is :count { return :events(events) }
+  if saved_version < 3 { fail Malformed {} }
+  :blips(events, read_spread(edit reader), read_noise(edit reader, layout.grid.step))
+}
+
+fn write_jitter(edit writer: Writer, spread: Spread, jitter: Noise) {
+  write_curve(edit writer, spread.by_level)
+  write_curve(edit writer, spread.by_time)
+  write_noise(edit writer, jitter)
+}
+
+fn read_spread(edit reader: Reader) -> Spread {
   by_level = read_curve(edit reader)
-  by_time = read_curve(edit reader)
-  :jitter(Spread { by_level, by_time }, read_noise(edit reader, layout.grid.step))
+  Spread { by_level, by_time: read_curve(edit reader) }
 }
 
 fn write_arrivals(edit writer: Writer, events: Arrivals) {
@@ -480,7 +492,7 @@ fn History.read_day(edit self, edit reader: Reader, layout: Layout) -> Day {
     change = reader.signed(edit @total_changes)
     @zeros = Size.of(i128(change) + @zeros) else fail Malformed {}
     day.zeros = @zeros
-    if day.zeros > 0 and not layout.range.has(0) { fail Malformed {} }
+    if not day.can_have_zeros(layout) { fail Malformed {} }
   }
 
   day

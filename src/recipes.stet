@@ -31,17 +31,19 @@ pub data Series {
 // What some of a series' ordinary samples are like.
 pub data Model { baseline: Baseline, texture: Texture }
 
-// From that moment on, the series follows the model at that position. `before` and `after` are a
-// count's ordinary totals on each side of it, as far as midnight or the nearest other turn.
+// From that moment on, the series follows the model at that position. `before` and `after` count
+// the ordinary samples' events on each side of it, as far as midnight or the nearest other turn.
 pub data Turn { at: Time, model: Size, before: Int = 0, after: Int = 0 }
 
-// How ordinary samples stray from the baseline. Only a count has events.
-pub type Texture = jitter(Spread, Noise) | events(Arrivals)
+// How ordinary samples stray from the baseline. Only a count has events, and only a gauge has
+// blips. Those arrive as events do, and then have the baseline's size with jitter. The samples
+// between them are 0.
+pub type Texture = jitter(Spread, Noise) | events(Arrivals) | blips(Arrivals, Spread, Noise)
 
 fn Texture.seed(self) -> u32 {
   match self {
     :jitter(_, noise) => noise.seed
-    :events(arrivals) => arrivals.seed
+    :events(arrivals) | :blips(arrivals, _, _) => arrivals.seed
   }
 }
 
@@ -192,7 +194,12 @@ fn Series.ordinary_values(self, day: Day, moments: [Int]) -> List<Int> {
   }
 
   if @layout.kind is :gauge and day.zeros == moments.size { return List.filled(moments.size, 0) }
-  total = if @layout.kind is :count { day.total - day.incidents.sum() } else { 0 }
+  total = if @layout.kind is :count {
+    day.total - day.incidents.sum()
+  } else {
+    moments.size - day.zeros
+  }
+
   luck = u32.wrap(splitmix.mix(u64.wrap(day.number) ^ (u64(@models[0].texture.seed()) << 32)))
   if not @layout.is_quiet.has(true) {
     return settled(@layout, @imitate(moments, total), total, luck)
@@ -227,7 +234,7 @@ pub fn Series.expected_at(self, moments: [Int]) -> List<F64> {
   values
 }
 
-// Imitates the samples at some of a day's moments. `total` is what a count has in them.
+// Imitates the samples at some of a day's moments. `total` is how many events they have.
 fn Series.imitate(self, moments: [Int], total: Int) -> List<F64> {
   var values = List<F64>()
   @each_run(moments, (run, passed) => {
@@ -250,7 +257,21 @@ fn Model.imitate(self, layout: Layout, span: Span) -> List<F64> {
   match @texture {
     :jitter(spread, noise) => @jittered(layout, spread, noise, span)
     :events(arrivals) => arrivals.scatter(span, layout.usual.high)
+    :blips(arrivals, spread, noise) => {
+      sizes = @jittered(layout, spread, noise, span)
+      hits = arrivals.scatter(span, 1)
+      List.filled_by(hits.size, i => if hits[i] == 0.0 {
+        0.0
+      } else {
+        visible(sizes[i], layout.usual)
+      })
+    }
   }
+}
+
+// Returns the nearest size that won't be rounded or clamped to 0.
+fn visible(size: F64, usual: Range) -> F64 {
+  if usual.high > 0 and (size >= 0.0 or usual.low >= 0) { max(size, 1.0) } else { min(size, -1.0) }
 }
 
 // Returns the baseline plus noise.

@@ -1,7 +1,8 @@
 // How wide a series' jitter is. That depends on the level, since busy hours jitter more than quiet
 // ones, and it can also change over the months.
-import ./baselines
+import ./baselines { Baseline }
 import ./curves { Curve, Point }
+import ./metrics
 import ./stats
 import ./times { Step }
 
@@ -24,6 +25,13 @@ pub fn Spread.at(self, moments: [Int], expected: [F64]) -> List<F64> {
 
 // Samples, as what was expected and how far off that was.
 pub data Residuals { moments: List<Int>, expected: List<F64>, misses: List<F64> }
+
+pub fn Residuals.around(baseline: Baseline, samples: metrics.Series) -> Residuals {
+  moments: List<Int> = samples.moments.map(moment => Int(moment))
+  expected = baseline.at(moments)
+  misses = List.filled_by(moments.size, i => F64(samples.values[i]) - expected[i])
+  Residuals { moments, expected, misses }
+}
 
 pub fn Residuals.keep_where(edit self, is_kept: fn(Int) -> Bool) {
   var size = 0

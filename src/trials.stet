@@ -1,13 +1,14 @@
-// Decides whether a count that's 0 in most samples is made of independent events, by scattering
+// Decides whether a series that's 0 in most samples is made of independent events, by scattering
 // them and setting the result beside the original. Bursts, schedules and states don't come out
 // alike.
 import math
 import ./arrivals { Arrivals, Observed, Span }
 import ./bounds
 import ./curves { Curve }
+import ./days { Kind }
 import ./metrics
 import ./numbers { Value }
-import ./recipes
+import ./recipes { Texture }
 import ./rhythms { minutes_per_day }
 import ./times { Window }
 
@@ -15,24 +16,31 @@ import ./times { Window }
 pub type Trial { arrivals: Arrivals, rates: List<F64>, original: Portrait }
 
 // At least one of the original's events has to be outside its incidents.
-pub fn Trial.new(original: metrics.Series, is_incident: [Bool], trend: Curve, seed: u32) -> Trial {
+pub fn Trial.new(
+  original: metrics.Series,
+  kind: Kind,
+  is_incident: [Bool],
+  trend: Curve,
+  seed: u32,
+) -> Trial {
+  values = kind.events_of(original.values)
   var moments = List<Int>(), counts = List<Int>()
-  for i, value in original.values {
+  for i, value in values {
     if is_incident[i] { continue }
     moments.push(original.moments[i])
     counts.push(value)
   }
 
-  var days = List<Observed>(), start = 0
+  var observed = List<Observed>(), start = 0
   for one_day in moments.chunks_by(moment => moment.floor_div(times.day)) {
     events = counts[start..start + one_day.size]
-    days.push(Observed { span: Span { moments: one_day, total: events.sum() }, counts: events })
+    observed.push(Observed { span: Span { moments: one_day, total: events.sum() }, counts: events })
     start += one_day.size
   }
 
-  fitted = arrivals.fit(days, trend, seed)
-  rates = days.flat_map(day => fitted.rates(day.span))
-  portrait = Portrait(original.moments, original.values, is_incident, rates)
+  fitted = arrivals.fit(observed, trend, seed)
+  rates = observed.flat_map(day => fitted.rates(day.span))
+  portrait = Portrait(original.moments, values, is_incident, rates)
   Trial { arrivals: fitted, rates, original: portrait }
 }
 
@@ -61,16 +69,20 @@ pub fn Miss.beats(self, noise: Miss) -> Bool {
 // A few hundred events can fall badly by mere chance, so up to this many seeds are tried.
 const max_tries = 24
 
-// Gives the recipe's one model its arrivals, and returns how far off they are.
-pub fn Trial.scatter(self, edit recipe: recipes.Series) -> Miss {
+// Gives the recipe's one model a texture with its arrivals, and returns how far off they are.
+pub fn Trial.scatter(
+  self,
+  edit recipe: recipes.Series,
+  texture_of: fn(Arrivals) -> Texture,
+) -> Miss {
   claim recipe == recipes.Series { ..old recipe, models: recipe.models }
 
-  recipe.models[0].texture = :events(@arrivals)
+  recipe.models[0].texture = texture_of(@arrivals)
   var best = copy recipe.models[0].texture, least = @miss(recipe)
   for tried in 1..max_tries {
     if least.is_close() or least.is_hopeless() { break }
     seed = @arrivals.seed +% u32(tried) *% 0x9e37_79b9
-    recipe.models[0].texture = :events(Arrivals { ..@arrivals, seed })
+    recipe.models[0].texture = texture_of(Arrivals { ..@arrivals, seed })
     miss = @miss(recipe)
     if miss.size() < least.size() { (best, least) = (copy recipe.models[0].texture, miss) }
   }
@@ -81,12 +93,12 @@ pub fn Trial.scatter(self, edit recipe: recipes.Series) -> Miss {
 
 pub fn Trial.miss(self, recipe: recipes.Series) -> Miss {
   restored = recipe.restore(Window {})
-  (before, after) =
-    (@original, Portrait(restored.moments, restored.values, restored.is_incident, @rates))
+  events = recipe.layout.kind.events_of(restored.values)
+  (before, after) = (@original, Portrait(restored.moments, events, restored.is_incident, @rates))
 
   // Each sum may be off by a share of itself or the variance, and by two of its standard
   // deviations.
-  holds_one = recipe.layout.usual.high == 1
+  holds_one = recipe.layout.kind is :gauge or recipe.layout.usual.high == 1
   variances = @rates.map(rate => if holds_one { rate * (1.0 - rate).abs() } else { rate })
   luck = 2.0 * math.dot(variances, variances).sqrt() + 1.0
   width = (after.squares - before.squares).abs() / (0.08 * before.squares + 1.4 * luck)

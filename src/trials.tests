@@ -13,13 +13,13 @@ fn series_of(day_count: Size, count: fn(Int) -> Int) -> metrics.Series {
 }
 
 fn is_scattered(original: metrics.Series, kind: days.Kind = :count) -> Bool {
-  packing.pack(original, kind, 0, 1).models[0].texture is :events(_)
+  packing.pack(original, kind, 0, 1).models[0].texture is not :jitter(_, _)
 }
 
-test "a count of independent events is scattered, however short its history, but a gauge isn't" {
+test "independent events are scattered, however short their history, in a count or a gauge" {
   var rng = random.new(1)
   original = series_of(each(1, 3, 14), _ => Int(rng.chance(0.05)))
-  expect is_scattered(original) and not is_scattered(original, :gauge)
+  expect is_scattered(original) and is_scattered(original, :gauge)
 }
 
 test "a state that's mostly off keeps its noise, and its long runs" {
