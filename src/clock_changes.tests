@@ -1,0 +1,75 @@
+// Series whose hours change for good, as an office's do in UTC when the clocks change.
+import math { tau }
+import random
+import ./days { Kind }
+import ./metrics
+import ./numbers { Value }
+import ./packing
+import ./times { Time, Window, day, hour }
+
+// From that moment on, the office opens at that time of day, for eight hours.
+data Change { at: Int, opens: Int }
+
+data Office {
+  step: times.Step,
+  day_count: Size,
+  opens: Int,
+  changes: List<Change>,
+  has_weekends: Bool = false,
+}
+
+fn Office.is_open(self, moment: Int) -> Bool {
+  since = moment - (@changes.last_where(change => change.at <= moment)?.opens else @opens)
+  since.floor_mod(day) < 8 * hour and not (@has_weekends and since.floor_div(day).floor_mod(7) >= 5)
+}
+
+fn Office.series(self, sample: fn(Bool) -> Int) -> metrics.Series {
+  moments: List<Time> = List.filled_by(@day_count * day / @step, i => i * @step)
+  values: List<Value> = moments.map(moment => sample(@is_open(moment)))
+  metrics.Series { name: "x", moments, values }
+}
+
+// It has about 6,240 requests in an open hour, and 240 in a closed one.
+fn Office.expect_its_hours(self, kind: Kind, luck: u32) {
+  var rng = random.new(luck)
+  original = @series(is_open => {
+    level = (if is_open { 6240.0 } else { 240.0 }) * F64(@step) / F64(hour)
+    (level + level.sqrt() * rng.normal()).round().to_int_clamped(0, 9999)
+  })
+
+  restored = packing.pack(original, kind, 1, luck).restore(Window {}).values
+  for start in 0..restored.size by hour / @step {
+    end = start + hour / @step
+    expect (restored[start..end].sum() - original.values[start..end].sum()).abs() <= 600
+  }
+}
+
+// It has three desks in use while it's open, and otherwise one.
+fn Office.expect_its_desks(self) {
+  original = @series(is_open => if is_open { 3 } else { 1 })
+  expect packing.pack(original, :gauge, 0, 0).restore(Window {}).values == original.values
+}
+
+test "an office keeps its hours after the clocks change" {
+  changes: List<Change> = [Change { at: 35 * day + 7 * hour, opens: 13 * hour }]
+  Office { step: 300, day_count: 75, opens: 14 * hour, changes }.expect_its_hours(:count, 1)
+}
+
+test "and comes back exactly, if it has no jitter" {
+  changes: List<Change> = [Change { at: 21 * day + 7 * hour, opens: 13 * hour }]
+  Office { step: 900, day_count: 42, opens: 14 * hour, changes }.expect_its_desks()
+}
+
+test "a nightly job doesn't appear before it began, and keeps its height after" {
+  var rng = random.new(each(1, 2))
+  moments: List<Time> = List.filled_by(60 * 288, i => 300 * i)
+  levels = moments.map(moment => {
+    has_job = moment >= 30 * day and 2 * hour <= moment % day < 3 * hour
+    400.0 - 150.0 * (tau * F64(moment) / F64(day)).cos() + if has_job { 600.0 } else { 0.0 }
+  })
+
+  values: List<Value> = levels.map(level => (level + 20.0 * rng.normal()).to_int_clamped(0, 9999))
+  restored =
+    packing.pack(metrics.Series { name: "x", moments, values }, :gauge, 4, 0).restore(Window {})
+  for i, level in levels { expect F64(restored.values[i]).is_near(level, 120.0) }
+}
