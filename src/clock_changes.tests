@@ -73,3 +73,42 @@ test "a nightly job doesn't appear before it began, and keeps its height after" 
     packing.pack(metrics.Series { name: "x", moments, values }, :gauge, 4, 0).restore(Window {})
   for i, level in levels { expect F64(restored.values[i]).is_near(level, 120.0) }
 }
+
+// A schedule lasts for two weeks and `extra`, and then the office opens that many half hours later.
+data Term { extra: Int where 0 <= it < 14 * day, shift: Int where 1 <= it < 48 }
+
+data Terms {
+  first: Term,
+  later: List<Term>,
+  opens: Int where 0 <= it < 48,
+  last_days: Int where 15 <= it <= 28,
+  has_weekends: Bool,
+}
+
+fn Terms.office(self, step: times.Step) -> Office {
+  var changes = List<Change>(), at = 0, opens = @opens * 1800
+  for term in [@first] + @later.first_items(2) {
+    (at, opens) = (at + 14 * day + term.extra, (opens + term.shift * 1800) % day)
+    changes.push(Change { at, opens })
+  }
+
+  Office {
+    step,
+    day_count: at / day + @last_days,
+    opens: @opens * 1800,
+    changes,
+    has_weekends: @has_weekends,
+  }
+}
+
+test "any office keeps its hours through up to three changes" (
+  terms: Terms,
+  kind: Kind,
+  luck: u32,
+) {
+  terms.office(900).expect_its_hours(kind, luck)
+}
+
+test "and any without jitter comes back exactly" (terms: Terms) {
+  terms.office(1800).expect_its_desks()
+}
