@@ -60,6 +60,7 @@ None.
   sample is worth the time to its nearest neighbor, so gaps don't count.
 - With a week's worth, each day may follow the rhythms more or less strongly, as a holiday does. With
   less, such a day is trend or an incident.
+- A schedule may be followed once it has held for eleven days, since two weeks can look that short.
 - A cycle that doesn't divide a day or a week, such as a job every 7 minutes, isn't kept as a rhythm.
 - A count that's 0 in most samples is taken for independent events if scattering them at random
   comes out like the original, or roughly like it and closer than noise does. Bursts are scattered

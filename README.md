@@ -177,6 +177,19 @@ For example:
     recipe: orders is kept exactly, since an imitation would break a bound on rare events
     recipe: jobs misses the bound on unevenness: it's 0.63 off (0.25 allowed)
 
+**Up to three lasting changes of hours are followed,** in counts and gauges, as when the clocks
+change or a nightly job begins. Each schedule has to hold for two weeks or more, and gets its own
+rhythms and jitter. An office with about 6,240 requests in an open hour and 240 in a closed one comes
+back with no hour over 600 off, and exactly if it has no jitter. The limits are:
+- With more than three changes, the clearest three are followed. Any other, and a schedule of under
+  two weeks, comes back as incidents if it covers a small share of the days around it. If it covers
+  about half, those hours come back at random, and `pack` says nothing.
+- The same goes for a change that isn't on most days of the week, or that also moves the days on
+  which a series is closed.
+- A change has to be about three times the jitter of five minutes' or an hour's average, and over 2%
+  of the chart's height.
+- A schedule of under three weeks has no weekly rhythm, though each day still has its own strength.
+
 **The match is poorer for other small whole numbers:**
 - Bursts come back less persistent, and their longest run of nonzero minutes may be four times as
   long. If they're rare, they can lose their daily rhythm, apart from the hours that never had one.

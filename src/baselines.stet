@@ -231,10 +231,12 @@ fn without_usual_day(points: [Point]) -> List<Point> {
 // An hour's height above the day's low point: what the rhythms usually give, and what it had extra.
 data Rise { moment: Int, usual: F64, extra: F64 }
 
+// A rhythm's edges only matter if it's this many times as high as a typical hour's miss.
+const clear_rhythm = 8.0
+
 // Here a day runs from one low point to the next, where a change of swing doesn't show.
 fn Baseline.refitted_swing(self, samples: Signal) -> Curve {
   (trough_time, trough) = @daily.lowest() else return Curve {}
-  day_start = trough_time.to_int_clamped().round_down(hour)
   hours = samples.averaged(hour)
   rhythms = averages(samples.moments, @usual_rhythm_at(samples.moments), samples.width, hour).values
   trend = @trend_at(hours.moments)
@@ -245,6 +247,13 @@ fn Baseline.refitted_swing(self, samples: Signal) -> Curve {
     if is_idle(gain, usual_gain) { continue }
     extra = (hours.values[i] - trend[i]) / gain - rhythms[i]
     rises.push(Rise { moment, usual: rhythms[i] - trough, extra })
+  }
+
+  if rises.is_empty() { return Curve {} }
+  var day_start = trough_time.to_int_clamped().round_down(hour)
+  if stats.range(rises.map(rise => rise.usual))
+      > clear_rhythm * stats.median(rises.map(rise => rise.extra.abs())) {
+    day_start = @quiet_hour_near(day_start)
   }
 
   var points = List<Point>()
@@ -260,6 +269,22 @@ fn Baseline.refitted_swing(self, samples: Signal) -> Curve {
   }
 
   curves.fit(points)
+}
+
+// The swing changes over two hours either way from a day's start. An office's low point may be
+// right next to its opening time, so this returns the nearest hour that has no steep rise that
+// close.
+fn Baseline.quiet_hour_near(self, low_point: Int) -> Int {
+  starts = List.filled_by(24, i => low_point + (i - 12) * hour)
+  peaks = starts.map(start => {
+    repeated(@daily, day, List.filled_by(17, i => start + (i - 8) * hour / 4)).max()
+      else panic("it has 17")
+  })
+
+  heights = repeated(@daily, day, starts)
+  halfway = (heights.min() else panic("it has 24")) + stats.range(heights) / 2.0
+  nearest = List.filled_by(24, i => i).filter(i => peaks[i] <= halfway).min_by(i => (i - 12).abs())
+  starts[nearest else 12]
 }
 
 // Returns the slope of the extra against the usual, and its standard error. It's the median slope

@@ -60,6 +60,25 @@ test "and comes back exactly, if it has no jitter" {
   Office { step: 900, day_count: 42, opens: 14 * hour, changes }.expect_its_desks()
 }
 
+test "so does one that's closed at weekends, with two weeks on each side" {
+  changes: List<Change> = [Change { at: 14 * day + 7 * hour, opens: each(13, 17) * hour }]
+  office = Office { step: 300, day_count: 29, opens: 14 * hour, changes, has_weekends: true }
+  office.expect_its_hours(:count, 1)
+  office.expect_its_desks()
+}
+
+test "other hours for just a week are incidents" {
+  changes: List<Change> = [
+    Change { at: 20 * day, opens: 13 * hour },
+    Change { at: 27 * day, opens: 14 * hour },
+  ]
+  original = Office { step: 900, day_count: 50, opens: 14 * hour, changes }.series(
+    is_open => if is_open { 300 } else { 10 }
+  )
+  recipe = packing.pack(original, :gauge, 0, 0)
+  expect recipe.models.size == 1 and recipe.days.count(each => not each.incidents.is_empty()) == 7
+}
+
 test "a nightly job doesn't appear before it began, and keeps its height after" {
   var rng = random.new(each(1, 2))
   moments: List<Time> = List.filled_by(60 * 288, i => 300 * i)
@@ -74,7 +93,8 @@ test "a nightly job doesn't appear before it began, and keeps its height after" 
   for i, level in levels { expect F64(restored.values[i]).is_near(level, 120.0) }
 }
 
-// A schedule lasts for two weeks and `extra`, and then the office opens that many half hours later.
+// A schedule lasts for two weeks and `extra`, and then the office opens that many half hours later,
+// or earlier if that's nearer.
 data Term { extra: Int where 0 <= it < 14 * day, shift: Int where 1 <= it < 48 }
 
 data Terms {
@@ -88,7 +108,8 @@ data Terms {
 fn Terms.office(self, step: times.Step) -> Office {
   var changes = List<Change>(), at = 0, opens = @opens * 1800
   for term in [@first] + @later.first_items(2) {
-    (at, opens) = (at + 14 * day + term.extra, (opens + term.shift * 1800) % day)
+    at += 14 * day + term.extra
+    opens += 1800 * if term.shift <= 24 { term.shift } else { term.shift - 48 }
     changes.push(Change { at, opens })
   }
 

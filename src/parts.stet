@@ -4,6 +4,7 @@ import ./days { Kind }
 import ./incidents
 import ./metrics
 import ./recipes { Turn }
+import ./schedules
 import ./spells
 import ./spreads { Residuals }
 import ./times { Window }
@@ -21,7 +22,20 @@ pub data Part {
 // Returns at least one part, of a series that has samples. No sample is in two.
 pub fn divide(series: metrics.Series, kind: Kind) -> List<Part> {
   var parts = List<Part>()
-  for samples in take spells.split(series) { parts.push(Part(samples, kind)) }
+  for samples in take spells.split(series) {
+    whole = Part(samples, kind)
+    changes = schedules.changes(whole.samples, whole.expected)
+    if changes.is_empty() {
+      parts.push(whole)
+      continue
+    }
+
+    for i, from in [times.earliest] + changes {
+      term = Window { from, to: changes.get(i) else (times.latest + 1) }
+      parts.push(Part(whole.samples.inside([term]), kind))
+    }
+  }
+
   parts
 }
 
