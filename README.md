@@ -232,8 +232,9 @@ tested. The proofs don't rule out refusing a good file, or a crash anywhere but 
 - Each UTC day of a count adds up to what it did.
 - A series with any samples is a count just when they're nonnegative whole numbers and it isn't
   named as a gauge.
-- If a count is 0 in most samples and covers 14 days, then in each hour of the UTC day that never
-  had an event, every sample that isn't an incident's comes back as 0.
+- A UTC day on which a gauge was always 0 comes back as 0.
+- If a count or a gauge is 0 in most samples and covers 14 days, then in each hour of the UTC day in
+  which it was always 0, every sample that isn't an incident's comes back as 0.
 - A series that's marked as kept exactly comes back with every sample as it was.
 - If `pack` finds that a series misses a bound on rare events, it keeps the series exactly or, with
   more than 5,000 nonzero samples, marks it with each miss. Finding the misses is only tested.

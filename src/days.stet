@@ -89,7 +89,11 @@ spec fn moments_in(stretches: [Stretch], grid: Grid, first_slot: Int) -> [Int] {
 }
 
 spec fn Stretch.moments(self, grid: Grid, start: Int) -> [Int] {
-  range_list(0, @sample_count()).map(k => (start + k * @stride) * grid.step + grid.phase)
+  spaced(@sample_count(), @stride, grid, start)
+}
+
+spec fn spaced(count: Int, stride: Int, grid: Grid, start: Int) -> [Int] {
+  range_list(0, count).map(k => (start + k * stride) * grid.step + grid.phase)
 }
 
 // Whether each of those samples is an incident's.
@@ -224,6 +228,7 @@ pub fn Day.samples(self, grid: Grid) -> (List<Time>, List<Bool>) {
 // Records one day's samples, of which there is at least one.
 pub fn record(layout: Layout, moments: [Time], values: [Value], is_incident: [Bool]) -> Day {
   require values.size == moments.size, is_incident.size == moments.size
+  require layout.range.has(0) or not values.has(0)
   claim result.is_sound(layout) and result.keeps(layout, moments, values)
   claim result.flags() == is_incident and times.is_on_day(moments[0], result.number)
 
@@ -231,6 +236,11 @@ pub fn record(layout: Layout, moments: [Time], values: [Value], is_incident: [Bo
   var exact = List<Value>(), zeros = 0
   for i, value in values {
     invariant exact.size == is_incident[..i].count(flag => flag)
+    invariant zeros == 0 or values.has(0)
+    invariant if values.all(each => each == 0) {
+      zeros == is_incident[..i].count(flag => not flag) and exact.all(each => each == 0)
+    }
+
     invariant every k in 0..i {
       if is_incident[k] { exact.get(is_incident[..k].count(flag => flag)) == values[k] }
     }
@@ -343,7 +353,9 @@ fn add(edit stretches: List<Stretch>, next: Stretch) {
       and last.content == next.content
       and last.stride == next.stride
       and (last.stride == 1 or last.size % last.stride == 0) {
+    spec before = last
     last.size += next.size
+    proof carries_on(before, next, last)
   } else {
     stretches.push(next)
   }
