@@ -33,7 +33,6 @@ proof fn carries_on(last: Stretch, next: Stretch, both: Stretch) {
     }
   }
 
-  whole_strides(last.size, next.size, last.stride)
   prove both.sample_count() == last.sample_count() + next.sample_count()
   prove every grid: Grid {
     every start: Int {
@@ -42,12 +41,6 @@ proof fn carries_on(last: Stretch, next: Stretch, both: Stretch) {
   } by {
     joined_slots(last.sample_count(), next.sample_count(), last.stride, grid, start)
   }
-}
-
-proof fn whole_strides(size: Slots, more: Slots, stride: Slots) {
-  require size % stride == 0
-  claim size == size.ceil_div(stride) * stride
-  claim (size + more).ceil_div(stride) == size.ceil_div(stride) + more.ceil_div(stride)
 }
 
 proof fn joined_slots(count: Int, more: Int, stride: Int, grid: Grid, start: Int) {
