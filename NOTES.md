@@ -66,8 +66,8 @@ None.
   comes out like the original, or roughly like it and closer than noise does. Bursts are scattered
   too if noise would lose their hours or unevenness, and they move between samples as events do.
 - So are the nonzero samples of a gauge that's 0 in most. Their sizes have their own trend, rhythms
-  and jitter. Such a gauge's incidents are where it's nonzero too often or too seldom, or is too
-  large or small beside its other nonzero samples.
+  and jitter. In an hour when they're usual, they're only an incident if there are too many or few, or
+  if their size stands out among the others'.
 - Independent events keep a rate for each hour of the day. With two weeks, a day of the week gets
   its own rhythm if its hours clearly differ. Up to three lasting changes of hours are followed too.
 - A lone rare event can be an incident, where samples come by the minute and most hours have none.

@@ -76,12 +76,7 @@ pub data Signal { moments: List<Int>, values: List<F64>, width: Size }
 pub fn Signal.start_of(self, position: Int) -> Int { @moments[position].round_down(@width) }
 
 // Fits a baseline to at least one sample. It uses medians, so incidents hardly affect it.
-pub fn fit(
-  moments: [Time],
-  values: [F64],
-  step: Step,
-  may_be_proportional: Bool = true,
-) -> Baseline {
+pub fn fit(moments: [Time], values: [F64], step: Step) -> Baseline {
   samples = averages(moments, values, step, 60)
   covered = seconds_covered(moments, step)
   if covered < min_repeats * day {
@@ -95,7 +90,7 @@ pub fn fit(
   }
 
   additive = fit_rhythms(samples, covered, is_proportional: false)
-  if not may_be_proportional or values.any(value => value < 0.0) { return additive }
+  if values.any(value => value < 0.0) { return additive }
   proportional = fit_rhythms(samples, covered, is_proportional: true)
   if misfit(proportional, samples) < misfit(additive, samples) { proportional } else { additive }
 }

@@ -11,7 +11,7 @@ const longest_average = 4 * times.hour
 const min_stretch = 256
 
 // However tame a series is, an incident is at least this many standard deviations out.
-const min_deviations = 5.0
+pub const min_deviations = 5.0
 
 // An incident goes on while its neighbors are this many standard deviations out on the same side,
 // and across lulls of this many samples.

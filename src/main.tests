@@ -357,7 +357,7 @@ test "so does any gauge that's mostly 0, where it has 200 nonzero samples" (
 
 test "a gauge that's mostly 0 keeps its hours and its sizes, without being kept exactly"
     with scenarios {
-  var rng = random.new(1)
+  var rng = random.new(each(1, 2, 3))
   (step, day_count) = each((300, 90), (900, 42))
   rows = List.filled_by(day_count * times.day / step, i => {
     fails_now = 9 <= times.hour_of(i * step) < 17 and rng.chance(0.25)
@@ -367,6 +367,7 @@ test "a gauge that's mostly 0 keeps its hours and its sizes, without being kept 
   with_tool(() => {
     packed = run_command("pack - -o r", input: "time,failure_pct\n" + rows.join(""))
     expect packed.exit_code == 0 and not packed.stderr.contains("recipe:")
+    expect rows_of(run_command("incidents r").stdout) == []
     failures = rows_of(run_command("restore r").stdout).filter(row => row[1] != "0.00")
     expect failures.all(row => 9 <= times.hour_of(row[0].to_int() else 0) < 17)
     expect failures.size == rows.count(row => row.contains("."))

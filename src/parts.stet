@@ -1,5 +1,6 @@
 // Divides a series into the parts that each need a model of their own.
 import ./baselines { Baseline }
+import ./blips
 import ./days { Kind }
 import ./incidents
 import ./metrics
@@ -43,43 +44,15 @@ fn Part.new(take samples: metrics.Series, kind: Kind) -> Part {
   baseline = baseline_of(samples)
   var residuals = Residuals.around(baseline, samples)
   expected = copy residuals.expected
-  is_incident = if kind is :gauge and samples.is_mostly_zero() {
-    incidents_among_blips(samples)
-  } else {
-    incidents.find(residuals, samples.pace())
-  }
-
+  var is_incident = incidents.find(residuals, samples.pace())
+  if kind is :gauge and samples.is_mostly_zero() { blips.clear_usual(edit is_incident, samples) }
   residuals.keep_where(i => not is_incident[i])
   Part { samples, baseline, expected, is_incident, residuals }
 }
 
 // There has to be a sample.
-pub fn baseline_of(samples: metrics.Series, may_be_proportional: Bool = true) -> Baseline {
-  baselines.fit(
-    samples.moments,
-    samples.values.map(value => F64(value)),
-    samples.step(),
-    may_be_proportional,
-  )
-}
-
-// Beside the zeros, each blip of a gauge would look wild. So it's judged twice: by when it's
-// nonzero, as a count of events is, and by how large it is then.
-fn incidents_among_blips(samples: metrics.Series) -> List<Bool> {
-  // A proportional baseline can't rise above a trend of 0, and would miss each day's busy hours.
-  hits = metrics.Series { ..samples, values: Kind.gauge.events_of(samples.values) }
-  rates = baseline_of(hits, may_be_proportional: false)
-  var is_incident = incidents.find(Residuals.around(rates, hits), hits.pace())
-
-  blips = samples.only(i => samples.values[i] != 0)
-  if blips.values.is_empty() { return is_incident }
-  var at = 0
-  for i, is_odd in incidents.find(Residuals.around(baseline_of(blips), blips), blips.pace()) {
-    while samples.moments[at] < blips.moments[i] { at += 1 }
-    if is_odd { is_incident[at] = true }
-  }
-
-  is_incident
+pub fn baseline_of(samples: metrics.Series) -> Baseline {
+  baselines.fit(samples.moments, samples.values.map(value => F64(value)), samples.step())
 }
 
 // Returns which part each of the series' samples is an ordinary one of, or none for an incident's.

@@ -261,6 +261,19 @@ test "so does a gauge that's nonzero at independent times" (habit: Habit, sign: 
   expect F64(after.values.sum()).is_near(F64(before.values.sum()), F64(before.values.sum()) / 10.0)
 }
 
+test "by the minute, a gauge's ordinary blips aren't incidents, but a tall one is" {
+  var rng = random.new(each(1, 2)), original = metrics.Series { name: "x" }
+  spike = 9 * day + 11 * hour
+  for moment in 0..21 * day by 60 {
+    is_hit = 9 <= times.hour_of(moment) < 17 and rng.chance(0.25)
+    original.moments.push(moment)
+    original.values.push(if moment == spike { 900 } else { Int(is_hit) * rng.between(20, 60) })
+  }
+
+  is_incident = packing.pack(original, :gauge, 0, 1).restore(Window {}).is_incident
+  expect is_incident[spike / 60] and is_incident.chunks_by(flag => flag).count(run => run[0]) == 1
+}
+
 type Pattern = rush | bursts | batches | timer | shifts
 
 // A count that's often 0, and whose events aren't independent. `size` scales how long a clump of
