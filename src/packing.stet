@@ -96,18 +96,20 @@ pub fn pack(series: metrics.Series, kind: Kind, error: Tolerance, seed: u32) -> 
 }
 
 // Textures are tried out on a recipe of the part alone.
-fn model_of(take part: Part, layout: Layout, seed: u32) -> Model {
+fn model_of(take part: Part, shared: Layout, seed: u32) -> Model {
   require part.samples.values.size == part.samples.moments.size
   require every i in 1..part.samples.moments.size {
     part.samples.moments[i - 1] < part.samples.moments[i]
   }
 
   Part { samples, baseline, expected, is_incident, residuals } = take part
+  usual = usual_range(samples.values, is_incident) else shared.usual
+  layout = Layout { ..shared, usual }
   var recipe = recipes.Series {
     name: samples.name,
     places: samples.places,
     layout,
-    models: [Model { baseline, texture: no_texture() }],
+    models: [Model { baseline, texture: no_texture(), usual }],
     days: record_days(layout, samples, is_incident),
   }
 
@@ -187,7 +189,11 @@ pub fn made_exact(recipe: recipes.Series, original: metrics.Series) -> recipes.S
 }
 
 fn no_model() -> Model {
-  Model { baseline: baselines.Baseline { is_proportional: false }, texture: no_texture() }
+  Model {
+    baseline: baselines.Baseline { is_proportional: false },
+    texture: no_texture(),
+    usual: Range { low: 0, high: 0 },
+  }
 }
 
 fn no_texture() -> recipes.Texture { :jitter(Spread {}, noise.fit([], [], [], times.day, 0)) }

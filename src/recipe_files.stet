@@ -86,7 +86,12 @@ fn write_series(edit writer: Writer, series: Series) {
   write_layout(edit writer, series.layout)
   write_rare(edit writer, series.models.size - 1)
   for model in series.models { write_model(edit writer, model) }
-  if series.models.size > 1 { write_turns(edit writer, series.turns) }
+  if series.models.size > 1 {
+    var ends = Field()
+    for model in series.models { write_range(edit writer, edit ends, model.usual) }
+    write_turns(edit writer, series.turns)
+  }
+
   writer.lone(series.days.size)
   var history = History {}
   for day in series.days { history.write_day(edit writer, series.layout, day) }
@@ -103,7 +108,18 @@ fn read_series(edit reader: Reader, saved_version: u8) -> Series {
     models.push(read_model(edit reader, layout, saved_version))
   }
 
-  turns = if models.size > 1 { read_turns(edit reader, models.size) } else { [] }
+  var turns = List<Turn>(), ends = Field()
+  if models.size > 1 {
+    for edit model in models {
+      model.usual = read_range(edit reader, edit ends)
+      if model.usual.low < layout.usual.low or model.usual.high > layout.usual.high {
+        fail Malformed {}
+      }
+    }
+
+    turns = read_turns(edit reader, models.size)
+  }
+
   Series {
     name,
     places,
@@ -130,7 +146,11 @@ fn read_model(edit reader: Reader, layout: Layout, saved_version: u8) -> Model {
   weekly = read_curve(edit reader)
   swing = read_curve(edit reader)
   texture = read_texture(edit reader, layout, saved_version)
-  Model { baseline: Baseline { is_proportional, trend, daily, weekly, swing }, texture }
+  Model {
+    baseline: Baseline { is_proportional, trend, daily, weekly, swing },
+    texture,
+    usual: layout.usual,
+  }
 }
 
 // A turn's moment is written as the seconds that it skips after the last one's.
@@ -179,11 +199,7 @@ fn write_layout(edit writer: Writer, layout: Layout) {
   writer.lone(layout.grid.phase)
   writer.lone(layout.error)
   var ends = Field()
-  for range in [layout.range, layout.usual] {
-    writer.signed(edit ends, range.low)
-    writer.signed(edit ends, range.high)
-  }
-
+  for range in [layout.range, layout.usual] { write_range(edit writer, edit ends, range) }
   writer.flag(layout.is_quiet.has(true))
   if layout.is_quiet.has(true) {
     for is_quiet in layout.is_quiet { writer.flag(is_quiet) }
@@ -210,6 +226,11 @@ fn read_layout(edit reader: Reader, saved_version: u8) -> Layout {
   }
 
   Layout { kind, grid: Grid { step, phase }, error, range, usual, is_quiet }
+}
+
+fn write_range(edit writer: Writer, edit ends: Field, range: Range) {
+  writer.signed(edit ends, range.low)
+  writer.signed(edit ends, range.high)
 }
 
 fn read_range(edit reader: Reader, edit ends: Field) -> Range {

@@ -28,8 +28,9 @@ pub data Series {
   days: List<Day>,
 }
 
-// What some of a series' ordinary samples are like.
-pub data Model { baseline: Baseline, texture: Texture }
+// What some of a series' ordinary samples are like. `usual` holds them all, and is the layout's if
+// there's no other model.
+pub data Model { baseline: Baseline, texture: Texture, usual: Range }
 
 // From that moment on, the series follows the model at that position. `before` and `after` count
 // the ordinary samples' events on each side of it, as far as midnight or the nearest other turn.
@@ -246,7 +247,18 @@ fn Series.imitate(self, moments: [Int], total: Int) -> List<F64> {
       @turns[passed - 1].after
     }
 
-    values.append(@model_after(passed).imitate(@layout, Span { moments: run, total: share }))
+    model = @model_after(passed)
+    var part =
+      model.imitate(Layout { ..@layout, usual: model.usual }, Span { moments: run, total: share })
+
+    // Settling keeps to the layout's range, and to every digit of it, which a float can't.
+    if model.usual != @layout.usual {
+      for edit value in part {
+        value = value.clamp(F64(model.usual.low), F64(model.usual.high))
+      }
+    }
+
+    values.append(part)
   })
 
   if values.size != moments.size { panic("each moment is in one run") }

@@ -121,3 +121,15 @@ test "any storms come back, and so does an incident elsewhere, and calm times st
 
   story.expect_nothing_lost(kind, luck)
 }
+
+test "beside a storm, a gauge never goes beyond its own calm range" {
+  var rng = random.new(each(0..4)), original = metrics.Series { name: "cpu_percent" }
+  for moment in 0..20 * day by 600 {
+    calm = (90.0 + 8.0 * rng.normal() + F64(moment % day) / 8640.0).to_int_clamped(0, 100)
+    original.moments.push(moment)
+    original.values.push(if moment / day == 12 { 4294967295 } else { calm })
+  }
+
+  restored = packing.pack(original, :gauge, 0, 1).restore(Window {}).values
+  for i, value in original.values { expect (restored[i] <= 100) == (value <= 100) }
+}
