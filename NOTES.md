@@ -52,7 +52,7 @@ None.
   listed as an incident, which keeps its edge sharp.
 - A spell of three hours or more *towers* if it gets to eight times a usual day's busiest hour, in
   the quietest week nearby. If it lasts for more than half a day it's trend, and is fitted apart from
-  the rest. If not it's an incident, unless it's a weekly rhythm.
+  the rest. If not it's an incident, unless it's a weekly rhythm or a busier week nearby has its like.
 - If a series is 0 for 24 hours on end, the times when it's at work are fitted apart too. That takes
   a nonzero stretch of over half a day, or one of over two hours that comes in three different weeks.
 - A daily rhythm needs three days' worth of samples, and a weekly one three weeks'. With less than

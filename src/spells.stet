@@ -51,13 +51,21 @@ pub fn split(series: metrics.Series) -> List<metrics.Series> {
 }
 
 fn split_by_size(take series: metrics.Series) -> List<metrics.Series> {
-  found = towering_spells(series)
-  spells = found.filter(spell => spell.is_lasting() or not spell.is_weekly(found))
+  spells = towering_spells(series)
   if spells.is_empty() { return [series] }
-  calm = series.outside(spells.map(spell => spell.window))
-  if calm.moments.is_empty() { return [series] }
   lasting = spells.filter(spell => spell.is_lasting())
-  split_by_size(calm) + by_size(lasting).flat_map(windows => split_by_size(series.inside(windows)))
+  calm = series.outside(lasting.map(spell => spell.window))
+  if calm.moments.is_empty() { return [series] }
+  [without_surges(calm)]
+    + by_size(lasting).flat_map(windows => split_by_size(series.inside(windows)))
+}
+
+// Leaves out the brief spells that aren't rhythm. A lasting one nearby could have hidden them.
+fn without_surges(take series: metrics.Series) -> metrics.Series {
+  spells = towering_spells(series)
+  surges = spells.filter(spell => not spell.is_lasting() and not spell.is_weekly(spells))
+  rest = series.outside(surges.map(spell => spell.window))
+  if rest.moments.is_empty() { series } else { rest }
 }
 
 // If a series is ever 0 for 24 hours on end, returns the times between in which it's at work. Those
@@ -115,10 +123,10 @@ fn towering_spells(series: metrics.Series) -> List<Spell> {
   trend = stats.running_medians(hours.values, trend_reach)
   tops = List.filled_by(trend.size, i => max(max(trend[i], levels[i]), hours.values[i]))
   var spells = List<Spell>(), done = 0
-  for i, peak in usual_peaks(hours) {
+  for i, (peak, busiest) in usual_peaks(hours) {
     if i < done or levels[i] <= towering * peak { continue }
     var first = i
-    while first > done and tops[first - 1] > raised * peak { first -= 1 }
+    while first > 0 and tops[first - 1] > raised * peak { first -= 1 }
     done = i + (tops[i..].find_where(top => top <= raised * peak) else (tops.size - i))
 
     // Its edges are at its first and last raised samples.
@@ -126,15 +134,26 @@ fn towering_spells(series: metrics.Series) -> List<Spell> {
     end = series.moments.partition_point(moment => moment < hours.start_of(done - 1) + hours.width)
     opens = sizes[start..end].find_where(size => size > raised * peak) else continue
     closes = sizes[start..end].find_last_where(size => size > raised * peak) else continue
-    spells.push(Spell(series, start + opens, start + closes + 1))
+    spell = Spell(series, start + opens, start + closes + 1)
+
+    // A brief one has to tower over the busy weeks too, or it's just a working day after a
+    // shutdown.
+    if not spell.is_lasting() and levels[first..done].all(level => level <= towering * busiest) {
+      continue
+    }
+
+    // Its tail may have reached a quieter week than its start did, and then it takes in what was
+    // found of it before.
+    spells.retain(earlier => earlier.window.to <= spell.window.from)
+    spells.push(spell)
   }
 
   spells
 }
 
-// Returns for each hour how high a typical day gets in the quietest week nearby, and at least a
-// last digit. A series that only grows never towers over that.
-fn usual_peaks(hours: Signal) -> List<F64> {
+// Returns for each hour how high a typical day gets in the quietest week nearby, and in the
+// busiest. Each is at least a last digit. A series that only grows never towers over them.
+fn usual_peaks(hours: Signal) -> List<(F64, F64)> {
   days = hours.moments.chunks_by(moment => moment.floor_div(max(day, 24 * hours.width)))
   var peaks = List<F64>(), start = 0
   for one_day in days {
@@ -142,11 +161,11 @@ fn usual_peaks(hours: Signal) -> List<F64> {
     start += one_day.size
   }
 
-  weeks = stats.running_medians(peaks, 3)
-  var usual = List<F64>()
+  weeks = stats.running_medians(peaks, 3).map(peak => max(peak, 1.0))
+  var usual = List<(F64, F64)>()
   for i, one_day in days {
-    quietest = weeks[max(i - 4, 0)..min(i + 5, weeks.size)].min() else panic("it has its own")
-    usual.grow_by(one_day.size, max(quietest, 1.0))
+    nearby = weeks[max(i - 7, 0)..min(i + 8, weeks.size)].sorted()
+    usual.grow_by(one_day.size, (nearby[0], nearby[nearby.size - 1]))
   }
 
   usual

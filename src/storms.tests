@@ -133,3 +133,31 @@ test "beside a storm, a gauge never goes beyond its own calm range" {
   restored = packing.pack(original, :gauge, 0, 1).restore(Window {}).values
   for i, value in original.values { expect (restored[i] <= 100) == (value <= 100) }
 }
+
+test "a brief storm does no harm in the week after a larger one that lasts" {
+  storms: List<Storm> = [
+    Storm { start: 3 * day, length: 5 * day, level: 1e12 },
+    Storm { start: 11 * day + 1800, length: 23 * hour / 2, level: 1e9 },
+  ]
+
+  Story { step: 300, day_count: 30, bad_hour: 500 * hour, storms, luck: 1 }.expect_nothing_lost(
+    :count,
+    0,
+  )
+}
+
+test "ordinary working days don't tower over a week's shutdown" {
+  (opens, closes) = each((9, 17), (0, 24))
+  var rng = random.new(1), original = metrics.Series { name: "requests" }
+  for moment in 0..70 * day by 900 {
+    is_open =
+      moment / times.week != 3 and moment / day % 7 < 5 and opens <= times.hour_of(moment) < closes
+    level = if is_open { 520.0 } else { 20.0 }
+    original.moments.push(moment)
+    original.values.push((level + level.sqrt() * rng.normal()).round().to_int_clamped(0, 9999))
+  }
+
+  recipe = packing.pack(original, :count, 1, 1)
+  expect recipe.models.size <= 4
+  expect recipe.days.sum(each => each.incidents.size) < original.values.size / 20
+}
