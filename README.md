@@ -284,4 +284,4 @@ totals. It also checks that the times rise and lie on the series' step, which th
 - Which series the bounds on rare events cover, measuring them, and printing the lines about them.
   Drawn rushes, bursts and timers are judged by a plain version of the bounds too.
 - That the checksum notices damage, which is tried for each flipped bit and each cut of one file.
-- That saved recipes keep giving the same samples. Five of them are pinned in test/.
+- That saved recipes keep giving the same samples. Six of them are pinned in test/.

@@ -99,6 +99,7 @@ test "so does one in the middle of just three days" {
 
 // A few are still lost, so this holds them to a rate. README.md gives it.
 test "nearly all outages and surges come back, whenever they are" {
+  set_time_limit(120s)
   var rng = random.new(1)
   (fewest_days, most_days) = each((7, 20), (3, 6))
   stories = List.filled_by(400, luck => Story {

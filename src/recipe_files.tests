@@ -18,6 +18,18 @@ fn orders_file() -> List<u8> {
   encode(recipe_of([series]))
 }
 
+// The orders as a gauge with a stray sample, an idle day and a storm.
+fn stormy_file() -> List<u8> {
+  var original = examples.orders()
+  original.values[150..180].fill(9000)
+  original.values[240..264].fill(0)
+  original.moments.insert(30, original.moments[30] - 1800)
+  original.values.insert(30, 0)
+  series = packing.pack(original, :gauge, 0, 1)
+  expect series.models.any(model => model.texture is :blips(_, _, _)) and series.turns.size > 0
+  encode(recipe_of([series]))
+}
+
 fn with_new_checksum(bytes: [u8]) -> List<u8> {
   var sealed = copy bytes[..bytes.size - 4]
   sealed.put_le32(crc.crc32(0, sealed))
@@ -57,7 +69,13 @@ test "other files and other versions" {
 }
 
 test "a forged recipe is refused, or else keeps to its own range and totals" {
-  bytes = if each(false, true) { orders_file() } else { traffic_file() }
+  set_time_limit(120s)
+  bytes = match each(0, 1, 2) {
+    0 => traffic_file()
+    1 => orders_file()
+    else => stormy_file()
+  }
+
   for bit in 8 * (magic.size + 1)..8 * (bytes.size - 4) {
     var forged = copy bytes
     forged[bit / 8] ^= u8(1) << (bit % 8)
@@ -86,6 +104,9 @@ const mixed: [u8] = embed "../test/version2.recipe"
 // Three weeks of a gauge with gaps, and a sample that's off the beat.
 const stray_sample: [u8] = embed "../test/stray_sample.recipe"
 
+// The same six weeks with a stray sample, which have strides, turns, idle days and blips.
+const latest: [u8] = embed "../test/version3.recipe"
+
 fn checksum_of_samples(file: [u8]) -> u32 {
   var checksum = u32(0)
   exports.write_samples(decode(file), Timeline {}, Window {}, none, piece => {
@@ -106,3 +127,5 @@ test "and so does one from version 2" {
   expect checksum_of_samples(mixed) == 0x9aeede75
   expect checksum_of_samples(stray_sample) == 0x56250315
 }
+
+test "and one from version 3" { expect checksum_of_samples(latest) == 0xddd06dbe }

@@ -1,7 +1,8 @@
 #!/usr/bin/env python3
 """Runs each command of the built program, $PROGRAM, on the fullest days that there can be: a sample
 in every second, with the largest counts and gauges, also by the shortest and longest steps. Then
-packs the largest rare events, and loops the fullest week, and a small one over the years 0 to 9999."""
+packs the largest rare events, a gauge that's mostly 0, a storm, a change of hours and a stray sample,
+and loops the fullest week, and a small one over the years 0 to 9999."""
 import os
 import random
 import subprocess
@@ -57,6 +58,27 @@ with open("rare.csv", "w") as file:
 said = run("pack", "rare.csv", "-o", "rare.recipe", stderr=subprocess.STDOUT)
 assert "many misses the bound" in said and "few is kept exactly" in said, said
 assert [int(line.split(",")[2]) for line in run("restore", "rare.recipe").splitlines()[1:]] == few
+
+
+# Half a year by the minute, in which one stray sample makes the step a second. The largest storm
+# comes on day 100, and the hours change on days 40, 80 and 140.
+def is_open(minute):
+    return (minute // 60 + sum(minute >= 1440 * day for day in (40, 80, 140)) % 2 - 14) % 24 < 8
+
+
+errors = [MAX_COUNT if minute // 1440 == 100 else 60 if minute // 60 == 254 else rng.randrange(9) for minute in MINUTES]
+desks = [1 + 2 * is_open(minute) for minute in MINUTES]
+blips = [rng.randint(-MAX_VALUE, MAX_VALUE) * (is_open(minute) and rng.random() < 0.25) for minute in MINUTES]
+with open("mixed.csv", "w") as file:
+    file.write("time,errors,desks,blips\n-1,4,1,0\n")
+    file.writelines(f"{60 * minute},{errors[minute]},{desks[minute]},{blips[minute]}\n" for minute in MINUTES)
+
+said = run("pack", "mixed.csv", "-o", "mixed.recipe", "--gauge=blips", stderr=subprocess.STDOUT)
+assert "recipe:" not in said and os.path.getsize("mixed.recipe") < 6000, said
+rows = [list(map(int, line.split(","))) for line in run("restore", "mixed.recipe", "--from=0").splitlines()[1:]]
+assert all(row[1] == was if was > 20 else row[1] <= 20 for row, was in zip(rows, errors, strict=True))
+assert [row[2] for row in rows] == desks
+assert all(is_open(minute) for minute, row in enumerate(rows) if row[3])
 
 # The fullest week, across a seam at the far end of the calendar. It begins on a Thursday.
 with open("week.csv", "w") as file:
