@@ -50,11 +50,13 @@ None.
   deviations from the trend and rhythms, and twice as far as a typical stretch of the series gets.
 - A change that lasts for more than half a day is trend. The hour around a sudden one is often
   listed as an incident, which keeps its edge sharp.
-- A spell of three hours or more *towers* if it gets to eight times a usual day's busiest hour, in
-  the quietest week nearby. If it lasts for more than half a day it's trend, and is fitted apart from
-  the rest. If not it's an incident, unless it's a weekly rhythm or a busier week nearby has its like.
+- A spell *towers* if it gets to eight times a usual day's busiest hour, in the quietest week nearby.
+  If it lasts for more than half a day it's trend, and is fitted apart from the rest. A briefer one
+  has to tower over the busiest week nearby too. It's fitted apart if it's weekly, and otherwise it's
+  an incident if it runs through three hours of the clock.
 - If a series is 0 for 24 hours on end, the times when it's at work are fitted apart too. That takes
-  a nonzero stretch of over half a day, or one of over two hours that comes in three different weeks.
+  a nonzero stretch of over half a day, or a weekly one of two hours or more.
+- A spell or a stretch is *weekly* if it comes at the same time in three weeks, and a third of all.
 - A daily rhythm needs three days' worth of samples, and a weekly one three weeks'. With less than
   three days, the trend follows the series closely, and only brief incidents are identified. A
   sample is worth the time to its nearest neighbor, so gaps don't count.

@@ -13,8 +13,8 @@ import ./times { Window, day, hour, week }
 const towering = 8.0
 const raised = 3.0
 
-// It towers in most of five hours. Anything shorter doesn't bend a baseline.
-const towering_reach = 2
+// One that's in fewer hours of the clock doesn't bend a baseline, unless it comes weekly.
+const min_hours = 3
 
 // Some samples in a row. `hours` is how many of the clock's have any, and `size` is their average.
 data Spell { window: Window, hours: Size, size: F64 }
@@ -33,13 +33,14 @@ fn Spell.length(self) -> Int { @window.to - @window.from }
 // Whether the trend would follow it.
 fn Spell.is_lasting(self) -> Bool { @hours > trend_reach and @length() > trend_reach * hour }
 
-// Whether enough brief spells are at its time of the week to make a rhythm.
-fn Spell.is_weekly(self, spells: [Spell]) -> Bool {
+// Whether brief spells come at its time of the week often enough to shape a series' weekly rhythm.
+fn Spell.is_weekly(self, spells: [Spell], series: metrics.Series) -> Bool {
+  weeks = (series.moments[series.moments.size - 1] - series.moments[0]) / week
   middle = @window.from + @length() / 2
   spells.count(
     other => not other.is_lasting()
       and (middle - other.window.from).floor_mod(week) < other.length()
-  ) >= min_repeats
+  ) >= max(weeks / 3, min_repeats)
 }
 
 // Splits a series that has samples into groups of a like size. It leaves out the towering spells
@@ -54,19 +55,24 @@ fn split_by_size(take series: metrics.Series) -> List<metrics.Series> {
   spells = towering_spells(series)
   if spells.is_empty() { return [series] }
   lasting = spells.filter(spell => spell.is_lasting())
-  calm = series.outside(lasting.map(spell => spell.window))
+  calm = series.outside(windows_of(lasting))
   if calm.moments.is_empty() { return [series] }
-  [without_surges(calm)]
-    + by_size(lasting).flat_map(windows => split_by_size(series.inside(windows)))
+  split_off_brief(calm)
+    + by_size(lasting).flat_map(group => split_by_size(series.inside(windows_of(group))))
 }
 
-// Leaves out the brief spells that aren't rhythm. A lasting one nearby could have hidden them.
-fn without_surges(take series: metrics.Series) -> metrics.Series {
-  spells = towering_spells(series)
-  surges = spells.filter(spell => not spell.is_lasting() and not spell.is_weekly(spells))
-  rest = series.outside(surges.map(spell => spell.window))
-  if rest.moments.is_empty() { series } else { rest }
+// This looks afresh, since a lasting spell can hide the brief ones near it.
+fn split_off_brief(take series: metrics.Series) -> List<metrics.Series> {
+  found = towering_spells(series).filter(spell => not spell.is_lasting())
+  spells = found.filter(spell => spell.hours >= min_hours or spell.is_weekly(found, series))
+  rest = series.outside(windows_of(spells))
+  if rest.moments.is_empty() { return [series] }
+  rhythms = by_size(spells).map(group => group.filter(spell => spell.is_weekly(group, series)))
+  [rest]
+    + rhythms.filter(group => not group.is_empty()).map(group => series.inside(windows_of(group)))
 }
+
+fn windows_of(spells: [Spell]) -> List<Window> { spells.map(spell => spell.window) }
 
 // If a series is ever 0 for 24 hours on end, returns the times between in which it's at work. Those
 // have a spell above or below 0 that's trend or rhythm. Whatever else it does there is an incident.
@@ -82,7 +88,7 @@ fn working_times(series: metrics.Series) -> List<Window> {
     if run[0] != 0 {
       if not replace(edit is_awake, true) { awake.push((start, end)) }
       awake[awake.size - 1].1 = end
-      if moments[end - 1] - moments[start] >= towering_reach * hour {
+      if moments[end - 1] - moments[start] >= (min_hours - 1) * hour {
         long_runs.push(Spell(series, start, end))
       }
     } else if moments[min(end, moments.size - 1)] - moments[max(start - 1, 0)] >= day
@@ -94,37 +100,36 @@ fn working_times(series: metrics.Series) -> List<Window> {
   }
 
   if not has_idled { return [] }
-  regular = long_runs.filter(run => run.is_lasting() or run.is_weekly(long_runs))
+  regular = long_runs.filter(run => run.is_lasting() or run.is_weekly(long_runs, series))
   awake
     .map(((first, end)) => Spell(series, first, end).window)
     .filter(window => regular.any(run => window.from <= run.window.from < window.to))
 }
 
-// Returns the windows of each group of spells that are about as large, in order of time.
-fn by_size(spells: [Spell]) -> List<List<Window>> {
-  var groups = List<List<Window>>(), limit = 0.0
+// Returns each group of spells that are about as large, in order of time.
+fn by_size(spells: [Spell]) -> List<List<Spell>> {
+  var groups = List<List<Spell>>(), limit = 0.0
   for spell in spells.sorted_by(each => each.size) {
     if groups.is_empty() or spell.size > limit {
       groups.push([])
       limit = raised * spell.size
     }
 
-    groups[groups.size - 1].push(spell.window)
+    groups[groups.size - 1].push(spell)
   }
 
-  groups.map(windows => windows.sorted_by(window => window.from))
+  groups.map(group => group.sorted_by(spell => spell.window.from))
 }
 
 // Returns them in order of time. A spell goes on through a lull that the trend wouldn't follow.
 fn towering_spells(series: metrics.Series) -> List<Spell> {
   sizes = series.values.map(value => F64(value.abs()))
   hours = baselines.averages(series.moments, sizes, series.step(), hour)
-  levels = stats.running_medians(hours.values, towering_reach)
   trend = stats.running_medians(hours.values, trend_reach)
-  tops = List.filled_by(trend.size, i => max(max(trend[i], levels[i]), hours.values[i]))
+  tops = List.filled_by(trend.size, i => max(trend[i], hours.values[i]))
   var spells = List<Spell>(), done = 0
   for i, (peak, busiest) in usual_peaks(hours) {
-    if i < done or levels[i] <= towering * peak { continue }
+    if i < done or hours.values[i] <= towering * peak { continue }
     var first = i
     while first > 0 and tops[first - 1] > raised * peak { first -= 1 }
     done = i + (tops[i..].find_where(top => top <= raised * peak) else (tops.size - i))
@@ -138,7 +143,8 @@ fn towering_spells(series: metrics.Series) -> List<Spell> {
 
     // A brief one has to tower over the busy weeks too, or it's just a working day after a
     // shutdown.
-    if not spell.is_lasting() and levels[first..done].all(level => level <= towering * busiest) {
+    if not spell.is_lasting()
+        and hours.values[first..done].all(level => level <= towering * busiest) {
       continue
     }
 

@@ -146,6 +146,16 @@ test "a brief storm does no harm in the week after a larger one that lasts" {
   )
 }
 
+test "nor do brief ones that come at the same time every other week" {
+  (length, growth) = (each(1, 2, 5) * hour, each(1.0, 1000.0))
+  storms =
+    List.filled_by(3, i => Storm { start: 14 * i * day + 1, length, level: 1e4 * growth.powi(i) })
+  Story { step: 300, day_count: 36, bad_hour: 500 * hour, storms, luck: 1 }.expect_nothing_lost(
+    :gauge,
+    0,
+  )
+}
+
 test "ordinary working days don't tower over a week's shutdown" {
   (opens, closes) = each((9, 17), (0, 24))
   var rng = random.new(1), original = metrics.Series { name: "requests" }
