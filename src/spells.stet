@@ -130,15 +130,22 @@ fn towering_spells(series: metrics.Series) -> List<Spell> {
   var spells = List<Spell>(), done = 0
   for i, (peak, busiest) in usual_peaks(hours) {
     if i < done or hours.values[i] <= towering * peak { continue }
-    var first = i
-    while first > 0 and tops[first - 1] > raised * peak { first -= 1 }
-    done = i + (tops[i..].find_where(top => top <= raised * peak) else (tops.size - i))
 
-    // Its edges are at its first and last raised samples.
+    // If the trend is only raised, the spell is just the hours that tower.
+    var floor = raised * peak, (first, last) = run_above(tops, i, floor)
+    if last - first >= trend_reach
+        and trend[first..last + 1].all(level => level <= towering * peak) {
+      floor = towering * peak
+      (first, last) = run_above(hours.values, i, floor)
+    }
+
+    done = last + 1
+
+    // Its edges are at its first and last samples that are that high.
     start = series.moments.partition_point(moment => moment < hours.start_of(first))
-    end = series.moments.partition_point(moment => moment < hours.start_of(done - 1) + hours.width)
-    opens = sizes[start..end].find_where(size => size > raised * peak) else continue
-    closes = sizes[start..end].find_last_where(size => size > raised * peak) else continue
+    end = series.moments.partition_point(moment => moment < hours.start_of(last) + hours.width)
+    opens = sizes[start..end].find_where(size => size > floor) else continue
+    closes = sizes[start..end].find_last_where(size => size > floor) else continue
     spell = Spell(series, start + opens, start + closes + 1)
 
     // A brief one has to tower over the busy weeks too, or it's just a working day after a
@@ -155,6 +162,13 @@ fn towering_spells(series: metrics.Series) -> List<Spell> {
   }
 
   spells
+}
+
+// Returns the first and last positions of the run around `at` that's above the floor.
+fn run_above(levels: [F64], at: Int, floor: F64) -> (Int, Int) {
+  before = levels[..at].find_last_where(level => level <= floor) else -1
+  size = levels[at..].find_where(level => level <= floor) else (levels.size - at)
+  (before + 1, at + size - 1)
 }
 
 // Returns for each hour how high a typical day gets in the quietest week nearby, and in the

@@ -156,6 +156,21 @@ test "nor do brief ones that come at the same time every other week" {
   )
 }
 
+test "an hour's spike is still an incident on a day that's only raised" {
+  var original = Story {
+    step: 300,
+    day_count: 30,
+    bad_hour: 0,
+    storms: [Storm { start: 10 * day, length: day, level: 25.0 }],
+    luck: 1,
+  }.series()
+
+  spike = 252 * 12
+  original.values[spike..spike + 12].fill(900)
+  restored = packing.pack(original, :count, 0, 1).restore(Window {})
+  expect not restored.is_incident[spike..spike + 12].has(false)
+}
+
 test "ordinary working days don't tower over a week's shutdown" {
   (opens, closes) = each((9, 17), (0, 24))
   var rng = random.new(1), original = metrics.Series { name: "requests" }
