@@ -83,8 +83,14 @@ pub fn pack(series: metrics.Series, kind: Kind, error: Tolerance, seed: u32) -> 
 
   // Each series has its own seed, or they would all jitter in step.
   own_seed = crc.crc32(seed, series.name)
+  has_blips = kind is :gauge and series.is_mostly_zero()
   var models = List<Model>()
-  for part in take divided { models.push(model_of(part, layout, own_seed)) }
+  for part in take divided {
+    // Without its idle days, a gauge that's mostly 0 may not be any longer, and still has blips.
+    is_rare = part.samples.is_mostly_zero() or (has_blips and part.samples.values.has(0))
+    models.push(model_of(part, is_rare, layout, own_seed))
+  }
+
   recipes.Series {
     name: series.name,
     places: series.places,
@@ -96,7 +102,7 @@ pub fn pack(series: metrics.Series, kind: Kind, error: Tolerance, seed: u32) -> 
 }
 
 // Textures are tried out on a recipe of the part alone.
-fn model_of(take part: Part, shared: Layout, seed: u32) -> Model {
+fn model_of(take part: Part, is_rare: Bool, shared: Layout, seed: u32) -> Model {
   require part.samples.values.size == part.samples.moments.size
   require every i in 1..part.samples.moments.size {
     part.samples.moments[i - 1] < part.samples.moments[i]
@@ -115,7 +121,7 @@ fn model_of(take part: Part, shared: Layout, seed: u32) -> Model {
 
   // Only a rare series that has events outside its incidents can have them scattered.
   is_hit = List.filled_by(is_incident.size, i => samples.values[i] != 0 and not is_incident[i])
-  if not samples.is_mostly_zero() or not is_hit.has(true) {
+  if not is_rare or not is_hit.has(true) {
     add_jitter(edit recipe, samples, expected, residuals, seed)
     return recipe.models[0]
   }
