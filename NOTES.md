@@ -53,7 +53,9 @@ None.
 - A spell *towers* if it gets to eight times a usual day's busiest hour, in the quietest week nearby.
   If it lasts for more than half a day it's trend, and is fitted apart from the rest. A briefer one
   has to tower over the busiest week nearby too. It's fitted apart if it's weekly, and otherwise it's
-  an incident if it runs through three hours of the clock.
+  an incident if it runs through four hours of the clock.
+- A spell goes on through a lull if most of the 25 hours around that are raised. So an incident
+  within half a day of one can be taken for a part of it.
 - If a series is 0 for 24 hours on end, the times when it's at work are fitted apart too. That takes
   a nonzero stretch of over half a day, or a weekly one of two hours or more.
 - A spell or a stretch is *weekly* if it comes at the same time in three weeks, and a third of all.

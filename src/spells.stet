@@ -14,7 +14,10 @@ const towering = 8.0
 const raised = 3.0
 
 // One that's in fewer hours of the clock doesn't bend a baseline, unless it comes weekly.
-const min_hours = 3
+const min_hours = 4
+
+// A shorter run of nonzero samples may come weekly by chance.
+const min_run = 2 * hour
 
 // Some samples in a row. `hours` is how many of the clock's have any, and `size` is their average.
 data Spell { window: Window, hours: Size, size: F64 }
@@ -88,9 +91,7 @@ fn working_times(series: metrics.Series) -> List<Window> {
     if run[0] != 0 {
       if not replace(edit is_awake, true) { awake.push((start, end)) }
       awake[awake.size - 1].1 = end
-      if moments[end - 1] - moments[start] >= (min_hours - 1) * hour {
-        long_runs.push(Spell(series, start, end))
-      }
+      if moments[end - 1] - moments[start] >= min_run { long_runs.push(Spell(series, start, end)) }
     } else if moments[min(end, moments.size - 1)] - moments[max(start - 1, 0)] >= day
         and Spell(series, start, end).is_lasting() {
       (is_awake, has_idled) = (false, true)

@@ -48,7 +48,10 @@ fn Story.expect_nothing_lost(self, kind: Kind, seed: u32) {
   for i, moment in original.moments {
     value = restored.values[i]
     if @storms.first_where(storm => storm.has(moment)) is some(storm) {
-      expect F64(value).is_near(storm.level, 6.0 * storm.width() + storm.level / 50.0)
+      // Storms of a like size share their jitter, as the days of any series do.
+      alike = @storms.filter(other => other.level / 4.0 < storm.level < other.level * 4.0)
+      width = alike.map(other => other.width()).max() else panic("it's like itself")
+      expect F64(value).is_near(storm.level, 6.0 * width + storm.level / 50.0)
     } else if @is_bad_hour(moment) {
       expect restored.is_incident[i] and value == original.values[i]
     } else {
@@ -105,11 +108,13 @@ test "any storms come back, and so does an incident elsewhere, and calm times st
     manner: drawn[i].manner,
   })
 
-  // An hour that's next to a storm is just a part of it.
+  // An hour that's within half a day of a storm can be a part of it.
   calm_hours = List
     .filled_by(36 * 24, i => i * hour)
     .filter(
-      start => storms.all(storm => not (-3 * hour < start - storm.start < storm.length + 2 * hour))
+      start => storms.all(
+        storm => not (-14 * hour < start - storm.start < storm.length + 13 * hour)
+      )
     )
   story = Story {
     step: 60 * minutes,
