@@ -258,6 +258,12 @@ fn Series.imitate(self, moments: [Int], total: Int) -> List<F64> {
       }
     }
 
+    // Or else settling would make up for one run's luck in the others.
+    sum = math.sum(part)
+    if @layout.kind is :count and run.size < moments.size and sum > 0.0 {
+      for edit value in part { value *= F64(share) / sum }
+    }
+
     values.append(part)
   })
 

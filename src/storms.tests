@@ -176,6 +176,17 @@ test "an hour's spike is still an incident on a day that's only raised" {
   expect not restored.is_incident[spike..spike + 12].has(false)
 }
 
+test "a count's calm hours don't borrow from a storm on the same day, or lend to it" {
+  storms: List<Storm> = [
+    Storm { start: 0, length: 44_033, level: 126.0, manner: :stuck },
+    Storm { start: 14 * day + 1, length: 6 * day, level: 158.0, manner: :stuck },
+    Storm { start: 28 * day + 2, length: 13 * hour, level: 8e7, manner: :stuck },
+  ]
+
+  story = Story { step: 900, day_count: 36, bad_hour: 26 * hour, storms, luck: each(0, 1, 2) }
+  story.expect_nothing_lost(:count, story.luck)
+}
+
 test "ordinary working days don't tower over a week's shutdown" {
   (opens, closes) = each((9, 17), (0, 24))
   var rng = random.new(1), original = metrics.Series { name: "requests" }
