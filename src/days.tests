@@ -24,7 +24,9 @@ test "any samples on the grid come back at their moments, and are counted in the
 ) {
   seconds = Grid { step: 1, phase: 0 }
   var moments: List<Time> = [3000], is_incident: List<Bool> = [false]
-  for (wait, count, flag) in legs {
+
+  // Any more could run into the next day, which has its own record.
+  for (wait, count, flag) in legs.first_items(200) {
     for _ in 0..count % 8 {
       moments.push(moments[moments.size - 1] + Int(wait) % 50 + 1)
       is_incident.push(flag)
