@@ -118,8 +118,11 @@ fn misfit(baseline: Baseline, samples: Signal) -> F64 {
 // Each part is fitted in turn to what the others leave. The first trend is made of whole days, in
 // which the daily rhythm cancels out. The samples cover that many seconds.
 fn fit_rhythms(samples: Signal, covered: Int, is_proportional: Bool) -> Baseline {
-  days = samples.averaged(day)
-  trend = slow_curve(days.moments, days.values, 3)
+  var days = samples.averaged(day), reach = 3
+
+  // It doesn't in parts of days, such as those of a load that runs from noon to noon now and then.
+  if 5 * covered < 3 * day * days.values.size { (days, reach) = (samples.averaged(week), 1) }
+  trend = slow_curve(days.moments, days.values, reach)
   var baseline = Baseline { is_proportional, trend }
   day_width = samples.phase_width(samples.width, day, covered)
   week_width = samples.phase_width(hour / 2, week, covered)

@@ -38,6 +38,10 @@ test "a load that only runs on some days has no false outages, and is 0 on the o
   Load { step: each(300, 900), day_count: 60, runs, luck: 1 }.expect_its_curve()
 }
 
+test "so does one whose days aren't UTC's, at a step that doesn't divide them" {
+  Load { step: 420, day_count: 30, runs: [false, true], lead: 16, luck: 0 }.expect_its_curve()
+}
+
 test "one idle day in a gauge that jitters around 0 comes back as 0" {
   var rng = random.new(1)
   moments: List<times.Time> = List.filled_by(20 * 4, i => i * 6 * hour)
