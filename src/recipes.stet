@@ -239,28 +239,18 @@ pub fn Series.expected_at(self, moments: [Int]) -> List<F64> {
 fn Series.imitate(self, moments: [Int], total: Int) -> List<F64> {
   var values = List<F64>()
   @each_run(moments, (run, passed) => {
-    share = if run.size == moments.size {
-      total
-    } else if values.is_empty() {
-      @turns[passed].before
-    } else {
-      @turns[passed - 1].after
-    }
-
     model = @model_after(passed)
-    var part =
-      model.imitate(Layout { ..@layout, usual: model.usual }, Span { moments: run, total: share })
-
-    // Settling keeps to the layout's range, and to every digit of it, which a float can't.
-    if model.usual != @layout.usual {
-      for edit value in part {
-        value = value.clamp(F64(model.usual.low), F64(model.usual.high))
-      }
+    if run.size == moments.size {
+      values = model.imitate(@layout, Span { moments, total })
+      return
     }
+
+    share = if values.is_empty() { @turns[passed].before } else { @turns[passed - 1].after }
+    var part = model.imitate(@layout, Span { moments: run, total: share })
 
     // Or else settling would make up for one run's luck in the others.
     sum = math.sum(part)
-    if @layout.kind is :count and run.size < moments.size and sum > 0.0 {
+    if @layout.kind is :count and sum > 0.0 {
       for edit value in part { value *= F64(share) / sum }
     }
 
@@ -272,19 +262,22 @@ fn Series.imitate(self, moments: [Int], total: Int) -> List<F64> {
 }
 
 fn Model.imitate(self, layout: Layout, span: Span) -> List<F64> {
-  match @texture {
+  var values = match @texture {
     :jitter(spread, noise) => @jittered(layout, spread, noise, span)
-    :events(arrivals) => arrivals.scatter(span, layout.usual.high)
+    :events(arrivals) => arrivals.scatter(span, @usual.high)
     :blips(arrivals, spread, noise) => {
       sizes = @jittered(layout, spread, noise, span)
       hits = arrivals.scatter(span, 1)
-      List.filled_by(hits.size, i => if hits[i] == 0.0 {
-        0.0
-      } else {
-        visible(sizes[i], layout.usual)
-      })
+      List.filled_by(hits.size, i => if hits[i] == 0.0 { 0.0 } else { visible(sizes[i], @usual) })
     }
   }
+
+  // Settling keeps to the layout's range, and to every digit of it, which a float can't.
+  if @usual != layout.usual {
+    for edit value in values { value = value.clamp(F64(@usual.low), F64(@usual.high)) }
+  }
+
+  values
 }
 
 // Returns the nearest size that won't be rounded or clamped to 0.
@@ -306,7 +299,7 @@ fn Model.jittered(self, layout: Layout, spread: Spread, noise: Noise, span: Span
   }
 
   if layout.kind is :count and is_coarse(spreads) {
-    lean_toward(edit values, spreads, layout.usual, F64(span.total))
+    lean_toward(edit values, spreads, @usual, F64(span.total))
   }
 
   values
