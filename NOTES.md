@@ -1,7 +1,9 @@
 # Notes
 
 ## Open questions about the spec
-None.
+- Which is "one of the series' steps", where samples are over a day apart and one is off the beat?
+  It's taken to be the longest step that reaches every sample, since a saved recipe has no other. So
+  one stray sample in a weekly series still splits its incidents. Should it be the usual interval?
 
 ## Rules that must always hold
 1. With the same `--until`, `--loop` and `--step`, two requests that overlap give me the same values
@@ -50,10 +52,10 @@ None.
   deviations from the trend and rhythms, and twice as far as a typical stretch of the series gets.
 - A change that lasts for more than half a day is trend. The hour around a sudden one is often
   listed as an incident, which keeps its edge sharp.
-- A spell *towers* if it gets to eight times a usual day's busiest hour, in the quietest week nearby.
-  If it lasts for more than half a day it's trend, and is fitted apart from the rest. A briefer one
-  has to tower over the busiest week nearby too. It's fitted apart if it's weekly, and otherwise it's
-  an incident if it runs through four hours of the clock.
+- A spell *towers* if it gets to eight times a usual day's busiest hour, in the quietest week
+  nearby. If it lasts for more than half a day it's trend, and is fitted apart from the rest. A
+  briefer one has to tower over the busiest week nearby too. It's fitted apart if it's weekly, and
+  otherwise it's an incident if it runs through four hours of the clock.
 - A spell goes on through a lull if most of the 25 hours around that are raised. So an incident
   within half a day of one can be taken for a part of it.
 - If a series is 0 for 24 hours on end, the times when it's at work are fitted apart too. That takes
@@ -69,9 +71,9 @@ None.
 - A count that's 0 in most samples is taken for independent events if scattering them at random
   comes out like the original, or roughly like it and closer than noise does. Bursts are scattered
   too if noise would lose their hours or unevenness, and they move between samples as events do.
-- So are the nonzero samples of a gauge that's 0 in most. Their sizes have their own trend, rhythms
-  and jitter. In an hour when they're usual, they're only an incident if there are too many or few, or
-  if their size stands out among the others'.
+- The nonzero samples of a gauge that's 0 in most are treated likewise. Their sizes have their own
+  trend, rhythms and jitter. In an hour when they're usual, they're only an incident if there are
+  too many or few, or if their size stands out among the others'.
 - Independent events keep a rate for each hour of the day. With two weeks, a day of the week gets
   its own rhythm if its hours clearly differ. Up to three lasting changes of hours are followed too.
 - A lone rare event can be an incident, where samples come by the minute and most hours have none.

@@ -17,7 +17,7 @@ Build it with `stet release -o out/recipe`, and put out/ on your PATH.
     latency_ms   gauge  129,600          4    0.5
     cpu_percent  gauge  129,600          8    0.3
     memory_mb    gauge  129,600          9   11.1
-    2,665 bytes
+    2,699 bytes
 
     $ recipe incidents demo.recipe --series latency_ms --to 2026-02-01
     series,first,last,samples,min,max
@@ -122,14 +122,16 @@ On four cores, with the demo's five series over 90 days:
 
 | A sample each | CSV | Recipe | Pack | Restore it all |
 |-|-|-|-|-|
-| minute | 5.8 MB | 2.6 KB | 0.3 s | 0.01 s |
-| second | 331 MB | 47 KB | 4 s, in 2.4 GB of memory | 0.4 s |
+| minute | 5.8 MB | 2.7 KB | 0.3 s | 0.01 s |
+| second | 331 MB | 47 KB | 5 s, in 2.8 GB of memory | 0.4 s |
 
 A window regenerates only the days that it touches, even centuries away in a loop. Each sample of an
 incident takes a few bits, and each gap about two bytes, so a series that's riddled with either
-makes a larger recipe. The file's format is in src/recipe_files.stet, and src/noise.stet says how
-noise can start anywhere.
-Recipes in version 1 of the format are still read, but keep their old charts until they're repacked.
+makes a larger recipe. A stray sample or a change of interval only takes a few bytes, and each
+further schedule or size of storm one or two hundred. The file's format is in src/recipe_files.stet,
+and src/noise.stet says how noise can start anywhere.
+Recipes in versions 1 and 2 of the format are still read, but keep their old charts until they're
+repacked. Their incidents are listed as above.
 
 ## How close the charts are
 test/likeness.py packs eight made-up histories of each kind, with 30 days by the minute, and fails
@@ -179,8 +181,8 @@ For example:
 
 **Up to three lasting changes of hours are followed,** in counts and gauges, as when the clocks
 change or a nightly job begins. Each schedule has to hold for two weeks or more, and gets its own
-rhythms and jitter. An office with about 6,240 requests in an open hour and 240 in a closed one comes
-back with no hour over 600 off, and exactly if it has no jitter. The limits are:
+rhythms and jitter. An office with about 6,240 requests in an open hour and 240 in a closed one
+comes back with no hour over 600 off, and exactly if it has no jitter. The limits are:
 - With more than three changes, the clearest three are followed. Any other, and a schedule of under
   two weeks, comes back as incidents if it covers a small share of the days around it. If it covers
   about half, those hours come back at random, and `pack` says nothing.
@@ -209,10 +211,12 @@ back with no hour over 600 off, and exactly if it has no jitter. The limits are:
   shorter than a minute comes back at random times.
 - The bounds on rare events don't say how many samples are nonzero. Large batches on a timer can
   come back spread over most of the samples and still keep all three, and then `pack` says nothing.
+- A gauge that's 0 for part of each day, but not in most samples, can get a little jitter there.
 - The trend is kept to about 0.2% of its whole range. If a series slowly grows a thousandfold, a
   window on its early days is rough. But a sudden spell of over eight times the usual peak is fitted
   by itself, so however large it is, it doesn't spoil the other days or hide their incidents. That
-  takes about four calm days in a row, before it or after.
+  takes about four calm days in a row, before it or after. A lower spell stays in the trend, and can
+  spill into the hour at either end.
 - Jitter that tends to reverse at each sample comes back with no persistence, and not a negative one.
 
 ## How sure it is
@@ -277,7 +281,10 @@ totals. It also checks that the times rise and lie on the series' step, which th
   Drawn requests are compared with a plain version, in src/charts.tests. Reading LENGTH has example
   tests.
 - Which samples are incidents, the list of them, and the comparison's statistics. The proofs would
-  hold of a recipe that had no incidents at all.
+  hold of a recipe that had no incidents at all. Drawn lists and windows are compared with a plain
+  version, in src/summaries.tests.
+- Finding storms, working days and changes of hours, and how closely the charts then match. Each has
+  drawn series, in src/storms.tests, src/idle_days.tests and src/clock_changes.tests.
 - That `pack` doesn't overwrite the metrics, and that lost output is reported, in test/files.py.
 - How closely the charts match, and only on made-up metrics. That includes rare events' busy hours
   and unevenness, on drawn series in src/rare_events.tests.
