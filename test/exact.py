@@ -108,8 +108,10 @@ for case in range(120):
     assert packed.returncode == 0, packed
     rows = list(csv.DictReader(run("restore", "r").stdout.splitlines()))
     for name in NAMES:
-        listed = csv.DictReader(run("incidents", "r", "--series", name).stdout.splitlines())
-        incidents = [time for row in listed for time in range(int(row["first"]), int(row["last"]) + 1, STEP)]
+        listed = list(csv.DictReader(run("incidents", "r", "--series", name).stdout.splitlines()))
+        spanned = [time for row in listed for time in range(int(row["first"]), int(row["last"]) + 1, STEP)]
+        incidents = [time for time in spanned if time in originals[name]]
+        assert len(incidents) == sum(int(row["samples"]) for row in listed)
         check(originals[name], samples(rows, name), incidents, errors[name])
         tally["incidents"] += len(incidents)
 

@@ -78,7 +78,7 @@ assert "recipe:" not in said and os.path.getsize("mixed.recipe") < 6000, said
 rows = [list(map(int, line.split(","))) for line in run("restore", "mixed.recipe", "--from=0").splitlines()[1:]]
 assert all(row[1] == was if was > 20 else row[1] <= 20 for row, was in zip(rows, errors, strict=True))
 assert [row[2] for row in rows] == desks
-assert all(is_open(minute) for minute, row in enumerate(rows) if row[3])
+assert all(13 <= minute // 60 % 24 < 22 for minute, row in enumerate(rows) if row[3])
 
 # The fullest week, across a seam at the far end of the calendar. It begins on a Thursday.
 with open("week.csv", "w") as file:
