@@ -83,7 +83,7 @@ spec fn total_on(original: metrics.Series, number: Int, count: Int) -> Int {
   })
 }
 
-// Rule 4. A count's day adds up to what the original's did.
+// Rule 3. A count's day adds up to what the original's did.
 pub proof fn daily_totals_are_exact(series: Series, original: metrics.Series, number: DayNumber) {
   require series.is_sound(), packing.is_made_from(series, original), series.layout.kind is :count
 
@@ -106,7 +106,7 @@ pub proof fn daily_totals_are_exact(series: Series, original: metrics.Series, nu
   }
 }
 
-// Rule 5. Just the window's moments that had a sample get one, and it's in the original's range.
+// Rule 4. Just the window's moments that had a sample get one, and it's in the original's range.
 pub proof fn nothing_is_invented_or_lost(series: Series, original: metrics.Series, window: Window) {
   require series.is_sound(), packing.is_made_from(series, original)
   claim if series.restore(window) returns restored {
@@ -134,7 +134,7 @@ pub proof fn nothing_is_invented_or_lost(series: Series, original: metrics.Serie
   }
 }
 
-// Rule 8. Outside incidents, a count or a gauge that's mostly 0 is 0 in an hour of the day that
+// Rule 6. Outside incidents, a count or a gauge that's mostly 0 is 0 in an hour of the day that
 // never had an event.
 pub proof fn quiet_hours_stay_quiet(
   series: Series,
@@ -149,7 +149,7 @@ pub proof fn quiet_hours_stay_quiet(
   }
 }
 
-// Rule 15. A UTC day on which a gauge was always 0 comes back as 0.
+// Rule 5. A UTC day on which a gauge was always 0 comes back as 0.
 pub proof fn idle_days_stay_at_zero(
   series: Series,
   original: metrics.Series,
@@ -168,7 +168,7 @@ pub proof fn idle_days_stay_at_zero(
   }
 }
 
-// Rule 11. A series that's said to be kept exactly comes back with every sample as it was.
+// Rule 6. A series that's said to be kept exactly comes back with every sample as it was.
 pub proof fn exact_series_come_back_whole(
   series: Series,
   original: metrics.Series,
@@ -200,7 +200,7 @@ pub proof fn exact_series_come_back_whole(
   }
 }
 
-// Rule 12. A pass that shows a moment takes its whole day from one recorded day on the same
+// Rule 8. A pass that shows a moment takes its whole day from one recorded day on the same
 // weekday, which is the one that the timeline calls for. Nothing here depends on a series.
 pub proof fn a_day_is_one_recorded_day(timeline: Timeline, window: Window, moment: Time) {
   spec number = moment.floor_div(86_400)
@@ -216,7 +216,7 @@ pub proof fn a_day_is_one_recorded_day(timeline: Timeline, window: Window, momen
   }
 }
 
-// Rule 12. Each moment of a pass has what it has unmoved: its gap or value, and whether that's an
+// Rule 8. Each moment of a pass has what it has unmoved: its gap or value, and whether that's an
 // incident's.
 pub proof fn a_pass_shows_what_was_recorded(
   series: Series,
@@ -279,7 +279,7 @@ pub proof fn steps_keep_to_their_day(
   }
 }
 
-// Rule 4, with --step. A count's cells for a day add up to what the original's samples did.
+// Rule 3, with --step. A count's cells for a day add up to what the original's samples did.
 pub proof fn a_days_steps_add_up(
   series: Series,
   original: metrics.Series,
@@ -301,7 +301,7 @@ pub proof fn a_days_steps_add_up(
   }
 }
 
-// Rule 13. A gauge's cell is never below all of its step's samples, or above them all.
+// Rule 4. A gauge's cell is never below all of its step's samples, or above them all.
 pub proof fn an_average_is_among_its_samples(
   series: Series,
   number: DayNumber,
