@@ -1,10 +1,12 @@
 // Holds the recipe of a series of rare events to the bounds that README.md gives. A gauge has none
 // on unevenness.
 import ./days { Kind }
+import ./exact
 import ./metrics
 import ./numbers { Value }
-import ./packing
+import ./quiet_hours
 import ./recipes
+import ./recording
 import ./rhythms { minutes_per_day }
 import ./times { Window }
 
@@ -26,7 +28,7 @@ pub spec fn Verdict.is_true_of(self, recipe: recipes.Series, original: metrics.S
   is_small = original.values.count(value => value != 0) <= 5000
   match self {
     :fine => missed_by(recipe, original) returns _ and missed_by(recipe, original).is_empty()
-    :kept_exactly => is_small and packing.is_exact(recipe, original)
+    :kept_exactly => is_small and exact.is_exact(recipe, original)
     :misses(misses) => not is_small
       and not misses.is_empty()
       and missed_by(recipe, original) returns _
@@ -36,8 +38,8 @@ pub spec fn Verdict.is_true_of(self, recipe: recipes.Series, original: metrics.S
 
 // Makes the recipe exact if it misses a bound, unless that would be too large.
 pub fn enforce(edit recipe: recipes.Series, original: metrics.Series) -> Verdict {
-  proved require packing.is_made_from(recipe, original) and recipe.is_sound()
-  claim packing.is_made_from(recipe, original) and recipe.is_sound()
+  proved require recording.is_made_from(recipe, original) and recipe.is_sound()
+  claim recording.is_made_from(recipe, original) and recipe.is_sound()
   claim recipe.name == old recipe.name and recipe.places == old recipe.places
   claim recipe.layout.kind == old recipe.layout.kind
     and recipe.layout.error <= old recipe.layout.error
@@ -47,12 +49,12 @@ pub fn enforce(edit recipe: recipes.Series, original: metrics.Series) -> Verdict
   misses = missed_by(recipe, original)
   if misses.is_empty() { return :fine }
   if original.values.count(value => value != 0) > max_exact_samples { return :misses(misses) }
-  recipe = packing.made_exact(recipe, original)
+  recipe = exact.made_exact(recipe, original)
   :kept_exactly
 }
 
 fn apply_to(series: metrics.Series, kind: Kind) -> Bool {
-  packing.has_quiet_hours(series)
+  quiet_hours.is_long_and_mostly_zero(series)
     and series.values.sum(value => i128(kind.events_in(value))) >= min_events
     and 60 <= series.step() <= times.hour
 }

@@ -1,4 +1,5 @@
 import random
+import ./packing
 import ./rare_events
 import ./recipe_files
 

@@ -6,6 +6,7 @@ import ./metrics { Invalid, Metrics }
 import ./numbers { Number, Unrounded, Value }
 import ./packing
 import ./recipes { Recipe }
+import ./recording
 import ./rounding { Tolerance }
 import ./totals
 
@@ -56,7 +57,7 @@ pub fn Choices.add_error(edit self, choice: Str) -> Bool {
 spec fn Choices.are_met_by(self, recipe: recipes.Series, series: metrics.Series) -> Bool {
   recipe.name == series.name
     and recipe.is_sound()
-    and packing.is_made_from(recipe, series)
+    and recording.is_made_from(recipe, series)
     and (series.values.is_empty()
       or (recipe.places == series.places
         and (recipe.layout.kind is :count) == @is_count(series)

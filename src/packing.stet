@@ -1,59 +1,20 @@
 // Works out the recipe for a series.
 import crc
-import ./baselines
 import ./curves { Curve }
-import ./days { Day, Grid, Kind, Layout }
+import ./days { Grid, Kind, Layout }
 import ./metrics
 import ./noise { Noise }
 import ./numbers { Value }
 import ./parts { Part }
+import ./quiet_hours
 import ./recipes { Model }
+import ./recording { is_made_from, record_days }
 import ./rounding { Range, Tolerance }
 import ./spreads { Residuals, Spread }
 import ./stats
-import ./times { Step, Window }
+import ./times { Step }
 import ./trials { Miss, Trial }
 import ./tuning
-
-// Whether the recipe has each of the original's days and no other, and the ends of its range.
-pub spec fn is_made_from(recipe: recipes.Series, original: metrics.Series) -> Bool {
-  original.values.size == original.moments.size
-    and times.is_rising(original.moments)
-    and every day in recipe.days { is_record_of(day, recipe.layout, original) }
-    and every moment in original.moments {
-      any day in recipe.days { times.is_on_day(moment, day.number) }
-    }
-    and (original.values.is_empty()
-      or (original.values.has(recipe.layout.range.low)
-        and original.values.has(recipe.layout.range.high)))
-    and every value in original.values {
-      recipe.layout.range.low <= value <= recipe.layout.range.high
-    }
-    and knows_quiet_hours(recipe.layout, original)
-}
-
-// Whether it's 0 in most samples, covers 14 days, and never had an event in that hour of the day.
-pub spec fn sleeps_in(original: metrics.Series, hour: Int) -> Bool {
-  2 * original.values.count(value => value == 0) > original.values.size
-    and original.moments.first() is some(first)
-    and original.moments.last() is some(last)
-    and last.floor_div(86_400) - first.floor_div(86_400) >= 13
-    and every i, moment in original.moments {
-      if moment.floor_mod(86_400) / 3600 == hour { original.values.get(i) == 0 }
-    }
-}
-
-spec fn knows_quiet_hours(layout: Layout, original: metrics.Series) -> Bool {
-  every hour in 0..24 {
-    if sleeps_in(original, hour) { layout.is_quiet[hour] }
-  }
-}
-
-pub spec fn is_record_of(day: Day, layout: Layout, original: metrics.Series) -> Bool {
-  (start, end) = (original.start_of_day(day.number), original.start_of_day(day.number + 1))
-  start < end <= original.values.size
-    and day.keeps(layout, original.moments[start..end], original.values[start..end])
-}
 
 // A count's samples have to be `totals.Count`s.
 pub fn pack(series: metrics.Series, kind: Kind, error: Tolerance, seed: u32) -> recipes.Series {
@@ -78,7 +39,7 @@ pub fn pack(series: metrics.Series, kind: Kind, error: Tolerance, seed: u32) -> 
     error,
     range,
     usual: usual_range(series.values, is_incident) else range,
-    is_quiet: if has_quiet_hours(series) { quiet_hours(series, is_incident) } else { [false; 24] },
+    is_quiet: quiet_hours.find(series, is_incident),
   }
 
   // Each series has its own seed, or they would all jitter in step.
@@ -115,7 +76,7 @@ fn model_of(take part: Part, is_rare: Bool, shared: Layout, seed: u32) -> Model 
     name: samples.name,
     places: samples.places,
     layout,
-    models: [Model { baseline, texture: no_texture(), usual }],
+    models: [Model { baseline, texture: Model.blank().texture, usual }],
     days: record_days(layout, samples, is_incident),
   }
 
@@ -157,53 +118,6 @@ fn scatter_blips(
   trial.scatter(edit recipe, arrivals => :blips(arrivals, spread, jitter))
 }
 
-// Whether each nonzero sample is an incident's, with no error, and all that's ordinary is 0.
-pub spec fn is_exact(recipe: recipes.Series, original: metrics.Series) -> Bool {
-  recipe.layout.error == 0
-    and every hour in 0..24 { recipe.layout.is_quiet[hour] }
-    and every day in recipe.days {
-      day.flags()
-        == original.values.map(value => value != 0)[
-          original.start_of_day(day.number)..original.start_of_day(day.number + 1)
-        ]
-    }
-}
-
-// Remakes a recipe so that it gives every sample as it was. Each nonzero one becomes an
-// incident with no error, which leaves every hour quiet and nothing to imitate.
-pub fn made_exact(recipe: recipes.Series, original: metrics.Series) -> recipes.Series {
-  proved require is_made_from(recipe, original) and recipe.is_sound()
-  proved require original.values.has(0)
-  claim is_made_from(result, original) and result.is_sound() and is_exact(result, original)
-  claim result.name == recipe.name and result.places == recipe.places
-  claim result.layout.kind == recipe.layout.kind
-
-  layout = Layout {
-    ..recipe.layout,
-    error: 0,
-    usual: Range { low: 0, high: 0 },
-    is_quiet: [true; 24],
-  }
-
-  recipes.Series {
-    name: recipe.name,
-    places: recipe.places,
-    layout,
-    models: [no_model()],
-    days: record_days(layout, original, original.values.map(value => value != 0)),
-  }
-}
-
-fn no_model() -> Model {
-  Model {
-    baseline: baselines.Baseline { is_proportional: false },
-    texture: no_texture(),
-    usual: Range { low: 0, high: 0 },
-  }
-}
-
-fn no_texture() -> recipes.Texture { :jitter(Spread {}, noise.fit([], [], [], times.day, 0)) }
-
 fn add_jitter(
   edit recipe: recipes.Series,
   original: metrics.Series,
@@ -234,7 +148,7 @@ fn empty(name: Str) -> recipes.Series {
       range,
       usual: range,
     },
-    models: [no_model()],
+    models: [Model.blank()],
     days: [],
   }
 }
@@ -263,71 +177,4 @@ fn usual_range(values: [Value], is_incident: [Bool]) -> Range? {
   }
 
   if ordinary.is_empty() { none } else { rounding.range_of(ordinary) }
-}
-
-// In a shorter history, many an hour is empty by chance, and noise that's kept out of them all is
-// squeezed out of shape.
-const min_days_for_quiet = 14
-
-// Whether it's 0 in most samples, and covers 14 days.
-pub fn has_quiet_hours(series: metrics.Series) -> Bool {
-  series.is_mostly_zero()
-    and times.day_of(series.moments[series.moments.size - 1]) - times.day_of(series.moments[0]) + 1
-      >= min_days_for_quiet
-}
-
-// Returns whether each hour of the day never had an event, outside incidents.
-fn quiet_hours(series: metrics.Series, is_incident: [Bool]) -> [Bool; 24] {
-  claim every hour in 0..24 {
-    result[hour] or any i, moment in series.moments {
-      times.hour_of(moment) == hour and series.values.get(i) != 0
-    }
-  }
-
-  var is_quiet = [true; 24]
-  for i, value in series.values {
-    if value != 0 and not is_incident[i] { is_quiet[times.hour_of(series.moments[i])] = false }
-  }
-
-  is_quiet
-}
-
-fn record_days(layout: Layout, series: metrics.Series, is_incident: [Bool]) -> List<Day> {
-  proved require times.is_rising(series.moments) and series.values.size == series.moments.size
-  claim recipes.are_sound(result, layout)
-  claim every day in result { is_record_of(day, layout, series) }
-  claim every moment in series.moments {
-    any day in result { times.is_on_day(moment, day.number) }
-  }
-
-  // No incident is dropped or moved.
-  claim every day in result {
-    day.flags() == is_incident[series.start_of_day(day.number)..series.start_of_day(day.number + 1)]
-  }
-
-  var recorded = List<Day>(), start = 0
-  while start < series.moments.size {
-    invariant 0 <= start <= series.moments.size and start <= is_incident.size
-
-    // Each day is recorded whole, so the samples that are left are all on later days.
-    invariant every day in recorded {
-      every moment in series.moments[start..] { moment >= (day.number + 1) * times.day }
-    }
-
-    number = times.day_of(series.moments[start])
-    (_, end) = Window.of_day(number).span_in(series.moments)
-    proof times.count_below(series.moments, (number + 1) * times.day)
-    prove start == series.start_of_day(number) and end == series.start_of_day(number + 1)
-    recorded.push(
-      days.record(
-        layout,
-        series.moments[start..end],
-        series.values[start..end],
-        is_incident[start..end],
-      )
-    )
-    start = end
-  }
-
-  recorded
 }

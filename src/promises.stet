@@ -2,8 +2,9 @@
 // said of a call that panics. `decode` only gives sound series.
 import ./bounds { Verdict }
 import ./metrics
-import ./packing
+import ./quiet_hours
 import ./recipes { Series }
+import ./recording
 import ./steps
 import ./timelines { Pass, Timeline }
 import ./times { DayNumber, Time, Window }
@@ -65,7 +66,7 @@ pub proof fn incidents_stay_within_the_error(
   original: metrics.Series,
   window: Window,
 ) {
-  require series.is_sound(), packing.is_made_from(series, original)
+  require series.is_sound(), recording.is_made_from(series, original)
   claim if series.restore(window) returns restored {
     every i, moment in original.moments {
       if restored.at(moment) is some((value, true)) {
@@ -85,7 +86,7 @@ spec fn total_on(original: metrics.Series, number: Int, count: Int) -> Int {
 
 // Rule 3. A count's day adds up to what the original's did.
 pub proof fn daily_totals_are_exact(series: Series, original: metrics.Series, number: DayNumber) {
-  require series.is_sound(), packing.is_made_from(series, original), series.layout.kind is :count
+  require series.is_sound(), recording.is_made_from(series, original), series.layout.kind is :count
 
   spec window = Window { from: number * 86_400, to: (number + 1) * 86_400 }
   claim if series.restore(window) returns restored {
@@ -108,7 +109,7 @@ pub proof fn daily_totals_are_exact(series: Series, original: metrics.Series, nu
 
 // Rule 4. Just the window's moments that had a sample get one, and it's in the original's range.
 pub proof fn nothing_is_invented_or_lost(series: Series, original: metrics.Series, window: Window) {
-  require series.is_sound(), packing.is_made_from(series, original)
+  require series.is_sound(), recording.is_made_from(series, original)
   claim if series.restore(window) returns restored {
     every moment: Time {
       restored.moments.has(moment) == (window.has(moment) and original.moments.has(moment))
@@ -142,8 +143,8 @@ pub proof fn quiet_hours_stay_quiet(
   window: Window,
   moment: Time,
 ) {
-  require series.is_sound(), packing.is_made_from(series, original)
-  require packing.sleeps_in(original, moment.floor_mod(86_400) / 3600)
+  require series.is_sound(), recording.is_made_from(series, original)
+  require quiet_hours.sleeps_in(original, moment.floor_mod(86_400) / 3600)
   claim if series.restore(window) returns restored {
     if restored.at(moment) is some((value, false)) { value == 0 }
   }
@@ -158,7 +159,7 @@ pub proof fn idle_days_stay_at_zero(
 ) {
   spec number = moment.floor_div(86_400)
 
-  require series.is_sound(), packing.is_made_from(series, original), series.layout.kind is :gauge
+  require series.is_sound(), recording.is_made_from(series, original), series.layout.kind is :gauge
   require every i, other in original.moments {
     if other.floor_div(86_400) == number { original.values.get(i) == 0 }
   }
@@ -176,7 +177,7 @@ pub proof fn exact_series_come_back_whole(
   window: Window,
   at: Int,
 ) {
-  require series.is_sound(), packing.is_made_from(series, original)
+  require series.is_sound(), recording.is_made_from(series, original)
   require verdict is :kept_exactly, verdict.is_true_of(series, original)
   require 0 <= at < original.moments.size, window.has(original.moments[at])
 
@@ -190,7 +191,7 @@ pub proof fn exact_series_come_back_whole(
     times.count_below(original.moments, (day.number + 1) * times.day)
     spec start = original.start_of_day(day.number)
     spec end = original.start_of_day(day.number + 1)
-    prove packing.is_record_of(day, series.layout, original)
+    prove recording.is_record_of(day, series.layout, original)
     prove start <= at < end
     prove day.moments(series.layout.grid) == original.moments[start..end]
     prove day.moments(series.layout.grid)[at - start] == moment
@@ -287,7 +288,7 @@ pub proof fn a_days_steps_add_up(
   window: Window,
   length: steps.Length,
 ) {
-  require series.is_sound(), packing.is_made_from(series, original), series.layout.kind is :count
+  require series.is_sound(), recording.is_made_from(series, original), series.layout.kind is :count
   require window.from <= number * 86_400, (number + 1) * 86_400 <= window.to
   claim if steps.column_on(series, number, window, length) returns column {
     column.values.sum() == total_on(original, number, original.values.size)

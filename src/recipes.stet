@@ -32,6 +32,15 @@ pub data Series {
 // there's no other model.
 pub data Model { baseline: Baseline, texture: Texture, usual: Range }
 
+// The model of a series that has nothing to imitate. It's always 0.
+pub fn Model.blank() -> Model {
+  Model {
+    baseline: Baseline { is_proportional: false },
+    texture: :jitter(Spread {}, noise.fit([], [], [], times.day, 0)),
+    usual: Range { low: 0, high: 0 },
+  }
+}
+
 // From that moment on, the series follows the model at that position. `before` and `after` count
 // the ordinary samples' events on each side of it, as far as midnight or the nearest other turn.
 pub data Turn { at: Time, model: Size, before: Int = 0, after: Int = 0 }
