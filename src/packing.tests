@@ -1,7 +1,9 @@
 import math { tau }
 import random
 import ./examples { Pace, Piece }
-import ./times { Time }
+import ./numbers { Value }
+import ./stats
+import ./times { Time, Window }
 
 fn daily_totals(moments: [Time], values: [Value]) -> Map<Int, Int> {
   var totals = Map<Int, Int>()

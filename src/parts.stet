@@ -11,20 +11,22 @@ import ./spreads { Residuals }
 import ./times { Window }
 
 // Some of a series' samples. `expected` and `is_incident` have an item for each, and `residuals`
-// for each that's ordinary.
+// for each that's ordinary. If it `is_rare`, it has few events, and some are outside its incidents.
 pub data Part {
   samples: metrics.Series,
   baseline: Baseline,
   expected: List<F64>,
   is_incident: List<Bool>,
   residuals: Residuals,
+  is_rare: Bool,
 }
 
 // Returns at least one part, of a series that has samples. No sample is in two.
 pub fn divide(series: metrics.Series, kind: Kind) -> List<Part> {
+  has_blips = kind is :gauge and series.is_mostly_zero()
   var parts = List<Part>()
   for samples in take spells.split(series) {
-    whole = Part(samples, kind)
+    whole = Part(samples, kind, has_blips)
     changes = schedules.changes(whole.samples, whole.expected)
     if changes.is_empty() {
       parts.push(whole)
@@ -33,21 +35,28 @@ pub fn divide(series: metrics.Series, kind: Kind) -> List<Part> {
 
     for i, from in [times.earliest] + changes {
       term = Window { from, to: changes.get(i) else (times.latest + 1) }
-      parts.push(Part(whole.samples.inside([term]), kind))
+      parts.push(Part(whole.samples.inside([term]), kind, has_blips))
     }
   }
 
   parts
 }
 
-fn Part.new(take samples: metrics.Series, kind: Kind) -> Part {
+// `has_blips` says that the samples are from a gauge that's mostly 0.
+fn Part.new(take samples: metrics.Series, kind: Kind, has_blips: Bool) -> Part {
+  // Without its idle days, such a gauge may not be mostly 0 any longer, and still has blips.
+  is_mostly_zero = samples.is_mostly_zero()
+  has_few_events = is_mostly_zero or (has_blips and samples.values.has(0))
+
   baseline = baseline_of(samples)
   var residuals = Residuals.around(baseline, samples)
   expected = copy residuals.expected
   var is_incident = incidents.find(residuals, samples.pace())
-  if kind is :gauge and samples.is_mostly_zero() { blips.clear_usual(edit is_incident, samples) }
+  if kind is :gauge and is_mostly_zero { blips.clear_usual(edit is_incident, samples) }
   residuals.keep_where(i => not is_incident[i])
-  Part { samples, baseline, expected, is_incident, residuals }
+  is_rare = has_few_events
+    and is_incident.size.any_below(i => samples.values[i] != 0 and not is_incident[i])
+  Part { samples, baseline, expected, is_incident, residuals, is_rare }
 }
 
 // There has to be a sample.

@@ -1,8 +1,10 @@
 // Records the days of a series, and says what a recipe has to keep of its original.
 import ./days { Day, Layout }
 import ./metrics
+import ./numbers { Value }
 import ./quiet_hours
 import ./recipes
+import ./rounding { Range }
 import ./times { Window }
 
 // Whether the recipe has each of the original's days and no other, and the ends of its range.
@@ -26,6 +28,18 @@ pub spec fn is_record_of(day: Day, layout: Layout, original: metrics.Series) -> 
   (start, end) = (original.start_of_day(day.number), original.start_of_day(day.number + 1))
   start < end <= original.values.size
     and day.keeps(layout, original.moments[start..end], original.values[start..end])
+}
+
+// Returns the range of the samples that aren't incidents', if there are any.
+pub fn usual_range(values: [Value], is_incident: [Bool]) -> Range? {
+  claim if result is some(usual) { values.has(usual.low) and values.has(usual.high) }
+
+  var ordinary = List<Value>()
+  for i, value in values {
+    if not is_incident[i] { ordinary.push(value) }
+  }
+
+  if ordinary.is_empty() { none } else { rounding.range_of(ordinary) }
 }
 
 pub fn record_days(layout: Layout, series: metrics.Series, is_incident: [Bool]) -> List<Day> {

@@ -6,9 +6,10 @@ import ./arrivals { Arrivals, Observed, Span }
 import ./bounds
 import ./curves { Curve }
 import ./days { Kind }
+import ./drafts { Draft }
 import ./metrics
 import ./numbers { Value }
-import ./recipes { Texture }
+import ./recipes { Model }
 import ./rhythms { minutes_per_day }
 import ./times { Window }
 
@@ -69,36 +70,28 @@ pub fn Miss.beats(self, noise: Miss) -> Bool {
 // A few hundred events can fall badly by mere chance, so up to this many seeds are tried.
 const max_tries = 24
 
-// Gives the recipe's one model a texture with its arrivals, and returns how far off they are.
-pub fn Trial.scatter(
-  self,
-  edit recipe: recipes.Series,
-  texture_of: fn(Arrivals) -> Texture,
-) -> Miss {
-  claim recipe == recipes.Series { ..old recipe, models: recipe.models }
-
-  recipe.models[0].texture = texture_of(@arrivals)
-  var best = copy recipe.models[0].texture, least = @miss(recipe)
+// Returns the closest of the models that `model_with` makes of the arrivals, and how far off it is.
+pub fn Trial.scatter(self, draft: Draft, model_with: fn(Arrivals) -> Model) -> (Model, Miss) {
+  var best = model_with(@arrivals), least = @miss(draft, best)
   for tried in 1..max_tries {
     if least.is_close() or least.is_hopeless() { break }
     seed = @arrivals.seed +% u32(tried) *% 0x9e37_79b9
-    recipe.models[0].texture = texture_of(Arrivals { ..@arrivals, seed })
-    miss = @miss(recipe)
-    if miss.size() < least.size() { (best, least) = (copy recipe.models[0].texture, miss) }
+    model = model_with(Arrivals { ..@arrivals, seed })
+    miss = @miss(draft, model)
+    if miss.size() < least.size() { (best, least) = (model, miss) }
   }
 
-  recipe.models[0].texture = best
-  least
+  (best, least)
 }
 
-pub fn Trial.miss(self, recipe: recipes.Series) -> Miss {
-  restored = recipe.restore(Window {})
-  events = recipe.layout.kind.events_of(restored.values)
+pub fn Trial.miss(self, draft: Draft, model: Model) -> Miss {
+  restored = draft.recipe_with(model).restore(Window {})
+  events = draft.layout.kind.events_of(restored.values)
   (before, after) = (@original, Portrait(restored.moments, events, restored.is_incident, @rates))
 
   // Each sum may be off by a share of itself or the variance, and by two of its standard
   // deviations.
-  holds_one = recipe.layout.kind is :gauge or recipe.layout.usual.high == 1
+  holds_one = draft.layout.kind is :gauge or draft.layout.usual.high == 1
   variances = @rates.map(rate => if holds_one { rate * (1.0 - rate).abs() } else { rate })
   luck = 2.0 * math.dot(variances, variances).sqrt() + 1.0
   width = (after.squares - before.squares).abs() / (0.08 * before.squares + 1.4 * luck)

@@ -1,10 +1,12 @@
 // Rounding adds jitter of its own to small whole numbers, by an amount that no simple formula
 // gives. So their noise is tuned by trial, on days that are regenerated and set beside the real
 // ones.
+import ./baselines { Baseline }
 import ./days { Layout }
+import ./drafts { Draft }
 import ./metrics
 import ./noise { Noise }
-import ./recipes
+import ./recipes { Model }
 import ./spreads { Spread }
 import ./times { Step, Window }
 
@@ -15,27 +17,24 @@ const trial_size = 20_000
 const widths = [0.95, 0.9, 0.8, 0.7, 0.6, 0.45, 0.3, 0.15, 0.0]
 const paces = [0.7, 0.45, 0.25, 0.1]
 
-// The recipe has one model.
-pub fn tune(
-  edit recipe: recipes.Series,
+// Returns a model whose noise is as it was fitted, or narrower or slower if that comes out closer.
+pub fn tuned_model(
+  draft: Draft,
   original: metrics.Series,
+  baseline: Baseline,
   take spread: Spread,
   take fitted: Noise,
-) {
-  claim recipe == recipes.Series { ..old recipe, models: recipe.models }
-
-  if has_rare_events(recipe.layout, fitted, original) { limit_leaning(edit spread, edit fitted) }
-  recipe.models[0].texture = :jitter(spread, fitted)
-  stride = original.values.size.ceil_div(trial_size)
-  windows = recipe.days.chunks(stride).map(group => Window.of_day(group[group.size / 2].number))
-  var least = mismatch(recipe, original, windows), best = copy recipe.models[0].texture
-  for candidate in candidates(fitted, recipe.layout.grid.step, least.is_flickering()) {
-    recipe.models[0].texture = :jitter(spread, candidate)
-    found = mismatch(recipe, original, windows)
-    if found.size() < least.size() { (best, least) = (copy recipe.models[0].texture, found) }
+) -> Model {
+  if has_rare_events(draft.layout, fitted, original) { limit_leaning(edit spread, edit fitted) }
+  trial = draft.thinned(original.values.size.ceil_div(trial_size))
+  var best = draft.model(baseline, :jitter(spread, fitted)), least = mismatch(trial, best, original)
+  for candidate in candidates(fitted, draft.layout.grid.step, least.is_flickering()) {
+    model = draft.model(baseline, :jitter(spread, candidate))
+    found = mismatch(trial, model, original)
+    if found.size() < least.size() { (best, least) = (model, found) }
   }
 
-  recipe.models[0].texture = best
+  best
 }
 
 // A count that holds still between changes, such as a number of replicas, flickers whenever the
@@ -82,9 +81,11 @@ fn Mismatch.size(self) -> F64 { @distances.ln().abs() + @moves.ln().abs() }
 // Slowing the noise shrinks its moves over an hour too, so it's only worth it for a clear miss.
 fn Mismatch.is_flickering(self) -> Bool { @moves > 1.75 }
 
-fn mismatch(recipe: recipes.Series, original: metrics.Series, windows: [Window]) -> Mismatch {
+fn mismatch(draft: Draft, model: Model, original: metrics.Series) -> Mismatch {
+  recipe = draft.recipe_with(model)
   var distances = [0.0, 0.0], moves = [0.0, 0.0]
-  for window in windows {
+  for day in draft.days {
+    window = Window.of_day(day.number)
     restored = recipe.restore(window)
     expected = recipe.expected_at(restored.moments)
     (start, end) = window.span_in(original.moments)

@@ -29,6 +29,8 @@ test "tuned noise can be saved, at any step and in a history of any length" {
 test "a spread that has no knots is left alone" {
   original = switch(100, 60, 0.0, 1, 1)
   var series = packing.pack(original, :count, 0, 1)
-  tune(edit series, original, Spread {}, noise.fit([], [], [], 60, 1))
+  draft = Draft { layout: series.layout, days: series.days }
+  fitted = noise.fit([], [], [], 60, 1)
+  series.models = [tuned_model(draft, original, series.models[0].baseline, Spread {}, fitted)]
   expect reads_back(series)
 }
