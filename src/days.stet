@@ -1,4 +1,5 @@
-// What a recipe keeps of one day of one series: where it had samples, its incidents, and its total.
+// What a recipe keeps of one day of one series: where it had samples, its incidents, and its total
+// or its number of zeros.
 part proofs/days
 
 import ./numbers { Value }
@@ -45,16 +46,18 @@ pub fn Stretch.sample_count(self) -> Size {
 
 pub type Halvings = Int where 0 <= it <= 60
 
+// What a day keeps of its values as a whole. A count's has the total of all of its samples, and a
+// gauge's has how many of its ordinary samples were 0.
+pub type Aggregate = total(Int) | zeros(Size)
+
 // The stretches cover the day's slots. `incidents` has the rounded value of each sample in them
-// that's an incident's, and `halvings` says how much finer than required that rounding was. A
-// gauge's total is 0, and `zeros` is how many of its ordinary samples were. A count's `zeros` is 0.
+// that's an incident's, and `halvings` says how much finer than required that rounding was.
 pub data Day {
   number: times.DayNumber,
   stretches: List<Stretch>,
   incidents: List<Value> = [],
   halvings: Halvings = 0,
-  total: Int = 0,
-  zeros: Size = 0,
+  aggregate: Aggregate,
 }
 
 // What a series' days have in common. `range` holds every sample, and `usual` every ordinary one.
@@ -123,19 +126,23 @@ pub spec fn Day.incident_at(self, at: Int) -> Value? {
 pub spec fn Day.is_sound(self, layout: Layout) -> Bool {
   slots_in(@stretches) == layout.grid.slot_count(@number)
     and every value in @incidents { layout.range.low <= value <= layout.range.high }
-    and (@zeros == 0 or layout.range.low <= 0 <= layout.range.high)
+    and match @aggregate {
+      :total(_) => layout.kind is :count
+      :zeros(zeros) => layout.kind is :gauge and (zeros == 0 or layout.range.has(0))
+    }
 }
 
 // Whether it says that each of its samples is 0.
 pub spec fn Day.is_idle(self) -> Bool {
-  @zeros == @flags().count(flag => not flag) and every value in @incidents { value == 0 }
+  @aggregate == :zeros(@flags().count(flag => not flag))
+    and every value in @incidents { value == 0 }
 }
 
 // Whether it has the moments of those samples, each incident within the error, a count's total,
 // and that a gauge was always 0.
 pub spec fn Day.keeps(self, layout: Layout, moments: [Time], values: [Value]) -> Bool {
   @moments(layout.grid) == moments
-    and (layout.kind is :gauge or @total == values.sum())
+    and (layout.kind is :gauge or @aggregate == :total(values.sum()))
     and (layout.kind is :count or values.any(value => value != 0) or @is_idle())
     and every i, value in values {
       if @flags().get(i) == true {
@@ -144,8 +151,11 @@ pub spec fn Day.keeps(self, layout: Layout, moments: [Time], values: [Value]) ->
     }
 }
 
-pub fn Day.size_of(self, content: Content) -> Int {
-  @stretches.sum(stretch => if stretch.content == content { stretch.sample_count() } else { 0 })
+// Counts the samples that have that content. It's an i128, so that no damaged day can overflow it.
+pub fn Day.size_of(self, content: Content) -> i128 {
+  @stretches.sum(
+    stretch => i128(if stretch.content == content { stretch.sample_count() } else { 0 })
+  )
 }
 
 // Counts the samples from one of the stretch's slots up to another. They're numbered from 0, and
@@ -190,23 +200,29 @@ fn Day.quiet_size(self, layout: Layout) -> i128 {
   size
 }
 
-fn Day.ordinary_size(self) -> i128 {
-  @stretches.sum(
-    stretch => i128(if stretch.content is :ordinary { stretch.sample_count() } else { 0 })
-  )
-}
-
-pub fn Day.can_have_zeros(self, layout: Layout) -> Bool {
-  @zeros == 0 or (@zeros <= @ordinary_size() and layout.range.has(0))
+// Whether the day's ordinary samples could give its aggregate.
+pub fn Day.can_give_aggregate(self, layout: Layout) -> Bool {
+  match @aggregate {
+    :total(total) => @can_reach_total(total, layout)
+    :zeros(zeros) => zeros == 0 or (zeros <= @size_of(:ordinary) and layout.range.has(0))
+  }
 }
 
 // Whether a count's ordinary samples can make up what its incidents leave of the total, outside
 // its quiet hours.
-pub fn Day.can_reach_total(self, layout: Layout) -> Bool {
+fn Day.can_reach_total(self, total: Int, layout: Layout) -> Bool {
   claim never panics
 
-  (size, usual) = (@ordinary_size() - @quiet_size(layout), layout.usual)
-  size * usual.low <= i128(@total) - @incidents.sum(value => i128(value)) <= size * usual.high
+  (size, usual) = (@size_of(:ordinary) - @quiet_size(layout), layout.usual)
+  size * usual.low <= i128(total) - @incidents.sum(value => i128(value)) <= size * usual.high
+}
+
+// Returns how many events the day's ordinary samples share, of which there are `size`.
+pub fn Day.ordinary_events(self, size: Size) -> Int {
+  match @aggregate {
+    :total(total) => total - @incidents.sum()
+    :zeros(zeros) => size - zeros
+  }
 }
 
 // Returns the moments of the samples, and whether each is an incident's.
@@ -248,12 +264,10 @@ pub fn record(layout: Layout, moments: [Time], values: [Value], is_incident: [Bo
     if is_incident[i] { exact.push(value) } else if value == 0 { zeros += 1 }
   }
 
-  total = if layout.kind is :count { values.sum() } else { 0 }
   var day = Day {
     number,
     stretches: stretches_of(layout.grid, number, moments, is_incident),
-    total,
-    zeros: if layout.kind is :gauge { zeros } else { 0 },
+    aggregate: if layout.kind is :count { :total(values.sum()) } else { :zeros(zeros) },
   }
 
   day.round_incidents(layout, exact)
@@ -267,15 +281,14 @@ fn Day.round_incidents(edit self, layout: Layout, exact: [Value]) {
   claim every i, value in exact { (@incidents[i] - value).abs() <= layout.error }
   claim every i, value in exact { value != 0 or @incidents[i] == 0 }
   claim every value in @incidents { layout.range.low <= value <= layout.range.high }
-  claim @zeros == old @zeros
-  claim @total == old @total and @number == old @number and @stretches == old @stretches
+  claim @aggregate == old @aggregate and @number == old @number and @stretches == old @stretches
 
   loop {
     ruler = layout.ruler(@halvings)
     @incidents = exact.map(value => ruler.round(value))
-    if layout.kind is :gauge { return }
+    :total(total) = @aggregate else return
     drift = (@incidents.sum() - exact.sum()).abs()
-    if @can_reach_total(layout) and drift <= (@total - exact.sum()) / 32 { return }
+    if @can_reach_total(total, layout) and drift <= (total - exact.sum()) / 32 { return }
     @halvings += 1
   }
 }

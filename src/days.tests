@@ -52,7 +52,7 @@ test "a step that doesn't divide a day gives days of different sizes" {
 
 test "a count's incidents are rounded fully if the other samples can make up for it" {
   kept = recorded(:count, [1000, 5, 1100], [false, true, false], Range { low: 900, high: 1100 })
-  expect kept.incidents == [5] and kept.halvings == 0 and kept.total == 2105
+  expect kept.incidents == [5] and kept.halvings == 0 and kept.aggregate == :total(2105)
 }
 
 test "and more finely if they can't" {

@@ -14,7 +14,7 @@ import ./arrivals { Arrivals, Season }
 import ./baselines { Baseline }
 import ./codes { Field, Malformed, Reader, Writer }
 import ./curves { Coordinate, Curve, Exponent, Knot }
-import ./days { Content, Day, Grid, Halvings, Layout, Slots, Stretch }
+import ./days { Aggregate, Content, Day, Grid, Halvings, Layout, Slots, Stretch }
 import ./noise { Layer, Noise }
 import ./numbers { Places, Value }
 import ./recipes { Model, Recipe, Series, Texture, Turn }
@@ -408,18 +408,17 @@ fn read_noise(edit reader: Reader, step: Step) -> Noise {
   Noise { seed, fresh, layers, shape }
 }
 
-// What the earlier days of a series have taught the code. A day's number, its total or zeros and
+// What the earlier days of a series have taught the code. A day's number, its aggregate and
 // each sample of an incident are written as their change from the one before, and a stride only if
 // it changes.
 type History {
   version: u8 = version,
   number: Int = times.earliest / times.day - 1,
-  total: Int = 0,
-  zeros: Size = 0,
+  aggregate: Int = 0,
   mark: Int = 0,
   stride: Slots = 1,
   stretch_sizes: [Field; 3] = [Field(); 3],  // One for each kind of content.
-  total_changes: Field = Field(),
+  aggregate_changes: Field = Field(),
   first_marks: Field = Field(),
   later_marks: Field = Field(),
 }
@@ -472,13 +471,13 @@ fn History.write_day(edit self, edit writer: Writer, layout: Layout, day: Day) {
     written += stretch.sample_count()
   }
 
-  if layout.kind is :count {
-    writer.signed(edit @total_changes, day.total - @total)
-    @total = day.total
-  } else {
-    writer.signed(edit @total_changes, day.zeros - @zeros)
-    @zeros = day.zeros
+  aggregate = match day.aggregate {
+    :total(total) => total
+    :zeros(zeros) => zeros
   }
+
+  writer.signed(edit @aggregate_changes, aggregate - @aggregate)
+  @aggregate = aggregate
 }
 
 fn History.read_day(edit self, edit reader: Reader, layout: Layout) -> Day {
@@ -488,35 +487,39 @@ fn History.read_day(edit self, edit reader: Reader, layout: Layout) -> Day {
 
   number = DayNumber.of(i128(@number) + 1 + read_rare(edit reader)) else fail Malformed {}
   @number = number
-  var day = Day { number, stretches: @read_stretches(edit reader, layout.grid.slot_count(number)) }
-
-  if day.stretches.any(stretch => stretch.content is :incident) {
-    day.halvings = Halvings.of(read_rare(edit reader)) else fail Malformed {}
+  stretches = @read_stretches(edit reader, layout.grid.slot_count(number))
+  var halvings: Halvings = 0
+  if stretches.any(stretch => stretch.content is :incident) {
+    halvings = Halvings.of(read_rare(edit reader)) else fail Malformed {}
   }
 
-  ruler = layout.ruler(day.halvings)
-  for stretch in day.stretches {
+  ruler = layout.ruler(halvings)
+  var incidents = List<Value>()
+  for stretch in stretches {
     if stretch.content is not :incident { continue }
     for i in 0..stretch.sample_count() {
       edit field = if i == 0 { @first_marks } else { @later_marks }
       change = reader.signed(edit field)
       @mark = @mark.checked_add(change) else fail Malformed {}
-      day.incidents.push(ruler.value_at(@mark))
+      incidents.push(ruler.value_at(@mark))
     }
   }
 
-  if layout.kind is :count {
-    @total = @total.checked_add(reader.signed(edit @total_changes)) else fail Malformed {}
-    day.total = @total
-    if not day.can_reach_total(layout) { fail Malformed {} }
-  } else if @version >= 3 {
-    change = reader.signed(edit @total_changes)
-    @zeros = Size.of(i128(change) + @zeros) else fail Malformed {}
-    day.zeros = @zeros
-    if not day.can_have_zeros(layout) { fail Malformed {} }
-  }
-
+  aggregate = @read_aggregate(edit reader, layout.kind)
+  day = Day { number, stretches, incidents, halvings, aggregate }
+  if not day.can_give_aggregate(layout) { fail Malformed {} }
   day
+}
+
+fn History.read_aggregate(edit self, edit reader: Reader, kind: days.Kind) -> Aggregate {
+  claim if succeeds { (result is :total(_)) == (kind is :count) }
+  claim @number == old @number
+
+  if kind is :gauge and @version < 3 { return :zeros(0) }
+  change = reader.signed(edit @aggregate_changes)
+  @aggregate = @aggregate.checked_add(change) else fail Malformed {}
+  if kind is :count { return :total(@aggregate) }
+  :zeros(Size.of(@aggregate) else fail Malformed {})
 }
 
 fn History.read_stretches(edit self, edit reader: Reader, slot_count: Int) -> List<Stretch> {

@@ -68,6 +68,11 @@ test "other files and other versions" {
   expect decode(with_new_checksum(bytes)) fails :other_version
 }
 
+fn total_of(day: Day) -> Int {
+  :total(total) = day.aggregate else panic("a count's day has a total")
+  total
+}
+
 test "a forged recipe is refused, or else keeps to its own range and totals" {
   set_time_limit(120s)
   bytes = match each(0, 1, 2) {
@@ -83,7 +88,7 @@ test "a forged recipe is refused, or else keeps to its own range and totals" {
     for series in recipe.series {
       values = series.restore(Window {}).values
       expect values.all(value => series.layout.range.has(value))
-      if series.layout.kind is :count { expect values.sum() == series.days.sum(day => day.total) }
+      if series.layout.kind is :count { expect values.sum() == series.days.sum(total_of) }
     }
   }
 }

@@ -140,7 +140,10 @@ pub fn Series.restore(self, window: Window) -> Samples {
 
 fn Series.restore_day(self, day: Day) -> Samples {
   claim result.moments == day.moments(@layout.grid) and result.is_incident == day.flags()
-  claim if @layout.kind is :count { result.values.sum() == day.total }
+  claim if @layout.kind is :count and day.aggregate is :total(total) {
+    result.values.sum() == total
+  }
+
   claim every i, flag in result.is_incident {
     if flag { day.incident_at(i) == result.values.get(i) }
   }
@@ -190,7 +193,10 @@ fn Series.restore_day(self, day: Day) -> Samples {
 // Returns a value for each of a day's ordinary moments.
 fn Series.ordinary_values(self, day: Day, moments: [Int]) -> List<Int> {
   claim result.size == moments.size
-  claim if @layout.kind is :count { result.sum() == day.total - day.incidents.sum() }
+  claim if @layout.kind is :count and day.aggregate is :total(total) {
+    result.sum() == total - day.incidents.sum()
+  }
+
   claim if day.is_sound(@layout) and @layout.is_sound() {
     every value in result { @layout.range.low <= value <= @layout.range.high }
   }
@@ -199,26 +205,21 @@ fn Series.ordinary_values(self, day: Day, moments: [Int]) -> List<Int> {
     if @layout.is_quiet[times.hour_of(moment)] { result[i] == 0 }
   }
 
-  claim if @layout.kind is :gauge and day.zeros == moments.size {
+  claim if day.aggregate == :zeros(moments.size) {
     every value in result { value == 0 }
   }
 
-  if @layout.kind is :gauge and day.zeros == moments.size { return List.filled(moments.size, 0) }
-  total = if @layout.kind is :count {
-    day.total - day.incidents.sum()
-  } else {
-    moments.size - day.zeros
-  }
-
+  if day.aggregate == :zeros(moments.size) { return List.filled(moments.size, 0) }
+  events = day.ordinary_events(moments.size)
   luck = u32.wrap(splitmix.mix(u64.wrap(day.number) ^ (u64(@models[0].texture.seed()) << 32)))
   if not @layout.is_quiet.has(true) {
-    return settled(@layout, @imitate(moments, total), total, luck)
+    return settled(@layout, @imitate(moments, events), events, luck)
   }
 
   is_quiet = moments.map(moment => @layout.is_quiet[times.hour_of(moment)])
   lively = moments.filter(moment => not @layout.is_quiet[times.hour_of(moment)])
   zeros: List<Value> = List.filled(moments.size - lively.size, 0)
-  woven(is_quiet, zeros, settled(@layout, @imitate(lively, total), total, luck))
+  woven(is_quiet, zeros, settled(@layout, @imitate(lively, events), events, luck))
 }
 
 // Calls `visit` with each run of the moments that has no turn in it, and how many turns are before.
@@ -244,17 +245,17 @@ pub fn Series.expected_at(self, moments: [Int]) -> List<F64> {
   values
 }
 
-// Imitates the samples at some of a day's moments. `total` is how many events they have.
-fn Series.imitate(self, moments: [Int], total: Int) -> List<F64> {
+// Imitates the samples at some of a day's moments. They have that many events in all.
+fn Series.imitate(self, moments: [Int], events: Int) -> List<F64> {
   var values = List<F64>()
   @each_run(moments, (run, passed) => {
     model = @model_after(passed)
     if run.size == moments.size {
-      values = model.imitate(@layout, Span { moments, total })
+      values = model.imitate(@layout, Span { moments, total: events })
       return
     }
 
-    share = if values.is_empty() { @turns[passed].before } else { @turns[passed - 1].after }
+    share = @events_in_run(passed, is_first: run[0] == moments[0])
     var part = model.imitate(@layout, Span { moments: run, total: share })
 
     // Or else settling would make up for one run's luck in the others.
@@ -268,6 +269,13 @@ fn Series.imitate(self, moments: [Int], total: Int) -> List<F64> {
 
   if values.size != moments.size { panic("each moment is in one run") }
   values
+}
+
+// Returns the events in one of a day's several runs, which follows that many turns. Only a turn on
+// the same day has counted them. The first run may follow one that was days ago, but it ends at a
+// turn. The last may not end at one, but every run after the first begins at one.
+fn Series.events_in_run(self, passed: Size, is_first: Bool) -> Int {
+  if is_first { @turns[passed].before } else { @turns[passed - 1].after }
 }
 
 fn Model.imitate(self, layout: Layout, span: Span) -> List<F64> {

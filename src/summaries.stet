@@ -92,7 +92,7 @@ pub fn overview(recipe: Recipe) -> Text {
     rows.push([
       printf.replace_control_chars(series.name),
       series.layout.kind.name,
-      series.days.sum(day => day.size_of(:ordinary) + day.size_of(:incident)).with_commas(),
+      series.days.sum(day => Int(day.size_of(:ordinary) + day.size_of(:incident))).with_commas(),
       incidents_of(series, Window {}).size.with_commas(),
       numbers.text(series.layout.error, series.places),
     ])
