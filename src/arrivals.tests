@@ -10,7 +10,7 @@ fn office(seed: u32) -> Arrivals {
 
 fn scattered(total: Int, high: Count, seed: u32 = 1, day: Int = 0) -> List<F64> {
   moments = List.filled_by(1440, minute => day * times.day + 60 * minute)
-  office(seed).scatter(Span { moments, total }, high)
+  office(seed).scatter(Allotment { moments, events: total }, high)
 }
 
 test "all the events are placed, and only where there's weight and room" (seed: u32, size: u8) {

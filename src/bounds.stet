@@ -102,21 +102,22 @@ fn Profile.events_in(self, start: Int, minutes: Int) -> i128 {
 }
 
 // The events that a part of the day had, and how many more it has when it's restored.
-data Part { events: i128, gain: i128 }
+data Period { events: i128, gain: i128 }
 
-fn Part.new(before: Profile, after: Profile, start: Int, minutes: Int) -> Part {
+fn Period.new(before: Profile, after: Profile, start: Int, minutes: Int) -> Period {
   events = before.events_in(start, minutes)
-  Part { events, gain: after.events_in(start, minutes) - events }
+  Period { events, gain: after.events_in(start, minutes) - events }
 }
 
 // Returns the most events that the busiest eight hours gain or lose, whether they're taken as one
 // stretch or one by one, and whichever are taken of those that tie.
 fn busy_hours_change(before: Profile, after: Profile) -> i128 {
-  stretches = List.filled_by(minutes_per_day, start => Part(before, after, start, 8 * 60))
-  worst = stretches.max_by(part => (part.events, part.gain.abs())) else panic("a day has minutes")
-  hours = List.filled_by(24, hour => Part(before, after, 60 * hour, 60))
-  gained = hours.sorted_by(part => (-part.events, -part.gain))[..8].sum(part => part.gain)
-  lost = hours.sorted_by(part => (-part.events, part.gain))[..8].sum(part => -part.gain)
+  stretches = List.filled_by(minutes_per_day, start => Period(before, after, start, 8 * 60))
+  worst =
+    stretches.max_by(period => (period.events, period.gain.abs())) else panic("a day has minutes")
+  hours = List.filled_by(24, hour => Period(before, after, 60 * hour, 60))
+  gained = hours.sorted_by(period => (-period.events, -period.gain))[..8].sum(period => period.gain)
+  lost = hours.sorted_by(period => (-period.events, period.gain))[..8].sum(period => -period.gain)
   max(worst.gain.abs(), max(gained, lost))
 }
 

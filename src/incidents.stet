@@ -18,9 +18,10 @@ pub const min_deviations = 5.0
 const fringe = 2.0
 const max_lull = 3
 
-// Returns whether each sample is part of an incident. There has to be at least one sample.
-pub fn find(residuals: Residuals, step: Step) -> List<Bool> {
-  spread = spreads.fit(residuals, step, has_incidents: true)
+// Returns whether each sample is part of an incident. There has to be at least one sample. `pace`
+// is the usual time between two, as `metrics.Series.pace` gives it.
+pub fn find(residuals: Residuals, pace: Step) -> List<Bool> {
+  spread = spreads.fit(residuals, pace, has_incidents: true)
   deviations = spread.at(residuals.moments, residuals.expected)
 
   // A miss means nothing if it's within the baseline's own accuracy, well under a last digit, or
@@ -39,7 +40,7 @@ pub fn find(residuals: Residuals, step: Step) -> List<Bool> {
 
   digit = 1.0 / max(stats.mean(deviations), least_spread)
   var is_incident = List.filled(scores.size, false), width = 1
-  while width == 1 or (width * step <= longest_average and 32 * width <= lively.size) {
+  while width == 1 or (width * pace <= longest_average and 32 * width <= lively.size) {
     (below, above) = thresholds(lively, width)
 
     // Where events are rare, two or three close together double an average by mere chance.

@@ -120,7 +120,7 @@ fn strength_of(amount: F64) -> u8 { u8(amount.round().to_int_clamped(0, 255)) }
 
 // Fits noise to values whose standard deviation is near 1. The moments may have gaps. Where the
 // persistence varies, the values with the most weight decide it.
-pub fn fit(moments: [Int], values: [F64], weights: [F64], step: Step, seed: u32) -> Noise {
+pub fn fit(moments: [Int], values: [F64], weights: [F64], pace: Step, seed: u32) -> Noise {
   var noise = Noise { seed, fresh: 255, layers: [], shape: [0; shape_size] }
   if values.is_empty() { return noise }
   fractions = List.filled_by(shape_size, entry => {
@@ -138,8 +138,8 @@ pub fn fit(moments: [Int], values: [F64], weights: [F64], step: Step, seed: u32)
     (value, weight) => weight * (value - mean) * (value - mean),
   ) / math.sum(weights)
   if variance == 0.0 { return noise }
-  lags = lags_up_to(min(longest_memory / step, values.size / 8))
-  var forgotten = lags.map(lag => forgotten_after(moments, values, weights, lag * step, variance))
+  lags = lags_up_to(min(longest_memory / pace, values.size / 8))
+  var forgotten = lags.map(lag => forgotten_after(moments, values, weights, lag * pace, variance))
   forgotten[lags.size - 1] = 1.0
   noise.follow(lags, forgotten)
   noise

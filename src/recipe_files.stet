@@ -84,7 +84,7 @@ fn write_series(edit writer: Writer, series: Series) {
   writer.text(series.name)
   writer.lone(series.places)
   write_layout(edit writer, series.layout)
-  write_rare(edit writer, series.models.size - 1)
+  write_usually_zero(edit writer, series.models.size - 1)
   for model in series.models { write_model(edit writer, model) }
   if series.models.size > 1 {
     var ends = Field()
@@ -104,7 +104,7 @@ fn read_series(edit reader: Reader, saved_version: u8) -> Series {
   places = Places.of(reader.lone()) else fail Malformed {}
   layout = read_layout(edit reader, saved_version)
   var models = List<Model>()
-  for _ in 0..=if saved_version >= 3 { read_rare(edit reader) } else { 0 } {
+  for _ in 0..=if saved_version >= 3 { read_usually_zero(edit reader) } else { 0 } {
     models.push(read_model(edit reader, layout, saved_version))
   }
 
@@ -159,7 +159,7 @@ fn write_turns(edit writer: Writer, turns: [Turn]) {
   var skips = Field(), earliest = times.earliest
   for turn in turns {
     writer.unsigned(edit skips, u64(turn.at - earliest))
-    write_rare(edit writer, turn.model)
+    write_usually_zero(edit writer, turn.model)
     writer.lone(turn.before)
     writer.lone(turn.after)
     earliest = turn.at + 1
@@ -170,7 +170,7 @@ fn read_turns(edit reader: Reader, model_count: Size) -> List<Turn> {
   var turns = List<Turn>(), skips = Field(), earliest = times.earliest
   for _ in 0..reader.item_count() {
     at = Time.of(i128(reader.unsigned(edit skips)) + earliest) else fail Malformed {}
-    model = read_rare(edit reader)
+    model = read_usually_zero(edit reader)
     if model >= model_count { fail Malformed {} }
     before = reader.lone()
     turns.push(Turn { at, model, before, after: reader.lone() })
@@ -333,7 +333,7 @@ fn write_season(edit writer: Writer, season: Season) {
   writer.lone(season.first_day)
   for weekday, rhythm in season.week {
     same = season.week[..weekday].find_last_where(earlier => earlier == rhythm)
-    write_rare(edit writer, weekday - (same else weekday))
+    write_usually_zero(edit writer, weekday - (same else weekday))
     if same is none { write_rhythm(edit writer, rhythm) }
   }
 }
@@ -342,7 +342,7 @@ fn read_season(edit reader: Reader) -> Season {
   first_day = DayNumber.of(reader.lone()) else fail Malformed {}
   var week = List<Rhythm>()
   for weekday in 0..7 {
-    back = read_rare(edit reader)
+    back = read_usually_zero(edit reader)
     if back > weekday { fail Malformed {} }
     week.push(if back == 0 { read_rhythm(edit reader) } else { copy week[weekday - back] })
   }
@@ -424,12 +424,12 @@ type History {
 }
 
 // These numbers are nearly always 0, which then takes one bit.
-fn write_rare(edit writer: Writer, number: Int) {
+fn write_usually_zero(edit writer: Writer, number: Int) {
   var field = Field()
   writer.unsigned(edit field, u64(number))
 }
 
-fn read_rare(edit reader: Reader) -> Size {
+fn read_usually_zero(edit reader: Reader) -> Size {
   var field = Field()
   Size.of(reader.unsigned(edit field)) else fail Malformed {}
 }
@@ -438,18 +438,18 @@ fn read_rare(edit reader: Reader) -> Size {
 const new_stride = 3
 
 fn History.write_day(edit self, edit writer: Writer, layout: Layout, day: Day) {
-  write_rare(edit writer, day.number - @number - 1)
+  write_usually_zero(edit writer, day.number - @number - 1)
   @number = day.number
 
   // The last stretch has the rest of the day, so it needs no size.
   for i, stretch in day.stretches {
     if stretch.content is not :missing and stretch.stride != @stride {
-      write_rare(edit writer, new_stride)
+      write_usually_zero(edit writer, new_stride)
       writer.lone(stretch.stride)
       @stride = stretch.stride
     }
 
-    write_rare(edit writer, Int(stretch.content))
+    write_usually_zero(edit writer, Int(stretch.content))
     is_last = i == day.stretches.size - 1
     writer.flag(is_last)
     if not is_last {
@@ -457,7 +457,7 @@ fn History.write_day(edit self, edit writer: Writer, layout: Layout, day: Day) {
     }
   }
 
-  if not day.incidents.is_empty() { write_rare(edit writer, day.halvings) }
+  if not day.incidents.is_empty() { write_usually_zero(edit writer, day.halvings) }
   ruler = layout.ruler(day.halvings)
   var written = 0
   for stretch in day.stretches {
@@ -485,12 +485,12 @@ fn History.read_day(edit self, edit reader: Reader, layout: Layout) -> Day {
     result.is_sound(layout) and old @number < result.number and result.number == @number
   }
 
-  number = DayNumber.of(i128(@number) + 1 + read_rare(edit reader)) else fail Malformed {}
+  number = DayNumber.of(i128(@number) + 1 + read_usually_zero(edit reader)) else fail Malformed {}
   @number = number
   stretches = @read_stretches(edit reader, layout.grid.slot_count(number))
   var halvings: Halvings = 0
   if stretches.any(stretch => stretch.content is :incident) {
-    halvings = Halvings.of(read_rare(edit reader)) else fail Malformed {}
+    halvings = Halvings.of(read_usually_zero(edit reader)) else fail Malformed {}
   }
 
   ruler = layout.ruler(halvings)
@@ -530,7 +530,7 @@ fn History.read_stretches(edit self, edit reader: Reader, slot_count: Int) -> Li
   loop {
     invariant days.slots_in(stretches) + left == slot_count
 
-    code = read_rare(edit reader)
+    code = read_usually_zero(edit reader)
     if code == new_stride and @version >= 3 {
       @stride = Slots.of(reader.lone()) else fail Malformed {}
       continue

@@ -5,7 +5,7 @@
 // needs the earlier history.
 import math
 import splitmix
-import ./arrivals { Arrivals, Span }
+import ./arrivals { Allotment, Arrivals }
 import ./baselines { Baseline }
 import ./days { Day, Layout }
 import ./noise { Noise }
@@ -251,12 +251,12 @@ fn Series.imitate(self, moments: [Int], events: Int) -> List<F64> {
   @each_run(moments, (run, passed) => {
     model = @model_after(passed)
     if run.size == moments.size {
-      values = model.imitate(@layout, Span { moments, total: events })
+      values = model.imitate(@layout, Allotment { moments, events })
       return
     }
 
     share = @events_in_run(passed, is_first: run[0] == moments[0])
-    var part = model.imitate(@layout, Span { moments: run, total: share })
+    var part = model.imitate(@layout, Allotment { moments: run, events: share })
 
     // Or else settling would make up for one run's luck in the others.
     sum = math.sum(part)
@@ -278,13 +278,13 @@ fn Series.events_in_run(self, passed: Size, is_first: Bool) -> Int {
   if is_first { @turns[passed].before } else { @turns[passed - 1].after }
 }
 
-fn Model.imitate(self, layout: Layout, span: Span) -> List<F64> {
+fn Model.imitate(self, layout: Layout, allotment: Allotment) -> List<F64> {
   var values = match @texture {
-    :jitter(spread, noise) => @jittered(layout, spread, noise, span)
-    :events(arrivals) => arrivals.scatter(span, @usual.high)
+    :jitter(spread, noise) => @jittered(layout, spread, noise, allotment)
+    :events(arrivals) => arrivals.scatter(allotment, @usual.high)
     :blips(arrivals, spread, noise) => {
-      sizes = @jittered(layout, spread, noise, span)
-      hits = arrivals.scatter(span, 1)
+      sizes = @jittered(layout, spread, noise, allotment)
+      hits = arrivals.scatter(allotment, 1)
       List.filled_by(hits.size, i => if hits[i] == 0.0 { 0.0 } else { visible(sizes[i], @usual) })
     }
   }
@@ -303,8 +303,14 @@ fn visible(size: F64, usual: Range) -> F64 {
 }
 
 // Returns the baseline plus noise.
-fn Model.jittered(self, layout: Layout, spread: Spread, noise: Noise, span: Span) -> List<F64> {
-  (grid, moments) = (layout.grid, span.moments)
+fn Model.jittered(
+  self,
+  layout: Layout,
+  spread: Spread,
+  noise: Noise,
+  allotment: Allotment,
+) -> List<F64> {
+  (grid, moments) = (layout.grid, allotment.moments)
   first_slot = grid.slot(moments[0])
   jitter = noise.generate(first_slot, grid.slot(moments[moments.size - 1]) - first_slot + 1)
   var values = @baseline.at(moments), slot = 0
@@ -316,7 +322,7 @@ fn Model.jittered(self, layout: Layout, spread: Spread, noise: Noise, span: Span
   }
 
   if layout.kind is :count and is_coarse(spreads) {
-    lean_toward(edit values, spreads, @usual, F64(span.total))
+    lean_toward(edit values, spreads, @usual, F64(allotment.events))
   }
 
   values

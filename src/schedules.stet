@@ -3,6 +3,9 @@
 // One daily rhythm can't fit both sides of such a change. So at some time of day, the baseline
 // misses by one amount for two weeks, and by another for the next two. Those are compared by their
 // medians, which an incident doesn't move.
+//
+// A *term* is a time in which one schedule holds, and it gets a model of its own. Medians seldom
+// see a change in rare events, so arrivals.stet has its own search for those, which finds seasons.
 import math
 import ./metrics
 import ./stats

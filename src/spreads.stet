@@ -47,10 +47,10 @@ pub fn Residuals.keep_where(edit self, is_kept: fn(Int) -> Bool) {
 }
 
 // `has_incidents` says that some samples may be wild, and mustn't count.
-pub fn fit(residuals: Residuals, step: Step, has_incidents: Bool) -> Spread {
+pub fn fit(residuals: Residuals, pace: Step, has_incidents: Bool) -> Spread {
   if residuals.misses.is_empty() { return Spread {} }
   by_level = fit_by_level(residuals, has_incidents)
-  Spread { by_level, by_time: fit_by_time(residuals, by_level, step) }
+  Spread { by_level, by_time: fit_by_time(residuals, by_level, pace) }
 }
 
 // The samples are put in bands by their expected values, with an edge at each of these quantiles.
@@ -137,7 +137,7 @@ fn usual_size(misses: [F64]) -> F64 {
 const loudness_period = 6 * times.hour
 const loudness_reach = 6
 
-fn fit_by_time(residuals: Residuals, by_level: Curve, step: Step) -> Curve {
+fn fit_by_time(residuals: Residuals, by_level: Curve, pace: Step) -> Curve {
   var moments = List<Int>(), squares = List<F64>()
   for i, spread in by_level.heights(copy residuals.expected) {
     if spread == 0.0 { continue }
@@ -146,7 +146,7 @@ fn fit_by_time(residuals: Residuals, by_level: Curve, step: Step) -> Curve {
   }
 
   if moments.is_empty() { return Curve {} }
-  periods = baselines.averages(moments, squares, step, max(loudness_period, 24 * step))
+  periods = baselines.averages(moments, squares, pace, max(loudness_period, 24 * pace))
   usual = stats.median(periods.values)
   if periods.values.size < 4 * loudness_reach or usual == 0.0 { return Curve {} }
   extras = periods.values.map(square => (square / usual).sqrt() - 1.0)

@@ -9,7 +9,7 @@ import ./recipes { Model }
 import ./spreads { Residuals, Spread }
 import ./stats
 import ./times { Step }
-import ./trials { Miss, Trial }
+import ./trials { Discrepancy, Trial }
 import ./tuning
 
 // `shared` is the layout of the whole series.
@@ -20,15 +20,15 @@ pub fn model_of(take part: Part, shared: Layout, seed: u32) -> Model {
   // A gauge's trend is in its own unit, and not in events.
   trend = if shared.kind is :count { part.baseline.trend } else { Curve {} }
   trial = Trial(part.samples, shared.kind, part.is_incident, trend, seed)
-  (scattered, miss) = match shared.kind {
+  (scattered, discrepancy) = match shared.kind {
     :count => trial.scatter(draft, arrivals => draft.model(part.baseline, :events(arrivals)))
     :gauge => scatter_blips(part, draft, trial, seed)
   }
 
   // If the events aren't independent, noise may come closer.
-  if miss.is_close() { return scattered }
+  if discrepancy.is_close() { return scattered }
   noisy = noisy_model(part, draft, seed)
-  if miss.beats(trial.miss(draft, noisy)) { scattered } else { noisy }
+  if discrepancy.beats(trial.discrepancy(draft, noisy)) { scattered } else { noisy }
 }
 
 fn noisy_model(take part: Part, draft: Draft, seed: u32) -> Model {
@@ -42,7 +42,7 @@ fn noisy_model(take part: Part, draft: Draft, seed: u32) -> Model {
 }
 
 // The blips' baseline and jitter are fitted to them alone, as if the zeros were gaps.
-fn scatter_blips(part: Part, draft: Draft, trial: Trial, seed: u32) -> (Model, Miss) {
+fn scatter_blips(part: Part, draft: Draft, trial: Trial, seed: u32) -> (Model, Discrepancy) {
   blips = part.samples.only(i => part.samples.values[i] != 0 and not part.is_incident[i])
   baseline = parts.baseline_of(blips)
   residuals = Residuals.around(baseline, blips)

@@ -2,7 +2,7 @@
 // them and setting the result beside the original. Bursts, schedules and states don't come out
 // alike.
 import math
-import ./arrivals { Arrivals, Observed, Span }
+import ./arrivals { Allotment, Arrivals, Observed }
 import ./bounds
 import ./curves { Curve }
 import ./days { Kind }
@@ -34,35 +34,36 @@ pub fn Trial.new(
 
   var observed = List<Observed>(), start = 0
   for one_day in moments.chunks_by(moment => moment.floor_div(times.day)) {
-    events = counts[start..start + one_day.size]
-    observed.push(Observed { span: Span { moments: one_day, total: events.sum() }, counts: events })
+    by_sample = counts[start..start + one_day.size]
+    allotment = Allotment { moments: one_day, events: by_sample.sum() }
+    observed.push(Observed { allotment, counts: by_sample })
     start += one_day.size
   }
 
   fitted = arrivals.fit(observed, trend, seed)
-  rates = observed.flat_map(day => fitted.rates(day.span))
+  rates = observed.flat_map(day => fitted.rates(day.allotment))
   portrait = Portrait(original.moments, values, is_incident, rates)
   Trial { arrivals: fitted, rates, original: portrait }
 }
 
 // How far an imitation is from the original in each respect, where up to 1 is close enough.
 // `clumps` covers the jitter's width, its persistence and the longest run.
-pub type Miss { hours: F64, unevenness: F64, moves: F64, clumps: F64 }
+pub type Discrepancy { hours: F64, unevenness: F64, moves: F64, clumps: F64 }
 
-fn Miss.size(self) -> F64 { max(max(@hours, @unevenness), max(@moves, @clumps)) }
+fn Discrepancy.size(self) -> F64 { max(max(@hours, @unevenness), max(@moves, @clumps)) }
 
-pub fn Miss.is_close(self) -> Bool { @size() <= 1.0 }
+pub fn Discrepancy.is_close(self) -> Bool { @size() <= 1.0 }
 
 // It's further off than chance would explain.
-fn Miss.is_hopeless(self) -> Bool { @size() > 4.0 }
+fn Discrepancy.is_hopeless(self) -> Bool { @size() > 4.0 }
 
 // README.md's bounds on rare events are half as much again as what's close enough.
-fn Miss.keeps_bounds(self) -> Bool { max(@hours, @unevenness) <= 1.5 }
+fn Discrepancy.keeps_bounds(self) -> Bool { max(@hours, @unevenness) <= 1.5 }
 
 // Whether scattered events that aren't close are still better than noise. If the original moves
 // from one sample to the next as they do, it's only their rate that they don't follow, and then
 // their hours and spacing come first.
-pub fn Miss.beats(self, noise: Miss) -> Bool {
+pub fn Discrepancy.beats(self, noise: Discrepancy) -> Bool {
   if @moves <= 2.0 and @keeps_bounds() and not noise.keeps_bounds() { return true }
   not @is_hopeless() and @size() <= noise.size()
 }
@@ -71,20 +72,24 @@ pub fn Miss.beats(self, noise: Miss) -> Bool {
 const max_tries = 24
 
 // Returns the closest of the models that `model_with` makes of the arrivals, and how far off it is.
-pub fn Trial.scatter(self, draft: Draft, model_with: fn(Arrivals) -> Model) -> (Model, Miss) {
-  var best = model_with(@arrivals), least = @miss(draft, best)
+pub fn Trial.scatter(
+  self,
+  draft: Draft,
+  model_with: fn(Arrivals) -> Model,
+) -> (Model, Discrepancy) {
+  var best = model_with(@arrivals), least = @discrepancy(draft, best)
   for tried in 1..max_tries {
     if least.is_close() or least.is_hopeless() { break }
     seed = @arrivals.seed +% u32(tried) *% 0x9e37_79b9
     model = model_with(Arrivals { ..@arrivals, seed })
-    miss = @miss(draft, model)
-    if miss.size() < least.size() { (best, least) = (model, miss) }
+    found = @discrepancy(draft, model)
+    if found.size() < least.size() { (best, least) = (model, found) }
   }
 
   (best, least)
 }
 
-pub fn Trial.miss(self, draft: Draft, model: Model) -> Miss {
+pub fn Trial.discrepancy(self, draft: Draft, model: Model) -> Discrepancy {
   restored = draft.recipe_with(model).restore(Window {})
   events = draft.layout.kind.events_of(restored.values)
   (before, after) = (@original, Portrait(restored.moments, events, restored.is_incident, @rates))
@@ -96,7 +101,7 @@ pub fn Trial.miss(self, draft: Draft, model: Model) -> Miss {
   luck = 2.0 * math.dot(variances, variances).sqrt() + 1.0
   width = (after.squares - before.squares).abs() / (0.08 * before.squares + 1.4 * luck)
   persistence = (after.products - before.products).abs() / (0.03 * before.squares + luck)
-  Miss {
+  Discrepancy {
     hours: before.busy_share_miss(after) / 0.1,
     unevenness: (after.unevenness - before.unevenness).abs() / 0.15,
     moves: (after.moves() - before.moves()).abs() / (0.1 * before.moves() + 3.5 * luck),

@@ -42,12 +42,12 @@ test "events that come in batches, or on a timer, aren't scattered" {
 }
 
 test "events that aren't close are kept if noise is no closer, or loses their hours" {
-  far = Miss { hours: 0.5, unevenness: 0.5, moves: 1.0, clumps: 6.0 }
-  noise = Miss { hours: 1.0, unevenness: 1.0, moves: 1.0, clumps: 3.0 }
-  expect Miss { ..far, clumps: 2.0 }.beats(noise) and not far.beats(noise)
-  expect not far.beats(Miss { ..noise, clumps: 9.0 })
-  expect far.beats(Miss { ..noise, hours: 2.0 })
+  far = Discrepancy { hours: 0.5, unevenness: 0.5, moves: 1.0, clumps: 6.0 }
+  noise = Discrepancy { hours: 1.0, unevenness: 1.0, moves: 1.0, clumps: 3.0 }
+  expect Discrepancy { ..far, clumps: 2.0 }.beats(noise) and not far.beats(noise)
+  expect not far.beats(Discrepancy { ..noise, clumps: 9.0 })
+  expect far.beats(Discrepancy { ..noise, hours: 2.0 })
 
   // A state that flickers is worse than one that's in the wrong hours.
-  expect not Miss { ..far, moves: 5.0 }.beats(Miss { ..noise, hours: 2.0 })
+  expect not Discrepancy { ..far, moves: 5.0 }.beats(Discrepancy { ..noise, hours: 2.0 })
 }

@@ -25,7 +25,7 @@ pub fn tuned_model(
   take spread: Spread,
   take fitted: Noise,
 ) -> Model {
-  if has_rare_events(draft.layout, fitted, original) { limit_leaning(edit spread, edit fitted) }
+  if rests_at_its_lowest(draft.layout, fitted, original) { limit_leaning(edit spread, edit fitted) }
   trial = draft.thinned(original.values.size.ceil_div(trial_size))
   var best = draft.model(baseline, :jitter(spread, fitted)), least = mismatch(trial, best, original)
   for candidate in candidates(fitted, draft.layout.grid.step, least.is_flickering()) {
@@ -55,7 +55,7 @@ fn candidates(fitted: Noise, step: Step, is_flickering: Bool) -> List<Noise> {
 const independent_strength = 228
 
 // Whether a count is usually at its lowest, and leaves that for single moments.
-fn has_rare_events(layout: Layout, fitted: Noise, original: metrics.Series) -> Bool {
+fn rests_at_its_lowest(layout: Layout, fitted: Noise, original: metrics.Series) -> Bool {
   layout.kind is :count
     and fitted.fresh >= independent_strength
     and original.values.count(value => value == layout.usual.low) > original.values.size / 2
