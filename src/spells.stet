@@ -77,34 +77,66 @@ fn split_off_brief(take series: metrics.Series) -> List<metrics.Series> {
 
 fn windows_of(spells: [Spell]) -> List<Window> { spells.map(spell => spell.window) }
 
-// If a series is ever 0 for 24 hours on end, returns the times between in which it's at work. Those
-// have a spell above or below 0 that's trend or rhythm. Whatever else it does there is an incident.
-fn working_times(series: metrics.Series) -> List<Window> {
-  moments = series.moments
-  var awake = List<(Int, Int)>()
-  var is_awake = false
-  var has_idled = false
-  var long_runs = List<Spell>()
-  var start = 0
-  for run in series.values.chunks_by(value => value == 0) {
-    end = start + run.size
-    if run[0] != 0 {
-      if not replace(edit is_awake, true) { awake.push((start, end)) }
-      awake[awake.size - 1].1 = end
-      if moments[end - 1] - moments[start] >= min_run { long_runs.push(Spell(series, start, end)) }
-    } else if moments[min(end, moments.size - 1)] - moments[max(start - 1, 0)] >= day
-        and Spell(series, start, end).is_lasting() {
-      (is_awake, has_idled) = (false, true)
+// The positions of some samples in a row, which are all 0 or all not. Zeros are idle if they last
+// for 24 hours on end.
+data Run { start: Int, end: Int, state: State }
+
+type State = nonzero | zero | idle
+
+fn runs_of(series: metrics.Series) -> List<Run> {
+  var runs = List<Run>(), start = 0
+  for values in series.values.chunks_by(value => value == 0) {
+    end = start + values.size
+    state: State = if values[0] != 0 {
+      :nonzero
+    } else if is_idle(series, start, end) {
+      :idle
+    } else {
+      :zero
     }
 
+    runs.push(Run { start, end, state })
     start = end
   }
 
-  if not has_idled { return [] }
-  regular = long_runs.filter(run => run.is_lasting() or run.is_weekly(long_runs, series))
-  awake
-    .map(((first, end)) => Spell(series, first, end).window)
-    .filter(window => regular.any(run => window.from <= run.window.from < window.to))
+  runs
+}
+
+// The 24 hours are counted between the nonzero samples on either side, and mustn't be mostly a gap.
+fn is_idle(series: metrics.Series, start: Int, end: Int) -> Bool {
+  moments = series.moments
+  moments[min(end, moments.size - 1)] - moments[max(start - 1, 0)] >= day
+    and Spell(series, start, end).is_lasting()
+}
+
+// If a series is ever idle, returns the times between in which it's at work. Those have a spell
+// above or below 0 that's trend or rhythm. Whatever else it does there is an incident.
+fn working_times(series: metrics.Series) -> List<Window> {
+  runs = runs_of(series)
+  if not runs.any(run => run.state is :idle) { return [] }
+  regular = regular_spells(runs, series)
+  runs
+    .split_where(run => run.state is :idle)
+    .filter_map(between => without_outer_zeros(between, series))
+    .filter(window => regular.any(spell => window.from <= spell.window.from < window.to))
+}
+
+// Returns the nonzero runs that are trend or rhythm.
+fn regular_spells(runs: [Run], series: metrics.Series) -> List<Spell> {
+  long = runs
+    .filter(
+      run => run.state is :nonzero
+        and series.moments[run.end - 1] - series.moments[run.start] >= min_run
+    )
+    .map(run => Spell(series, run.start, run.end))
+  long.filter(spell => spell.is_lasting() or spell.is_weekly(long, series))
+}
+
+// Returns the time from the runs' first nonzero sample to their last, if they have one.
+fn without_outer_zeros(runs: [Run], series: metrics.Series) -> Window? {
+  first = try runs.first_where(run => run.state is :nonzero)
+  last = try runs.last_where(run => run.state is :nonzero)
+  Window { from: series.moments[first.start], to: series.moments[last.end - 1] + 1 }
 }
 
 // Returns each group of spells that are about as large, in order of time.
@@ -122,59 +154,82 @@ fn by_size(spells: [Spell]) -> List<List<Spell>> {
   groups.map(group => group.sorted_by(spell => spell.window.from))
 }
 
-// Returns them in order of time. A spell goes on through a lull that the trend wouldn't follow.
+// Returns them in order of time.
 fn towering_spells(series: metrics.Series) -> List<Spell> {
-  sizes = series.values.map(value => F64(value.abs()))
-  hours = baselines.averages(series.moments, sizes, series.step(), hour)
-  trend = stats.running_medians(hours.values, trend_reach)
-  tops = List.filled_by(trend.size, i => max(trend[i], hours.values[i]))
+  skyline = Skyline(series)
   var spells = List<Spell>(), done = 0
-  for i, (peak, busiest) in usual_peaks(hours) {
-    if i < done or hours.values[i] <= towering * peak { continue }
-
-    // If the trend is only raised, the spell is just the hours that tower.
-    var floor = raised * peak, (first, last) = run_above(tops, i, floor)
-    if last - first >= trend_reach
-        and trend[first..last + 1].all(level => level <= towering * peak) {
-      floor = towering * peak
-      (first, last) = run_above(hours.values, i, floor)
-    }
-
-    done = last + 1
-
-    // Its edges are at its first and last samples that are that high.
-    start = series.moments.partition_point(moment => moment < hours.start_of(first))
-    end = series.moments.partition_point(moment => moment < hours.start_of(last) + hours.width)
-    opens = sizes[start..end].find_where(size => size > floor) else continue
-    closes = sizes[start..end].find_last_where(size => size > floor) else continue
-    spell = Spell(series, start + opens, start + closes + 1)
+  for i, peaks in usual_peaks(skyline.hours) {
+    if i < done or skyline.hours.values[i] <= towering * peaks.quietest { continue }
+    swell = skyline.swell_around(i, peaks.quietest)
+    done = swell.end
+    spell = skyline.spell_in(swell, series) else continue
 
     // A brief one has to tower over the busy weeks too, or it's just a working day after a
     // shutdown.
-    if not spell.is_lasting()
-        and hours.values[first..done].all(level => level <= towering * busiest) {
-      continue
-    }
-
-    // Its tail may have reached a quieter week than its start did, and then it takes in what was
-    // found of it before.
-    spells.retain(earlier => earlier.window.to <= spell.window.from)
-    spells.push(spell)
+    if spell.is_lasting() or skyline.towers_over(peaks.busiest, swell) { add(edit spells, spell) }
   }
 
   spells
 }
 
-// Returns the first and last positions of the run around `at` that's above the floor.
-fn run_above(levels: [F64], at: Int, floor: F64) -> (Int, Int) {
-  before = levels[..at].find_last_where(level => level <= floor) else -1
-  size = levels[at..].find_where(level => level <= floor) else (levels.size - at)
-  (before + 1, at + size - 1)
+// A spell's tail may have reached a quieter week than its start did, and then it takes in what was
+// found of it before.
+fn add(edit spells: List<Spell>, spell: Spell) {
+  spells.retain(earlier => earlier.window.to <= spell.window.from)
+  spells.push(spell)
 }
 
-// Returns for each hour how high a typical day gets in the quietest week nearby, and in the
-// busiest. Each is at least a last digit. A series that only grows never towers over them.
-fn usual_peaks(hours: Signal) -> List<(F64, F64)> {
+// How high a series gets. `sizes` has each sample's distance from 0, and `hours` their averages.
+// `tops` has the higher of each hour and its trend, which fills in the lulls that a trend wouldn't
+// follow.
+data Skyline { sizes: List<F64>, hours: Signal, trend: List<F64>, tops: List<F64> }
+
+fn Skyline.new(series: metrics.Series) -> Skyline {
+  sizes = series.values.map(value => F64(value.abs()))
+  hours = baselines.averages(series.moments, sizes, series.step(), hour)
+  trend = stats.running_medians(hours.values, trend_reach)
+  tops = List.filled_by(trend.size, i => max(trend[i], hours.values[i]))
+  Skyline { sizes, hours, trend, tops }
+}
+
+// The positions of some hours in a row that are above the floor.
+data Swell { start: Int, end: Int, floor: F64 }
+
+fn Swell.new(levels: [F64], around: Int, floor: F64) -> Swell {
+  before = levels[..around].find_last_where(level => level <= floor) else -1
+  size = levels[around..].find_where(level => level <= floor) else (levels.size - around)
+  Swell { start: before + 1, end: around + size, floor }
+}
+
+// Widens an hour that towers over the peak to all those around it that are raised. But if that's
+// long enough to be trend, and the trend is only raised, it's just the hours that tower.
+fn Skyline.swell_around(self, at: Int, peak: F64) -> Swell {
+  wide = Swell(@tops, at, raised * peak)
+  is_only_raised = wide.end - wide.start > trend_reach
+    and @trend[wide.start..wide.end].all(level => level <= towering * peak)
+  if is_only_raised { Swell(@hours.values, at, towering * peak) } else { wide }
+}
+
+// Trims a swell to its first and last samples that are above its floor.
+fn Skyline.spell_in(self, swell: Swell, series: metrics.Series) -> Spell? {
+  (from, to) = (@hours.start_of(swell.start), @hours.start_of(swell.end - 1) + @hours.width)
+  start = series.moments.partition_point(moment => moment < from)
+  end = series.moments.partition_point(moment => moment < to)
+  first = try @sizes[start..end].find_where(size => size > swell.floor)
+  last = try @sizes[start..end].find_last_where(size => size > swell.floor)
+  Spell(series, start + first, start + last + 1)
+}
+
+fn Skyline.towers_over(self, peak: F64, swell: Swell) -> Bool {
+  @hours.values[swell.start..swell.end].any(level => level > towering * peak)
+}
+
+// How high a typical day gets in the quietest week nearby, and in the busiest. Each is at least a
+// last digit. A series that only grows never towers over them.
+data Peaks { quietest: F64, busiest: F64 }
+
+// Returns them for each hour.
+fn usual_peaks(hours: Signal) -> List<Peaks> {
   days = hours.moments.chunks_by(moment => moment.floor_div(max(day, 24 * hours.width)))
   var peaks = List<F64>(), start = 0
   for one_day in days {
@@ -183,10 +238,10 @@ fn usual_peaks(hours: Signal) -> List<(F64, F64)> {
   }
 
   weeks = stats.running_medians(peaks, 3).map(peak => max(peak, 1.0))
-  var usual = List<(F64, F64)>()
+  var usual = List<Peaks>()
   for i, one_day in days {
     nearby = weeks[max(i - 7, 0)..min(i + 8, weeks.size)].sorted()
-    usual.grow_by(one_day.size, (nearby[0], nearby[nearby.size - 1]))
+    usual.grow_by(one_day.size, Peaks { quietest: nearby[0], busiest: nearby[nearby.size - 1] })
   }
 
   usual
