@@ -1,6 +1,7 @@
 // A baseline is what a series would do without jitter or incidents: a slow trend, a daily rhythm,
 // what each day of the week adds to that, and how strongly each particular day followed them.
 import ./curves { Curve, Point }
+import ./metrics
 import ./stats
 import ./times { Step, Time, day, hour, week }
 
@@ -75,8 +76,13 @@ pub data Signal { moments: List<Int>, values: List<F64>, width: Size }
 // Returns when the period of that average begins.
 pub fn Signal.start_of(self, position: Int) -> Int { @moments[position].round_down(@width) }
 
+// There has to be a sample.
+pub fn fit_series(samples: metrics.Series) -> Baseline {
+  fit(samples.moments, samples.values.map(value => F64(value)), samples.step())
+}
+
 // Fits a baseline to at least one sample. It uses medians, so incidents hardly affect it.
-pub fn fit(moments: [Time], values: [F64], step: Step) -> Baseline {
+fn fit(moments: [Time], values: [F64], step: Step) -> Baseline {
   samples = averages(moments, values, step, 60)
   covered = seconds_covered(moments, step)
   if covered < min_repeats * day {

@@ -1,8 +1,8 @@
 // Tells the incidents of a gauge that's mostly 0 from its blips, which are its usual nonzero
 // samples.
+import ./baselines
 import ./incidents { min_deviations }
 import ./metrics
-import ./parts
 import ./spreads { Residuals }
 import ./times { Time, day_of, hour_of }
 
@@ -14,7 +14,7 @@ const min_days = 7
 pub fn clear_usual(edit is_incident: [Bool], samples: metrics.Series) {
   blips = samples.only(i => samples.values[i] != 0)
   if blips.values.is_empty() or not is_incident.has(true) { return }
-  is_odd = incidents.find(Residuals.around(parts.baseline_of(blips), blips), blips.pace())
+  is_odd = incidents.find(Residuals.around(baselines.fit_series(blips), blips), blips.pace())
   odd_sizes = Set.of(blips.only(i => is_odd[i]).moments)
   chances = hourly_chances(samples, blips.moments)
   var start = 0

@@ -48,7 +48,7 @@ fn Part.new(take samples: metrics.Series, kind: Kind, has_blips: Bool) -> Part {
   is_mostly_zero = samples.is_mostly_zero()
   has_few_events = is_mostly_zero or (has_blips and samples.values.has(0))
 
-  baseline = baseline_of(samples)
+  baseline = baselines.fit_series(samples)
   var residuals = Residuals.around(baseline, samples)
   expected = copy residuals.expected
   var is_incident = incidents.find(residuals, samples.pace())
@@ -57,11 +57,6 @@ fn Part.new(take samples: metrics.Series, kind: Kind, has_blips: Bool) -> Part {
   is_rare = has_few_events
     and is_incident.size.any_below(i => samples.values[i] != 0 and not is_incident[i])
   Part { samples, baseline, expected, is_incident, residuals, is_rare }
-}
-
-// There has to be a sample.
-pub fn baseline_of(samples: metrics.Series) -> Baseline {
-  baselines.fit(samples.moments, samples.values.map(value => F64(value)), samples.step())
 }
 
 // Returns which part each of the series' samples is an ordinary one of, or none for an incident's.

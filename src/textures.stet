@@ -1,5 +1,6 @@
 // Chooses how a part's ordinary samples are imitated. There are three textures: noise around the
 // baseline, a count's scattered events, and a gauge's scattered blips.
+import ./baselines
 import ./curves { Curve }
 import ./days { Layout }
 import ./drafts { Draft }
@@ -44,7 +45,7 @@ fn noisy_model(take part: Part, draft: Draft, seed: u32) -> Model {
 // The blips' baseline and jitter are fitted to them alone, as if the zeros were gaps.
 fn scatter_blips(part: Part, draft: Draft, trial: Trial, seed: u32) -> (Model, Discrepancy) {
   blips = part.samples.only(i => part.samples.values[i] != 0 and not part.is_incident[i])
-  baseline = parts.baseline_of(blips)
+  baseline = baselines.fit_series(blips)
   residuals = Residuals.around(baseline, blips)
   (spread, jitter) = fit_jitter(residuals, part.samples.pace(), draft.layout.grid.step, seed)
   trial.scatter(draft, arrivals => draft.model(baseline, :blips(arrivals, spread, jitter)))
