@@ -6,9 +6,7 @@
 //   4 bytes   the CRC-32 of all that's before it, lowest byte first
 //
 // The version covers how samples are regenerated too, since a recipe has to keep giving the same
-// charts. The earlier versions are still read. Version 2 is the same, except that every stride is
-// 1, a series has one model, and a gauge has no quiet hours, blips or count of zeros. Version 1
-// has no quiet hours at all, and every texture is jitter.
+// charts. The earlier versions are still read, and `Feature` says what each of them lacks.
 import crc
 import ./arrivals { Arrivals, Season }
 import ./baselines { Baseline }
@@ -25,7 +23,21 @@ import ./times { DayNumber, Step, Time }
 import ./totals
 
 const magic = "DMRC"
-const version: u8 = 3
+const current = Version { number: 3 }
+
+data Version { number: u8 }
+
+// What each version has added. Recipes are always written in the current one, which has it all.
+table Feature | since: u8 {
+  quiet_hours | 2  // Before, no hour is quiet.
+  events      | 2  // Before, every texture is jitter.
+  blips       | 3  // Before, a gauge's texture is jitter.
+  turns       | 3  // Before, a series has one model.
+  strides     | 3  // Before, every stride is 1.
+  zeros       | 3  // Before, no gauge's day is known to have any.
+}
+
+fn Version.has(self, feature: Feature) -> Bool { @number >= feature.since }
 
 pub table Problem | message: Str {
   not_a_recipe    | "this isn't a recipe"
@@ -34,7 +46,7 @@ pub table Problem | message: Str {
 }
 
 pub fn encode(recipe: Recipe) -> List<u8> {
-  var writer = Writer(concat([magic, [version]]))
+  var writer = Writer(concat([magic, [current.number]]))
   write_recipe(edit writer, recipe)
   var bytes = writer.finish()
   bytes.put_le32(crc.crc32(0, bytes))
@@ -55,10 +67,10 @@ pub fn decode(bytes: [u8]) -> Recipe fails Problem {
   if not bytes.starts_with(magic) { fail :not_a_recipe }
   end = bytes.size - 4
   if end <= magic.size or bytes.le32(end) != crc.crc32(0, bytes[..end]) { fail :damaged }
-  saved_version = bytes[magic.size]
-  if saved_version < 1 or saved_version > version { fail :other_version }
+  version = Version { number: bytes[magic.size] }
+  if not (1 <= version.number <= current.number) { fail :other_version }
   var reader = Reader(bytes[magic.size + 1..end])
-  read_recipe(edit reader, saved_version) catch _ { fail :damaged }
+  read_recipe(edit reader, version) catch _ { fail :damaged }
 }
 
 fn write_recipe(edit writer: Writer, recipe: Recipe) {
@@ -68,14 +80,14 @@ fn write_recipe(edit writer: Writer, recipe: Recipe) {
   for series in recipe.series { write_series(edit writer, series) }
 }
 
-fn read_recipe(edit reader: Reader, saved_version: u8) -> Recipe {
+fn read_recipe(edit reader: Reader, version: Version) -> Recipe {
   claim if succeeds {
     every series in result.series { series.is_sound() }
   }
 
   time_column = reader.text()
   time_style: times.Style = if reader.flag() { :unix } else { :calendar }
-  series = List.filled_by(reader.item_count(), _ => read_series(edit reader, saved_version))
+  series = List.filled_by(reader.item_count(), _ => read_series(edit reader, version))
   reader.finish()
   Recipe { time_column, time_style, series }
 }
@@ -97,16 +109,15 @@ fn write_series(edit writer: Writer, series: Series) {
   for day in series.days { history.write_day(edit writer, series.layout, day) }
 }
 
-fn read_series(edit reader: Reader, saved_version: u8) -> Series {
+fn read_series(edit reader: Reader, version: Version) -> Series {
   claim if succeeds { result.is_sound() }
 
   name = reader.text()
   places = Places.of(reader.lone()) else fail Malformed {}
-  layout = read_layout(edit reader, saved_version)
+  layout = read_layout(edit reader, version)
   var models = List<Model>()
-  for _ in 0..=if saved_version >= 3 { read_usually_zero(edit reader) } else { 0 } {
-    models.push(read_model(edit reader, layout, saved_version))
-  }
+  extra_models = if version.has(:turns) { read_usually_zero(edit reader) } else { 0 }
+  for _ in 0..=extra_models { models.push(read_model(edit reader, layout, version)) }
 
   var turns = List<Turn>(), ends = Field()
   if models.size > 1 {
@@ -120,14 +131,7 @@ fn read_series(edit reader: Reader, saved_version: u8) -> Series {
     turns = read_turns(edit reader, models.size)
   }
 
-  Series {
-    name,
-    places,
-    layout,
-    models,
-    turns,
-    days: read_days(edit reader, layout, saved_version),
-  }
+  Series { name, places, layout, models, turns, days: read_days(edit reader, layout, version) }
 }
 
 fn write_model(edit writer: Writer, model: Model) {
@@ -139,13 +143,13 @@ fn write_model(edit writer: Writer, model: Model) {
   write_texture(edit writer, model.texture)
 }
 
-fn read_model(edit reader: Reader, layout: Layout, saved_version: u8) -> Model {
+fn read_model(edit reader: Reader, layout: Layout, version: Version) -> Model {
   is_proportional = reader.flag()
   trend = read_curve(edit reader)
   daily = read_curve(edit reader)
   weekly = read_curve(edit reader)
   swing = read_curve(edit reader)
-  texture = read_texture(edit reader, layout, saved_version)
+  texture = read_texture(edit reader, layout, version)
   Model {
     baseline: Baseline { is_proportional, trend, daily, weekly, swing },
     texture,
@@ -180,14 +184,14 @@ fn read_turns(edit reader: Reader, model_count: Size) -> List<Turn> {
   turns
 }
 
-fn read_days(edit reader: Reader, layout: Layout, saved_version: u8) -> List<Day> {
+fn read_days(edit reader: Reader, layout: Layout, version: Version) -> List<Day> {
   claim if succeeds { recipes.are_sound(result, layout) }
 
-  var recorded = List<Day>(), history = History { version: saved_version }
+  var recorded = List<Day>(), history = History {}
   for _ in 0..reader.item_count() {
     invariant every day in recorded { day.number <= history.number }
 
-    recorded.push(history.read_day(edit reader, layout))
+    recorded.push(history.read_day(edit reader, layout, version))
   }
 
   recorded
@@ -206,7 +210,7 @@ fn write_layout(edit writer: Writer, layout: Layout) {
   }
 }
 
-fn read_layout(edit reader: Reader, saved_version: u8) -> Layout {
+fn read_layout(edit reader: Reader, version: Version) -> Layout {
   claim if succeeds { result.is_sound() }
 
   kind: days.Kind = if reader.flag() { :count } else { :gauge }
@@ -220,7 +224,7 @@ fn read_layout(edit reader: Reader, saved_version: u8) -> Layout {
   if usual.low < range.low or usual.high > range.high { fail Malformed {} }
   if kind is :count and (range.low < 0 or range.high > totals.max_count) { fail Malformed {} }
   var is_quiet = [false; 24]
-  if saved_version >= 2 and reader.flag() {
+  if version.has(:quiet_hours) and reader.flag() {
     if not range.has(0) { fail Malformed {} }
     for edit flag in is_quiet { flag = reader.flag() }
   }
@@ -290,14 +294,14 @@ fn write_texture(edit writer: Writer, texture: Texture) {
   }
 }
 
-fn read_texture(edit reader: Reader, layout: Layout, saved_version: u8) -> Texture {
-  if saved_version < 2 or not reader.flag() {
+fn read_texture(edit reader: Reader, layout: Layout, version: Version) -> Texture {
+  if not (version.has(:events) and reader.flag()) {
     return :jitter(read_spread(edit reader), read_noise(edit reader, layout.grid.step))
   }
 
   events = read_arrivals(edit reader)
   if layout.kind is :count { return :events(events) }
-  if saved_version < 3 { fail Malformed {} }
+  if not version.has(:blips) { fail Malformed {} }
   :blips(events, read_spread(edit reader), read_noise(edit reader, layout.grid.step))
 }
 
@@ -412,7 +416,6 @@ fn read_noise(edit reader: Reader, step: Step) -> Noise {
 // each sample of an incident are written as their change from the one before, and a stride only if
 // it changes.
 type History {
-  version: u8 = version,
   number: Int = times.earliest / times.day - 1,
   aggregate: Int = 0,
   mark: Int = 0,
@@ -480,14 +483,14 @@ fn History.write_day(edit self, edit writer: Writer, layout: Layout, day: Day) {
   @aggregate = aggregate
 }
 
-fn History.read_day(edit self, edit reader: Reader, layout: Layout) -> Day {
+fn History.read_day(edit self, edit reader: Reader, layout: Layout, version: Version) -> Day {
   claim if succeeds {
     result.is_sound(layout) and old @number < result.number and result.number == @number
   }
 
   number = DayNumber.of(i128(@number) + 1 + read_usually_zero(edit reader)) else fail Malformed {}
   @number = number
-  stretches = @read_stretches(edit reader, layout.grid.slot_count(number))
+  stretches = @read_stretches(edit reader, layout.grid.slot_count(number), version)
   var halvings: Halvings = 0
   if stretches.any(stretch => stretch.content is :incident) {
     halvings = Halvings.of(read_usually_zero(edit reader)) else fail Malformed {}
@@ -505,24 +508,34 @@ fn History.read_day(edit self, edit reader: Reader, layout: Layout) -> Day {
     }
   }
 
-  aggregate = @read_aggregate(edit reader, layout.kind)
+  aggregate = @read_aggregate(edit reader, layout.kind, version)
   day = Day { number, stretches, incidents, halvings, aggregate }
   if not day.can_give_aggregate(layout) { fail Malformed {} }
   day
 }
 
-fn History.read_aggregate(edit self, edit reader: Reader, kind: days.Kind) -> Aggregate {
+fn History.read_aggregate(
+  edit self,
+  edit reader: Reader,
+  kind: days.Kind,
+  version: Version,
+) -> Aggregate {
   claim if succeeds { (result is :total(_)) == (kind is :count) }
   claim @number == old @number
 
-  if kind is :gauge and @version < 3 { return :zeros(0) }
+  if kind is :gauge and not version.has(:zeros) { return :zeros(0) }
   change = reader.signed(edit @aggregate_changes)
   @aggregate = @aggregate.checked_add(change) else fail Malformed {}
   if kind is :count { return :total(@aggregate) }
   :zeros(Size.of(@aggregate) else fail Malformed {})
 }
 
-fn History.read_stretches(edit self, edit reader: Reader, slot_count: Int) -> List<Stretch> {
+fn History.read_stretches(
+  edit self,
+  edit reader: Reader,
+  slot_count: Int,
+  version: Version,
+) -> List<Stretch> {
   claim if succeeds { days.slots_in(result) == slot_count }
   claim @number == old @number
 
@@ -531,7 +544,7 @@ fn History.read_stretches(edit self, edit reader: Reader, slot_count: Int) -> Li
     invariant days.slots_in(stretches) + left == slot_count
 
     code = read_usually_zero(edit reader)
-    if code == new_stride and @version >= 3 {
+    if code == new_stride and version.has(:strides) {
       @stride = Slots.of(reader.lone()) else fail Malformed {}
       continue
     }
