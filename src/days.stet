@@ -142,7 +142,7 @@ pub spec fn Day.is_idle(self) -> Bool {
 // and that a gauge was always 0.
 pub spec fn Day.keeps(self, layout: Layout, moments: [Time], values: [Value]) -> Bool {
   @moments(layout.grid) == moments
-    and (layout.kind is :gauge or @aggregate == :total(values.sum()))
+    and (layout.kind is :gauge or (@aggregate is :total(total) and total == values.sum()))
     and (layout.kind is :count or values.any(value => value != 0) or @is_idle())
     and every i, value in values {
       if @flags().get(i) == true {

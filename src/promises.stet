@@ -103,7 +103,7 @@ pub proof fn daily_totals_are_exact(series: Series, original: metrics.Series, nu
   }
 
   if series.days.first_where(day => day.number == number) is some(day) {
-    prove day.aggregate == :total(original.values[start..end].sum())
+    prove day.aggregate is :total(total) and total == original.values[start..end].sum()
   }
 }
 

@@ -33,6 +33,12 @@ pub fn is_long_and_mostly_zero(series: metrics.Series) -> Bool {
 
 // Returns whether each hour of the day is quiet. None is, unless the series is long and mostly 0.
 pub fn find(series: metrics.Series, is_incident: [Bool]) -> [Bool; 24] {
+  claim every hour in 0..24 {
+    if sleeps_in(series, hour) { result[hour] }
+  }
+
+  claim not result.has(true) or series.values.has(0)
+
   if is_long_and_mostly_zero(series) {
     hours_without_events(series, is_incident)
   } else {
