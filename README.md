@@ -128,7 +128,7 @@ On four cores, with the demo's five series over 90 days:
 A window regenerates only the days that it touches, even centuries away in a loop. Each sample of an
 incident takes a few bits, and each gap about two bytes, so a series that's riddled with either
 makes a larger recipe. A stray sample or a change of interval only takes a few bytes, and each
-further schedule or size of storm one or two hundred. The file's format is in src/recipe_files.stet,
+further schedule or size of spell one or two hundred. The file's format is in src/recipe_files.stet,
 and src/noise.stet says how noise can start anywhere.
 Recipes in versions 1 and 2 of the format are still read, but keep their old charts until they're
 repacked. Their incidents are listed as above.
@@ -283,8 +283,8 @@ totals. It also checks that the times rise and lie on the series' step, which th
 - Which samples are incidents, the list of them, and the comparison's statistics. The proofs would
   hold of a recipe that had no incidents at all. Drawn lists and windows are compared with a plain
   version, in src/summaries.tests.
-- Finding storms, working days and changes of hours, and how closely the charts then match. Each has
-  drawn series, in src/storms.tests, src/idle_days.tests and src/clock_changes.tests.
+- Finding spells, working days and changes of hours, and how closely the charts then match. Each has
+  drawn series, in src/bad_spells.tests, src/idle_days.tests and src/clock_changes.tests.
 - That `pack` doesn't overwrite the metrics, and that lost output is reported, in test/files.py.
 - How closely the charts match, and only on made-up metrics. That includes rare events' busy hours
   and unevenness, on drawn series in src/rare_events.tests.

@@ -174,10 +174,10 @@ test "pack says what it found, and the incidents can be listed" with scenarios {
   })
 }
 
-// Three weeks by the quarter hour, with one stray sample. Three of its spells have a gap inside: of
-// one sample, of 24 hours, and of a quarter of an hour more.
+// Three weeks by the quarter hour, with one stray sample. Three of its incidents have a gap inside:
+// of one sample, of 24 hours, and of a quarter of an hour more.
 fn gappy_latency() -> Text {
-  spells: List<(Text, List<Int>)> = [
+  incidents: List<(Text, List<Int>)> = [
     ("2026-01-06T14:00", [400, 420, 410, 430]),
     ("2026-01-08T09:00", [500, 510, 0, 520, 530]),
     ("2026-01-11T12:00", [600, 610] + List.filled(95, 0) + [620, 630]),
@@ -185,9 +185,9 @@ fn gappy_latency() -> Text {
   ]
 
   var values = List.filled(21 * 96, 50), text = "time,latency\n"
-  for (start, spell) in spells {
+  for (start, incident) in incidents {
     first = ((times.parse(start) else panic("it's a time")) - monday) / 900
-    values[first..first + spell.size].copy_from(spell)
+    values[first..first + incident.size].copy_from(incident)
   }
 
   for i, value in values {
@@ -201,31 +201,34 @@ fn gappy_latency() -> Text {
   text
 }
 
-// Those samples, as version 2 of the format saved them.
-const stray_sample: [u8] = embed "../test/stray_sample.recipe"
-
 test "neither a stray sample nor a gap of up to 24 hours splits an incident" with scenarios {
-  scenarios.run(main, autostart: false, files: [("saved", stray_sample)], () => {
-    packed = run_command("pack - -o new --error 0 --gauge latency", input: gappy_latency())
-    expect packed.stderr.lines()[1].words().list() == ["latency", "gauge", "1,825", "5", "0"]
-    recipe = each("new", "saved")
-    expect run_command("incidents {recipe}").stdout == """
-      series,first,last,samples,min,max
-      latency,2026-01-06T14:00:00Z,2026-01-06T14:45:00Z,4,400,430
-      latency,2026-01-08T09:00:00Z,2026-01-08T10:00:00Z,4,500,530
-      latency,2026-01-11T12:00:00Z,2026-01-12T12:30:00Z,4,600,630
-      latency,2026-01-17T12:00:00Z,2026-01-17T12:15:00Z,2,700,710
-      latency,2026-01-18T12:30:00Z,2026-01-18T12:45:00Z,2,720,730
-
-      """
-    expect run_command("incidents {recipe} --from 2026-01-12T12:30 --to 2026-01-18T00:00").stdout
-      == """
+  // The saved recipe is of the same samples.
+  scenarios.run(
+    main,
+    autostart: false,
+    files: [("saved", recipe_files.version2_stray_sample)],
+    () => {
+      packed = run_command("pack - -o new --error 0 --gauge latency", input: gappy_latency())
+      expect packed.stderr.lines()[1].words().list() == ["latency", "gauge", "1,825", "5", "0"]
+      recipe = each("new", "saved")
+      expect run_command("incidents {recipe}").stdout == """
         series,first,last,samples,min,max
+        latency,2026-01-06T14:00:00Z,2026-01-06T14:45:00Z,4,400,430
+        latency,2026-01-08T09:00:00Z,2026-01-08T10:00:00Z,4,500,530
         latency,2026-01-11T12:00:00Z,2026-01-12T12:30:00Z,4,600,630
         latency,2026-01-17T12:00:00Z,2026-01-17T12:15:00Z,2,700,710
+        latency,2026-01-18T12:30:00Z,2026-01-18T12:45:00Z,2,720,730
 
         """
-  })
+      expect run_command("incidents {recipe} --from 2026-01-12T12:30 --to 2026-01-18T00:00").stdout
+        == """
+          series,first,last,samples,min,max
+          latency,2026-01-11T12:00:00Z,2026-01-12T12:30:00Z,4,600,630
+          latency,2026-01-17T12:00:00Z,2026-01-17T12:15:00Z,2,700,710
+
+          """
+    },
+  )
 }
 
 test "a sample that's too small to hold doesn't use up the error" with scenarios {

@@ -18,8 +18,8 @@ fn orders_file() -> List<u8> {
   encode(recipe_of([series]))
 }
 
-// The orders as a gauge with a stray sample, an idle day and a storm.
-fn stormy_file() -> List<u8> {
+// The orders as a gauge with a stray sample, an idle day and a bad spell.
+fn file_with_spell() -> List<u8> {
   var original = examples.orders()
   original.values[150..180].fill(9000)
   original.values[240..264].fill(0)
@@ -78,7 +78,7 @@ test "a forged recipe is refused, or else keeps to its own range and totals" {
   bytes = match each(0, 1, 2) {
     0 => traffic_file()
     1 => orders_file()
-    else => stormy_file()
+    else => file_with_spell()
   }
 
   for bit in 8 * (magic.size + 1)..8 * (bytes.size - 4) {
@@ -94,23 +94,23 @@ test "a forged recipe is refused, or else keeps to its own range and totals" {
 }
 
 // Four weeks of three of the demo's series, by the hour.
-const saved_earlier: [u8] = embed "../test/version1.recipe"
+const version1_demo: [u8] = embed "../test/version1_demo.recipe"
 
 // Two weeks around the start of 1970, of small counts and of a gauge whose jitter dies down.
-const small_counts: [u8] = embed "../test/small_counts.recipe"
+const version1_small_counts: [u8] = embed "../test/version1_small_counts.recipe"
 
 // Four weeks around the start of 1970, of rare events: with weekends, a change of hours, a launch,
 // busy samples, at most one in a sample, and in bursts that have quiet hours.
-const rare_events: [u8] = embed "../test/rare_events.recipe"
+const version2_rare_events: [u8] = embed "../test/version2_rare_events.recipe"
 
 // Six weeks of a count with a very bad day, a change of hours, and two gauges that are mostly 0.
-const mixed: [u8] = embed "../test/version2.recipe"
+const version2_mixed: [u8] = embed "../test/version2_mixed.recipe"
 
 // Three weeks of a gauge with gaps, and a sample that's off the beat.
-const stray_sample: [u8] = embed "../test/stray_sample.recipe"
+pub const version2_stray_sample: [u8] = embed "../test/version2_stray_sample.recipe"
 
 // The same six weeks with a stray sample, which have strides, turns, idle days and blips.
-const latest: [u8] = embed "../test/version3.recipe"
+const version3_mixed: [u8] = embed "../test/version3_mixed.recipe"
 
 fn checksum_of_samples(file: [u8]) -> u32 {
   var checksum = u32(0)
@@ -123,14 +123,14 @@ fn checksum_of_samples(file: [u8]) -> u32 {
 
 // If this fails, recipes that users have would give other charts, so the version has to change.
 test "a recipe from version 1 still gives the same samples" {
-  expect checksum_of_samples(saved_earlier) == 0x4f95455d
-  expect checksum_of_samples(small_counts) == 0xfaa5fa77
+  expect checksum_of_samples(version1_demo) == 0x4f95455d
+  expect checksum_of_samples(version1_small_counts) == 0xfaa5fa77
 }
 
 test "and so does one from version 2" {
-  expect checksum_of_samples(rare_events) == 0x8019bc17
-  expect checksum_of_samples(mixed) == 0x9aeede75
-  expect checksum_of_samples(stray_sample) == 0x56250315
+  expect checksum_of_samples(version2_rare_events) == 0x8019bc17
+  expect checksum_of_samples(version2_mixed) == 0x9aeede75
+  expect checksum_of_samples(version2_stray_sample) == 0x56250315
 }
 
-test "and one from version 3" { expect checksum_of_samples(latest) == 0xddd06dbe }
+test "and one from version 3" { expect checksum_of_samples(version3_mixed) == 0xddd06dbe }

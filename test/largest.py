@@ -1,7 +1,7 @@
 #!/usr/bin/env python3
 """Runs each command of the built program, $PROGRAM, on the fullest days that there can be: a sample
 in every second, with the largest counts and gauges, also by the shortest and longest steps. Then
-packs the largest rare events, a gauge that's mostly 0, a storm, a change of hours and a stray sample,
+packs the largest rare events, a gauge that's mostly 0, a spell, a change of hours and a stray sample,
 and loops the fullest week, and a small one over the years 0 to 9999."""
 import os
 import random
@@ -60,7 +60,7 @@ assert "many misses the bound" in said and "few is kept exactly" in said, said
 assert [int(line.split(",")[2]) for line in run("restore", "rare.recipe").splitlines()[1:]] == few
 
 
-# Half a year by the minute, in which one stray sample makes the step a second. The largest storm
+# Half a year by the minute, in which one stray sample makes the step a second. The largest spell
 # comes on day 100, and the hours change on days 40, 80 and 140.
 def is_open(minute):
     return (minute // 60 + sum(minute >= 1440 * day for day in (40, 80, 140)) % 2 - 14) % 24 < 8

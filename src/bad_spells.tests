@@ -1,4 +1,4 @@
-// Bad spells that last long enough to be trend, and that dwarf the rest of a series.
+// Bad spells that dwarf the rest of a series, as they come back from its recipe.
 import random
 import ./days { Kind }
 import ./metrics
@@ -8,11 +8,11 @@ import ./times { Window, day, hour }
 // Its jitter is that of independent events, or a twentieth of its level, or there's none.
 type Manner = steady | restless | stuck
 
-data Storm { start: Int, length: Int, level: F64, manner: Manner = :steady }
+data BadSpell { start: Int, length: Int, level: F64, manner: Manner = :steady }
 
-fn Storm.has(self, moment: Int) -> Bool { @start <= moment < @start + @length }
+fn BadSpell.has(self, moment: Int) -> Bool { @start <= moment < @start + @length }
 
-fn Storm.width(self) -> F64 {
+fn BadSpell.width(self) -> F64 {
   match @manner {
     :steady => @level.sqrt()
     :restless => @level / 20.0
@@ -20,8 +20,8 @@ fn Storm.width(self) -> F64 {
   }
 }
 
-// Errors run at 4 a sample, apart from the storms and one hour at 60.
-data Story { step: times.Step, day_count: Size, bad_hour: Int, storms: List<Storm>, luck: u32 }
+// Errors run at 4 a sample, apart from the spells and one hour at 60.
+data Story { step: times.Step, day_count: Size, bad_hour: Int, spells: List<BadSpell>, luck: u32 }
 
 fn Story.is_bad_hour(self, moment: Int) -> Bool { @bad_hour <= moment < @bad_hour + hour }
 
@@ -29,9 +29,9 @@ fn Story.series(self) -> metrics.Series {
   var rng = random.new(@luck), series = metrics.Series { name: "errors" }
   for moment in 0..@day_count * day by @step {
     usual = if @is_bad_hour(moment) { 60.0 } else { 4.0 }
-    (level, width) = @storms
-        .first_where(storm => storm.has(moment))
-        .map(storm => (storm.level, storm.width()))
+    (level, width) = @spells
+        .first_where(spell => spell.has(moment))
+        .map(spell => (spell.level, spell.width()))
       else (usual, usual.sqrt())
     series.moments.push(moment)
     series.values.push(
@@ -47,11 +47,11 @@ fn Story.expect_nothing_lost(self, kind: Kind, seed: u32) {
   restored = packing.pack(original, kind, 0, seed).restore(Window {})
   for i, moment in original.moments {
     value = restored.values[i]
-    if @storms.first_where(storm => storm.has(moment)) is some(storm) {
+    if @spells.first_where(spell => spell.has(moment)) is some(spell) {
       // Storms of a like size share their jitter, as the days of any series do.
-      alike = @storms.filter(other => other.level / 4.0 < storm.level < other.level * 4.0)
+      alike = @spells.filter(other => other.level / 4.0 < spell.level < other.level * 4.0)
       width = alike.map(other => other.width()).max() else panic("it's like itself")
-      expect F64(value).is_near(storm.level, 6.0 * width + storm.level / 50.0)
+      expect F64(value).is_near(spell.level, 6.0 * width + spell.level / 50.0)
     } else if @is_bad_hour(moment) {
       expect restored.is_incident[i] and value == original.values[i]
     } else {
@@ -65,7 +65,7 @@ test "one very bad day doesn't erase an incident, or put spikes on calm days" {
     step: each(300, 900),
     day_count: 60,
     bad_hour: 254 * hour,
-    storms: [Storm { start: 40 * day, length: day, level: 30_000.0 }],
+    spells: [BadSpell { start: 40 * day, length: day, level: 30_000.0 }],
     luck: 1,
   }
 
@@ -73,18 +73,18 @@ test "one very bad day doesn't erase an incident, or put spikes on calm days" {
 }
 
 test "nor does a gauge that's stuck at its largest reading for 14 hours" {
-  stuck = Storm {
+  stuck = BadSpell {
     start: 20 * day + 17 * hour,
     length: 14 * hour,
     level: 4294967295.0,
     manner: :stuck,
   }
 
-  story = Story { step: 300, day_count: 30, bad_hour: 254 * hour, storms: [stuck], luck: 1 }
+  story = Story { step: 300, day_count: 30, bad_hour: 254 * hour, spells: [stuck], luck: 1 }
   story.expect_nothing_lost(:gauge, 0)
 }
 
-// A storm of `tenths` tenths of a power of ten, which begins in its own part of a history.
+// A spell of `tenths` tenths of a power of ten, which begins in its own part of a history.
 data Drawn {
   start: Int where 0 <= it < 4 * day,
   length: Int where hour <= it <= 6 * day,
@@ -94,40 +94,40 @@ data Drawn {
 
 type Minutes = Int where 5 <= it <= 15
 
-test "any storms come back, and so does an incident elsewhere, and calm times stay calm" (
+test "any spells come back, and so does an incident elsewhere, and calm times stay calm" (
   drawn: List<Drawn>,
   minutes: Minutes,
   bad_hour: u16,
   kind: Kind,
   luck: u32,
 ) {
-  storms = List.filled_by(min(drawn.size, 3), i => Storm {
+  spells = List.filled_by(min(drawn.size, 3), i => BadSpell {
     start: i * 14 * day + drawn[i].start,
     length: drawn[i].length,
     level: F64(10).pow(F64(drawn[i].tenths) / 10.0),
     manner: drawn[i].manner,
   })
 
-  // An hour that's within half a day of a storm can be a part of it.
+  // An hour that's within half a day of a spell can be a part of it.
   calm_hours = List
     .filled_by(36 * 24, i => i * hour)
     .filter(
-      start => storms.all(
-        storm => not (-14 * hour < start - storm.start < storm.length + 13 * hour)
+      start => spells.all(
+        spell => not (-14 * hour < start - spell.start < spell.length + 13 * hour)
       )
     )
   story = Story {
     step: 60 * minutes,
     day_count: 36,
     bad_hour: calm_hours[bad_hour % calm_hours.size],
-    storms,
+    spells,
     luck,
   }
 
   story.expect_nothing_lost(kind, luck)
 }
 
-test "beside a storm, a gauge never goes beyond its own calm range" {
+test "beside a spell, a gauge never goes beyond its own calm range" {
   var rng = random.new(each(0..4)), original = metrics.Series { name: "cpu_percent" }
   for moment in 0..20 * day by 600 {
     calm = (90.0 + 8.0 * rng.normal() + F64(moment % day) / 8640.0).to_int_clamped(0, 100)
@@ -139,13 +139,13 @@ test "beside a storm, a gauge never goes beyond its own calm range" {
   for i, value in original.values { expect (restored[i] <= 100) == (value <= 100) }
 }
 
-test "a brief storm does no harm in the week after a larger one that lasts" {
-  storms: List<Storm> = [
-    Storm { start: 3 * day, length: 5 * day, level: 1e12 },
-    Storm { start: 11 * day + 1800, length: 23 * hour / 2, level: 1e9 },
+test "a brief spell does no harm in the week after a larger one that lasts" {
+  spells: List<BadSpell> = [
+    BadSpell { start: 3 * day, length: 5 * day, level: 1e12 },
+    BadSpell { start: 11 * day + 1800, length: 23 * hour / 2, level: 1e9 },
   ]
 
-  Story { step: 300, day_count: 30, bad_hour: 500 * hour, storms, luck: 1 }.expect_nothing_lost(
+  Story { step: 300, day_count: 30, bad_hour: 500 * hour, spells, luck: 1 }.expect_nothing_lost(
     :count,
     0,
   )
@@ -153,9 +153,13 @@ test "a brief storm does no harm in the week after a larger one that lasts" {
 
 test "nor do brief ones that come at the same time every other week" {
   (length, growth) = (each(1, 2, 5) * hour, each(1.0, 1000.0))
-  storms =
-    List.filled_by(3, i => Storm { start: 14 * i * day + 1, length, level: 1e4 * growth.powi(i) })
-  Story { step: 300, day_count: 36, bad_hour: 500 * hour, storms, luck: 1 }.expect_nothing_lost(
+  spells = List.filled_by(3, i => BadSpell {
+    start: 14 * i * day + 1,
+    length,
+    level: 1e4 * growth.powi(i),
+  })
+
+  Story { step: 300, day_count: 36, bad_hour: 500 * hour, spells, luck: 1 }.expect_nothing_lost(
     :gauge,
     0,
   )
@@ -166,7 +170,7 @@ test "an hour's spike is still an incident on a day that's only raised" {
     step: 300,
     day_count: 30,
     bad_hour: 0,
-    storms: [Storm { start: 10 * day, length: day, level: 25.0 }],
+    spells: [BadSpell { start: 10 * day, length: day, level: 25.0 }],
     luck: 1,
   }.series()
 
@@ -176,14 +180,14 @@ test "an hour's spike is still an incident on a day that's only raised" {
   expect not restored.is_incident[spike..spike + 12].has(false)
 }
 
-test "a count's calm hours don't borrow from a storm on the same day, or lend to it" {
-  storms: List<Storm> = [
-    Storm { start: 0, length: 44_033, level: 126.0, manner: :stuck },
-    Storm { start: 14 * day + 1, length: 6 * day, level: 158.0, manner: :stuck },
-    Storm { start: 28 * day + 2, length: 13 * hour, level: 8e7, manner: :stuck },
+test "a count's calm hours don't borrow from a spell on the same day, or lend to it" {
+  spells: List<BadSpell> = [
+    BadSpell { start: 0, length: 44_033, level: 126.0, manner: :stuck },
+    BadSpell { start: 14 * day + 1, length: 6 * day, level: 158.0, manner: :stuck },
+    BadSpell { start: 28 * day + 2, length: 13 * hour, level: 8e7, manner: :stuck },
   ]
 
-  story = Story { step: 900, day_count: 36, bad_hour: 26 * hour, storms, luck: each(0, 1, 2) }
+  story = Story { step: 900, day_count: 36, bad_hour: 26 * hour, spells, luck: each(0, 1, 2) }
   story.expect_nothing_lost(:count, story.luck)
 }
 
