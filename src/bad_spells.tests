@@ -1,6 +1,7 @@
 // Bad spells that dwarf the rest of a series, as they come back from its recipe.
 import random
 import ./days { Kind }
+import ./examples { Minutes, series_every }
 import ./metrics
 import ./packing
 import ./times { Window, day, hour }
@@ -26,20 +27,15 @@ data Story { step: times.Step, day_count: Size, bad_hour: Int, spells: List<BadS
 fn Story.is_bad_hour(self, moment: Int) -> Bool { @bad_hour <= moment < @bad_hour + hour }
 
 fn Story.series(self) -> metrics.Series {
-  var rng = random.new(@luck), series = metrics.Series { name: "errors" }
-  for moment in 0..@day_count * day by @step {
+  var rng = random.new(@luck)
+  series_every("errors", @step, @day_count * day, moment => {
     usual = if @is_bad_hour(moment) { 60.0 } else { 4.0 }
     (level, width) = @spells
         .first_where(spell => spell.has(moment))
         .map(spell => (spell.level, spell.width()))
       else (usual, usual.sqrt())
-    series.moments.push(moment)
-    series.values.push(
-      (level + width * rng.normal()).round().to_int_clamped(0, 100_000_000_000_000)
-    )
-  }
-
-  series
+    (level + width * rng.normal()).round().to_int_clamped(0, 100_000_000_000_000)
+  })
 }
 
 fn Story.expect_nothing_lost(self, kind: Kind, seed: u32) {
@@ -48,7 +44,7 @@ fn Story.expect_nothing_lost(self, kind: Kind, seed: u32) {
   for i, moment in original.moments {
     value = restored.values[i]
     if @spells.first_where(spell => spell.has(moment)) is some(spell) {
-      // Storms of a like size share their jitter, as the days of any series do.
+      // Spells of a like size share their jitter, as the days of any series do.
       alike = @spells.filter(other => other.level / 4.0 < spell.level < other.level * 4.0)
       width = alike.map(other => other.width()).max() else panic("it's like itself")
       expect F64(value).is_near(spell.level, 6.0 * width + spell.level / 50.0)
@@ -92,8 +88,6 @@ data Drawn {
   manner: Manner,
 }
 
-type Minutes = Int where 5 <= it <= 15
-
 test "any spells come back, and so does an incident elsewhere, and calm times stay calm" (
   drawn: List<Drawn>,
   minutes: Minutes,
@@ -128,12 +122,11 @@ test "any spells come back, and so does an incident elsewhere, and calm times st
 }
 
 test "beside a spell, a gauge never goes beyond its own calm range" {
-  var rng = random.new(each(0..4)), original = metrics.Series { name: "cpu_percent" }
-  for moment in 0..20 * day by 600 {
+  var rng = random.new(each(0..4))
+  original = series_every("cpu_percent", 600, 20 * day, moment => {
     calm = (90.0 + 8.0 * rng.normal() + F64(moment % day) / 8640.0).to_int_clamped(0, 100)
-    original.moments.push(moment)
-    original.values.push(if moment / day == 12 { 4294967295 } else { calm })
-  }
+    if moment / day == 12 { 4294967295 } else { calm }
+  })
 
   restored = packing.pack(original, :gauge, 0, 1).restore(Window {}).values
   for i, value in original.values { expect (restored[i] <= 100) == (value <= 100) }
@@ -193,14 +186,13 @@ test "a count's calm hours don't borrow from a spell on the same day, or lend to
 
 test "ordinary working days don't tower over a week's shutdown" {
   (opens, closes) = each((9, 17), (0, 24))
-  var rng = random.new(1), original = metrics.Series { name: "requests" }
-  for moment in 0..70 * day by 900 {
+  var rng = random.new(1)
+  original = series_every("requests", 900, 70 * day, moment => {
     is_open =
       moment / times.week != 3 and moment / day % 7 < 5 and opens <= times.hour_of(moment) < closes
     level = if is_open { 520.0 } else { 20.0 }
-    original.moments.push(moment)
-    original.values.push((level + level.sqrt() * rng.normal()).round().to_int_clamped(0, 9999))
-  }
+    (level + level.sqrt() * rng.normal()).round().to_int_clamped(0, 9999)
+  })
 
   recipe = packing.pack(original, :count, 1, 1)
   expect recipe.models.size <= 4

@@ -1,15 +1,12 @@
 import random
+import ./examples
 import ./packing
 import ./rare_events
 import ./recipe_files
 
 // Returns a count whose first samples hold one event each.
 fn series_of(step: Int, size: Size, events: Size) -> metrics.Series {
-  metrics.Series {
-    name: "x",
-    moments: List.filled_by(size, i => step * i),
-    values: List.filled_by(size, i => Int(i < events)),
-  }
+  examples.series_every("x", step, size * step, moment => Int(moment < events * step))
 }
 
 test "the bounds are for a series that's mostly 0, with 14 days and 200 events" {

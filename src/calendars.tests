@@ -2,6 +2,7 @@
 // shares no arithmetic with timelines.stet.
 import random
 import ./days
+import ./examples { number }
 import ./metrics
 import ./packing
 import ./recipes { Recipe }
@@ -56,8 +57,6 @@ pub data Unmoved { rows: List<List<Text>>, incidents: List<List<Text>> }
 
 // `whole` has the first and last whole days, if they're looped.
 pub data Calendar { days_later: Int, whole: (Int, Int)? }
-
-fn number(cell: Str) -> Int { cell.to_int() else panic("the cell is a whole number") }
 
 // Returns none if the loop is refused.
 pub fn Unmoved.calendar(self, until: Int?, is_loop: Bool) -> Calendar? {

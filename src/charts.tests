@@ -1,10 +1,7 @@
 // A plain version of --step, which works on the text that's printed without it. It shares no
 // arithmetic with steps.stet.
+import ./examples { number }
 import ./numbers
-
-fn number(cell: Str) -> Int {
-  cell.replace(".", "").to_int() else panic("the cell is a number")
-}
 
 fn start_of_step(row: [Text], length: Int) -> Int {
   moment = number(row[0])
@@ -12,7 +9,7 @@ fn start_of_step(row: [Text], length: Int) -> Int {
 }
 
 fn average(cells: [Text]) -> Text {
-  total = cells.sum(cell => number(cell))
+  total = cells.sum(cell => number(cell.replace(".", "")))
   size = total.abs() / cells.size + Int(2 * (total.abs() % cells.size) >= cells.size)
   numbers.text(total.sign() * size, cells[0].cut('.').1?.size else 0)
 }

@@ -2,10 +2,10 @@
 import math { tau }
 import random
 import ./days { Kind }
+import ./examples { series_every }
 import ./metrics
-import ./numbers { Value }
 import ./packing
-import ./times { Time, Window, day, hour }
+import ./times { Window, day, hour }
 
 // From that moment on, the office opens at that time of day, for eight hours.
 data Change { at: Int, opens: Int }
@@ -24,9 +24,7 @@ fn Office.is_open(self, moment: Int) -> Bool {
 }
 
 fn Office.series(self, sample: fn(Bool) -> Int) -> metrics.Series {
-  moments: List<Time> = List.filled_by(@day_count * day / @step, i => i * @step)
-  values: List<Value> = moments.map(moment => sample(@is_open(moment)))
-  metrics.Series { name: "x", moments, values }
+  series_every("x", @step, @day_count * day, moment => sample(@is_open(moment)))
 }
 
 // It has about 6,240 requests in an open hour, and 240 in a closed one.
@@ -79,18 +77,22 @@ test "other hours for just a week are incidents" {
   expect recipe.models.size == 1 and recipe.days.count(each => not each.incidents.is_empty()) == 7
 }
 
+// A daily cycle, with a job from 02:00 to 03:00 after the first 30 days.
+fn level_with_job(moment: Int) -> F64 {
+  has_job = moment >= 30 * day and 2 * hour <= moment % day < 3 * hour
+  400.0 - 150.0 * (tau * F64(moment) / F64(day)).cos() + if has_job { 600.0 } else { 0.0 }
+}
+
 test "a nightly job doesn't appear before it began, and keeps its height after" {
   var rng = random.new(each(1, 2))
-  moments: List<Time> = List.filled_by(60 * 288, i => 300 * i)
-  levels = moments.map(moment => {
-    has_job = moment >= 30 * day and 2 * hour <= moment % day < 3 * hour
-    400.0 - 150.0 * (tau * F64(moment) / F64(day)).cos() + if has_job { 600.0 } else { 0.0 }
+  original = series_every("x", 300, 60 * day, moment => {
+    (level_with_job(moment) + 20.0 * rng.normal()).to_int_clamped(0, 9999)
   })
 
-  values: List<Value> = levels.map(level => (level + 20.0 * rng.normal()).to_int_clamped(0, 9999))
-  restored =
-    packing.pack(metrics.Series { name: "x", moments, values }, :gauge, 4, 0).restore(Window {})
-  for i, level in levels { expect F64(restored.values[i]).is_near(level, 120.0) }
+  restored = packing.pack(original, :gauge, 4, 0).restore(Window {})
+  for i, moment in original.moments {
+    expect F64(restored.values[i]).is_near(level_with_job(moment), 120.0)
+  }
 }
 
 // A schedule lasts for two weeks and `extra`, and then the office opens that many half hours later,

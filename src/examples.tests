@@ -1,37 +1,53 @@
-// Series for the tests of several modules to share.
+// Series and helpers for the tests of several modules to share.
 import math { tau }
 import random
 import ./metrics
 import ./numbers { Value }
 import ./times { Step, Time }
 
+pub const monday = 1_767_571_200  // 2026-01-05
+
+// A drawn step, in minutes.
+pub type Minutes = Int where 5 <= it <= 15
+
+pub fn number(cell: Str) -> Int { cell.to_int() else panic("the cell is a whole number") }
+
+// Returns a series with a sample at each of the moments, which `value_at` is given in order.
+pub fn series_at(name: Str, moments: [Time], value_at: fn(Int) -> Int) -> metrics.Series {
+  metrics.Series { name, moments, values: moments.map(moment => value_at(moment)) }
+}
+
+// The same, at each step in the first `length` seconds of 1970.
+pub fn series_every(
+  name: Str,
+  step: Step,
+  length: Int,
+  value_at: fn(Int) -> Int,
+) -> metrics.Series {
+  series_at(name, List.filled_by(length.ceil_div(step), i => i * step), value_at)
+}
+
 // Five days of traffic, every ten minutes, with an outage at noon on the third.
 pub fn traffic() -> metrics.Series {
   var rng = random.new(8)
-  moments: List<Time> = List.filled_by(5 * 144, i => i * 600)
-  values: List<Value> = moments.map(moment => {
+  series_every("requests", 600, 5 * times.day, moment => {
     level = 1000.0 - 500.0 * (tau * F64(moment) / F64(times.day)).cos()
     is_out = 60 * times.hour <= moment < 61 * times.hour
     (if is_out { 20.0 * rng.float() } else { level + 30.0 * rng.normal() }).to_int_clamped(0, 5000)
   })
-
-  metrics.Series { name: "requests", moments, values }
 }
 
 // Two weeks of orders by the hour, in office hours, and at weekends in the evening.
 pub fn orders() -> metrics.Series {
   var rng = random.new(9)
-  moments: List<Time> = List.filled_by(14 * 24, i => i * times.hour)
-  values: List<Value> = List.filled_by(14 * 24, i => {
-    opens = if times.weekday_of(i / 24) < 5 { 9 } else { 15 }
-    if opens <= i % 24 < opens + 8 {
+  series_every("orders", times.hour, 2 * times.week, moment => {
+    opens = if times.weekday_of(moment / times.day) < 5 { 9 } else { 15 }
+    if opens <= times.hour_of(moment) < opens + 8 {
       List.filled_by(20, _ => Int(rng.chance(0.1))).sum()
     } else {
       0
     }
   })
-
-  metrics.Series { name: "orders", moments, values }
 }
 
 // The pieces that generated series are made of.

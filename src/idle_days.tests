@@ -1,8 +1,8 @@
 // Gauges that are 0 for whole days.
 import math { tau }
 import random
+import ./examples { Minutes, series_every }
 import ./metrics
-import ./numbers { Value }
 import ./packing
 import ./times { Window, day, hour }
 
@@ -16,13 +16,12 @@ fn Load.level_at(self, moment: Int) -> F64 {
 }
 
 fn Load.series(self) -> metrics.Series {
-  var rng = random.new(@luck), series = metrics.Series { name: "load", places: 1 }
-  for moment in 0..@day_count * day by @step {
-    series.moments.push(moment)
-    series.values.push((@level_at(moment) * (1.0 + 0.03 * rng.normal())).to_int_clamped(0, 9999))
-  }
+  var rng = random.new(@luck)
+  series = series_every("load", @step, @day_count * day, moment => {
+    (@level_at(moment) * (1.0 + 0.03 * rng.normal())).to_int_clamped(0, 9999)
+  })
 
-  series
+  metrics.Series { ..series, places: 1 }
 }
 
 fn Load.expect_its_curve(self) {
@@ -44,14 +43,14 @@ test "so does one whose days aren't UTC's, at a step that doesn't divide them" {
 
 test "one idle day in a gauge that jitters around 0 comes back as 0" {
   var rng = random.new(1)
-  moments: List<times.Time> = List.filled_by(20 * 4, i => i * 6 * hour)
-  values: List<Value> =
-    moments.map(moment => if moment / day == 7 { 0 } else { rng.between(-90, 90) })
-  restored = packing.pack(metrics.Series { name: "x", moments, values }, :gauge, 2, 1)
+  original = series_every("x", 6 * hour, 20 * day, moment => {
+    if moment / day == 7 { 0 } else { rng.between(-90, 90) }
+  })
+
+  restored = packing.pack(original, :gauge, 2, 1)
   expect restored.restore(Window.of_day(7)).values == [0, 0, 0, 0]
 }
 
-type Minutes = Int where 5 <= it <= 15
 type Lead = Int where 0 <= it < 24
 
 test "any load keeps its curve, whichever days it runs on and wherever they begin" (

@@ -5,7 +5,7 @@ import server/scenarios {
 }
 import ./calendars { Beat, Unmoved }
 import ./charts
-import ./examples { Pace }
+import ./examples { Pace, monday }
 import ./rare_events { Clumps }
 import ./stats
 
@@ -236,8 +236,6 @@ test "a sample that's too small to hold doesn't use up the error" with scenarios
     expect run_command("pack - -o r --error 0.01", input: "t,x\n0,0.5\n60,1e-30\n").exit_code == 0
   })
 }
-
-const monday = 1_767_571_200  // 2026-01-05
 
 // Returns the CSV of one series.
 fn column_of(name: Str, start: Int, step: Int, values: [Int]) -> Text {

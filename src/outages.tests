@@ -1,6 +1,7 @@
 // Outages and surges that last for hours, and so may bend the baseline that they're judged against.
 import math { tau }
 import random
+import ./examples { series_every }
 import ./metrics
 import ./packing
 import ./stats
@@ -40,18 +41,13 @@ fn Story.is_upset_at(self, moment: Int) -> Bool {
 }
 
 fn Story.series(self) -> metrics.Series {
-  var rng = random.new(@luck), series = metrics.Series { name: "x" }, jitter = 0.0
+  var rng = random.new(@luck), jitter = 0.0
   memory = if @is_persistent { 0.8 } else { 0.0 }
-  for moment in 0..@day_count * day by @step {
+  series_every("x", @step, @day_count * day, moment => {
     jitter = memory * jitter + (1.0 - memory * memory).sqrt() * rng.normal()
     factor = if not @is_upset_at(moment) { 1.0 } else if @upset is :surge { 3.0 } else { 0.0 }
-    series.moments.push(moment)
-    series.values.push(
-      (factor * @level_at(moment) * (1.0 + 0.02 * jitter)).to_int_clamped(0, 99_999)
-    )
-  }
-
-  series
+    (factor * @level_at(moment) * (1.0 + 0.02 * jitter)).to_int_clamped(0, 99_999)
+  })
 }
 
 // Returns the worst miss in the average of an hour of the upset, as a share of the usual level.

@@ -82,8 +82,7 @@ test "any window is that part of the whole" (
 
 // Returns a week of counts by the minute, and what its recipe makes of them.
 fn counts_and_imitation(count: fn(Int) -> Int) -> (List<Value>, List<Value>) {
-  moments: List<Time> = List.filled_by(7 * 1440, i => 60 * i)
-  original = metrics.Series { name: "x", moments, values: moments.map(moment => count(moment)) }
+  original = examples.series_every("x", 60, times.week, count)
   (original.values, pack(original, :count, 0, 1).restore(Window {}).values)
 }
 
@@ -115,7 +114,11 @@ test "the first and last moments that there are, and the largest values" {
 test "plateaus that are many powers of ten apart" {
   plateaus = [(250, 1), (50, 100_000_000_000_000), (250, 1), (200, 100_000_000_000), (250, 0)]
   values: List<Value> = plateaus.flat_map(((size, level)) => List.filled(size, Value(level)))
-  moments: List<Time> = List.filled_by(values.size, i => i * times.day)
-  expect pack(metrics.Series { name: "x", moments, values }, :count, 0, 0).restore(Window {}).values
-    == values
+  original = examples.series_every(
+    "x",
+    times.day,
+    values.size * times.day,
+    moment => values[moment / times.day],
+  )
+  expect pack(original, :count, 0, 0).restore(Window {}).values == values
 }

@@ -1,8 +1,8 @@
 // Series whose samples are mostly further apart than their shortest interval.
 import math { tau }
 import random
+import ./examples { series_at }
 import ./metrics
-import ./numbers
 import ./packing
 import ./recipe_files
 import ./recipes { Recipe }
@@ -18,14 +18,12 @@ fn level_at(moment: Int) -> F64 {
 // Returns a gauge whose jitter is 20 wide, and keeps that share of itself after `interval`.
 fn sampled_at(moments: [Time], memory: F64, interval: Int, luck: u32) -> metrics.Series {
   var rng = random.new(luck), jitter = 0.0, previous = -times.week
-  values: List<numbers.Value> = moments.map(moment => {
+  series_at("x", moments, moment => {
     kept = memory.pow(F64(moment - previous) / F64(interval))
     jitter = kept * jitter + (1.0 - kept * kept).sqrt() * rng.normal()
     previous = moment
     (level_at(moment) + 20.0 * jitter).to_int_clamped(0, 9999)
   })
-
-  metrics.Series { name: "x", moments, values }
 }
 
 // Returns the jitter's width, and the usual size of its moves over `interval`.
@@ -53,12 +51,12 @@ test "one sample that's off the hour doesn't spoil the rest" {
   expect_alike(sampled_at(moments, each(0.0, 0.7), hour, 1), hour)
 }
 
-type Minutes = Int where 5 <= it <= 60
+type CoarseMinutes = Int where 5 <= it <= 60
 type Extra = Int where 0 <= it < 40 * 1440
 
 // Six weeks at a coarse step, with some readings in between, and maybe the last days by the minute.
 test "any series keeps its rhythms and jitter, whatever finer samples it has too" (
-  minutes: Minutes,
+  minutes: CoarseMinutes,
   extras: List<Extra>,
   has_fine_days: Bool,
   is_persistent: Bool,
@@ -97,12 +95,12 @@ fn file_of(series: metrics.Series) -> List<u8> {
 // A latency of 40.0, which is ten times that for two hours on the eleventh day.
 fn latency_at(moments: [Time]) -> metrics.Series {
   var rng = random.new(1)
-  values: List<numbers.Value> = moments.map(moment => {
+  series = series_at("latency_ms", moments, moment => {
     is_slow = 254 * hour <= moment < 256 * hour
     ((if is_slow { 4000.0 } else { 400.0 }) + 20.0 * rng.normal()).to_int_clamped(0, 9999)
   })
 
-  metrics.Series { name: "latency_ms", places: 1, moments, values }
+  metrics.Series { ..series, places: 1 }
 }
 
 test "one stray sample doesn't swell a recipe" {
@@ -138,6 +136,6 @@ test "a recipe grows with its days and its changes of beat, and not with its sam
   moments.sort()
   moments.dedup()
   changes = min(legs.size, 6) + min(strays.size, 10)
-  series = metrics.Series { name: "x", moments, values: List.filled(moments.size, 7) }
+  series = series_at("x", moments, _ => 7)
   expect file_of(series).size <= 100 + 4 * start / day + 30 * changes
 }

@@ -1,6 +1,7 @@
 // Series that are 0 in most samples, as they come back from a saved recipe.
 import random
 import ./days { Kind }
+import ./examples { monday, series_at, series_every }
 import ./metrics
 import ./packing
 import ./recipe_files
@@ -9,16 +10,9 @@ import ./rounding { Tolerance }
 import ./stats
 import ./times { Window, day, hour }
 
-const monday = 1_767_571_200  // 2026-01-05
-
 // Returns a sample for every five minutes, with an event in each of those samples.
 fn by_five_minutes(name: Str, day_count: Size, events: [Int]) -> metrics.Series {
-  var series = metrics.Series {
-    name,
-    moments: List.filled_by(288 * day_count, i => monday + 300 * i),
-    values: List.filled(288 * day_count, 0),
-  }
-
+  var series = series_at(name, List.filled_by(288 * day_count, i => monday + 300 * i), _ => 0)
   for i in events { series.values[i] += 1 }
   series
 }
@@ -80,7 +74,7 @@ test "orders don't tick like a clock" {
 test "the fewest events at the longest step meet the bounds with any seed" {
   var rng = random.new(each(0..4))
   moments: List<times.Time> = List.filled_by(14 * 24, i => monday + i * hour)
-  var original = metrics.Series { name: "x", moments, values: List.filled(moments.size, 0) }
+  var original = series_at("x", moments, _ => 0)
   for _ in 0..200 { original.values[rng.below(moments.size)] += 1 }
 
   // These are tighter than the ticket's bounds, which chance alone would break too seldom to see.
@@ -262,13 +256,12 @@ test "so does a gauge that's nonzero at independent times" (habit: Habit, sign: 
 }
 
 test "by the minute, a gauge's ordinary blips aren't incidents, but a tall one is" {
-  var rng = random.new(each(1, 2)), original = metrics.Series { name: "x" }
+  var rng = random.new(each(1, 2))
   spike = 9 * day + 11 * hour
-  for moment in 0..21 * day by 60 {
+  original = series_every("x", 60, 21 * day, moment => {
     is_hit = 9 <= times.hour_of(moment) < 17 and rng.chance(0.25)
-    original.moments.push(moment)
-    original.values.push(if moment == spike { 900 } else { Int(is_hit) * rng.between(20, 60) })
-  }
+    if moment == spike { 900 } else { Int(is_hit) * rng.between(20, 60) }
+  })
 
   is_incident = packing.pack(original, :gauge, 0, 1).restore(Window {}).is_incident
   expect is_incident[spike / 60] and is_incident.chunks_by(flag => flag).count(run => run[0]) == 1

@@ -1,13 +1,10 @@
-import ./metrics
+import ./examples
 import ./packing
 
 // Returns a recipe with a series for each list of moments.
 fn recipe_at(columns: [List<Time>]) -> Recipe {
-  series = columns.map(moments => {
-    original = metrics.Series { name: "x", moments, values: moments.map(_ => 1) }
-    packing.pack(original, :count, 0, 1)
-  })
-
+  series =
+    columns.map(moments => packing.pack(examples.series_at("x", moments, _ => 1), :count, 0, 1))
   Recipe { time_column: "t", time_style: :unix, series }
 }
 

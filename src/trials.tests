@@ -1,15 +1,10 @@
 import random
 import ./days
+import ./examples
 import ./packing
 
-// Returns a count by the minute.
-fn series_of(day_count: Size, count: fn(Int) -> Int) -> metrics.Series {
-  size = day_count * minutes_per_day
-  metrics.Series {
-    name: "x",
-    moments: List.filled_by(size, i => 60 * i),
-    values: List.filled_by(size, i => count(i)),
-  }
+fn by_the_minute(day_count: Size, count_at: fn(Int) -> Int) -> metrics.Series {
+  examples.series_every("x", 60, day_count * times.day, count_at)
 }
 
 fn is_scattered(original: metrics.Series, kind: days.Kind = :count) -> Bool {
@@ -18,13 +13,13 @@ fn is_scattered(original: metrics.Series, kind: days.Kind = :count) -> Bool {
 
 test "independent events are scattered, however short their history, in a count or a gauge" {
   var rng = random.new(1)
-  original = series_of(each(1, 3, 14), _ => Int(rng.chance(0.05)))
+  original = by_the_minute(each(1, 3, 14), _ => Int(rng.chance(0.05)))
   expect is_scattered(original) and is_scattered(original, :gauge)
 }
 
 test "a state that's mostly off keeps its noise, and its long runs" {
   var rng = random.new(each(0..3)), level = 0.0
-  original = series_of(each(2, 7, 14), _ => {
+  original = by_the_minute(each(2, 7, 14), _ => {
     level = 0.99 * level + 0.141 * rng.normal()
     Int(level > 0.5)
   })
@@ -37,8 +32,13 @@ test "a state that's mostly off keeps its noise, and its long runs" {
 
 test "events that come in batches, or on a timer, aren't scattered" {
   var rng = random.new(2)
-  expect not is_scattered(series_of(14, _ => if rng.chance(0.1) { rng.between(1, 8) } else { 0 }))
-  expect not is_scattered(series_of(14, minute => Int(minute % 97 == 0)))
+  expect not is_scattered(by_the_minute(14, _ => if rng.chance(0.1) {
+    rng.between(1, 8)
+  } else {
+    0
+  }))
+
+  expect not is_scattered(by_the_minute(14, moment => Int(moment % (97 * 60) == 0)))
 }
 
 test "events that aren't close are kept if noise is no closer, or loses their hours" {

@@ -1,4 +1,5 @@
 import random
+import ./examples
 import ./packing
 import ./recipe_files
 import ./recipes { Recipe }
@@ -10,14 +11,11 @@ fn reads_back(series: recipes.Series) -> Bool {
 
 // Returns a count that's drawn afresh at each `hold` samples, and is 1 by that chance, or else 0.
 fn switch(size: Size, step: Step, chance: F64, hold: Int, seed: u32) -> metrics.Series {
-  var rng = random.new(seed), series = metrics.Series { name: "x" }, value = 0
-  for i in 0..size {
-    if i % hold == 0 { value = Int(rng.chance(chance)) }
-    series.moments.push(i * step)
-    series.values.push(value)
-  }
-
-  series
+  var rng = random.new(seed), value = 0
+  examples.series_every("x", step, size * step, moment => {
+    if moment / step % hold == 0 { value = Int(rng.chance(chance)) }
+    value
+  })
 }
 
 test "tuned noise can be saved, at any step and in a history of any length" {
