@@ -114,5 +114,5 @@ test "a bound is missed just when the plain version says so" (
   }
 
   expect compare(original.moments, original.values, restored.values).is_empty()
-    == rare_events.keeps_bounds(original, restored)
+    == rare_events.keeps_bounds(original, restored, :count)
 }

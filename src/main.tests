@@ -5,6 +5,7 @@ import server/scenarios {
 }
 import ./calendars { Beat, Unmoved }
 import ./charts
+import ./days { Kind }
 import ./examples { Pace, monday }
 import ./rare_events { Clumps }
 import ./stats
@@ -317,22 +318,26 @@ test "pack says which bound a series misses, if it's too large to keep" with sce
   })
 }
 
-test "any rare events keep their bounds, or else come back exactly and pack says so" (
-  clumps: Clumps,
-  seed: u32,
-  error: u8,
-) with scenarios {
-  original = clumps.series() else return
-  closest = rare_events.imitation_of(original, seed, error)
-  is_close = rare_events.keeps_bounds(original, closest)
+fn expect_close_or_exact(original: metrics.Series, kind: Kind, seed: u32, error: u8) {
+  closest = rare_events.imitation_of(original, seed, error, kind)
+  is_close = rare_events.keeps_bounds(original, closest, kind)
   rows = List.filled_by(original.moments.size, i => "{original.moments[i]},{original.values[i]}\n")
   scenarios.run(main, autostart: false, () => {
-    packed = run_command("pack - -o r --seed {seed} --error {error}", "t,x\n" + rows.join(""))
+    options = "--seed {seed} --error {error}" + if kind is :gauge { " --gauge x" } else { "" }
+    packed = run_command("pack - -o r {options}", "t,x\n" + rows.join(""))
     expect packed.exit_code == 0 and not packed.stderr.contains("misses")
     expect packed.stderr.contains("x is kept exactly") == not is_close
     expect rows_of(run_command("restore r").stdout).map(row => row[1])
       == (if is_close { closest } else { original }).values.map(value => "{value}")
   })
+}
+
+test "any rare events keep their bounds, or else come back exactly and pack says so" (
+  clumps: Clumps,
+  seed: u32,
+  error: u8,
+) with scenarios {
+  expect_close_or_exact(clumps.series() else return, :count, seed, error)
 }
 
 test "so does any gauge that's mostly 0, where it has 200 nonzero samples" (
@@ -342,18 +347,7 @@ test "so does any gauge that's mostly 0, where it has 200 nonzero samples" (
   error: u8,
 ) with scenarios {
   original = rare_events.as_gauge(clumps.series() else return, sign, clumps.luck)
-  closest = rare_events.imitation_of(original, seed, error, :gauge)
-  is_close = original.values.count(value => value != 0) < 200
-    or rare_events.keeps_hours(rare_events.hits_of(original), rare_events.hits_of(closest))
-  rows = List.filled_by(original.moments.size, i => "{original.moments[i]},{original.values[i]}\n")
-  scenarios.run(main, autostart: false, () => {
-    options = "--gauge x --seed {seed} --error {error}"
-    packed = run_command("pack - -o r {options}", "t,x\n" + rows.join(""))
-    expect packed.exit_code == 0 and not packed.stderr.contains("misses")
-    expect packed.stderr.contains("x is kept exactly") == not is_close
-    expect rows_of(run_command("restore r").stdout).map(row => row[1])
-      == (if is_close { closest } else { original }).values.map(value => "{value}")
-  })
+  expect_close_or_exact(original, :gauge, seed, error)
 }
 
 test "a gauge that's mostly 0 keeps its hours and its sizes, without being kept exactly"

@@ -179,24 +179,6 @@ fn by_minute(series: metrics.Series) -> List<Int> {
   events
 }
 
-fn expect_same_hours(original: metrics.Series, restored: metrics.Series) {
-  (before, after) = (by_minute(original), by_minute(restored))
-  allowed = before.sum() * 15 / 100
-
-  // The busiest eight hours may be taken as one stretch, or one by one.
-  (before_twice, after_twice) = (before + before, after + after)
-  start =
-    List.filled_by(1440, i => i).max_by(i => before_twice[i..i + 480].sum()) else panic("1440")
-  expect (after_twice[start..start + 480].sum() - before_twice[start..start + 480].sum()).abs()
-    <= allowed
-  busiest = List.filled_by(24, i => 60 * i).sorted_by(i => -before[i..i + 60].sum())
-  expect busiest[..8].sum(i => after[i..i + 60].sum() - before[i..i + 60].sum()).abs() <= allowed
-
-  for i in 0..1440 {
-    if before_twice[i..i + 360].sum() == 0 { expect after_twice[i + 60..i + 300].sum() == 0 }
-  }
-}
-
 test "weekends keep their own hours before a change too" {
   habit = Habit {
     step: 1057,
@@ -215,7 +197,7 @@ test "weekends keep their own hours before a change too" {
   }
 
   original = habit.series() else panic("it's 0 in most samples")
-  expect_same_hours(original, imitation_of(original, 0))
+  expect keeps_hours(original, imitation_of(original, 0))
 }
 
 test "any independent events keep their hours and their unevenness" (
@@ -226,7 +208,7 @@ test "any independent events keep their hours and their unevenness" (
   original = habit.series() else return
   restored = imitation_of(original, seed, error)
   expect unevenness(restored).is_near(unevenness(original), 0.25)
-  expect_same_hours(original, restored)
+  expect keeps_hours(original, restored)
 }
 
 // Returns a gauge that's nonzero in the same samples, with any sign or just the one given.
@@ -243,7 +225,7 @@ pub fn as_gauge(series: metrics.Series, sign: Sign, luck: u32) -> metrics.Series
 pub type Sign = Int where -1 <= it <= 1
 
 // Returns a count with an event for each of a gauge's nonzero samples.
-pub fn hits_of(gauge: metrics.Series) -> metrics.Series {
+fn hits_of(gauge: metrics.Series) -> metrics.Series {
   metrics.Series { ..gauge, values: gauge.values.map(value => Int(value != 0)) }
 }
 
@@ -251,7 +233,7 @@ test "so does a gauge that's nonzero at independent times" (habit: Habit, sign: 
   original = as_gauge(habit.series() else return, sign, habit.luck)
   (before, after) = (hits_of(original), hits_of(imitation_of(original, seed, 0, :gauge)))
   if before.values.sum() < 200 { return }
-  expect_same_hours(before, after)
+  expect keeps_hours(before, after)
   expect F64(after.values.sum()).is_near(F64(before.values.sum()), F64(before.values.sum()) / 10.0)
 }
 
@@ -310,13 +292,18 @@ pub fn Clumps.series(self) -> metrics.Series? {
   if is_rare and series.values.sum() >= 200 { series } else { none }
 }
 
-// A plain version of README.md's three bounds.
-pub fn keeps_bounds(original: metrics.Series, restored: metrics.Series) -> Bool {
-  keeps_hours(original, restored) and (unevenness(restored) - unevenness(original)).abs() <= 0.25
+// A plain version of README.md's three bounds. A gauge has two, if it has 200 nonzero samples.
+pub fn keeps_bounds(original: metrics.Series, restored: metrics.Series, kind: Kind) -> Bool {
+  match kind {
+    :count => keeps_hours(original, restored)
+      and (unevenness(restored) - unevenness(original)).abs() <= 0.25
+    :gauge =>
+      hits_of(original).values.sum() < 200 or keeps_hours(hits_of(original), hits_of(restored))
+  }
 }
 
-// The two of them that are for gauges too. Any of the hours that tie may be the busiest.
-pub fn keeps_hours(original: metrics.Series, restored: metrics.Series) -> Bool {
+// The two bounds on a count's hours. Any of the hours that tie may be the busiest.
+fn keeps_hours(original: metrics.Series, restored: metrics.Series) -> Bool {
   (before, after) = (by_minute(original).repeat(2), by_minute(restored).repeat(2))
   stretches = List.filled_by(1440, i => (before[i..i + 480].sum(), after[i..i + 480].sum()))
   most = stretches.map(((was, _)) => was).max()
