@@ -3,6 +3,11 @@ import random
 import server/scenarios {
   CommandResult, check_all_or_nothing, check_concurrent, read_file, run_command,
 }
+import ./commands/histories {
+  column_of, drifting_orders, gappy_latency, jobs, march, steady, with_march, with_shop,
+  with_steady,
+}
+import ./commands/requests { Column, Request, csv_of, patchy_rows, row_count, time_of }
 import ./calendars { Beat, Unmoved }
 import ./charts
 import ./days { Kind }
@@ -10,35 +15,22 @@ import ./examples { Pace, monday }
 import ./rare_events { Clumps }
 import ./stats
 
-// The series are too short to have any jitter, and have different steps.
-const steady = """
-  when,"up, or not",load
-  2026-03-01T23:58:00Z,1,0.25
-  2026-03-01T23:59:00Z,1,
-  2026-03-02T00:00:00Z,1,0.25
-  2026-03-02T00:02:00Z,1,0.25
-
-  """
-
-// Runs a test's commands on a machine that has in.csv, and its recipe in r.
-fn with_tool(scene: fn()) {
-  scenarios.run(
-    main,
-    autostart: false,
-    files: [("in.csv", steady), ("other.csv", "t,x\n0,5\n")],
-    () => {
-      expect run_command("pack in.csv -o r").exit_code == 0
-      scene()
-    },
-  )
+// Runs a test's commands on a machine that has those files.
+pub fn with_files(files: [(Str, [u8])], scene: fn()) {
+  scenarios.run(main, autostart: false, files: files, scene: scene)
 }
 
-fn refusal(exit_code: Int, message: Str) -> CommandResult {
+// Returns the cells of a CSV, without its header.
+pub fn rows_of(csv: Str) -> List<List<Text>> {
+  csv.lines()[1..].map(line => line.split(',').map(cell => "{cell}"))
+}
+
+pub fn refusal(exit_code: Int, message: Str) -> CommandResult {
   CommandResult { exit_code, stderr: "recipe: {message}\n" }
 }
 
 test "restoring keeps the file's shape" with scenarios {
-  with_tool(() => {
+  with_steady(() => {
     expect run_command("restore r") == CommandResult { stdout: steady }
     expect run_command("pack - -o unix", input: "t,x\r\n60,-1.5\r\n").exit_code == 0
     expect run_command("restore unix").stdout == "t,x\n60,-1.5\n"
@@ -46,7 +38,7 @@ test "restoring keeps the file's shape" with scenarios {
 }
 
 test "a window includes its start but not its end, and invents nothing" with scenarios {
-  with_tool(() => {
+  with_steady(() => {
     expect run_command("restore r --series load --from 2026-03-02 --to 2026-03-02T00:02").stdout
       == "when,load\n2026-03-02T00:00:00Z,0.25\n"
     expect run_command("restore r --series load --from 2027-01-01").stdout == "when,load\n"
@@ -54,7 +46,7 @@ test "a window includes its start but not its end, and invents nothing" with sce
 }
 
 test "a window can be counted from now" with scenarios {
-  with_tool(() => {
+  with_steady(() => {
     // The simulated clock starts just after 09:00 on 2027-03-01, which is 365 days on.
     minutes = 364 * 1440 + 9 * 60 - 1
     expect run_command("restore r --series load --from now-365d --to now-{minutes}m").stdout
@@ -64,54 +56,6 @@ test "a window can be counted from now" with scenarios {
     expect run_command("restore r --to now-1y")
       == refusal(2, "--to takes an offset such as now-30d, within the years 0 to 9999, not now-1y")
   })
-}
-
-type Column = hits | load | slow
-
-// A window's edge is at a row or at the midnight before it, or a second to either side.
-data Edge { row: u16, is_midnight: Bool, offset: Int where -1 <= it <= 1 }
-
-data Request { from: Edge?, to: Edge?, series: List<Column> }
-
-const row_count = 450
-
-fn time_of(row: Int, pace: Pace) -> Int { (row - 100) * pace.step }
-
-fn Edge.time(self, pace: Pace) -> Int {
-  moment = time_of(Int(@row) * 37 % row_count, pace)
-  (if @is_midnight { moment.round_down(times.day) } else { moment }) + @offset
-}
-
-// Returns rows in which each series has its own jitter, places and gaps, and one its own step.
-fn patchy_rows(seed: u32, pace: Pace) -> List<List<Text>> {
-  var rng = random.new(seed), is_up = [true, false, true]
-  List.filled_by(row_count, row => {
-    for edit each in is_up {
-      if rng.chance(0.04) { each = not each }
-    }
-
-    [
-      "{time_of(row, pace)}",
-      if is_up[0] { "{500 + rng.below(100)}" } else { "" },
-      if is_up[1] { "-{rng.below(10)}.{rng.below(9) + 1}" } else { "" },
-      if is_up[2] and row % 3 == 1 { "20.{rng.below(900) + 100}" } else { "" },
-    ]
-  })
-}
-
-// Returns the CSV of those columns, with the rows in which any of them has a sample.
-fn csv_of(rows: [List<Text>], columns: [Column]) -> Text {
-  var text = "t,{columns.map(column => column.name).join(",")}\n"
-  for row in rows {
-    cells: List<Text> = columns.map(column => row[1 + Int(column)])
-    if cells.any(cell => cell != "") { text.add("{row[0]},{cells.join(",")}\n") }
-  }
-
-  text
-}
-
-fn rows_of(csv: Str) -> List<List<Text>> {
-  csv.lines()[1..].map(line => line.split(',').map(cell => "{cell}"))
 }
 
 // Keeps a row's time, and only says of each other cell whether it's filled.
@@ -124,7 +68,7 @@ test "any request prints that part of the whole, which has the original's gaps" 
 ) with scenarios {
   original = patchy_rows(seed, pace)
   input = "t,hits,load,slow\n" + original.map(row => row.join(",") + "\n").join("")
-  scenarios.run(main, autostart: false, () => {
+  with_files([], () => {
     expect run_command("pack - -o r", input).exit_code == 0
     whole = rows_of(run_command("restore r").stdout)
     expect whole.map(row => outline(row))
@@ -144,7 +88,7 @@ test "any request prints that part of the whole, which has the original's gaps" 
 }
 
 test "a comparison, alone or along with the samples" with scenarios {
-  with_tool(() => {
+  with_steady(() => {
     alone = run_command("compare r in.csv --series load --from 2026-03-02")
     expect alone.exit_code == 0 and alone.stdout.starts_with("load (gauge, 2 samples)\n")
     along = run_command("restore r --series load --from 2026-03-02 --compare in.csv")
@@ -153,7 +97,7 @@ test "a comparison, alone or along with the samples" with scenarios {
 }
 
 test "a comparison with other metrics doesn't pass" with scenarios {
-  with_tool(() => {
+  with_steady(() => {
     changed = run_command(
       each("compare r -", "restore r --compare -"),
       input: steady.replace("Z,1,\n", "Z,2,\n"),
@@ -167,39 +111,12 @@ test "a comparison with other metrics doesn't pass" with scenarios {
 
 test "pack says what it found, and the incidents can be listed" with scenarios {
   rows = List.filled_by(500, i => "{60 * i},{Int(i != 200)}\n")
-  with_tool(() => {
+  with_steady(() => {
     packed = run_command("pack - -o up", input: "t,up\n" + rows.join(""))
     expect packed.stderr.lines()[1].words().list() == ["up", "count", "500", "1", "0"]
     expect run_command("incidents up").stdout
       == "series,first,last,samples,min,max\nup,12000,12000,1,0,0\n"
   })
-}
-
-// Three weeks by the quarter hour, with one stray sample. Three of its incidents have a gap inside:
-// of one sample, of 24 hours, and of a quarter of an hour more.
-fn gappy_latency() -> Text {
-  incidents: List<(Text, List<Int>)> = [
-    ("2026-01-06T14:00", [400, 420, 410, 430]),
-    ("2026-01-08T09:00", [500, 510, 0, 520, 530]),
-    ("2026-01-11T12:00", [600, 610] + List.filled(95, 0) + [620, 630]),
-    ("2026-01-17T12:00", [700, 710] + List.filled(96, 0) + [720, 730]),
-  ]
-
-  var values = List.filled(21 * 96, 50), text = "time,latency\n"
-  for (start, incident) in incidents {
-    first = ((times.parse(start) else panic("it's a time")) - monday) / 900
-    values[first..first + incident.size].copy_from(incident)
-  }
-
-  for i, value in values {
-    if value != 0 {
-      text.add("{times.text(monday + 900 * i, :calendar)},{value}\n")
-    }
-
-    if i == 19 * 96 { text.add("2026-01-24T00:07:30Z,50\n") }
-  }
-
-  text
 }
 
 test "neither a stray sample nor a gap of up to 24 hours splits an incident" with scenarios {
@@ -233,18 +150,13 @@ test "neither a stray sample nor a gap of up to 24 hours splits an incident" wit
 }
 
 test "a sample that's too small to hold doesn't use up the error" with scenarios {
-  with_tool(() => {
+  with_steady(() => {
     expect run_command("pack - -o r --error 0.01", input: "t,x\n0,0.5\n60,1e-30\n").exit_code == 0
   })
 }
 
-// Returns the CSV of one series.
-fn column_of(name: Str, start: Int, step: Int, values: [Int]) -> Text {
-  "time,{name}\n" + List.filled_by(values.size, i => "{start + step * i},{values[i]}\n").join("")
-}
-
 test "one wild reading doesn't flatten a surge" with scenarios {
-  with_tool(() => {
+  with_steady(() => {
     input = column_of("sessions", monday, 900, examples.sessions)
     expect run_command("pack - -o r {each("--gauge sessions", "")}", input).exit_code == 0
     expect run_command("restore r --from 2026-01-10T14:00:00Z --to 2026-01-10T15:00:00Z").stdout
@@ -255,64 +167,23 @@ test "one wild reading doesn't flatten a surge" with scenarios {
 
 test "a sample is wild once it's more than 100 times the median size" with scenarios {
   (last, error) = each((-100_000, "10470"), (-100_001, "587"))
-  with_tool(() => {
+  with_steady(() => {
     input = column_of("balance", monday, 60, [0, -1000, 700, 3000, last])
     packed = run_command("pack - -o r --error 50%", input)
     expect packed.exit_code == 0 and packed.stderr.lines()[1].words().last() == error
   })
 }
 
-// The two samples of each day's rush.
-const rushes: List<(Int, Int)> = [
-  (19, 9),
-  (26, 20),
-  (15, 12),
-  (10, 15),
-  (14, 11),
-  (10, 12),
-  (18, 10),
-  (13, 15),
-  (19, 15),
-  (17, 23),
-  (19, 12),
-  (14, 20),
-  (17, 15),
-  (28, 15),
-  (11, 17),
-  (19, 8),
-  (16, 11),
-  (17, 15),
-  (17, 18),
-  (17, 13),
-  (11, 19),
-]
-
-// Three weeks by the quarter hour, with a rush that begins at 06:00, and 50 minutes later each day.
-fn drifting_orders() -> Text {
-  var values = List.filled(21 * 96, 0)
-  for number, (first, second) in rushes {
-    start = (6 * 60 + number * (1440 + 50)).ceil_div(15)
-    (values[start], values[start + 1]) = (first, second)
-  }
-
-  column_of("orders", monday, 900, values)
-}
-
 test "a daily rush at a drifting time is kept exactly, and pack says so" with scenarios {
-  with_tool(() => {
+  with_steady(() => {
     packed = run_command("pack - -o r --error 5", input: drifting_orders())
     expect packed.exit_code == 0 and packed.stderr.contains("orders is kept exactly")
     expect run_command("restore r").stdout == drifting_orders()
   })
 }
 
-// Two weeks by the minute, of a job that runs for two minutes in every seven.
-fn jobs() -> Text {
-  column_of("jobs", 0, 60, List.filled_by(14 * 1440, minute => Int(minute % 7 < 2)))
-}
-
 test "pack says which bound a series misses, if it's too large to keep" with scenarios {
-  with_tool(() => {
+  with_steady(() => {
     packed = run_command("pack - -o r", input: jobs())
     expect packed.exit_code == 0 and packed.stderr.contains("jobs misses the bound")
   })
@@ -322,7 +193,7 @@ fn expect_close_or_exact(original: metrics.Series, kind: Kind, seed: u32, error:
   closest = rare_events.imitation_of(original, seed, error, kind)
   is_close = rare_events.keeps_bounds(original, closest, kind)
   rows = List.filled_by(original.moments.size, i => "{original.moments[i]},{original.values[i]}\n")
-  scenarios.run(main, autostart: false, () => {
+  with_files([], () => {
     options = "--seed {seed} --error {error}" + if kind is :gauge { " --gauge x" } else { "" }
     packed = run_command("pack - -o r {options}", "t,x\n" + rows.join(""))
     expect packed.exit_code == 0 and not packed.stderr.contains("misses")
@@ -359,7 +230,7 @@ test "a gauge that's mostly 0 keeps its hours and its sizes, without being kept 
     "{monday + i * step},{if fails_now { "0.{rng.between(20, 60)}" } else { "0" }}\n"
   })
 
-  with_tool(() => {
+  with_steady(() => {
     packed = run_command("pack - -o r", input: "time,failure_pct\n" + rows.join(""))
     expect packed.exit_code == 0 and not packed.stderr.contains("recipe:")
     expect rows_of(run_command("incidents r").stdout) == []
@@ -367,30 +238,6 @@ test "a gauge that's mostly 0 keeps its hours and its sizes, without being kept 
     expect failures.all(row => 9 <= times.hour_of(row[0].to_int() else 0) < 17)
     expect failures.size == rows.count(row => row.contains("."))
     expect stats.mean(failures.map(row => row[1].to_float() else 0.0)).is_near(0.4, 0.03)
-  })
-}
-
-// From noon on Wednesday 2026-03-04 to 09:00 on the 21st, by the hour. The latency has two spikes
-// that cross midnight, and each morning's orders are 100 more than the day of the month.
-fn march() -> Text {
-  spikes =
-    Map.of_pairs([((6, 23), 700), ((7, 0), 900), ((7, 1), 800), ((20, 23), 600), ((21, 0), 650)])
-  var text = "time,latency,orders\n"
-  for hours in 4 * 24 + 12..=21 * 24 + 9 {
-    (day, hour) = (hours / 24, hours % 24)
-    latency = spikes.get((day, hour)) else 50
-    orders = if hour == 6 { "{100 + day}" } else { "" }
-    text.add("2026-03-{day.zero_pad(2)}T{hour.zero_pad(2)}:00:00Z,{latency},{orders}\n")
-  }
-
-  text
-}
-
-// Runs a test's commands on a machine that has that history in m.csv, and its recipe in r.
-fn with_march(scene: fn()) {
-  scenarios.run(main, autostart: false, files: [("m.csv", march())], () => {
-    expect run_command("pack m.csv -o r --error 0").exit_code == 0
-    scene()
   })
 }
 
@@ -540,7 +387,7 @@ test "any move or loop prints what a plain version does, whichever series is pic
   beat: Beat,
 ) with scenarios {
   recipe = recipe_files.encode(calendars.drawn_recipe(seed, beat))
-  scenarios.run(main, autostart: false, files: [("r", recipe)], () => {
+  with_files([("r", recipe)], () => {
     unmoved = Unmoved {
       rows: rows_of(run_command("restore r").stdout),
       incidents: rows_of(run_command("incidents r").stdout),
@@ -573,7 +420,7 @@ test "any move or loop prints what a plain version does, whichever series is pic
 }
 
 test "each refusal of a loop" with scenarios {
-  with_tool(() => {
+  with_steady(() => {
     window = "--from 2026-03-01 --to 2026-04-01"
     for command in ["restore r", "incidents r"] {
       for edge in ["", "--from 2026-03-01", "--to 2026-04-01"] {
@@ -589,39 +436,6 @@ test "each refusal of a loop" with scenarios {
       expect run_command("{command} --loop {window}")
         == refusal(2, "a comparison can't take --loop, since the original doesn't repeat")
     }
-  })
-}
-
-// From 00:05 on Monday 2026-03-02, by the quarter hour. Wednesday has spikes, gaps and a lost hour.
-fn shop() -> Text {
-  unusual = Map.of_pairs([
-    ("2026-03-04T09:20:00Z", "500,90.7,0.1"),
-    ("2026-03-04T09:35:00Z", "10,20.5,-9.0"),
-    ("2026-03-04T10:05:00Z", "300,20.5,0.1"),
-    ("2026-03-04T10:20:00Z", "10,20.5,-0.4"),
-    ("2026-03-04T11:05:00Z", "10,,"),
-    ("2026-03-04T11:20:00Z", "10,20.5,"),
-    ("2026-03-04T11:35:00Z", "10,80.6,"),
-    ("2026-03-04T11:50:00Z", "10,20.5,"),
-    ("2026-03-04T13:05:00Z", "10,20.5,8.0"),
-    ("2026-03-04T13:50:00Z", ",20.5,0.1"),
-  ])
-
-  var text = "time,requests,latency_ms,drift,orders\n"
-  for i, orders in examples.quarterly_orders {
-    quarter = if i < 60 * 4 { i } else { i + 4 }
-    time = times.text(monday + 8 * times.week + 300 + 900 * quarter)
-    text.add("{time},{unusual.get(time) else "10,20.5,0.1"},{orders}\n")
-  }
-
-  text
-}
-
-// Runs a test's commands on a machine that has that history in m.csv, and its recipe in r.
-fn with_shop(scene: fn()) {
-  scenarios.run(main, autostart: false, files: [("m.csv", shop())], () => {
-    expect run_command("pack m.csv -o r --error 0").exit_code == 0
-    scene()
   })
 }
 
@@ -696,7 +510,7 @@ test "steps are moved and looped with their days" with scenarios {
 
 test "steps of the largest samples, on each side of 1970" with scenarios {
   rows = List.filled_by(49, i => "{1800 * i - 43_200},100000000000000,999999999999999999\n")
-  with_tool(() => {
+  with_steady(() => {
     input = "time,bytes,level\n" + rows.join("")
     expect run_command("pack - -o big --error 0 --gauge level", input).exit_code == 0
     expect run_command("restore big --step 12h").stdout == """
@@ -728,7 +542,7 @@ test "any step prints what a plain version does, in any window, move or loop" (
   requests: List<Request>,
 ) with scenarios {
   input = csv_of(patchy_rows(seed, pace), Column.all)
-  scenarios.run(main, autostart: false, () => {
+  with_files([], () => {
     expect run_command("pack - -o r", input).exit_code == 0
     var rng = random.new(seed)
     for request in requests.first_items(6) {
@@ -757,7 +571,7 @@ test "any step prints what a plain version does, in any window, move or loop" (
 }
 
 test "each refusal of a step" with scenarios {
-  with_tool(() => {
+  with_steady(() => {
     for text in ["7h", "2d", "0s", "86401s", "1w", "{Int.max_value()}d"] {
       expect run_command("restore r --step {text}")
         == refusal(2, "--step has to divide a day evenly, and {text} doesn't")
@@ -776,7 +590,7 @@ test "each refusal of a step" with scenarios {
 }
 
 test "each refusal" with scenarios {
-  with_tool(() => {
+  with_steady(() => {
     expect run_command("pack in.csv -o in.csv")
       == refusal(2, "the recipe would overwrite the metrics")
     expect read_file("in.csv") == steady
@@ -794,7 +608,7 @@ test "each refusal" with scenarios {
 }
 
 test "whatever fails, the recipe is the old one or the new one" with scenarios {
-  with_tool(() => check_all_or_nothing("pack other.csv -o r", reads: ["restore r"]))
+  with_steady(() => check_all_or_nothing("pack other.csv -o r", reads: ["restore r"]))
 }
 
 table Concurrent | arguments: Str {
@@ -807,5 +621,5 @@ test "two commands at once act as if one ran after the other" (
   first: Concurrent,
   second: Concurrent,
 ) with scenarios {
-  with_tool(() => check_concurrent(first.arguments, second.arguments, busy: []))
+  with_steady(() => check_concurrent(first.arguments, second.arguments, busy: []))
 }
