@@ -1,6 +1,7 @@
 #!/usr/bin/env python3
-"""Packs three months of the demo's metrics with the built program, $PROGRAM, and checks each rule
-in NOTES.md from the outside, with none of the program's own arithmetic."""
+"""Packs three months of the demo's metrics with the built program, $PROGRAM, and checks its
+windows, incidents, totals, hourly rows, ranges and likeness from the outside, with none of the
+program's own arithmetic."""
 import collections
 import csv
 import os

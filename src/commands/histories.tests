@@ -106,6 +106,18 @@ pub fn gappy_latency() -> Text {
   text
 }
 
+// Sixty weekly samples, of which two in a row are slow, and a stray one that's a day off the beat.
+pub fn weekly_latency() -> Text {
+  var text = "time,latency\n"
+  for weeks in 0..60 {
+    moment = monday + weeks * times.week
+    text.add("{moment},{if weeks == 20 { 400 } else if weeks == 21 { 420 } else { 50 }}\n")
+    if weeks == 50 { text.add("{moment + times.day},50\n") }
+  }
+
+  text
+}
+
 // Returns the CSV of one series.
 pub fn column_of(name: Str, start: Int, step: Int, values: [Int]) -> Text {
   "time,{name}\n" + List.filled_by(values.size, i => "{start + step * i},{values[i]}\n").join("")
