@@ -38,13 +38,13 @@ README.md explains the terms that are used here.
 **Trend, rhythms and incidents**
 - An incident is a sample, or an average over up to four hours, that's at least five standard
   deviations from the trend and rhythms, and twice as far as a typical stretch of the series gets.
-- The hour around a sudden change of trend is often listed as an incident, which keeps its edge
-  sharp.
+- Any change that lasts for more than half a day is trend. The hour around a sudden one is often
+  listed as an incident, which keeps its edge sharp.
 - A daily rhythm needs three days' worth of samples, and a weekly one three weeks'. With less than
   three days, the trend follows the series closely, and only brief incidents are identified. A
   sample is worth the time to its nearest neighbor, so gaps don't count.
-- With a week's worth, each day may follow the rhythms more or less strongly, as a holiday does. With
-  less, such a day is trend or an incident.
+- With a week's worth, each day may follow the rhythms more or less strongly, as a holiday does.
+  With less, such a day is trend or an incident.
 - A schedule may be followed once it has held for eleven days, since two weeks can look that short.
 - A spell *towers* if it gets to eight times a usual day's busiest hour, in the quietest week
   nearby. If it lasts for more than half a day, it's fitted apart from the rest. A briefer one has

@@ -1,15 +1,32 @@
 # recipe
 
-Replaces months of service metrics with a few kilobytes, and regenerates believable charts from
-them. A recipe keeps each series' trend, its daily and weekly rhythms and its incidents in rounded
-form. The jitter is replaced by seeded noise with the same spread, skew and persistence. Rare events,
-such as signups, are scattered at random through the hours in which they happen, and so are the
-nonzero samples of a gauge that's mostly 0.
+A sales demo needs months of believable charts, in an environment that starts instantly. `recipe`
+packs a CSV file of service metrics into a file of a few kilobytes, called a *recipe*. From that it
+regenerates any stretch of time, without producing the earlier history.
+
+## What a recipe keeps
+Each column of the file is a *series*, and each number in it is a *sample*. A series of nonnegative
+whole numbers, such as requests, is a *count*. Any other, such as latency, is a *gauge*. A series'
+*step* is the longest interval that reaches all of its samples. Days run from midnight in UTC.
+
+- The *trend* is a series' slow change, and its *rhythms* are what repeats each day or week. Both
+  are kept in rounded form.
+- An *incident* is a run of unusual samples, such as an outage. Each comes back at its own time, and
+  is off by no more than an *error* that you choose.
+- *Jitter* is how the other samples stray from the trend and rhythms. It's replaced by seeded noise
+  with the same skew, the same *width*, or standard deviation, and the same *persistence*, which is
+  how each sample's jitter correlates with the next one's.
+- A series that's 0 in more than half of its samples, such as signups, has *rare events*. For a
+  gauge, each nonzero sample is one event. Events that are independent of each other are scattered
+  at random through the hours in which they happen.
+- Each day of a count adds up to exactly what it did.
 
 ## Try it
-Build it with `stet release -o out/recipe`, and put out/ on your PATH.
+Build the program, make up 90 days of metrics by the minute, and pack them:
 
-    $ demo/make_metrics.py > metrics.csv    # 90 days by the minute, 5.8 MB
+    $ stet release -o out/recipe
+    $ export PATH="$PWD/out:$PATH"
+    $ demo/make_metrics.py > metrics.csv
     $ recipe pack metrics.csv -o demo.recipe --error latency_ms=0.5
     series       kind   samples  incidents  error
     requests     count  129,600          3      9
@@ -18,6 +35,8 @@ Build it with `stet release -o out/recipe`, and put out/ on your PATH.
     cpu_percent  gauge  129,600          8    0.3
     memory_mb    gauge  129,600          9   11.1
     2,699 bytes
+
+List January's incidents, and regenerate the minutes around the start of one:
 
     $ recipe incidents demo.recipe --series latency_ms --to 2026-02-01
     series,first,last,samples,min,max
@@ -30,6 +49,8 @@ Build it with `stet release -o out/recipe`, and put out/ on your PATH.
     2026-01-23T14:00:00Z,190,89,440.0,13.3,918.8
     2026-01-23T14:01:00Z,141,76,447.7,13.3,922.1
 
+To see how close a week is, compare it with the original file. The `jitter` column gives the width.
+
     $ recipe compare demo.recipe metrics.csv --series requests --from 2026-01-19 --to 2026-01-26
     requests (count, 10,080 samples)
                 mean  std dev  min  median      99%   max  jitter  persistence
@@ -38,104 +59,84 @@ Build it with `stet release -o out/recipe`, and put out/ on your PATH.
     incidents: 55 samples, off by at most 9 (9 allowed)
     daily totals: 7 of 7 exact
 
-`restore --compare metrics.csv` gives both: the samples, and the comparison on standard error.
-*Jitter* is the standard deviation of ordinary samples around the trend and rhythms, and
-*persistence* is how each one's jitter correlates with the next one's.
-
-Two incident samples with no other sample of their series between them are one incident, if they're
-at most 24 hours apart, or one of the series' steps if that's longer. `samples` counts only those
-that exist. A window that overlaps any of the time from an incident's first sample to its last lists
-it whole.
-
-## On the demo's own dates
-A recipe only has the dates when it was recorded. This shows the last 30 days, whenever it's run,
-for a demo that closes at the end of March 2027:
-
-    $ recipe restore demo.recipe --until 2027-04-01 --loop --from now-30d --to now
-
-`restore` and `incidents` take both options, on any saved recipe. `--from`, `--to` and every printed
-time are then in moved dates.
-
-**`--until TIME` moves the history** by whole weeks, so weekdays and hours are kept. It takes the
-earliest position in which the last sample of any series is at or after TIME, and cuts nothing off.
-TIME can't be `now`, or the charts would jump as the clock moved on. A move that puts a sample
-outside the years 0 to 9999 is refused.
-
-**`--loop` repeats the history** in both directions, and needs both `--from` and `--to`.
-- It uses only whole UTC days, and needs seven. The first day is whole if any series has a sample in
-  its first hour, and the last if any has one in its last hour. For `--until`, the history then ends
-  on the last second of the last whole day.
-- Each whole day is shown in its own place. Any other day shows the nearest one that's a multiple of
-  the loop's length away, which is the most whole weeks that fit in the whole days.
-- A *seam* is a midnight where the next day shown isn't the next day recorded. Nothing is smoothed
-  there, so a trend starts over at a seam. Setting `--until` to when the demo closes keeps the next
-  seam after it. The one before is where the whole days begin, so record enough to cover the demo
-  and what its charts look back on, and a week more.
-- An incident is listed each time that it's shown. It stops at a seam, and its times, samples, min
-  and max are those of the part that's shown.
-
-`compare` and `restore --compare` take `--until`, with the original CSV as it was recorded, and give
-the figures of the same samples unmoved. They refuse `--loop`.
-
-## Fewer rows for a long chart
-This shows the same last 30 days by the hour, in 720 rows and not 43,200:
+A demo needs its own dates. For one that closes at the end of March 2027, this prints the last 30
+days by the hour, whenever it's run:
 
     $ recipe restore demo.recipe --until 2027-04-01 --loop --from now-30d --to now --step 1h
 
-**`--step LENGTH` prints one row for each step** in place of its samples. Only `restore` takes it, on
-any saved recipe, and `--compare` gives the same figures as without it. LENGTH is a whole number and
-`s`, `m`, `h` or `d`, and has to divide a day evenly, as `90m` and `1d` do.
-- Steps are counted from midnight UTC, and a row is dated at its step's start.
-- A count's cell is the sum of its samples, so it may be above the original's range. A gauge's is
-  their average, rounded to the series' places, with halves away from zero.
-- **A level in whole numbers, such as replicas, needs `--gauge` when it's packed,** or it's taken for
-  a count and added up.
-- An incident's samples count like any others, so a short spike is blunted.
-- Gaps are left out. A series with no sample in a step has an empty cell, and a row of only empty
-  cells isn't written.
-- `--from` and `--to` pick rows by their dates, and a row always has its whole step, so overlapping
-  requests still agree. By the hour, 09:30 to 11:30 gives the rows for 10:00 and 11:00, and the last
-  has the samples up to 12:00. So with `--to now`, the last row already has the rest of its step.
-
-## Input and options
-The CSV has a header, a column of times, and a column for each series. Times are RFC 3339, Unix
-seconds or `2026-03-01 09:30` in UTC, and rise in regular steps of a second or more. Rows may be
-missing, and cells may be empty or NaN. Give rates, not counters that only ever grow.
-
-- `--error` says how far off an incident's samples may be: an amount, or a percentage of the
-  average size of the series' samples that aren't wild. Put `NAME=` before it for one series. The
-  default is 1%. A sample is *wild* if its size is more than 100 times the median size of the
-  nonzero samples, which of two middle ones is the lower. Zeros count in the average.
-- `--gauge NAME` says that a series of whole numbers isn't a count, so its totals needn't be kept,
-  and `--step` averages it.
-- `--seed N` picks other jitter.
-- `--from`, `--to` and `--series` select what to restore, compare or list. `--to` is exclusive.
-  `--from` and `--to` also take `now`, alone or with one offset, as in `now-30d` or `now+2h`. The
-  units are `s`, `m`, `h`, `d` and `w`.
-
+## Commands and options
 The exit code is 1 if a comparison finds an incident or a total wrong, 2 for bad input or options,
-and 3 if a file can't be read or written. `pack` refuses to save over the metrics that it's reading,
-but it can't know which file a pipe comes from.
+and 3 if a file can't be read or written.
+
+### Packing
+The file has a header, a column of times and a column for each series. Times are RFC 3339, Unix
+seconds or `2026-03-01 09:30` in UTC. They have to rise by a second or more, and always by a
+multiple of the shortest interval. Rows may be missing, and cells may be empty or NaN. Give rates,
+and not counters that only ever grow.
+
+- `--error` takes an amount or a percentage, with `NAME=` before it for one series. The default is
+  1%. A percentage is of the samples' average size, counting zeros but not wild samples. A sample is
+  *wild* if its size is over 100 times the median size of the nonzero samples, which of two middle
+  ones is the lower.
+- `--gauge NAME` says that a series of whole numbers isn't a count. A level, such as a number of
+  replicas, needs this, or `--step` will add it up.
+- `--seed N` picks other jitter.
+
+### Restoring, comparing and listing
+`--series` picks a series. `--from` and `--to` pick a *window* of time, which stops just before
+`--to`. Both also take `now`, alone or with one offset in `s`, `m`, `h`, `d` or `w`, as in
+`now-30d`. `restore --compare metrics.csv` prints a comparison too, on standard error.
+
+`incidents` lists the whole of each incident that the window overlaps. Two incident samples with no
+other sample of their series between them are one incident if they're at most 24 hours apart, or
+one step if that's longer. The `samples` column doesn't count gaps.
+
+**`--until TIME` moves the history** by whole weeks, to the earliest position in which the last
+sample of any series is at or after TIME. Nothing is cut off, and windows and printed times are in
+the moved dates. TIME can't be `now`, or the charts would jump as the clock moved on. A comparison
+takes the original file as it was recorded, and gives the figures of the same samples unmoved.
+
+**`--loop` repeats the history** in both directions. It needs `--from` and `--to`, and a comparison
+refuses it.
+- It uses only whole days, and needs seven. The first day is whole if any series has a sample in its
+  first hour, and the last if any has one in its last hour. For `--until`, the history then ends on
+  the last second of the last whole day.
+- Each whole day is shown in its own place. Any other day shows the nearest one that's a multiple of
+  the loop's length away. That length is the most whole weeks that fit in the whole days.
+- A *seam* is a midnight where the next day shown isn't the next day recorded. Nothing is smoothed
+  there, so a trend starts over. To keep seams out of a demo, set `--until` to when it closes, and
+  record a week more than the demo and its charts cover.
+- An incident is listed each time that it's shown. It stops at a seam, and its row describes just
+  the part that's shown.
+
+**`restore --step LENGTH` prints one row for each period** of that length, counted from midnight and
+dated at its start. LENGTH is a whole number and `s`, `m`, `h` or `d`, and has to divide a day
+evenly. It doesn't change a comparison.
+- A count's cell is the sum of its samples. A gauge's is their average, rounded to the series'
+  decimal places with halves away from zero. Incidents count too, so a short spike is blunted.
+- A series with no sample in a period has an empty cell.
+- A window picks rows by their dates, and a row always has its whole period. So with `--to now`, the
+  last row already has the rest of its period.
 
 ## Size and speed
-On four cores, with the demo's five series over 90 days:
+These figures are for the example's five series over 90 days, on four cores.
 
 | A sample each | CSV | Recipe | Pack | Restore it all |
 |-|-|-|-|-|
 | minute | 5.8 MB | 2.7 KB | 0.3 s | 0.01 s |
 | second | 331 MB | 47 KB | 5 s, in 2.8 GB of memory | 0.4 s |
 
-A window regenerates only the days that it touches, even centuries away in a loop. Each sample of an
-incident takes a few bits, and each gap about two bytes, so a series that's riddled with either
-makes a larger recipe. A stray sample or a change of interval only takes a few bytes, and each
-further schedule or size of spell one or two hundred. The file's format is in src/recipe_files.stet,
-and src/noise.stet says how noise can start anywhere.
-Recipes in versions 1 and 2 of the format are still read, but keep their old charts until they're
-repacked. Their incidents are listed as above.
+A window regenerates only the days that it touches. Each sample of an incident adds a few bits to a
+recipe, each gap about two bytes, and a stray sample or a change of interval a few bytes. A change
+of daily hours adds one or two hundred bytes. So does each size of *spell*, which is a time when a
+series stays far above its usual level.
 
 ## How close the charts are
-test/likeness.py packs eight made-up histories of each kind, with 30 days by the minute, and fails
-if one comes back further off than this. The bounds are on those series, and may not fit yours.
+**Each kind of series** below stays within these bounds, in the eight made-up histories of 30 days
+by the minute that test/likeness.py packs. They may not fit yours. *Shape* is the worst miss in the
+average of a day, or of three hours of the weekdays or the weekends, as a share of the jitter's
+width. Width and persistence are measured around the true level, and a *move* is the average size of
+a change over that time.
 
 | Kind | Shape | Width | Persistence | Move in 1 min | In 30 min |
 |-|-|-|-|-|-|
@@ -151,16 +152,10 @@ if one comes back further off than this. The bounds are on those series, and may
 | The same, by a restless load | 1 | 25% | 0.05 | 60% | 50% |
 | On or off, for about 20 min at a time | 1 | 6% | 0.05 | 40% | 50% |
 
-*Shape* stands for the rhythms and the trend. It's the worst miss in the average of a day, or of
-three hours of the weekdays or the weekends, as a share of the jitter's width. *Width* and
-*persistence* are the jitter's, around the true level, and a *move* is the average size of a change.
-
 At up to 0.3 events a minute, the longest run of nonzero minutes is at most twice the original's.
 
-**Rare events** have three more bounds. They're for any count that's 0 in more than half of its
-samples, with at least 14 days and 200 events, at a step from a minute to an hour, with any seed.
-With fewer days or events there's no bound. The first two are for a gauge too, on the same terms,
-with each nonzero sample as one event.
+**Rare events** have three more bounds, with any seed, if there are at least 14 days and 200 events
+at a step from a minute to an hour. A gauge has only the first two.
 - The original's busiest eight hours of the day keep their share of the events, to within 15
   percentage points.
 - Where it had no event on any day for six hours or more, it comes back as 0, apart from the hour at
@@ -168,127 +163,127 @@ with each nonzero sample as one event.
 - *Unevenness* is within 0.25 of the original's. It's the average of 2|a − b| / (a + b) over each
   wait a between nonzero samples and the next wait b, so it's 0 for a clock and about 1 for chance.
 
-`pack` measures each one. If a series would miss one, as a daily rush at a drifting time does, it
-says so on standard error, and still exits with 0:
-- With up to 5,000 nonzero samples, the series is kept exactly, whatever its error. Those samples
-  are listed as incidents, and take a few bytes each.
-- With more, the closest match is saved, and the line gives the bound and how far off it is.
+If a series would miss one, `pack` says so on standard error, and still exits with 0. With up to
+5,000 nonzero samples, the series is then *kept exactly*: they're all saved as incidents with no
+error, in a few bytes each. With more, `pack` saves the closest match and says how far off it is.
 
-For example:
+**Up to three lasting changes of hours** are followed, as when the clocks change or a nightly job
+begins. Each set of hours, or *schedule*, has to hold for two weeks, and gets its own rhythms and
+jitter. An office with about 6,240 requests in an open hour and 240 in a closed one comes back with
+no hour over 600 off, and exactly if it has no jitter.
 
-    recipe: orders is kept exactly, since an imitation would break a bound on rare events
-    recipe: jobs misses the bound on unevenness: it's 0.63 off (0.25 allowed)
+## Limits
+**Files and options**
+- Monthly rows are refused, and so are daily rows in local time once the clocks change.
+- A date without dashes is read as Unix seconds, so `--until 20270401` moves the history to 1970.
+- A move that puts a sample outside the years 0 to 9999 is refused.
+- A `--step` that isn't a multiple of the recording's makes a count a sawtooth. By `90m`, a steady
+  100 an hour is 200, 100, 200, 100.
+- `pack` refuses to save over the metrics that it's reading, but can't know where a pipe comes from.
+- Recipes in versions 1 and 2 of the format are still read, but keep their old charts until they're
+  packed again.
 
-**Up to three lasting changes of hours are followed,** in counts and gauges, as when the clocks
-change or a nightly job begins. Each schedule has to hold for two weeks or more, and gets its own
-rhythms and jitter. An office with about 6,240 requests in an open hour and 240 in a closed one
-comes back with no hour over 600 off, and exactly if it has no jitter. The limits are:
-- With more than three changes, the clearest three are followed. Any other, and a schedule of under
-  two weeks, comes back as incidents if it covers a small share of the days around it. If it covers
-  about half, those hours come back at random, and `pack` says nothing.
-- The same goes for a change that isn't on most days of the week, or that also moves the days on
-  which a series is closed.
-- A change has to be about three times the jitter of five minutes' or an hour's average, and over 2%
-  of the chart's height.
-- A schedule of under three weeks has no weekly rhythm, though each day still has its own strength.
-
-**The match is poorer for other small whole numbers:**
-- Bursts come back less persistent, and their longest run of nonzero minutes may be four times as
-  long. If they're rare, they can lose their daily rhythm, apart from the hours that never had one.
-  Where that would break a bound on rare events, `pack` says so.
-- A small count that drifts slowly, such as a queue's length, moves about a third more each minute.
-- A count that holds still between changes, such as replicas or an on/off state, doesn't keep its
-  schedule. It changes at any minute, in flurries with longer rests between, and up to 60% more
-  often in all. One history in 60 of the restless replicas has a shape of 1.03, just over its bound.
-
-**Other limits:**
-- A long incident can still be missed. Of 400 made-up histories with an outage or a surge of 1 to 11
-  hours, src/outages.tests allows 4 to lose it. That's likeliest at a step of many minutes, in a
-  series that jumps between levels each day.
-- Spikes that most stretches of a series have are jitter, and come back at other times. By the hour
-  that can be one a week. The same goes for a sharp daily edge whose time varies by a sample or so.
+**Trend, rhythms and jitter**
+- Series are regenerated apart, so p95 can come back above p99, and successes above requests.
+- A cycle that doesn't divide a day or a week becomes noise, and a monthly spike in daily samples
+  moves.
 - A daily rhythm is kept to the minute, and a weekly one to the half hour. A regular spike that's
   shorter than a minute comes back at random times.
+- The trend is kept to about 0.2% of its whole range, so if a series slowly grows a thousandfold,
+  its early days are rough. A sudden spell of over eight times the usual peak doesn't spoil the
+  other days or hide their incidents, given about four calm days in a row before it or after. A
+  lower spell can spill into the hour at either end.
+- A still stretch can gain jitter from a restless one. A gauge that's 0 for part of each day, but
+  not in most samples, can get a little jitter there too.
+- Jitter that tends to reverse at each sample comes back with no persistence.
+
+**Incidents**
+- A bad spell of over half a day is trend, so it may not be listed as an incident. Some hours near a
+  change of schedule may be.
+- A long incident can be missed. Of 400 made-up histories with an outage or a surge of 1 to 11
+  hours, src/outages.tests allows 4 to lose it. That's likeliest at a step of many minutes, in a
+  series that jumps between levels each day.
+- Spikes that most stretches of a series have are jitter, and come back at other times. By the hour,
+  that can be one a week. The same goes for a sharp daily edge whose time varies by a sample or so.
+- One stray sample shortens a weekly series' step, and so splits its incidents in the list.
+
+**Changes of hours**
+- A change has to be about three times the jitter of five minutes' or an hour's average, and over 2%
+  of the chart's height.
+- Only the clearest three are followed. Any other comes back as incidents if it covers a small share
+  of the days around it. If it covers about half, those hours come back at random, and `pack` says
+  nothing. The same goes for a schedule of under two weeks, a change that isn't on most days of the
+  week, and one that also moves the days on which a series is closed.
+- A schedule of under three weeks has no weekly rhythm, though each day still has its own strength.
+
+**Small whole numbers**
+- Bursts come back less persistent, and their longest run of nonzero minutes may be four times as
+  long. Rare ones can lose their daily rhythm, apart from the hours that never had one.
 - The bounds on rare events don't say how many samples are nonzero. Large batches on a timer can
-  come back spread over most of the samples and still keep all three, and then `pack` says nothing.
-- A gauge that's 0 for part of each day, but not in most samples, can get a little jitter there.
-- The trend is kept to about 0.2% of its whole range. If a series slowly grows a thousandfold, a
-  window on its early days is rough. But a sudden spell of over eight times the usual peak is fitted
-  by itself, so however large it is, it doesn't spoil the other days or hide their incidents. That
-  takes about four calm days in a row, before it or after. A lower spell stays in the trend, and can
-  spill into the hour at either end.
-- Jitter that tends to reverse at each sample comes back with no persistence, and not a negative one.
+  come back spread over most of the samples, and `pack` says nothing.
+- A small count that drifts slowly, such as a queue's length, moves about a third more each minute.
+- A count that holds still between changes, such as replicas or an on/off state, changes at any
+  minute, in flurries, and up to 60% more often in all. One history in 60 of the restless replicas
+  has a shape of 1.03, just over its bound.
 
-## How sure it is
-The proofs cover the work from a cell of the CSV to a regenerated sample, one series at a time.
-Splitting the file into cells before that, and making rows of the samples afterward, are only
-tested. The proofs don't rule out refusing a good file, or a crash anywhere but in the decoder.
+## What is proved, and what is only tested
+A *proof* is checked by the compiler, and holds for every input. Here the proofs cover the work from
+a cell of the file to a regenerated sample, one series at a time, and src/promises.stet states most
+of them. They don't rule out refusing a good file, or a crash anywhere but in reading a recipe.
 
-**Proved of any recipe that's accepted,** in src/promises.stet and src/recipe_files.stet:
+**These are proved of any recipe that's accepted:**
 - Two windows agree on each moment that they share. A window's moments are in order, with none twice
   and none from outside it.
 - A count is never negative.
-- Its checksum matches the rest of the file. And no file can make the decoder panic.
+- Its checksum matches the rest of it. And no file, however damaged, can crash the recipe's decoder.
 
-**Proved of the recipe that `pack` makes,** against the samples that it read:
-- A window has just the moments that had a sample, and no value outside the samples' range.
-- Each sample that's marked as an incident's comes back at its own time, within the series' error.
-- Each UTC day of a count adds up to what it did.
+**These are proved of the recipe that `pack` makes:**
+- A cell that's accepted becomes the number that it spells. If it needs more than the 18 digits
+  that a series keeps, it's cut toward zero by less than one last place.
 - A series with any samples is a count just when they're nonnegative whole numbers and it isn't
   named as a gauge.
-- A UTC day on which a gauge was always 0 comes back as 0.
-- If a count or a gauge is 0 in most samples and covers 14 days, then in each hour of the UTC day in
-  which it was always 0, every sample that isn't an incident's comes back as 0.
-- A series that's marked as kept exactly comes back with every sample as it was.
+- A window has just the moments that had a sample, and no value outside the samples' range.
+- Each sample that's marked as an incident's comes back at its own time, within the series' error.
+  That's never more than you chose, even counting cut digits. A percentage is of the samples after
+  cutting, without the wild ones.
+- Each day of a count adds up to what it did, and a day on which a gauge was always 0 comes back
+  as 0.
+- If a series has rare events and covers 14 days, then in each hour of the day in which it was
+  always 0, every sample that isn't an incident's comes back as 0.
 - If `pack` finds that a series misses a bound on rare events, it keeps the series exactly or, with
-  more than 5,000 nonzero samples, marks it with each miss. Finding the misses is only tested.
+  more than 5,000 nonzero samples, marks it with each miss. One that's kept exactly comes back with
+  every sample as it was.
 
-**Proved of a move or a loop,** in src/timelines.stet and src/promises.stet:
-- Given the first and last samples, the whole days and the move follow the rules given above for
-  `--loop` and `--until`.
+**These are proved of `--until`, `--loop` and `--step`:**
+- Given the first and last samples, the whole days and the move follow the rules above.
 - Each day that's shown is the one recorded day that those rules call for, on the same weekday,
-  whatever the window.
-- That day has the same values, gaps and incident samples as when it's restored on its own date.
+  whatever the window. It has the same values, gaps and incident samples as on its own date.
+- Periods are counted from midnight, and none crosses the next. A period has a cell just when it has
+  a sample and starts in the window.
+- A cell is the sum or the rounded average of all of its period's regenerated samples, and two
+  windows agree on it. It needn't be what the original had in that period.
+- In a window that holds a whole day, a count's cells add up to the original day's total. A gauge's
+  cell is never below its period's lowest regenerated sample, or above its highest.
 
-**Proved of each day with `--step`,** in src/steps.stet and src/promises.stet:
-- Steps are counted from midnight, and none crosses the next midnight. A step has a cell just when
-  it has a sample and starts in the window.
-- A cell is the sum or the rounded average of all of its step's regenerated samples, and two windows
-  agree on it. So an hour's cell needn't be what the original had in that hour.
-- In a window that holds the whole day, a count's cells add up to the original day's total.
-- A gauge's cell is never below its step's lowest regenerated sample or above its highest.
-
-**Proved of the numbers that go in,** in src/numbers.stet, src/metrics.stet and src/choices.stet:
-- A cell that's accepted becomes the number that it spells. If digits don't fit, it's cut toward
-  zero by less than one last place, and the series is marked as cut. Later cells keep that true.
-- A series' error is never more than the amount or percentage that was chosen, even counting any
-  digits that were cut. A percentage is of the samples after cutting, without the wild ones.
-
-**Checked by every `pack`,** which is proved to save nothing that hasn't passed: the bytes decode to
-exactly the recipe that it made, and regenerating that gives the original's moments, incidents and
+**Every `pack` checks its own work,** and is proved to save nothing that hasn't passed. The bytes
+have to decode to the recipe that it made, which has to give the original's moments, incidents and
 totals. It also checks that the times rise and lie on the series' step, which the proofs rely on.
 
-**Only tested:**
-- Splitting the CSV into cells, taking empty and NaN cells as gaps, reading times, and reading
-  options, including which series an `--error` is for. test/exact.py checks the results against the
-  file's own text.
-- Picking the `--series` and a window's days, and merging and printing the rows. Drawn requests, on
-  series with different gaps, are compared with the whole output.
-- For a move or a loop: finding the first and last samples among all the series, printing the moved
-  times and cutting incidents at seams. Drawn requests are compared with a plain version, in
-  src/calendars.tests. Reading `now`, refusing a move and moved comparisons have example tests.
-- For `--step`: handing each day, the window and LENGTH to the proved code, and moving its rows.
-  Drawn requests are compared with a plain version, in src/charts.tests. Reading LENGTH has example
-  tests.
-- Which samples are incidents, the list of them, and the comparison's statistics. The proofs would
-  hold of a recipe that had no incidents at all. Drawn lists and windows are compared with a plain
-  version, in src/summaries.tests.
-- Finding spells, working days and changes of hours, and how closely the charts then match. Each has
-  drawn series, in src/bad_spells.tests, src/idle_days.tests and src/clock_changes.tests.
-- That `pack` doesn't overwrite the metrics, and that lost output is reported, in test/files.py.
-- How closely the charts match, and only on made-up metrics. That includes rare events' busy hours
-  and unevenness, on drawn series in src/rare_events.tests.
-- Which series the bounds on rare events cover, measuring them, and printing the lines about them.
-  Drawn rushes, bursts and timers are judged by a plain version of the bounds too.
-- That the checksum notices damage, which is tried for each flipped bit and each cut of one file.
-- That saved recipes keep giving the same samples. Six of them are pinned in test/.
+**The rest is only tested,** on examples and made-up metrics, and often against a slow, plain
+version of the code.
+- How closely the charts match is only tested. So is finding spells, a gauge's working days and
+  changes of hours.
+- Tests alone cover which samples are incidents, the list of them, and a comparison's statistics.
+  The proofs would hold of a recipe with no incidents at all.
+- Tests cover which series the bounds on rare events apply to, and measuring and reporting a miss.
+- On the way in, they cover splitting the file into cells, taking empty and NaN cells as gaps, and
+  reading times and options, including which series an `--error` is for.
+- On the way out, they cover picking a request's series and days, finding the first and last samples
+  for a move, handing those to the proved code, cutting incidents at seams, and printing the rows.
+- They also check that `pack` doesn't overwrite the metrics, that lost output is reported, that the
+  checksum notices damage, and that six saved recipes keep giving the same samples.
+
+## Working on it
+`stet prove` checks the proofs, and `stet test --scripts` runs the tests in src/ and test/. NOTES.md
+has the finer rules. To read the code, start at src/packing.stet for making a recipe,
+src/recipes.stet for regenerating samples, and src/recipe_files.stet for the file's format.
