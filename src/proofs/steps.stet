@@ -24,6 +24,7 @@ pub proof fn cell_is_settled(
   claim if one.at(start) is some(cell) { other.at(start) == cell }
 
   if one.moments.find_where(each => each == start) is some(i) {
+    // The step has a sample: the first one that isn't before its start.
     times.count_below(samples.moments, start)
     spec values = values_between(samples, start, start + length)
     prove is_cell_of(one.values[i], kind, values)
